@@ -1,0 +1,67 @@
+// Amounts in whole currency units, and how a loss divides among those who bear it.
+
+pub const max_amount = 1_000_000_000_000_000_000
+
+// A term of a contract, or anything up to the whole portfolio's value, such as one storm's damage.
+pub type Amount = Int where 0 <= it <= max_amount
+
+// A sum over any number of storms.
+pub type Total = i128 where it >= 0
+
+// The loss from one storm or many, and who bears it.
+pub type Loss {
+  pub readonly damage: Total = 0,
+  pub readonly owner: Total = 0,
+  pub readonly insurer: Total = 0,
+  pub readonly reinsurer: Total = 0,
+}
+  claim @owner + @insurer + @reinsurer == @damage
+
+// Divides `damage`, of which the insurer pays `insured` and gets `recovered` back.
+pub fn Loss.divide(damage: Amount, insured: Amount, recovered: Amount) -> Loss {
+  require recovered <= insured <= damage
+  claim result.damage == damage and result.reinsurer == recovered
+  claim result.insurer + result.reinsurer == insured
+
+  Loss { damage, owner: damage - insured, insurer: insured - recovered, reinsurer: recovered }
+}
+
+pub fn Loss.add(edit self, other: Loss) {
+  claim @owner == old @owner + other.owner
+  claim @insurer == old @insurer + other.insurer
+  claim @reinsurer == old @reinsurer + other.reinsurer
+
+  @damage += other.damage
+  @owner += other.owner
+  @insurer += other.insurer
+  @reinsurer += other.reinsurer
+}
+
+// Shares `amount` out in proportion to `weights`. It rounds the running total and not each share,
+// so that no unit is lost or made up.
+pub fn share_out(amount: Amount, weights: [Amount]) -> List<Amount> {
+  require amount <= weights.sum() <= max_amount
+  claim result.size == weights.size and result.sum() == amount
+  claim every i in 0..weights.size { result[i] <= weights[i] }
+
+  // Each share is less than a unit from the exact proportion.
+  claim if amount > 0 {
+    every i in 0..weights.size {
+      (result[i] - 1) * weights.sum() < amount * weights[i] < (result[i] + 1) * weights.sum()
+    }
+  }
+
+  if amount == 0 { return List.filled(weights.size, 0) }
+  whole = weights.sum()
+  var shares = List<Amount>(), carry: i128 = 0
+  for at, weight in weights {
+    invariant 0 <= carry < whole and shares.sum() * whole + carry == amount * weights[..at].sum()
+
+    due = i128(amount) * weight + carry
+    share = due / whole
+    shares.push(Amount(share))
+    carry = due - share * whole
+  }
+
+  shares
+}
