@@ -7,7 +7,7 @@ const million = 1_000_000
 // In whole km/h.
 pub type Wind = Int where 0 <= it <= max_wind
 
-type FourPlaces = Decimal(4)
+pub type FourPlaces = Decimal(4)
 pub type Percent = FourPlaces where 0 <= it <= 100, "must be from 0 to 100"
 type Millionths = u32 where it <= million
 

@@ -1,0 +1,55 @@
+import ./curves { Point }
+
+const home = Position.at(25.0, -80.0)
+const far_away = Position.at(-25.0, 100.0)
+
+// Damage rises from nothing at 100 km/h to everything at 300.
+fn portfolio_of(sites: [(Position, Amount, u32)]) -> Portfolio {
+  curve = Curve.new([Point { wind: 100, damage: 0 }, Point { wind: 300, damage: 100 }])
+  policy = Policy { deductible: 100, limit: 1000 }
+  Portfolio.new(
+    ["a", "b", "c"].map(name => Account { name, policy }),
+    [curve],
+    sites.map(((position, value, account)) => Site { position, value, account, curve: 0 }),
+  )
+}
+
+fn claims_for(portfolio: Portfolio, speeds: [F64]) -> List<Claim> {
+  var tally = portfolio.new_tally()
+  portfolio.claims(speeds.map(speed => TrackPoint(home, speed, 30.0)), edit tally)
+}
+
+test "a storm that passes a site many times damages it once, by its peak" {
+  expect claims_for(portfolio_of([(home, 1000, 0)]), [150.0, 200.0, 200.0, 180.0])
+    == [Claim { account: 0, damage: 500, insured: 400 }]
+}
+
+test "a deductible and a limit apply once to all of an account's sites" {
+  sites: List<(Position, Amount, u32)> = [
+    (home, 2000, 2),
+    (home, 120, 0),
+    (far_away, 9000, 1),
+    (home, 120, 0),
+    (home, 2000, 2),
+  ]
+
+  expect claims_for(portfolio_of(sites), [200.0]) == [
+    Claim { account: 0, damage: 120, insured: 20 },
+    Claim { account: 2, damage: 2000, insured: 1000 },
+  ]
+}
+
+test "every site counts once, however full the last tile is" {
+  count = each(0, 1, tile_size - 1, tile_size, tile_size + 1)
+  portfolio = portfolio_of(List.filled(count, (home, Amount(1), u32(1))))
+  expect claims_for(portfolio, [300.0]).sum(each_claim => each_claim.damage) == count
+}
+
+test "one storm leaves nothing behind for the next" {
+  portfolio = portfolio_of([(home, 1000, 0), (far_away, 1000, 1)])
+  var tally = portfolio.new_tally()
+  for (account, center) in [(0, home), (1, far_away), (0, home)] {
+    expect portfolio.claims([TrackPoint(center, 300.0, 30.0)], edit tally)
+      == [Claim { account, damage: 1000, insured: 900 }]
+  }
+}
