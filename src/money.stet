@@ -10,12 +10,14 @@ pub type Total = i128 where it >= 0
 
 // The loss from one storm or many, and who bears it.
 pub type Loss {
-  pub readonly damage: Total = 0,
-  pub readonly owner: Total = 0,
-  pub readonly insurer: Total = 0,
-  pub readonly reinsurer: Total = 0,
+  pub readonly damage: Total,
+  pub readonly owner: Total,
+  pub readonly insurer: Total,
+  pub readonly reinsurer: Total,
 }
   claim @owner + @insurer + @reinsurer == @damage
+
+pub fn Loss.zero() -> Loss { Loss { damage: 0, owner: 0, insurer: 0, reinsurer: 0 } }
 
 // Divides `damage`, of which the insurer pays `insured` and gets `recovered` back.
 pub fn Loss.divide(damage: Amount, insured: Amount, recovered: Amount) -> Loss {

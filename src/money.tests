@@ -3,7 +3,7 @@ test "the owner keeps what isn't insured, and the insurer what isn't recovered" 
 }
 
 test "losses add up beyond the largest amount" {
-  var total = Loss {}
+  var total = Loss.zero()
   for _ in 0..100 { total.add(Loss.divide(max_amount, max_amount, 1)) }
   expect total.damage == i128(max_amount) * 100 and total.reinsurer == 100
 }

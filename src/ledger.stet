@@ -1,0 +1,80 @@
+// Runs each year's storms past the portfolio and through the layers.
+import ./catalog { Catalog, Season, YearNumber }
+import ./contracts { Cover, Tower }
+import ./money { Amount, Loss }
+import ./portfolio { Portfolio, Tally }
+
+// One storm's cost to the whole portfolio, before reinsurance.
+data Gross { damage: Amount, insured: Amount } where insured <= damage
+
+// One storm's cost after reinsurance. There's a payment for each layer of the tower.
+pub data Entry { loss: Loss, payments: List<Amount> }
+
+// There's an entry for each storm of the year's season, in the same order.
+pub data Year { number: YearNumber, entries: List<Entry>, loss: Loss }
+
+// Returns a Year for each of the catalog's seasons, in the same order.
+pub fn run_catalog(
+  catalog: Catalog,
+  portfolio: Portfolio,
+  tower: Tower,
+  core_count: Int,
+) -> List<Year> {
+  require core_count >= 1
+
+  // Each core gets several batches, since some years take far longer than others.
+  batch_size = max(catalog.seasons.size / (16 * core_count), 1)
+  var years =
+    catalog.seasons.map(season => Year { number: season.year, entries: [], loss: Loss.zero() })
+  years.parallel_chunks(batch_size, (first, edit batch) => {
+    var tally = portfolio.new_tally()
+    for i in 0..batch.size {
+      season = catalog.seasons[first + i]
+      batch[i] = settle_year(season.year, gross_losses(season, portfolio, edit tally), tower)
+    }
+  })
+
+  years
+}
+
+fn gross_losses(season: Season, portfolio: Portfolio, edit tally: Tally) -> List<Gross> {
+  season.storms.map(storm => {
+    claims = portfolio.claims(storm.track, edit tally)
+    Gross { damage: claims.sum(one => one.damage), insured: claims.sum(one => one.insured) }
+  })
+}
+
+// Takes a year's storms through the layers in the order given, starting with full caps.
+fn settle_year(number: YearNumber, storms: [Gross], tower: Tower) -> Year {
+  claim result.entries.size == storms.size
+  claim every s, entry in result.entries { is_fair(entry, storms[s], tower) }
+  claim every i, layer in tower.layers { paid_by(i, result.entries) <= layer.yearly_cap }
+  claim result.loss.owner == result.entries.sum(entry => entry.loss.owner)
+  claim result.loss.insurer == result.entries.sum(entry => entry.loss.insurer)
+  claim result.loss.reinsurer == result.entries.sum(entry => entry.loss.reinsurer)
+
+  var cover = Cover.new(tower), entries = List<Entry>(), total = Loss.zero()
+  for storm in storms {
+    invariant cover.tower == tower
+    invariant every i, paid in cover.paid { paid == paid_by(i, entries) }
+
+    payments = cover.pay(storm.insured)
+    loss = Loss.divide(storm.damage, storm.insured, payments.sum())
+    total.add(loss)
+    entries.push(Entry { loss, payments })
+  }
+
+  Year { number, entries, loss: total }
+}
+
+spec fn is_fair(entry: Entry, storm: Gross, tower: Tower) -> Bool {
+  entry.loss.damage == storm.damage
+    and entry.loss.owner == storm.damage - storm.insured
+    and entry.loss.reinsurer == entry.payments.sum()
+    and entry.payments.size == tower.layers.size
+    and every i, layer in tower.layers { entry.payments[i] <= layer.event_limit }
+}
+
+spec fn paid_by(layer: Int, entries: [Entry]) -> Int {
+  entries.sum(entry => entry.payments.get(layer) else 0)
+}
