@@ -1,0 +1,116 @@
+// The formats of the analyst's files. Every name and number is checked here, as it comes in.
+import csv { Csv }
+import ./contracts { Layer, Policy, Tower }
+import ./curves { Curve, Percent, Point, Wind }
+import ./money { Amount }
+import ./portfolio { Account, Portfolio, Site }
+import ./rows { Invalid, each_row, invalid_at }
+import ./wind { Latitude, Longitude, Position }
+
+type Name = Text where not it.is_blank(), "can't be blank"
+
+data CurveRow { curve: Name, wind_kmh: Wind, damage_percent: Percent }
+CurveRow is Csv
+
+data PolicyRow { account: Name, deductible: Amount, limit: Amount }
+PolicyRow is Csv
+
+data LayerRow { layer: Name, attachment: Amount, event_limit: Amount, yearly_cap: Amount }
+LayerRow is Csv
+
+data SiteRow {
+  site: Name,
+  account: Name,
+  latitude: Latitude,
+  longitude: Longitude,
+  value: Amount,
+  curve: Name,
+}
+
+SiteRow is Csv
+
+pub fn read_curves(text: Str) -> Map<Text, Curve> {
+  var points_by_name = Map<Text, List<Point>>()
+  each_row<CurveRow>(text, (row, _) => {
+    point = Point { wind: row.wind_kmh, damage: row.damage_percent }
+    points_by_name.get_or_insert(row.curve, []).push(point)
+  })
+
+  var by_name = Map<Text, Curve>()
+  for name, points in points_by_name {
+    by_name[name] = Curve.new(points) catch flaw {
+      problem = match flaw {
+        :repeated(speed) => "has two points at {speed} km/h"
+        :falls(speed) => "does less damage at {speed} km/h than at a lower wind"
+        :damage_in_calm => "does damage at 0 km/h"
+      }
+
+      fail Invalid { message: "curve {name} {problem}" }
+    }
+  }
+
+  by_name
+}
+
+// Returns the accounts in the order of their names, so that the order of rows can't move a unit of
+// rounding from one to another.
+pub fn read_policies(text: Str) -> List<Account> {
+  var accounts = List<Account>(), names = Set<Text>()
+  each_row<PolicyRow>(text, (row, line) => {
+    add_new_name(edit names, "account", row.account, line)
+    policy = Policy { deductible: row.deductible, limit: row.limit }
+    accounts.push(Account { name: row.account, policy })
+  })
+
+  accounts.sort_by(account => account.name[..])
+  accounts
+}
+
+pub fn read_layers(text: Str) -> Tower {
+  var layers = List<Layer>(), names = Set<Text>()
+  each_row<LayerRow>(text, (row, line) => {
+    add_new_name(edit names, "layer", row.layer, line)
+    layers.push(Layer {
+      name: row.layer,
+      attachment: row.attachment,
+      event_limit: row.event_limit,
+      yearly_cap: row.yearly_cap,
+    })
+  })
+
+  Tower.new(layers) catch e {
+    fail Invalid { message: "layers {e.lower} and {e.upper} overlap" }
+  }
+}
+
+pub fn read_sites(
+  text: Str,
+  take accounts: List<Account>,
+  named_curves: Map<Text, Curve>,
+) -> Portfolio {
+  account_numbers = numbered(accounts.map(account => account.name))
+  curve_numbers = numbered(named_curves.keys())
+  var sites = List<Site>(), names = Set<Text>(), total: Amount = 0
+  each_row<SiteRow>(text, (row, line) => {
+    add_new_name(edit names, "site", row.site, line)
+    account = account_numbers.get(row.account)
+      else fail invalid_at(line, "account {row.account} has no policy")
+    curve = curve_numbers.get(row.curve) else fail invalid_at(line, "there's no curve {row.curve}")
+    total = Amount.of(total + row.value)
+      else fail invalid_at(line, "the sites are worth more than 10^18 in all")
+    position = Position.at(row.latitude, row.longitude)
+    sites.push(Site { position, value: row.value, account, curve })
+  })
+
+  Portfolio.new(accounts, named_curves.values(), sites)
+}
+
+fn add_new_name(edit names: Set<Text>, kind: Str, name: Str, line: Int) {
+  if not names.add(name) { fail invalid_at(line, "{kind} {name} is listed twice") }
+}
+
+fn numbered(take names: List<Text>) -> Map<Text, u32> {
+  var numbers = Map<Text, u32>()
+  for number, name in take names { numbers[name] = u32(number) }
+  numbers
+}

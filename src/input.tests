@@ -1,0 +1,77 @@
+const curves_header = "curve,wind_kmh,damage_percent\n"
+const policies_header = "account,deductible,limit\n"
+const layers_header = "layer,attachment,event_limit,yearly_cap\n"
+
+fn problem_in(read_file: fn() fails Invalid) -> Text {
+  read_file() catch e { return e.message }
+  "no problem"
+}
+
+fn curves_problem(lines: Str) -> Text {
+  problem_in(() => { _ = read_curves(curves_header + lines) })
+}
+
+fn policies_problem(text: Str) -> Text {
+  problem_in(() => { _ = read_policies(text) })
+}
+
+fn layers_problem(lines: Str) -> Text {
+  problem_in(() => { _ = read_layers(layers_header + lines) })
+}
+
+fn sites_problem(lines: Str) -> Text {
+  problem_in(() => {
+    _ = read_sites(
+      "site,account,latitude,longitude,value,curve\n" + lines,
+      read_policies(policies_header + "ann,0,9"),
+      read_curves(curves_header + "wood,100,5"),
+    )
+  })
+}
+
+test "columns are found by name, and others are ignored" {
+  expect read_policies("\u{feff}limit,note,account,deductible\r\n9,x,\"b, c\",1\r\n8,y,a,2\r\n")
+    == [
+      Account { name: "a", policy: Policy { deductible: 2, limit: 8 } },
+      Account { name: "b, c", policy: Policy { deductible: 1, limit: 9 } },
+    ]
+}
+
+test "a file needs its header, and whole rows" {
+  expect policies_problem("") == "the header has no column account"
+  expect policies_problem("account,deductible\n") == "the header has no column limit"
+  expect policies_problem(policies_header + "a,1,2\nb,1")
+    == "line 3: a row has a different number of cells than the header"
+}
+
+test "bad policies" {
+  expect policies_problem(policies_header + "a,1,2\na,1,2") == "line 3: account a is listed twice"
+  expect policies_problem(policies_header + " ,1,2") == "line 2: account can't be blank"
+  expect policies_problem(policies_header + "a,-1,2")
+    == "line 2: deductible must be 0 to 1000000000000000000"
+  expect policies_problem(policies_header + "a,1,2.5") == "line 2: limit must be a whole number"
+}
+
+test "bad curves" {
+  expect curves_problem("a,90,1\nb,90,1\na,90,2") == "curve a has two points at 90 km/h"
+  expect curves_problem("a,95,1\na,90,2")
+    == "curve a does less damage at 95 km/h than at a lower wind"
+  expect curves_problem("a,0,1") == "curve a does damage at 0 km/h"
+  expect curves_problem("a,90,100.01") == "line 2: damage_percent must be from 0 to 100"
+  expect curves_problem("a,1001,1") == "line 2: wind_kmh must be 0 to 1000"
+}
+
+test "bad layers" {
+  expect layers_problem("a,0,5,5\na,5,5,5") == "line 3: layer a is listed twice"
+  expect layers_problem("b,4,5,5\na,0,5,5") == "layers a and b overlap"
+}
+
+test "bad sites" {
+  expect sites_problem("s,ann,0,0,1,wood\ns,ann,1,1,1,wood") == "line 3: site s is listed twice"
+  expect sites_problem("s,bo,0,0,1,wood") == "line 2: account bo has no policy"
+  expect sites_problem("s,ann,0,0,1,brick") == "line 2: there's no curve brick"
+  expect sites_problem("s,ann,90.1,0,1,wood") == "line 2: latitude must be from -90 to 90"
+  expect sites_problem("s,ann,0,NaN,1,wood") == "line 2: longitude must be from -180 to 360"
+  expect sites_problem("s,ann,0,0,1000000000000000000,wood\nt,ann,0,0,1,wood")
+    == "line 3: the sites are worth more than 10^18 in all"
+}

@@ -1,0 +1,26 @@
+// Reads the rows of a CSV file as records, and says which line is at fault.
+import csv
+
+// What's wrong with a file, in words for the analyst.
+pub data Invalid { message: Text }
+
+pub fn invalid_at(line: Int, message: Str) -> Invalid {
+  Invalid { message: "line {line}: {message}" }
+}
+
+// Calls `handle` with each row and its line number. Columns are found by the names in the header.
+pub fn each_row<T: csv.Csv + Owned>(text: Str, handle: fn(T, Int) fails Invalid) {
+  var reader = csv.named_reader(text, ',') catch e { fail unreadable(e) }
+
+  // Without this, an empty file or the wrong one could pass for a list with nothing in it.
+  for name in csv.column_names<T>() {
+    if not reader.names.has(name) { fail Invalid { message: "the header has no column {name}" } }
+  }
+
+  while (reader.next() catch e { fail unreadable(e) }) {
+    row = reader.decode<T>() catch e { fail invalid_at(e.line, "{e.column} {e.message}") }
+    handle(row, reader.line)
+  }
+}
+
+fn unreadable(error: csv.ParseError) -> Invalid { invalid_at(error.line, "{error.kind.message()}") }
