@@ -1,11 +1,12 @@
 // The formats of the analyst's files. Every name and number is checked here, as it comes in.
 import csv { Csv }
+import ./catalog { Catalog, Day, Storm, YearNumber }
 import ./contracts { Layer, Policy, Tower }
 import ./curves { Curve, Percent, Point, Wind }
 import ./money { Amount }
 import ./portfolio { Account, Portfolio, Site }
 import ./rows { Invalid, each_row, invalid_at }
-import ./wind { Latitude, Longitude, Position }
+import ./wind { Latitude, Longitude, Position, Radius, Speed, TrackPoint }
 
 type Name = Text where not it.is_blank(), "can't be blank"
 
@@ -28,6 +29,18 @@ data SiteRow {
 }
 
 SiteRow is Csv
+
+data TrackRow {
+  storm: Name,
+  year: YearNumber,
+  day: Day,
+  latitude: Latitude,
+  longitude: Longitude,
+  wind_kmh: Speed,
+  radius_km: Radius,
+}
+
+TrackRow is Csv
 
 pub fn read_curves(text: Str) -> Map<Text, Curve> {
   var points_by_name = Map<Text, List<Point>>()
@@ -103,6 +116,30 @@ pub fn read_sites(
   })
 
   Portfolio.new(accounts, named_curves.values(), sites)
+}
+
+// Rows with the same name are one storm wherever they are in the file, so that it can't strike
+// twice.
+pub fn read_storms(text: Str, year_count: YearNumber) -> Catalog {
+  var storms = Map<Text, Storm>()
+  each_row<TrackRow>(text, (row, line) => {
+    if row.year > year_count {
+      fail invalid_at(line, "year {row.year} is past the catalog's last, which is {year_count}")
+    }
+
+    edit storm = storms.get_or_insert_by(row.storm, () => {
+      Storm { name: row.storm, year: row.year, day: row.day, track: [] }
+    })
+
+    if storm.year != row.year or storm.day != row.day {
+      fail invalid_at(line, "storm {storm.name} is already on day {storm.day} of year {storm.year}")
+    }
+
+    center = Position.at(row.latitude, row.longitude)
+    storm.track.push(TrackPoint.new(center, row.wind_kmh, row.radius_km))
+  })
+
+  Catalog.new(year_count, storms.values())
 }
 
 fn add_new_name(edit names: Set<Text>, kind: Str, name: Str, line: Int) {

@@ -1,6 +1,7 @@
 const curves_header = "curve,wind_kmh,damage_percent\n"
 const policies_header = "account,deductible,limit\n"
 const layers_header = "layer,attachment,event_limit,yearly_cap\n"
+const storms_header = "storm,year,day,latitude,longitude,wind_kmh,radius_km\n"
 
 fn problem_in(read_file: fn() fails Invalid) -> Text {
   read_file() catch e { return e.message }
@@ -17,6 +18,10 @@ fn policies_problem(text: Str) -> Text {
 
 fn layers_problem(lines: Str) -> Text {
   problem_in(() => { _ = read_layers(layers_header + lines) })
+}
+
+fn storms_problem(lines: Str) -> Text {
+  problem_in(() => { _ = read_storms(storms_header + lines, 10) })
 }
 
 fn sites_problem(lines: Str) -> Text {
@@ -74,4 +79,21 @@ test "bad sites" {
   expect sites_problem("s,ann,0,NaN,1,wood") == "line 2: longitude must be from -180 to 360"
   expect sites_problem("s,ann,0,0,1000000000000000000,wood\nt,ann,0,0,1,wood")
     == "line 3: the sites are worth more than 10^18 in all"
+}
+
+test "rows with one name are one storm, even when they're apart" {
+  catalog = read_storms(storms_header + "a,3,9,0,0,99,30\nb,3,8,0,0,99,30\na,3,9,1,1,99,30", 10)
+  expect catalog.seasons[0].storms.map(storm => (storm.name, storm.track.size))
+    == [("b", 1), ("a", 2)]
+}
+
+test "bad storms" {
+  expect storms_problem("a,11,1,0,0,99,30")
+    == "line 2: year 11 is past the catalog's last, which is 10"
+  expect storms_problem("a,0,1,0,0,99,30") == "line 2: year must be at least 1"
+  expect storms_problem("a,1,367,0,0,99,30") == "line 2: day must be from 1 to 366"
+  expect storms_problem("a,1,1,0,0,-1,30") == "line 2: wind_kmh must be from 0 to 1000"
+  expect storms_problem("a,1,1,0,0,99,0") == "line 2: radius_km must be from 0.1 to 10000"
+  expect storms_problem("a,1,5,0,0,99,30\na,{each("2,5", "1,6")},0,0,99,30")
+    == "line 3: storm a is already on day 5 of year 1"
 }

@@ -1,0 +1,81 @@
+// These tests run the real main on a simulated machine.
+import server/scenarios { CommandResult, run_command, write_file }
+
+// The port and the mill are far apart, and each km/h over 100 destroys 0.5% of a site.
+const sites = """
+  site,account,latitude,longitude,value,curve
+  dock,Port,25,-80,6000,plain
+  crane,Port,25,-80,4000,plain
+  mill,Mill,25.1,-80,5000,plain
+  barn,Farm,45,-100,2000,plain
+  """
+
+const storms = """
+  storm,year,day,latitude,longitude,wind_kmh,radius_km
+  Cleo,3,250,25,-80,200,30
+  Bram,3,200,25,-80,180,30
+  Bram,3,200,25,-80.1,160,30
+  Dora,7,100,45,-100,300,30
+  Ezra,8,240,25,-80,150,30
+  Fay,9,240,0,0,250,30
+  """
+
+const files = "--sites sites --curves curves --policies policies --layers layers --storms storms"
+
+fn with_tool(scene: fn()) {
+  scenarios.run(
+    main,
+    autostart: false,
+    files: [
+      ("sites", sites),
+      ("curves", "curve,wind_kmh,damage_percent\nplain,100,0\nplain,300,100"),
+      ("policies", "account,deductible,limit\nPort,500,4000\nMill,0,5000\nFarm,100,2000"),
+      (
+        "layers",
+        "layer,attachment,event_limit,yearly_cap\nlow,2000,2000,3000\nhigh,4000,9000,9000",
+      ),
+      ("storms", storms),
+    ],
+    scene,
+  )
+}
+
+test "the ledger has each storm's loss, in date order" with scenarios {
+  with_tool(() => {
+    expect run_command("{files} --years 10") == CommandResult {
+      stdout: """
+        year,day,storm,damage,owner,insurer,reinsurer,layer low,layer high
+        3,200,Bram,6000,500,2000,3500,2000,1500
+        3,250,Cleo,7500,1000,3000,3500,1000,2500
+        7,100,Dora,2000,100,1900,0,0,0
+        8,240,Ezra,3750,500,2000,1250,1250,0
+        9,240,Fay,0,0,0,0,0,0
+
+        """,
+    }
+  })
+}
+
+test "a mistake in a file is reported with its line, and nothing is printed" with scenarios {
+  with_tool(() => {
+    expect run_command("{files} --years 8") == CommandResult {
+      exit_code: 1,
+      stderr: "stormloss: storms: line 7: year 9 is past the catalog's last, which is 8\n",
+    }
+
+    write_file("layers", "")
+    expect run_command("{files} --years 10") == CommandResult {
+      exit_code: 1,
+      stderr: "stormloss: layers: the header has no column layer\n",
+    }
+  })
+}
+
+test "a missing file or option exits with 2" with scenarios {
+  with_tool(() => {
+    expect run_command("{files}.csv --years 10")
+      == CommandResult { exit_code: 2, stderr: "stormloss: storms.csv: no such file or folder\n" }
+    expect run_command(files).exit_code == 2
+    expect run_command("{files} --years 0").exit_code == 2
+  })
+}
