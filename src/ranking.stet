@@ -1,0 +1,91 @@
+// Ranks the years from worst to best, and reads off the loss at a given rarity.
+import ./catalog { YearNumber }
+import ./ledger { Year }
+import ./money { Loss, Total }
+
+// Which part of a year's loss makes it bad.
+pub table Measure | title: Str {
+  damage          | "total damage"
+  owner           | "the owners' loss"
+  insurer         | "the insurer's loss"
+  reinsurer       | "the reinsurer's loss"
+}
+
+pub fn Measure.of(self, loss: Loss) -> Total {
+  match self {
+    :damage => loss.damage
+    :owner => loss.owner
+    :insurer => loss.insurer
+    :reinsurer => loss.reinsurer
+  }
+}
+
+// The R of "1 in R years".
+pub type Period = Int where it >= 1, "must be at least 1"
+
+// `season` is a position in the catalog's seasons, and in the years that were run from them.
+pub data RankedYear { season: Size, number: YearNumber, loss: Loss }
+
+// `worst_first` has the years with storms. The rest of `year_count` come after them, with no loss.
+pub type Ranking {
+  pub readonly measure: Measure,
+  pub readonly year_count: YearNumber,
+  pub readonly worst_first: List<RankedYear>,
+}
+  claim every i in 0..@worst_first.size {
+    every j in i..@worst_first.size {
+      @measure.of(@worst_first[i].loss) >= @measure.of(@worst_first[j].loss)
+    }
+  }
+
+// Caps make many years tie. Then the one with more damage is worse, and then the earlier one.
+pub fn Ranking.new(years: [Year], year_count: YearNumber, measure: Measure) -> Ranking {
+  require years.size <= year_count
+  claim result.year_count == year_count and result.measure == measure
+  claim result.worst_first.size == years.size
+  claim every season, year in years {
+    result.worst_first.has(RankedYear { season, number: year.number, loss: year.loss })
+  }
+
+  var worst_first = List.filled_by(years.size, season => {
+    RankedYear { season, number: years[season].number, loss: years[season].loss }
+  })
+
+  worst_first.sort_by(year => (-measure.of(year.loss), -year.loss.damage, year.number))
+  Ranking { measure, year_count, worst_first }
+}
+
+// The year that stands at 1 in `period`. It's the last of the `rank` worst years, whose losses add
+// up to `tail`. `year` is none if the rank falls among the years without storms.
+pub data Rarity { period: Period, rank: Int, year: YearNumber?, loss: Loss, tail: Loss }
+
+pub fn Ranking.at(self, period: Period) -> Rarity {
+  require period <= @year_count
+
+  // The loss is reached in at least 1 of every `period` years, counting those without storms...
+  claim @years_reaching(@measure.of(result.loss)) * period >= @year_count
+
+  // ...and no greater loss is.
+  claim @years_reaching(@measure.of(result.loss) + 1) * period < @year_count
+
+  rank = @year_count.ceil_div(period)
+  var tail = Loss.zero()
+  for year in @worst(rank) { tail.add(year.loss) }
+  match @worst_first.get(rank - 1) {
+    some(year) => Rarity { period, rank, year: year.number, loss: year.loss, tail }
+    none => Rarity { period, rank, year: none, loss: Loss.zero(), tail }
+  }
+}
+
+// The years with storms among the `rank` worst.
+pub fn Ranking.worst(self, rank: Int) -> [RankedYear] {
+  require rank >= 0
+
+  @worst_first[..min(rank, @worst_first.size)]
+}
+
+// How many of the catalog's years lose at least `amount`.
+spec fn Ranking.years_reaching(self, amount: Int) -> Int {
+  if amount <= 0 { return @year_count }
+  @worst_first.count(year => @measure.of(year.loss) >= amount)
+}
