@@ -5,21 +5,41 @@ import system
 import ./catalog { YearNumber }
 import ./input
 import ./ledger
+import ./ranking { Measure, Period, Ranking }
 import ./report
 import ./rows { Invalid }
 
 // Runs a catalog of storms past a portfolio of insured sites, and reports the worst years.
 // Each file is CSV, with a header that names the columns below.
 data Options {
-  sites: cli.File,     // site, account, latitude, longitude, value, curve
-  curves: cli.File,    // curve, wind_kmh, damage_percent
+  sites: cli.File,  // site, account, latitude, longitude, value, curve
+  curves: cli.File,  // curve, wind_kmh, damage_percent
   policies: cli.File,  // account, deductible, limit
-  layers: cli.File,    // layer, attachment, event_limit, yearly_cap
-  storms: cli.File,    // storm, year, day, latitude, longitude, wind_kmh, radius_km
-  years: YearNumber,   // how many years the catalog covers, counting those without storms
-}
+  layers: cli.File,  // layer, attachment, event_limit, yearly_cap
+  storms: cli.File,  // storm, year, day, latitude, longitude, wind_kmh, radius_km
+  years: YearNumber,  // how many years the catalog covers, counting those without storms
+  rarity: List<Period>,  // report the 1-in-N year (default: 10, 100, 250 and 1000, where they fit)
+  rank_by: Measure = :reinsurer,  // whose loss makes a year bad
+  ledger: Bool,  // print each storm's loss as CSV, in place of the report
+} where rarity.all(period => period <= years), "a --rarity can't be more than --years"
 
-Options is cli.Cli
+Options is cli.Cli { rank_by as "--rank-by" }
+
+const usual_periods: List<Period> = [10, 100, 250, 1000]
+
+// The rarities to report, from the commonest to the rarest.
+fn Options.periods(self) -> List<Period> {
+  var periods = if @rarity.is_empty() {
+    usual_periods.filter(period => period <= @years)
+  } else {
+    @rarity
+  }
+
+  if periods.is_empty() { return [@years] }
+  periods.sort()
+  periods.dedup()
+  periods
+}
 
 // Why a run stopped, and the code to exit with.
 data Stop { exit_code: u8, message: Text }
@@ -39,8 +59,19 @@ fn run(options: Options) {
   catalog = load(options.storms, text => input.read_storms(text, options.years))
 
   years = ledger.run_catalog(catalog, portfolio, tower, cores.count())
-  output = report.ledger_csv(catalog, tower, years)
-  io.with_stdout(print => print(output)) catch e {
+  if options.ledger { return print(report.ledger_csv(catalog, tower, years)) }
+
+  ranking = Ranking.new(years, catalog.year_count, options.rank_by)
+  rarities = options.periods().map(period => ranking.at(period))
+  sections: List<Text> = [
+    report.overview(catalog, portfolio),
+    report.rarity_table(rarities, ranking.measure),
+  ]
+  print(sections.join("\n"))
+}
+
+fn print(output: Str) {
+  io.with_stdout(add => add(output)) catch e {
     fail Stop { exit_code: 3, message: "the output is incomplete: {e.text()}" }
   }
 }

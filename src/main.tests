@@ -40,9 +40,45 @@ fn with_tool(scene: fn()) {
   )
 }
 
+test "the report" with scenarios {
+  with_tool(() => {
+    expect run_command("{files} --years 10 --rarity 10 --rarity 2 --rarity 5 --rarity 2")
+      == CommandResult {
+        stdout: """
+          Catalog: 5 storms in 10 years, 6 of them without a storm
+          Portfolio: 4 sites in 3 accounts, worth 17,000
+
+          Years ranked by the reinsurer's loss
+          Rarity   Rank  Year  Damage  Owner  Insurer  Reinsurer  Tail average
+          1 in 2      5     -       0      0        0          0         1,650
+          1 in 5      2     8   3,750    500    2,000      1,250         4,125
+          1 in 10     1     3  13,500  1,500    5,000      7,000         7,000
+
+          """,
+      }
+  })
+}
+
+fn rarities_in(report_text: Str) -> List<Text> {
+  report_text.lines()
+    .filter(line => line.starts_with("1 in "))
+    .map(line => Text(line.cut_text("  ").0))
+}
+
+test "the usual rarities are those that the catalog is long enough for" with scenarios {
+  with_tool(() => {
+    expect rarities_in(run_command("{files} --years 250").stdout)
+      == ["1 in 10", "1 in 100", "1 in 250"]
+    expect rarities_in(run_command("{files} --years 9").stdout) == ["1 in 9"]
+
+    too_rare = run_command("{files} --years 10 --rarity 11")
+    expect too_rare.exit_code == 2 and too_rare.stderr.contains("can't be more than --years")
+  })
+}
+
 test "the ledger has each storm's loss, in date order" with scenarios {
   with_tool(() => {
-    expect run_command("{files} --years 10") == CommandResult {
+    expect run_command("{files} --years 10 --ledger") == CommandResult {
       stdout: """
         year,day,storm,damage,owner,insurer,reinsurer,layer low,layer high
         3,200,Bram,6000,500,2000,3500,2000,1500

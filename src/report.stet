@@ -1,9 +1,36 @@
 // What the command prints.
 import csv
+import unicode { Align }
 import ./catalog { Catalog }
 import ./contracts { Tower }
 import ./ledger { Year }
 import ./money { Loss, Total }
+import ./portfolio { Portfolio }
+import ./ranking { Measure, Rarity }
+
+const loss_headings: List<Text> = ["Damage", "Owner", "Insurer", "Reinsurer"]
+
+pub fn overview(catalog: Catalog, portfolio: Portfolio) -> Text {
+  quiet_years = catalog.year_count - catalog.seasons.size
+  storms = "{counted(catalog.storm_count(), "storm")} in {counted(catalog.year_count, "year")}"
+  sites =
+    "{counted(portfolio.site_count(), "site")} in {counted(portfolio.accounts.size, "account")}"
+  "Catalog: {storms}, {quiet_years.with_commas()} of them without a storm\n"
+    + "Portfolio: {sites}, worth {portfolio.value().with_commas()}\n"
+}
+
+pub fn rarity_table(rarities: [Rarity], measure: Measure) -> Text {
+  headings: List<Text> = ["Rarity", "Rank", "Year"]
+  var lines: List<List<Text>> = [headings + loss_headings + ["Tail average"]]
+  for rarity in rarities {
+    year = if rarity.year is some(number) { "{number}" } else { "-" }
+    labels: List<Text> = ["1 in {rarity.period.with_commas()}", rarity.rank.with_commas(), year]
+    average = rounded_ratio(measure.of(rarity.tail), rarity.rank)
+    lines.push(labels + loss_cells(rarity.loss) + [with_commas(average)])
+  }
+
+  "Years ranked by {measure.title}\n{aligned(lines)}"
+}
 
 // A CSV row for each storm, in date order. `years` are those that were run from `catalog`.
 pub fn ledger_csv(catalog: Catalog, tower: Tower, years: [Year]) -> Text {
@@ -29,3 +56,29 @@ pub fn ledger_csv(catalog: Catalog, tower: Tower, years: [Year]) -> Text {
 }
 
 fn columns(loss: Loss) -> [Total; 4] { [loss.damage, loss.owner, loss.insurer, loss.reinsurer] }
+
+fn loss_cells(loss: Loss) -> List<Text> { columns(loss).map(amount => with_commas(amount)) }
+
+// The first column is aligned left, and the numbers after it right.
+fn aligned(lines: [List<Text>]) -> Text {
+  alignments = List.filled_by(lines[0].size, i => if i == 0 { Align.left } else { Align.right })
+  unicode.format_table(lines, alignments)
+}
+
+fn rounded_ratio(dividend: Total, divisor: Total) -> Total {
+  require divisor > 0
+
+  (2 * dividend + divisor) / (2 * divisor)
+}
+
+fn counted(count: Int, noun: Str) -> Text {
+  "{count.with_commas()} {noun}{if count == 1 { "" } else { "s" }}"
+}
+
+// Only an Int has a method for this, and a total can be larger.
+fn with_commas(amount: Total) -> Text {
+  if Int.of(amount) is some(small) { return small.with_commas() }
+  "{with_commas(amount / 1000)},{Int(amount % 1000).zero_pad(3)}"
+}
+
+expect with_commas(100_000_000_000_000_000_007) == "100,000,000,000,000,000,007"
