@@ -3,6 +3,7 @@ import cores
 import io
 import system
 import ./catalog { YearNumber }
+import ./drivers
 import ./input
 import ./ledger
 import ./ranking { Measure, Period, Ranking }
@@ -20,6 +21,7 @@ data Options {
   years: YearNumber,  // how many years the catalog covers, counting those without storms
   rarity: List<Period>,  // report the 1-in-N year (default: 10, 100, 250 and 1000, where they fit)
   rank_by: Measure = :reinsurer,  // whose loss makes a year bad
+  top: Size = 10,  // how many accounts to list for each rarity
   ledger: Bool,  // print each storm's loss as CSV, in place of the report
 } where rarity.all(period => period <= years), "a --rarity can't be more than --years"
 
@@ -58,15 +60,22 @@ fn run(options: Options) {
   portfolio = load(options.sites, text => input.read_sites(text, accounts, curves))
   catalog = load(options.storms, text => input.read_storms(text, options.years))
 
-  years = ledger.run_catalog(catalog, portfolio, tower, cores.count())
+  core_count = cores.count()
+  years = ledger.run_catalog(catalog, portfolio, tower, core_count)
   if options.ledger { return print(report.ledger_csv(catalog, tower, years)) }
 
   ranking = Ranking.new(years, catalog.year_count, options.rank_by)
   rarities = options.periods().map(period => ranking.at(period))
-  sections: List<Text> = [
+  found =
+    drivers.find_drivers(catalog, portfolio, years, ranking, rarities, options.top, core_count)
+  var sections: List<Text> = [
     report.overview(catalog, portfolio),
     report.rarity_table(rarities, ranking.measure),
   ]
+  for i, rarity in rarities {
+    sections.push(report.drivers_table(rarity, found[i], ranking.measure))
+  }
+
   print(sections.join("\n"))
 }
 

@@ -1,7 +1,8 @@
 // These tests run the real main on a simulated machine.
 import server/scenarios { CommandResult, run_command, write_file }
 
-// The port and the mill are far apart, and each km/h over 100 destroys 0.5% of a site.
+// The mill is beside the port, and the farm is far away. Each km/h over 100 destroys 0.5% of a
+// site.
 const sites = """
   site,account,latitude,longitude,value,curve
   dock,Port,25,-80,6000,plain
@@ -54,14 +55,55 @@ test "the report" with scenarios {
           1 in 5      2     8   3,750    500    2,000      1,250         4,125
           1 in 10     1     3  13,500  1,500    5,000      7,000         7,000
 
+          1 in 2: accounts' losses in the 5 worst years
+          Account   Damage  Owner  Insurer  Reinsurer   Share
+          Port      11,500  2,000    4,348      5,152   62.4%
+          Mill       5,750      0    2,652      3,098   37.6%
+          (others)   2,000    100    1,900          0    0.0%
+          (all)     19,250  2,100    8,900      8,250  100.0%
+
+          1 in 5: accounts' losses in the 2 worst years
+          Account  Damage  Owner  Insurer  Reinsurer   Share
+          Port     11,500  2,000    4,348      5,152   62.4%
+          Mill      5,750      0    2,652      3,098   37.6%
+          (all)    17,250  2,000    7,000      8,250  100.0%
+
+          1 in 10: accounts' losses in the worst year
+          Account  Damage  Owner  Insurer  Reinsurer   Share
+          Port      9,000  1,500    3,118      4,382   62.6%
+          Mill      4,500      0    1,882      2,618   37.4%
+          (all)    13,500  1,500    5,000      7,000  100.0%
+
           """,
       }
   })
 }
 
+test "another measure, and fewer accounts" with scenarios {
+  with_tool(() => {
+    output = run_command("{files} --years 10 --rarity 5 --rank-by insurer --top 1").stdout
+    expect output.contains("Years ranked by the insurer's loss\n")
+    expect output.ends_with("""
+      Account   Damage  Owner  Insurer  Reinsurer   Share
+      Port      11,500  2,000    4,348      5,152   62.1%
+      (others)   5,750      0    2,652      3,098   37.9%
+      (all)     17,250  2,000    7,000      8,250  100.0%
+
+      """)
+  })
+}
+
+test "with no layers, no account drives the reinsurer's loss" with scenarios {
+  with_tool(() => {
+    write_file("layers", "layer,attachment,event_limit,yearly_cap")
+    expect run_command("{files} --years 10").stdout
+      .ends_with("No account adds to the reinsurer's loss.\n")
+  })
+}
+
 fn rarities_in(report_text: Str) -> List<Text> {
   report_text.lines()
-    .filter(line => line.starts_with("1 in "))
+    .filter(line => line.starts_with("1 in ") and not line.has(':'))
     .map(line => Text(line.cut_text("  ").0))
 }
 

@@ -3,6 +3,7 @@ import csv
 import unicode { Align }
 import ./catalog { Catalog }
 import ./contracts { Tower }
+import ./drivers { Drivers }
 import ./ledger { Year }
 import ./money { Loss, Total }
 import ./portfolio { Portfolio }
@@ -30,6 +31,37 @@ pub fn rarity_table(rarities: [Rarity], measure: Measure) -> Text {
   }
 
   "Years ranked by {measure.title}\n{aligned(lines)}"
+}
+
+pub fn drivers_table(rarity: Rarity, drivers: Drivers, measure: Measure) -> Text {
+  span = if rarity.rank == 1 {
+    "the worst year"
+  } else {
+    "the {rarity.rank.with_commas()} worst years"
+  }
+
+  title = "1 in {rarity.period.with_commas()}: accounts' losses in {span}\n"
+  whole = measure.of(rarity.tail)
+  if whole == 0 { return title + "No account adds to {measure.title}.\n" }
+
+  headings: List<Text> = ["Account"]
+  var lines: List<List<Text>> = [headings + loss_headings + ["Share"]]
+  for driver in drivers.top {
+    lines.push(account_line(driver.account, driver.loss, measure, whole))
+  }
+
+  if drivers.others.damage > 0 {
+    lines.push(account_line("(others)", drivers.others, measure, whole))
+  }
+
+  lines.push(account_line("(all)", rarity.tail, measure, whole))
+  title + aligned(lines)
+}
+
+fn account_line(name: Str, loss: Loss, measure: Measure, whole: Total) -> List<Text> {
+  tenths = rounded_ratio(1000 * measure.of(loss), whole)
+  label: List<Text> = [name]
+  label + loss_cells(loss) + ["{tenths / 10}.{tenths % 10}%"]
 }
 
 // A CSV row for each storm, in date order. `years` are those that were run from `catalog`.
