@@ -56,23 +56,23 @@ test "the report" with scenarios {
           1 in 10     1     3  13,500  1,500    5,000      7,000         7,000
 
           1 in 2: accounts' losses in the 5 worst years
-          Account   Damage  Owner  Insurer  Reinsurer   Share
-          Port      11,500  2,000    4,348      5,152   62.4%
-          Mill       5,750      0    2,652      3,098   37.6%
-          (others)   2,000    100    1,900          0    0.0%
-          (all)     19,250  2,100    8,900      8,250  100.0%
+          Account   Damage  Owner  Insurer  Reinsurer    Share
+          Port      11,500  2,000    4,348      5,152   62.45%
+          Mill       5,750      0    2,652      3,098   37.55%
+          (others)   2,000    100    1,900          0    0.00%
+          (all)     19,250  2,100    8,900      8,250  100.00%
 
           1 in 5: accounts' losses in the 2 worst years
-          Account  Damage  Owner  Insurer  Reinsurer   Share
-          Port     11,500  2,000    4,348      5,152   62.4%
-          Mill      5,750      0    2,652      3,098   37.6%
-          (all)    17,250  2,000    7,000      8,250  100.0%
+          Account  Damage  Owner  Insurer  Reinsurer    Share
+          Port     11,500  2,000    4,348      5,152   62.45%
+          Mill      5,750      0    2,652      3,098   37.55%
+          (all)    17,250  2,000    7,000      8,250  100.00%
 
           1 in 10: accounts' losses in the worst year
-          Account  Damage  Owner  Insurer  Reinsurer   Share
-          Port      9,000  1,500    3,118      4,382   62.6%
-          Mill      4,500      0    1,882      2,618   37.4%
-          (all)    13,500  1,500    5,000      7,000  100.0%
+          Account  Damage  Owner  Insurer  Reinsurer    Share
+          Port      9,000  1,500    3,118      4,382   62.60%
+          Mill      4,500      0    1,882      2,618   37.40%
+          (all)    13,500  1,500    5,000      7,000  100.00%
 
           """,
       }
@@ -84,10 +84,10 @@ test "another measure, and fewer accounts" with scenarios {
     output = run_command("{files} --years 10 --rarity 5 --rank-by insurer --top 1").stdout
     expect output.contains("Years ranked by the insurer's loss\n")
     expect output.ends_with("""
-      Account   Damage  Owner  Insurer  Reinsurer   Share
-      Port      11,500  2,000    4,348      5,152   62.1%
-      (others)   5,750      0    2,652      3,098   37.9%
-      (all)     17,250  2,000    7,000      8,250  100.0%
+      Account   Damage  Owner  Insurer  Reinsurer    Share
+      Port      11,500  2,000    4,348      5,152   62.11%
+      (others)   5,750      0    2,652      3,098   37.89%
+      (all)     17,250  2,000    7,000      8,250  100.00%
 
       """)
   })

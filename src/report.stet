@@ -59,9 +59,9 @@ pub fn drivers_table(rarity: Rarity, drivers: Drivers, measure: Measure) -> Text
 }
 
 fn account_line(name: Str, loss: Loss, measure: Measure, whole: Total) -> List<Text> {
-  tenths = rounded_ratio(1000 * measure.of(loss), whole)
+  hundredths = Int(rounded_ratio(10_000 * measure.of(loss), whole))
   label: List<Text> = [name]
-  label + loss_cells(loss) + ["{tenths / 10}.{tenths % 10}%"]
+  label + loss_cells(loss) + ["{hundredths / 100}.{(hundredths % 100).zero_pad(2)}%"]
 }
 
 // A CSV row for each storm, in date order. `years` are those that were run from `catalog`.
