@@ -1,5 +1,7 @@
 // These tests run the real main on a simulated machine.
+import random
 import server/scenarios { CommandResult, run_command, write_file }
+import ./model { World }
 
 // The mill is beside the port, and the farm is far away. Each km/h over 100 destroys 0.5% of a
 // site.
@@ -155,5 +157,32 @@ test "a missing file or option exits with 2" with scenarios {
       == CommandResult { exit_code: 2, stderr: "stormloss: storms.csv: no such file or folder\n" }
     expect run_command(files).exit_code == 2
     expect run_command("{files} --years 0").exit_code == 2
+  })
+}
+
+// The report's rows for a rarity and for single accounts, in the model's form.
+fn report_rows(report_text: Str) -> List<Text> {
+  report_text.replace(",", "").lines().filter_map(line => {
+    words = line.words().list()
+    if line.starts_with("1 in ") and not line.has(':') { return words.join(" ") }
+    if line.starts_with("A") and line.ends_with("%") { words[..5].join(" ") } else { none }
+  })
+}
+
+test "the command agrees with a plain model, whatever the order of the rows" (seed: u32)
+    with scenarios {
+  var rng = random.new(seed)
+  world = World.draw(edit rng)
+  period = 1 + rng.below(world.years)
+  part = rng.below(4)
+  measure = ["damage", "owner", "insurer", "reinsurer"][part]
+  with_tool(() => {
+    for (name, text) in world.files(edit rng) { write_file("./{name}", text) }
+    command = "{files} --years {world.years}"
+    ledger_text = run_command("{command} --ledger").stdout
+    expect ledger_text.lines()[1..].map(line => Text(line)) == world.ledger()
+
+    report_text = run_command("{command} --rarity {period} --rank-by {measure}").stdout
+    expect report_rows(report_text) == world.report(period, part)
   })
 }

@@ -1,0 +1,244 @@
+// A slow, plain model of README.md's rules, with small random worlds to try it on. It shares no
+// code with the program.
+import random { Rng }
+
+data Place { latitude: F64, longitude: F64 }
+data Site { place: Place, account: Int, value: Int, curve: Int }
+data Policy { deductible: Int, limit: Int }
+data Layer { attachment: Int, event_limit: Int, yearly_cap: Int }
+data Point { place: Place, wind: F64, radius: F64 }
+data Storm { name: Text, year: Int, day: Int, track: List<Point> }
+
+// Account n is named An, and has policy n. A curve is a list of winds and whole percents.
+pub type World {
+  pub years: Int,
+  curves: List<List<(Int, Int)>>,
+  policies: List<Policy>,
+  layers: List<Layer>,
+  sites: List<Site>,
+  storms: List<Storm>,
+}
+
+// Damage, and then the owner's, the insurer's and the reinsurer's parts.
+type Parts = [Int; 4]
+
+data Outcome { storm: Storm, by_account: List<Parts>, payments: List<Int> }
+
+fn peak_wind(site: Place, track: [Point]) -> F64 {
+  var peak = 0.0
+  for point in track {
+    north = ((site.latitude - point.place.latitude).to_radians() / 2.0).sin()
+    east = ((site.longitude - point.place.longitude).to_radians() / 2.0).sin()
+    narrowing = site.latitude.to_radians().cos() * point.place.latitude.to_radians().cos()
+    distance = 2.0 * 6371.0 * (north * north + narrowing * east * east).sqrt()
+    peak = max(peak, point.wind * (point.radius / max(distance, point.radius)).sqrt())
+  }
+
+  peak
+}
+
+fn nearest(dividend: Int, divisor: Int) -> Int { (2 * dividend + divisor) / (2 * divisor) }
+
+fn World.damage(self, site: Site, storm: Storm) -> Int {
+  wind = peak_wind(site.place, storm.track).round().to_int() else panic("a wind is finite")
+  curve = @curves[site.curve]
+  (low, low_percent) = curve.last_where(point => point.0 <= wind) else return 0
+  (high, high_percent) = curve.first_where(point => point.0 > wind) else (wind + 1, low_percent)
+  weighted = low_percent * (high - wind) + high_percent * (wind - low)
+  nearest(site.value * nearest(weighted * 10_000, high - low), 1_000_000)
+}
+
+fn World.outcomes(self) -> List<Outcome> {
+  var outcomes = List<Outcome>()
+  for storm in @storms.sorted_by(storm => (storm.year, storm.day, storm.name[..])) {
+    var damage = List.filled(@policies.size, 0)
+    for site in @sites { damage[site.account] += @damage(site, storm) }
+    insured = List.filled_by(
+      damage.size,
+      a => (damage[a] - @policies[a].deductible).clamp(0, @policies[a].limit),
+    )
+
+    earlier = outcomes.filter(outcome => outcome.storm.year == storm.year)
+    payments = List.filled_by(@layers.size, l => {
+      layer = @layers[l]
+      cap_left = layer.yearly_cap - earlier.sum(outcome => outcome.payments[l])
+      (insured.sum() - layer.attachment).clamp(0, min(layer.event_limit, cap_left))
+    })
+
+    so_far = List.filled_by(
+      damage.size + 1,
+      a => payments.sum() * insured[..a].sum() / max(insured.sum(), 1),
+    )
+    by_account = List<Parts>.filled_by(damage.size, a => {
+      recovered = so_far[a + 1] - so_far[a]
+      [damage[a], damage[a] - insured[a], insured[a] - recovered, recovered]
+    })
+
+    outcomes.push(Outcome { storm, by_account, payments })
+  }
+
+  outcomes
+}
+
+fn total(all: [Parts]) -> Parts {
+  [all.sum(p => p[0]), all.sum(p => p[1]), all.sum(p => p[2]), all.sum(p => p[3])]
+}
+
+fn joined(numbers: [Int], separator: Str) -> Text { numbers.map(n => "{n}").join(separator) }
+
+// The ledger's rows, without the header.
+pub fn World.ledger(self) -> List<Text> {
+  @outcomes().map(outcome => {
+    storm = outcome.storm
+    amounts = copy total(outcome.by_account)[..]
+    "{storm.year},{storm.day},{storm.name},{joined(amounts + outcome.payments, ",")}"
+  })
+}
+
+// The report's row for 1 in `period`, and then its rows for single accounts, without their shares.
+// `part` is the position in Parts that years are ranked by.
+pub fn World.report(self, period: Int, part: Int) -> List<Text> {
+  outcomes = @outcomes()
+  var years = List.filled_by(@years, y => {
+    (
+      y + 1,
+      total(outcomes.filter(one => one.storm.year == y + 1).map(one => total(one.by_account))),
+    )
+  })
+
+  quiet =
+    List.filled_by(@years, y => y + 1).filter(year => not @storms.any(storm => storm.year == year))
+  years.sort_by(((year, parts)) => (-parts[part], -parts[0], quiet.has(year), year))
+
+  var rank = 1
+  while rank * period < @years { rank += 1 }
+  worst = years[..rank]
+  (year, parts) = worst[rank - 1]
+  average = nearest(worst.sum(one => one.1[part]), rank)
+  year_name = if quiet.has(year) { "-" } else { "{year}" }
+  var lines: List<Text> = ["1 in {period} {rank} {year_name} {joined(parts, " ")} {average}"]
+
+  in_tail = outcomes.filter(outcome => worst.any(one => one.0 == outcome.storm.year))
+  accounts = List.filled_by(@policies.size, a => (a, total(in_tail.map(one => one.by_account[a]))))
+  for (a, losses) in accounts.sorted_by(((a, losses)) => (-losses[part], a)) {
+    if losses[part] > 0 { lines.push("A{a} {joined(losses, " ")}") }
+  }
+
+  lines
+}
+
+// There are few years, days and accounts, so that ties and spent caps are common.
+pub fn World.draw(edit rng: Rng) -> World {
+  years = 1 + rng.below(8)
+  policies = List.filled_by(1 + rng.below(4), _ => Policy {
+    deductible: rng.below(300),
+    limit: rng.below(3000),
+  })
+
+  curves = List.filled_by(2, _ => draw_curve(edit rng))
+  sites = List.filled_by(rng.below(9), _ => {
+    Site {
+      place: draw_place(edit rng),
+      account: rng.below(policies.size),
+      value: rng.below(5000),
+      curve: rng.below(2),
+    }
+  })
+
+  var layers = List<Layer>(), top = 0
+  for _ in 0..rng.below(4) {
+    layer = Layer {
+      attachment: top + 200 * rng.below(2),
+      event_limit: 1 + rng.below(900),
+      yearly_cap: rng.below(1500),
+    }
+
+    layers.push(layer)
+    top = layer.attachment + layer.event_limit
+  }
+
+  storms = List.filled_by(rng.below(12), n => {
+    Storm {
+      name: "T{n}",
+      year: 1 + rng.below(years),
+      day: 9 + rng.below(3),
+      track: draw_track(sites, edit rng),
+    }
+  })
+
+  World { years, curves, policies, layers, sites, storms }
+}
+
+fn draw_place(edit rng: Rng) -> Place {
+  Place { latitude: rng.float() * 3.0, longitude: 178.0 + rng.float() * 4.0 }
+}
+
+fn draw_curve(edit rng: Rng) -> List<(Int, Int)> {
+  var wind = 40, percent = 0
+  List.filled_by(1 + rng.below(3), _ => {
+    wind += 1 + rng.below(70)
+    percent += rng.below(34)
+    (wind, percent)
+  })
+}
+
+// The program works in single precision, so it may round the other way if a wind is almost exactly
+// between two whole numbers. Such a track is drawn again, and wind.tests covers that case.
+fn draw_track(sites: [Site], edit rng: Rng) -> List<Point> {
+  loop {
+    track = List.filled_by(1 + rng.below(4), _ => {
+      Point {
+        place: draw_place(edit rng),
+        wind: rng.float() * 300.0,
+        radius: 20.0 + rng.float() * 50.0,
+      }
+    })
+
+    if sites.all(site => (peak_wind(site.place, track).floor_mod(1.0) - 0.5).abs() > 0.01) {
+      return track
+    }
+  }
+}
+
+// The name and text of each input file, with its rows in a random order.
+pub fn World.files(self, edit rng: Rng) -> List<(Text, Text)> {
+  var sites = List<Text>()
+  var curves = List<Text>()
+  var policies = List<Text>()
+  var layers = List<Text>()
+  var storms = List<Text>()
+  for n, site in @sites {
+    sites.push(
+      "S{n},A{site.account},{site.place.latitude},{site.place.longitude},{site.value},C{site.curve}"
+    )
+  }
+
+  for n, curve in @curves {
+    for (wind, percent) in curve { curves.push("C{n},{wind},{percent}") }
+  }
+
+  for n, policy in @policies { policies.push("A{n},{policy.deductible},{policy.limit}") }
+  for n, layer in @layers {
+    layers.push("L{n},{layer.attachment},{layer.event_limit},{layer.yearly_cap}")
+  }
+
+  for storm in @storms {
+    for point in storm.track {
+      place = "{point.place.latitude},{point.place.longitude}"
+      storms.push("{storm.name},{storm.year},{storm.day},{place},{point.wind},{point.radius}")
+    }
+  }
+
+  [
+    ("sites", shuffled("site,account,latitude,longitude,value,curve", sites, edit rng)),
+    ("curves", shuffled("curve,wind_kmh,damage_percent", curves, edit rng)),
+    ("policies", shuffled("account,deductible,limit", policies, edit rng)),
+    ("layers", shuffled("layer,attachment,event_limit,yearly_cap", layers, edit rng)),
+    ("storms", shuffled("storm,year,day,latitude,longitude,wind_kmh,radius_km", storms, edit rng)),
+  ]
+}
+
+fn shuffled(header: Str, take lines: List<Text>, edit rng: Rng) -> Text {
+  rng.shuffle(edit lines)
+  "{header}\n{lines.join("\n")}"
+}
