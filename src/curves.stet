@@ -14,7 +14,8 @@ type Millionths = u32 where it <= million
 pub data Point { wind: Wind, damage: Percent }
 
 // The share that's destroyed at every wind, so that a site needs only one lookup.
-pub type Curve { shares: [Millionths; max_wind + 1] }
+// No wind up to `harmless_wind` destroys any.
+pub type Curve { shares: [Millionths; max_wind + 1], pub readonly harmless_wind: Wind }
 
 pub type Flaw = repeated(Wind) | falls(Wind) | damage_in_calm
 
@@ -35,7 +36,8 @@ pub fn Curve.new(take points: List<Point>) -> Curve {
     for wind in point.wind..next.wind { shares[wind] = share_between(point, next, wind) }
   }
 
-  Curve { shares }
+  first_harmful = shares.find_where(share => share > 0) else (max_wind + 1)
+  Curve { shares, harmless_wind: first_harmful - 1 }
 }
 
 fn share_between(low: Point, high: Point, wind: Int) -> Millionths {

@@ -3,19 +3,21 @@ import bitset { BitSet }
 import ./contracts { Policy }
 import ./curves { Curve, Wind }
 import ./money { Amount, max_amount }
-import ./wind { Position, Tile, TileWinds, TrackPoint, tile_size }
+import ./wind { Bounds, Position, Sieve, Tile, TileWinds, TrackPoint, corners, tile_size }
 
 pub data Account { name: Text, policy: Policy }
 
 // `account` and `curve` are positions in the portfolio's lists.
 pub data Site { position: Position, value: Amount, account: u32, curve: u32 }
 
-// Tile t holds the positions of the sites from t * tile_size on.
+// Tile t holds the positions of the sites from t * tile_size on, and bounds t is the box around
+// them.
 pub type Portfolio {
   pub readonly accounts: List<Account>,
   curves: List<Curve>,
   sites: List<Site>,
   tiles: List<Tile>,
+  bounds: List<Bounds>,
 }
 
 // What one storm does to one account, and how much of that its policy pays.
@@ -29,8 +31,40 @@ pub fn Portfolio.new(
   require sites.sum(site => site.value) <= max_amount
   require every site in sites { site.account < accounts.size and site.curve < curves.size }
 
-  tiles = sites.chunks(tile_size).map(group => Tile.new(group.map(site => site.position)))
-  Portfolio { accounts, curves, sites, tiles }
+  group_neighbors(edit sites)
+  var tiles = List<Tile>(), bounds = List<Bounds>()
+  for group in sites.chunks(tile_size) {
+    positions = group.map(site => site.position)
+    harmless_wind =
+      group.map(site => curves[site.curve].harmless_wind).min() else panic("a tile has a site")
+    tiles.push(Tile.new(positions))
+    bounds.push(Bounds.new(positions, harmless_wind))
+  }
+
+  Portfolio { accounts, curves, sites, tiles, bounds }
+}
+
+// Orders the sites so that each tile's are close together, by halving them across their longest
+// side.
+fn group_neighbors(edit sites: [Site]) {
+  if sites.size <= tile_size { return }
+  (low, high) = corners(sites.map(site => site.position))
+  (x, y, z) = (high.x - low.x, high.y - low.y, high.z - low.z)
+  sites.sort_by_int(site => {
+    along = if x >= y and x >= z {
+      site.position.x
+    } else if y >= z {
+      site.position.y
+    } else {
+      site.position.z
+    }
+
+    Int(along.ordered_bits())
+  })
+
+  middle = sites.size.ceil_div(2 * tile_size) * tile_size
+  group_neighbors(edit sites[..middle])
+  group_neighbors(edit sites[middle..])
 }
 
 pub fn Portfolio.site_count(self) -> Size { @sites.size }
@@ -47,9 +81,12 @@ pub fn Portfolio.new_tally(self) -> Tally {
 
 // Returns a claim for each account that the storm damages, in the order of `accounts`.
 pub fn Portfolio.claims(self, track: [TrackPoint], edit tally: Tally) -> List<Claim> {
-  var winds: TileWinds = [0; tile_size]
-  for t, tile in @tiles {
-    tile.find_peaks(track, edit winds)
+  sieve = Sieve.new(track)
+  var winds: TileWinds = [0; tile_size], near = List<TrackPoint>()
+  for t, bounds in @bounds {
+    sieve.select(bounds, edit near)
+    if near.is_empty() { continue }
+    @tiles[t].find_peaks(near, edit winds)
     @add_damage(@sites[t * tile_size..].first_items(tile_size), winds, edit tally)
   }
 

@@ -1,4 +1,6 @@
+import random { Rng }
 import ./curves { Point }
+import ./wind { plain_peak }
 
 const home = Position.at(25.0, -80.0)
 const far_away = Position.at(-25.0, 100.0)
@@ -52,4 +54,47 @@ test "one storm leaves nothing behind for the next" {
     expect portfolio.claims([TrackPoint(center, 300.0, 30.0)], edit tally)
       == [Claim { account, damage: 1000, insured: 900 }]
   }
+}
+
+// Every track point against every site, one site at a time and with nothing ruled out.
+fn plain_damage(sites: [Site], all_curves: [Curve], track: [TrackPoint]) -> List<Int> {
+  sites.map(site => all_curves[site.curve].damage(site.value, plain_peak(site.position, track)))
+}
+
+fn scattered(spread: F64, edit rng: Rng) -> Position {
+  Position.at(20.0 + spread * rng.float(), 175.0 + spread * rng.float())
+}
+
+// Each site is its own account, and each curve jumps, so one km/h at any site changes the answer.
+test "ruling out track points changes no site's damage" (seed: u32) {
+  var rng = random.new(seed)
+  all_curves = List.filled_by(2, _ => {
+    Curve.new([Point { wind: 1 + rng.below(150), damage: 1 }, Point { wind: 400, damage: 100 }])
+  })
+
+  spread = [0.001, 1.0, 12.0][rng.below(3)]
+  sites = List.filled_by(rng.below(5 * tile_size), i => {
+    Site {
+      position: scattered(spread, edit rng),
+      value: 1_000_000,
+      account: u32(i),
+      curve: u32(rng.below(2)),
+    }
+  })
+
+  track = List.filled_by(rng.below(40), _ => {
+    TrackPoint(scattered(12.0, edit rng), F64(rng.below(200)), 5.0 + 60.0 * rng.float())
+  })
+
+  accounts = sites.map(_ => Account { name: "a", policy: Policy { deductible: 0, limit: 0 } })
+  portfolio = Portfolio.new(accounts, all_curves, sites)
+  var tally = portfolio.new_tally(), damage = List.filled(sites.size, 0)
+  for one in portfolio.claims(track, edit tally) { damage[one.account] = one.damage }
+  expect damage == plain_damage(sites, all_curves, track)
+}
+
+test "a wind that only just rounds up to a damaging one isn't ruled out" {
+  portfolio = portfolio_of([(home, 1000, 0)])
+  expect claims_for(portfolio, [100.49]).is_empty()
+  expect claims_for(portfolio, [100.51]) == [Claim { account: 0, damage: 5, insured: 0 }]
 }

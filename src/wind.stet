@@ -3,6 +3,8 @@
 // A track point with wind v and radius R gives v within R of its center, and v * sqrt(R / d) at a
 // greater distance d. The loops work with a wind's "calm", which is 1 / wind^4. That equals
 // max(d^2, R^2) / (R^2 * v^4), so comparing two winds takes no division and no root.
+part reach
+
 import ./curves { Wind, max_wind }
 
 const earth_radius_km = 6371.0

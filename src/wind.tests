@@ -8,6 +8,17 @@ fn peaks(sites: [Position], track: [TrackPoint]) -> List<Int> {
   winds[..sites.size].map(wind => Int(wind))
 }
 
+// One site's peak, with the same single-precision steps as a lane takes.
+pub fn plain_peak(site: Position, track: [TrackPoint]) -> Wind {
+  var peak: Wind = 0
+  for point in track {
+    center = point.center
+    peak = max(peak, wind_of(point.calm(site.x - center.x, site.y - center.y, site.z - center.z)))
+  }
+
+  peak
+}
+
 fn km_east(km: F64) -> Position { Position.at(0.0, km / km_per_degree) }
 
 test "the wind is full within the radius, and halves at four times that" {
