@@ -32,7 +32,7 @@ pub fn find_drivers(
   var workers = List.filled_by(core_count, _ => {
     Worker {
       tally: portfolio.new_tally(),
-      losses: List.filled(portfolio.accounts.size, Loss.zero()),
+      losses: List.filled(portfolio.account_names.size, Loss.zero()),
     }
   })
 
@@ -73,6 +73,7 @@ fn divide_claims(claims: [Claim], recovered: Amount) -> List<Loss> {
 
   claim result.sum(loss => loss.reinsurer) == recovered
 
+  // allow(slow-guard): sharing out goes through the claims anyway.
   shares = share_out(recovered, claims.map(one => one.insured))
   List.filled_by(claims.size, i => Loss.divide(claims[i].damage, claims[i].insured, shares[i]))
 }
@@ -85,7 +86,7 @@ fn leading_accounts(
   top_count: Size,
   tail: Loss,
 ) -> Drivers {
-  var losses = List.filled(portfolio.accounts.size, Loss.zero())
+  var losses = List.filled(portfolio.account_names.size, Loss.zero())
   for worker in workers {
     for account, loss in worker.losses { losses[account].add(loss) }
   }
@@ -98,7 +99,7 @@ fn leading_accounts(
     loss = losses[account]
     all.add(loss)
     if top.size < top_count and measure.of(loss) > 0 {
-      top.push(Driver { account: portfolio.accounts[account].name, loss })
+      top.push(Driver { account: portfolio.account_names[account], loss })
     } else {
       others.add(loss)
     }

@@ -115,6 +115,7 @@ pub fn read_sites(
     sites.push(Site { position, value: row.value, account, curve })
   })
 
+  // allow(slow-guard): it runs once.
   Portfolio.new(accounts, named_curves.values(), sites)
 }
 
@@ -139,6 +140,7 @@ pub fn read_storms(text: Str, year_count: YearNumber) -> Catalog {
     storm.track.push(TrackPoint.new(center, row.wind_kmh, row.radius_km))
   })
 
+  // allow(slow-guard): it runs once.
   Catalog.new(year_count, storms.values())
 }
 

@@ -1,5 +1,6 @@
 // The insured sites, and what a storm does to each account that owns them.
-import bitset { BitSet }
+import hint
+import masks
 import ./contracts { Policy }
 import ./curves { Curve, Wind }
 import ./money { Amount, max_amount }
@@ -10,14 +11,22 @@ pub data Account { name: Text, policy: Policy }
 // `account` and `curve` are positions in the portfolio's lists.
 pub data Site { position: Position, value: Amount, account: u32, curve: u32 }
 
+// A site without its position, so that the busiest loop reads half as much.
+data Stake { value: Amount, account: u32, curve: u32 }
+
+// A region is this many tiles in a row, which a distant storm can pass over all at once.
+const region_size = 16
+
 // Tile t holds the positions of the sites from t * tile_size on, and bounds t is the box around
 // them.
 pub type Portfolio {
-  pub readonly accounts: List<Account>,
+  pub readonly account_names: List<Text>,
+  policies: List<Policy>,
   curves: List<Curve>,
-  sites: List<Site>,
+  stakes: List<Stake>,
   tiles: List<Tile>,
   bounds: List<Bounds>,
+  regions: List<Bounds>,
 }
 
 // What one storm does to one account, and how much of that its policy pays.
@@ -32,16 +41,25 @@ pub fn Portfolio.new(
   require every site in sites { site.account < accounts.size and site.curve < curves.size }
 
   group_neighbors(edit sites)
-  var tiles = List<Tile>(), bounds = List<Bounds>()
-  for group in sites.chunks(tile_size) {
-    positions = group.map(site => site.position)
-    harmless_wind =
-      group.map(site => curves[site.curve].harmless_wind).min() else panic("a tile has a site")
-    tiles.push(Tile.new(positions))
-    bounds.push(Bounds.new(positions, harmless_wind))
+  Portfolio {
+    account_names: accounts.map(account => account.name),
+    policies: accounts.map(account => account.policy),
+    stakes: sites.map(site => Stake {
+      value: site.value,
+      account: site.account,
+      curve: site.curve,
+    }),
+    tiles: sites.chunks(tile_size).map(group => Tile.new(group.map(site => site.position))),
+    bounds: sites.chunks(tile_size).map(group => bounds_of(group, curves)),
+    regions: sites.chunks(region_size * tile_size).map(group => bounds_of(group, curves)),
+    curves,
   }
+}
 
-  Portfolio { accounts, curves, sites, tiles, bounds }
+fn bounds_of(sites: [Site], curves: [Curve]) -> Bounds {
+  harmless_wind =
+    sites.map(site => curves[site.curve].harmless_wind).min() else panic("a group has a site")
+  Bounds.new(sites.map(site => site.position), harmless_wind)
 }
 
 // Orders the sites so that each tile's are close together, by halving them across their longest
@@ -67,47 +85,59 @@ fn group_neighbors(edit sites: [Site]) {
   group_neighbors(edit sites[middle..])
 }
 
-pub fn Portfolio.site_count(self) -> Size { @sites.size }
+pub fn Portfolio.site_count(self) -> Size { @stakes.size }
 
-pub fn Portfolio.value(self) -> Amount { @sites.sum(site => site.value) }
+pub fn Portfolio.value(self) -> Amount { @stakes.sum(stake => stake.value) }
 
 // Room to add up a storm's damage by account. It's empty between storms, so that a storm takes time
-// only for the accounts that it hits.
-pub type Tally { damage: List<Amount>, hit: BitSet }
+// only for the accounts that it hits. `hit` has a bit for each account.
+pub type Tally { damage: List<Amount>, hit: List<u64> }
 
 pub fn Portfolio.new_tally(self) -> Tally {
-  Tally { damage: List.filled(@accounts.size, 0), hit: BitSet.new() }
+  Tally {
+    damage: List.filled(@policies.size, 0),
+    hit: List.filled(@policies.size.ceil_div(64), u64(0)),
+  }
 }
 
-// Returns a claim for each account that the storm damages, in the order of `accounts`.
+// Returns a claim for each account that the storm damages, in the order of `account_names`.
 pub fn Portfolio.claims(self, track: [TrackPoint], edit tally: Tally) -> List<Claim> {
   sieve = Sieve.new(track)
   var winds: TileWinds = [0; tile_size], near = List<TrackPoint>()
-  for t, bounds in @bounds {
-    sieve.select(bounds, edit near)
+  for r, region in @regions {
+    sieve.select(region, edit near)
     if near.is_empty() { continue }
-    @tiles[t].find_peaks(near, edit winds)
-    @add_damage(@sites[t * tile_size..].first_items(tile_size), winds, edit tally)
+    for t in r * region_size..min((r + 1) * region_size, @tiles.size) {
+      sieve.select(@bounds[t], edit near)
+      if near.is_empty() { continue }
+      @tiles[t].find_peaks(near, edit winds)
+      tally.add(@stakes[t * tile_size..].first_items(tile_size), @curves, winds)
+    }
   }
 
   var claims = List<Claim>()
-  for account in tally.hit.iter() {
-    damage = replace(edit tally.damage[account], 0)
-    claims.push(Claim { account, damage, insured: @accounts[account].policy.payment(damage) })
+  for word in 0..tally.hit.size {
+    var bits = replace(edit tally.hit[word], 0)
+    while bits != 0 {
+      account = 64 * word + masks.first_set_bit(bits)
+      bits = masks.clear_first_set_bit(bits)
+      damage = replace(edit tally.damage[account], 0)
+      claims.push(Claim { account, damage, insured: @policies[account].payment(damage) })
+    }
   }
 
-  tally.hit.clear()
   claims
 }
 
-fn Portfolio.add_damage(self, sites: [Site], winds: TileWinds, edit tally: Tally) {
-  require sites.size <= tile_size
+fn Tally.add(edit self, stakes: [Stake], curves: [Curve], winds: TileWinds) {
+  require stakes.size <= tile_size
 
-  for lane, site in sites {
-    damage = @curves[site.curve].damage(site.value, Wind(winds[lane]))
-    if damage > 0 {
-      tally.damage[site.account] += damage
-      tally.hit.add(site.account)
-    }
+  hint.no_inline()  // By itself, the loop keeps its values in registers.
+
+  // There's no branch, since it's hard to predict which sites near a storm's edge are damaged.
+  for lane, stake in stakes {
+    damage = curves[stake.curve].damage(stake.value, winds[lane])
+    @damage[stake.account] += damage
+    @hit[stake.account / 64] |= u64(damage > 0) << Int(stake.account % 64)
   }
 }

@@ -66,14 +66,12 @@ fn scattered(spread: F64, edit rng: Rng) -> Position {
 }
 
 // Each site is its own account, and each curve jumps, so one km/h at any site changes the answer.
-test "ruling out track points changes no site's damage" (seed: u32) {
-  var rng = random.new(seed)
+fn expect_plain_damage(site_count: Size, spread: F64, edit rng: Rng) {
   all_curves = List.filled_by(2, _ => {
     Curve.new([Point { wind: 1 + rng.below(150), damage: 1 }, Point { wind: 400, damage: 100 }])
   })
 
-  spread = [0.001, 1.0, 12.0][rng.below(3)]
-  sites = List.filled_by(rng.below(5 * tile_size), i => {
+  sites = List.filled_by(site_count, i => {
     Site {
       position: scattered(spread, edit rng),
       value: 1_000_000,
@@ -91,6 +89,16 @@ test "ruling out track points changes no site's damage" (seed: u32) {
   var tally = portfolio.new_tally(), damage = List.filled(sites.size, 0)
   for one in portfolio.claims(track, edit tally) { damage[one.account] = one.damage }
   expect damage == plain_damage(sites, all_curves, track)
+}
+
+test "ruling out track points changes no site's damage" (seed: u32) {
+  var rng = random.new(seed)
+  expect_plain_damage(rng.below(5 * tile_size), [0.001, 1.0, 12.0][rng.below(3)], edit rng)
+}
+
+test "nor does passing over whole regions" {
+  var rng = random.new(each(0..4))
+  expect_plain_damage(3 * region_size * tile_size + 300, 30.0, edit rng)
 }
 
 test "a wind that only just rounds up to a damaging one isn't ruled out" {

@@ -63,7 +63,8 @@ inline fn wind_of(calm: F32) -> Wind {
 // The positions of up to `tile_size` sites. Spare lanes repeat the last one.
 pub type Tile { x: [F32; tile_size], y: [F32; tile_size], z: [F32; tile_size] }
 
-pub type TileWinds = [u16; tile_size]
+type LaneWind = u32 where it <= max_wind
+pub type TileWinds = [LaneWind; tile_size]
 
 pub fn Tile.new(positions: [Position]) -> Tile {
   require 1 <= positions.size <= tile_size
@@ -94,6 +95,6 @@ pub simd fn Tile.find_peaks(self, track: [TrackPoint], edit winds: TileWinds) {
       }
     }
 
-    for k in 0..row_size { winds[first + k] = u16(wind_of(least[k])) }
+    for k in 0..row_size { winds[first + k] = LaneWind(wind_of(least[k])) }
   }
 }
