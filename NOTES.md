@@ -6,6 +6,8 @@ SPEC.md leaves these open. Each has the answer that the program takes for now.
 - **What is a contract?** There are two kinds. An account has one policy, whose deductible and limit apply to each storm's damage across all of its sites. The insurer has reinsurance layers over the whole portfolio, each with an attachment, an event limit and a yearly cap. Layers may not overlap, and there are no partial shares or reinstatement premiums.
 - **Whose worst years?** The reinsurer's, unless the analyst asks for another party's.
 - **What does an account contribute to a 1-in-R loss?** Its losses in all the years that rank at or above that one, since a single year's list would mostly show where one storm happened to land.
+- **Which wind model?** The simple one in README.md. It has no calm eye, since the eyewall crosses whatever the eye does, and it ignores the storm's forward motion and the terrain.
+- **Must every track point be tried against every site?** The answer has to be as if it were. Pairs that can't change it are ruled out a tile at a time.
 - **Does damage carry over?** No. Each storm meets every site at its full value, even on the same day as another.
 
 ## Rules that must always hold
@@ -16,3 +18,17 @@ SPEC.md leaves these open. Each has the answer that the program takes for now.
 5. Years without storms count in the rankings.
 6. The accounts' losses add up to the portfolio's.
 7. The answer doesn't depend on the order of the rows in a file, or on the number of cores.
+
+## Other rules
+- Storms on the same day go in the byte order of their names.
+- Years that tie are ranked by their total damage, and then the earlier one is worse. Years without storms come last, and show "-" for the year.
+- Accounts that tie are listed by name. One that adds nothing to the ranked loss is only part of "(others)".
+- When a layer's cap runs out, the layers above it don't drop down.
+- Distance is the straight line between two places on a sphere of radius 6,371 km, in single precision.
+- A curve's share is rounded to the nearest millionth, and a site's damage to the nearest unit, with halves going up.
+- The layers' payments are shared among accounts by rounding down a running total, in the order of their names.
+- A rarity above `--years` is refused. A catalog of under 10 years reports its worst year by default.
+- These are refused: a blank name; a site, account or layer that's listed twice; a site with no policy or curve; a storm after the last year; and a curve that falls, repeats a wind or does damage at 0 km/h.
+- Latitudes run from -90 to 90, longitudes from -180 to 360, a track's winds from 0 to 1000 km/h, and its radii from 0.1 to 10,000 km.
+- A file may have only its header, but not less.
+- In the ledger, a storm's name that a spreadsheet could run as a formula gets a ' before it.

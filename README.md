@@ -1,3 +1,85 @@
 # stormloss
 
 Runs every storm in a catalog past every insured site, applies policies and reinsurance layers, and shows which accounts drive the worst years.
+
+Build it with `stet build`, which writes tmp/main. Then try the example:
+
+```sh
+cd example
+../tmp/main --sites sites.csv --curves curves.csv --policies policies.csv \
+  --layers layers.csv --storms storms.csv --years 100 --rarity 20 --rarity 100 --top 3
+```
+```text
+Catalog: 70 storms in 100 years, 49 of them without a storm
+Portfolio: 12 sites in 5 accounts, worth 1,535,000,000
+
+Years ranked by the reinsurer's loss
+Rarity    Rank  Year       Damage      Owner     Insurer   Reinsurer  Tail average
+1 in 20      5    24   59,555,500  2,500,000  10,000,000  47,055,500    61,896,890
+1 in 100     1    77  115,490,220  2,500,000  22,990,220  90,000,000    90,000,000
+
+1 in 20: accounts' losses in the 5 worst years
+Account              Damage       Owner     Insurer    Reinsurer    Share
+Seaview Hotels  225,911,720   8,152,000  40,417,761  177,341,959   57.30%
+Magnolia Homes   99,886,450   3,500,000  19,734,457   76,651,993   24.77%
+Gulf Freight     67,648,000   3,980,000  10,284,971   53,383,029   17.25%
+(others)          2,688,000     250,000     330,531    2,107,469    0.68%
+(all)           396,134,170  15,882,000  70,767,720  309,484,450  100.00%
+
+1 in 100: accounts' losses in the worst year
+Account              Damage      Owner     Insurer   Reinsurer    Share
+Seaview Hotels  114,385,220  2,000,000  22,867,120  89,518,100   99.46%
+Magnolia Homes    1,105,000    500,000     123,100     481,900    0.54%
+(all)           115,490,220  2,500,000  22,990,220  90,000,000  100.00%
+```
+
+In a catalog of N years, the 1-in-R year is the one whose rank is N / R, rounded up. Its row shows how that year's damage divides. The tail is that year and all the worse ones: "Tail average" is their mean loss to the party that's ranked, and each table of accounts adds up their losses.
+
+| Option | Meaning |
+|-|-|
+| `--years N` | How many years the catalog covers, counting those without storms. Required. |
+| `--rarity R` | Report the 1-in-R year. It can be repeated. The default is 10, 100, 250 and 1000, where they fit. |
+| `--rank-by NAME` | Rank years and accounts by `reinsurer` (the default), `insurer`, `owner` or `damage`. |
+| `--top N` | List this many accounts for each rarity. The default is 10. |
+| `--ledger` | Print a CSV row for each storm, with what each layer paid, in place of the report. |
+
+It exits with 1 for a mistake in a file, 2 for a wrong option or a file that can't be read, and 3 if the output can't be written.
+
+## The files
+Each is CSV with a header. Columns and rows can be in any order, and other columns are ignored. Money is in whole units, and the sites can be worth up to 10^18 in all.
+
+| File | A row is | Columns |
+|-|-|-|
+| sites | an insured site | `site`, `account`, `latitude`, `longitude`, `value`, `curve` |
+| curves | a point of a damage curve | `curve`, `wind_kmh` (whole, up to 1000), `damage_percent` (up to four places) |
+| policies | an account's terms | `account`, `deductible`, `limit` |
+| layers | a reinsurance layer | `layer`, `attachment`, `event_limit`, `yearly_cap` |
+| storms | a point of a track | `storm`, `year` (from 1), `day` (1 to 366), `latitude`, `longitude`, `wind_kmh`, `radius_km` |
+
+A storm's name is unique in the whole catalog, and all of its rows carry the same year and day.
+
+## How a loss is worked out
+1. A track point gives its full wind within its radius, and `wind * sqrt(radius / distance)` beyond it. A site's peak is the strongest of these, to the nearest km/h. Nothing is filled in between points, so space them about a radius apart.
+2. The site's curve turns its peak into damage. A curve is 0 below its first point, straight between points and level after the last.
+3. Each account's policy pays the storm's damage above the deductible, up to the limit. The owner bears the rest.
+4. Each layer pays the part of the storm's insured total above its attachment, up to its event limit and what's left of its yearly cap. The insurer bears the rest.
+5. The layers' payments are put down to the accounts in proportion to what their policies paid.
+
+## Speed
+Peak winds are found with vector instructions, for tiles of 256 neighboring sites, and years run on all cores. A vector test first rules out the track points that can't give any site in a tile a damaging peak, which gives the same losses as trying every pair.
+
+On four cores with AVX-512, a million sites in 100,000 accounts against 100,000 storms of 40 points take 13 s and 450 MB. Trying every pair took 316 s. `python3 test/make_inputs.py 1000000 100000 10000 10 40` writes those files into the current folder.
+
+## What's proved, and what isn't
+Proved, for every input:
+- Every loss divides exactly among the owner, the insurer and the reinsurer.
+- A policy pays the damage above its deductible, up to its limit.
+- No layer pays beyond its event limit or its remaining yearly cap, and together the layers never pay more than the insurer did.
+- A year's storms are kept in date order, and each year starts with full caps. A layer pays all that it owes for each storm in turn, until its cap runs out.
+- A curve never destroys more than a site's value.
+- The accounts' shares of the layers' payments for a storm add up exactly, and each is less than a unit from its true proportion.
+- The 1-in-R loss is reached in at least 1 of every R years, counting those without storms, and no greater loss is.
+
+Checked on every run: no part of a loss is negative, and the accounts' losses in each tail add up to the portfolio's.
+
+Only tested, mostly against plain versions: finding peak winds and ruling out track points, that a storm damages a site once, drawing the curves, reading the files, grouping storms into years, passing each step's results to the next, ordering the accounts, what's printed, and that the order of rows and the number of cores change nothing.

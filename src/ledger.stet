@@ -1,6 +1,6 @@
 // Runs each year's storms past the portfolio and through the layers.
 import ./catalog { Catalog, Season, YearNumber }
-import ./contracts { Cover, Tower }
+import ./contracts { Cover, Layer, Tower }
 import ./money { Amount, Loss }
 import ./portfolio { Portfolio, Tally }
 
@@ -49,6 +49,15 @@ fn settle_year(number: YearNumber, storms: [Gross], tower: Tower) -> Year {
   claim result.entries.size == storms.size
   claim every s, entry in result.entries { is_fair(entry, storms[s], tower) }
   claim every i, layer in tower.layers { paid_by(i, result.entries) <= layer.yearly_cap }
+
+  // Each layer pays all that it owes for a storm, from what the year's earlier storms left of its
+  // cap.
+  claim every s, entry in result.entries {
+    every i, layer in tower.layers {
+      entry.payments[i] == owed(layer, storms[s].insured, paid_by(i, result.entries[..s]))
+    }
+  }
+
   claim result.loss.owner == result.entries.sum(entry => entry.loss.owner)
   claim result.loss.insurer == result.entries.sum(entry => entry.loss.insurer)
   claim result.loss.reinsurer == result.entries.sum(entry => entry.loss.reinsurer)
@@ -73,6 +82,10 @@ spec fn is_fair(entry: Entry, storm: Gross, tower: Tower) -> Bool {
     and entry.loss.reinsurer == entry.payments.sum()
     and entry.payments.size == tower.layers.size
     and every i, layer in tower.layers { entry.payments[i] <= layer.event_limit }
+}
+
+spec fn owed(layer: Layer, insured: Int, paid_earlier: Int) -> Int {
+  min(min(max(insured - layer.attachment, 0), layer.event_limit), layer.yearly_cap - paid_earlier)
 }
 
 spec fn paid_by(layer: Int, entries: [Entry]) -> Int {

@@ -136,6 +136,22 @@ test "the ledger has each storm's loss, in date order" with scenarios {
   })
 }
 
+test "the largest portfolio can be destroyed again and again" with scenarios {
+  with_tool(() => {
+    most = "1000000000000000000"
+    write_file("sites", "site,account,latitude,longitude,value,curve\ns,a,0,0,{most},plain")
+    write_file("policies", "account,deductible,limit\na,1,{most}")
+    write_file("layers", "layer,attachment,event_limit,yearly_cap\nall,0,{most},{most}")
+    tracks = List.filled_by(20, n => "T{n},1,1,0,0,1000,30").join("\n")
+    write_file("storms", "storm,year,day,latitude,longitude,wind_kmh,radius_km\n{tracks}")
+    output = run_command("{files} --years 1").stdout
+    last_line = output.lines().last() else panic("there's a report")
+    expect last_line.words().list().join(" ")
+      == "(all) 20,000,000,000,000,000,000 20 "
+        + "18,999,999,999,999,999,980 1,000,000,000,000,000,000 100.00%"
+  })
+}
+
 test "a mistake in a file is reported with its line, and nothing is printed" with scenarios {
   with_tool(() => {
     expect run_command("{files} --years 8") == CommandResult {
