@@ -80,6 +80,6 @@ Proved, for every input:
 - The accounts' shares of the layers' payments for a storm add up exactly, and each is less than a unit from its true proportion.
 - The 1-in-R loss is reached in at least 1 of every R years, counting those without storms, and no greater loss is.
 
-Checked on every run: no part of a loss is negative, and the accounts' losses in each tail add up to the portfolio's.
+Checked at run time: no part of a loss is negative, and the accounts' losses in each tail add up to the portfolio's.
 
 Only tested, mostly against plain versions: finding peak winds and ruling out track points, that a storm damages a site once, drawing the curves, reading the files, grouping storms into years, passing each step's results to the next, ordering the accounts, what's printed, and that the order of rows and the number of cores change nothing.

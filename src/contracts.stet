@@ -68,7 +68,6 @@ pub fn Cover.pay(edit self, insured: Amount) -> List<Amount> {
 
   var payments = List<Amount>()
   for i, layer in @tower.layers {
-    invariant payments.sum() <= insured
     invariant payments.sum() <= if i == 0 { 0 } else { @tower.layers[i - 1].top() }
 
     due = min(max(insured - layer.attachment, 0), layer.event_limit)

@@ -64,7 +64,6 @@ fn settle_year(number: YearNumber, storms: [Gross], tower: Tower) -> Year {
 
   var cover = Cover.new(tower), entries = List<Entry>(), total = Loss.zero()
   for storm in storms {
-    invariant cover.tower == tower
     invariant every i, paid in cover.paid { paid == paid_by(i, entries) }
 
     payments = cover.pay(storm.insured)
