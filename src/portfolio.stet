@@ -1,5 +1,4 @@
 // The insured sites, and what a storm does to each account that owns them.
-import hint
 import masks
 import ./contracts { Policy }
 import ./curves { Curve, Wind }
@@ -131,8 +130,6 @@ pub fn Portfolio.claims(self, track: [TrackPoint], edit tally: Tally) -> List<Cl
 
 fn Tally.add(edit self, stakes: [Stake], curves: [Curve], winds: TileWinds) {
   require stakes.size <= tile_size
-
-  hint.no_inline()  // By itself, the loop keeps its values in registers.
 
   // There's no branch, since it's hard to predict which sites near a storm's edge are damaged.
   for lane, stake in stakes {
