@@ -3,7 +3,8 @@ import masks
 import ./contracts { Policy }
 import ./curves { Curve, Wind }
 import ./money { Amount, max_amount }
-import ./wind { Bounds, Position, Sieve, Tile, TileWinds, TrackPoint, corners, tile_size }
+import ./neighbors { Spot }
+import ./wind { Bounds, Position, Sieve, Tile, TileWinds, TrackPoint, tile_size }
 
 pub data Account { name: Text, policy: Policy }
 
@@ -39,7 +40,9 @@ pub fn Portfolio.new(
   require sites.sum(site => site.value) <= max_amount
   require every site in sites { site.account < accounts.size and site.curve < curves.size }
 
-  group_neighbors(edit sites)
+  var spots = List.filled_by(sites.size, i => Spot { position: sites[i].position, item: u32(i) })
+  neighbors.group(edit spots, tile_size)
+  sites = spots.map(spot => sites[spot.item])
   Portfolio {
     account_names: accounts.map(account => account.name),
     policies: accounts.map(account => account.policy),
@@ -59,29 +62,6 @@ fn bounds_of(sites: [Site], curves: [Curve]) -> Bounds {
   harmless_wind =
     sites.map(site => curves[site.curve].harmless_wind).min() else panic("a group has a site")
   Bounds.new(sites.map(site => site.position), harmless_wind)
-}
-
-// Orders the sites so that each tile's are close together, by halving them across their longest
-// side.
-fn group_neighbors(edit sites: [Site]) {
-  if sites.size <= tile_size { return }
-  (low, high) = corners(sites.map(site => site.position))
-  (x, y, z) = (high.x - low.x, high.y - low.y, high.z - low.z)
-  sites.sort_by_int(site => {
-    along = if x >= y and x >= z {
-      site.position.x
-    } else if y >= z {
-      site.position.y
-    } else {
-      site.position.z
-    }
-
-    Int(along.ordered_bits())
-  })
-
-  middle = sites.size.ceil_div(2 * tile_size) * tile_size
-  group_neighbors(edit sites[..middle])
-  group_neighbors(edit sites[middle..])
 }
 
 pub fn Portfolio.site_count(self) -> Size { @stakes.size }

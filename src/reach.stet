@@ -14,18 +14,19 @@ pub type Bounds { low: Position, high: Position, harmless_calm: F32 }
 
 // No wind up to `harmless_wind` damages a site at any of `positions`.
 pub fn Bounds.new(positions: [Position], harmless_wind: Wind) -> Bounds {
-  (low, high) = corners(positions)
+  (low, high) = corners(positions, at => at)
 
   // A wind rounds up from half a km/h over, so a quarter leaves a margin.
   Bounds { low, high, harmless_calm: F32(1.0 / (F64(harmless_wind) + 0.25).powi(4)) }
 }
 
-// The lowest and the highest corner of the smallest box that holds `positions`.
-pub fn corners(positions: [Position]) -> (Position, Position) {
-  require positions.size > 0
+// The lowest and the highest corner of the smallest box that holds `items`.
+pub inline fn corners<T>(items: [T], position_of: fn(T) -> Position) -> (Position, Position) {
+  require items.size > 0
 
-  var low = positions[0], high = positions[0]
-  for at in positions {
+  var low = position_of(items[0]), high = low
+  for item in items {
+    at = position_of(item)
     low = Position { x: lesser(low.x, at.x), y: lesser(low.y, at.y), z: lesser(low.z, at.z) }
     high = Position { x: greater(high.x, at.x), y: greater(high.y, at.y), z: greater(high.z, at.z) }
   }

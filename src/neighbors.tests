@@ -1,0 +1,22 @@
+import random
+
+test "grouping keeps every spot" (seed: u32, count: u8) {
+  var rng = random.new(seed)
+  spread = [0.0, 0.00001, 80.0][rng.below(3)]
+  before = List.filled_by(Int(count) * 4, i => {
+    Spot { position: Position.at(spread * rng.float(), spread * rng.float()), item: u32(i) }
+  })
+
+  var after = copy before
+  group(edit after, 1 + rng.below(20))
+  expect after.sorted_by(spot => spot.item) == before
+}
+
+test "each town becomes a group" {
+  var spots = List.filled_by(32 * 8, i => {
+    Spot { position: Position.at(F64(i / 32) * 0.01, F64(i % 32)), item: u32(i % 32) }
+  })
+
+  group(edit spots, 8)
+  for town in spots.chunks(8) { expect town.all(spot => spot.item == town[0].item) }
+}
