@@ -1,15 +1,12 @@
 // Damage curves, which say how much of a site's value a wind destroys.
 import ./money { Amount }
+import ./wind { Wind, calm_limits, estimate, max_estimated_wind, max_wind, wind_of }
 
-pub const max_wind = 1000
 const million = 1_000_000
-
-// In whole km/h.
-pub type Wind = Int where 0 <= it <= max_wind
 
 pub type FourPlaces = Decimal(4)
 pub type Percent = FourPlaces where 0 <= it <= 100, "must be from 0 to 100"
-type Millionths = u32 where it <= million
+pub type Millionths = i32 where 0 <= it <= million
 
 pub data Point { wind: Wind, damage: Percent }
 
@@ -53,7 +50,67 @@ pub fn Curve.damage(self, value: Amount, wind: Wind) -> Amount {
   claim result <= value
   claim result == (value * @shares[wind] + million / 2) / million
 
+  part_of(value, @shares[wind])
+}
+
+pub fn part_of(value: Amount, millionths: Millionths) -> Amount {
+  claim result == (value * millionths + million / 2) / million
+
   // The value is taken in two parts, so that neither product needs more than 64 bits.
-  share = Int(@shares[wind])
+  share = Int(millionths)
   value / million * share + (value % million * share + million / 2) / million
+}
+
+pub inline fn Curve.share(self, speed: Wind) -> Millionths { @shares[speed] }
+
+// How many winds' shares a vector instruction can choose among.
+const window_size = 32
+
+// Sets each of `found` to the share that's destroyed at that one of `calms`, which all lie from
+// `least` to `most`.
+pub inline fn Curve.find_shares<n>(
+  self,
+  calms: [F32; n],
+  least: F32,
+  most: F32,
+  edit found: [i32; n],
+) {
+  highest = estimate(least, -1.0).to_int_clamped(0, max_wind)
+  if highest > max_estimated_wind {
+    var winds = [u32(0); n]
+    for k in 0..n { winds[k] = u32(wind_of(calms[k])) }
+    for k in 0..n { found[k] = @shares[winds[k]] }
+    return
+  }
+
+  var base = estimate(most, 0.0).to_int_clamped(0, max_estimated_wind)
+  var shares = @window_shares(calms, base)
+  while base + window_size <= highest {
+    base += window_size - 1
+    higher = @window_shares(calms, base)
+    limit = calm_limits[base]
+    for k in 0..n {
+      shares[k] = if calms[k] <= limit { higher[k] } else { shares[k] }
+    }
+  }
+
+  found = shares
+}
+
+// The shares at the calms whose winds are in the window that starts at `base`.
+inline fn Curve.window_shares<n>(self, calms: [F32; n], base: Int) -> [i32; n] {
+  require 0 <= base <= max_estimated_wind
+
+  var window = [i32(0); window_size], next_limits = [F32(0); window_size]
+  for w in 0..window_size {
+    (window[w], next_limits[w]) = (@shares[base + w], calm_limits[base + w + 1])
+  }
+
+  var shares = [i32(0); n]
+  for k in 0..n {
+    below = u32(estimate(calms[k], F32(base)).to_int_clamped(0, window_size - 2))
+    shares[k] = window[if calms[k] <= next_limits[below] { below + 1 } else { below }]
+  }
+
+  shares
 }

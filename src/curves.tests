@@ -30,3 +30,15 @@ test "a stronger wind never does less damage" (points: List<Point>, value: Amoun
     expect curve.damage(value, wind) <= curve.damage(value, wind + 1)
   }
 }
+
+test "a vector lookup agrees with the plain one on both sides of every km/h" {
+  curve = curve_of([(0, 0), (1000, 100)])
+  spread = each(0, 1, 30, 31, 32, 62, 200)
+  for speed in 1..=max_wind - spread {
+    (low, high) = (calm_limits[speed], calm_limits[speed + spread])
+    calms = [low.nextafter(F32.infinity()), low, high.nextafter(F32.infinity()), high]
+    var found = [i32(0); 4]
+    curve.find_shares(calms, high, calms[0], edit found)
+    for k, calm in calms { expect found[k] == curve.share(wind_of(calm)) }
+  }
+}

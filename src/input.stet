@@ -2,11 +2,12 @@
 import csv { Csv }
 import ./catalog { Catalog, Day, Storm, YearNumber }
 import ./contracts { Layer, Policy, Tower }
-import ./curves { Curve, Percent, Point, Wind }
+import ./curves { Curve, Percent, Point }
 import ./money { Amount }
-import ./portfolio { Account, Portfolio, Site }
+import ./portfolio { Account, Portfolio }
 import ./rows { Invalid, each_row, invalid_at }
-import ./wind { Latitude, Longitude, Position, Radius, Speed, TrackPoint }
+import ./tiles { Site }
+import ./wind { Latitude, Longitude, Position, Radius, Speed, TrackPoint, Wind }
 
 type Name = Text where not it.is_blank(), "can't be blank"
 

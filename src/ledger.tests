@@ -1,7 +1,8 @@
 import ./catalog { Day, Storm }
 import ./contracts { Layer, Policy }
 import ./curves { Curve, Point }
-import ./portfolio { Account, Site }
+import ./portfolio { Account }
+import ./tiles { Site }
 import ./wind { Position, TrackPoint }
 
 // Runs storms over one site, to which each km/h does 1 unit of damage.

@@ -1,6 +1,7 @@
 import random { Rng }
 import ./curves { Point }
-import ./wind { plain_peak }
+import ./tiles { tile_size }
+import ./wind { Position, plain_peak }
 
 const home = Position.at(25.0, -80.0)
 const far_away = Position.at(-25.0, 100.0)
@@ -67,7 +68,7 @@ fn scattered(spread: F64, edit rng: Rng) -> Position {
 
 // Each site is its own account, and each curve jumps, so one km/h at any site changes the answer.
 fn expect_plain_damage(site_count: Size, spread: F64, edit rng: Rng) {
-  all_curves = List.filled_by(2, _ => {
+  all_curves = List.filled_by(4, _ => {
     Curve.new([Point { wind: 1 + rng.below(150), damage: 1 }, Point { wind: 400, damage: 100 }])
   })
 
@@ -76,12 +77,13 @@ fn expect_plain_damage(site_count: Size, spread: F64, edit rng: Rng) {
       position: scattered(spread, edit rng),
       value: 1_000_000,
       account: u32(i),
-      curve: u32(rng.below(2)),
+      curve: u32(rng.below(if rng.below(20) == 0 { 4 } else { 2 })),  // The last two are rare.
     }
   })
 
-  track = List.filled_by(rng.below(40), _ => {
-    TrackPoint(scattered(12.0, edit rng), F64(rng.below(200)), 5.0 + 60.0 * rng.float())
+  top_speed = [200, 200, 450][rng.below(3)]
+  track = List.filled_by(rng.below(70), _ => {
+    TrackPoint(scattered(12.0, edit rng), F64(rng.below(top_speed)), 5.0 + 60.0 * rng.float())
   })
 
   accounts = sites.map(_ => Account { name: "a", policy: Policy { deductible: 0, limit: 0 } })
@@ -93,12 +95,12 @@ fn expect_plain_damage(site_count: Size, spread: F64, edit rng: Rng) {
 
 test "ruling out track points changes no site's damage" (seed: u32) {
   var rng = random.new(seed)
-  expect_plain_damage(rng.below(5 * tile_size), [0.001, 1.0, 12.0][rng.below(3)], edit rng)
+  expect_plain_damage(rng.below(20 * tile_size), [0.001, 1.0, 12.0][rng.below(3)], edit rng)
 }
 
 test "nor does passing over whole regions" {
   var rng = random.new(each(0..4))
-  expect_plain_damage(3 * region_size * tile_size + 300, 30.0, edit rng)
+  expect_plain_damage(17 * 16 * tile_size + 300, 30.0, edit rng)
 }
 
 test "a wind that only just rounds up to a damaging one isn't ruled out" {

@@ -1,5 +1,5 @@
-// Rules out the track points that can't matter to a tile, so that most pairs of a point and a site
-// are settled a whole tile at a time.
+// Rules out the track points that can't matter to a group of sites, so that most pairs of a point
+// and a site are settled a whole group at a time.
 //
 // No answer changes. The bounds here come from the very function that gives a site its calm, and
 // each of that function's steps keeps the order of its inputs, even after rounding.
@@ -7,17 +7,19 @@ part of wind
 
 import masks
 
-const block_size = 16
+pub const area_count = 16
 
-// A box around a tile's sites. Nothing there is damaged at a calm above `harmless_calm`.
-pub type Bounds { low: Position, high: Position, harmless_calm: F32 }
+// A box around some sites. No wind up to `harmless_wind` damages any of them.
+pub data Area { low: Position, high: Position, harmless_wind: Wind }
 
-// No wind up to `harmless_wind` damages a site at any of `positions`.
-pub fn Bounds.new(positions: [Position], harmless_wind: Wind) -> Bounds {
-  (low, high) = corners(positions, at => at)
+pub fn Area.around(areas: [Area]) -> Area {
+  require areas.size > 0
 
-  // A wind rounds up from half a km/h over, so a quarter leaves a margin.
-  Bounds { low, high, harmless_calm: F32(1.0 / (F64(harmless_wind) + 0.25).powi(4)) }
+  Area {
+    low: corners(areas, area => area.low).0,
+    high: corners(areas, area => area.high).1,
+    harmless_wind: areas.map(area => area.harmless_wind).min() else panic("there's an area"),
+  }
 }
 
 // The lowest and the highest corner of the smallest box that holds `items`.
@@ -34,84 +36,123 @@ pub inline fn corners<T>(items: [T], position_of: fn(T) -> Position) -> (Positio
   (low, high)
 }
 
-// No site in the box gets a lower calm from `point`.
-inline fn Bounds.least_calm(self, point: TrackPoint) -> F32 {
+type Row = [F32; area_count]
+
+// Areas side by side, one in each lane. Nothing in one is damaged at a calm above `harmless_calm`.
+pub type Areas {
+  low_x: Row,
+  low_y: Row,
+  low_z: Row,
+  high_x: Row,
+  high_y: Row,
+  high_z: Row,
+  harmless_calm: Row,
+}
+
+// Nothing reaches a spare lane, since no calm is negative.
+pub fn Areas.new(areas: [Area]) -> Areas {
+  require areas.size <= area_count
+
+  zeros = [F32(0); area_count]
+  var lanes = Areas {
+    low_x: zeros,
+    low_y: zeros,
+    low_z: zeros,
+    high_x: zeros,
+    high_y: zeros,
+    high_z: zeros,
+    harmless_calm: [-1.0; area_count],
+  }
+
+  for k, area in areas {
+    (lanes.low_x[k], lanes.low_y[k], lanes.low_z[k]) = (area.low.x, area.low.y, area.low.z)
+    (lanes.high_x[k], lanes.high_y[k], lanes.high_z[k]) = (area.high.x, area.high.y, area.high.z)
+
+    // A wind rounds up from half a km/h over, so a quarter leaves a margin.
+    lanes.harmless_calm[k] = F32(1.0 / (F64(area.harmless_wind) + 0.25).powi(4))
+  }
+
+  lanes
+}
+
+// No site in area `k` gets a lower calm from `point`.
+inline fn Areas.least_calm(self, k: masks.Lane16, point: TrackPoint) -> F32 {
   point.calm(
-    greater(greater(@low.x - point.center.x, point.center.x - @high.x), 0.0),
-    greater(greater(@low.y - point.center.y, point.center.y - @high.y), 0.0),
-    greater(greater(@low.z - point.center.z, point.center.z - @high.z), 0.0),
+    lesser(greater(point.center.x, @low_x[k]), @high_x[k]) - point.center.x,
+    lesser(greater(point.center.y, @low_y[k]), @high_y[k]) - point.center.y,
+    lesser(greater(point.center.z, @low_z[k]), @high_z[k]) - point.center.z,
   )
 }
 
-// No site in the box gets a higher calm from `point`.
-inline fn Bounds.most_calm(self, point: TrackPoint) -> F32 {
+// No site in area `k` gets a higher calm from `point`.
+inline fn Areas.most_calm(self, k: masks.Lane16, point: TrackPoint) -> F32 {
   point.calm(
-    greater(point.center.x - @low.x, @high.x - point.center.x),
-    greater(point.center.y - @low.y, @high.y - point.center.y),
-    greater(point.center.z - @low.z, @high.z - point.center.z),
+    greater(point.center.x - @low_x[k], @high_x[k] - point.center.x),
+    greater(point.center.y - @low_y[k], @high_y[k] - point.center.y),
+    greater(point.center.z - @low_z[k], @high_z[k] - point.center.z),
   )
 }
 
-// Track points side by side, one in each lane.
-type Block {
-  x: [F32; block_size],
-  y: [F32; block_size],
-  z: [F32; block_size],
-  radius_squared: [F32; block_size],
-  calm_per_km2: [F32; block_size],
+// A choice among a track's points. Each bit stands for one, or in a track of more than 32, for a
+// stretch of several.
+pub type PointSet = u32
+
+pub inline fn all_points(track: [TrackPoint]) -> PointSet {
+  if track.size >= 32 { 0xffff_ffff } else { (u32(1) << track.size) - 1 }
 }
 
-// Spare lanes have no wind.
-fn Block.new(points: [TrackPoint]) -> Block {
-  require points.size <= block_size
-
-  zeros = [F32(0); block_size]
-  var block = Block {
-    x: zeros,
-    y: zeros,
-    z: zeros,
-    radius_squared: [1.0; block_size],
-    calm_per_km2: [F32.infinity(); block_size],
-  }
-
-  for k, point in points {
-    (block.x[k], block.y[k], block.z[k]) = (point.center.x, point.center.y, point.center.z)
-    (block.radius_squared[k], block.calm_per_km2[k]) = (point.radius_squared, point.calm_per_km2)
-  }
-
-  block
+// The points that the lowest bit of `points` stands for.
+pub inline fn first_stretch(track: [TrackPoint], points: PointSet) -> [TrackPoint] {
+  size = (track.size + 31) / 32
+  start = min(points.trailing_zeros() * size, track.size)
+  track[start..min(start + size, track.size)]
 }
 
-inline fn Block.point(self, k: masks.Lane16) -> TrackPoint {
-  TrackPoint {
-    center: Position { x: @x[k], y: @y[k], z: @z[k] },
-    radius_squared: @radius_squared[k],
-    calm_per_km2: @calm_per_km2[k],
-  }
+// What a track does to each of 16 areas. Only `points` can give a site there a damaging peak. The
+// calm of that peak is at least `least` and at most `most`, and no higher calm need be told apart.
+pub data Reach { points: [PointSet; area_count], least: Row, most: Row }
+
+pub fn Reach.nothing() -> Reach {
+  Reach { points: [0; area_count], least: [0.0; area_count], most: [0.0; area_count] }
 }
 
-// A track, laid out for choosing its points.
-pub type Sieve { blocks: List<Block> }
+// Has a bit for each area that may be damaged.
+pub inline fn Reach.hit(self) -> u16 { masks.bitmask_x16(k => @points[k] != 0) }
 
-pub fn Sieve.new(track: [TrackPoint]) -> Sieve {
-  Sieve { blocks: track.chunks(block_size).map(points => Block.new(points)) }
-}
-
-// Sets `kept` to the points that could give a site in `bounds` a damaging peak.
-pub simd fn Sieve.select(self, bounds: Bounds, edit kept: List<TrackPoint>) {
-  kept.clear()
-  var cutoff = bounds.harmless_calm
-  for block in @blocks {
-    var near = u64(masks.bitmask_x16(k => bounds.least_calm(block.point(k)) <= cutoff))
-    while near != 0 {
-      point = block.point(masks.first_set_bit(near))
-      near = masks.clear_first_set_bit(near)
-      kept.push(point)
-
-      // Every site gets at least this much wind, so a point that gives them all less is no peak.
-      cutoff = lesser(bounds.most_calm(point), cutoff)
+// The points outside `among` must be known not to matter.
+pub inline fn Areas.reach(self, track: [TrackPoint], among: PointSet) -> Reach {
+  // Every site gets at least this much wind, so a point that gives them all less is no peak.
+  var most = @harmless_calm, rest = among
+  while rest != 0 {
+    for point in first_stretch(track, rest) {
+      for k in 0..area_count { most[k] = lesser(@most_calm(k, point), most[k]) }
     }
+
+    rest &= rest - 1
   }
 
-  if kept.size > 1 { kept.retain(point => bounds.least_calm(point) <= cutoff) }
+  var points = [u32(0); area_count], least = most
+  rest = among
+  while rest != 0 {
+    bit = rest & (0 -% rest)
+    for point in first_stretch(track, rest) {
+      for k in 0..area_count {
+        calm = @least_calm(k, point)
+        points[k] |= if calm <= most[k] { bit } else { 0 }
+        least[k] = lesser(calm, least[k])
+      }
+    }
+
+    rest ^= bit
+  }
+
+  Reach { points, least, most }
+}
+
+pub inline fn each_bit(mask: u16, visit: fn(masks.Lane16)) {
+  var rest = u64(mask)
+  while rest != 0 {
+    visit(masks.first_set_bit(rest))
+    rest = masks.clear_first_set_bit(rest)
+  }
 }

@@ -1,18 +1,16 @@
-// Finds a storm's peak wind at many sites at once.
+// The wind that a storm's track gives a place.
 //
 // A track point with wind v and radius R gives v within R of its center, and v * sqrt(R / d) at a
 // greater distance d. The loops work with a wind's "calm", which is 1 / wind^4. That equals
 // max(d^2, R^2) / (R^2 * v^4), so comparing two winds takes no division and no root.
 part reach
 
-import ./curves { Wind, max_wind }
-
 const earth_radius_km = 6371.0
 
-pub const tile_size = 256
+pub const max_wind = 1000
 
-// The sites that stay in vector registers while a track goes past.
-const row_size = 32
+// In whole km/h.
+pub type Wind = Int where 0 <= it <= max_wind
 
 pub type Latitude = F64 where -90.0 <= it <= 90.0, "must be from -90 to 90"
 pub type Longitude = F64 where -180.0 <= it <= 360.0, "must be from -180 to 360"
@@ -47,8 +45,12 @@ inline fn TrackPoint.calm(self, dx: F32, dy: F32, dz: F32) -> F32 {
   greater(distance_squared, @radius_squared) * @calm_per_km2
 }
 
+pub inline fn TrackPoint.calm_at(self, place: Position) -> F32 {
+  @calm(place.x - @center.x, place.y - @center.y, place.z - @center.z)
+}
+
 // Each is one vector instruction, which `min` and `max` aren't, since those look for NaN.
-inline fn lesser(a: F32, b: F32) -> F32 {
+pub inline fn lesser(a: F32, b: F32) -> F32 {
   if a < b { a } else { b }
 }
 
@@ -56,45 +58,34 @@ inline fn greater(a: F32, b: F32) -> F32 {
   if a > b { a } else { b }
 }
 
-inline fn wind_of(calm: F32) -> Wind {
+pub inline fn wind_of(calm: F32) -> Wind {
   (1.0 / calm.sqrt().sqrt() + 0.5).to_int_clamped(0, max_wind)
 }
 
-// The positions of up to `tile_size` sites. Spare lanes repeat the last one.
-pub type Tile { x: [F32; tile_size], y: [F32; tile_size], z: [F32; tile_size] }
+// The roots and the division in `wind_of` take longer than all the rest of a site's work. So the
+// busiest loop estimates the wind, and settles the last km/h by comparing with one of these. Item w
+// is the highest calm whose wind is at least w.
+pub const calm_limits: [F32; max_wind + 1] = find_calm_limits()
 
-type LaneWind = u32 where it <= max_wind
-pub type TileWinds = [LaneWind; tile_size]
-
-pub fn Tile.new(positions: [Position]) -> Tile {
-  require 1 <= positions.size <= tile_size
-
-  var tile = Tile { x: [0.0; tile_size], y: [0.0; tile_size], z: [0.0; tile_size] }
-  for lane in 0..tile_size {
-    position = positions[min(lane, positions.size - 1)]
-    (tile.x[lane], tile.y[lane], tile.z[lane]) = (position.x, position.y, position.z)
+fn find_calm_limits() -> [F32; max_wind + 1] {
+  var limits = [F32.infinity(); max_wind + 1]
+  for speed in 1..=max_wind {
+    var calm = F32(1.0 / (F64(speed) - 0.5).powi(4))
+    while wind_of(calm) >= speed { calm = calm.nextafter(F32.infinity()) }
+    while wind_of(calm) < speed { calm = calm.nextafter(0.0) }
+    limits[speed] = calm
   }
 
-  tile
+  limits
 }
 
-// Sets each lane of `winds` to the strongest wind that any point of `track` gives its site.
-pub simd fn Tile.find_peaks(self, track: [TrackPoint], edit winds: TileWinds) {
-  for row in 0..tile_size / row_size {
-    first = row * row_size
-    var least = [F32.infinity(); row_size]
-    for point in track {
-      for k in 0..row_size {
-        calm = point.calm(
-          @x[first + k] - point.center.x,
-          @y[first + k] - point.center.y,
-          @z[first + k] - point.center.z,
-        )
+// Up to this wind, `estimate` is less than half a km/h off.
+pub const max_estimated_wind = 340
 
-        least[k] = lesser(calm, least[k])
-      }
-    }
-
-    for k in 0..row_size { winds[first + k] = LaneWind(wind_of(least[k])) }
-  }
+// A calm's wind less `base`, to within 0.142% of the wind. The bits of a float are roughly its
+// logarithm, which gives a first guess, and one step of Newton's method follows.
+pub inline fn estimate(calm: F32, base: F32) -> F32 {
+  guess = F32.from_bits(0x4f24_ec00 -% (calm.bits() >> 2))
+  square = guess * guess
+  guess.mul_add((-calm).mul_add(square * square, 1.6510427), -base)
 }

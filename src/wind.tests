@@ -1,13 +1,3 @@
-import random
-
-const km_per_degree = 111.195
-
-fn peaks(sites: [Position], track: [TrackPoint]) -> List<Int> {
-  var winds: TileWinds = [0; tile_size]
-  Tile.new(sites).find_peaks(track, edit winds)
-  winds[..sites.size].map(wind => Int(wind))
-}
-
 // One site's peak, with the same single-precision steps as a lane takes.
 pub fn plain_peak(site: Position, track: [TrackPoint]) -> Wind {
   var peak: Wind = 0
@@ -19,67 +9,19 @@ pub fn plain_peak(site: Position, track: [TrackPoint]) -> Wind {
   peak
 }
 
-fn km_east(km: F64) -> Position { Position.at(0.0, km / km_per_degree) }
-
-test "the wind is full within the radius, and halves at four times that" {
-  sites = [0.0, 15.0, 30.0, 120.0, 480.0].map(km => km_east(km))
-  expect peaks(sites, [TrackPoint(km_east(0.0), 200.0, 30.0)]) == [200, 200, 200, 100, 50]
-}
-
-test "the peak comes from the strongest wind, which needn't be the nearest point's" {
-  track = [TrackPoint(km_east(0.0), 90.0, 30.0), TrackPoint(km_east(120.0), 240.0, 30.0)]
-  expect peaks([km_east(0.0)], track) == [120]
-}
-
-test "distances cross the date line and the poles" {
-  track = [TrackPoint(Position.at(0.0, 179.9), 200.0, 30.0)]
-  expect peaks([Position.at(0.0, -179.9), Position.at(0.0, 180.1)], track) == [200, 200]
-  expect peaks([Position.at(89.9, 0.0)], [TrackPoint(Position.at(89.9, 180.0), 99.0, 30.0)]) == [99]
-}
-
-test "the ends of each range" {
-  here = km_east(0.0)
-  radius: Radius = each(0.1, 10_000.0)
-  expect peaks([here], [TrackPoint(here, 1000.0, radius)]) == [1000]
-  expect peaks([here], [TrackPoint(here, each(0.0, 1e-300, 0.4), radius)]) == [0]
-  expect peaks([here], []) == [0]
-}
-
-data Place { latitude: Latitude, longitude: Longitude }
-
-// The wind as README.md gives it, in double precision, by the haversine formula.
-fn plain_wind(site: Place, center: Place, speed: F64, radius: F64) -> F64 {
-  north = ((site.latitude - center.latitude).to_radians() / 2.0).sin()
-  east = ((site.longitude - center.longitude).to_radians() / 2.0).sin()
-  narrowing = site.latitude.to_radians().cos() * center.latitude.to_radians().cos()
-  distance = 2.0 * 6371.0 * (north * north + narrowing * east * east).sqrt()
-  if distance <= radius { speed } else { speed * (radius / distance).sqrt() }
-}
-
-test "every lane has the plain formula's peak, to the nearest km/h" (seed: u32, points: u8) {
-  var rng = random.new(seed)
-  middle = Place { latitude: rng.float() * 170.0 - 85.0, longitude: rng.float() * 500.0 - 170.0 }
-  sites = List.filled_by(tile_size, _ => place_near(middle, edit rng))
-  var track = List<TrackPoint>(), expected = List.filled(tile_size, 0.0)
-  for _ in 0..points % 12 {
-    center = place_near(middle, edit rng)
-    speed = rng.float() * 350.0
-    radius = 5.0 + rng.float() * 100.0
-    track.push(TrackPoint(Position.at(center.latitude, center.longitude), speed, radius))
-    for i, site in sites {
-      expected[i] = max(expected[i], plain_wind(site, center, speed, radius))
-    }
-  }
-
-  // Single precision moves a place by under a meter, which is under 0.03 km/h at these radii.
-  for i, wind in peaks(sites.map(site => Position.at(site.latitude, site.longitude)), track) {
-    expect (F64(wind) - expected[i]).abs() <= 0.53
+test "each limit is the last calm with its wind" {
+  for speed in 1..=max_wind {
+    expect wind_of(calm_limits[speed]) == speed
+    expect wind_of(calm_limits[speed].nextafter(F32.infinity())) == speed - 1
   }
 }
 
-fn place_near(middle: Place, edit rng: random.Rng) -> Place {
-  Place {
-    latitude: middle.latitude + rng.float() * 8.0 - 4.0,
-    longitude: middle.longitude + rng.float() * 8.0 - 4.0,
+// The error repeats each time that the calm grows 16 times, so these calms stand for all.
+test "an estimate is within 0.142% of the wind" {
+  for bits in F32(1e-9).bits()..F32(16e-9).bits() by 251 {
+    calm = F32.from_bits(bits)
+    expect (F64(estimate(calm, 0.0)) * F64(calm).sqrt().sqrt() - 1.0).abs() < 0.00142
   }
+
+  expect 0.00142 * F64(max_estimated_wind + 1) < 0.49
 }
