@@ -35,3 +35,7 @@ pub fn Catalog.new(year_count: YearNumber, take storms: List<Storm>) -> Catalog 
 }
 
 pub fn Catalog.storm_count(self) -> Int { @seasons.sum(season => season.storms.size) }
+
+pub fn Catalog.season_of(self, year: YearNumber) -> read Season {
+  @seasons[@seasons.partition_point(season => season.year < year)]
+}

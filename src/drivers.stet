@@ -41,8 +41,8 @@ pub fn find_drivers(
     new_years = ranking.worst(rarity.rank)[done..]
     workers.parallel_each((core, edit worker) => {
       for i in core..new_years.size by core_count {
-        season = new_years[i].season
-        worker.add_year(portfolio, catalog.seasons[season], years[season])
+        year = years[new_years[i].index]
+        worker.add_year(portfolio, catalog.season_of(year.number), year)
       }
     })
 

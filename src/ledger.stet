@@ -5,7 +5,7 @@ import ./money { Amount, Loss }
 import ./portfolio { Portfolio, Tally }
 
 // One storm's cost to the whole portfolio, before reinsurance.
-data Gross { damage: Amount, insured: Amount } where insured <= damage
+pub data Gross { damage: Amount, insured: Amount } where insured <= damage
 
 // One storm's cost after reinsurance. There's a payment for each layer of the tower.
 pub data Entry { loss: Loss, payments: List<Amount> }
@@ -22,14 +22,27 @@ pub fn run_catalog(
 ) -> List<Year> {
   require core_count >= 1
 
+  all_seasons = List<Size>.filled_by(catalog.seasons.size, season => season)
+  run_seasons(catalog, all_seasons, portfolio, tower, core_count)
+}
+
+// Returns a Year for each of `seasons`, which are positions in the catalog's.
+pub fn run_seasons(
+  catalog: Catalog,
+  seasons: [Size],
+  portfolio: Portfolio,
+  tower: Tower,
+  core_count: Int,
+) -> List<Year> {
+  require core_count >= 1
+
   // Each core gets several batches, since some years take far longer than others.
-  batch_size = max(catalog.seasons.size / (16 * core_count), 1)
-  var years =
-    catalog.seasons.map(season => Year { number: season.year, entries: [], loss: Loss.zero() })
+  batch_size = max(seasons.size / (16 * core_count), 1)
+  var years = seasons.map(_ => Year { number: 1, entries: [], loss: Loss.zero() })
   years.parallel_chunks(batch_size, (first, edit batch) => {
     var tally = portfolio.new_tally()
     for i in 0..batch.size {
-      season = catalog.seasons[first + i]
+      season = catalog.seasons[seasons[first + i]]
       batch[i] = settle_year(season.year, gross_losses(season, portfolio, edit tally), tower)
     }
   })
@@ -45,7 +58,7 @@ fn gross_losses(season: Season, portfolio: Portfolio, edit tally: Tally) -> List
 }
 
 // Takes a year's storms through the layers in the order given, starting with full caps.
-fn settle_year(number: YearNumber, storms: [Gross], tower: Tower) -> Year {
+pub fn settle_year(number: YearNumber, storms: [Gross], tower: Tower) -> Year {
   claim result.entries.size == storms.size
   claim every s, entry in result.entries { is_fair(entry, storms[s], tower) }
   claim every i, layer in tower.layers { paid_by(i, result.entries) <= layer.yearly_cap }

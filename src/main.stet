@@ -9,6 +9,7 @@ import ./ledger
 import ./ranking { Measure, Period, Ranking }
 import ./report
 import ./rows { Invalid }
+import ./worst
 
 // Runs a catalog of storms past a portfolio of insured sites, and reports the worst years.
 // Each file is CSV, with a header that names the columns below.
@@ -61,11 +62,16 @@ fn run(options: Options) {
   catalog = load(options.storms, text => input.read_storms(text, options.years))
 
   core_count = cores.count()
-  years = ledger.run_catalog(catalog, portfolio, tower, core_count)
-  if options.ledger { return print(report.ledger_csv(catalog, tower, years)) }
+  if options.ledger {
+    every_year = ledger.run_catalog(catalog, portfolio, tower, core_count)
+    return print(report.ledger_csv(catalog, tower, every_year))
+  }
 
+  periods = options.periods()
+  longest_tail = catalog.year_count.ceil_div(periods[0])
+  years = worst.run_worst(catalog, portfolio, tower, options.rank_by, longest_tail, core_count)
   ranking = Ranking.new(years, catalog.year_count, options.rank_by)
-  rarities = options.periods().map(period => ranking.at(period))
+  rarities = periods.map(period => ranking.at(period))
   found =
     drivers.find_drivers(catalog, portfolio, years, ranking, rarities, options.top, core_count)
   var sections: List<Text> = [

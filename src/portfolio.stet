@@ -3,6 +3,7 @@ import masks
 import ./contracts { Policy }
 import ./curves { Curve, Millionths, part_of }
 import ./money { Amount, max_amount }
+import ./survey { Survey }
 import ./tiles { Layout, Site, Tile, TileShares }
 import ./wind { TrackPoint }
 
@@ -15,6 +16,7 @@ pub type Portfolio {
   policies: List<Policy>,
   curves: List<Curve>,
   layout: Layout,
+  survey: Survey,
 }
 
 // What one storm does to one account, and how much of that its policy pays.
@@ -34,9 +36,13 @@ pub fn Portfolio.new(
     value: sites.sum(site => site.value),
     policies: accounts.map(account => account.policy),
     layout: Layout.new(sites, curves),
+    survey: Survey.new(sites.chunks(1 << 16).list(), curves),
     curves,
   }
 }
+
+// The storm does no more damage than this.
+pub fn Portfolio.ceiling(self, track: [TrackPoint]) -> Amount { @survey.ceiling(track, @curves) }
 
 // Room to add up a storm's damage by account. It's empty between storms, so that a storm takes time
 // only for the accounts that it hits. `hit` has a bit for each account.

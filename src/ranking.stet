@@ -20,11 +20,21 @@ pub fn Measure.of(self, loss: Loss) -> Total {
   }
 }
 
+// The lower a year's standing, the worse it is.
+pub type Standing = (i128, i128, YearNumber)
+
+// Caps make many years tie. Then the one with more damage is worse, and then the earlier one.
+pub fn Measure.standing(self, year: Year) -> Standing { @standing_of(year.number, year.loss) }
+
+fn Measure.standing_of(self, number: YearNumber, loss: Loss) -> Standing {
+  (-@of(loss), -loss.damage, number)
+}
+
 // The R of "1 in R years".
 pub type Period = Int where it >= 1, "must be at least 1"
 
-// `season` is a position in the catalog's seasons, and in the years that were run from them.
-pub data RankedYear { season: Size, number: YearNumber, loss: Loss }
+// `index` is a position in the years that were ranked.
+pub data RankedYear { index: Size, number: YearNumber, loss: Loss }
 
 // `worst_first` has the years with storms. The rest of `year_count` come after them, with no loss.
 pub type Ranking {
@@ -38,20 +48,21 @@ pub type Ranking {
     }
   }
 
-// Caps make many years tie. Then the one with more damage is worse, and then the earlier one.
+// A year that's left out counts as having no storms, so `years` has to include the worst ones, as
+// far down as any rank that will be asked for.
 pub fn Ranking.new(years: [Year], year_count: YearNumber, measure: Measure) -> Ranking {
   require years.size <= year_count
   claim result.year_count == year_count and result.measure == measure
   claim result.worst_first.size == years.size
-  claim every season, year in years {
-    result.worst_first.has(RankedYear { season, number: year.number, loss: year.loss })
+  claim every index, year in years {
+    result.worst_first.has(RankedYear { index, number: year.number, loss: year.loss })
   }
 
-  var worst_first = List.filled_by(years.size, season => {
-    RankedYear { season, number: years[season].number, loss: years[season].loss }
+  var worst_first = List.filled_by(years.size, index => {
+    RankedYear { index, number: years[index].number, loss: years[index].loss }
   })
 
-  worst_first.sort_by(year => (-measure.of(year.loss), -year.loss.damage, year.number))
+  worst_first.sort_by(year => measure.standing_of(year.number, year.loss))
   Ranking { measure, year_count, worst_first }
 }
 

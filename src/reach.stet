@@ -9,6 +9,8 @@ import masks
 
 pub const area_count = 16
 
+pub type LaneWind = u32 where it <= max_wind
+
 // A box around some sites. No wind up to `harmless_wind` damages any of them.
 pub data Area { low: Position, high: Position, harmless_wind: Wind }
 
@@ -29,11 +31,18 @@ pub inline fn corners<T>(items: [T], position_of: fn(T) -> Position) -> (Positio
   var low = position_of(items[0]), high = low
   for item in items {
     at = position_of(item)
-    low = Position { x: lesser(low.x, at.x), y: lesser(low.y, at.y), z: lesser(low.z, at.z) }
-    high = Position { x: greater(high.x, at.x), y: greater(high.y, at.y), z: greater(high.z, at.z) }
+    (low, high) = (low.lower_corner(at), high.upper_corner(at))
   }
 
   (low, high)
+}
+
+pub inline fn Position.lower_corner(self, other: Position) -> Position {
+  Position { x: lesser(@x, other.x), y: lesser(@y, other.y), z: lesser(@z, other.z) }
+}
+
+pub inline fn Position.upper_corner(self, other: Position) -> Position {
+  Position { x: greater(@x, other.x), y: greater(@y, other.y), z: greater(@z, other.z) }
 }
 
 type Row = [F32; area_count]
@@ -147,6 +156,26 @@ pub inline fn Areas.reach(self, track: [TrackPoint], among: PointSet) -> Reach {
   }
 
   Reach { points, least, most }
+}
+
+// No site in an area gets a stronger wind from the points in `among`.
+pub inline fn Areas.most_winds(
+  self,
+  track: [TrackPoint],
+  among: PointSet,
+) -> [LaneWind; area_count] {
+  var least = [calm_limits[1] * 4.0; area_count], rest = among
+  while rest != 0 {
+    for point in first_stretch(track, rest) {
+      for k in 0..area_count { least[k] = lesser(@least_calm(k, point), least[k]) }
+    }
+
+    rest &= rest - 1
+  }
+
+  var winds: [LaneWind; area_count] = [0; area_count]
+  for k in 0..area_count { winds[k] = LaneWind(wind_at_most(least[k])) }
+  winds
 }
 
 pub inline fn each_bit(mask: u16, visit: fn(masks.Lane16)) {

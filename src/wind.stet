@@ -89,3 +89,8 @@ pub inline fn estimate(calm: F32, base: F32) -> F32 {
   square = guess * guess
   guess.mul_add((-calm).mul_add(square * square, 1.6510427), -base)
 }
+
+// This is never below `wind_of(calm)`, and seldom above it.
+pub inline fn wind_at_most(calm: F32) -> Wind {
+  estimate(calm, 0.0).mul_add(1.0015, 0.5).to_int_clamped(0, max_wind)
+}

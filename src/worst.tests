@@ -1,0 +1,78 @@
+import random { Rng }
+import ./catalog { Storm }
+import ./contracts { Layer, Policy }
+import ./curves { Curve, Point }
+import ./portfolio { Account }
+import ./ranking { Ranking }
+import ./tiles { Site }
+import ./wind { Position, TrackPoint }
+
+fn somewhere(edit rng: Rng) -> Position { Position.at(4.0 * rng.float(), 9.0 * rng.float()) }
+
+// Values run from those where rounding matters most to the greatest.
+pub fn draw_portfolio(edit rng: Rng) -> Portfolio {
+  scale = [3, 1000, 1000, 4_000_000_000, 1_000_000_000_000_000][rng.below(5)]
+  accounts = List.filled_by(1 + rng.below(40), a => {
+    Account {
+      name: "A{a.zero_pad(2)}",
+      policy: Policy { deductible: rng.below(scale), limit: rng.below(5 * scale) },
+    }
+  })
+
+  all_curves = List.filled_by(2, _ => {
+    Curve.new([Point { wind: 60 + rng.below(60), damage: 1 }, Point { wind: 300, damage: 100 }])
+  })
+
+  sites = List.filled_by(rng.below(500), _ => {
+    Site {
+      position: somewhere(edit rng),
+      value: rng.below(scale),
+      account: u32(rng.below(accounts.size)),
+      curve: u32(rng.below(2)),
+    }
+  })
+
+  Portfolio.new(accounts, all_curves, sites)
+}
+
+// The caps are low enough that years often tie.
+pub fn draw_tower(portfolio: Portfolio, edit rng: Rng) -> Tower {
+  unit = portfolio.value / 50 + 1
+  Tower.new(List.filled_by(rng.below(3), i => {
+    Layer { name: "L{i}", attachment: i * unit, event_limit: unit, yearly_cap: rng.below(3 * unit) }
+  }))
+}
+
+pub fn draw_catalog(edit rng: Rng) -> Catalog {
+  years = 1 + rng.below(20)
+  Catalog.new(years, List.filled_by(rng.below(40), n => {
+    track = List.filled_by(rng.below(4), _ => {
+      TrackPoint(somewhere(edit rng), 250.0 * rng.float(), 20.0 + 40.0 * rng.float())
+    })
+
+    Storm { name: "T{n}", year: 1 + rng.below(years), day: 1 + rng.below(3), track }
+  }))
+}
+
+test "the worst years are those that running every year finds" (seed: u32) {
+  var rng = random.new(seed)
+  portfolio = draw_portfolio(edit rng)
+  (tower, catalog) = (draw_tower(portfolio, edit rng), draw_catalog(edit rng))
+  every_year = ledger.run_catalog(catalog, portfolio, tower, 1)
+  period = 1 + rng.below(catalog.year_count)
+  for measure in Measure.all {
+    expected = Ranking.new(every_year, catalog.year_count, measure).at(period)
+    worst = run_worst(catalog, portfolio, tower, measure, expected.rank, 1)
+    expect Ranking.new(worst, catalog.year_count, measure).at(period) == expected
+  }
+}
+
+test "no storm does more damage than its ceiling" (seed: u32) {
+  var rng = random.new(seed)
+  (portfolio, catalog) = (draw_portfolio(edit rng), draw_catalog(edit rng))
+  for y, year in ledger.run_catalog(catalog, portfolio, Tower.new([]), 1) {
+    for s, entry in year.entries {
+      expect entry.loss.damage <= portfolio.ceiling(catalog.seasons[y].storms[s].track)
+    }
+  }
+}
