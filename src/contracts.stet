@@ -14,6 +14,13 @@ pub fn Policy.payment(self, damage: Amount) -> Amount {
   min(max(damage - @deductible, 0), @limit)
 }
 
+// One storm's cost to some accounts, before reinsurance.
+pub data Gross { damage: Amount, insured: Amount } where insured <= damage
+
+pub fn Gross.plus(self, other: Gross) -> Gross {
+  Gross { damage: @damage + other.damage, insured: @insured + other.insured }
+}
+
 // Covers the part of a storm's insured loss from `attachment` up to `top()`.
 pub data Layer { name: Text, attachment: Amount, event_limit: Amount, yearly_cap: Amount }
 

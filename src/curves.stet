@@ -50,14 +50,8 @@ pub fn Curve.damage(self, value: Amount, wind: Wind) -> Amount {
   claim result <= value
   claim result == (value * @shares[wind] + million / 2) / million
 
-  part_of(value, @shares[wind])
-}
-
-pub fn part_of(value: Amount, millionths: Millionths) -> Amount {
-  claim result == (value * millionths + million / 2) / million
-
   // The value is taken in two parts, so that neither product needs more than 64 bits.
-  share = Int(millionths)
+  share = Int(@shares[wind])
   value / million * share + (value % million * share + million / 2) / million
 }
 

@@ -2,19 +2,18 @@
 //
 // Keeping every account's loss from every storm would take too much memory, so the worst years are
 // run a second time, once the ranking has said which they are.
-import ./catalog { Catalog, Season }
+import parallel
+import ./catalog { Catalog }
 import ./ledger { Year }
-import ./money { Amount, Loss, share_out }
-import ./portfolio { Claim, Portfolio, Tally }
+import ./money { Amount, Loss, share_of }
+import ./portfolio { Portfolio }
 import ./ranking { Measure, Ranking, Rarity }
+import ./wind { TrackPoint }
 
 pub data Driver { account: Text, loss: Loss }
 
 // The accounts' losses over a rarity's worst years. `others` covers all that aren't in `top`.
 pub data Drivers { top: List<Driver>, others: Loss }
-
-// One core's running totals, by account.
-data Worker { tally: Tally, losses: List<Loss> }
 
 // Returns the drivers of each rarity. They go from the commonest to the rarest, so each one's years
 // include the next one's, and working backward runs no year twice.
@@ -29,68 +28,68 @@ pub fn find_drivers(
 ) -> List<Drivers> {
   require core_count >= 1
 
-  var workers = List.filled_by(core_count, _ => {
-    Worker {
-      tally: portfolio.new_tally(),
-      losses: List.filled(portfolio.account_names.size, Loss.zero()),
-    }
-  })
-
+  var losses = List.filled(portfolio.account_names.size, Loss.zero())
   var found = List<Drivers>(), done = 0
   for rarity in reverse rarities {
-    new_years = ranking.worst(rarity.rank)[done..]
-    workers.parallel_each((core, edit worker) => {
-      for i in core..new_years.size by core_count {
-        year = years[new_years[i].index]
-        worker.add_year(portfolio, catalog.season_of(year.number), year)
+    var tracks = List<[TrackPoint]>(), totals = List<Loss>()
+    for ranked in ranking.worst(rarity.rank)[done..] {
+      for s, storm in catalog.season_of(ranked.number).storms {
+        tracks.push(storm.track)
+        totals.push(years[ranked.index].entries[s].loss)
       }
-    })
 
-    done += new_years.size
-    found.push(leading_accounts(portfolio, workers, ranking.measure, top_count, rarity.tail))
+      done += 1
+    }
+
+    for account, loss in account_losses(portfolio, tracks, totals, core_count) {
+      losses[account].add(loss)
+    }
+
+    found.push(leading_accounts(portfolio, losses, ranking.measure, top_count, rarity.tail))
   }
 
   found.reverse()
   found
 }
 
-fn Worker.add_year(edit self, portfolio: Portfolio, season: Season, year: Year) {
-  for s, storm in season.storms {
-    claims = portfolio.claims(storm.track, edit @tally)
-    for i, loss in divide_claims(claims, Amount(year.entries[s].loss.reinsurer)) {
-      @losses[claims[i].account].add(loss)
-    }
-  }
-}
-
-// Divides each claim's loss. The layers' payments for a storm are put down to its accounts in
-// proportion to what their policies paid.
-fn divide_claims(claims: [Claim], recovered: Amount) -> List<Loss> {
-  claim result.size == claims.size
-  claim every i, loss in result {
-    loss.damage == claims[i].damage and loss.insurer + loss.reinsurer == claims[i].insured
-  }
-
-  claim result.sum(loss => loss.reinsurer) == recovered
-
-  // allow(slow-guard): sharing out goes through the claims anyway.
-  shares = share_out(recovered, claims.map(one => one.insured))
-  List.filled_by(claims.size, i => Loss.divide(claims[i].damage, claims[i].insured, shares[i]))
+// Each account's loss from some storms. The layers' payments for a storm are put down to its
+// accounts in proportion to what their policies paid.
+fn account_losses(
+  portfolio: Portfolio,
+  tracks: [[TrackPoint]],
+  totals: [Loss],
+  core_count: Int,
+) -> List<Loss> {
+  ends = List<Size>.filled_by(portfolio.account_names.size, account => account + 1)
+  jobs = portfolio.plan(tracks)
+  parallel.fold(
+    jobs.size,
+    core_count,
+    List.filled(ends.size, Loss.zero()),
+    (edit losses, j) => {
+      var before = List<Amount>.filled(jobs[j].size, 0)
+      portfolio.run(tracks, jobs[j], ends, (s, account, gross) => {
+        total = totals[jobs[j][s]]
+        whole = Amount(total.insurer + total.reinsurer)
+        recovered = share_of(Amount(total.reinsurer), before[s], gross.insured, whole)
+        before[s] += gross.insured
+        losses[account].add(Loss.divide(gross.damage, gross.insured, recovered))
+      })
+    },
+    (edit losses, take more) => {
+      for account, loss in more { losses[account].add(loss) }
+    },
+  )
 }
 
 // Accounts that tie are listed by name, and one that adds nothing to the measure isn't listed.
 fn leading_accounts(
   portfolio: Portfolio,
-  workers: [Worker],
+  losses: [Loss],
   measure: Measure,
   top_count: Size,
   tail: Loss,
 ) -> Drivers {
-  var losses = List.filled(portfolio.account_names.size, Loss.zero())
-  for worker in workers {
-    for account, loss in worker.losses { losses[account].add(loss) }
-  }
-
   var order = List.filled_by(losses.size, account => account)
   order.sort_by(account => -measure.of(losses[account]))
 

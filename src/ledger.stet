@@ -1,11 +1,10 @@
 // Runs each year's storms past the portfolio and through the layers.
-import ./catalog { Catalog, Season, YearNumber }
-import ./contracts { Cover, Layer, Tower }
+import parallel
+import ./catalog { Catalog, YearNumber }
+import ./contracts { Cover, Gross, Layer, Tower }
 import ./money { Amount, Loss }
-import ./portfolio { Portfolio, Tally }
-
-// One storm's cost to the whole portfolio, before reinsurance.
-pub data Gross { damage: Amount, insured: Amount } where insured <= damage
+import ./portfolio { Portfolio }
+import ./wind { TrackPoint }
 
 // One storm's cost after reinsurance. There's a payment for each layer of the tower.
 pub data Entry { loss: Loss, payments: List<Amount> }
@@ -14,16 +13,8 @@ pub data Entry { loss: Loss, payments: List<Amount> }
 pub data Year { number: YearNumber, entries: List<Entry>, loss: Loss }
 
 // Returns a Year for each of the catalog's seasons, in the same order.
-pub fn run_catalog(
-  catalog: Catalog,
-  portfolio: Portfolio,
-  tower: Tower,
-  core_count: Int,
-) -> List<Year> {
-  require core_count >= 1
-
-  all_seasons = List<Size>.filled_by(catalog.seasons.size, season => season)
-  run_seasons(catalog, all_seasons, portfolio, tower, core_count)
+pub fn run_catalog(catalog: Catalog, portfolio: Portfolio, tower: Tower) -> List<Year> {
+  run_seasons(catalog, List.filled_by(catalog.seasons.size, season => season), portfolio, tower)
 }
 
 // Returns a Year for each of `seasons`, which are positions in the catalog's.
@@ -32,29 +23,37 @@ pub fn run_seasons(
   seasons: [Size],
   portfolio: Portfolio,
   tower: Tower,
-  core_count: Int,
 ) -> List<Year> {
-  require core_count >= 1
+  var tracks = List<[TrackPoint]>(), starts: List<Size> = [0]
+  for season in seasons {
+    for storm in catalog.seasons[season].storms { tracks.push(storm.track) }
+    starts.push(tracks.size)
+  }
 
-  // Each core gets several batches, since some years take far longer than others.
-  batch_size = max(seasons.size / (16 * core_count), 1)
-  var years = seasons.map(_ => Year { number: 1, entries: [], loss: Loss.zero() })
-  years.parallel_chunks(batch_size, (first, edit batch) => {
-    var tally = portfolio.new_tally()
-    for i in 0..batch.size {
-      season = catalog.seasons[seasons[first + i]]
-      batch[i] = settle_year(season.year, gross_losses(season, portfolio, edit tally), tower)
-    }
+  losses = gross_losses(tracks, portfolio)
+  parallel.filled_by(seasons.size, i => {
+    settle_year(catalog.seasons[seasons[i]].year, losses[starts[i]..starts[i + 1]], tower)
   })
-
-  years
 }
 
-fn gross_losses(season: Season, portfolio: Portfolio, edit tally: Tally) -> List<Gross> {
-  season.storms.map(storm => {
-    claims = portfolio.claims(storm.track, edit tally)
-    Gross { damage: claims.sum(one => one.damage), insured: claims.sum(one => one.insured) }
+fn gross_losses(tracks: [[TrackPoint]], portfolio: Portfolio) -> List<Gross> {
+  nothing = Gross { damage: 0, insured: 0 }
+  jobs = portfolio.plan(tracks)
+  results = parallel.map(jobs, job => {
+    var totals = List.filled(job.size, nothing)
+    portfolio.run(tracks, job, [portfolio.account_names.size], (s, _, part) => {
+      totals[s] = totals[s].plus(part)
+    })
+
+    totals
   })
+
+  var losses = List.filled(tracks.size, nothing)
+  for j, job in jobs {
+    for s, storm in job { losses[storm] = results[j][s] }
+  }
+
+  losses
 }
 
 // Takes a year's storms through the layers in the order given, starting with full caps.

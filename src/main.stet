@@ -63,13 +63,13 @@ fn run(options: Options) {
 
   core_count = cores.count()
   if options.ledger {
-    every_year = ledger.run_catalog(catalog, portfolio, tower, core_count)
+    every_year = ledger.run_catalog(catalog, portfolio, tower)
     return print(report.ledger_csv(catalog, tower, every_year))
   }
 
   periods = options.periods()
   longest_tail = catalog.year_count.ceil_div(periods[0])
-  years = worst.run_worst(catalog, portfolio, tower, options.rank_by, longest_tail, core_count)
+  years = worst.run_worst(catalog, portfolio, tower, options.rank_by, longest_tail)
   ranking = Ranking.new(years, catalog.year_count, options.rank_by)
   rarities = periods.map(period => ranking.at(period))
   found =

@@ -67,3 +67,11 @@ pub fn share_out(amount: Amount, weights: [Amount]) -> List<Amount> {
 
   shares
 }
+
+// What `share_out` gives to one of its weights, from just the sum of those `before` it.
+pub fn share_of(amount: Amount, before: Amount, weight: Amount, whole: Amount) -> Amount {
+  require amount <= whole, before + weight <= whole
+
+  if amount == 0 { return 0 }
+  Amount(i128(amount) * (before + weight) / whole - i128(amount) * before / whole)
+}

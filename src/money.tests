@@ -15,3 +15,11 @@ test "shares that don't come out even still add up" {
   expect share_out(0, []).is_empty()
   expect share_out(max_amount - 1, [max_amount - 1, 1]) == [max_amount - 2, 1]
 }
+
+test "one share can be found without the others" (amount: Amount, drawn: List<Amount>) {
+  weights = drawn.map(weight => Amount(weight / drawn.size))
+  whole = weights.sum()
+  for i, share in share_out(amount % (whole + 1), weights) {
+    expect share_of(amount % (whole + 1), weights[..i].sum(), weights[i], whole) == share
+  }
+}

@@ -1,42 +1,53 @@
-// The insured sites, and what a storm does to each account that owns them.
-import masks
-import ./contracts { Policy }
-import ./curves { Curve, Millionths, part_of }
+// The insured sites, and what storms do to the accounts that own them.
+import parallel
+import ./block { Block, Sums, Tally }
+import ./contracts { Gross, Policy }
+import ./curves { Curve }
 import ./money { Amount, max_amount }
+import ./neighbors { Spot }
 import ./survey { Survey }
-import ./tiles { Layout, Site, Tile, TileShares }
+import ./tiles { Site, batch_size }
 import ./wind { TrackPoint }
 
 pub data Account { name: Text, policy: Policy }
 
+// Block b has the accounts from b * block_size on.
 pub type Portfolio {
   pub readonly account_names: List<Text>,
   pub readonly site_count: Size,
   pub readonly value: Amount,
-  policies: List<Policy>,
   curves: List<Curve>,
-  layout: Layout,
+  block_size: Size,
+  blocks: List<Block>,
   survey: Survey,
 }
-
-// What one storm does to one account, and how much of that its policy pays.
-pub data Claim { account: Size, damage: Amount, insured: Amount } where insured <= damage
 
 pub fn Portfolio.new(
   take accounts: List<Account>,
   take curves: List<Curve>,
   sites: [Site],
+  block_size: Size = block.most_accounts,
 ) -> Portfolio {
-  require sites.sum(site => site.value) <= max_amount
+  require sites.sum(site => site.value) <= max_amount, 1 <= block_size <= block.most_accounts
   require every site in sites { site.account < accounts.size and site.curve < curves.size }
+
+  var by_block = List.filled(accounts.size.ceil_div(block_size), List<Site>())
+  for site in sites {
+    by_block[site.account / block_size].push(Site {
+      ..site,
+      account: u32(site.account % block_size),
+    })
+  }
 
   Portfolio {
     account_names: accounts.map(account => account.name),
     site_count: sites.size,
     value: sites.sum(site => site.value),
-    policies: accounts.map(account => account.policy),
-    layout: Layout.new(sites, curves),
-    survey: Survey.new(sites.chunks(1 << 16).list(), curves),
+    block_size,
+    survey: Survey.new(by_block.map(own => own[..]), curves),
+    blocks: parallel.filled_by(by_block.size, b => {
+      Block.new(accounts.chunk_up_to(b, block_size).map(one => one.policy), by_block[b], curves)
+    }),
     curves,
   }
 }
@@ -44,40 +55,46 @@ pub fn Portfolio.new(
 // The storm does no more damage than this.
 pub fn Portfolio.ceiling(self, track: [TrackPoint]) -> Amount { @survey.ceiling(track, @curves) }
 
-// Room to add up a storm's damage by account. It's empty between storms, so that a storm takes time
-// only for the accounts that it hits. `hit` has a bit for each account.
-pub type Tally { damage: List<Amount>, hit: List<u64> }
-
-pub fn Portfolio.new_tally(self) -> Tally {
-  Tally {
-    damage: List.filled(@policies.size, 0),
-    hit: List.filled(@policies.size.ceil_div(64), u64(0)),
+// Divides the storms that may do damage into jobs for `run`, as positions in `tracks`. A batch
+// takes less time when its storms strike the same sites, so those that are alike go together.
+pub fn Portfolio.plan(self, tracks: [[TrackPoint]]) -> List<List<Size>> {
+  var spots = List<Spot>()
+  for i, footprint in parallel.map(tracks, track => @survey.footprint(track)) {
+    if footprint is some(position) { spots.push(Spot { position, item: u32(i) }) }
   }
+
+  neighbors.group(edit spots, batch_size)
+  batches_in_job = (spots.size / (128 * batch_size)).clamp(1, 4)
+  spots.chunks(batches_in_job * batch_size).map(job => job.map(spot => Size(spot.item)))
 }
 
-// Returns a claim for each account that the storm damages, in the order of `account_names`.
-pub fn Portfolio.claims(self, track: [TrackPoint], edit tally: Tally) -> List<Claim> {
-  @layout.strike(track, @curves, (tile, shares) => tally.add(tile, shares))
-
-  var claims = List<Claim>()
-  for word in 0..tally.hit.size {
-    var bits = replace(edit tally.hit[word], 0)
-    while bits != 0 {
-      account = 64 * word + masks.first_set_bit(bits)
-      bits = masks.clear_first_set_bit(bits)
-      damage = replace(edit tally.damage[account], 0)
-      claims.push(Claim { account, damage, insured: @policies[account].payment(damage) })
+// Runs the storms of `job`. The accounts are divided into groups, of which group g ends at
+// `ends[g]`. For each storm, `add` gets its place in the job, and then each damaged group and its
+// loss, in order. A group's loss may come in several parts, also in the order of the accounts.
+pub fn Portfolio.run(
+  self,
+  tracks: [[TrackPoint]],
+  job: [Size],
+  ends: [Size],
+  add: fn(Size, Size, Gross),
+) {
+  own_tracks = job.map(storm => tracks[storm])
+  var tally = Tally.new(@blocks.map(one => one.slot_count).max() else 0)
+  for b, one in @blocks {
+    (first, size) = (b * @block_size, one.policies.size)
+    first_group = ends.partition_point(end => end <= first)
+    last_group = ends.partition_point(end => end < first + size)
+    own_ends = ends[first_group..=last_group].map(end => Size(min(end - first, size)))
+    var sums = List.filled(own_ends.size, Sums.zero())
+    for start in 0..job.size by batch_size {
+      batch = own_tracks[start..].first_items(batch_size)
+      one.run(batch, @curves, own_ends, edit tally, edit sums)
+      for g, sum in sums {
+        for s in 0..batch.size {
+          gross = sum.gross(s)
+          if gross.damage > 0 { add(start + s, first_group + g, gross) }
+        }
+      }
     }
-  }
-
-  claims
-}
-
-fn Tally.add(edit self, tile: Tile, shares: TileShares) {
-  // There's no branch, since it's hard to predict which sites near a storm's edge are damaged.
-  for k, account in tile.accounts {
-    damage = part_of(tile.values[k], Millionths(shares[k]))
-    @damage[account] += damage
-    @hit[account / 64] |= u64(damage > 0) << Int(account % 64)
   }
 }

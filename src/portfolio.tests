@@ -17,9 +17,24 @@ fn portfolio_of(sites: [(Position, Amount, u32)]) -> Portfolio {
   )
 }
 
+data Claim { account: Size, damage: Amount, insured: Amount }
+
+// For each storm, there's a claim for each account that it damages.
+fn claims_of(portfolio: Portfolio, storms: [List<TrackPoint>]) -> List<List<Claim>> {
+  tracks = storms.map(track => track[..])
+  ends = List<Size>.filled_by(portfolio.account_names.size, account => account + 1)
+  var claims = List.filled(tracks.size, List<Claim>())
+  for job in portfolio.plan(tracks) {
+    portfolio.run(tracks, job, ends, (s, account, gross) => {
+      claims[job[s]].push(Claim { account, damage: gross.damage, insured: gross.insured })
+    })
+  }
+
+  claims
+}
+
 fn claims_for(portfolio: Portfolio, speeds: [F64]) -> List<Claim> {
-  var tally = portfolio.new_tally()
-  portfolio.claims(speeds.map(speed => TrackPoint(home, speed, 30.0)), edit tally)
+  claims_of(portfolio, [speeds.map(speed => TrackPoint(home, speed, 30.0))])[0]
 }
 
 test "a storm that passes a site many times damages it once, by its peak" {
@@ -50,11 +65,39 @@ test "every site counts once, however full the last tile is" {
 
 test "one storm leaves nothing behind for the next" {
   portfolio = portfolio_of([(home, 1000, 0), (far_away, 1000, 1)])
-  var tally = portfolio.new_tally()
-  for (account, center) in [(0, home), (1, far_away), (0, home)] {
-    expect portfolio.claims([TrackPoint(center, 300.0, 30.0)], edit tally)
-      == [Claim { account, damage: 1000, insured: 900 }]
+  centers = List.filled_by(3 * batch_size, i => [home, far_away][i % 2])
+  tracks = centers.map(center => List.filled(1, TrackPoint(center, 300.0, 30.0)))
+  var claims = List<Claim>()
+  job = List<Size>.filled_by(tracks.size, i => i)
+  portfolio.run(tracks.map(track => track[..]), job, [1, 2, 3], (_, account, gross) => {
+    claims.push(Claim { account, damage: gross.damage, insured: gross.insured })
+  })
+
+  expect claims.size == tracks.size and claims.count(one => one.account == 0) == tracks.size / 2
+  expect claims.all(one => one.damage == 1000 and one.insured == 900)
+}
+
+test "damage is exact at every size of site and of account" (seed: u32) {
+  var rng = random.new(seed)
+  scales = [1, 100, 2_000_000_000, 1 << 33, 1 << 52, max_amount / 10]
+  sites = List.filled_by(rng.below(10), _ => {
+    scale = scales[rng.below(scales.size)]
+    (home, Amount(scale - rng.below([2, scale][rng.below(2)])), u32(rng.below(3)))
+  })
+
+  speed = 101 + rng.below(200)
+  share = (speed - 100) * 5000
+  var expected = [0; 3], found = [0; 3]
+  for (_, value, account) in sites {
+    expected[account] += Int((i128(value) * share + 500_000) / 1_000_000)
   }
+
+  for one in claims_for(portfolio_of(sites), [F64(speed)]) {
+    found[one.account] = one.damage
+    expect one.insured == (one.damage - 100).clamp(0, 1000)
+  }
+
+  expect found == expected
 }
 
 // Every track point against every site, one site at a time and with nothing ruled out.
@@ -67,7 +110,7 @@ fn scattered(spread: F64, edit rng: Rng) -> Position {
 }
 
 // Each site is its own account, and each curve jumps, so one km/h at any site changes the answer.
-fn expect_plain_damage(site_count: Size, spread: F64, edit rng: Rng) {
+fn expect_plain_damage(site_count: Size, spread: F64, storm_count: Size, edit rng: Rng) {
   all_curves = List.filled_by(4, _ => {
     Curve.new([Point { wind: 1 + rng.below(150), damage: 1 }, Point { wind: 400, damage: 100 }])
   })
@@ -82,25 +125,33 @@ fn expect_plain_damage(site_count: Size, spread: F64, edit rng: Rng) {
   })
 
   top_speed = [200, 200, 450][rng.below(3)]
-  track = List.filled_by(rng.below(70), _ => {
-    TrackPoint(scattered(12.0, edit rng), F64(rng.below(top_speed)), 5.0 + 60.0 * rng.float())
+  tracks = List.filled_by(storm_count, _ => {
+    List.filled_by(rng.below(70), _ => {
+      TrackPoint(scattered(12.0, edit rng), F64(rng.below(top_speed)), 5.0 + 60.0 * rng.float())
+    })
   })
 
   accounts = sites.map(_ => Account { name: "a", policy: Policy { deductible: 0, limit: 0 } })
-  portfolio = Portfolio.new(accounts, all_curves, sites)
-  var tally = portfolio.new_tally(), damage = List.filled(sites.size, 0)
-  for one in portfolio.claims(track, edit tally) { damage[one.account] = one.damage }
-  expect damage == plain_damage(sites, all_curves, track)
+  for s, claims in claims_of(Portfolio.new(accounts, all_curves, sites), tracks) {
+    var damage = List.filled(sites.size, 0)
+    for one in claims { damage[one.account] = one.damage }
+    expect damage == plain_damage(sites, all_curves, tracks[s])
+  }
 }
 
 test "ruling out track points changes no site's damage" (seed: u32) {
   var rng = random.new(seed)
-  expect_plain_damage(rng.below(20 * tile_size), [0.001, 1.0, 12.0][rng.below(3)], edit rng)
+  expect_plain_damage(
+    rng.below(20 * tile_size),
+    [0.001, 1.0, 12.0][rng.below(3)],
+    1 + rng.below(10),
+    edit rng,
+  )
 }
 
 test "nor does passing over whole regions" {
   var rng = random.new(each(0..4))
-  expect_plain_damage(17 * 16 * tile_size + 300, 30.0, edit rng)
+  expect_plain_damage(17 * 16 * tile_size + 300, 30.0, 1, edit rng)
 }
 
 test "a wind that only just rounds up to a damaging one isn't ruled out" {

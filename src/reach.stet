@@ -178,6 +178,12 @@ pub inline fn Areas.most_winds(
   winds
 }
 
+// Grows `low` and `high` to hold area `k`.
+pub inline fn Areas.extend(self, k: masks.Lane16, edit low: Position, edit high: Position) {
+  low = low.lower_corner(Position { x: @low_x[k], y: @low_y[k], z: @low_z[k] })
+  high = high.upper_corner(Position { x: @high_x[k], y: @high_y[k], z: @high_z[k] })
+}
+
 pub inline fn each_bit(mask: u16, visit: fn(masks.Lane16)) {
   var rest = u64(mask)
   while rest != 0 {

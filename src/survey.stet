@@ -7,7 +7,7 @@ import ./curves { Curve }
 import ./money { Amount }
 import ./neighbors { Spot }
 import ./tiles { Site }
-import ./wind { Area, Areas, Position, TrackPoint, area_count, each_bit }
+import ./wind { Area, Areas, PointSet, Position, TrackPoint, area_count, each_bit }
 
 // The sites that have one curve in one cube of the grid.
 data Cell { low: Position, high: Position, curve: u32, site_count: u32, value: Amount }
@@ -112,27 +112,45 @@ fn Patch.new(cells: [Cell], all_curves: [Curve]) -> Patch {
   patch
 }
 
-// The storm does no more damage than this.
-pub simd fn Survey.ceiling(self, track: [TrackPoint], all_curves: [Curve]) -> Amount {
-  var millionths = [0.0; area_count], site_count = 0
+// Calls `visit` with the number of each patch that the storm may damage, and the points that may.
+inline fn Survey.each_patch(self, track: [TrackPoint], visit: fn(Size, PointSet)) {
   for d, district in @districts {
     near = district.reach(track, wind.all_points(track))
     each_bit(near.hit(), r => {
       region = area_count * d + r
       reach = @regions[region].reach(track, near.points[r])
-      each_bit(reach.hit(), p => {
-        patch = @patches[area_count * region + p]
-        winds = patch.areas.most_winds(track, reach.points[p])
-        var shares = [i32(0); area_count]
-        for k in 0..area_count { shares[k] = all_curves[patch.curves[k]].share(winds[k]) }
-        for k in 0..area_count {
-          millionths[k] = patch.values[k].mul_add(F64(shares[k]), millionths[k])
-        }
-
-        site_count += patch.site_count
-      })
+      each_bit(reach.hit(), p => visit(area_count * region + p, reach.points[p]))
     })
   }
+}
+
+// A place that's close to another storm's if the two strike much the same sites. It's above the
+// middle of those, and higher the more widely they spread. It's none if the storm does no damage.
+pub simd fn Survey.footprint(self, track: [TrackPoint]) -> Position? {
+  far = F32.infinity()
+  var low = Position { x: far, y: far, z: far }, high = Position { x: -far, y: -far, z: -far }
+  @each_patch(track, (p, _) => @regions[p / area_count].extend(p % area_count, edit low, edit high))
+  if low.x == far { return none }
+
+  (x, y, z) = (high.x - low.x, high.y - low.y, high.z - low.z)
+  scale = 0.5 + (x * x + y * y + z * z).sqrt() / 25_000.0
+  Position { x: (low.x + high.x) * scale, y: (low.y + high.y) * scale, z: (low.z + high.z) * scale }
+}
+
+// The storm does no more damage than this.
+pub simd fn Survey.ceiling(self, track: [TrackPoint], all_curves: [Curve]) -> Amount {
+  var millionths = [0.0; area_count], site_count = 0
+  @each_patch(track, (p, points) => {
+    patch = @patches[p]
+    winds = patch.areas.most_winds(track, points)
+    var shares = [i32(0); area_count]
+    for k in 0..area_count { shares[k] = all_curves[patch.curves[k]].share(winds[k]) }
+    for k in 0..area_count {
+      millionths[k] = patch.values[k].mul_add(F64(shares[k]), millionths[k])
+    }
+
+    site_count += patch.site_count
+  })
 
   // Each site's damage may round up by half a unit, and the floats here may have rounded down.
   total = millionths.sum() * 1.000_001e-6 + F64(site_count) / 2.0

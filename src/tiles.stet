@@ -1,24 +1,56 @@
 // Lays sites out in tiles of neighbors, and finds the share of each that a storm destroys.
-import ./curves { Curve, Millionths }
+import ./curves { Curve }
 import ./money { Amount }
 import ./neighbors { Spot }
-import ./wind { Area, Areas, PointSet, Position, TrackPoint, area_count, corners, each_bit }
+import ./wind { Area, Areas, PointSet, Position, Reach, TrackPoint, area_count, corners, each_bit }
 
 pub const tile_size = 64
+
+// How many storms are run side by side.
+pub const batch_size = 8
 
 // `account` and `curve` are positions in the portfolio's lists.
 pub data Site { position: Position, value: Amount, account: u32, curve: u32 }
 
-// Spare lanes are worth nothing, and stand where the last site does.
+// Spare lanes are worth nothing, and stand where the last site does. A site's `millions` times a
+// share in millionths, to the nearest unit, is exactly its damage.
 pub type Tile {
   x: [F32; tile_size],
   y: [F32; tile_size],
   z: [F32; tile_size],
-  pub readonly values: [Amount; tile_size],
-  pub readonly accounts: [u32; tile_size],
+  pub readonly millions: [F64; tile_size],
+  pub readonly accounts: [u16; tile_size],
 }
 
-pub type TileShares = [i32; tile_size]
+type TileShares = [i32; tile_size]
+
+// Item 8 * k + s is the share of site k that storm s destroys, in millionths.
+pub type BatchShares = [i32; tile_size * batch_size]
+
+const million = 1_000_000
+const max_inexact_value = 2_000_000_000
+const max_whole_value = 1_000_000_000_000_000
+
+// A whole number of millions is exact. Any other value is raised by up to 2^-51 of itself, which
+// makes a damage that ends in a half round up. That adds under a millionth of a unit, so it changes
+// no other rounding.
+fn in_millions(value: Amount) -> F64 {
+  if value % million == 0 { return F64(value / million) }
+  if value > max_inexact_value { panic("large sites have been split") }
+  F64(value) / 1e6 * (1.0 + F64.epsilon())
+}
+
+// Splits the sites that are too valuable for a tile. All the parts but one are whole millions,
+// whose damage needs no rounding, so the parts' damage adds up to the site's.
+pub fn split_large(edit sites: List<Site>) {
+  for i in 0..sites.size {
+    while sites[i].value > max_inexact_value {
+      value = min(sites[i].value.round_down(million), max_whole_value)
+      sites[i].value -= value
+      sites.push(Site { ..sites[i], value })
+    }
+  }
+}
 
 // Either all of a region's sites have one curve, or there's a list of them for each tile.
 type RegionCurves = shared_curve(u32) | mixed(List<[u32; tile_size]>)
@@ -103,46 +135,95 @@ fn Tile.new(sites: [Site]) -> Tile {
     x: [last.position.x; tile_size],
     y: [last.position.y; tile_size],
     z: [last.position.z; tile_size],
-    values: [0; tile_size],
-    accounts: [last.account; tile_size],
+    millions: [0.0; tile_size],
+    accounts: [u16(last.account); tile_size],
   }
 
   for k, site in sites {
     (tile.x[k], tile.y[k], tile.z[k]) = (site.position.x, site.position.y, site.position.z)
-    (tile.values[k], tile.accounts[k]) = (site.value, site.account)
+    (tile.millions[k], tile.accounts[k]) = (in_millions(site.value), u16(site.account))
   }
 
   tile
 }
 
-// Calls `damage` once for each tile that the storm may damage, with the millionths of each site
-// that it destroys.
+// Calls `damage` once for each tile that any of a batch of storms may damage.
 pub simd fn Layout.strike(
   self,
-  track: [TrackPoint],
+  tracks: [[TrackPoint]],
   all_curves: [Curve],
-  damage: fn(Tile, TileShares),
+  damage: fn(Tile, BatchShares),
 ) {
-  var shares: TileShares = [0; tile_size]
+  require tracks.size <= batch_size
+
+  var near = [Reach.nothing(); batch_size], reach = [Reach.nothing(); batch_size]
+  var by_storm: [TileShares; batch_size] = [[0; tile_size]; batch_size]
+  var by_site: BatchShares = [0; tile_size * batch_size]
   for d, district in @districts {
-    near = district.reach(track, wind.all_points(track))
-    each_bit(near.hit(), r => {
+    var regions_hit: u16 = 0
+    for s, track in tracks {
+      near[s] = district.reach(track, wind.all_points(track))
+      regions_hit |= near[s].hit()
+    }
+
+    each_bit(regions_hit, r => {
       region = @regions[area_count * d + r]
-      reach = region.tile_areas.reach(track, near.points[r])
-      each_bit(reach.hit(), t => {
+      var tiles_hit: u16 = 0
+      for s, track in tracks {
+        reach[s] = region.tile_areas.reach(track, near[s].points[r])
+        tiles_hit |= reach[s].hit()
+      }
+
+      each_bit(tiles_hit, t => {
         tile = @tiles[region.first_tile + t]
-        calms = tile.peak_calms(track, reach.points[t], reach.most[t])
-        match region.curves {
-          :shared_curve(c) => {
-            all_curves[c].find_shares(calms, reach.least[t], reach.most[t], edit shares)
+        for s, track in tracks {
+          (points, least, most) = (reach[s].points[t], reach[s].least[t], reach[s].most[t])
+          if points == 0 {
+            by_storm[s] = [0; tile_size]
+            continue
           }
-          :mixed(lanes) => find_mixed_shares(calms, lanes[t], all_curves, edit shares)
+
+          calms = tile.peak_calms(track, points, most)
+          match region.curves {
+            :shared_curve(c) => all_curves[c].find_shares(calms, least, most, edit by_storm[s])
+            :mixed(lanes) => find_mixed_shares(calms, lanes[t], all_curves, edit by_storm[s])
+          }
         }
 
-        damage(tile, shares)
+        transpose(by_storm, edit by_site)
+        damage(tile, by_site)
       })
     })
   }
+}
+
+type Rows = [[i32; 16]; batch_size]
+
+inline fn transpose(by_storm: [TileShares; batch_size], edit by_site: BatchShares) {
+  for part in 0..tile_size / 16 {
+    var rows: Rows = [[0; 16]; batch_size]
+    for s in 0..batch_size {
+      for k in 0..16 { rows[s][k] = by_storm[s][16 * part + k] }
+    }
+
+    turned = riffle(riffle(riffle(rows)))
+    for s in 0..batch_size {
+      for k in 0..16 { by_site[16 * (batch_size * part + s) + k] = turned[s][k] }
+    }
+  }
+}
+
+// Interleaves the first four rows with the last four, as in shuffling cards.
+inline fn riffle(rows: Rows) -> Rows {
+  var out: Rows = [[0; 16]; batch_size]
+  for i in 0..4 {
+    for k in 0..8 {
+      (out[2 * i][2 * k], out[2 * i][2 * k + 1]) = (rows[i][k], rows[i + 4][k])
+      (out[2 * i + 1][2 * k], out[2 * i + 1][2 * k + 1]) = (rows[i][8 + k], rows[i + 4][8 + k])
+    }
+  }
+
+  out
 }
 
 // The least calm that any of `points` gives each site, up to `most`.

@@ -1,5 +1,5 @@
 import random
-import ./curves { Point }
+import ./curves { Millionths, Point }
 import ./wind { Latitude, Longitude, Radius }
 
 const km_per_degree = 111.195
@@ -12,8 +12,10 @@ fn peaks(places: [Position], track: [TrackPoint]) -> List<Int> {
   })
 
   var winds = List.filled(places.size, 0)
-  Layout.new(sites, [curve]).strike(track, [curve], (tile, shares) => {
-    for k, account in tile.accounts { winds[account] += tile.values[k] * shares[k] / 1000 }
+  Layout.new(sites, [curve]).strike([track], [curve], (tile, shares) => {
+    for k, account in tile.accounts {
+      if tile.millions[k] > 0.0 { winds[account] += shares[batch_size * k] / 1000 }
+    }
   })
 
   winds
@@ -81,5 +83,23 @@ fn place_near(middle: Place, edit rng: random.Rng) -> Place {
   Place {
     latitude: middle.latitude + rng.float() * 8.0 - 4.0,
     longitude: middle.longitude + rng.float() * 8.0 - 4.0,
+  }
+}
+
+test "a value in millions gives the nearest unit of damage, even within a millionth of a half" (
+  drawn: u32,
+  share: Millionths,
+) {
+  // The last six digits of the product decide the rounding, and a share of 999,999 can give any.
+  top = max_inexact_value - million
+  for (value, millionths) in [
+    (drawn % max_inexact_value, Int(share)),
+    (top + 499_999, 999_999),
+    (top + 500_000, 999_999),
+    (top + 500_001, 999_999),
+    (drawn % max_inexact_value, 500_000),
+  ] {
+    damage = in_millions(value).mul_add(F64(millionths), 2.0.powi(52)) - 2.0.powi(52)
+    expect damage == F64((value * millionths + million / 2) / million)
   }
 }

@@ -4,8 +4,8 @@
 // until enough exact losses stand above all the ceilings that are left.
 import parallel
 import ./catalog { Catalog, Season }
-import ./contracts { Tower }
-import ./ledger { Gross, Year }
+import ./contracts { Gross, Tower }
+import ./ledger { Year }
 import ./portfolio { Portfolio }
 import ./ranking { Measure, Standing }
 
@@ -19,9 +19,8 @@ pub fn run_worst(
   tower: Tower,
   measure: Measure,
   count: Int,
-  core_count: Int,
 ) -> List<Year> {
-  require count >= 1, core_count >= 1
+  require count >= 1
 
   var contenders = parallel.filled_by(catalog.seasons.size, season => {
     year = at_most(catalog.seasons[season], portfolio, tower, measure)
@@ -37,7 +36,7 @@ pub fn run_worst(
     edit leaders = contenders.first_items(min(count, contenders.size) + spare)
     seasons = leaders.filter(one => not one.was_run).map(one => one.season)
     var next = years.size
-    years.append(ledger.run_seasons(catalog, seasons, portfolio, tower, core_count))
+    years.append(ledger.run_seasons(catalog, seasons, portfolio, tower))
     for edit leader in leaders {
       if leader.was_run { continue }
       (leader.standing, leader.was_run) = (measure.standing(years[next]), true)

@@ -32,7 +32,7 @@ pub fn draw_portfolio(edit rng: Rng) -> Portfolio {
     }
   })
 
-  Portfolio.new(accounts, all_curves, sites)
+  Portfolio.new(accounts, all_curves, sites, block_size: 1 + rng.below(50))
 }
 
 // The caps are low enough that years often tie.
@@ -58,11 +58,11 @@ test "the worst years are those that running every year finds" (seed: u32) {
   var rng = random.new(seed)
   portfolio = draw_portfolio(edit rng)
   (tower, catalog) = (draw_tower(portfolio, edit rng), draw_catalog(edit rng))
-  every_year = ledger.run_catalog(catalog, portfolio, tower, 1)
+  every_year = ledger.run_catalog(catalog, portfolio, tower)
   period = 1 + rng.below(catalog.year_count)
   for measure in Measure.all {
     expected = Ranking.new(every_year, catalog.year_count, measure).at(period)
-    worst = run_worst(catalog, portfolio, tower, measure, expected.rank, 1)
+    worst = run_worst(catalog, portfolio, tower, measure, expected.rank)
     expect Ranking.new(worst, catalog.year_count, measure).at(period) == expected
   }
 }
@@ -70,7 +70,7 @@ test "the worst years are those that running every year finds" (seed: u32) {
 test "no storm does more damage than its ceiling" (seed: u32) {
   var rng = random.new(seed)
   (portfolio, catalog) = (draw_portfolio(edit rng), draw_catalog(edit rng))
-  for y, year in ledger.run_catalog(catalog, portfolio, Tower.new([]), 1) {
+  for y, year in ledger.run_catalog(catalog, portfolio, Tower.new([])) {
     for s, entry in year.entries {
       expect entry.loss.damage <= portfolio.ceiling(catalog.seasons[y].storms[s].track)
     }

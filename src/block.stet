@@ -1,0 +1,178 @@
+// A run of accounts, few enough that their damage can be added up in the processor's cache, and
+// what a batch of storms does to them.
+import masks
+import ./contracts { Gross, Policy }
+import ./curves { Curve }
+import ./money { Amount }
+import ./tiles { BatchShares, Layout, Site, Tile, batch_size, tile_size }
+import ./wind { TrackPoint }
+
+pub const most_accounts = 16384
+
+// An account's damage is added up in a slot of floats, which is exact only below 2^52. So a giant
+// account, one that's worth more than this, has several slots.
+const slot_capacity = 4_000_000_000_000_000
+
+// The slots from `first_slot` up to `end_slot`.
+data Giant { account: Size, first_slot: Size, end_slot: Size }
+
+// Accounts are numbered from 0 here. Each but a giant has the slot of its number.
+pub type Block {
+  pub readonly policies: List<Policy>,
+  giants: List<Giant>,
+  pub readonly slot_count: Size,
+  layout: Layout,
+}
+
+pub fn Block.new(
+  take policies: List<Policy>,
+  take sites: List<Site>,
+  all_curves: [Curve],
+) -> Block {
+  require policies.size <= most_accounts
+
+  tiles.split_large(edit sites)
+  var giants = List<Giant>(), slot_count: Size = policies.size
+  if sites.sum(site => site.value) > slot_capacity {
+    sites.sort_by_int(site => site.account)
+    var start = 0
+    for (size, value) in sites
+        .chunks_by(site => site.account)
+        .map(own => (own.size, own.sum(site => site.value))) {
+      if value > slot_capacity {
+        giants.push(spread_over_slots(edit sites[start..start + size], edit slot_count))
+      }
+
+      start += size
+    }
+  }
+
+  Block { policies, giants, slot_count, layout: Layout.new(sites, all_curves) }
+}
+
+// Gives one account's sites new slots, in place of its number.
+fn spread_over_slots(edit sites: [Site], edit slot_count: Size) -> Giant {
+  (account, first_slot) = (sites[0].account, slot_count)
+  var room = -1
+  for edit site in sites {
+    if site.value > room { (slot_count, room) = (slot_count + 1, slot_capacity) }
+    room -= site.value
+    site.account = u32(slot_count - 1)
+  }
+
+  Giant { account, first_slot, end_slot: slot_count }
+}
+
+// Floats from here to twice this are the whole numbers, so one multiply-add works out a site's
+// damage, rounds it to the nearest unit and adds it to its slot.
+const empty_slot = 4_503_599_627_370_496.0
+
+// Room to add up a batch's damage, with a lane for each storm. It's empty between batches, so that
+// one takes time only for the slots that are marked as `touched`.
+pub type Tally { slots: List<[F64; batch_size]>, touched: List<u8> }
+
+pub fn Tally.new(slot_count: Size) -> Tally {
+  Tally {
+    slots: List.filled(slot_count, [empty_slot; batch_size]),
+    touched: List.filled(slot_count.round_up(64), u8(0)),
+  }
+}
+
+// What each storm of a batch does to some accounts.
+pub type Sums { damage: [Int; batch_size], insured: [Int; batch_size] }
+
+pub inline fn Sums.zero() -> Sums { Sums { damage: [0; batch_size], insured: [0; batch_size] } }
+
+pub inline fn Sums.gross(self, storm: Size) -> Gross {
+  Gross { damage: @damage[storm], insured: @insured[storm] }
+}
+
+// These can't wrap, since no sum is more than the portfolio's value.
+inline fn Sums.add(edit self, policy: Policy, damage: [Amount; batch_size]) {
+  for s in 0..batch_size {
+    @damage[s] = @damage[s] +% damage[s]
+    @insured[s] = @insured[s] +% policy.payment(damage[s])
+  }
+}
+
+// Runs a batch of storms, and sets `sums` for each group of accounts. Group g ends at `ends[g]`,
+// and the last one at the end of the block.
+pub fn Block.run(
+  self,
+  tracks: [[TrackPoint]],
+  all_curves: [Curve],
+  ends: [Size],
+  edit tally: Tally,
+  edit sums: [Sums],
+) {
+  require sums.size == ends.size, tracks.size <= batch_size
+
+  @layout.strike(tracks, all_curves, (tile, shares) => {
+    add_tile(tile, shares, edit tally.slots, edit tally.touched)
+  })
+
+  sums.fill(Sums.zero())
+  for giant in @giants {
+    var damage: [Amount; batch_size] = [0; batch_size]
+    for slot in giant.first_slot..giant.end_slot {
+      tally.touched[slot] = 0
+      for s, amount in take_damage(edit tally.slots[slot]) { damage[s] += amount }
+    }
+
+    sums[ends.partition_point(end => end <= giant.account)].add(@policies[giant.account], damage)
+  }
+
+  apply_policies(@policies, ends, edit tally.slots, edit tally.touched, edit sums)
+}
+
+inline fn add_tile(
+  tile: Tile,
+  shares: BatchShares,
+  edit slots: [[F64; batch_size]],
+  edit touched: [u8],
+) {
+  for k in 0..tile_size {
+    (slot, millions) = (tile.accounts[k], tile.millions[k])
+    edit sums = slots[slot]
+    for s in 0..batch_size {
+      sums[s] = millions.mul_add(F64(shares[batch_size * k + s]), sums[s])
+    }
+
+    touched[slot] = 0xff
+  }
+}
+
+inline fn take_damage(edit slot: [F64; batch_size]) -> [Amount; batch_size] {
+  var damage: [Amount; batch_size] = [0; batch_size]
+  for s in 0..batch_size { damage[s] = Int(slot[s].bits() & 0xf_ffff_ffff_ffff) }
+  slot = [empty_slot; batch_size]
+  damage
+}
+
+simd fn apply_policies(
+  policies: [Policy],
+  ends: [Size],
+  edit slots: [[F64; batch_size]],
+  edit touched: [u8],
+  edit sums: [Sums],
+) {
+  var group = 0, end = ends[0], sum = sums[0]
+  for first in 0..policies.size by 64 {
+    edit marks = touched[first..first + 64]
+    var rest = masks.bitmask_x64(k => marks[k] >= 0x80)
+    for k in 0..64 { marks[k] = 0 }
+    while rest != 0 {
+      account = first + masks.first_set_bit(rest)
+      rest = masks.clear_first_set_bit(rest)
+      if account >= end {
+        sums[group] = sum
+        while account >= ends[group] { group += 1 }
+        (end, sum) = (ends[group], sums[group])
+      }
+
+      sum.add(policies[account], take_damage(edit slots[account]))
+    }
+  }
+
+  sums[group] = sum
+}
