@@ -176,3 +176,32 @@ simd fn apply_policies(
 
   sums[group] = sum
 }
+
+// The sites of `accounts`, which get new numbers from `first_number` on.
+pub fn Block.sites_of(self, accounts: [Size], first_number: Size) -> List<Site> {
+  if accounts.is_empty() { return [] }
+  var numbers = List.filled(@slot_count, tiles.unwanted)
+  for i, account in accounts { numbers[account] = u32(first_number + i) }
+  for giant in @giants {
+    numbers[giant.first_slot..giant.end_slot].fill(numbers[giant.account])
+  }
+
+  @layout.sites(numbers)
+}
+
+// As `Book.ceilings`.
+pub fn Block.ceilings(
+  self,
+  tracks: [[TrackPoint]],
+  weights: [F64],
+  all_curves: [Curve],
+) -> List<F64> {
+  var by_slot = List.filled(@slot_count, 0.0)
+  @layout.add_ceilings(tracks, weights, all_curves, edit by_slot)
+  for giant in @giants {
+    by_slot[giant.account] = by_slot[giant.first_slot..giant.end_slot].sum()
+  }
+
+  by_slot.truncate(@policies.size)
+  by_slot
+}

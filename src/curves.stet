@@ -55,6 +55,17 @@ pub fn Curve.damage(self, value: Amount, wind: Wind) -> Amount {
   value / million * share + (value % million * share + million / 2) / million
 }
 
+// A curve that's nowhere below any of `all`.
+pub fn Curve.above(all: [Curve]) -> Curve {
+  var top = Curve { shares: [0; max_wind + 1], harmless_wind: max_wind }
+  for curve in all {
+    for speed, share in curve.shares { top.shares[speed] = max(top.shares[speed], share) }
+    top.harmless_wind = min(top.harmless_wind, curve.harmless_wind)
+  }
+
+  top
+}
+
 pub inline fn Curve.share(self, speed: Wind) -> Millionths { @shares[speed] }
 
 // How many winds' shares a vector instruction can choose among.

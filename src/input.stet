@@ -1,5 +1,6 @@
 // The formats of the analyst's files. Every name and number is checked here, as it comes in.
 import csv { Csv }
+import ./book { Intake }
 import ./catalog { Catalog, Day, Storm, YearNumber }
 import ./contracts { Layer, Policy, Tower }
 import ./curves { Curve, Percent, Point }
@@ -97,11 +98,7 @@ pub fn read_layers(text: Str) -> Tower {
   }
 }
 
-pub fn read_sites(
-  text: Str,
-  take accounts: List<Account>,
-  named_curves: Map<Text, Curve>,
-) -> Portfolio {
+pub fn read_sites(text: Str, accounts: [Account], named_curves: Map<Text, Curve>) -> Portfolio {
   account_numbers = numbered(accounts.map(account => account.name))
   curve_numbers = numbered(named_curves.keys())
   var sites = List<Site>(), names = Set<Text>(), total: Amount = 0
@@ -116,8 +113,9 @@ pub fn read_sites(
     sites.push(Site { position, value: row.value, account, curve })
   })
 
-  // allow(slow-guard): it runs once.
-  Portfolio.new(accounts, named_curves.values(), sites)
+  var intake = Intake.new(accounts.size)
+  intake.add(sites)
+  Portfolio.new(accounts, named_curves.values(), intake)
 }
 
 // Rows with the same name are one storm wherever they are in the file, so that it can't strike

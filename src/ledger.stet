@@ -12,48 +12,86 @@ pub data Entry { loss: Loss, payments: List<Amount> }
 // There's an entry for each storm of the year's season, in the same order.
 pub data Year { number: YearNumber, entries: List<Entry>, loss: Loss }
 
+// A year, and for each of its storms that a layer pays for, what the policies paid before each span
+// of accounts. From there, one account's share can be found without running the earlier spans
+// again.
+pub data Run { year: Year, paid_before: List<List<Amount>> }
+
 // Returns a Year for each of the catalog's seasons, in the same order.
 pub fn run_catalog(catalog: Catalog, portfolio: Portfolio, tower: Tower) -> List<Year> {
-  run_seasons(catalog, List.filled_by(catalog.seasons.size, season => season), portfolio, tower)
+  all_seasons = List<Size>.filled_by(catalog.seasons.size, season => season)
+  var years = List<Year>()
+  for run in take run_seasons(catalog, all_seasons, portfolio, tower, span_size: 1 << 32) {
+    years.push(take run.year)
+  }
+
+  years
 }
 
-// Returns a Year for each of `seasons`, which are positions in the catalog's.
+// Runs each of `seasons`, which are positions in the catalog's.
 pub fn run_seasons(
   catalog: Catalog,
   seasons: [Size],
   portfolio: Portfolio,
   tower: Tower,
-) -> List<Year> {
-  var tracks = List<[TrackPoint]>(), starts: List<Size> = [0]
+  span_size: Size,
+) -> List<Run> {
+  require span_size >= 1
+
+  var tracks = List<[TrackPoint]>(), starts: List<Int> = [0]
   for season in seasons {
     for storm in catalog.seasons[season].storms { tracks.push(storm.track) }
     starts.push(tracks.size)
   }
 
-  losses = gross_losses(tracks, portfolio)
-  parallel.filled_by(seasons.size, i => {
-    settle_year(catalog.seasons[seasons[i]].year, losses[starts[i]..starts[i + 1]], tower)
+  var strikes = strike_all(tracks, portfolio, tower, span_size)
+  parallel.map_parts(edit strikes, starts, (i, edit own) => {
+    year = settle_year(catalog.seasons[seasons[i]].year, own.map(strike => strike.gross), tower)
+    var paid_before = List.filled(own.size, List<Amount>())
+    for s, entry in year.entries {
+      if entry.loss.reinsurer > 0 { paid_before[s] = own[s].paid_before.take() }
+    }
+
+    Run { year, paid_before }
   })
 }
 
-fn gross_losses(tracks: [[TrackPoint]], portfolio: Portfolio) -> List<Gross> {
-  nothing = Gross { damage: 0, insured: 0 }
+// `paid_before` is empty if no layer could pay for the storm.
+data Strike { gross: Gross = Gross { damage: 0, insured: 0 }, paid_before: List<Amount> = [] }
+
+fn strike_all(
+  tracks: [[TrackPoint]],
+  portfolio: Portfolio,
+  tower: Tower,
+  span_size: Size,
+) -> List<Strike> {
+  account_count = portfolio.account_names.size
+  ends = List<Size>.filled_by(account_count.ceil_div(span_size), span => (span + 1) * span_size)
   jobs = portfolio.plan(tracks)
-  results = parallel.map(jobs, job => {
-    var totals = List.filled(job.size, nothing)
-    portfolio.run(tracks, job, [portfolio.account_names.size], (s, _, part) => {
-      totals[s] = totals[s].plus(part)
+  var results = parallel.map(jobs, job => {
+    var found = List.filled(job.size, Strike {})
+    for edit strike in found { strike.paid_before.reserve_exact(ends.size) }
+    portfolio.book.run(tracks, job, ends, portfolio.curves, (s, span, part) => {
+      edit strike = found[s]
+      strike.paid_before.grow_to(span + 1, strike.gross.insured)
+      strike.gross = strike.gross.plus(part)
     })
 
-    totals
+    for edit strike in found {
+      if tower.layers.all(layer => strike.gross.insured <= layer.attachment) {
+        strike.paid_before = []
+      }
+    }
+
+    found
   })
 
-  var losses = List.filled(tracks.size, nothing)
+  var strikes = List.filled(tracks.size, Strike {})
   for j, job in jobs {
-    for s, storm in job { losses[storm] = results[j][s] }
+    for s, storm in job { swap(edit strikes[storm], edit results[j][s]) }
   }
 
-  losses
+  strikes
 }
 
 // Takes a year's storms through the layers in the order given, starting with full caps.

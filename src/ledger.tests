@@ -1,14 +1,14 @@
 import ./catalog { Day, Storm }
 import ./contracts { Layer, Policy }
 import ./curves { Curve, Point }
-import ./portfolio { Account }
+import ./portfolio { Account, portfolio_with }
 import ./tiles { Site }
 import ./wind { Position, TrackPoint }
 
 // Runs storms over one site, to which each km/h does 1 unit of damage.
 fn run_storms(storms: [(YearNumber, Day, F64)]) -> List<Year> {
   position = Position.at(25.0, -80.0)
-  portfolio = Portfolio.new(
+  portfolio = portfolio_with(
     [Account { name: "a", policy: Policy { deductible: 10, limit: 500 } }],
     [Curve.new([Point { wind: 0, damage: 0 }, Point { wind: 1000, damage: 100 }])],
     [Site { position, value: 1000, account: 0, curve: 0 }],

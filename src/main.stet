@@ -1,6 +1,6 @@
 import cli
-import cores
 import io
+import parallel
 import system
 import ./catalog { YearNumber }
 import ./drivers
@@ -54,14 +54,13 @@ fn load<T: Owned>(file: cli.File, parse: fn(Str) -> T fails Invalid) -> T {
   }
 }
 
-fn run(options: Options) {
+fn execute(options: Options) {
   curves = load(options.curves, text => input.read_curves(text))
   accounts = load(options.policies, text => input.read_policies(text))
   tower = load(options.layers, text => input.read_layers(text))
   portfolio = load(options.sites, text => input.read_sites(text, accounts, curves))
   catalog = load(options.storms, text => input.read_storms(text, options.years))
 
-  core_count = cores.count()
   if options.ledger {
     every_year = ledger.run_catalog(catalog, portfolio, tower)
     return print(report.ledger_csv(catalog, tower, every_year))
@@ -69,11 +68,14 @@ fn run(options: Options) {
 
   periods = options.periods()
   longest_tail = catalog.year_count.ceil_div(periods[0])
-  years = worst.run_worst(catalog, portfolio, tower, options.rank_by, longest_tail)
-  ranking = Ranking.new(years, catalog.year_count, options.rank_by)
+  span_size = drivers.usual_span_size
+  runs = worst.run_worst(catalog, portfolio, tower, options.rank_by, longest_tail, span_size)
+  ranking = Ranking.new(runs.map(run => run.year), catalog.year_count, options.rank_by)
   rarities = periods.map(period => ranking.at(period))
-  found =
-    drivers.find_drivers(catalog, portfolio, years, ranking, rarities, options.top, core_count)
+  found = parallel.map(rarities, rarity => {
+    drivers.Tail.new(catalog, runs, span_size, ranking, rarity.rank).drivers(portfolio, options.top)
+  })
+
   var sections: List<Text> = [
     report.overview(catalog, portfolio),
     report.rarity_table(rarities, ranking.measure),
@@ -93,7 +95,7 @@ fn print(output: Str) {
 
 fn main() -> u8 {
   options = cli.read<Options>("stormloss") catch e { return cli.report(e) }
-  run(options) catch stop {
+  execute(options) catch stop {
     return io.report(stop.exit_code, "stormloss: {system.unquoted_line(stop.message)}")
   }
 

@@ -39,6 +39,20 @@ pub fn Loss.add(edit self, other: Loss) {
   @reinsurer += other.reinsurer
 }
 
+// What's left of this loss without `part` of it.
+pub fn Loss.without(self, part: Loss) -> Loss {
+  require part.owner <= @owner, part.insurer <= @insurer, part.reinsurer <= @reinsurer
+  claim result.owner + part.owner == @owner and result.insurer + part.insurer == @insurer
+  claim result.reinsurer + part.reinsurer == @reinsurer
+
+  Loss {
+    damage: @damage - part.damage,
+    owner: @owner - part.owner,
+    insurer: @insurer - part.insurer,
+    reinsurer: @reinsurer - part.reinsurer,
+  }
+}
+
 // Shares `amount` out in proportion to `weights`. It rounds the running total and not each share,
 // so that no unit is lost or made up.
 pub fn share_out(amount: Amount, weights: [Amount]) -> List<Amount> {

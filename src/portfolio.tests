@@ -1,6 +1,7 @@
 import random { Rng }
 import ./curves { Point }
-import ./tiles { tile_size }
+import ./money { max_amount }
+import ./tiles { Site, tile_size }
 import ./wind { Position, plain_peak }
 
 const home = Position.at(25.0, -80.0)
@@ -10,22 +11,22 @@ const far_away = Position.at(-25.0, 100.0)
 fn portfolio_of(sites: [(Position, Amount, u32)]) -> Portfolio {
   curve = Curve.new([Point { wind: 100, damage: 0 }, Point { wind: 300, damage: 100 }])
   policy = Policy { deductible: 100, limit: 1000 }
-  Portfolio.new(
+  portfolio_with(
     ["a", "b", "c"].map(name => Account { name, policy }),
     [curve],
     sites.map(((position, value, account)) => Site { position, value, account, curve: 0 }),
   )
 }
 
-data Claim { account: Size, damage: Amount, insured: Amount }
+pub data Claim { account: Size, damage: Amount, insured: Amount }
 
 // For each storm, there's a claim for each account that it damages.
-fn claims_of(portfolio: Portfolio, storms: [List<TrackPoint>]) -> List<List<Claim>> {
+pub fn claims_of(portfolio: Portfolio, storms: [List<TrackPoint>]) -> List<List<Claim>> {
   tracks = storms.map(track => track[..])
   ends = List<Size>.filled_by(portfolio.account_names.size, account => account + 1)
   var claims = List.filled(tracks.size, List<Claim>())
   for job in portfolio.plan(tracks) {
-    portfolio.run(tracks, job, ends, (s, account, gross) => {
+    portfolio.book.run(tracks, job, ends, portfolio.curves, (s, account, gross) => {
       claims[job[s]].push(Claim { account, damage: gross.damage, insured: gross.insured })
     })
   }
@@ -69,9 +70,15 @@ test "one storm leaves nothing behind for the next" {
   tracks = centers.map(center => List.filled(1, TrackPoint(center, 300.0, 30.0)))
   var claims = List<Claim>()
   job = List<Size>.filled_by(tracks.size, i => i)
-  portfolio.run(tracks.map(track => track[..]), job, [1, 2, 3], (_, account, gross) => {
-    claims.push(Claim { account, damage: gross.damage, insured: gross.insured })
-  })
+  portfolio.book.run(
+    tracks.map(track => track[..]),
+    job,
+    [1, 2, 3],
+    portfolio.curves,
+    (_, account, gross) => {
+      claims.push(Claim { account, damage: gross.damage, insured: gross.insured })
+    },
+  )
 
   expect claims.size == tracks.size and claims.count(one => one.account == 0) == tracks.size / 2
   expect claims.all(one => one.damage == 1000 and one.insured == 900)
@@ -132,7 +139,7 @@ fn expect_plain_damage(site_count: Size, spread: F64, storm_count: Size, edit rn
   })
 
   accounts = sites.map(_ => Account { name: "a", policy: Policy { deductible: 0, limit: 0 } })
-  for s, claims in claims_of(Portfolio.new(accounts, all_curves, sites), tracks) {
+  for s, claims in claims_of(portfolio_with(accounts, all_curves, sites), tracks) {
     var damage = List.filled(sites.size, 0)
     for one in claims { damage[one.account] = one.damage }
     expect damage == plain_damage(sites, all_curves, tracks[s])
@@ -158,4 +165,15 @@ test "a wind that only just rounds up to a damaging one isn't ruled out" {
   portfolio = portfolio_of([(home, 1000, 0)])
   expect claims_for(portfolio, [100.49]).is_empty()
   expect claims_for(portfolio, [100.51]) == [Claim { account: 0, damage: 5, insured: 0 }]
+}
+
+pub fn portfolio_with(
+  accounts: [Account],
+  all_curves: [Curve],
+  sites: [Site],
+  block_size: Size = 1000,
+) -> Portfolio {
+  var intake = Intake.new(accounts.size, block_size)
+  intake.add(sites)
+  Portfolio.new(accounts, copy all_curves, intake)
 }

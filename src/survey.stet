@@ -52,7 +52,7 @@ pub type Survey {
   patches: List<Patch>,
   regions: List<Areas>,
   districts: List<Areas>,
-  value: Amount,
+  pub readonly value: Amount,
 }
 
 // `parts` are the portfolio's sites, divided in any way.

@@ -1,4 +1,5 @@
 // Lays sites out in tiles of neighbors, and finds the share of each that a storm destroys.
+import parallel
 import ./curves { Curve }
 import ./money { Amount }
 import ./neighbors { Spot }
@@ -56,7 +57,7 @@ pub fn split_large(edit sites: List<Site>) {
 type RegionCurves = shared_curve(u32) | mixed(List<[u32; tile_size]>)
 
 // Up to 16 neighboring tiles.
-type Region { tile_areas: Areas, first_tile: Size, curves: RegionCurves }
+type Region { tile_areas: Areas, first_tile: Size, end_tile: Size, curves: RegionCurves }
 
 // District d has the areas of the regions from 16 * d on.
 pub type Layout { tiles: List<Tile>, regions: List<Region>, districts: List<Areas> }
@@ -104,6 +105,7 @@ fn Layout.add_region(edit self, sites: [Site], all_curves: [Curve]) -> Area {
   @regions.push(Region {
     tile_areas: Areas.new(areas),
     first_tile: @tiles.size,
+    end_tile: @tiles.size + areas.size,
     curves: region_curves,
   })
 
@@ -256,4 +258,93 @@ inline fn find_mixed_shares(
   var winds = [u32(0); tile_size]
   for k in 0..tile_size { winds[k] = u32(wind.wind_of(calms[k])) }
   for k in 0..tile_size { shares[k] = all_curves[lanes[k]].share(winds[k]) }
+}
+
+// In place of an account's number.
+pub const unwanted: u32 = 0xffff_ffff
+
+// The sites that are worth something, with each account replaced by its item in `numbers`.
+pub fn Layout.sites(self, numbers: [u32]) -> List<Site> {
+  var found = List<Site>()
+  for region in @regions {
+    for t, tile in @tiles[region.first_tile..region.end_tile] {
+      for k in 0..tile_size {
+        account = numbers[tile.accounts[k]]
+        if account != unwanted and tile.millions[k] > 0.0 {
+          found.push(tile.site(k, account, region.curve_of(t, k)))
+        }
+      }
+    }
+  }
+
+  found
+}
+
+fn Region.curve_of(self, tile: Size, lane: Size) -> u32 {
+  match @curves {
+    :shared_curve(curve) => curve
+    :mixed(lanes) => lanes[tile][lane]
+  }
+}
+
+fn Tile.site(self, k: Size, account: u32, curve: u32) -> Site {
+  value = (@millions[k] * 1e6).round().to_int() else panic("a value is finite")
+  Site { position: Position { x: @x[k], y: @y[k], z: @z[k] }, value, account, curve }
+}
+
+// What some storms can do to a tile at most: the sum of the shares that they destroy times their
+// weights, and how many of them reach it.
+data TileCeiling { share: F64, storm_count: F64 }
+
+// Adds to `by_account` what `Book.ceilings` returns.
+pub fn Layout.add_ceilings(
+  self,
+  tracks: [[TrackPoint]],
+  weights: [F64],
+  all_curves: [Curve],
+  edit by_account: [F64],
+) {
+  highest_curve = Curve.above(all_curves)
+  by_district = parallel.filled_by(@districts.size, d => {
+    @district_ceilings(d, tracks, weights, all_curves, highest_curve)
+  })
+
+  for r, region in @regions {
+    for t, tile in @tiles[region.first_tile..region.end_tile] {
+      ceiling = by_district[r / area_count][r % area_count][t]
+      if ceiling.storm_count == 0.0 { continue }
+
+      // The floats may have rounded down. In each storm, a site's damage may round up by half a
+      // unit, and the product with the weight by a whole one.
+      (share, rounding) = (ceiling.share * 1.000_001, ceiling.storm_count * 1.5)
+      for k in 0..tile_size {
+        by_account[tile.accounts[k]] += tile.millions[k].mul_add(share, rounding)
+      }
+    }
+  }
+}
+
+simd fn Layout.district_ceilings(
+  self,
+  d: Size,
+  tracks: [[TrackPoint]],
+  weights: [F64],
+  all_curves: [Curve],
+  highest_curve: Curve,
+) -> [[TileCeiling; area_count]; area_count] {
+  var ceilings = [[TileCeiling { share: 0.0, storm_count: 0.0 }; area_count]; area_count]
+  for s, track in tracks {
+    near = @districts[d].reach(track, wind.all_points(track))
+    each_bit(near.hit(), r => {
+      region = @regions[area_count * d + r]
+      curve = if region.curves is :shared_curve(c) { all_curves[c] } else { highest_curve }
+      for t, speed in region.tile_areas.most_winds(track, near.points[r]) {
+        edit ceiling = ceilings[r][t]
+        ceiling.share += weights[s] * F64(curve.share(speed))
+        ceiling.storm_count += F64(Int(curve.share(speed) > 0))
+      }
+    })
+  }
+
+  ceilings
 }

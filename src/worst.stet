@@ -5,7 +5,7 @@
 import parallel
 import ./catalog { Catalog, Season }
 import ./contracts { Gross, Tower }
-import ./ledger { Year }
+import ./ledger { Run, Year }
 import ./portfolio { Portfolio }
 import ./ranking { Measure, Standing }
 
@@ -19,8 +19,9 @@ pub fn run_worst(
   tower: Tower,
   measure: Measure,
   count: Int,
-) -> List<Year> {
-  require count >= 1
+  span_size: Size,
+) -> List<Run> {
+  require count >= 1, span_size >= 1
 
   var contenders = parallel.filled_by(catalog.seasons.size, season => {
     year = at_most(catalog.seasons[season], portfolio, tower, measure)
@@ -28,18 +29,18 @@ pub fn run_worst(
   })
 
   // Each round takes more spare years, so that there are few rounds even if the ceilings are loose.
-  var years = List<Year>(), spare = 1
+  var runs = List<Run>(), spare = 1
   loop {
     contenders.sort_by(contender => contender.standing)
-    if contenders.first_items(count).all(contender => contender.was_run) { return years }
+    if contenders.first_items(count).all(contender => contender.was_run) { return runs }
 
     edit leaders = contenders.first_items(min(count, contenders.size) + spare)
     seasons = leaders.filter(one => not one.was_run).map(one => one.season)
-    var next = years.size
-    years.append(ledger.run_seasons(catalog, seasons, portfolio, tower))
+    var next = runs.size
+    runs.append(ledger.run_seasons(catalog, seasons, portfolio, tower, span_size))
     for edit leader in leaders {
       if leader.was_run { continue }
-      (leader.standing, leader.was_run) = (measure.standing(years[next]), true)
+      (leader.standing, leader.was_run) = (measure.standing(runs[next].year), true)
       next += 1
     }
 

@@ -2,7 +2,7 @@ import random { Rng }
 import ./catalog { Storm }
 import ./contracts { Layer, Policy }
 import ./curves { Curve, Point }
-import ./portfolio { Account }
+import ./portfolio { Account, portfolio_with }
 import ./ranking { Ranking }
 import ./tiles { Site }
 import ./wind { Position, TrackPoint }
@@ -12,9 +12,9 @@ fn somewhere(edit rng: Rng) -> Position { Position.at(4.0 * rng.float(), 9.0 * r
 // Values run from those where rounding matters most to the greatest.
 pub fn draw_portfolio(edit rng: Rng) -> Portfolio {
   scale = [3, 1000, 1000, 4_000_000_000, 1_000_000_000_000_000][rng.below(5)]
-  accounts = List.filled_by(1 + rng.below(40), a => {
+  accounts = List.filled_by(1 + rng.below([4, 120][rng.below(2)]), a => {
     Account {
-      name: "A{a.zero_pad(2)}",
+      name: "A{a.zero_pad(3)}",
       policy: Policy { deductible: rng.below(scale), limit: rng.below(5 * scale) },
     }
   })
@@ -32,7 +32,7 @@ pub fn draw_portfolio(edit rng: Rng) -> Portfolio {
     }
   })
 
-  Portfolio.new(accounts, all_curves, sites, block_size: 1 + rng.below(50))
+  portfolio_with(accounts, all_curves, sites, block_size: 1 + rng.below(50))
 }
 
 // The caps are low enough that years often tie.
@@ -62,7 +62,7 @@ test "the worst years are those that running every year finds" (seed: u32) {
   period = 1 + rng.below(catalog.year_count)
   for measure in Measure.all {
     expected = Ranking.new(every_year, catalog.year_count, measure).at(period)
-    worst = run_worst(catalog, portfolio, tower, measure, expected.rank)
+    worst = run_worst(catalog, portfolio, tower, measure, expected.rank, 8).map(run => run.year)
     expect Ranking.new(worst, catalog.year_count, measure).at(period) == expected
   }
 }

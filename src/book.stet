@@ -1,0 +1,94 @@
+// A book of accounts: either the whole portfolio's, or a few that have been picked out of it.
+import parallel
+import ./block { Block, Sums, Tally }
+import ./contracts { Gross, Policy }
+import ./curves { Curve }
+import ./tiles { Site, batch_size }
+import ./wind { TrackPoint }
+
+// Block b has the accounts from b * block_size on.
+pub type Book { block_size: Size, blocks: List<Block> }
+
+// Sites, sorted into the blocks of their accounts.
+pub type Intake { block_size: Size, pub readonly by_block: List<List<Site>> }
+
+pub fn Intake.new(account_count: Size, block_size: Size = block.most_accounts) -> Intake {
+  require 1 <= block_size <= block.most_accounts
+
+  Intake { block_size, by_block: List.filled(account_count.ceil_div(block_size), List<Site>()) }
+}
+
+pub fn Intake.add(edit self, sites: [Site]) {
+  for site in sites {
+    b = site.account / u32(@block_size)
+    @by_block[b].push(Site { ..site, account: site.account - b * u32(@block_size) })
+  }
+}
+
+pub fn Book.new(policies: [Policy], take intake: Intake, all_curves: [Curve]) -> Book {
+  block_size = intake.block_size
+  bounds = List.filled_by(intake.by_block.size + 1, b => b)
+  blocks = parallel.map_parts(edit intake.by_block, bounds, (b, edit sites) => {
+    Block.new(copy policies.chunk_up_to(b, block_size), sites[0].take(), all_curves)
+  })
+
+  Book { block_size, blocks }
+}
+
+// A book of just `accounts`, which are in rising order.
+pub fn Book.select(self, accounts: [Size], all_curves: [Curve]) -> Book {
+  found = parallel.filled_by(@blocks.size, b => {
+    start = accounts.partition_point(account => account < b * @block_size)
+    end = accounts.partition_point(account => account < (b + 1) * @block_size)
+    @blocks[b].sites_of(accounts[start..end].map(account => Size(account % @block_size)), start)
+  })
+
+  var intake = Intake.new(accounts.size, @block_size)
+  for sites in take found { intake.add(sites) }
+  policies = accounts.map(account => @blocks[account / @block_size].policies[account % @block_size])
+  Book.new(policies, intake, all_curves)
+}
+
+// For each account, a ceiling on the sum over the storms of its damage times the storm's weight,
+// even if each product is rounded up. The weights are from 0 to 1.
+pub fn Book.ceilings(
+  self,
+  tracks: [[TrackPoint]],
+  weights: [F64],
+  all_curves: [Curve],
+) -> List<F64> {
+  parallel.map(@blocks, one => one.ceilings(tracks, weights, all_curves)).flatten()
+}
+
+// Runs the storms of `job`, which are positions in `tracks`. The accounts are divided into groups,
+// of which group g ends at `ends[g]`. For each storm, `add` gets its place in the job, and then
+// each damaged group and its loss, in order. A group's loss may come in several parts, also in
+// order.
+pub fn Book.run(
+  self,
+  tracks: [[TrackPoint]],
+  job: [Size],
+  ends: [Size],
+  all_curves: [Curve],
+  add: fn(Size, Size, Gross),
+) {
+  own_tracks = job.map(storm => tracks[storm])
+  var tally = Tally.new(@blocks.map(one => one.slot_count).max() else 0)
+  for b, one in @blocks {
+    (first, size) = (b * @block_size, one.policies.size)
+    first_group = ends.partition_point(end => end <= first)
+    last_group = ends.partition_point(end => end < first + size)
+    own_ends = ends[first_group..=last_group].map(end => Size(min(end - first, size)))
+    var sums = List.filled(own_ends.size, Sums.zero())
+    for start in 0..job.size by batch_size {
+      batch = own_tracks[start..].first_items(batch_size)
+      one.run(batch, all_curves, own_ends, edit tally, edit sums)
+      for g, sum in sums {
+        for s in 0..batch.size {
+          gross = sum.gross(s)
+          if gross.damage > 0 { add(start + s, first_group + g, gross) }
+        }
+      }
+    }
+  }
+}
