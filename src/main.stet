@@ -6,6 +6,8 @@ import ./catalog { YearNumber }
 import ./drivers
 import ./input
 import ./ledger
+import ./pieces { usual_piece_size }
+import ./quick_storms
 import ./ranking { Measure, Period, Ranking }
 import ./report
 import ./rows { Invalid }
@@ -59,7 +61,16 @@ fn execute(options: Options) {
   accounts = load(options.policies, text => input.read_policies(text))
   tower = load(options.layers, text => input.read_layers(text))
   portfolio = load(options.sites, text => input.read_sites(text, accounts, curves))
-  catalog = load(options.storms, text => input.read_storms(text, options.years))
+
+  // A quick reader gives up at any mistake, and then the plain one says what and where it is.
+  catalog = quick_storms.read(
+    options.storms.path(),
+    options.years,
+    portfolio,
+    usual_piece_size,
+  ) catch _ {
+    load(options.storms, text => input.read_storms(text, options.years))
+  }
 
   if options.ledger {
     every_year = ledger.run_catalog(catalog, portfolio, tower)

@@ -17,7 +17,7 @@ pub type Portfolio {
   pub readonly value: Amount,
   pub readonly curves: List<Curve>,
   pub readonly book: Book,
-  survey: Survey,
+  pub readonly survey: Survey,
 }
 
 pub fn Portfolio.new(

@@ -102,6 +102,11 @@ inline fn Areas.most_calm(self, k: masks.Lane16, point: TrackPoint) -> F32 {
   )
 }
 
+// Has a bit for each area that `point` may damage.
+pub inline fn Areas.hit_by(self, point: TrackPoint) -> u16 {
+  masks.bitmask_x16(k => @least_calm(k, point) <= @harmless_calm[k])
+}
+
 // A choice among a track's points. Each bit stands for one, or in a track of more than 32, for a
 // stretch of several.
 pub type PointSet = u32

@@ -7,7 +7,7 @@ import ./curves { Curve }
 import ./money { Amount }
 import ./neighbors { Spot }
 import ./tiles { Site }
-import ./wind { Area, Areas, PointSet, Position, TrackPoint, area_count, each_bit }
+import ./wind { Area, Areas, PointSet, Position, TrackPoint, Wind, area_count, each_bit, max_wind }
 
 // The sites that have one curve in one cube of the grid.
 data Cell { low: Position, high: Position, curve: u32, site_count: u32, value: Amount }
@@ -53,6 +53,7 @@ pub type Survey {
   regions: List<Areas>,
   districts: List<Areas>,
   pub readonly value: Amount,
+  pub readonly harmless_wind: Wind,
 }
 
 // `parts` are the portfolio's sites, divided in any way.
@@ -86,6 +87,7 @@ pub fn Survey.new(parts: [[Site]], all_curves: [Curve]) -> Survey {
     regions: patch_areas.chunks(area_count).map(group => Areas.new(group)),
     districts: region_areas.chunks(area_count).map(group => Areas.new(group)),
     value: cells.sum(cell => cell.value),
+    harmless_wind: region_areas.map(area => area.harmless_wind).min() else max_wind,
   }
 }
 
@@ -110,6 +112,23 @@ fn Patch.new(cells: [Cell], all_curves: [Curve]) -> Patch {
   }
 
   patch
+}
+
+// Drops the points that can't damage any site, along with their labels.
+pub simd fn Survey.keep_harmful(self, edit points: List<TrackPoint>, edit labels: List<u32>) {
+  require labels.size == points.size
+
+  var count = 0
+  for i in 0..points.size {
+    point = points[i]
+    var hit: u16 = 0
+    for district in @districts { hit |= district.hit_by(point) }
+    (points[count], labels[count]) = (point, labels[i])
+    count += Int(hit != 0)
+  }
+
+  points.truncate(count)
+  labels.truncate(count)
 }
 
 // Calls `visit` with the number of each patch that the storm may damage, and the points that may.

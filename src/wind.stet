@@ -31,6 +31,10 @@ pub fn Position.at(latitude: Latitude, longitude: Longitude) -> Position {
   }
 }
 
+pub fn positions(latitudes: [F64], longitudes: [F64]) -> List<Position> {
+  List.filled_by(latitudes.size, i => Position.at(latitudes[i], longitudes[i]))
+}
+
 pub type TrackPoint { center: Position, radius_squared: F32, calm_per_km2: F32 }
 
 pub fn TrackPoint.new(center: Position, speed: Speed, radius: Radius) -> TrackPoint {

@@ -1,0 +1,77 @@
+// Many names, kept in one block of memory.
+
+pub type Names { bytes: List<u8> = [], ends: List<Size> = [] }
+
+pub fn Names.new() -> Names { Names {} }
+
+pub fn Names.of(texts: [Text]) -> Names {
+  var names = Names {}
+  for text in texts { names.push(text) }
+  names
+}
+
+pub inline fn Names.size(self) -> Size { @ends.size }
+
+pub inline fn Names.at(self, number: Size) -> [u8] {
+  @bytes[if number == 0 { 0 } else { @ends[number - 1] }..@ends[number]]
+}
+
+pub fn Names.text(self, number: Size) -> Text {
+  @at(number).utf8() else panic("a name was checked as it was read")
+}
+
+pub fn Names.push(edit self, name: [u8]) {
+  @bytes.extend(name)
+  @ends.push(@bytes.size)
+}
+
+// Different names with the same hash are rare enough that they needn't be quick.
+pub inline fn hash(name: [u8]) -> u64 {
+  var sum = u64(name.size) *% 0xd6e8_feb8_6659_fd93, rest = name
+  while rest.size > 8 {
+    sum = mix(sum ^ rest.load_le64(0))
+    rest = rest[8..]
+  }
+
+  mix(sum ^ rest.load_le64_padded())
+}
+
+inline fn mix(word: u64) -> u64 {
+  (word *% 0x9e37_79b9_7f4a_7c15) ^ word.mul_high(0x9e37_79b9_7f4a_7c15)
+}
+
+// Different names, and a hash table that finds their numbers. A slot is 0, or a number plus 1.
+pub type Index { pub readonly names: Names, slots: List<u32> }
+
+pub fn Index.new(expected_size: Size) -> Index {
+  Index { names: Names {}, slots: List.filled(2 << expected_size.bit_width(), u32(0)) }
+}
+
+pub fn Index.into_names(take self) -> Names { take @names }
+
+// The slot that has `name`, or else the empty one where it belongs.
+inline fn Index.slot_of(self, name: [u8]) -> Size {
+  last = @slots.size - 1
+  var slot = Int(hash(name) >> 24) & last
+  while @slots[slot] != 0 and @names.at(@slots[slot] - 1) != name { slot = (slot + 1) & last }
+  slot
+}
+
+pub inline fn Index.find(self, name: [u8]) -> u32? { @slots[@slot_of(name)].checked_sub(1) }
+
+// Returns the name's number, which is the next one if it's new.
+pub fn Index.add(edit self, name: [u8]) -> Size {
+  slot = @slot_of(name)
+  if @slots[slot] != 0 { return @slots[slot] - 1 }
+  @names.push(name)
+  @slots[slot] = u32(@names.size())
+  if 2 * @names.size() > @slots.size {
+    @slots = List.filled(4 * @slots.size, u32(0))
+    for number in 0..@names.size() {
+      free = @slot_of(@names.at(number))
+      @slots[free] = u32(number + 1)
+    }
+  }
+
+  @names.size() - 1
+}

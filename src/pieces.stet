@@ -1,0 +1,84 @@
+// Reads a CSV file on all cores, a piece at a time, so that it's never all in memory.
+import cores
+import csv
+import io
+import ./cells { Cells, NeedsPlainReader }
+
+// A piece and what's made from it fit in a core's cache.
+pub const usual_piece_size = 128 * 1024
+
+// Passes each piece of the file to `parse`, along with where the columns called `names` are, and
+// then each result to `add`, in order.
+//
+// Every piece is cut at a line feed. If that's inside quotes, the first such piece has a quote that
+// isn't closed, so the file is left to the plain reader. So is a pipe, which can be read only once.
+pub inline fn fold<S: Owned, R: Copy + Owned>(
+  path: Path,
+  names: [Str],
+  piece_size: Size,
+  take initial: S,
+  parse: concurrent fn(Cells, [Size]) -> R fails NeedsPlainReader,
+  add: concurrent fn(edit S, take R) fails NeedsPlainReader,
+) -> S fails NeedsPlainReader {
+  require piece_size >= 1
+
+  {
+    if io.stat(path)?.kind != :file { fail NeedsPlainReader {} }
+    file = io.open(path)
+    before = file.stat()
+    header = read_lines(file, 0, 0)
+    titles = titles_in(header)
+    columns = names.map(name => Size(titles.find(Text(name)) else fail NeedsPlainReader {}))
+
+    first = header.size - 1
+    starts =
+      List.filled_by(max(before.size - first, 0).ceil_div(piece_size), i => first + i * piece_size)
+    total = cores.fold(starts, :in_order, initial, start => {
+      var lines = read_lines(file, start, piece_size)
+      lines.remove_range(0, lines.find_or_end('\n'))
+      parse(Cells.new(lines, titles.size), columns)
+    }, add)
+
+    after = file.stat()
+    if after.size != before.size or after.modified != before.modified { fail NeedsPlainReader {} }
+    total
+  } catch _ {
+    fail NeedsPlainReader {}
+  }
+}
+
+fn titles_in(header: [u8]) -> List<Text> {
+  text = header.utf8() else fail NeedsPlainReader {}
+  reader = csv.named_reader(text, ',') catch _ { fail NeedsPlainReader {} }
+  reader.names
+}
+
+// Returns `size` bytes from `start`, and then the rest up to and including the next line feed.
+fn read_lines(file: io.File, start: Size, size: Size) -> List<u8> {
+  var bytes = List<u8>(), more = size + 256
+  bytes.reserve_exact(more + 64)
+  loop {
+    had = bytes.size
+    bytes.grow_by(more, 0)
+    count = file.read_at(start + had, edit bytes[had..])
+    bytes.truncate(had + count)
+
+    // No line starts here, so there's no need to find the end of this very long one.
+    if size > 0 and not bytes.first_items(size).has('\n') { return ['\n'] }
+
+    from = min(max(size, had), bytes.size)
+    if bytes[from..].find('\n') is some(at) {
+      bytes.truncate(from + at + 1)
+      return bytes
+    }
+
+    if count < more {
+      // A line feed would turn a stray CR at the end of the file into a valid ending.
+      if bytes.last() == '\r' { fail NeedsPlainReader {} }
+      if bytes.last() != '\n' { bytes.push('\n') }
+      return bytes
+    }
+
+    more = bytes.size
+  }
+}

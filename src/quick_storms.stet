@@ -1,0 +1,104 @@
+// Reads a valid catalog quickly. input.stet has the plain reader, which defines the format.
+import ./catalog { Catalog, Day, Storm, YearNumber }
+import ./cells { Cells, NeedsPlainReader }
+import ./names { Index, Names }
+import ./pieces
+import ./portfolio { Portfolio }
+import ./wind { Position, TrackPoint, max_wind }
+
+const titles: List<Str> = ["storm", "year", "day", "latitude", "longitude", "wind_kmh", "radius_km"]
+
+// Some rows in a row that are about one storm. Their points end at `end` in their piece's.
+data Stretch { year: YearNumber, day: Day, end: Size }
+
+// There's a name for each stretch.
+data Piece { names: Names, stretches: List<Stretch>, points: List<TrackPoint> }
+
+data Found { index: Index, storms: List<Storm> }
+
+// The tracks leave out the points that can't damage any site of `portfolio`.
+pub fn read(path: Path, year_count: YearNumber, portfolio: Portfolio, piece_size: Size) -> Catalog {
+  require piece_size >= 1
+
+  found = pieces.fold(
+    path,
+    titles,
+    piece_size,
+    Found { index: Index.new(0), storms: [] },
+    (cells, columns) => read_piece(cells, columns, year_count, portfolio),
+    (edit found, take piece) => found.add(piece),
+  )
+
+  // allow(slow-guard): it runs once.
+  Catalog.new(year_count, take found.storms)
+}
+
+fn Found.add(edit self, piece: Piece) {
+  var start = 0
+  for i, stretch in piece.stretches {
+    number = @index.add(piece.names.at(i))
+    if number == @storms.size {
+      @storms.push(Storm {
+        name: piece.names.text(i),
+        year: stretch.year,
+        day: stretch.day,
+        track: [],
+      })
+    }
+
+    edit storm = @storms[number]
+    if storm.year != stretch.year or storm.day != stretch.day { fail NeedsPlainReader {} }
+    if storm.track.is_empty() { storm.track.reserve_exact(stretch.end - start) }
+    storm.track.extend(piece.points[start..stretch.end])
+    start = stretch.end
+  }
+}
+
+fn read_piece(
+  cells: Cells,
+  columns: [Size],
+  year_count: YearNumber,
+  portfolio: Portfolio,
+) -> Piece {
+  (rows, points) = harmful_points(cells, columns[3..], portfolio)
+  var piece = Piece { names: Names.new(), stretches: [], points }, end = 0
+  changes = cells.changes(columns[..3])
+  for i, row in changes {
+    year = cells.whole_number(row, columns[1])
+    day = cells.whole_number(row, columns[2])
+    if not (1 <= year <= year_count and 1 <= day <= 366) { fail NeedsPlainReader {} }
+
+    next_row = changes.get(i + 1) else cells.row_count
+    while end < rows.size and rows[end] < next_row { end += 1 }
+    piece.names.push(cells.name(row, columns[0]))
+    piece.stretches.push(Stretch { year, day, end })
+  }
+
+  piece
+}
+
+// Checks every row's point, and returns the rows and the points that may damage a site.
+fn harmful_points(
+  cells: Cells,
+  columns: [Size],
+  portfolio: Portfolio,
+) -> (List<u32>, List<TrackPoint>) {
+  latitudes = cells.floats(columns[0], -90.0, 90.0)
+  longitudes = cells.floats(columns[1], -180.0, 360.0)
+  speeds = cells.floats(columns[2], 0.0, F64(max_wind))
+  radii = cells.floats(columns[3], 0.1, 10_000.0)
+
+  harmless_speed = F64(portfolio.survey.harmless_wind) + 0.25
+  var rows = List.filled(cells.row_count, u32(0)), count = 0
+  for row, speed in speeds {
+    rows[count] = u32(row)
+    count += Int(speed > harmless_speed)
+  }
+
+  rows.truncate(count)
+  centers = wind.positions(rows.map(row => latitudes[row]), rows.map(row => longitudes[row]))
+  var points =
+    List.filled_by(count, i => TrackPoint.new(centers[i], speeds[rows[i]], radii[rows[i]]))
+  portfolio.survey.keep_harmful(edit points, edit rows)
+  (rows, points)
+}
