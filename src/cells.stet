@@ -2,6 +2,7 @@
 // valid, and leaves it to rows.stet to say what's wrong with one that isn't.
 import csv
 import masks
+import ./names { Index }
 
 // The file has a mistake, or a form that only the plain reader follows.
 pub data NeedsPlainReader {}
@@ -108,6 +109,11 @@ pub inline fn Cells.name(self, row: Size, column: Size) -> [u8] {
   }
 
   cell
+}
+
+// A column of names, as their numbers in `index`.
+pub fn Cells.numbers_in(self, column: Size, index: Index) -> List<u32> {
+  List.filled_by(@row_count, row => index.find(@at(row, column)) else fail NeedsPlainReader {})
 }
 
 // The rows in which any of `columns` differs from the row above, and the first row.

@@ -62,7 +62,7 @@ pub fn Tail.drivers(self, portfolio: Portfolio, top_count: Size) -> Drivers {
   for event in @recovered + @retained { others.add(event.loss) }
   for i in order.first_items(top_count) {
     if @measure.of(losses[i]) == 0 { break }
-    top.push(Driver { account: portfolio.account_names[accounts[i]], loss: losses[i] })
+    top.push(Driver { account: portfolio.account_names.text(accounts[i]), loss: losses[i] })
     others = others.without(losses[i])
   }
 

@@ -6,7 +6,10 @@ import ./worst { draw_catalog, draw_portfolio, draw_tower }
 // Every account's loss from every storm of the tail, with nothing ruled out.
 fn plain_drivers(tail: Tail, portfolio: Portfolio, top_count: Size) -> Drivers {
   events = tail.recovered + tail.retained
-  var all = portfolio.account_names.map(account => Driver { account, loss: Loss.zero() })
+  var all = List.filled_by(portfolio.account_names.size(), a => {
+    Driver { account: portfolio.account_names.text(a), loss: Loss.zero() }
+  })
+
   for e, claims in claims_of(portfolio, events.map(event => copy event.track)) {
     shares = share_out(Amount(events[e].loss.reinsurer), claims.map(one => one.insured))
     for i, one in claims {

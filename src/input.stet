@@ -5,7 +5,8 @@ import ./catalog { Catalog, Day, Storm, YearNumber }
 import ./contracts { Layer, Policy, Tower }
 import ./curves { Curve, Percent, Point }
 import ./money { Amount }
-import ./portfolio { Account, Portfolio }
+import ./names { Names }
+import ./portfolio { Account }
 import ./rows { Invalid, each_row, invalid_at }
 import ./tiles { Site }
 import ./wind { Latitude, Longitude, Position, Radius, Speed, TrackPoint, Wind }
@@ -98,9 +99,8 @@ pub fn read_layers(text: Str) -> Tower {
   }
 }
 
-pub fn read_sites(text: Str, accounts: [Account], named_curves: Map<Text, Curve>) -> Portfolio {
-  account_numbers = numbered(accounts.map(account => account.name))
-  curve_numbers = numbered(named_curves.keys())
+pub fn read_sites(text: Str, account_names: Names, curve_names: Names) -> Intake {
+  (account_numbers, curve_numbers) = (numbered(account_names), numbered(curve_names))
   var sites = List<Site>(), names = Set<Text>(), total: Amount = 0
   each_row<SiteRow>(text, (row, line) => {
     add_new_name(edit names, "site", row.site, line)
@@ -113,9 +113,9 @@ pub fn read_sites(text: Str, accounts: [Account], named_curves: Map<Text, Curve>
     sites.push(Site { position, value: row.value, account, curve })
   })
 
-  var intake = Intake.new(accounts.size)
+  var intake = Intake.new(account_names.size())
   intake.add(sites)
-  Portfolio.new(accounts, named_curves.values(), intake)
+  intake
 }
 
 // Rows with the same name are one storm wherever they are in the file, so that it can't strike
@@ -147,8 +147,8 @@ fn add_new_name(edit names: Set<Text>, kind: Str, name: Str, line: Int) {
   if not names.add(name) { fail invalid_at(line, "{kind} {name} is listed twice") }
 }
 
-fn numbered(take names: List<Text>) -> Map<Text, u32> {
+fn numbered(names: Names) -> Map<Text, u32> {
   var numbers = Map<Text, u32>()
-  for number, name in take names { numbers[name] = u32(number) }
+  for number in 0..names.size() { numbers[names.text(number)] = u32(number) }
   numbers
 }

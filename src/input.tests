@@ -28,8 +28,8 @@ fn sites_problem(lines: Str) -> Text {
   problem_in(() => {
     _ = read_sites(
       "site,account,latitude,longitude,value,curve\n" + lines,
-      read_policies(policies_header + "ann,0,9"),
-      read_curves(curves_header + "wood,100,5"),
+      Names.of(["ann"]),
+      Names.of(["wood"]),
     )
   })
 }

@@ -65,7 +65,7 @@ fn strike_all(
   tower: Tower,
   span_size: Size,
 ) -> List<Strike> {
-  account_count = portfolio.account_names.size
+  account_count = portfolio.account_names.size()
   ends = List<Size>.filled_by(account_count.ceil_div(span_size), span => (span + 1) * span_size)
   jobs = portfolio.plan(tracks)
   var results = parallel.map(jobs, job => {

@@ -6,7 +6,10 @@ import ./catalog { YearNumber }
 import ./drivers
 import ./input
 import ./ledger
+import ./names { Names }
 import ./pieces { usual_piece_size }
+import ./portfolio { Accounts, Portfolio }
+import ./quick_portfolio
 import ./quick_storms
 import ./ranking { Measure, Period, Ranking }
 import ./report
@@ -56,13 +59,25 @@ fn load<T: Owned>(file: cli.File, parse: fn(Str) -> T fails Invalid) -> T {
   }
 }
 
+// A quick reader gives up at any mistake, and then the plain one says what and where it is.
 fn execute(options: Options) {
   curves = load(options.curves, text => input.read_curves(text))
-  accounts = load(options.policies, text => input.read_policies(text))
-  tower = load(options.layers, text => input.read_layers(text))
-  portfolio = load(options.sites, text => input.read_sites(text, accounts, curves))
+  accounts = quick_portfolio.read_policies(options.policies.path(), usual_piece_size) catch _ {
+    Accounts.of(load(options.policies, text => input.read_policies(text)))
+  }
 
-  // A quick reader gives up at any mistake, and then the plain one says what and where it is.
+  tower = load(options.layers, text => input.read_layers(text))
+  curve_names = Names.of(curves.keys())
+  sites = quick_portfolio.read_sites(
+    options.sites.path(),
+    accounts.names,
+    curve_names,
+    usual_piece_size,
+  ) catch _ {
+    load(options.sites, text => input.read_sites(text, accounts.names, curve_names))
+  }
+
+  portfolio = Portfolio.new(accounts, curves.values(), sites)
   catalog = quick_storms.read(
     options.storms.path(),
     options.years,

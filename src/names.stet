@@ -25,6 +25,18 @@ pub fn Names.push(edit self, name: [u8]) {
   @ends.push(@bytes.size)
 }
 
+pub fn Names.extend(edit self, more: Names) {
+  for end in more.ends { @ends.push(@bytes.size + end) }
+  @bytes.extend(more.bytes)
+}
+
+// The names' numbers, in the byte order of the names.
+pub fn Names.order(self) -> List<Size> {
+  var numbers = List<Size>.filled_by(@size(), number => number)
+  numbers.sort_by(number => @at(number))
+  numbers
+}
+
 // Different names with the same hash are rare enough that they needn't be quick.
 pub inline fn hash(name: [u8]) -> u64 {
   var sum = u64(name.size) *% 0xd6e8_feb8_6659_fd93, rest = name
@@ -47,7 +59,12 @@ pub fn Index.new(expected_size: Size) -> Index {
   Index { names: Names {}, slots: List.filled(2 << expected_size.bit_width(), u32(0)) }
 }
 
-pub fn Index.into_names(take self) -> Names { take @names }
+// No name may be there twice.
+pub fn Index.of(names: Names) -> Index {
+  var index = Index.new(names.size())
+  for number in 0..names.size() { _ = index.add(names.at(number)) }
+  index
+}
 
 // The slot that has `name`, or else the empty one where it belongs.
 inline fn Index.slot_of(self, name: [u8]) -> Size {

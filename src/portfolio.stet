@@ -4,6 +4,7 @@ import ./book { Book, Intake }
 import ./contracts { Policy }
 import ./curves { Curve }
 import ./money { Amount }
+import ./names { Names }
 import ./neighbors { Spot }
 import ./survey { Survey }
 import ./tiles { batch_size }
@@ -11,8 +12,18 @@ import ./wind { TrackPoint }
 
 pub data Account { name: Text, policy: Policy }
 
+// There's a policy for each name.
+pub data Accounts { names: Names, policies: List<Policy> }
+
+pub fn Accounts.of(accounts: [Account]) -> Accounts {
+  Accounts {
+    names: Names.of(accounts.map(account => account.name)),
+    policies: accounts.map(account => account.policy),
+  }
+}
+
 pub type Portfolio {
-  pub readonly account_names: List<Text>,
+  pub readonly account_names: Names,
   pub readonly site_count: Size,
   pub readonly value: Amount,
   pub readonly curves: List<Curve>,
@@ -21,16 +32,16 @@ pub type Portfolio {
 }
 
 pub fn Portfolio.new(
-  accounts: [Account],
+  take accounts: Accounts,
   take curves: List<Curve>,
   take sites: Intake,
 ) -> Portfolio {
   survey = Survey.new(sites.by_block.map(own => own[..]), curves)
   Portfolio {
-    account_names: accounts.map(account => account.name),
     site_count: sites.by_block.sum(own => own.size),
     value: survey.value,
-    book: Book.new(accounts.map(account => account.policy), sites, curves),
+    book: Book.new(accounts.policies, sites, curves),
+    account_names: take accounts.names,
     survey,
     curves,
   }

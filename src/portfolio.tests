@@ -23,7 +23,7 @@ pub data Claim { account: Size, damage: Amount, insured: Amount }
 // For each storm, there's a claim for each account that it damages.
 pub fn claims_of(portfolio: Portfolio, storms: [List<TrackPoint>]) -> List<List<Claim>> {
   tracks = storms.map(track => track[..])
-  ends = List<Size>.filled_by(portfolio.account_names.size, account => account + 1)
+  ends = List<Size>.filled_by(portfolio.account_names.size(), account => account + 1)
   var claims = List.filled(tracks.size, List<Claim>())
   for job in portfolio.plan(tracks) {
     portfolio.book.run(tracks, job, ends, portfolio.curves, (s, account, gross) => {
@@ -175,5 +175,5 @@ pub fn portfolio_with(
 ) -> Portfolio {
   var intake = Intake.new(accounts.size, block_size)
   intake.add(sites)
-  Portfolio.new(accounts, copy all_curves, intake)
+  Portfolio.new(Accounts.of(accounts), copy all_curves, intake)
 }

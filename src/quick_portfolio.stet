@@ -1,0 +1,151 @@
+// Reads valid policies and sites quickly. input.stet has the plain readers, which define the
+// formats.
+import parallel
+import ./book { Intake }
+import ./cells { Cells, NeedsPlainReader }
+import ./contracts { Policy }
+import ./money { Amount, max_amount }
+import ./names { Index, Names, hash }
+import ./pieces
+import ./portfolio { Accounts }
+import ./tiles { Site }
+import ./wind
+
+const policy_titles: List<Str> = ["account", "deductible", "limit"]
+const site_titles: List<Str> = ["site", "account", "latitude", "longitude", "value", "curve"]
+
+// Returns the accounts in the order of their names.
+pub fn read_policies(path: Path, piece_size: Size) -> Accounts {
+  require piece_size >= 1
+
+  found = pieces.fold(
+    path,
+    policy_titles,
+    piece_size,
+    Accounts { names: Names.new(), policies: [] },
+    (cells, columns) => accounts_in(cells, columns),
+    (edit all, take more) => {
+      all.names.extend(more.names)
+      all.policies.extend(more.policies)
+    },
+  )
+
+  order = found.names.order()
+  var sorted = Names.new()
+  for i, account in order {
+    if i > 0 and found.names.at(account) == sorted.at(i - 1) { fail NeedsPlainReader {} }
+    sorted.push(found.names.at(account))
+  }
+
+  Accounts { names: sorted, policies: order.map(account => found.policies[account]) }
+}
+
+fn accounts_in(cells: Cells, columns: [Size]) -> Accounts {
+  var found = Names.new()
+  for row in 0..cells.row_count { found.push(cells.name(row, columns[0])) }
+  deductibles = cells.whole_numbers(columns[1], max_amount)
+  limits = cells.whole_numbers(columns[2], max_amount)
+  policies =
+    List.filled_by(limits.size, i => Policy { deductible: deductibles[i], limit: limits[i] })
+  Accounts { names: found, policies }
+}
+
+// Names that rise from `first` to `last` can't repeat, which saves remembering them. A shorter one
+// counts as lower, as with numbers.
+type NameOrder = no_names | rising(first: List<u8>, last: List<u8>) | unordered
+
+inline fn comes_before(a: [u8], b: [u8]) -> Bool {
+  a.size < b.size or (a.size == b.size and a.less(b))
+}
+
+fn NameOrder.then(take self, take later: NameOrder) -> NameOrder {
+  match (self, later) {
+    (:no_names, only) | (only, :no_names) => only
+    (:rising(first, a), :rising(b, last)) if comes_before(a, b) => :rising(first, last)
+    else => :unordered
+  }
+}
+
+data Piece { sites: List<Site>, value: Amount, order: NameOrder }
+data Found { intake: Intake, value: Amount = 0, order: NameOrder = :no_names }
+
+pub fn read_sites(
+  path: Path,
+  account_names: Names,
+  curve_names: Names,
+  piece_size: Size,
+) -> Intake {
+  require piece_size >= 1
+
+  (accounts, curves) = (Index.of(account_names), Index.of(curve_names))
+  found = pieces.fold(
+    path,
+    site_titles,
+    piece_size,
+    Found { intake: Intake.new(account_names.size()) },
+    (cells, columns) => sites_in(cells, columns, accounts, curves),
+    (edit all, take piece) => {
+      all.value = Amount.of(all.value + piece.value) else fail NeedsPlainReader {}
+      all.intake.add(piece.sites)
+      all.order = replace(edit all.order, :no_names).then(piece.order)
+    },
+  )
+
+  if found.order is :unordered { check_site_names(path, piece_size) }
+  take found.intake
+}
+
+fn sites_in(cells: Cells, columns: [Size], accounts: Index, curves: Index) -> Piece {
+  positions =
+    wind.positions(cells.floats(columns[2], -90.0, 90.0), cells.floats(columns[3], -180.0, 360.0))
+  values = cells.whole_numbers(columns[4], max_amount)
+  var value: Amount = 0
+  for one in values { value = Amount.of(value + one) else fail NeedsPlainReader {} }
+
+  account_numbers = cells.numbers_in(columns[1], accounts)
+  curve_numbers = cells.numbers_in(columns[5], curves)
+  sites = List.filled_by(cells.row_count, row => {
+    Site {
+      position: positions[row],
+      value: values[row],
+      account: account_numbers[row],
+      curve: curve_numbers[row],
+    }
+  })
+
+  Piece { sites, value, order: order_of(cells, columns[0]) }
+}
+
+fn order_of(cells: Cells, column: Size) -> NameOrder {
+  if cells.row_count == 0 { return :no_names }
+  var last = cells.name(0, column)
+  for row in 1..cells.row_count {
+    name = cells.name(row, column)
+    if not comes_before(last, name) { return :unordered }
+    last = name
+  }
+
+  :rising(copy cells.at(0, column), copy last)
+}
+
+const bucket_count = 64
+
+// Reads the file again, to see that no name is blank and no two have the same hash.
+fn check_site_names(path: Path, piece_size: Size) {
+  require piece_size >= 1
+
+  buckets = pieces.fold(
+    path,
+    site_titles[..1],
+    piece_size,
+    List.filled(bucket_count, List<u64>()),
+    (cells, columns) => List.filled_by(cells.row_count, row => hash(cells.name(row, columns[0]))),
+    (edit all, take hashes) => {
+      for one in hashes { all[Int(one % bucket_count)].push(one) }
+    },
+  )
+
+  if parallel.map(buckets, bucket => Set.of(bucket).size < bucket.size).has(true) {
+    fail NeedsPlainReader {}
+  }
+}
