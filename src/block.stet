@@ -4,7 +4,7 @@ import masks
 import ./contracts { Gross, Policy }
 import ./curves { Curve }
 import ./money { Amount }
-import ./tiles { BatchShares, Layout, Site, Tile, batch_size, tile_size }
+import ./tiles { Layout, Site, batch_size, empty_slot }
 import ./wind { TrackPoint }
 
 pub const most_accounts = 16384
@@ -63,17 +63,13 @@ fn spread_over_slots(edit sites: [Site], edit slot_count: Size) -> Giant {
   Giant { account, first_slot, end_slot: slot_count }
 }
 
-// Floats from here to twice this are the whole numbers, so one multiply-add works out a site's
-// damage, rounds it to the nearest unit and adds it to its slot.
-const empty_slot = 4_503_599_627_370_496.0
-
 // Room to add up a batch's damage, with a lane for each storm. It's empty between batches, so that
 // one takes time only for the slots that are marked as `touched`.
 pub type Tally { slots: List<[F64; batch_size]>, touched: List<u8> }
 
 pub fn Tally.new(slot_count: Size) -> Tally {
   Tally {
-    slots: List.filled(slot_count, [empty_slot; batch_size]),
+    slots: List.filled(slot_count.round_up(64), [empty_slot; batch_size]),
     touched: List.filled(slot_count.round_up(64), u8(0)),
   }
 }
@@ -107,10 +103,7 @@ pub fn Block.run(
 ) {
   require sums.size == ends.size, tracks.size <= batch_size
 
-  @layout.strike(tracks, all_curves, (tile, shares) => {
-    add_tile(tile, shares, edit tally.slots, edit tally.touched)
-  })
-
+  @layout.strike(tracks, all_curves, edit tally.slots, edit tally.touched)
   sums.fill(Sums.zero())
   for giant in @giants {
     var damage: [Amount; batch_size] = [0; batch_size]
@@ -123,23 +116,6 @@ pub fn Block.run(
   }
 
   apply_policies(@policies, ends, edit tally.slots, edit tally.touched, edit sums)
-}
-
-inline fn add_tile(
-  tile: Tile,
-  shares: BatchShares,
-  edit slots: [[F64; batch_size]],
-  edit touched: [u8],
-) {
-  for k in 0..tile_size {
-    (slot, millions) = (tile.accounts[k], tile.millions[k])
-    edit sums = slots[slot]
-    for s in 0..batch_size {
-      sums[s] = millions.mul_add(F64(shares[batch_size * k + s]), sums[s])
-    }
-
-    touched[slot] = 0xff
-  }
 }
 
 inline fn take_damage(edit slot: [F64; batch_size]) -> [Amount; batch_size] {

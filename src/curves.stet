@@ -71,16 +71,15 @@ pub inline fn Curve.share(self, speed: Wind) -> Millionths { @shares[speed] }
 // How many winds' shares a vector instruction can choose among.
 const window_size = 32
 
-// Sets each of `found` to the share that's destroyed at that one of `calms`, which all lie from
-// `least` to `most`.
+// Sets each of `found` to the share that's destroyed at that one of `calms`, whose winds are all
+// from `lowest` to `highest`.
 pub inline fn Curve.find_shares<n>(
   self,
   calms: [F32; n],
-  least: F32,
-  most: F32,
+  lowest: Wind,
+  highest: Wind,
   edit found: [i32; n],
 ) {
-  highest = estimate(least, -1.0).to_int_clamped(0, max_wind)
   if highest > max_estimated_wind {
     var winds = [u32(0); n]
     for k in 0..n { winds[k] = u32(wind_of(calms[k])) }
@@ -88,7 +87,7 @@ pub inline fn Curve.find_shares<n>(
     return
   }
 
-  var base = estimate(most, 0.0).to_int_clamped(0, max_estimated_wind)
+  var base = min(lowest, highest)
   var shares = @window_shares(calms, base)
   while base + window_size <= highest {
     base += window_size - 1

@@ -38,7 +38,7 @@ test "a vector lookup agrees with the plain one on both sides of every km/h" {
     (low, high) = (calm_limits[speed], calm_limits[speed + spread])
     calms = [low.nextafter(F32.infinity()), low, high.nextafter(F32.infinity()), high]
     var found = [i32(0); 4]
-    curve.find_shares(calms, high, calms[0], edit found)
+    curve.find_shares(calms, speed - 1, speed + spread, edit found)
     for k, calm in calms { expect found[k] == curve.share(wind_of(calm)) }
   }
 }

@@ -3,7 +3,9 @@ import parallel
 import ./curves { Curve }
 import ./money { Amount }
 import ./neighbors { Spot }
-import ./wind { Area, Areas, PointSet, Position, Reach, TrackPoint, area_count, corners, each_bit }
+import ./wind {
+  Area, Areas, LaneWind, PointSet, Position, Reach, TrackPoint, area_count, corners, each_bit,
+}
 
 pub const tile_size = 64
 
@@ -15,18 +17,18 @@ pub data Site { position: Position, value: Amount, account: u32, curve: u32 }
 
 // Spare lanes are worth nothing, and stand where the last site does. A site's `millions` times a
 // share in millionths, to the nearest unit, is exactly its damage.
-pub type Tile {
+type Tile {
   x: [F32; tile_size],
   y: [F32; tile_size],
   z: [F32; tile_size],
-  pub readonly millions: [F64; tile_size],
-  pub readonly accounts: [u16; tile_size],
+  millions: [F64; tile_size],
+  accounts: [u16; tile_size],
 }
 
 type TileShares = [i32; tile_size]
 
 // Item 8 * k + s is the share of site k that storm s destroys, in millionths.
-pub type BatchShares = [i32; tile_size * batch_size]
+type BatchShares = [i32; tile_size * batch_size]
 
 const million = 1_000_000
 const max_inexact_value = 2_000_000_000
@@ -129,6 +131,17 @@ fn area_of(sites: [Site], all_curves: [Curve]) -> Area {
   Area { low, high, harmless_wind }
 }
 
+inline fn Tile.prefetch(self) {
+  for line in 0..4 {
+    @x.prefetch(16 * line)
+    @y.prefetch(16 * line)
+    @z.prefetch(16 * line)
+  }
+
+  for line in 0..8 { @millions.prefetch(8 * line) }
+  for line in 0..2 { @accounts.prefetch(32 * line) }
+}
+
 fn Tile.new(sites: [Site]) -> Tile {
   require 1 <= sites.size <= tile_size
 
@@ -149,16 +162,24 @@ fn Tile.new(sites: [Site]) -> Tile {
   tile
 }
 
-// Calls `damage` once for each tile that any of a batch of storms may damage.
+// Floats from here to twice this are the whole numbers, so one multiply-add works out a site's
+// damage, rounds it to the nearest unit and adds it to a total that started here.
+pub const empty_slot = 4_503_599_627_370_496.0
+
+// Adds each site's damage from each of a batch of storms to its account's slot, and marks the slot
+// as `touched`.
 pub simd fn Layout.strike(
   self,
   tracks: [[TrackPoint]],
   all_curves: [Curve],
-  damage: fn(Tile, BatchShares),
+  edit slots: [[F64; batch_size]],
+  edit touched: [u8],
 ) {
-  require tracks.size <= batch_size
+  require tracks.size <= batch_size, touched.size == slots.size
 
   var near = [Reach.nothing(); batch_size], reach = [Reach.nothing(); batch_size]
+  var lowest: [[LaneWind; area_count]; batch_size] = [[0; area_count]; batch_size]
+  var highest = copy lowest
   var by_storm: [TileShares; batch_size] = [[0; tile_size]; batch_size]
   var by_site: BatchShares = [0; tile_size * batch_size]
   for d, district in @districts {
@@ -172,30 +193,58 @@ pub simd fn Layout.strike(
       region = @regions[area_count * d + r]
       var tiles_hit: u16 = 0
       for s, track in tracks {
-        reach[s] = region.tile_areas.reach(track, near[s].points[r])
-        tiles_hit |= reach[s].hit()
+        found = region.tile_areas.reach(track, near[s].points[r])
+        for t in 0..area_count {
+          lowest[s][t] = LaneWind(wind.wind_at_least(found.most[t]))
+          highest[s][t] = LaneWind(wind.wind_at_most(found.least[t]))
+        }
+
+        reach[s] = found
+        tiles_hit |= found.hit()
       }
 
       each_bit(tiles_hit, t => {
         tile = @tiles[region.first_tile + t]
+        if @tiles.get(region.first_tile + t + 1) is some(next) { next.prefetch() }
         for s, track in tracks {
-          (points, least, most) = (reach[s].points[t], reach[s].least[t], reach[s].most[t])
+          for k in 0..8 { slots.prefetch(tile.accounts[8 * s + k]) }
+          points = reach[s].points[t]
           if points == 0 {
             by_storm[s] = [0; tile_size]
             continue
           }
 
-          calms = tile.peak_calms(track, points, most)
+          calms = tile.peak_calms(track, points, reach[s].most[t])
           match region.curves {
-            :shared_curve(c) => all_curves[c].find_shares(calms, least, most, edit by_storm[s])
+            :shared_curve(c) =>
+              all_curves[c].find_shares(calms, lowest[s][t], highest[s][t], edit by_storm[s])
             :mixed(lanes) => find_mixed_shares(calms, lanes[t], all_curves, edit by_storm[s])
           }
         }
 
         transpose(by_storm, edit by_site)
-        damage(tile, by_site)
+        tile.add_damage(by_site, edit slots, edit touched)
       })
     })
+  }
+}
+
+inline fn Tile.add_damage(
+  self,
+  shares: BatchShares,
+  edit slots: [[F64; batch_size]],
+  edit touched: [u8],
+) {
+  require touched.size == slots.size
+
+  for k in 0..tile_size {
+    (slot, millions) = (@accounts[k], @millions[k])
+    edit sums = slots[slot]
+    for s in 0..batch_size {
+      sums[s] = millions.mul_add(F64(shares[batch_size * k + s]), sums[s])
+    }
+
+    touched[slot] = 0xff
   }
 }
 

@@ -8,17 +8,13 @@ const km_per_degree = 111.195
 fn peaks(places: [Position], track: [TrackPoint]) -> List<Int> {
   curve = Curve.new([Point { wind: 0, damage: 0 }, Point { wind: 1000, damage: 100 }])
   sites = List.filled_by(places.size, i => {
-    Site { position: places[i], value: 1, account: u32(i), curve: 0 }
+    Site { position: places[i], value: 1000, account: u32(i), curve: 0 }
   })
 
-  var winds = List.filled(places.size, 0)
-  Layout.new(sites, [curve]).strike([track], [curve], (tile, shares) => {
-    for k, account in tile.accounts {
-      if tile.millions[k] > 0.0 { winds[account] += shares[batch_size * k] / 1000 }
-    }
-  })
-
-  winds
+  var slots = List.filled(places.size, [empty_slot; batch_size])
+  var touched = List.filled(places.size, u8(0))
+  Layout.new(sites, [curve]).strike([track], [curve], edit slots, edit touched)
+  slots.map(slot => (slot[0] - empty_slot).to_int() else panic("damage is finite"))
 }
 
 fn km_east(km: F64) -> Position { Position.at(0.0, km / km_per_degree) }

@@ -98,3 +98,8 @@ pub inline fn estimate(calm: F32, base: F32) -> F32 {
 pub inline fn wind_at_most(calm: F32) -> Wind {
   estimate(calm, 0.0).mul_add(1.0015, 0.5).to_int_clamped(0, max_wind)
 }
+
+// This is never above `wind_of(calm)`, and seldom below it.
+pub inline fn wind_at_least(calm: F32) -> Wind {
+  estimate(calm, 0.0).mul_add(0.9985, 0.5).to_int_clamped(0, max_wind)
+}

@@ -14,6 +14,7 @@ test "each limit is the last calm with its wind" {
     expect wind_of(calm_limits[speed]) == speed
     expect wind_of(calm_limits[speed].nextafter(F32.infinity())) == speed - 1
     expect speed <= wind_at_most(calm_limits[speed]) <= speed + 3
+    expect speed - 4 <= wind_at_least(calm_limits[speed].nextafter(F32.infinity())) <= speed - 1
   }
 }
 
