@@ -25,7 +25,8 @@ pub fn Intake.add(edit self, sites: [Site]) {
   }
 }
 
-pub fn Book.new(policies: [Policy], take intake: Intake, all_curves: [Curve]) -> Book {
+// Empties `intake` a block at a time, so that the sites are never all in memory twice.
+pub fn Book.new(policies: [Policy], edit intake: Intake, all_curves: [Curve]) -> Book {
   block_size = intake.block_size
   bounds = List.filled_by(intake.by_block.size + 1, b => b)
   blocks = parallel.map_parts(edit intake.by_block, bounds, (b, edit sites) => {
@@ -46,7 +47,7 @@ pub fn Book.select(self, accounts: [Size], all_curves: [Curve]) -> Book {
   var intake = Intake.new(accounts.size, @block_size)
   for sites in take found { intake.add(sites) }
   policies = accounts.map(account => @blocks[account / @block_size].policies[account % @block_size])
-  Book.new(policies, intake, all_curves)
+  Book.new(policies, edit intake, all_curves)
 }
 
 // For each account, a ceiling on the sum over the storms of its damage times the storm's weight,

@@ -1,6 +1,6 @@
 // Damage curves, which say how much of a site's value a wind destroys.
 import ./money { Amount }
-import ./wind { Wind, calm_limits, estimate, max_estimated_wind, max_wind, wind_of }
+import ./wind { LaneWind, Wind, calm_limits, estimate, max_estimated_wind, max_wind, wind_of }
 
 const million = 1_000_000
 
@@ -67,6 +67,41 @@ pub fn Curve.above(all: [Curve]) -> Curve {
 }
 
 pub inline fn Curve.share(self, speed: Wind) -> Millionths { @shares[speed] }
+
+// Straight lines that are nowhere below a curve, few enough that a vector instruction can choose
+// among them. Line n covers the 8 winds from `base + 8 * n`, and the last one all the rest.
+pub type Roof { base: Wind, starts: [F32; window_size], slopes: [F32; window_size] }
+
+pub fn Curve.roof(self) -> Roof {
+  var roof = Roof { base: @harmless_wind, starts: [0.0; window_size], slopes: [0.0; window_size] }
+  for n in 0..window_size {
+    first = min(roof.base + 8 * n, max_wind)
+    shares = if n == window_size - 1 { @shares[first..] } else { @shares[first..].first_items(8) }
+    slope = if shares.size == 8 and n < window_size - 1 {
+      max(shares[7] - shares[0], 0) / 7
+    } else {
+      0
+    }
+
+    var start = 0
+    for step, share in shares { start = max(start, share - slope * step) }
+    (roof.starts[n], roof.slopes[n]) = (F32(start), F32(slope))
+  }
+
+  roof
+}
+
+// At least the curve's share at each of `winds`, in millionths.
+pub inline fn Roof.shares<n>(self, winds: [LaneWind; n]) -> [F32; n] {
+  var shares = [F32(0); n]
+  for k in 0..n {
+    above = max(i32(winds[k]) - i32(@base), 0)
+    line = u32(min(above >> 3, window_size - 1))
+    shares[k] = @slopes[line].mul_add(F32(above & 7), @starts[line])
+  }
+
+  shares
+}
 
 // How many winds' shares a vector instruction can choose among.
 const window_size = 32

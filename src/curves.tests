@@ -1,3 +1,4 @@
+import random
 import ./money { max_amount }
 
 fn curve_of(points: [(Wind, Percent)]) -> Curve {
@@ -40,5 +41,20 @@ test "a vector lookup agrees with the plain one on both sides of every km/h" {
     var found = [i32(0); 4]
     curve.find_shares(calms, speed - 1, speed + spread, edit found)
     for k, calm in calms { expect found[k] == curve.share(wind_of(calm)) }
+  }
+}
+
+test "a roof is never below its curve" (seed: u32) {
+  var rng = random.new(seed), points = List<(Wind, Percent)>(), speed = rng.below(900), percent = 0
+  while speed < max_wind and percent <= 90 {
+    speed = min(speed + 1 + rng.below([3, 200][rng.below(2)]), max_wind)
+    percent += rng.below(10)
+    points.push((speed, Percent(FourPlaces(percent))))
+  }
+
+  curve = curve_of(points)
+  roof = curve.roof()
+  for wind in 0..=max_wind {
+    expect roof.shares([LaneWind(wind)])[0] >= F32(curve.share(wind))
   }
 }

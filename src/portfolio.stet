@@ -6,7 +6,7 @@ import ./curves { Curve }
 import ./money { Amount }
 import ./names { Names }
 import ./neighbors { Spot }
-import ./survey { Survey }
+import ./survey { Grid, Survey }
 import ./tiles { batch_size }
 import ./wind { TrackPoint }
 
@@ -36,19 +36,22 @@ pub fn Portfolio.new(
   take curves: List<Curve>,
   take sites: Intake,
 ) -> Portfolio {
-  survey = Survey.new(sites.by_block.map(own => own[..]), curves)
+  grid = Grid.new(sites.by_block.map(own => own[..]))
+  site_count = sites.by_block.sum(own => own.size)
+  (book, survey) = parallel.both_complete(
+    () => Book.new(accounts.policies, edit sites, curves),
+    () => Survey.new(grid, curves),
+  )
+
   Portfolio {
-    site_count: sites.by_block.sum(own => own.size),
-    value: survey.value,
-    book: Book.new(accounts.policies, sites, curves),
     account_names: take accounts.names,
-    survey,
+    site_count,
+    value: survey.value,
     curves,
+    book,
+    survey,
   }
 }
-
-// The storm does no more damage than this.
-pub fn Portfolio.ceiling(self, track: [TrackPoint]) -> Amount { @survey.ceiling(track, @curves) }
 
 // Divides the storms that may do damage into jobs for `Book.run`, as positions in `tracks`. A batch
 // takes less time when its storms strike the same sites, so those that are alike go together.

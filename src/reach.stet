@@ -183,10 +183,43 @@ pub inline fn Areas.most_winds(
   winds
 }
 
-// Grows `low` and `high` to hold area `k`.
-pub inline fn Areas.extend(self, k: masks.Lane16, edit low: Position, edit high: Position) {
-  low = low.lower_corner(Position { x: @low_x[k], y: @low_y[k], z: @low_z[k] })
-  high = high.upper_corner(Position { x: @high_x[k], y: @high_y[k], z: @high_z[k] })
+// Each lane is a box with nothing in it.
+pub inline fn Areas.empty() -> Areas {
+  (far, near) = ([F32.infinity(); area_count], [-F32.infinity(); area_count])
+  Areas {
+    low_x: far,
+    low_y: far,
+    low_z: far,
+    high_x: near,
+    high_y: near,
+    high_z: near,
+    harmless_calm: near,
+  }
+}
+
+// Grows each lane's box to hold that of `other`, if `reach` says that it may be damaged.
+pub inline fn Areas.extend(edit self, other: Areas, reach: Reach) {
+  for k in 0..area_count {
+    gap = if reach.points[k] == 0 { F32.infinity() } else { 0.0 }
+    @low_x[k] = lesser(@low_x[k], other.low_x[k] + gap)
+    @low_y[k] = lesser(@low_y[k], other.low_y[k] + gap)
+    @low_z[k] = lesser(@low_z[k], other.low_z[k] + gap)
+    @high_x[k] = greater(@high_x[k], other.high_x[k] - gap)
+    @high_y[k] = greater(@high_y[k], other.high_y[k] - gap)
+    @high_z[k] = greater(@high_z[k], other.high_z[k] - gap)
+  }
+}
+
+// The corners of the box around all the lanes, unless they're empty.
+pub fn Areas.corners(self) -> (Position, Position)? {
+  var low = Position { x: @low_x[0], y: @low_y[0], z: @low_z[0] }
+  var high = Position { x: @high_x[0], y: @high_y[0], z: @high_z[0] }
+  for k in 1..area_count {
+    low = low.lower_corner(Position { x: @low_x[k], y: @low_y[k], z: @low_z[k] })
+    high = high.upper_corner(Position { x: @high_x[k], y: @high_y[k], z: @high_z[k] })
+  }
+
+  if low.x <= high.x { (low, high) } else { none }
 }
 
 pub inline fn each_bit(mask: u16, visit: fn(masks.Lane16)) {

@@ -1,6 +1,6 @@
 // Lays sites out in tiles of neighbors, and finds the share of each that a storm destroys.
 import parallel
-import ./curves { Curve }
+import ./curves { Curve, Roof }
 import ./money { Amount }
 import ./neighbors { Spot }
 import ./wind {
@@ -317,10 +317,16 @@ pub fn Layout.sites(self, numbers: [u32]) -> List<Site> {
   var found = List<Site>()
   for region in @regions {
     for t, tile in @tiles[region.first_tile..region.end_tile] {
-      for k in 0..tile_size {
-        account = numbers[tile.accounts[k]]
-        if account != unwanted and tile.millions[k] > 0.0 {
-          found.push(tile.site(k, account, region.curve_of(t, k)))
+      var wanted: u64 = 0
+      for account in reverse tile.accounts {
+        wanted = (wanted <<% 1) | u64(numbers[account] != unwanted)
+      }
+
+      while wanted != 0 {
+        k = wanted.trailing_zeros()
+        wanted &= wanted - 1
+        if tile.millions[k] > 0.0 {
+          found.push(tile.site(k, numbers[tile.accounts[k]], region.curve_of(t, k)))
         }
       }
     }
@@ -341,9 +347,9 @@ fn Tile.site(self, k: Size, account: u32, curve: u32) -> Site {
   Site { position: Position { x: @x[k], y: @y[k], z: @z[k] }, value, account, curve }
 }
 
-// What some storms can do to a tile at most: the sum of the shares that they destroy times their
-// weights, and how many of them reach it.
-data TileCeiling { share: F64, storm_count: F64 }
+// What some storms can do to each tile of a region at most: the sum of the shares that they destroy
+// times their weights, and how many of them may damage it.
+data RegionCeilings { shares: [F64; area_count], storm_counts: [F64; area_count] }
 
 // Adds to `by_account` what `Book.ceilings` returns.
 pub fn Layout.add_ceilings(
@@ -353,19 +359,23 @@ pub fn Layout.add_ceilings(
   all_curves: [Curve],
   edit by_account: [F64],
 ) {
-  highest_curve = Curve.above(all_curves)
+  highest_roof = Curve.above(all_curves).roof()
   by_district = parallel.filled_by(@districts.size, d => {
-    @district_ceilings(d, tracks, weights, all_curves, highest_curve)
+    roofs = @regions.chunk_up_to(d, area_count).map(region => {
+      if region.curves is :shared_curve(c) { all_curves[c].roof() } else { highest_roof }
+    })
+
+    @district_ceilings(d, tracks, weights, roofs)
   })
 
   for r, region in @regions {
     for t, tile in @tiles[region.first_tile..region.end_tile] {
-      ceiling = by_district[r / area_count][r % area_count][t]
-      if ceiling.storm_count == 0.0 { continue }
+      ceilings = by_district[r / area_count][r % area_count]
+      if ceilings.storm_counts[t] == 0.0 { continue }
 
       // The floats may have rounded down. In each storm, a site's damage may round up by half a
       // unit, and the product with the weight by a whole one.
-      (share, rounding) = (ceiling.share * 1.000_001, ceiling.storm_count * 1.5)
+      (share, rounding) = (ceilings.shares[t] * 1.000_001, ceilings.storm_counts[t] * 1.5)
       for k in 0..tile_size {
         by_account[tile.accounts[k]] += tile.millions[k].mul_add(share, rounding)
       }
@@ -373,27 +383,28 @@ pub fn Layout.add_ceilings(
   }
 }
 
+// There's a roof for each region of district `d`.
 simd fn Layout.district_ceilings(
   self,
   d: Size,
   tracks: [[TrackPoint]],
   weights: [F64],
-  all_curves: [Curve],
-  highest_curve: Curve,
-) -> [[TileCeiling; area_count]; area_count] {
-  var ceilings = [[TileCeiling { share: 0.0, storm_count: 0.0 }; area_count]; area_count]
+  roofs: [Roof],
+) -> List<RegionCeilings> {
+  var all =
+    roofs.map(_ => RegionCeilings { shares: [0.0; area_count], storm_counts: [0.0; area_count] })
   for s, track in tracks {
     near = @districts[d].reach(track, wind.all_points(track))
     each_bit(near.hit(), r => {
-      region = @regions[area_count * d + r]
-      curve = if region.curves is :shared_curve(c) { all_curves[c] } else { highest_curve }
-      for t, speed in region.tile_areas.most_winds(track, near.points[r]) {
-        edit ceiling = ceilings[r][t]
-        ceiling.share += weights[s] * F64(curve.share(speed))
-        ceiling.storm_count += F64(Int(curve.share(speed) > 0))
+      winds = @regions[area_count * d + r].tile_areas.most_winds(track, near.points[r])
+      (shares, weight) = (roofs[r].shares(winds), weights[s])
+      edit ceilings = all[r]
+      for t in 0..area_count { ceilings.shares[t] += weight * F64(shares[t]) }
+      for t in 0..area_count {
+        ceilings.storm_counts[t] += if shares[t] > 0.0 { 1.0 } else { 0.0 }
       }
     })
   }
 
-  ceilings
+  all
 }

@@ -53,7 +53,7 @@ pub fn run_worst(
 // all the damage is insured. The owners' is that none is.
 fn at_most(season: Season, portfolio: Portfolio, tower: Tower, measure: Measure) -> Year {
   storms = season.storms.map(storm => {
-    damage = portfolio.ceiling(storm.track)
+    damage = portfolio.survey.ceiling(storm.track)
     Gross { damage, insured: if measure is :owner { 0 } else { damage } }
   })
 

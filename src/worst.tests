@@ -72,7 +72,7 @@ test "no storm does more damage than its ceiling" (seed: u32) {
   (portfolio, catalog) = (draw_portfolio(edit rng), draw_catalog(edit rng))
   for y, year in ledger.run_catalog(catalog, portfolio, Tower.new([])) {
     for s, entry in year.entries {
-      expect entry.loss.damage <= portfolio.ceiling(catalog.seasons[y].storms[s].track)
+      expect entry.loss.damage <= portfolio.survey.ceiling(catalog.seasons[y].storms[s].track)
     }
   }
 }
