@@ -1,5 +1,5 @@
 // What a policy pays its account, and what the reinsurance layers pay the insurer.
-import ./money { Amount }
+import ./money { Amount, max_amount }
 
 // An account's terms, which apply to each storm's damage across all of its sites.
 pub data Policy { deductible: Amount, limit: Amount }
@@ -42,6 +42,9 @@ pub fn Tower.new(take layers: List<Layer>) -> Tower {
 
   Tower { layers }
 }
+
+// No layer pays for a storm whose insured loss is this or less.
+pub fn Tower.lowest_attachment(self) -> Amount { @layers.first()?.attachment else max_amount }
 
 // A tower in the course of one year, with what each layer has paid so far.
 pub type Cover { pub readonly tower: Tower, pub readonly paid: List<Amount> }

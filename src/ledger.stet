@@ -19,52 +19,36 @@ pub data Run { year: Year, paid_before: List<List<Amount>> }
 
 // Returns a Year for each of the catalog's seasons, in the same order.
 pub fn run_catalog(catalog: Catalog, portfolio: Portfolio, tower: Tower) -> List<Year> {
-  all_seasons = List<Size>.filled_by(catalog.seasons.size, season => season)
-  var years = List<Year>()
-  for run in take run_seasons(catalog, all_seasons, portfolio, tower, span_size: 1 << 32) {
-    years.push(take run.year)
-  }
-
-  years
-}
-
-// Runs each of `seasons`, which are positions in the catalog's.
-pub fn run_seasons(
-  catalog: Catalog,
-  seasons: [Size],
-  portfolio: Portfolio,
-  tower: Tower,
-  span_size: Size,
-) -> List<Run> {
-  require span_size >= 1
-
   var tracks = List<[TrackPoint]>(), starts: List<Int> = [0]
-  for season in seasons {
-    for storm in catalog.seasons[season].storms { tracks.push(storm.track) }
+  for season in catalog.seasons {
+    for storm in season.storms { tracks.push(storm.track) }
     starts.push(tracks.size)
   }
 
-  var strikes = strike_all(tracks, portfolio, tower, span_size)
-  parallel.map_parts(edit strikes, starts, (i, edit own) => {
-    year = settle_year(catalog.seasons[seasons[i]].year, own.map(strike => strike.gross), tower)
-    var paid_before = List.filled(own.size, List<Amount>())
-    for s, entry in year.entries {
-      if entry.loss.reinsurer > 0 { paid_before[s] = own[s].paid_before.take() }
-    }
-
-    Run { year, paid_before }
+  strikes = strike_all(tracks, portfolio, tower, span_size: 1 << 32)
+  parallel.filled_by(catalog.seasons.size, y => {
+    storms = strikes[starts[y]..starts[y + 1]].map(strike => strike.gross)
+    settle_year(catalog.seasons[y].year, storms, tower)
   })
 }
 
-// `paid_before` is empty if no layer could pay for the storm.
-data Strike { gross: Gross = Gross { damage: 0, insured: 0 }, paid_before: List<Amount> = [] }
+// `strikes` are the year's, in date order. It takes their lists.
+pub fn settle(number: YearNumber, edit strikes: [Strike], tower: Tower) -> Run {
+  year = settle_year(number, strikes.map(strike => strike.gross), tower)
+  Run { year, paid_before: List.filled_by(strikes.size, s => strikes[s].paid_before.take()) }
+}
 
-fn strike_all(
+// What a storm does to the portfolio. `paid_before` is empty if no layer could pay for it.
+pub data Strike { gross: Gross = Gross { damage: 0, insured: 0 }, paid_before: List<Amount> = [] }
+
+pub fn strike_all(
   tracks: [[TrackPoint]],
   portfolio: Portfolio,
   tower: Tower,
   span_size: Size,
 ) -> List<Strike> {
+  require span_size >= 1
+
   account_count = portfolio.account_names.size()
   ends = List<Size>.filled_by(account_count.ceil_div(span_size), span => (span + 1) * span_size)
   jobs = portfolio.plan(tracks)
@@ -78,9 +62,7 @@ fn strike_all(
     })
 
     for edit strike in found {
-      if tower.layers.all(layer => strike.gross.insured <= layer.attachment) {
-        strike.paid_before = []
-      }
+      if strike.gross.insured <= tower.lowest_attachment() { strike.paid_before = [] }
     }
 
     found

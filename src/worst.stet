@@ -1,18 +1,31 @@
 // Finds the worst years, without working out the exact loss of those that can't be among them.
 //
-// Each year starts with a ceiling on its loss. The years with the highest ceilings are run exactly,
-// until enough exact losses stand above all the ceilings that are left.
+// Each storm starts with a ceiling on its damage, and so each year with a ceiling on its loss. The
+// storms of the years that stand highest are run exactly, until enough exact losses stand above all
+// the ceilings that are left.
 import parallel
-import ./catalog { Catalog, Season }
+import ./catalog { Catalog }
 import ./contracts { Gross, Tower }
-import ./ledger { Run, Year }
+import ./ledger { Run, Strike }
+import ./money { Amount }
 import ./portfolio { Portfolio }
 import ./ranking { Measure, Standing }
 
-// A year that hasn't been run stands no higher than `standing`.
-data Contender { season: Size, standing: Standing, was_run: Bool }
+// Which of a year's storms have been run. The large ones, which could reach a layer, go first,
+// since they're often enough to rule the year out.
+type Progress = not_started | large_storms | all_storms
 
-// Returns years that include the `count` worst by `measure`, or all of them if there are fewer.
+// A year stands no higher than `standing`, and exactly there once all of its storms have been run.
+// There's a ceiling for each storm, and once the year is started, room for its exact loss.
+data Contender {
+  season: Size,
+  ceilings: List<Amount>,
+  strikes: List<Strike?> = [],
+  progress: Progress = :not_started,
+  standing: Standing = (0, 0, 1),
+}
+
+// Returns the `count` worst years by `measure`, or all those with storms if there are fewer.
 pub fn run_worst(
   catalog: Catalog,
   portfolio: Portfolio,
@@ -24,38 +37,73 @@ pub fn run_worst(
   require count >= 1, span_size >= 1
 
   var contenders = parallel.filled_by(catalog.seasons.size, season => {
-    year = at_most(catalog.seasons[season], portfolio, tower, measure)
-    Contender { season, standing: measure.standing(year), was_run: false }
+    ceilings = catalog.seasons[season].storms.map(storm => portfolio.survey.ceiling(storm.track))
+    var contender = Contender { season, ceilings }
+    contender.update_standing(catalog, tower, measure)
+    contender
   })
 
   // Each round takes more spare years, so that there are few rounds even if the ceilings are loose.
-  var runs = List<Run>(), spare = 1
+  var order = List.filled_by(contenders.size, season => season), spare = 1
+  wanted = min(count, order.size)
   loop {
-    contenders.sort_by(contender => contender.standing)
-    if contenders.first_items(count).all(contender => contender.was_run) { return runs }
+    order.sort_by(season => contenders[season].standing)
+    leaders = order[..wanted]
+    if leaders.all(season => contenders[season].progress is :all_storms) { break }
 
-    edit leaders = contenders.first_items(min(count, contenders.size) + spare)
-    seasons = leaders.filter(one => not one.was_run).map(one => one.season)
-    var next = runs.size
-    runs.append(ledger.run_seasons(catalog, seasons, portfolio, tower, span_size))
-    for edit leader in leaders {
-      if leader.was_run { continue }
-      (leader.standing, leader.was_run) = (measure.standing(runs[next].year), true)
-      next += 1
-    }
-
+    is_early = leaders.any(season => contenders[season].progress is :not_started)
+    goal: Progress = if is_early { :large_storms } else { :all_storms }
+    seasons = order.first_items(wanted + spare + if is_early { wanted / 32 } else { 0 })
+      .filter(season => Int(contenders[season].progress) < Int(goal))
+    advance(edit contenders, seasons, goal, catalog, portfolio, tower, span_size)
+    for season in seasons { contenders[season].update_standing(catalog, tower, measure) }
     spare *= 2
+  }
+
+  order[..wanted].map(season => {
+    var strikes = List<Strike>()
+    for strike in take contenders[season].strikes.take() { strikes.push(strike else Strike {}) }
+    ledger.settle(catalog.seasons[season].year, edit strikes, tower)
+  })
+}
+
+// Runs the storms that `seasons` need in order to reach `goal`. One with a ceiling of 0 never is.
+fn advance(
+  edit contenders: [Contender],
+  seasons: [Int],
+  goal: Progress,
+  catalog: Catalog,
+  portfolio: Portfolio,
+  tower: Tower,
+  span_size: Size,
+) {
+  require span_size >= 1
+
+  small = if goal is :large_storms { tower.lowest_attachment() } else { 0 }
+  var storms = List<(Int, Int)>()
+  for season in seasons {
+    edit contender = contenders[season]
+    contender.progress = goal
+    contender.strikes.grow_to(contender.ceilings.size, none)
+    for s, ceiling in contender.ceilings {
+      if ceiling > small and contender.strikes[s] is none { storms.push((season, s)) }
+    }
+  }
+
+  tracks = storms.map(((season, s)) => catalog.seasons[season].storms[s].track[..])
+  for i, strike in take ledger.strike_all(tracks, portfolio, tower, span_size) {
+    (season, s) = storms[i]
+    contenders[season].strikes[s] = strike
   }
 }
 
-// A year whose damage and whose loss by `measure` are at least the real one's. The insurer's and
-// the reinsurer's losses never fall when a storm's insured loss rises, so their worst case is that
-// all the damage is insured. The owners' is that none is.
-fn at_most(season: Season, portfolio: Portfolio, tower: Tower, measure: Measure) -> Year {
-  storms = season.storms.map(storm => {
-    damage = portfolio.survey.ceiling(storm.track)
-    Gross { damage, insured: if measure is :owner { 0 } else { damage } }
+// The insurer's and the reinsurer's losses never fall when a storm's insured loss rises, so their
+// worst case is that all of a ceiling is insured. The owners' is that none is.
+fn Contender.update_standing(edit self, catalog: Catalog, tower: Tower, measure: Measure) {
+  storms = List.filled_by(@ceilings.size, s => {
+    if @strikes.get(s) is some(some(strike)) { return strike.gross }
+    Gross { damage: @ceilings[s], insured: if measure is :owner { 0 } else { @ceilings[s] } }
   })
 
-  ledger.settle_year(season.year, storms, tower)
+  @standing = measure.standing(ledger.settle_year(catalog.seasons[@season].year, storms, tower))
 }
