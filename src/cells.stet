@@ -2,7 +2,7 @@
 // valid, and leaves it to rows.stet to say what's wrong with one that isn't.
 import csv
 import masks
-import ./names { Index }
+import ./names { Index, Key, max_short_size }
 
 // The file has a mistake, or a form that only the plain reader follows.
 pub data NeedsPlainReader {}
@@ -111,9 +111,18 @@ pub inline fn Cells.name(self, row: Size, column: Size) -> [u8] {
   cell
 }
 
+// The same as `names.key_of`, but with no branch on a short name's size.
+pub inline fn Cells.key(self, row: Size, column: Size) -> Key {
+  cell = @at(row, column)
+  if cell.size > max_short_size { return names.key_of(cell) }
+  names.short_key(@bytes.load_le64(@marks[row * @width + column] + 1), cell.size)
+}
+
 // A column of names, as their numbers in `index`.
 pub fn Cells.numbers_in(self, column: Size, index: Index) -> List<u32> {
-  List.filled_by(@row_count, row => index.find(@at(row, column)) else fail NeedsPlainReader {})
+  List.filled_by(@row_count, row => {
+    index.find(@at(row, column), @key(row, column)) else fail NeedsPlainReader {}
+  })
 }
 
 // The rows in which any of `columns` differs from the row above, and the first row.
@@ -176,7 +185,7 @@ pub fn Cells.whole_number(self, row: Size, column: Size) -> Int {
 }
 
 // A column of whole numbers that are all from 0 to `high`.
-pub fn Cells.whole_numbers(self, column: Size, high: Int) -> List<Int> {
+pub simd fn Cells.whole_numbers(self, column: Size, high: Int) -> List<Int> {
   short = @short_numbers(column, allows_point: false)
   List.filled_by(short.size, row => {
     number = if short[row].is_nan() {
@@ -193,27 +202,43 @@ pub fn Cells.whole_numbers(self, column: Size, high: Int) -> List<Int> {
 const lanes = 64
 
 // The column's numbers of up to eight characters, such as 12 or -0.25, and NaN for its other cells.
-simd fn Cells.short_numbers(self, column: Size, allows_point: Bool) -> List<F64> {
+inline fn Cells.short_numbers(self, column: Size, allows_point: Bool) -> List<F64> {
   var numbers = List.filled(@row_count.round_up(lanes), 0.0)
   var words = [u64(0); lanes], sizes = [u64(0); lanes]
   for first in 0..@row_count by lanes {
-    var cell = first * @width + column
-    for k in 0..min(@row_count - first, lanes) {
-      start = Int(@marks[cell]) + 1
-      (words[k], sizes[k]) = (@bytes.load_le64(start), u64.wrap(@marks[cell + 1] - start))
-      cell += @width
-    }
-
+    @load_cells(first, column, edit words, edit sizes)
     edit found = numbers[first..first + lanes]
     for part in 0..lanes / 8 {
+      var own_words = [u64(0); 8], own_sizes = [u64(0); 8], row = [0.0; 8]
       for k in 0..8 {
-        found[8 * part + k] = short_number(words[8 * part + k], sizes[8 * part + k], allows_point)
+        (own_words[k], own_sizes[k]) = (words[8 * part + k], sizes[8 * part + k])
       }
+
+      for k in 0..8 {
+        row[k] = short_number(own_words[k], own_sizes[k], allows_point)
+      }
+
+      for k in 0..8 { found[8 * part + k] = row[k] }
     }
   }
 
   numbers.truncate(@row_count)
   numbers
+}
+
+// The first eight bytes and the size of the column's cells, from row `first` on.
+inline fn Cells.load_cells(
+  self,
+  first: Size,
+  column: Size,
+  edit words: [u64; lanes],
+  edit sizes: [u64; lanes],
+) {
+  (bytes, marks, width) = (@bytes[..], @marks[first * @width + column..], @width)
+  for k in 0..min(@row_count - first, lanes) {
+    (before, after) = (marks[k * width], marks[k * width + 1])
+    (words[k], sizes[k]) = (bytes.load_le64(Int(before) + 1), u64(after -% before -% 1))
+  }
 }
 
 const each_byte: u64 = 0x0101_0101_0101_0101

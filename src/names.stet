@@ -37,26 +37,35 @@ pub fn Names.order(self) -> List<Size> {
   numbers
 }
 
-// Different names with the same hash are rare enough that they needn't be quick.
-pub inline fn hash(name: [u8]) -> u64 {
-  var sum = u64(name.size) *% 0xd6e8_feb8_6659_fd93, rest = name
-  while rest.size > 8 {
-    sum = mix(sum ^ rest.load_le64(0))
-    rest = rest[8..]
-  }
+// Stands for a name. A short one's key is its size and then its bytes, so those keys are all
+// different, and a longer name's is a hash with the top bit set.
+pub type Key = u64
 
-  mix(sum ^ rest.load_le64_padded())
+pub const max_short_size = 7
+
+pub fn key_of(name: [u8]) -> Key {
+  if name.size <= max_short_size { return short_key(name.load_le64_padded(), name.size) }
+  var sum = u64(name.size) *% 0xd6e8_feb8_6659_fd93
+  for at in 0..name.size - 8 by 8 { sum = mix(sum ^ name.load_le64(at)) }
+  mix(sum ^ name.load_le64(name.size - 8)) | 1 << 63
 }
 
-inline fn mix(word: u64) -> u64 {
+// The key of the name that's the first `size` bytes of `word`.
+pub inline fn short_key(word: u64, size: Size) -> Key {
+  require size <= max_short_size
+
+  (word.swap_bytes() >> 8) >> (56 - 8 * size) | u64(size) << 56
+}
+
+pub inline fn mix(word: u64) -> u64 {
   (word *% 0x9e37_79b9_7f4a_7c15) ^ word.mul_high(0x9e37_79b9_7f4a_7c15)
 }
 
 // Different names, and a hash table that finds their numbers. A slot is 0, or a number plus 1.
-pub type Index { pub readonly names: Names, slots: List<u32> }
+pub type Index { pub readonly names: Names, keys: List<Key>, slots: List<u32> }
 
 pub fn Index.new(expected_size: Size) -> Index {
-  Index { names: Names {}, slots: List.filled(2 << expected_size.bit_width(), u32(0)) }
+  Index { names: Names {}, keys: [], slots: List.filled(2 << expected_size.bit_width(), u32(0)) }
 }
 
 // No name may be there twice.
@@ -67,28 +76,37 @@ pub fn Index.of(names: Names) -> Index {
 }
 
 // The slot that has `name`, or else the empty one where it belongs.
-inline fn Index.slot_of(self, name: [u8]) -> Size {
+inline fn Index.slot_of(self, name: [u8], key: Key) -> Size {
   last = @slots.size - 1
-  var slot = Int(hash(name) >> 24) & last
-  while @slots[slot] != 0 and @names.at(@slots[slot] - 1) != name { slot = (slot + 1) & last }
+  var slot = Int(mix(key) >> 24) & last
+  while @slots[slot] != 0 {
+    number = @slots[slot] - 1
+    if @keys[number] == key and (name.size <= max_short_size or @names.at(number) == name) { break }
+    slot = (slot + 1) & last
+  }
+
   slot
 }
 
-pub inline fn Index.find(self, name: [u8]) -> u32? { @slots[@slot_of(name)].checked_sub(1) }
+pub inline fn Index.find(self, name: [u8], key: Key) -> u32? {
+  @slots[@slot_of(name, key)].checked_sub(1)
+}
 
 // Returns the name's number, which is the next one if it's new.
 pub fn Index.add(edit self, name: [u8]) -> Size {
-  slot = @slot_of(name)
+  key = key_of(name)
+  slot = @slot_of(name, key)
   if @slots[slot] != 0 { return @slots[slot] - 1 }
   @names.push(name)
-  @slots[slot] = u32(@names.size())
-  if 2 * @names.size() > @slots.size {
+  @keys.push(key)
+  @slots[slot] = u32(@keys.size)
+  if 2 * @keys.size > @slots.size {
     @slots = List.filled(4 * @slots.size, u32(0))
-    for number in 0..@names.size() {
-      free = @slot_of(@names.at(number))
+    for number in 0..@keys.size {
+      free = @slot_of(@names.at(number), @keys[number])
       @slots[free] = u32(number + 1)
     }
   }
 
-  @names.size() - 1
+  @keys.size - 1
 }

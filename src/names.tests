@@ -1,7 +1,7 @@
 test "an index numbers each different name once, in order" (drawn: List<Text>, repeats: u8) {
   var index = Index.new(0), expected = List<Text>()
   for text in drawn.repeat(2) + List.filled_by(repeats, n => "a long name, number {n % 100}") {
-    expect (index.find(text) is not none) == expected.has(text)
+    expect (index.find(text, key_of(text)) is not none) == expected.has(text)
     expected.push_unique(text)
     expect index.add(text) == expected.find(text)
   }

@@ -5,7 +5,7 @@ import ./book { Intake }
 import ./cells { Cells, NeedsPlainReader }
 import ./contracts { Policy }
 import ./money { Amount, max_amount }
-import ./names { Index, Names, hash }
+import ./names { Index, Names, max_short_size, mix }
 import ./pieces
 import ./portfolio { Accounts }
 import ./tiles { Site }
@@ -118,11 +118,12 @@ fn sites_in(cells: Cells, columns: [Size], accounts: Index, curves: Index) -> Pi
 
 fn order_of(cells: Cells, column: Size) -> NameOrder {
   if cells.row_count == 0 { return :no_names }
-  var last = cells.name(0, column)
+  var last = cells.name(0, column), last_key = cells.key(0, column)
   for row in 1..cells.row_count {
-    name = cells.name(row, column)
-    if not comes_before(last, name) { return :unordered }
-    last = name
+    (name, key) = (cells.name(row, column), cells.key(row, column))
+    is_rising = if name.size <= max_short_size { last_key < key } else { comes_before(last, name) }
+    if not is_rising { return :unordered }
+    (last, last_key) = (name, key)
   }
 
   :rising(copy cells.at(0, column), copy last)
@@ -139,7 +140,10 @@ fn check_site_names(path: Path, piece_size: Size) {
     site_titles[..1],
     piece_size,
     List.filled(bucket_count, List<u64>()),
-    (cells, columns) => List.filled_by(cells.row_count, row => hash(cells.name(row, columns[0]))),
+    (cells, columns) => List.filled_by(
+      cells.row_count,
+      row => mix(names.key_of(cells.name(row, columns[0]))),
+    ),
     (edit all, take hashes) => {
       for one in hashes { all[Int(one % bucket_count)].push(one) }
     },

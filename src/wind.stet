@@ -3,7 +3,7 @@
 // A track point with wind v and radius R gives v within R of its center, and v * sqrt(R / d) at a
 // greater distance d. The loops work with a wind's "calm", which is 1 / wind^4. That equals
 // max(d^2, R^2) / (R^2 * v^4), so comparing two winds takes no division and no root.
-part reach
+part globe, reach
 
 const earth_radius_km = 6371.0
 
@@ -29,10 +29,6 @@ pub fn Position.at(latitude: Latitude, longitude: Longitude) -> Position {
     y: F32(from_axis * east.sin()),
     z: F32(earth_radius_km * north.sin()),
   }
-}
-
-pub fn positions(latitudes: [F64], longitudes: [F64]) -> List<Position> {
-  List.filled_by(latitudes.size, i => Position.at(latitudes[i], longitudes[i]))
 }
 
 pub type TrackPoint { center: Position, radius_squared: F32, calm_per_km2: F32 }

@@ -1,3 +1,5 @@
+import random
+
 // One site's peak, with the same single-precision steps as a lane takes.
 pub fn plain_peak(site: Position, track: [TrackPoint]) -> Wind {
   var peak: Wind = 0
@@ -26,4 +28,21 @@ test "an estimate is within 0.142% of the wind" {
   }
 
   expect 0.00142 * F64(max_estimated_wind + 1) < 0.49
+}
+
+test "a vector's sine and cosine are close to the library's" {
+  for tenths in -1800..=3600 {
+    angle = (F64(tenths) / 10.0).to_radians()
+    (sine, cosine) = sine_and_cosine(angle)
+    expect (sine - angle.sin()).abs() < 1e-14 and (cosine - angle.cos()).abs() < 1e-14
+  }
+}
+
+test "positions found together are those found one at a time" (seed: u32, count: u8) {
+  var rng = random.new(seed)
+  step = [0.000_001, 0.01, 15.0][rng.below(3)]
+  latitudes = List.filled_by(count, _ => (rng.float() * 180.0 / step).floor() * step - 90.0)
+  longitudes = List.filled_by(count, _ => (rng.float() * 540.0 / step).floor() * step - 180.0)
+  expect positions(latitudes, longitudes)
+    == List.filled_by(count, i => Position.at(latitudes[i], longitudes[i]))
 }
