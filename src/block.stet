@@ -4,7 +4,7 @@ import masks
 import ./contracts { Gross, Policy }
 import ./curves { Curve }
 import ./money { Amount }
-import ./tiles { Layout, Site, batch_size, empty_slot }
+import ./tiles { Layout, Site, Stake, batch_size, empty_slot }
 import ./wind { TrackPoint }
 
 pub const most_accounts = 16384
@@ -26,19 +26,18 @@ pub type Block {
 
 pub fn Block.new(
   take policies: List<Policy>,
-  take sites: List<Site>,
+  take sites: List<Stake>,
   all_curves: [Curve],
 ) -> Block {
   require policies.size <= most_accounts
 
-  tiles.split_large(edit sites)
   var giants = List<Giant>(), slot_count: Size = policies.size
-  if sites.sum(site => site.value) > slot_capacity {
+  if sites.sum(site => site.value()) > slot_capacity {
     sites.sort_by_int(site => site.account)
     var start = 0
     for (size, value) in sites
         .chunks_by(site => site.account)
-        .map(own => (own.size, own.sum(site => site.value))) {
+        .map(own => (own.size, own.sum(site => site.value()))) {
       if value > slot_capacity {
         giants.push(spread_over_slots(edit sites[start..start + size], edit slot_count))
       }
@@ -51,12 +50,12 @@ pub fn Block.new(
 }
 
 // Gives one account's sites new slots, in place of its number.
-fn spread_over_slots(edit sites: [Site], edit slot_count: Size) -> Giant {
+fn spread_over_slots(edit sites: [Stake], edit slot_count: Size) -> Giant {
   (account, first_slot) = (sites[0].account, slot_count)
   var room = -1
   for edit site in sites {
-    if site.value > room { (slot_count, room) = (slot_count + 1, slot_capacity) }
-    room -= site.value
+    if site.value() > room { (slot_count, room) = (slot_count + 1, slot_capacity) }
+    room -= site.value()
     site.account = u32(slot_count - 1)
   }
 

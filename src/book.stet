@@ -3,25 +3,31 @@ import parallel
 import ./block { Block, Sums, Tally }
 import ./contracts { Gross, Policy }
 import ./curves { Curve }
-import ./tiles { Site, batch_size }
+import ./tiles { Site, Stake, batch_size }
 import ./wind { TrackPoint }
 
 // Block b has the accounts from b * block_size on.
 pub type Book { block_size: Size, blocks: List<Block> }
 
 // Sites, sorted into the blocks of their accounts.
-pub type Intake { block_size: Size, pub readonly by_block: List<List<Site>> }
+pub type Intake {
+  block_size: Size,
+  pub readonly by_block: List<List<Stake>>,
+  pub readonly site_count: Size = 0,
+}
 
 pub fn Intake.new(account_count: Size, block_size: Size = block.most_accounts) -> Intake {
   require 1 <= block_size <= block.most_accounts
 
-  Intake { block_size, by_block: List.filled(account_count.ceil_div(block_size), List<Site>()) }
+  Intake { block_size, by_block: List.filled(account_count.ceil_div(block_size), List<Stake>()) }
 }
 
 pub fn Intake.add(edit self, sites: [Site]) {
+  @site_count += sites.size
   for site in sites {
     b = site.account / u32(@block_size)
-    @by_block[b].push(Site { ..site, account: site.account - b * u32(@block_size) })
+    edit own = @by_block[b]
+    Site { ..site, account: site.account - b * u32(@block_size) }.split(stake => own.push(stake))
   }
 }
 

@@ -3,10 +3,11 @@ import parallel
 import ./book { Book, Intake }
 import ./contracts { Policy }
 import ./curves { Curve }
+import ./grid { Grid }
 import ./money { Amount }
 import ./names { Names }
 import ./neighbors { Spot }
-import ./survey { Grid, Survey }
+import ./survey { Survey }
 import ./tiles { batch_size }
 import ./wind { TrackPoint }
 
@@ -36,8 +37,8 @@ pub fn Portfolio.new(
   take curves: List<Curve>,
   take sites: Intake,
 ) -> Portfolio {
-  grid = Grid.new(sites.by_block.map(own => own[..]))
-  site_count = sites.by_block.sum(own => own.size)
+  grid = Grid.new(sites.by_block, curves.size)
+  site_count = sites.site_count
   (book, survey) = parallel.both_complete(
     () => Book.new(accounts.policies, edit sites, curves),
     () => Survey.new(grid, curves),

@@ -2,71 +2,11 @@
 //
 // The sites are added up in the cells of a grid, and each cell gets the strongest wind that any
 // place in it could.
-import parallel
 import ./curves { Curve, Roof }
+import ./grid { Cell, Grid }
 import ./money { Amount }
 import ./neighbors { Spot }
-import ./tiles { Site }
 import ./wind { Area, Areas, Position, Reach, TrackPoint, Wind, area_count, each_bit, max_wind }
-
-// The sites that have one curve in one cube of the grid.
-data Cell { low: Position, high: Position, curve: u32, site_count: u32, value: Amount }
-
-// The cubes have sides of `finest_side_km` times 2 to the power of `level`. That's the lowest level
-// at which there are no more than `most_cells`.
-pub type Grid { most_cells: Size, level: Int = 0, cells: Map<(u64, u32), Cell> = Map() }
-
-const finest_side_km: F32 = 0.1953125
-const coarsest_level = 16
-
-fn Grid.add(edit self, cell: Cell) {
-  @merge(cell)
-  while @cells.size > @most_cells and @level < coarsest_level { @coarsen(@level + 1) }
-}
-
-fn Grid.coarsen(edit self, level: Int) {
-  @level = level
-  for _, cell in replace(edit @cells, Map()) { @merge(cell) }
-}
-
-inline fn Grid.merge(edit self, cell: Cell) {
-  key = (@cube_of(cell), cell.curve)
-  edit sum = @cells.get_or_insert(key, Cell { ..cell, site_count: 0, value: 0 })
-  sum.low = sum.low.lower_corner(cell.low)
-  sum.high = sum.high.upper_corner(cell.high)
-  sum.site_count += cell.site_count
-  sum.value += cell.value
-}
-
-inline fn Grid.cube_of(self, cell: Cell) -> u64 {
-  @step(cell.low.x) << 32 | @step(cell.low.y) << 16 | @step(cell.low.z)
-}
-
-// The grid's 65,536 finest steps span the Earth.
-inline fn Grid.step(self, km: F32) -> u64 {
-  u64(km.mul_add(1.0 / finest_side_km, 32768.0).to_int_clamped(0, 65535)) >> @level
-}
-
-// `parts` are the portfolio's sites, divided in any way.
-pub fn Grid.new(parts: [[Site]]) -> Grid {
-  // More cells would give lower ceilings, but take longer over every storm.
-  most_cells = 48 * parts.sum(part => part.size).isqrt()
-  parallel.fold(
-    parts.size,
-    4,
-    Grid { most_cells },
-    (edit grid, p) => {
-      for site in parts[p] {
-        at = site.position
-        grid.add(Cell { low: at, high: at, curve: site.curve, site_count: 1, value: site.value })
-      }
-    },
-    (edit grid, take other) => {
-      if other.level > grid.level { grid.coarsen(other.level) }
-      for _, cell in other.cells { grid.add(cell) }
-    },
-  )
-}
 
 // What the sites with one curve are worth in each cube of a patch, in millions.
 data Holding { curve: u32, millions: [F32; area_count] }
@@ -86,7 +26,7 @@ pub type Survey {
 }
 
 pub fn Survey.new(grid: Grid, all_curves: [Curve]) -> Survey {
-  var cells = grid.cells.values()
+  var cells = copy grid.cells
   cells.sort_by_int(cell => Int(grid.cube_of(cell)))
   cubes = cells.chunks_by(cell => grid.cube_of(cell))
   var spots = List.filled_by(cubes.size, i => Spot { position: cubes[i][0].low, item: u32(i) })

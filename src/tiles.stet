@@ -32,27 +32,48 @@ type BatchShares = [i32; tile_size * batch_size]
 
 const million = 1_000_000
 const max_inexact_value = 2_000_000_000
-const max_whole_value = 1_000_000_000_000_000
+const max_whole_millions = 1_000_000_000
+
+// All or part of a site, in less room. `worth` is its value, or with the top bit set, how many
+// whole millions that is.
+pub type Stake {
+  pub readonly position: Position,
+  worth: u32,
+  pub account: u32,
+  pub readonly curve: u32,
+}
+
+const in_millions: u32 = 1 << 31
+
+// Passes the site to `add`, in several parts if it's very valuable. All of them but one are whole
+// millions, whose damage needs no rounding, so the parts' damage adds up to the site's.
+pub inline fn Site.split(self, add: fn(Stake)) {
+  var rest = @value
+  while rest > max_inexact_value {
+    millions = min(rest / million, max_whole_millions)
+    add(Stake {
+      position: @position,
+      worth: u32(millions) | in_millions,
+      account: @account,
+      curve: @curve,
+    })
+
+    rest -= millions * million
+  }
+
+  add(Stake { position: @position, worth: u32(rest), account: @account, curve: @curve })
+}
+
+pub inline fn Stake.value(self) -> Amount {
+  if @worth >= in_millions { Int(@worth - in_millions) * million } else { @worth }
+}
 
 // A whole number of millions is exact. Any other value is raised by up to 2^-51 of itself, which
 // makes a damage that ends in a half round up. That adds under a millionth of a unit, so it changes
 // no other rounding.
-fn in_millions(value: Amount) -> F64 {
-  if value % million == 0 { return F64(value / million) }
-  if value > max_inexact_value { panic("large sites have been split") }
-  F64(value) / 1e6 * (1.0 + F64.epsilon())
-}
-
-// Splits the sites that are too valuable for a tile. All the parts but one are whole millions,
-// whose damage needs no rounding, so the parts' damage adds up to the site's.
-pub fn split_large(edit sites: List<Site>) {
-  for i in 0..sites.size {
-    while sites[i].value > max_inexact_value {
-      value = min(sites[i].value.round_down(million), max_whole_value)
-      sites[i].value -= value
-      sites.push(Site { ..sites[i], value })
-    }
-  }
+inline fn Stake.millions(self) -> F64 {
+  if @worth >= in_millions { return F64(@worth - in_millions) }
+  F64(@worth) / 1e6 * (1.0 + F64.epsilon())
 }
 
 // Either all of a region's sites have one curve, or there's a list of them for each tile.
@@ -68,25 +89,29 @@ pub type Layout { tiles: List<Tile>, regions: List<Region>, districts: List<Area
 // but a rare curve's would be spread too widely.
 const rarest_own_curve = 32
 
-pub fn Layout.new(sites: [Site], all_curves: [Curve]) -> Layout {
+pub fn Layout.new(sites: [Stake], all_curves: [Curve]) -> Layout {
   var counts = List.filled(all_curves.size, 0)
   for site in sites { counts[site.curve] += 1 }
 
   // There's a group for each curve, and a last one for the sites of rare curves.
-  var groups = List.filled(all_curves.size + 1, List<Spot>())
-  for i, site in sites {
-    is_rare = counts[site.curve] * rarest_own_curve < sites.size
-    groups[if is_rare { all_curves.size } else { site.curve }].push(Spot {
-      position: site.position,
-      item: u32(i),
-    })
-  }
-
+  is_common = counts.map(count => count > 0 and count * rarest_own_curve >= sites.size)
   var layout = Layout { tiles: [], regions: [], districts: [] }, areas = List<Area>()
-  for edit spots in groups {
+  layout.tiles.reserve_exact(sites.size / tile_size + rarest_own_curve + 1)
+  var spots = List<Spot>(), own = List<Stake>()
+  for curve in 0..=all_curves.size {
+    if curve < all_curves.size and not is_common[curve] { continue }
+    is_member = List.filled_by(counts.size, c => if curve < counts.size {
+      c == curve
+    } else {
+      not is_common[c]
+    })
+
+    find_spots(sites, is_member, counts, edit spots)
     neighbors.group(edit spots, tile_size)
     for region in spots.chunks(area_count * tile_size) {
-      areas.push(layout.add_region(region.map(spot => sites[spot.item]), all_curves))
+      own.clear()
+      for spot in region { own.push(sites[spot.item]) }
+      areas.push(layout.add_region(own, all_curves))
     }
   }
 
@@ -94,7 +119,28 @@ pub fn Layout.new(sites: [Site], all_curves: [Curve]) -> Layout {
   layout
 }
 
-fn Layout.add_region(edit self, sites: [Site], all_curves: [Curve]) -> Area {
+// Sets `spots` to the sites whose curves are chosen. `counts` says how many each curve has.
+fn find_spots(sites: [Stake], is_chosen: [Bool], counts: [Int], edit spots: List<Spot>) {
+  var total = 0, found = 0
+  for curve, count in counts {
+    total += if is_chosen[curve] { count } else { 0 }
+  }
+
+  spots.clear()
+  if total == 0 { return }
+
+  // There's no branch, since the curves come in no order.
+  spots.reserve_exact(total + total / 8 + 1)
+  spots.grow_to(total + 1, Spot { position: sites[0].position, item: 0 })
+  for i, site in sites {
+    spots[found] = Spot { position: site.position, item: u32(i) }
+    found += Int(is_chosen[site.curve])
+  }
+
+  spots.truncate(found)
+}
+
+fn Layout.add_region(edit self, sites: [Stake], all_curves: [Curve]) -> Area {
   require 1 <= sites.size <= area_count * tile_size
 
   region_curves: RegionCurves = if sites.all(site => site.curve == sites[0].curve) {
@@ -115,13 +161,13 @@ fn Layout.add_region(edit self, sites: [Site], all_curves: [Curve]) -> Area {
   Area.around(areas)
 }
 
-fn curves_by_lane(sites: [Site]) -> [u32; tile_size] {
+fn curves_by_lane(sites: [Stake]) -> [u32; tile_size] {
   var lanes = [sites[0].curve; tile_size]
   for k, site in sites { lanes[k] = site.curve }
   lanes
 }
 
-fn area_of(sites: [Site], all_curves: [Curve]) -> Area {
+fn area_of(sites: [Stake], all_curves: [Curve]) -> Area {
   (low, high) = corners(sites, site => site.position)
   var harmless_wind = all_curves[sites[0].curve].harmless_wind
   for site in sites {
@@ -142,7 +188,7 @@ inline fn Tile.prefetch(self) {
   for line in 0..2 { @accounts.prefetch(32 * line) }
 }
 
-fn Tile.new(sites: [Site]) -> Tile {
+fn Tile.new(sites: [Stake]) -> Tile {
   require 1 <= sites.size <= tile_size
 
   last = sites[sites.size - 1]
@@ -156,7 +202,7 @@ fn Tile.new(sites: [Site]) -> Tile {
 
   for k, site in sites {
     (tile.x[k], tile.y[k], tile.z[k]) = (site.position.x, site.position.y, site.position.z)
-    (tile.millions[k], tile.accounts[k]) = (in_millions(site.value), u16(site.account))
+    (tile.millions[k], tile.accounts[k]) = (site.millions(), u16(site.account))
   }
 
   tile

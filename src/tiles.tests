@@ -8,7 +8,7 @@ const km_per_degree = 111.195
 fn peaks(places: [Position], track: [TrackPoint]) -> List<Int> {
   curve = Curve.new([Point { wind: 0, damage: 0 }, Point { wind: 1000, damage: 100 }])
   sites = List.filled_by(places.size, i => {
-    Site { position: places[i], value: 1000, account: u32(i), curve: 0 }
+    Stake { position: places[i], worth: 1000, account: u32(i), curve: 0 }
   })
 
   var slots = List.filled(places.size, [empty_slot; batch_size])
@@ -95,7 +95,8 @@ test "a value in millions gives the nearest unit of damage, even within a millio
     (top + 500_001, 999_999),
     (drawn % max_inexact_value, 500_000),
   ] {
-    damage = in_millions(value).mul_add(F64(millionths), 2.0.powi(52)) - 2.0.powi(52)
+    stake = Stake { position: km_east(0.0), worth: u32(value), account: 0, curve: 0 }
+    damage = stake.millions().mul_add(F64(millionths), 2.0.powi(52)) - 2.0.powi(52)
     expect damage == F64((value * millionths + million / 2) / million)
   }
 }

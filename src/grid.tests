@@ -1,0 +1,28 @@
+import random
+import ./tiles { Site }
+
+test "every site is counted once, inside a cell of its curve" {
+  var rng = random.new(each(0..3)), parts = List.filled(each(1, 5), List<Stake>())
+  for i in 0..3000 {
+    position = Position.at(170.0 * rng.float() - 85.0, 360.0 * rng.float())
+    Site { position, value: 7, account: 0, curve: u32(i % 3) }.split(stake => {
+      parts[i % parts.size].push(stake)
+    })
+  }
+
+  grid = Grid.new(parts, 3)
+  expect grid.level > 0 and grid.cells.size <= grid.most_cells
+  for curve in 0..3 {
+    own = grid.cells.filter(cell => cell.curve == curve)
+    expect own.sum(cell => cell.value) == 7000 and own.sum(cell => Int(cell.site_count)) == 1000
+  }
+
+  for stake in parts[0].first_items(50) {
+    at = stake.position
+    expect grid.cells.any(cell => {
+      cell.curve == stake.curve
+        and cell.low.lower_corner(at) == cell.low
+        and cell.high.upper_corner(at) == cell.high
+    })
+  }
+}
