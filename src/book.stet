@@ -9,17 +9,23 @@ import ./wind { TrackPoint }
 // Block b has the accounts from b * block_size on.
 pub type Book { block_size: Size, blocks: List<Block> }
 
-// Sites, sorted into the blocks of their accounts.
+// One list for a block would leave its smaller copies behind as it grew.
+const chunk_size = 1024
+
+// Sites, sorted into the blocks of their accounts. Each block's are in chunks.
 pub type Intake {
   block_size: Size,
-  pub readonly by_block: List<List<Stake>>,
+  pub readonly by_block: List<List<List<Stake>>>,
   pub readonly site_count: Size = 0,
 }
 
 pub fn Intake.new(account_count: Size, block_size: Size = block.most_accounts) -> Intake {
   require 1 <= block_size <= block.most_accounts
 
-  Intake { block_size, by_block: List.filled(account_count.ceil_div(block_size), List<Stake>()) }
+  Intake {
+    block_size,
+    by_block: List.filled(account_count.ceil_div(block_size), List<List<Stake>>()),
+  }
 }
 
 pub fn Intake.add(edit self, sites: [Site]) {
@@ -27,7 +33,14 @@ pub fn Intake.add(edit self, sites: [Site]) {
   for site in sites {
     b = site.account / u32(@block_size)
     edit own = @by_block[b]
-    Site { ..site, account: site.account - b * u32(@block_size) }.split(stake => own.push(stake))
+    Site { ..site, account: site.account - b * u32(@block_size) }.split(stake => {
+      if own.is_empty() or own[own.size - 1].size == chunk_size {
+        own.push([])
+        own[own.size - 1].reserve_exact(chunk_size)
+      }
+
+      own[own.size - 1].push(stake)
+    })
   }
 }
 
@@ -36,7 +49,10 @@ pub fn Book.new(policies: [Policy], edit intake: Intake, all_curves: [Curve]) ->
   block_size = intake.block_size
   bounds = List.filled_by(intake.by_block.size + 1, b => b)
   blocks = parallel.map_parts(edit intake.by_block, bounds, (b, edit sites) => {
-    Block.new(copy policies.chunk_up_to(b, block_size), sites[0].take(), all_curves)
+    var own = List<Stake>()
+    own.reserve_exact(sites[0].size * chunk_size)
+    for chunk in take sites[0].take() { own.extend(chunk) }
+    Block.new(copy policies.chunk_up_to(b, block_size), own, all_curves)
   })
 
   Book { block_size, blocks }

@@ -24,7 +24,7 @@ const coarsest_level = 13
 type Level = Int where 0 <= it <= coarsest_level
 
 // `parts` are the portfolio's sites, divided in any way.
-pub fn Grid.new(parts: [List<Stake>], curve_count: Size) -> Grid {
+pub fn Grid.new(parts: [[Stake]], curve_count: Size) -> Grid {
   // More cells would give lower ceilings, but take longer over every storm.
   most_cells = max(48 * parts.sum(part => part.size).isqrt(), curve_count)
   parallel.fold(

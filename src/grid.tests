@@ -10,7 +10,7 @@ test "every site is counted once, inside a cell of its curve" {
     })
   }
 
-  grid = Grid.new(parts, 3)
+  grid = Grid.new(parts.map(part => part[..]), 3)
   expect grid.level > 0 and grid.cells.size <= grid.most_cells
   for curve in 0..3 {
     own = grid.cells.filter(cell => cell.curve == curve)

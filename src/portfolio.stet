@@ -37,7 +37,7 @@ pub fn Portfolio.new(
   take curves: List<Curve>,
   take sites: Intake,
 ) -> Portfolio {
-  grid = Grid.new(sites.by_block, curves.size)
+  grid = Grid.new(sites.by_block.flat_map(chunks => chunks.map(chunk => chunk[..])), curves.size)
   site_count = sites.site_count
   (book, survey) = parallel.both_complete(
     () => Book.new(accounts.policies, edit sites, curves),
