@@ -38,7 +38,7 @@ pub fn Tail.new(
     run = runs[ranked.index]
     for s, storm in catalog.season_of(ranked.number).storms {
       loss = run.year.entries[s].loss
-      event = Event { track: storm.track, loss, paid_before: run.paid_before[s] }
+      event = Event { track: catalog.track(storm), loss, paid_before: run.paid_before[s] }
       if loss.reinsurer > 0 {
         tail.recovered.push(event)
       } else if loss.damage > 0 {

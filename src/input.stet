@@ -1,7 +1,7 @@
 // The formats of the analyst's files. Every name and number is checked here, as it comes in.
 import csv { Csv }
 import ./book { Intake }
-import ./catalog { Catalog, Day, Storm, YearNumber }
+import ./catalog { Catalog, Day, Draft, YearNumber }
 import ./contracts { Layer, Policy, Tower }
 import ./curves { Curve, Percent, Point }
 import ./money { Amount }
@@ -118,29 +118,20 @@ pub fn read_sites(text: Str, account_names: Names, curve_names: Names) -> Intake
   intake
 }
 
-// Rows with the same name are one storm wherever they are in the file, so that it can't strike
-// twice.
 pub fn read_storms(text: Str, year_count: YearNumber) -> Catalog {
-  var storms = Map<Text, Storm>()
+  var draft = Draft.new()
   each_row<TrackRow>(text, (row, line) => {
     if row.year > year_count {
       fail invalid_at(line, "year {row.year} is past the catalog's last, which is {year_count}")
     }
 
-    edit storm = storms.get_or_insert_by(row.storm, () => {
-      Storm { name: row.storm, year: row.year, day: row.day, track: [] }
-    })
-
-    if storm.year != row.year or storm.day != row.day {
-      fail invalid_at(line, "storm {storm.name} is already on day {storm.day} of year {storm.year}")
+    point = TrackPoint.new(Position.at(row.latitude, row.longitude), row.wind_kmh, row.radius_km)
+    draft.add(row.storm, row.year, row.day, [point]) catch first {
+      fail invalid_at(line, "storm {row.storm} is already on day {first.day} of year {first.year}")
     }
-
-    center = Position.at(row.latitude, row.longitude)
-    storm.track.push(TrackPoint.new(center, row.wind_kmh, row.radius_km))
   })
 
-  // allow(slow-guard): it runs once.
-  Catalog.new(year_count, storms.values())
+  draft.finish(year_count)
 }
 
 fn add_new_name(edit names: Set<Text>, kind: Str, name: Str, line: Int) {

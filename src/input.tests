@@ -83,7 +83,7 @@ test "bad sites" {
 
 test "rows with one name are one storm, even when they're apart" {
   catalog = read_storms(storms_header + "a,3,9,0,0,99,30\nb,3,8,0,0,99,30\na,3,9,1,1,99,30", 10)
-  expect catalog.seasons[0].storms.map(storm => (storm.name, storm.track.size))
+  expect catalog.seasons[0].storms.map(storm => (catalog.name(storm), catalog.track(storm).size))
     == [("b", 1), ("a", 2)]
 }
 

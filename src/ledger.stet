@@ -21,7 +21,7 @@ pub data Run { year: Year, paid_before: List<List<Amount>> }
 pub fn run_catalog(catalog: Catalog, portfolio: Portfolio, tower: Tower) -> List<Year> {
   var tracks = List<[TrackPoint]>(), starts: List<Int> = [0]
   for season in catalog.seasons {
-    for storm in season.storms { tracks.push(storm.track) }
+    for storm in season.storms { tracks.push(catalog.track(storm)) }
     starts.push(tracks.size)
   }
 

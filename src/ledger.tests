@@ -1,4 +1,4 @@
-import ./catalog { Day, Storm }
+import ./catalog { Day, Whole, catalog_of }
 import ./contracts { Layer, Policy }
 import ./curves { Curve, Point }
 import ./portfolio { Account, portfolio_with }
@@ -14,8 +14,8 @@ fn run_storms(storms: [(YearNumber, Day, F64)]) -> List<Year> {
     [Site { position, value: 1000, account: 0, curve: 0 }],
   )
 
-  catalog = Catalog.new(9, storms.map(((year, day, speed)) => {
-    Storm { name: "{year}-{day}", year, day, track: [TrackPoint(position, speed, 30.0)] }
+  catalog = catalog_of(9, storms.map(((year, day, speed)) => {
+    Whole { name: "{year}-{day}", year, day, track: [TrackPoint(position, speed, 30.0)] }
   }))
 
   tower = Tower.new([Layer { name: "only", attachment: 100, event_limit: 60, yearly_cap: 100 }])

@@ -68,6 +68,8 @@ pub fn Index.new(expected_size: Size) -> Index {
   Index { names: Names {}, keys: [], slots: List.filled(2 << expected_size.bit_width(), u32(0)) }
 }
 
+pub fn Index.into_names(take self) -> Names { take @names }
+
 // No name may be there twice.
 pub fn Index.of(names: Names) -> Index {
   var index = Index.new(names.size())

@@ -1,7 +1,7 @@
 // Reads a valid catalog quickly. input.stet has the plain reader, which defines the format.
-import ./catalog { Catalog, Day, Storm, YearNumber }
+import ./catalog { Catalog, Day, Draft, YearNumber }
 import ./cells { Cells, NeedsPlainReader }
-import ./names { Index, Names }
+import ./names { Names }
 import ./pieces
 import ./portfolio { Portfolio }
 import ./wind { Position, TrackPoint, max_wind }
@@ -14,42 +14,29 @@ data Stretch { year: YearNumber, day: Day, end: Size }
 // There's a name for each stretch.
 data Piece { names: Names, stretches: List<Stretch>, points: List<TrackPoint> }
 
-data Found { index: Index, storms: List<Storm> }
-
 // The tracks leave out the points that can't damage any site of `portfolio`.
 pub fn read(path: Path, year_count: YearNumber, portfolio: Portfolio, piece_size: Size) -> Catalog {
   require piece_size >= 1
 
-  found = pieces.fold(
+  draft = pieces.fold(
     path,
     titles,
     piece_size,
-    Found { index: Index.new(0), storms: [] },
+    Draft.new(),
     (cells, columns) => read_piece(cells, columns, year_count, portfolio),
-    (edit found, take piece) => found.add(piece),
+    (edit all, take piece) => piece.add_to(edit all),
   )
 
-  // allow(slow-guard): it runs once.
-  Catalog.new(year_count, take found.storms)
+  draft.finish(year_count)
 }
 
-fn Found.add(edit self, piece: Piece) {
+fn Piece.add_to(self, edit draft: Draft) {
   var start = 0
-  for i, stretch in piece.stretches {
-    number = @index.add(piece.names.at(i))
-    if number == @storms.size {
-      @storms.push(Storm {
-        name: piece.names.text(i),
-        year: stretch.year,
-        day: stretch.day,
-        track: [],
-      })
+  for i, stretch in @stretches {
+    draft.add(@names.at(i), stretch.year, stretch.day, @points[start..stretch.end]) catch _ {
+      fail NeedsPlainReader {}
     }
 
-    edit storm = @storms[number]
-    if storm.year != stretch.year or storm.day != stretch.day { fail NeedsPlainReader {} }
-    if storm.track.is_empty() { storm.track.reserve_exact(stretch.end - start) }
-    storm.track.extend(piece.points[start..stretch.end])
     start = stretch.end
   }
 }

@@ -1,15 +1,16 @@
 import io
 import random
 import system { FakeDisk }
+import ./catalog { Whole, storms_in }
 import ./input
 import ./pieces { draw_file, spoil }
 import ./worst { draw_portfolio }
 
-fn harmful_storms(found: Catalog, portfolio: Portfolio) -> List<Storm> {
-  found.seasons.flat_map(season => season.storms).map(storm => {
+fn harmful_storms(found: Catalog, portfolio: Portfolio) -> List<Whole> {
+  storms_in(found).map(storm => {
     var track = copy storm.track, labels = List.filled(storm.track.size, u32(0))
     portfolio.survey.keep_harmful(edit track, edit labels)
-    Storm { ..storm, track }
+    Whole { ..storm, track }
   })
 }
 
@@ -42,6 +43,5 @@ test "the quick reader takes the files that the plain one does, and finds the sa
     return
   }
 
-  expect read("storms", 5, portfolio, piece_size).seasons.flat_map(season => season.storms)
-    == harmful_storms(expected, portfolio)
+  expect storms_in(read("storms", 5, portfolio, piece_size)) == harmful_storms(expected, portfolio)
 }

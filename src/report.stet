@@ -76,7 +76,7 @@ pub fn ledger_csv(catalog: Catalog, tower: Tower, years: [Year]) -> Text {
   for y, season in catalog.seasons {
     for s, storm in season.storms {
       entry = years[y].entries[s]
-      for cell in ["{storm.year}", "{storm.day}", storm.name] { out.write_cell(cell) }
+      for cell in ["{season.year}", "{storm.day}", catalog.name(storm)] { out.write_cell(cell) }
       for amount in columns(entry.loss) { out.write_cell("{amount}") }
       for payment in entry.payments { out.write_cell("{payment}") }
       out.end_row()

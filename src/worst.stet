@@ -37,7 +37,8 @@ pub fn run_worst(
   require count >= 1, span_size >= 1
 
   var contenders = parallel.filled_by(catalog.seasons.size, season => {
-    ceilings = catalog.seasons[season].storms.map(storm => portfolio.survey.ceiling(storm.track))
+    ceilings =
+      catalog.seasons[season].storms.map(storm => portfolio.survey.ceiling(catalog.track(storm)))
     var contender = Contender { season, ceilings }
     contender.update_standing(catalog, tower, measure)
     contender
@@ -90,7 +91,7 @@ fn advance(
     }
   }
 
-  tracks = storms.map(((season, s)) => catalog.seasons[season].storms[s].track[..])
+  tracks = storms.map(((season, s)) => catalog.track(catalog.seasons[season].storms[s]))
   for i, strike in take ledger.strike_all(tracks, portfolio, tower, span_size) {
     (season, s) = storms[i]
     contenders[season].strikes[s] = strike

@@ -1,5 +1,5 @@
 import random { Rng }
-import ./catalog { Storm }
+import ./catalog { Whole, catalog_of }
 import ./contracts { Layer, Policy }
 import ./curves { Curve, Point }
 import ./portfolio { Account, portfolio_with }
@@ -45,12 +45,12 @@ pub fn draw_tower(portfolio: Portfolio, edit rng: Rng) -> Tower {
 
 pub fn draw_catalog(edit rng: Rng) -> Catalog {
   years = 1 + rng.below(20)
-  Catalog.new(years, List.filled_by(rng.below(40), n => {
+  catalog_of(years, List.filled_by(rng.below(40), n => {
     track = List.filled_by(rng.below(4), _ => {
       TrackPoint(somewhere(edit rng), 250.0 * rng.float(), 20.0 + 40.0 * rng.float())
     })
 
-    Storm { name: "T{n}", year: 1 + rng.below(years), day: 1 + rng.below(3), track }
+    Whole { name: "T{n}", year: 1 + rng.below(years), day: 1 + rng.below(3), track }
   }))
 }
 
@@ -72,7 +72,8 @@ test "no storm does more damage than its ceiling" (seed: u32) {
   (portfolio, catalog) = (draw_portfolio(edit rng), draw_catalog(edit rng))
   for y, year in ledger.run_catalog(catalog, portfolio, Tower.new([])) {
     for s, entry in year.entries {
-      expect entry.loss.damage <= portfolio.survey.ceiling(catalog.seasons[y].storms[s].track)
+      expect entry.loss.damage
+        <= portfolio.survey.ceiling(catalog.track(catalog.seasons[y].storms[s]))
     }
   }
 }
