@@ -131,7 +131,7 @@ pub fn Cells.changes(self, columns: [Size]) -> List<Size> {
   for first in columns {
     if first > 0 and columns.has(first - 1) { continue }
     var end = first + 1
-    while columns.has(end) { end += 1 }
+    while columns.has(Size(end)) { end += 1 }
     @mark_changes(first, end, edit is_new)
   }
 

@@ -32,8 +32,17 @@ pub fn Names.extend(edit self, more: Names) {
 
 // The names' numbers, in the byte order of the names.
 pub fn Names.order(self) -> List<Size> {
-  var numbers = List<Size>.filled_by(@size(), number => number)
-  numbers.sort_by(number => @at(number))
+  // Sorting numbers is quicker, so names are compared only where their first seven bytes tie.
+  starts =
+    List.filled_by(@size(), n => Int(@at(n).first_items(8).load_le64_padded().swap_bytes() >> 8))
+  var numbers = List<Size>.filled_by(@size(), number => number), first = 0
+  numbers.sort_by_int(number => starts[number])
+  for end in 1..=numbers.size {
+    if end < numbers.size and starts[numbers[end]] == starts[numbers[first]] { continue }
+    if end - first > 1 { numbers[first..end].sort_by(number => @at(number)) }
+    first = end
+  }
+
   numbers
 }
 

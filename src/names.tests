@@ -8,3 +8,8 @@ test "an index numbers each different name once, in order" (drawn: List<Text>, r
 
   expect List.filled_by(index.names.size(), number => index.names.text(number)) == expected
 }
+
+test "names are put in byte order" (drawn: List<Text>) {
+  texts = drawn + drawn.map(text => "prefix{text}") + ["a\u{0}", "a", "prefix12", "prefix11", "é"]
+  expect Names.of(texts).order().map(number => texts[number]) == texts.sorted()
+}
