@@ -54,11 +54,18 @@ pub fn Loss.without(self, part: Loss) -> Loss {
 }
 
 // Shares `amount` out in proportion to `weights`. It rounds the running total and not each share,
-// so that no unit is lost or made up.
+// so that no unit is lost or made up. The program only needs a few shares, and gets those from
+// `share_of`. This is the plain version, which shows that they're part of an exact whole.
 pub fn share_out(amount: Amount, weights: [Amount]) -> List<Amount> {
   require amount <= weights.sum() <= max_amount
   claim result.size == weights.size and result.sum() == amount
   claim every i in 0..weights.size { result[i] <= weights[i] }
+
+  claim every i in 0..weights.size {
+    result[i]
+      == running_share(amount, weights[..i].sum() + weights[i], weights.sum())
+        - running_share(amount, weights[..i].sum(), weights.sum())
+  }
 
   // Each share is less than a unit from the exact proportion.
   claim if amount > 0 {
@@ -72,9 +79,25 @@ pub fn share_out(amount: Amount, weights: [Amount]) -> List<Amount> {
   var shares = List<Amount>(), carry: i128 = 0
   for at, weight in weights {
     invariant 0 <= carry < whole and shares.sum() * whole + carry == amount * weights[..at].sum()
+    invariant shares.sum() == running_share(amount, weights[..at].sum(), whole)
+    invariant shares.size == at
+    invariant every i in 0..at {
+      shares[i]
+        == running_share(amount, weights[..i].sum() + weights[i], whole)
+          - running_share(amount, weights[..i].sum(), whole)
+    }
 
     due = i128(amount) * weight + carry
     share = due / whole
+    prove shares.sum() + share == running_share(amount, weights[..at].sum() + weight, whole) by {
+      quotient(
+        amount * (weights[..at].sum() + weight),
+        whole,
+        shares.sum() + share,
+        due - share * whole,
+      )
+    }
+
     shares.push(Amount(share))
     carry = due - share * whole
   }
@@ -85,7 +108,22 @@ pub fn share_out(amount: Amount, weights: [Amount]) -> List<Amount> {
 // What `share_out` gives to one of its weights, from just the sum of those `before` it.
 pub fn share_of(amount: Amount, before: Amount, weight: Amount, whole: Amount) -> Amount {
   require amount <= whole, before + weight <= whole
+  claim result <= weight
+  claim result
+    == running_share(amount, before + weight, whole) - running_share(amount, before, whole)
+  claim if amount > 0 {
+    (result - 1) * whole < amount * weight < (result + 1) * whole
+  }
 
   if amount == 0 { return 0 }
   Amount(i128(amount) * (before + weight) / whole - i128(amount) * before / whole)
+}
+
+spec fn running_share(amount: Int, weight_so_far: Int, whole: Int) -> Int {
+  if amount <= 0 or whole <= 0 { 0 } else { amount * weight_so_far / whole }
+}
+
+proof fn quotient(dividend: Int, divisor: Int, times: Int, rest: Int) {
+  require 0 <= rest < divisor, times >= 0, dividend == times * divisor + rest
+  claim dividend / divisor == times
 }
