@@ -70,8 +70,11 @@ fn expect_plain_number(cell: Str) {
   found_whole: Int? = cells.whole_numbers(0, Int.max_value())[0] catch _ { none }
   expect (cell, found_float) == (cell, float)
 
-  // A whole number with a point, such as .0 or 5.00, may be left to the plain reader.
-  if found_whole is not none or not cell.has('.') { expect (cell, found_whole) == (cell, whole) }
+  // A whole number with a point or an exponent, such as 5.00 or 1e+3, may be left to the plain
+  // reader.
+  if found_whole is not none or not (cell.has('.') or cell.contains("e+")) {
+    expect (cell, found_whole) == (cell, whole)
+  }
 }
 
 test "a number is read just as the plain reader reads it" (seed: u32) {
@@ -87,7 +90,7 @@ test "a number is read just as the plain reader reads it" (seed: u32) {
 }
 
 test "odd spellings of numbers" {
-  expect_plain_number(each("1.000", "1.00", "-.0", "1.0.0", "1 .0", "+1.0", "-0.0"))
+  expect_plain_number(each("1.000", "1.00", "0e+7", "-.0", "1.0.0", "1 .0", "+1.0", "-0.0"))
   expect_plain_number(
     each("", "-", ".", "-.", "5.", ".5", "-.5", "-0", "+5", "1e3", "1.0", "1.500")
   )

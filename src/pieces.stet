@@ -50,6 +50,9 @@ pub inline fn fold<S: Owned, R: Copy + Owned>(
 fn titles_in(header: [u8]) -> List<Text> {
   text = header.utf8() else fail NeedsPlainReader {}
   reader = csv.named_reader(text, ',') catch _ { fail NeedsPlainReader {} }
+
+  // With one column, a blank line would look like a row.
+  if reader.names.size < 2 { fail NeedsPlainReader {} }
   reader.names
 }
 

@@ -78,7 +78,7 @@ test "a cut inside quotes is left to the plain reader" {
 
 test "so is a file without its header, or with a stray CR at its end" {
   expect second_column(
-    each("", "\na,b", "a,c", "b,b", "a,b\r", "a,b\n1,2\r"),
+    each("", "\na,b", "a,c", "b,b", "b\n", "a,b\r", "a,b\n1,2\r"),
     99,
   ) fails cells.NeedsPlainReader {}
 }
