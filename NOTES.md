@@ -7,7 +7,7 @@ SPEC.md leaves these open. Each has the answer that the program takes for now.
 - **Whose worst years?** The reinsurer's, unless the analyst asks for another party's.
 - **What does an account contribute to a 1-in-R loss?** Its losses in all the years that rank at or above that one, since a single year's list would mostly show where one storm happened to land.
 - **Which wind model?** The simple one in README.md. It has no calm eye, since the eyewall crosses whatever the eye does, and it ignores the storm's forward motion and the terrain.
-- **Must every track point be tried against every site?** The answer has to be as if it were. Pairs that can't change it are ruled out a tile at a time.
+- **Must every track point be tried against every site?** The answer has to be as if it were. Every storm's points go past every site with SIMD, but a group of sites at a time, by a bound on the group's wind. Pairs are worked out one by one only where they could change what's printed, so the report doesn't do that for the years that can't be among the worst. `--ledger` does it for every storm.
 - **Does damage carry over?** No. Each storm meets every site at its full value, even on the same day as another.
 
 ## Rules that must always hold

@@ -66,9 +66,12 @@ A storm's name is unique in the whole catalog, and all of its rows carry the sam
 5. The layers' payments are put down to the accounts in proportion to what their policies paid.
 
 ## Speed
-Peak winds are found with vector instructions, for tiles of 256 neighboring sites, and years run on all cores. A vector test first rules out the track points that can't give any site in a tile a damaging peak, which gives the same losses as trying every pair.
+The answer is always that of trying every track point against every site, but work that can't change it is ruled out first:
+- Vector tests rule out the track points that can't give any site in a tile of 64 a damaging peak. The rest go past each site with vector instructions, and damage is added up for eight similar storms at once.
+- Every storm gets a ceiling on its damage, from the strongest wind that it could bring to each cell of a grid. The report then needs exact losses only for the years that could be among the worst, and for the accounts that could lead their tables. `--ledger` runs every storm exactly.
+- Files are read in pieces on all cores. One that has a mistake or an unusual form, such as line breaks inside its cells, is read again by a slower reader, which also reads pipes.
 
-On four cores with AVX-512, a million sites in 100,000 accounts against 100,000 storms of 40 points take 13 s and 450 MB. Trying every pair took 316 s. `python3 test/make_inputs.py 1000000 100000 10000 10 40` writes those files into the current folder.
+On four cores with AVX-512, a million sites in 100,000 accounts against 100,000 storms of 40 points take about 0.4 s and 70 MB, or 0.7 s with only AVX2. Their ledger takes 1 s. Less can be ruled out with `--rank-by owner` or a large `--top`, so those take several times longer. `python3 test/make_inputs.py 1000000 100000 10000 10 40` writes those files into the current folder.
 
 ## What's proved, and what isn't
 Proved, for every input:
@@ -76,10 +79,10 @@ Proved, for every input:
 - A policy pays the damage above its deductible, up to its limit.
 - No layer pays beyond its event limit or its remaining yearly cap, and together the layers never pay more than the insurer did.
 - A year's storms are kept in date order, and each year starts with full caps. A layer pays all that it owes for each storm in turn, until its cap runs out.
-- A curve never destroys more than a site's value.
-- The accounts' shares of the layers' payments for a storm add up exactly, and each is less than a unit from its true proportion.
-- The 1-in-R loss is reached in at least 1 of every R years, counting those without storms, and no greater loss is.
+- The plain rule for a site's damage never destroys more than its value. That the vector code follows that rule is only tested.
+- An account's share of the layers' payments for a storm is less than a unit from its true proportion, and all the accounts' shares add up exactly. Finding the running total that a share starts from is only tested.
+- Of the years that are ranked, with the rest counted as having no loss, the 1-in-R loss is reached in at least 1 of every R, and no greater loss is. That the worst years are all among those ranked is only tested.
 
-Checked at run time: no part of a loss is negative, and the accounts' losses in each tail add up to the portfolio's.
+Checked at run time: no part of a loss is negative, and the accounts that are listed don't lose more than the portfolio does. "(others)" is the rest.
 
-Only tested, mostly against plain versions: finding peak winds and ruling out track points, that a storm damages a site once, drawing the curves, reading the files, grouping storms into years, passing each step's results to the next, ordering the accounts, what's printed, and that the order of rows and the number of cores change nothing.
+Only tested, mostly against plain versions: finding peak winds, each site's damage and each account's, that a storm damages a site once, the ceilings, ruling out track points, years and accounts, drawing the curves, reading the files, grouping storms into years, passing each step's results to the next, ordering the accounts, what's printed, and that the order of rows and the number of cores change nothing.

@@ -167,6 +167,26 @@ test "a mistake in a file is reported with its line, and nothing is printed" wit
   })
 }
 
+test "any file may have only its header" with scenarios {
+  with_tool(() => {
+    write_file("sites", "site,account,latitude,longitude,value,curve")
+    if each(true, false) { write_file("policies", "account,deductible,limit\n") }
+    if each(true, false) { write_file("curves", "curve,wind_kmh,damage_percent") }
+    if each(true, false) { write_file("storms", storms.lines()[0]) }
+    expect run_command("{files} --years 10 --rank-by damage").stdout
+      .ends_with("No account adds to total damage.\n")
+  })
+}
+
+test "a file that a quick reader gives up on gets the same report" with scenarios {
+  with_tool(() => {
+    expected = run_command("{files} --years 10")
+    write_file("sites", "\n{sites}")
+    write_file("storms", storms.replace("Ezra,8,", "Ezra,{each("8.00", "8e+0")},"))
+    expect expected.exit_code == 0 and run_command("{files} --years 10") == expected
+  })
+}
+
 test "a missing file or option exits with 2" with scenarios {
   with_tool(() => {
     expect run_command("{files}.csv --years 10")

@@ -19,7 +19,7 @@ pub fn draw_portfolio(edit rng: Rng) -> Portfolio {
     }
   })
 
-  all_curves = List.filled_by(2, _ => {
+  all_curves = List.filled_by(5, _ => {
     Curve.new([Point { wind: 60 + rng.below(60), damage: 1 }, Point { wind: 300, damage: 100 }])
   })
 
@@ -28,7 +28,7 @@ pub fn draw_portfolio(edit rng: Rng) -> Portfolio {
       position: somewhere(edit rng),
       value: rng.below(scale),
       account: u32(rng.below(accounts.size)),
-      curve: u32(rng.below(2)),
+      curve: u32(rng.below(if rng.below(20) == 0 { 5 } else { 2 })),  // Three are rare.
     }
   })
 

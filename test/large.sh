@@ -44,3 +44,15 @@ done
 
 (export STET_CORES=3; run --top 5000 > three_cores)
 cmp one_core three_cores
+
+# Files in pipes go to the plain readers, which find the same.
+mkdir piped
+cp curves.csv layers.csv piped
+for file in sites policies storms; do
+  mkfifo piped/$file.csv
+  timeout 60 sh -c "cat $file.csv > piped/$file.csv" &
+done
+
+(cd piped; run --top 5000 > report)
+wait
+cmp one_core piped/report
