@@ -45,7 +45,8 @@ fn share_between(low: Point, high: Point, wind: Int) -> Millionths {
   Millionths(low.damage.units + (2 * rise + span) / (2 * span))
 }
 
-// The damage to a site worth `value`, to the nearest unit.
+// The damage to a site worth `value`, to the nearest unit. This is the plain rule, which tests hold
+// the vector code in tiles.stet to.
 pub fn Curve.damage(self, value: Amount, wind: Wind) -> Amount {
   claim result <= value
   claim result == (value * @shares[wind] + million / 2) / million

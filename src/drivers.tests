@@ -1,6 +1,10 @@
-import random
+import random { Rng }
+import ./contracts { Policy }
+import ./curves { Curve, Point }
 import ./money { share_out }
-import ./portfolio { claims_of }
+import ./portfolio { Account, claims_of, portfolio_with }
+import ./tiles { Site }
+import ./wind { Position }
 import ./worst { draw_catalog, draw_portfolio, draw_tower }
 
 // Every account's loss from every storm of the tail, with nothing ruled out.
@@ -29,15 +33,33 @@ fn plain_drivers(tail: Tail, portfolio: Portfolio, top_count: Size) -> Drivers {
   Drivers { top, others }
 }
 
-test "the drivers are those that working out every account finds" (seed: u32) {
-  var rng = random.new(seed)
-  portfolio = draw_portfolio(edit rng)
+fn expect_plain_drivers(portfolio: Portfolio, edit rng: Rng) {
   (tower, catalog) = (draw_tower(portfolio, edit rng), draw_catalog(edit rng))
   (span_size, rank) = (1 + rng.below(20), 1 + rng.below(catalog.year_count))
   top_count = [0, 1, 2, 5, 100][rng.below(5)]
-  measure = Measure.all[rng.below(4)]
-  runs = worst.run_worst(catalog, portfolio, tower, measure, rank, span_size)
-  ranking = Ranking.new(runs.map(run => run.year), catalog.year_count, measure)
-  tail = Tail.new(catalog, runs, span_size, ranking, rank)
-  expect tail.drivers(portfolio, top_count) == plain_drivers(tail, portfolio, top_count)
+  for measure in Measure.all {
+    runs = worst.run_worst(catalog, portfolio, tower, measure, rank, span_size)
+    ranking = Ranking.new(runs.map(run => run.year), catalog.year_count, measure)
+    tail = Tail.new(catalog, runs, span_size, ranking, rank)
+    expect tail.drivers(portfolio, top_count) == plain_drivers(tail, portfolio, top_count)
+  }
+}
+
+test "the drivers are those that working out every account finds" (seed: u32) {
+  var rng = random.new(seed)
+  expect_plain_drivers(draw_portfolio(edit rng), edit rng)
+}
+
+test "even when the accounts are so alike that rounding decides their order" {
+  var rng = random.new(each(0..12))
+  sites = List.filled_by(60, i => {
+    Site { position: Position.at(2.0, 4.0), value: 40 + rng.below(3), account: u32(i), curve: 0 }
+  })
+
+  accounts = List.filled_by(60, i => {
+    Account { name: "A{i.zero_pad(2)}", policy: Policy { deductible: 0, limit: 99 } }
+  })
+
+  curve = Curve.new([Point { wind: 0, damage: 0 }, Point { wind: 200, damage: 100 }])
+  expect_plain_drivers(portfolio_with(accounts, [curve], sites), edit rng)
 }

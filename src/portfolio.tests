@@ -1,5 +1,5 @@
 import random { Rng }
-import ./curves { Point }
+import ./curves { FourPlaces, Percent, Point }
 import ./money { max_amount }
 import ./tiles { Site, tile_size }
 import ./wind { Position, plain_peak }
@@ -176,4 +176,31 @@ pub fn portfolio_with(
   var intake = Intake.new(accounts.size, block_size)
   intake.add(sites)
   Portfolio.new(Accounts.of(accounts), copy all_curves, intake)
+}
+
+// At one place the ceilings have no slack but their margins, and every site's damage rounds up.
+test "ceilings allow for rounding, and for rare curves" {
+  all_curves = [50, 60, 90].map(percent => Curve.new([
+    Point { wind: 1, damage: Percent(FourPlaces(percent)) },
+  ]))
+  (value, rare_count) = (each(1, 1001), each(0, 2))
+  sites = List.filled_by(100, i => {
+    Site {
+      position: home,
+      value,
+      account: u32(i),
+      curve: if i < rare_count { u32(i + 1) } else { 0 },
+    }
+  })
+
+  accounts = sites.map(_ => Account { name: "a", policy: Policy { deductible: 0, limit: 0 } })
+  portfolio = portfolio_with(accounts, all_curves, sites)
+  track = [TrackPoint(home, 200.0, 30.0)]
+  damage = plain_damage(sites, all_curves, track)
+  expect portfolio.survey.ceiling(track) >= damage.sum()
+
+  weight = each(1.0, 0.001)
+  for account, ceiling in portfolio.book.ceilings([track], [weight], all_curves) {
+    expect ceiling >= (F64(damage[account]) * weight).ceil()
+  }
 }

@@ -1,4 +1,4 @@
-// Lays sites out in tiles of neighbors, and finds the share of each that a storm destroys.
+// Lays sites out in tiles of neighbors, and adds up the damage that storms do to them.
 import parallel
 import ./curves { Curve, Roof }
 import ./money { Amount }
