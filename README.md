@@ -71,7 +71,7 @@ The answer is always that of trying every track point against every site, but wo
 - Every storm gets a ceiling on its damage, from the strongest wind that it could bring to each cell of a grid. The report then needs exact losses only for the years that could be among the worst, and for the accounts that could lead their tables. `--ledger` runs every storm exactly.
 - Files are read in pieces on all cores. One that has a mistake or an unusual form, such as line breaks inside its cells, is read again by a slower reader, which also reads pipes.
 
-On four cores with AVX-512, a million sites in 100,000 accounts against 100,000 storms of 40 points take about 0.4 s and 70 MB, or 0.7 s with only AVX2. Their ledger takes 1 s. Less can be ruled out with `--rank-by owner` or a large `--top`, so those take several times longer. `python3 test/make_inputs.py 1000000 100000 10000 10 40` writes those files into the current folder.
+On four cores with AVX-512, a million sites in 100,000 accounts against 100,000 storms of 40 points take 0.4 s and 70 MB, or 0.7 s with only AVX2. Their ledger takes 1 s. On a busy shared machine, each took about half as long again. Less can be ruled out with `--rank-by owner` or a large `--top`, so those take several times longer. `python3 test/make_inputs.py 1000000 100000 10000 10 40` writes those files into the current folder.
 
 ## What's proved, and what isn't
 Proved, for every input:
