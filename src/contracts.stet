@@ -18,6 +18,8 @@ pub fn Policy.payment(self, damage: Amount) -> Amount {
 pub data Gross { damage: Amount, insured: Amount } where insured <= damage
 
 pub fn Gross.plus(self, other: Gross) -> Gross {
+  claim result.damage == @damage + other.damage and result.insured == @insured + other.insured
+
   Gross { damage: @damage + other.damage, insured: @insured + other.insured }
 }
 
@@ -33,6 +35,11 @@ pub type Tower { pub readonly layers: List<Layer> }
 pub data Overlap { lower: Text, upper: Text }
 
 pub fn Tower.new(take layers: List<Layer>) -> Tower {
+  claim if succeeds { is_permutation(result.layers, old layers) }
+
+  // Layers that are all apart are accepted, in any order.
+  claim if are_apart(old layers) { succeeds }
+
   layers.sort_by(layer => (layer.attachment, layer.event_limit, layer.name[..]))
   for i in 1..layers.size {
     if layers[i - 1].top() > layers[i].attachment {
@@ -43,8 +50,20 @@ pub fn Tower.new(take layers: List<Layer>) -> Tower {
   Tower { layers }
 }
 
+spec fn are_apart(layers: [Layer]) -> Bool {
+  every j in 0..layers.size {
+    every i in 0..j {
+      layers[i].top() <= layers[j].attachment or layers[j].top() <= layers[i].attachment
+    }
+  }
+}
+
 // No layer pays for a storm whose insured loss is this or less.
-pub fn Tower.lowest_attachment(self) -> Amount { @layers.first()?.attachment else max_amount }
+pub fn Tower.lowest_attachment(self) -> Amount {
+  claim every layer in @layers { result <= layer.attachment }
+
+  @layers.first()?.attachment else max_amount
+}
 
 // A tower in the course of one year, with what each layer has paid so far.
 pub type Cover { pub readonly tower: Tower, pub readonly paid: List<Amount> }
@@ -52,6 +71,7 @@ pub type Cover { pub readonly tower: Tower, pub readonly paid: List<Amount> }
   claim every i, layer in @tower.layers { @paid[i] <= layer.yearly_cap }
 
 pub fn Cover.new(take tower: Tower) -> Cover {
+  claim result.tower == old tower
   claim every paid in result.paid { paid == 0 }
 
   paid = List<Amount>.filled(tower.layers.size, 0)

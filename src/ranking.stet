@@ -36,6 +36,12 @@ pub type Period = Int where it >= 1, "must be at least 1"
 // `index` is a position in the years that were ranked.
 pub data RankedYear { index: Size, number: YearNumber, loss: Loss }
 
+spec fn Measure.is_as_bad(self, year: RankedYear, other: RankedYear) -> Bool {
+  if @of(year.loss) != @of(other.loss) { return @of(year.loss) > @of(other.loss) }
+  if year.loss.damage != other.loss.damage { return year.loss.damage > other.loss.damage }
+  year.number <= other.number
+}
+
 // `worst_first` has the years with storms. The rest of `year_count` come after them, with no loss.
 pub type Ranking {
   pub readonly measure: Measure,
@@ -43,9 +49,7 @@ pub type Ranking {
   pub readonly worst_first: List<RankedYear>,
 }
   claim every i in 0..@worst_first.size {
-    every j in i..@worst_first.size {
-      @measure.of(@worst_first[i].loss) >= @measure.of(@worst_first[j].loss)
-    }
+    every j in i..@worst_first.size { @measure.is_as_bad(@worst_first[i], @worst_first[j]) }
   }
 
 // A year that's left out counts as having no storms, so `years` has to include the worst ones, as
@@ -78,6 +82,19 @@ pub fn Ranking.at(self, period: Period) -> Rarity {
 
   // ...and no greater loss is.
   claim @years_reaching(@measure.of(result.loss) + 1) * period < @year_count
+
+  // The rank is the number of years over the period, rounded up, and the year is the one there.
+  claim result.period == period and (result.rank - 1) * period < @year_count <= result.rank * period
+  claim match @worst_first.get(result.rank - 1) {
+    some(year) => result.year == year.number and result.loss == year.loss
+    none => result.year is none and result.loss.damage == 0
+  }
+
+  // The tail is that year and all the worse ones.
+  spec tail_years = @worst_first.first_items(result.rank)
+  claim result.tail.owner == tail_years.sum(year => year.loss.owner)
+  claim result.tail.insurer == tail_years.sum(year => year.loss.insurer)
+  claim result.tail.reinsurer == tail_years.sum(year => year.loss.reinsurer)
 
   rank = @year_count.ceil_div(period)
   var tail = Loss.zero()
