@@ -1,4 +1,6 @@
 // The made-up storms, grouped into years and put in date order.
+part proofs/catalog
+
 import parallel
 import ./names { Index, Names }
 import ./wind { TrackPoint }
@@ -7,19 +9,27 @@ pub type YearNumber = Int where it >= 1, "must be at least 1"
 pub type Day = Int where 1 <= it <= 366, "must be from 1 to 366"
 
 // Its catalog has its name and its track, by its `number`.
-pub data Storm { number: u32, day: u16 }
+pub data Storm { number: u32, day: u16, year: YearNumber }
 
-// The storms of one year.
+// The storms of one year, by day and then by name.
 pub type Season { pub readonly year: YearNumber, pub readonly storms: List<Storm> }
   claim every i in 1..@storms.size { @storms[i - 1].day <= @storms[i].day }
 
-// Storms on the same day go in the order of their names.
 fn Season.new(year: YearNumber, take storms: List<Storm>, names: Names) -> Season {
-  claim is_permutation(result.storms, old storms)
+  claim result.year == year and is_permutation(result.storms, old storms)
+  claim result.has_ties_in_order(names)
 
   storms.sort_by(storm => names.at(storm.number))
   storms.sort_by_int(storm => storm.day)
   Season { year, storms }
+}
+
+// Storms on the same day go in the byte order of their names.
+spec fn Season.has_ties_in_order(self, names: Names) -> Bool {
+  every i in 1..@storms.size {
+    @storms[i - 1].day < @storms[i].day
+      or names.at(@storms[i - 1].number) <= names.at(@storms[i].number)
+  }
 }
 
 // A year without storms has no season, but is part of `year_count`. Storm n's track is the points
@@ -31,6 +41,14 @@ pub type Catalog {
   points: List<TrackPoint>,
   track_starts: List<Size>,
 }
+  // No year has two seasons, which would give it two sets of caps.
+  claim are_in_order(@seasons)
+
+spec fn are_in_order(seasons: [Season]) -> Bool {
+  every j in 0..seasons.size {
+    every i in 0..j { seasons[i].year < seasons[j].year }
+  }
+}
 
 pub fn Catalog.name(self, storm: Storm) -> Text { @names.text(storm.number) }
 
@@ -41,6 +59,10 @@ pub fn Catalog.track(self, storm: Storm) -> [TrackPoint] {
 pub fn Catalog.storm_count(self) -> Int { @names.size() }
 
 pub fn Catalog.season_of(self, year: YearNumber) -> read Season {
+  claim every season in @seasons {
+    if season.year == year { result == season }
+  }
+
   @seasons[@seasons.partition_point(season => season.year < year)]
 }
 
@@ -75,6 +97,9 @@ pub fn Draft.add(edit self, name: [u8], year: YearNumber, day: Day, points: [Tra
 
 // No storm may be after `year_count`.
 pub fn Draft.finish(take self, year_count: YearNumber) -> Catalog {
+  claim result.year_count == year_count and result.names == old @index.names
+  claim are_seasons_of(result.seasons, old @years, old @days, result.names)
+
   Draft { index, years, days, points, owners } = take self
   names = index.into_names()
 
@@ -82,12 +107,7 @@ pub fn Draft.finish(take self, year_count: YearNumber) -> Catalog {
   for owner in owners { track_starts[owner + 1] += 1 }
   for number in 0..years.size { track_starts[number + 1] += track_starts[number] }
 
-  var storms = List.filled_by(years.size, n => Storm { number: u32(n), day: days[n] })
-  storms.sort_by_int(storm => years[storm.number])
-  seasons = parallel.map(storms.chunks_by(storm => years[storm.number]), own => {
-    Season.new(years[own[0].number], copy own, names)
-  })
-
+  seasons = group_by_year(years, days, names)
   Catalog {
     year_count,
     seasons,
@@ -95,6 +115,59 @@ pub fn Draft.finish(take self, year_count: YearNumber) -> Catalog {
     points: by_owner(points, owners, track_starts),
     track_starts,
   }
+}
+
+// Each storm is there once, in its own year's season and on its own day.
+spec fn are_seasons_of(seasons: [Season], years: [YearNumber], days: [u16], names: Names) -> Bool {
+  (every n in 0..years.size { seasons.sum(season => times_in(season.storms, n)) == 1 })
+    and every season in seasons {
+      season.storms.size > 0 and season.has_ties_in_order(names) and every storm in season.storms {
+        years.get(storm.number) == season.year and days.get(storm.number) == storm.day
+      }
+    }
+}
+
+spec fn times_in(storms: [Storm], number: Int) -> Int {
+  storms.count(storm => storm.number == number)
+}
+
+fn group_by_year(years: [YearNumber], days: [u16], names: Names) -> List<Season> {
+  claim are_in_order(result)
+  claim are_seasons_of(result, years, days, names)
+
+  var storms =
+    List.filled_by(years.size, n => Storm { number: u32(n), day: days[n], year: years[n] })
+  prove every n in 0..years.size { times_in(storms, n) == 1 }
+  storms.sort_by_int(storm => storm.year)
+  prove every n in 0..years.size { times_in(storms, n) == 1 }
+  prove every storm in storms {
+    years.get(storm.number) == storm.year and days.get(storm.number) == storm.day
+  }
+
+  groups = storms.chunks_by(storm => storm.year)
+  prove every n in 0..years.size { groups.sum(own => times_in(own, n)) == 1 } by {
+    runs_keep_counts(storms, n)
+  }
+
+  prove every own in groups {
+    every storm in own {
+      days.get(storm.number) == storm.day and years.get(storm.number) == own[0].year
+    }
+  }
+
+  proof runs_rise(storms)
+  seasons = parallel.map(groups, own => Season.new(own[0].year, copy own, names))
+  prove every i, season in seasons {
+    season.year == groups[i][0].year
+      and is_permutation(season.storms, groups[i])
+      and season.has_ties_in_order(names)
+  }
+
+  prove every n in 0..years.size { seasons.sum(season => times_in(season.storms, n)) == 1 } by {
+    seasons_keep_counts(seasons, groups, n)
+  }
+
+  seasons
 }
 
 fn by_owner(take points: List<TrackPoint>, owners: [u32], starts: [Size]) -> List<TrackPoint> {
