@@ -13,9 +13,11 @@ pub data Storm { number: u32, day: u16, year: YearNumber }
 
 // The storms of one year, by day and then by name.
 pub type Season { pub readonly year: YearNumber, pub readonly storms: List<Storm> }
+  claim every storm in @storms { storm.year == @year }
   claim every i in 1..@storms.size { @storms[i - 1].day <= @storms[i].day }
 
 fn Season.new(year: YearNumber, take storms: List<Storm>, names: Names) -> Season {
+  proved require every storm in storms { storm.year == year }
   claim result.year == year and is_permutation(result.storms, old storms)
   claim result.has_ties_in_order(names)
 

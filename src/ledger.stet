@@ -1,6 +1,6 @@
 // Runs each year's storms past the portfolio and through the layers.
 import parallel
-import ./catalog { Catalog, YearNumber }
+import ./catalog { Catalog, Season, Storm, YearNumber }
 import ./contracts { Cover, Gross, Layer, Tower }
 import ./money { Amount, Loss }
 import ./portfolio { Portfolio }
@@ -19,35 +19,107 @@ pub data Run { year: Year, paid_before: List<List<Amount>> }
 
 // Returns a Year for each of the catalog's seasons, in the same order.
 pub fn run_catalog(catalog: Catalog, portfolio: Portfolio, tower: Tower) -> List<Year> {
-  var tracks = List<[TrackPoint]>(), starts: List<Int> = [0]
-  for season in catalog.seasons {
-    for storm in season.storms { tracks.push(catalog.track(storm)) }
-    starts.push(tracks.size)
+  claim is_ledger(result, catalog, tower)
+
+  // Each storm gets its own loss.
+  claim if batches_change_nothing(catalog, portfolio) {
+    every y, season in catalog.seasons { result[y].is_of(true_losses(season, catalog, portfolio)) }
   }
 
-  strikes = strike_all(tracks, portfolio, tower, span_size: 1 << 32)
+  var storms = List<Storm>(), starts: List<Int> = [0]
+  for y, season in catalog.seasons {
+    invariant starts.size == y + 1 and starts[y] == storms.size
+    invariant every x in 0..y {
+      0 <= starts[x] <= starts[x + 1] <= storms.size
+        and storms[starts[x]..starts[x + 1]] == catalog.seasons[x].storms
+    }
+
+    storms.extend(season.storms)
+    starts.push(storms.size)
+  }
+
+  strikes = strike_storms(catalog, storms, portfolio, tower, span_size: 1 << 32)
   parallel.filled_by(catalog.seasons.size, y => {
-    storms = strikes[starts[y]..starts[y + 1]].map(strike => strike.gross)
-    settle_year(catalog.seasons[y].year, storms, tower)
+    losses = strikes[starts[y]..starts[y + 1]].map(strike => strike.gross)
+    settle_year(catalog.seasons[y].year, losses, tower)
   })
+}
+
+// There's a year for each season, with an entry for each storm, that was settled with full caps.
+pub spec fn is_ledger(years: [Year], catalog: Catalog, tower: Tower) -> Bool {
+  years.size == catalog.seasons.size and every y, season in catalog.seasons {
+    years[y].number == season.year
+      and years[y].entries.size == season.storms.size
+      and years[y].is_settled(tower)
+  }
 }
 
 // `strikes` are the year's, in date order. It takes their lists.
 pub fn settle(number: YearNumber, edit strikes: [Strike], tower: Tower) -> Run {
+  claim result.year.number == number and result.year.is_settled(tower)
+  claim result.year.is_of((old strikes).map(strike => strike.gross))
+  claim result.paid_before == (old strikes).map(strike => strike.paid_before)
+
   year = settle_year(number, strikes.map(strike => strike.gross), tower)
-  Run { year, paid_before: List.filled_by(strikes.size, s => strikes[s].paid_before.take()) }
+  var paid_before = List<List<Amount>>()
+  for edit strike in strikes { paid_before.push(strike.paid_before.take()) }
+  Run { year, paid_before }
 }
+
+pub fn strike_storms(
+  catalog: Catalog,
+  storms: [Storm],
+  portfolio: Portfolio,
+  tower: Tower,
+  span_size: Size,
+) -> List<Strike> {
+  require span_size >= 1
+  claim result.size == storms.size
+
+  strike_all(storms.map(storm => catalog.track(storm)), portfolio, tower, span_size)
+}
+
+// What a storm does to the portfolio when it's run by itself.
+pub spec fn true_loss(storm: Storm, catalog: Catalog, portfolio: Portfolio) -> Gross {
+  opaque
+  run_alone(storm, catalog, portfolio) else Gross { damage: 0, insured: 0 }
+}
+
+fn run_alone(storm: Storm, catalog: Catalog, portfolio: Portfolio) -> Gross? {
+  strike_storms(catalog, [storm], portfolio, Tower.new([]) catch _ { return none }, 1)[0].gross
+}
+
+pub spec fn true_losses(season: Season, catalog: Catalog, portfolio: Portfolio) -> [Gross] {
+  season.storms.map(storm => true_loss(storm, catalog, portfolio))
+}
+
+// A storm's loss is the same whichever others it's run with. This is only tested, so the claims
+// that need it have it as a condition.
+pub spec fn batches_change_nothing(catalog: Catalog, portfolio: Portfolio) -> Bool {
+  every storms: List<Storm> {
+    every tower: Tower {
+      every span_size: SpanSize {
+        if strike_storms(catalog, storms, portfolio, tower, span_size) returns strikes {
+          every i, storm in storms { strikes[i].gross == true_loss(storm, catalog, portfolio) }
+        }
+      }
+    }
+  }
+}
+
+type SpanSize = Size where it >= 1
 
 // What a storm does to the portfolio. `paid_before` is empty if no layer could pay for it.
 pub data Strike { gross: Gross = Gross { damage: 0, insured: 0 }, paid_before: List<Amount> = [] }
 
-pub fn strike_all(
+fn strike_all(
   tracks: [[TrackPoint]],
   portfolio: Portfolio,
   tower: Tower,
   span_size: Size,
 ) -> List<Strike> {
   require span_size >= 1
+  claim result.size == tracks.size
 
   account_count = portfolio.account_names.size()
   ends = List<Size>.filled_by(account_count.ceil_div(span_size), span => (span + 1) * span_size)
@@ -78,21 +150,9 @@ pub fn strike_all(
 
 // Takes a year's storms through the layers in the order given, starting with full caps.
 pub fn settle_year(number: YearNumber, storms: [Gross], tower: Tower) -> Year {
-  claim result.entries.size == storms.size
-  claim every s, entry in result.entries { is_fair(entry, storms[s], tower) }
+  claim result.number == number and result.is_of(storms)
+  claim result.is_settled(tower)
   claim every i, layer in tower.layers { paid_by(i, result.entries) <= layer.yearly_cap }
-
-  // Each layer pays all that it owes for a storm, from what the year's earlier storms left of its
-  // cap.
-  claim every s, entry in result.entries {
-    every i, layer in tower.layers {
-      entry.payments[i] == owed(layer, storms[s].insured, paid_by(i, result.entries[..s]))
-    }
-  }
-
-  claim result.loss.owner == result.entries.sum(entry => entry.loss.owner)
-  claim result.loss.insurer == result.entries.sum(entry => entry.loss.insurer)
-  claim result.loss.reinsurer == result.entries.sum(entry => entry.loss.reinsurer)
 
   var cover = Cover.new(tower), entries = List<Entry>(), total = Loss.zero()
   for storm in storms {
@@ -107,10 +167,31 @@ pub fn settle_year(number: YearNumber, storms: [Gross], tower: Tower) -> Year {
   Year { number, entries, loss: total }
 }
 
-spec fn is_fair(entry: Entry, storm: Gross, tower: Tower) -> Bool {
-  entry.loss.damage == storm.damage
-    and entry.loss.owner == storm.damage - storm.insured
-    and entry.loss.reinsurer == entry.payments.sum()
+// There's an entry for each of `storms`, with its damage and what the policies paid for it.
+pub spec fn Year.is_of(self, storms: [Gross]) -> Bool {
+  @entries.size == storms.size and every s, entry in @entries {
+    entry.loss.damage == storms[s].damage and entry.insured() == storms[s].insured
+  }
+}
+
+// Each layer pays all that it owes for a storm, from what the year's earlier storms left of its
+// cap. The year's loss is the sum of its storms'.
+pub spec fn Year.is_settled(self, tower: Tower) -> Bool {
+  (every entry in @entries { is_fair(entry, tower) })
+    and (every s, entry in @entries {
+      every i, layer in tower.layers {
+        entry.payments[i] == owed(layer, entry.insured(), paid_by(i, @entries[..s]))
+      }
+    })
+    and @loss.owner == @entries.sum(entry => entry.loss.owner)
+    and @loss.insurer == @entries.sum(entry => entry.loss.insurer)
+    and @loss.reinsurer == @entries.sum(entry => entry.loss.reinsurer)
+}
+
+spec fn Entry.insured(self) -> Int { @loss.insurer + @loss.reinsurer }
+
+spec fn is_fair(entry: Entry, tower: Tower) -> Bool {
+  entry.loss.reinsurer == entry.payments.sum()
     and entry.payments.size == tower.layers.size
     and every i, layer in tower.layers { entry.payments[i] <= layer.event_limit }
 }

@@ -1,10 +1,10 @@
 // What the command prints.
 import csv
 import unicode { Align }
-import ./catalog { Catalog }
+import ./catalog { Catalog, Storm }
 import ./contracts { Tower }
 import ./drivers { Drivers }
-import ./ledger { Year }
+import ./ledger { Entry, Year, is_ledger }
 import ./money { Loss, Total }
 import ./portfolio { Portfolio }
 import ./ranking { Measure, Rarity }
@@ -65,6 +65,17 @@ fn account_line(name: Str, loss: Loss, measure: Measure, whole: Total) -> List<T
 
 // A CSV row for each storm, in date order. `years` are those that were run from `catalog`.
 pub fn ledger_csv(catalog: Catalog, tower: Tower, years: [Year]) -> Text {
+  proved require is_ledger(years, catalog, tower)
+
+  // The rows go through the storms in order, and each has its own storm's entry.
+  claim ledger_row.calls.size == storms_before(catalog, catalog.seasons.size)
+  claim before ledger_row(_, storm, entry) {
+    any y, season in catalog.seasons {
+      s = ledger_row.calls.size - storms_before(catalog, y)
+      season.storms.get(s) == storm and years[y].entries.get(s) == entry
+    }
+  }
+
   var out = csv.Writer.for_people(',', line_ending: :lf)
   for name in ["year", "day", "storm", "damage", "owner", "insurer", "reinsurer"] {
     out.write_cell(name)
@@ -74,16 +85,36 @@ pub fn ledger_csv(catalog: Catalog, tower: Tower, years: [Year]) -> Text {
   out.end_row()
 
   for y, season in catalog.seasons {
+    invariant ledger_row.calls.size == storms_before(catalog, y)
+
     for s, storm in season.storms {
-      entry = years[y].entries[s]
-      for cell in ["{season.year}", "{storm.day}", catalog.name(storm)] { out.write_cell(cell) }
-      for amount in columns(entry.loss) { out.write_cell("{amount}") }
-      for payment in entry.payments { out.write_cell("{payment}") }
+      invariant ledger_row.calls.size == storms_before(catalog, y) + s
+
+      for cell in ledger_row(catalog, storm, years[y].entries[s]) { out.write_cell(cell) }
       out.end_row()
     }
   }
 
   out.take_text()
+}
+
+spec fn storms_before(catalog: Catalog, season: Int) -> Int {
+  catalog.seasons.first_items(season).sum(earlier => earlier.storms.size)
+}
+
+fn ledger_row(catalog: Catalog, storm: Storm, entry: Entry) -> List<Text> {
+  claim result.size == 7 + entry.payments.size
+  claim result[0] == signed_decimal(storm.year) and result[1] == signed_decimal(storm.day)
+  claim result[3] == signed_decimal(entry.loss.damage)
+  claim result[4] == signed_decimal(entry.loss.owner)
+  claim result[5] == signed_decimal(entry.loss.insurer)
+  claim result[6] == signed_decimal(entry.loss.reinsurer)
+  claim every i, payment in entry.payments { result[7 + i] == signed_decimal(payment) }
+
+  var cells: List<Text> = ["{storm.year}", "{storm.day}", catalog.name(storm)]
+  for amount in columns(entry.loss) { cells.push("{amount}") }
+  for payment in entry.payments { cells.push("{payment}") }
+  cells
 }
 
 fn columns(loss: Loss) -> [Total; 4] { [loss.damage, loss.owner, loss.insurer, loss.reinsurer] }

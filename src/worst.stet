@@ -91,8 +91,8 @@ fn advance(
     }
   }
 
-  tracks = storms.map(((season, s)) => catalog.track(catalog.seasons[season].storms[s]))
-  for i, strike in take ledger.strike_all(tracks, portfolio, tower, span_size) {
+  chosen = storms.map(((season, s)) => catalog.seasons[season].storms[s])
+  for i, strike in take ledger.strike_storms(catalog, chosen, portfolio, tower, span_size) {
     (season, s) = storms[i]
     contenders[season].strikes[s] = strike
   }
