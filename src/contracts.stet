@@ -95,6 +95,7 @@ pub fn Cover.pay(edit self, insured: Amount) -> List<Amount> {
 
   // The insurer never gets back more than it paid.
   claim result.sum() <= insured
+  claim @paid.sum() == (old @paid).sum() + result.sum()
 
   var payments = List<Amount>()
   for i, layer in @tower.layers {

@@ -1,4 +1,6 @@
 // Runs each year's storms past the portfolio and through the layers.
+part proofs/ledger
+
 import parallel
 import ./catalog { Catalog, Season, Storm, YearNumber }
 import ./contracts { Cover, Gross, Layer, Tower }
@@ -154,9 +156,19 @@ pub fn settle_year(number: YearNumber, storms: [Gross], tower: Tower) -> Year {
   claim result.is_settled(tower)
   claim every i, layer in tower.layers { paid_by(i, result.entries) <= layer.yearly_cap }
 
+  // The year's totals don't depend on the order of its storms.
+  claim result.loss.damage == storms.sum(storm => storm.damage)
+  claim result.loss.owner == storms.sum(storm => storm.damage - storm.insured)
+  claim result.loss.reinsurer == recovered(storms, tower.layers)
+
   var cover = Cover.new(tower), entries = List<Entry>(), total = Loss.zero()
-  for storm in storms {
+  for s, storm in storms {
     invariant every i, paid in cover.paid { paid == paid_by(i, entries) }
+    invariant every i, layer in tower.layers {
+      cover.paid[i] == min(dues(storms[..s], layer), layer.yearly_cap)
+    }
+
+    invariant total.reinsurer == cover.paid.sum()
 
     payments = cover.pay(storm.insured)
     loss = Loss.divide(storm.damage, storm.insured, payments.sum())
@@ -194,6 +206,15 @@ spec fn is_fair(entry: Entry, tower: Tower) -> Bool {
   entry.loss.reinsurer == entry.payments.sum()
     and entry.payments.size == tower.layers.size
     and every i, layer in tower.layers { entry.payments[i] <= layer.event_limit }
+}
+
+// What the layers pay in a year that has these storms.
+pub spec fn recovered(storms: [Gross], layers: [Layer]) -> Int {
+  layers.sum(layer => min(dues(storms, layer), layer.yearly_cap))
+}
+
+spec fn dues(storms: [Gross], layer: Layer) -> Int {
+  storms.sum(storm => min(max(storm.insured - layer.attachment, 0), layer.event_limit))
 }
 
 spec fn owed(layer: Layer, insured: Int, paid_earlier: Int) -> Int {

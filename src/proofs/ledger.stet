@@ -1,0 +1,63 @@
+// Why a year's losses never fall when its storms' insured losses rise.
+part of ledger
+
+pub proof fn recoveries_rise_slowly(less: [Gross], more: [Gross], tower: Tower) {
+  require insure_less(less, more)
+
+  spec rise = recovered(more, tower.layers) - recovered(less, tower.layers)
+  claim 0 <= rise <= more.sum(storm => storm.insured) - less.sum(storm => storm.insured)
+
+  lowest_layers_rise_slowly(less, more, tower, tower.layers.size)
+  rise_grows_with_height(less, more, 0, top_of(tower, tower.layers.size))
+}
+
+pub spec fn insure_less(less: [Gross], more: [Gross]) -> Bool {
+  less.size == more.size and every s in 0..less.size { less[s].insured <= more[s].insured }
+}
+
+// The top of the lowest `count` layers.
+spec fn top_of(tower: Tower, count: Int) -> Int {
+  if tower.layers.get(count - 1) is some(layer) { layer.attachment + layer.event_limit } else { 0 }
+}
+
+// The parts of the storms' insured losses that are below `height`.
+spec fn below(storms: [Gross], height: Int) -> Int {
+  storms.sum(storm => min(storm.insured, height))
+}
+
+proof fn lowest_layers_rise_slowly(less: [Gross], more: [Gross], tower: Tower, count: Int) {
+  require insure_less(less, more), 0 <= count <= tower.layers.size
+
+  spec rise = recovered(more, tower.layers[..count]) - recovered(less, tower.layers[..count])
+  claim 0 <= rise <= below(more, top_of(tower, count)) - below(less, top_of(tower, count))
+
+  decreases count
+
+  if count == 0 {
+    rise_grows_with_height(less, more, 0, 0)
+  } else {
+    layer = tower.layers[count - 1]
+    lowest_layers_rise_slowly(less, more, tower, count - 1)
+    dues_are_a_slice(less, layer)
+    dues_are_a_slice(more, layer)
+    rise_grows_with_height(less, more, top_of(tower, count - 1), layer.attachment)
+    rise_grows_with_height(less, more, layer.attachment, top_of(tower, count))
+  }
+}
+
+proof fn dues_are_a_slice(storms: [Gross], layer: Layer) {
+  claim dues(storms, layer)
+    == below(storms, layer.attachment + layer.event_limit) - below(storms, layer.attachment)
+}
+
+proof fn rise_grows_with_height(less: [Gross], more: [Gross], low: Int, high: Int) {
+  require insure_less(less, more), low <= high
+  claim 0 <= below(more, low) - below(less, low) <= below(more, high) - below(less, high)
+  claim below(more, high) - below(less, high)
+    <= more.sum(storm => storm.insured) - less.sum(storm => storm.insured)
+  decreases less.size
+
+  if less.size > 0 {
+    rise_grows_with_height(less[..less.size - 1], more[..less.size - 1], low, high)
+  }
+}
