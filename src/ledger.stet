@@ -25,7 +25,7 @@ pub fn run_catalog(catalog: Catalog, portfolio: Portfolio, tower: Tower) -> List
 
   // Each storm gets its own loss.
   claim if batches_change_nothing(catalog, portfolio) {
-    every y, season in catalog.seasons { result[y].is_of(true_losses(season, catalog, portfolio)) }
+    every y, season in catalog.seasons { result[y].is_true_to(season, catalog, portfolio, tower) }
   }
 
   var storms = List<Storm>(), starts: List<Int> = [0]
@@ -60,6 +60,7 @@ pub spec fn is_ledger(years: [Year], catalog: Catalog, tower: Tower) -> Bool {
 pub fn settle(number: YearNumber, edit strikes: [Strike], tower: Tower) -> Run {
   claim result.year.number == number and result.year.is_settled(tower)
   claim result.year.is_of((old strikes).map(strike => strike.gross))
+  claim result.year.has_totals_of((old strikes).map(strike => strike.gross), tower)
   claim result.paid_before == (old strikes).map(strike => strike.paid_before)
 
   year = settle_year(number, strikes.map(strike => strike.gross), tower)
@@ -93,6 +94,17 @@ fn run_alone(storm: Storm, catalog: Catalog, portfolio: Portfolio) -> Gross? {
 
 pub spec fn true_losses(season: Season, catalog: Catalog, portfolio: Portfolio) -> [Gross] {
   season.storms.map(storm => true_loss(storm, catalog, portfolio))
+}
+
+pub spec fn Year.is_true_to(
+  self,
+  season: Season,
+  catalog: Catalog,
+  portfolio: Portfolio,
+  tower: Tower,
+) -> Bool {
+  storms = true_losses(season, catalog, portfolio)
+  @number == season.year and @is_of(storms) and @has_totals_of(storms, tower)
 }
 
 // A storm's loss is the same whichever others it's run with. This is only tested, so the claims
@@ -156,10 +168,7 @@ pub fn settle_year(number: YearNumber, storms: [Gross], tower: Tower) -> Year {
   claim result.is_settled(tower)
   claim every i, layer in tower.layers { paid_by(i, result.entries) <= layer.yearly_cap }
 
-  // The year's totals don't depend on the order of its storms.
-  claim result.loss.damage == storms.sum(storm => storm.damage)
-  claim result.loss.owner == storms.sum(storm => storm.damage - storm.insured)
-  claim result.loss.reinsurer == recovered(storms, tower.layers)
+  claim result.has_totals_of(storms, tower)
 
   var cover = Cover.new(tower), entries = List<Entry>(), total = Loss.zero()
   for s, storm in storms {
@@ -198,6 +207,14 @@ pub spec fn Year.is_settled(self, tower: Tower) -> Bool {
     and @loss.owner == @entries.sum(entry => entry.loss.owner)
     and @loss.insurer == @entries.sum(entry => entry.loss.insurer)
     and @loss.reinsurer == @entries.sum(entry => entry.loss.reinsurer)
+}
+
+// A year's totals don't depend on the order of its storms.
+pub spec fn Year.has_totals_of(self, storms: [Gross], tower: Tower) -> Bool {
+  @loss.damage == storms.sum(storm => storm.damage)
+    and @loss.owner == storms.sum(storm => storm.damage - storm.insured)
+    and @loss.insurer + @loss.reinsurer == storms.sum(storm => storm.insured)
+    and @loss.reinsurer == recovered(storms, tower.layers)
 }
 
 spec fn Entry.insured(self) -> Int { @loss.insurer + @loss.reinsurer }

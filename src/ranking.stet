@@ -1,6 +1,7 @@
 // Ranks the years from worst to best, and reads off the loss at a given rarity.
 import ./catalog { YearNumber }
-import ./ledger { Year }
+import ./contracts { Gross, Tower }
+import ./ledger { Year, recovered }
 import ./money { Loss, Total }
 
 // Which part of a year's loss makes it bad.
@@ -17,6 +18,16 @@ pub fn Measure.of(self, loss: Loss) -> Total {
     :owner => loss.owner
     :insurer => loss.insurer
     :reinsurer => loss.reinsurer
+  }
+}
+
+// The same, of a year that has these storms.
+pub spec fn Measure.of_storms(self, storms: [Gross], tower: Tower) -> Int {
+  match self {
+    :damage => storms.sum(storm => storm.damage)
+    :owner => storms.sum(storm => storm.damage - storm.insured)
+    :insurer => storms.sum(storm => storm.insured) - recovered(storms, tower.layers)
+    :reinsurer => recovered(storms, tower.layers)
   }
 }
 

@@ -77,3 +77,21 @@ test "no storm does more damage than its ceiling" (seed: u32) {
     }
   }
 }
+
+test "a site worth 1 that a storm destroys is a loss of 1" {
+  here = Position.at(2.0, 4.0)
+  portfolio = portfolio_with(
+    [Account { name: "a", policy: Policy { deductible: 0, limit: 1 } }],
+    [Curve.new([Point { wind: 100, damage: 100 }])],
+    [Site { position: here, value: 1, account: 0, curve: 0 }],
+  )
+
+  catalog = catalog_of(3, [
+    Whole { name: "weak", year: 1, day: 1, track: [TrackPoint(here, 99.0, 30.0)] },
+    Whole { name: "strong", year: 2, day: 1, track: [TrackPoint(here, 100.0, 30.0)] },
+  ])
+
+  tower = Tower.new([Layer { name: "only", attachment: each(0, 1), event_limit: 1, yearly_cap: 1 }])
+  runs = run_worst(catalog, portfolio, tower, each(Measure.all), 1, 8)
+  expect runs.map(run => (run.year.number, run.year.loss.damage)) == [(2, 1)]
+}
