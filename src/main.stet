@@ -2,6 +2,7 @@ import cli
 import io
 import parallel
 import system
+import ./assessment { Assessment, assess }
 import ./catalog { YearNumber }
 import ./drivers
 import ./input
@@ -11,10 +12,9 @@ import ./pieces { usual_piece_size }
 import ./portfolio { Accounts, Portfolio }
 import ./quick_portfolio
 import ./quick_storms
-import ./ranking { Measure, Period, Ranking }
+import ./ranking { Measure, Period }
 import ./report
 import ./rows { Invalid }
-import ./worst
 
 // Runs a catalog of storms past a portfolio of insured sites, and reports the worst years.
 // Each file is CSV, with a header that names the columns below.
@@ -61,6 +61,11 @@ fn load<T: Owned>(file: cli.File, parse: fn(Str) -> T fails Invalid) -> T {
 
 // A quick reader gives up at any mistake, and then the plain one says what and where it is.
 fn execute(options: Options) {
+  // The report's rarities are those that were assessed, by the measure that was asked for.
+  claim before report.rarity_table(rarities, measure) {
+    measure == options.rank_by and last assess returned found and found.rarities == rarities
+  }
+
   curves = load(options.curves, text => input.read_curves(text))
   accounts = quick_portfolio.read_policies(options.policies.path(), usual_piece_size) catch _ {
     Accounts.of(load(options.policies, text => input.read_policies(text)))
@@ -92,12 +97,9 @@ fn execute(options: Options) {
     return print(report.ledger_csv(catalog, tower, every_year))
   }
 
-  periods = options.periods()
-  longest_tail = catalog.year_count.ceil_div(periods[0])
   span_size = drivers.usual_span_size
-  runs = worst.run_worst(catalog, portfolio, tower, options.rank_by, longest_tail, span_size)
-  ranking = Ranking.new(runs.map(run => run.year), catalog.year_count, options.rank_by)
-  rarities = periods.map(period => ranking.at(period))
+  Assessment { runs, ranking, rarities } =
+    assess(catalog, portfolio, tower, options.rank_by, options.periods(), span_size)
   found = parallel.map(rarities, rarity => {
     drivers.Tail.new(catalog, runs, span_size, ranking, rarity.rank).drivers(portfolio, options.top)
   })

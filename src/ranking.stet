@@ -68,9 +68,9 @@ pub type Ranking {
 pub fn Ranking.new(years: [Year], year_count: YearNumber, measure: Measure) -> Ranking {
   require years.size <= year_count
   claim result.year_count == year_count and result.measure == measure
-  claim result.worst_first.size == years.size
-  claim every index, year in years {
-    result.worst_first.has(RankedYear { index, number: year.number, loss: year.loss })
+  claim result.is_of(years)
+  claim every bar: Total {
+    result.years_reaching(bar + 1) == measure.years_losing_over(bar, years)
   }
 
   var worst_first = List.filled_by(years.size, index => {
@@ -79,6 +79,17 @@ pub fn Ranking.new(years: [Year], year_count: YearNumber, measure: Measure) -> R
 
   worst_first.sort_by(year => measure.standing_of(year.number, year.loss))
   Ranking { measure, year_count, worst_first }
+}
+
+// It has each of `years` once, and no others.
+pub spec fn Ranking.is_of(self, years: [Year]) -> Bool {
+  @worst_first.size == years.size and every index, year in years {
+    @worst_first.has(RankedYear { index, number: year.number, loss: year.loss })
+  }
+}
+
+pub spec fn Measure.years_losing_over(self, bar: Int, years: [Year]) -> Int {
+  years.count(year => @of(year.loss) > bar)
 }
 
 // The year that stands at 1 in `period`. It's the last of the `rank` worst years, whose losses add

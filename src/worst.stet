@@ -9,7 +9,7 @@ import parallel
 import ./catalog { Catalog, Season, Storm, YearNumber }
 import ./contracts { Gross, Tower }
 import ./ledger { Run, Strike, Year, batches_change_nothing, true_loss, true_losses }
-import ./money { Amount }
+import ./money { Amount, Total }
 import ./portfolio { Portfolio }
 import ./ranking { Measure, Standing }
 
@@ -59,12 +59,19 @@ pub fn run_worst(
     are_worst(result.map(run => run.year), catalog, portfolio, tower, measure)
   }
 
+  claim if storms_run_true(catalog, portfolio) {
+    every bar: Total {
+      measure.years_losing_over(bar, result.map(run => run.year))
+        == min(seasons_losing_over(bar, catalog, portfolio, tower, measure), count)
+    }
+  }
+
   (contenders, order) = search(catalog, portfolio, tower, measure, count, span_size)
   leaders = order.first_items(count)
   runs = leaders.map(y => contenders[y].settle(tower))
   spec years = runs.map(run => run.year)
   prove if storms_run_true(catalog, portfolio) {
-    are_worst(years, catalog, portfolio, tower, measure)
+    are_leaders(years, contenders, order, catalog, portfolio, tower, measure)
   } by {
     prove every i, y in leaders {
       years[i].is_true_to(catalog.seasons[y], catalog, portfolio, tower)
@@ -75,11 +82,39 @@ pub fn run_worst(
         :damage,
       )
     }
+  }
 
+  proof if storms_run_true(catalog, portfolio) {
     leaders_are_worst(years, contenders, order, catalog, portfolio, tower, measure)
   }
 
+  prove if storms_run_true(catalog, portfolio) {
+    every bar: Total {
+      measure.years_losing_over(bar, years)
+        == min(seasons_losing_over(bar, catalog, portfolio, tower, measure), years.size)
+    }
+  } by {
+    prove every bar: Total {
+      measure.years_losing_over(bar, years)
+        == min(seasons_losing_over(bar, catalog, portfolio, tower, measure), years.size)
+    } by {
+      leaders_count(bar, years, contenders, order, catalog, portfolio, tower, measure)
+    }
+  }
+
   runs
+}
+
+pub spec fn seasons_losing_over(
+  bar: Int,
+  catalog: Catalog,
+  portfolio: Portfolio,
+  tower: Tower,
+  measure: Measure,
+) -> Int {
+  catalog.seasons.count(
+    season => measure.of_storms(true_losses(season, catalog, portfolio), tower) > bar
+  )
 }
 
 // Each of `years` is a different season's, with its storms' true losses, and every other season

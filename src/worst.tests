@@ -95,3 +95,15 @@ test "a site worth 1 that a storm destroys is a loss of 1" {
   runs = run_worst(catalog, portfolio, tower, each(Measure.all), 1, 8)
   expect runs.map(run => (run.year.number, run.year.loss.damage)) == [(2, 1)]
 }
+
+test "a storm's loss is the same whichever others it's run with" (seed: u32) {
+  var rng = random.new(seed)
+  (portfolio, catalog) = (draw_portfolio(edit rng), draw_catalog(edit rng))
+  tower = draw_tower(portfolio, edit rng)
+  var storms = catalog.seasons.flat_map(season => season.storms).repeat(2)
+  rng.shuffle(edit storms)
+  for i, strike in ledger.strike_storms(catalog, storms, portfolio, tower, 1 + rng.below(20)) {
+    expect strike.gross
+      == ledger.strike_storms(catalog, [storms[i]], portfolio, Tower.new([]), 1)[0].gross
+  }
+}

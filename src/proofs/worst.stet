@@ -108,6 +108,31 @@ proof fn exact_when_complete(contender: Contender, losses: [Gross], measure: Mea
   }
 }
 
+// `years` are those of the first contenders in `order`, which is by standing.
+spec fn are_leaders(
+  years: [Year],
+  contenders: [Contender],
+  order: [Int],
+  catalog: Catalog,
+  portfolio: Portfolio,
+  tower: Tower,
+  measure: Measure,
+) -> Bool {
+  are_right(contenders, catalog, portfolio, tower, measure)
+    and is_permutation(order, range_list(0, contenders.size))
+    and years.size <= order.size
+    and (every y in order { 0 <= y < contenders.size })
+    and (every j in 0..order.size {
+      every i in 0..j {
+        contenders[order[i]].standing <= contenders[order[j]].standing
+      }
+    })
+    and every i, year in years {
+      contenders[order[i]].progress is :all_storms
+        and year.is_true_to(catalog.seasons[order[i]], catalog, portfolio, tower)
+    }
+}
+
 proof fn leaders_are_worst(
   years: [Year],
   contenders: [Contender],
@@ -117,20 +142,7 @@ proof fn leaders_are_worst(
   tower: Tower,
   measure: Measure,
 ) {
-  require are_right(contenders, catalog, portfolio, tower, measure)
-  require is_permutation(order, range_list(0, contenders.size)), years.size <= order.size
-  require every y in order { 0 <= y < contenders.size }
-  require every j in 0..order.size {
-    every i in 0..j {
-      contenders[order[i]].standing <= contenders[order[j]].standing
-    }
-  }
-
-  require every i, year in years {
-    contenders[order[i]].progress is :all_storms
-      and year.is_true_to(catalog.seasons[order[i]], catalog, portfolio, tower)
-  }
-
+  require are_leaders(years, contenders, order, catalog, portfolio, tower, measure)
   claim are_worst(years, catalog, portfolio, tower, measure)
 
   prove every j in 0..order.size {
@@ -160,4 +172,48 @@ proof fn leaders_are_worst(
     prove order.has(y)
     if order.find(y) is some(j) { prove j >= years.size or years[j].number == season.year }
   }
+}
+
+proof fn leaders_count(
+  bar: Int,
+  years: [Year],
+  contenders: [Contender],
+  order: [Int],
+  catalog: Catalog,
+  portfolio: Portfolio,
+  tower: Tower,
+  measure: Measure,
+) {
+  require are_leaders(years, contenders, order, catalog, portfolio, tower, measure)
+  claim measure.years_losing_over(bar, years)
+    == min(seasons_losing_over(bar, catalog, portfolio, tower, measure), years.size)
+
+  losses =
+    catalog.seasons.map(season => measure.of_storms(true_losses(season, catalog, portfolio), tower))
+  leading = years.map(year => measure.of(year.loss))
+  prove every i in 0..years.size { leading[i] == losses[order[i]] }
+  prove every i in 0..years.size {
+    every j in years.size..order.size { losses[order[i]] >= losses[order[j]] }
+  }
+
+  highest_count(bar, leading, losses, order)
+}
+
+proof fn highest_count(bar: Int, leading: [Int], losses: [Int], order: [Int]) {
+  require is_permutation(order, range_list(0, losses.size)), leading.size <= order.size
+  require every y in order { 0 <= y < losses.size }
+  require every i in 0..leading.size { leading[i] == losses[order[i]] }
+  require every i in 0..leading.size {
+    every j in leading.size..order.size { losses[order[i]] >= losses[order[j]] }
+  }
+
+  claim leading.count(loss => loss > bar) == min(losses.count(loss => loss > bar), leading.size)
+
+  sorted = order.map(y => losses.get(y) else 0)
+  permutation_map(order, range_list(0, losses.size), y => losses.get(y) else 0)
+  prove range_list(0, losses.size).map(y => losses.get(y) else 0) == losses
+  prove sorted.count(loss => loss > bar) == losses.count(loss => loss > bar)
+  rest = sorted[leading.size..]
+  prove sorted == leading + rest
+  prove (every loss in leading { loss > bar }) or every loss in rest { loss <= bar }
 }
