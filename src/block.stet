@@ -23,6 +23,9 @@ pub type Block {
   pub readonly slot_count: Size,
   layout: Layout,
 }
+  claim every slot in @policies.size..@slot_count {
+    any giant in @giants { giant.first_slot <= slot < giant.end_slot }
+  }
 
 pub fn Block.new(
   take policies: List<Policy>,
@@ -38,6 +41,10 @@ pub fn Block.new(
     for (size, value) in sites
         .chunks_by(site => site.account)
         .map(own => (own.size, own.sum(site => site.value()))) {
+      invariant every slot in policies.size..slot_count {
+        any giant in giants { giant.first_slot <= slot < giant.end_slot }
+      }
+
       if value > slot_capacity {
         giants.push(spread_over_slots(edit sites[start..start + size], edit slot_count))
       }
@@ -65,6 +72,12 @@ fn spread_over_slots(edit sites: [Stake], edit slot_count: Size) -> Giant {
 // Room to add up a batch's damage, with a lane for each storm. It's empty between batches, so that
 // one takes time only for the slots that are marked as `touched`.
 pub type Tally { slots: List<[F64; batch_size]>, touched: List<u8> }
+  claim @touched.size == @slots.size
+  claim every i, slot in @slots { is_empty(slot) and @touched[i] == 0 }
+
+spec fn is_empty(slot: [F64; batch_size]) -> Bool {
+  every s in 0..batch_size { identical(slot[s], empty_slot) }
+}
 
 pub fn Tally.new(slot_count: Size) -> Tally {
   Tally {
@@ -102,22 +115,60 @@ pub fn Block.run(
 ) {
   require sums.size == ends.size, tracks.size <= batch_size
 
-  @layout.strike(tracks, all_curves, edit tally.slots, edit tally.touched)
+  @layout.strike(
+    tracks,
+    all_curves,
+    edit tally.slots[..@slot_count],
+    edit tally.touched[..@slot_count],
+  )
   sums.fill(Sums.zero())
-  for giant in @giants {
-    var damage: [Amount; batch_size] = [0; batch_size]
-    for slot in giant.first_slot..giant.end_slot {
-      tally.touched[slot] = 0
-      for s, amount in take_damage(edit tally.slots[slot]) { damage[s] += amount }
+  for g, giant in @giants {
+    invariant are_marked(tally.slots, tally.touched)
+    invariant every i in @policies.size..tally.slots.size {
+      tally.touched[i] == 0 or any later in @giants[g..] { later.first_slot <= i < later.end_slot }
     }
 
+    damage = giant.take_damage(edit tally.slots, edit tally.touched)
     sums[ends.partition_point(end => end <= giant.account)].add(@policies[giant.account], damage)
   }
 
   apply_policies(@policies, ends, edit tally.slots, edit tally.touched, edit sums)
 }
 
+// Each slot is either marked or empty.
+spec fn are_marked(slots: [[F64; batch_size]], touched: [u8]) -> Bool {
+  touched.size == slots.size
+    and every i, slot in slots { touched[i] == 0xff or (touched[i] == 0 and is_empty(slot)) }
+}
+
+fn Giant.take_damage(
+  self,
+  edit slots: [[F64; batch_size]],
+  edit touched: [u8],
+) -> [Amount; batch_size] {
+  proved require are_marked(slots, touched)
+  claim are_marked(slots, touched)
+  claim every i, mark in touched {
+    mark == if @first_slot <= i < @end_slot { 0 } else { (old touched)[i] }
+  }
+
+  var damage: [Amount; batch_size] = [0; batch_size]
+  for slot in @first_slot..@end_slot {
+    invariant are_marked(slots, touched)
+    invariant every i, mark in touched {
+      mark == if @first_slot <= i < slot { 0 } else { (old touched)[i] }
+    }
+
+    touched[slot] = 0
+    for s, amount in take_damage(edit slots[slot]) { damage[s] += amount }
+  }
+
+  damage
+}
+
 inline fn take_damage(edit slot: [F64; batch_size]) -> [Amount; batch_size] {
+  claim is_empty(slot)
+
   var damage: [Amount; batch_size] = [0; batch_size]
   for s in 0..batch_size { damage[s] = Int(slot[s].bits() & 0xf_ffff_ffff_ffff) }
   slot = [empty_slot; batch_size]
@@ -131,12 +182,32 @@ simd fn apply_policies(
   edit touched: [u8],
   edit sums: [Sums],
 ) {
+  proved require are_marked(slots, touched)
+  proved require every i in policies.size..slots.size { touched[i] == 0 }
+  claim every i, slot in slots { is_empty(slot) and touched[i] == 0 }
+
   var group = 0, end = ends[0], sum = sums[0]
   for first in 0..policies.size by 64 {
+    invariant every i, slot in slots {
+      if i < first {
+        is_empty(slot) and touched[i] == 0
+      } else {
+        identical(slot, (old slots)[i]) and touched[i] == (old touched)[i]
+      }
+    }
+
     edit marks = touched[first..first + 64]
     var rest = masks.bitmask_x64(k => marks[k] >= 0x80)
     for k in 0..64 { marks[k] = 0 }
     while rest != 0 {
+      invariant every i, slot in slots {
+        if i < first or (i < first + 64 and not has_bit(rest, i - first)) {
+          is_empty(slot)
+        } else {
+          identical(slot, (old slots)[i])
+        }
+      }
+
       account = first + masks.first_set_bit(rest)
       rest = masks.clear_first_set_bit(rest)
       if account >= end {

@@ -222,6 +222,7 @@ pub simd fn Layout.strike(
   edit touched: [u8],
 ) {
   require tracks.size <= batch_size, touched.size == slots.size
+  claim marks_changes(slots, touched, old slots, old touched)
 
   var near = [Reach.nothing(); batch_size], reach = [Reach.nothing(); batch_size]
   var lowest: [[LaneWind; area_count]; batch_size] = [[0; area_count]; batch_size]
@@ -229,6 +230,8 @@ pub simd fn Layout.strike(
   var by_storm: [TileShares; batch_size] = [[0; tile_size]; batch_size]
   var by_site: BatchShares = [0; tile_size * batch_size]
   for d, district in @districts {
+    invariant marks_changes(slots, touched, old slots, old touched)
+
     var regions_hit: u16 = 0
     for s, track in tracks {
       near[s] = district.reach(track, wind.all_points(track))
@@ -236,6 +239,8 @@ pub simd fn Layout.strike(
     }
 
     each_bit(regions_hit, r => {
+      invariant marks_changes(slots, touched, old slots, old touched)
+
       region = @regions[area_count * d + r]
       var tiles_hit: u16 = 0
       for s, track in tracks {
@@ -250,6 +255,8 @@ pub simd fn Layout.strike(
       }
 
       each_bit(tiles_hit, t => {
+        invariant marks_changes(slots, touched, old slots, old touched)
+
         tile = @tiles[region.first_tile + t]
         if @tiles.get(region.first_tile + t + 1) is some(next) { next.prefetch() }
         for s, track in tracks {
@@ -275,6 +282,21 @@ pub simd fn Layout.strike(
   }
 }
 
+// Each slot is either marked, or as it was.
+spec fn marks_changes(
+  slots: [[F64; batch_size]],
+  touched: [u8],
+  slots_before: [[F64; batch_size]],
+  touched_before: [u8],
+) -> Bool {
+  touched.size == slots.size
+    and slots_before.size == slots.size
+    and touched_before.size == slots.size
+    and every i, slot in slots {
+      touched[i] == 0xff or (touched[i] == touched_before[i] and identical(slot, slots_before[i]))
+    }
+}
+
 inline fn Tile.add_damage(
   self,
   shares: BatchShares,
@@ -282,8 +304,11 @@ inline fn Tile.add_damage(
   edit touched: [u8],
 ) {
   require touched.size == slots.size
+  claim marks_changes(slots, touched, old slots, old touched)
 
   for k in 0..tile_size {
+    invariant marks_changes(slots, touched, old slots, old touched)
+
     (slot, millions) = (@accounts[k], @millions[k])
     edit sums = slots[slot]
     for s in 0..batch_size {
