@@ -1,9 +1,11 @@
 // A run of accounts, few enough that their damage can be added up in the processor's cache, and
 // what a batch of storms does to them.
+part proofs/block
+
 import masks
 import ./contracts { Gross, Policy }
 import ./curves { Curve }
-import ./money { Amount }
+import ./money { Amount, max_amount }
 import ./tiles { Layout, Site, Stake, batch_size, empty_slot }
 import ./wind { TrackPoint }
 
@@ -23,6 +25,7 @@ pub type Block {
   pub readonly slot_count: Size,
   layout: Layout,
 }
+  claim @policies.size <= @slot_count
   claim every slot in @policies.size..@slot_count {
     any giant in @giants { giant.first_slot <= slot < giant.end_slot }
   }
@@ -95,12 +98,35 @@ pub inline fn Sums.gross(self, storm: Size) -> Gross {
   Gross { damage: @damage[storm], insured: @insured[storm] }
 }
 
-// These can't wrap, since no sum is more than the portfolio's value.
+// No sum is more than the portfolio's value, but that rests on the floats in the slots. So it's
+// checked, seldom enough to cost little and often enough that `add` can't wrap in between.
+inline fn Sums.check(self) {
+  claim every s in 0..batch_size { @damage[s] <= max_amount }
+
+  var most = 0
+  for s in 0..batch_size { most = max(most, @damage[s]) }
+  if most > max_amount { panic("a storm did more damage than the portfolio is worth") }
+}
+
+spec fn Sums.are_within(self, limit: Int) -> Bool {
+  every s in 0..batch_size { 0 <= @insured[s] <= @damage[s] <= limit }
+}
+
 inline fn Sums.add(edit self, policy: Policy, damage: [Amount; batch_size]) {
+  proved require @are_within(2 * max_amount)
+  claim every s in 0..batch_size {
+    @damage[s] == (old @damage)[s] + damage[s]
+      and @insured[s] == (old @insured)[s] + payment_of(policy, damage[s])
+  }
+
   for s in 0..batch_size {
     @damage[s] = @damage[s] +% damage[s]
     @insured[s] = @insured[s] +% policy.payment(damage[s])
   }
+}
+
+spec fn payment_of(policy: Policy, damage: Int) -> Int {
+  min(max(damage - policy.deductible, 0), policy.limit)
 }
 
 // Runs a batch of storms, and sets `sums` for each group of accounts. Group g ends at `ends[g]`,
@@ -113,7 +139,7 @@ pub fn Block.run(
   edit tally: Tally,
   edit sums: [Sums],
 ) {
-  require sums.size == ends.size, tracks.size <= batch_size
+  require sums.size == ends.size, tracks.size <= batch_size, ends.is_sorted()
 
   @layout.strike(
     tracks,
@@ -124,12 +150,15 @@ pub fn Block.run(
   sums.fill(Sums.zero())
   for g, giant in @giants {
     invariant are_marked(tally.slots, tally.touched)
+    invariant every sum in sums { sum.are_within(max_amount) }
     invariant every i in @policies.size..tally.slots.size {
       tally.touched[i] == 0 or any later in @giants[g..] { later.first_slot <= i < later.end_slot }
     }
 
     damage = giant.take_damage(edit tally.slots, edit tally.touched)
-    sums[ends.partition_point(end => end <= giant.account)].add(@policies[giant.account], damage)
+    edit sum = sums[ends.partition_point(end => end <= giant.account)]
+    sum.add(@policies[giant.account], damage)
+    sum.check()
   }
 
   apply_policies(@policies, ends, edit tally.slots, edit tally.touched, edit sums)
@@ -168,12 +197,74 @@ fn Giant.take_damage(
 
 inline fn take_damage(edit slot: [F64; batch_size]) -> [Amount; batch_size] {
   claim is_empty(slot)
+  claim every s in 0..batch_size { result[s] == damage_in((old slot)[s]) }
 
   var damage: [Amount; batch_size] = [0; batch_size]
   for s in 0..batch_size { damage[s] = Int(slot[s].bits() & 0xf_ffff_ffff_ffff) }
   slot = [empty_slot; batch_size]
   damage
 }
+
+spec fn damage_in(lane: F64) -> Int {
+  claim 0 <= result < 1 << 52
+  claim if identical(lane, empty_slot) { result == 0 }
+
+  Int(lane.bits() & 0xf_ffff_ffff_ffff)
+}
+
+// These sums are `before`, plus the damage in the slots of the accounts from `start` up to `end`,
+// and what each one's policy pays for it.
+spec fn Sums.is_total(
+  self,
+  before: Sums,
+  start: Int,
+  end: Int,
+  policies: [Policy],
+  slots: [[F64; batch_size]],
+) -> Bool {
+  every s in 0..batch_size {
+    @damage[s] == before.damage[s] + total_damage(start, end, s, policies, slots)
+      and @insured[s] == before.insured[s] + total_insured(start, end, s, policies, slots)
+  }
+}
+
+spec fn total_damage(
+  start: Int,
+  end: Int,
+  s: Int,
+  policies: [Policy],
+  slots: [[F64; batch_size]],
+) -> Int {
+  decreases end
+
+  if end <= max(start, 0) { return 0 }
+  total_damage(start, end - 1, s, policies, slots)
+    + if end <= policies.size { damage_at(end - 1, s, slots) } else { 0 }
+}
+
+spec fn total_insured(
+  start: Int,
+  end: Int,
+  s: Int,
+  policies: [Policy],
+  slots: [[F64; batch_size]],
+) -> Int {
+  decreases end
+
+  if end <= max(start, 0) { return 0 }
+  total_insured(start, end - 1, s, policies, slots)
+    + if end <= policies.size {
+      payment_of(policies[end - 1], damage_at(end - 1, s, slots))
+    } else {
+      0
+    }
+}
+
+spec fn damage_at(account: Int, s: Int, slots: [[F64; batch_size]]) -> Int {
+  if 0 <= account < slots.size and 0 <= s < batch_size { damage_in(slots[account][s]) } else { 0 }
+}
+
+spec fn start_of(group: Int, ends: [Size]) -> Int { ends.get(group - 1) else 0 }
 
 simd fn apply_policies(
   policies: [Policy],
@@ -184,9 +275,17 @@ simd fn apply_policies(
 ) {
   proved require are_marked(slots, touched)
   proved require every i in policies.size..slots.size { touched[i] == 0 }
+  proved require policies.size <= slots.size, sums.size == ends.size, ends.is_sorted()
+  proved require every sum in sums { sum.are_within(max_amount) }
   claim every i, slot in slots { is_empty(slot) and touched[i] == 0 }
 
+  // Each account is counted once, in its own group and under its own policy.
+  claim every g, sum in sums {
+    sum.is_total((old sums)[g], start_of(g, ends), ends[g], policies, old slots)
+  }
+
   var group = 0, end = ends[0], sum = sums[0]
+  spec var next = 0
   for first in 0..policies.size by 64 {
     invariant every i, slot in slots {
       if i < first {
@@ -195,6 +294,13 @@ simd fn apply_policies(
         identical(slot, (old slots)[i]) and touched[i] == (old touched)[i]
       }
     }
+
+    invariant 0 <= next <= first
+      and 0 <= group < ends.size
+      and end == ends[group]
+      and sum.are_within(max_amount)
+    invariant every a in next..min(first, policies.size) { is_empty((old slots)[a]) }
+    invariant has_reached(next, group, sum, sums, old sums, policies, ends, old slots)
 
     edit marks = touched[first..first + 64]
     var rest = masks.bitmask_x64(k => marks[k] >= 0x80)
@@ -208,18 +314,65 @@ simd fn apply_policies(
         }
       }
 
+      invariant 0 <= next <= first + 64 and 0 <= group < ends.size and end == ends[group]
+      invariant sum.are_within(max_amount + max(next - first, 0) * (1 << 52))
+      invariant every k in 0..64 {
+        if has_bit(rest, k) { first + k >= next }
+      }
+
+      invariant every a in next..min(first + 64, policies.size) {
+        (a >= first and has_bit(rest, a - first)) or is_empty((old slots)[a])
+      }
+
+      invariant has_reached(next, group, sum, sums, old sums, policies, ends, old slots)
+
       account = first + masks.first_set_bit(rest)
       rest = masks.clear_first_set_bit(rest)
+      prove every a in next..min(account, policies.size) { is_empty((old slots)[a]) }
+      spec (last_group, last_sum, last_sums) = (group, sum, sums[..])
       if account >= end {
         sums[group] = sum
-        while account >= ends[group] { group += 1 }
+        while account >= ends[group] {
+          invariant last_group <= group and (group == 0 or ends[group - 1] <= account)
+
+          group += 1
+        }
+
         (end, sum) = (ends[group], sums[group])
       }
 
+      proof skip_empty_slots(
+        next,
+        account,
+        last_group,
+        group,
+        last_sum,
+        sum,
+        last_sums,
+        sums,
+        old sums,
+        policies,
+        ends,
+        old slots,
+      )
+      spec earlier_sum = sum
       sum.add(policies[account], take_damage(edit slots[account]))
+      proof add_account(
+        account,
+        earlier_sum,
+        sum,
+        (old sums)[group],
+        start_of(group, ends),
+        policies,
+        old slots,
+      )
+      spec next = account + 1
     }
+
+    sum.check()
   }
 
+  proof finish_groups(next, group, sum, sums, old sums, policies, ends, old slots)
   sums[group] = sum
 }
 
