@@ -16,6 +16,13 @@ pub data Area { low: Position, high: Position, harmless_wind: Wind }
 
 pub fn Area.around(areas: [Area]) -> Area {
   require areas.size > 0
+  claim if areas.all(area => area.low.is_on_earth() and area.high.is_on_earth()) {
+    result.low.is_on_earth() and result.high.is_on_earth() and every area in areas {
+      every target: Target {
+        if area.covers(target) { result.covers(target) }
+      }
+    }
+  }
 
   Area {
     low: corners(areas, area => area.low).0,
@@ -27,6 +34,11 @@ pub fn Area.around(areas: [Area]) -> Area {
 // The lowest and the highest corner of the smallest box that holds `items`.
 pub inline fn corners<T>(items: [T], position_of: fn(T) -> Position) -> (Position, Position) {
   require items.size > 0
+  claim if every item in items { position_of(item).is_on_earth() } {
+    result.0.is_on_earth()
+      and result.1.is_on_earth()
+      and every item in items { is_between(result.0, position_of(item), result.1) }
+  }
 
   var low = position_of(items[0]), high = low
   for item in items {
@@ -35,6 +47,10 @@ pub inline fn corners<T>(items: [T], position_of: fn(T) -> Position) -> (Positio
   }
 
   (low, high)
+}
+
+pub spec fn is_between(low: Position, place: Position, high: Position) -> Bool {
+  low.x <= place.x <= high.x and low.y <= place.y <= high.y and low.z <= place.z <= high.z
 }
 
 pub inline fn Position.lower_corner(self, other: Position) -> Position {
@@ -61,6 +77,11 @@ pub type Areas {
 // Nothing reaches a spare lane, since no calm is negative.
 pub fn Areas.new(areas: [Area]) -> Areas {
   require areas.size <= area_count
+  claim every k, area in areas {
+    every target: Target {
+      if area.covers(target) { result.covers(k, target) }
+    }
+  }
 
   zeros = [F32(0); area_count]
   var lanes = Areas {
@@ -76,12 +97,40 @@ pub fn Areas.new(areas: [Area]) -> Areas {
   for k, area in areas {
     (lanes.low_x[k], lanes.low_y[k], lanes.low_z[k]) = (area.low.x, area.low.y, area.low.z)
     (lanes.high_x[k], lanes.high_y[k], lanes.high_z[k]) = (area.high.x, area.high.y, area.high.z)
-
-    // A wind rounds up from half a km/h over, so a quarter leaves a margin.
-    lanes.harmless_calm[k] = F32(1.0 / (F64(area.harmless_wind) + 0.25).powi(4))
+    lanes.harmless_calm[k] = harmless_calm(area.harmless_wind)
   }
 
   lanes
+}
+
+// A wind rounds up from half a km/h over, so a quarter leaves a margin.
+fn harmless_calm(harmless_wind: Wind) -> F32 {
+  claim result > 0.0 and wind_of(result) <= harmless_wind
+
+  F32(1.0 / (F64(harmless_wind) + 0.25).powi(4))
+}
+
+// A site, as the proofs about winds see it.
+pub data Target { place: Position, harmless_wind: Wind }
+
+pub spec fn Area.covers(self, target: Target) -> Bool {
+  @low.is_on_earth()
+    and @high.is_on_earth()
+    and is_between(@low, target.place, @high)
+    and @harmless_wind <= target.harmless_wind
+}
+
+pub spec fn Areas.covers(self, k: Int, target: Target) -> Bool {
+  @holds(k, target.place)
+    and @harmless_calm[k] > 0.0
+    and wind_of(@harmless_calm[k]) <= target.harmless_wind
+}
+
+spec fn Areas.holds(self, k: Int, place: Position) -> Bool {
+  0 <= k < area_count
+    and -farthest_km <= @low_x[k] <= place.x <= @high_x[k] <= farthest_km
+    and -farthest_km <= @low_y[k] <= place.y <= @high_y[k] <= farthest_km
+    and -farthest_km <= @low_z[k] <= place.z <= @high_z[k] <= farthest_km
 }
 
 // No site in area `k` gets a lower calm from `point`.
@@ -96,9 +145,9 @@ inline fn Areas.least_calm(self, k: masks.Lane16, point: TrackPoint) -> F32 {
 // No site in area `k` gets a higher calm from `point`.
 inline fn Areas.most_calm(self, k: masks.Lane16, point: TrackPoint) -> F32 {
   point.calm(
-    greater(point.center.x - @low_x[k], @high_x[k] - point.center.x),
-    greater(point.center.y - @low_y[k], @high_y[k] - point.center.y),
-    greater(point.center.z - @low_z[k], @high_z[k] - point.center.z),
+    greater(-(@low_x[k] - point.center.x), @high_x[k] - point.center.x),
+    greater(-(@low_y[k] - point.center.y), @high_y[k] - point.center.y),
+    greater(-(@low_z[k] - point.center.z), @high_z[k] - point.center.z),
   )
 }
 
@@ -112,14 +161,78 @@ pub inline fn Areas.hit_by(self, point: TrackPoint) -> u16 {
 pub type PointSet = u32
 
 pub inline fn all_points(track: [TrackPoint]) -> PointSet {
+  claim every bit in 0..32 { has_bit(result, bit) or stretch(track, bit).is_empty() }
+
   if track.size >= 32 { 0xffff_ffff } else { (u32(1) << track.size) - 1 }
 }
 
 // The points that the lowest bit of `points` stands for.
 pub inline fn first_stretch(track: [TrackPoint], points: PointSet) -> [TrackPoint] {
+  claim identical(result, stretch(track, points.trailing_zeros()))
+
   size = (track.size + 31) / 32
   start = min(points.trailing_zeros() * size, track.size)
   track[start..min(start + size, track.size)]
+}
+
+pub spec fn stretch(track: [TrackPoint], bit: Int) -> [TrackPoint] {
+  opaque
+
+  claim every point in result {
+    any other in track { identical(other, point) }
+  }
+
+  size = (track.size + 31) / 32
+  start = min(max(bit, 0) * size, track.size)
+  track[start..min(start + size, track.size)]
+}
+
+// No point gives the target a stronger wind than this one, which may damage it.
+spec fn is_peak(point: TrackPoint, track: [TrackPoint], target: Target) -> Bool {
+  wind_of(point.calm_at(target.place)) > target.harmless_wind
+    and every other in track { point.calm_at(target.place) <= other.calm_at(target.place) }
+}
+
+// No point that's been left out of `points` gives the target a damaging peak.
+pub spec fn keeps_peak(points: PointSet, track: [TrackPoint], target: Target) -> Bool {
+  every bit in 0..32 {
+    has_bit(points, bit) or every point in stretch(track, bit) { not is_peak(point, track, target) }
+  }
+}
+
+// This calm is harmless, or else the track gives the target one that's as low.
+pub spec fn is_reached(calm: F32, track: [TrackPoint], target: Target) -> Bool {
+  calm > 0.0
+    and (wind_of(calm) <= target.harmless_wind
+      or any point in track { point.calm_at(target.place) <= calm })
+}
+
+// It's no higher than `most` or than any that `points` give `place`, and isn't made up.
+pub spec fn is_lowest_calm(
+  calm: F32,
+  most: F32,
+  points: PointSet,
+  track: [TrackPoint],
+  place: Position,
+) -> Bool {
+  not (most < calm)
+    and (identical(calm, most)
+      or any point in track { identical(point.calm_at(place), calm) and calm < most })
+    and every bit in 0..32 {
+      if has_bit(points, bit) {
+        every point in stretch(track, bit) { not (point.calm_at(place) < calm) }
+      }
+    }
+}
+
+// `speed` is the strongest wind that any point of the track gives the target, or else they're all
+// harmless and so is it.
+pub spec fn is_peak_wind(speed: Int, track: [TrackPoint], target: Target) -> Bool {
+  (every point in track {
+    wind_of(point.calm_at(target.place)) <= max(speed, target.harmless_wind)
+  })
+    and (speed <= target.harmless_wind
+      or any point in track { wind_of(point.calm_at(target.place)) == speed })
 }
 
 // What a track does to each of 16 areas. Only `points` can give a site there a damaging peak. The
@@ -135,10 +248,22 @@ pub inline fn Reach.hit(self) -> u16 { masks.bitmask_x16(k => @points[k] != 0) }
 
 // The points outside `among` must be known not to matter.
 pub inline fn Areas.reach(self, track: [TrackPoint], among: PointSet) -> Reach {
+  claim every k in 0..area_count {
+    every target: Target {
+      if @covers(k, target) and keeps_peak(among, track, target) {
+        keeps_peak(result.points[k], track, target) and is_reached(result.most[k], track, target)
+      }
+    }
+  }
+
   // Every site gets at least this much wind, so a point that gives them all less is no peak.
   var most = @harmless_calm, rest = among
   while rest != 0 {
+    invariant every k in 0..area_count { @gets_at_least(k, most[k], track) }
+
     for point in first_stretch(track, rest) {
+      invariant every k in 0..area_count { @gets_at_least(k, most[k], track) }
+
       for k in 0..area_count { most[k] = lesser(@most_calm(k, point), most[k]) }
     }
 
@@ -148,8 +273,19 @@ pub inline fn Areas.reach(self, track: [TrackPoint], among: PointSet) -> Reach {
   var points = [u32(0); area_count], least = most
   rest = among
   while rest != 0 {
+    invariant every k in 0..area_count { @has_chosen(k, points[k] | rest, among, track, most[k]) }
+
     bit = rest & (0 -% rest)
-    for point in first_stretch(track, rest) {
+    spec (lowest, earlier) = (rest.trailing_zeros(), points)
+    prove every b in 0..32 { has_bit(bit, b) == (b == lowest) }
+    own = first_stretch(track, rest)
+    for at, point in own {
+      invariant every k in 0..area_count {
+        points[k] == earlier[k] | bit
+          or (points[k] == earlier[k]
+            and every passed in own[..at] { not (@least_calm(k, passed) <= most[k]) })
+      }
+
       for k in 0..area_count {
         calm = @least_calm(k, point)
         points[k] |= if calm <= most[k] { bit } else { 0 }
@@ -158,6 +294,16 @@ pub inline fn Areas.reach(self, track: [TrackPoint], among: PointSet) -> Reach {
     }
 
     rest ^= bit
+  }
+
+  prove every k in 0..area_count {
+    every target: Target {
+      if @covers(k, target) and keeps_peak(among, track, target) {
+        keeps_peak(points[k], track, target) and is_reached(most[k], track, target)
+      }
+    }
+  } by {
+    choice_keeps_peak(self, k, points[k], among, track, most[k], target)
   }
 
   Reach { points, least, most }

@@ -5,6 +5,7 @@ import ./money { Amount }
 import ./neighbors { Spot }
 import ./wind {
   Area, Areas, LaneWind, PointSet, Position, Reach, TrackPoint, area_count, corners, each_bit,
+  is_lowest_calm,
 }
 
 pub const tile_size = 64
@@ -25,6 +26,7 @@ type Tile {
   accounts: [u16; tile_size],
 }
 
+type Lane = Int where 0 <= it < tile_size
 type TileShares = [i32; tile_size]
 
 // Item 8 * k + s is the share of site k that storm s destroys, in millionths.
@@ -176,6 +178,8 @@ fn area_of(sites: [Stake], all_curves: [Curve]) -> Area {
 
   Area { low, high, harmless_wind }
 }
+
+inline fn Tile.place(self, k: Lane) -> Position { Position { x: @x[k], y: @y[k], z: @z[k] } }
 
 inline fn Tile.prefetch(self) {
   for line in 0..4 {
@@ -355,12 +359,23 @@ inline fn Tile.peak_calms(
   points: PointSet,
   most: F32,
 ) -> [F32; tile_size] {
+  claim every k in 0..tile_size { is_lowest_calm(result[k], most, points, track, @place(k)) }
+
   var calms = [most; tile_size], rest = points
   while rest != 0 {
-    for point in wind.first_stretch(track, rest) {
-      for k in 0..tile_size {
-        calms[k] = wind.lesser(point.calm_at(Position { x: @x[k], y: @y[k], z: @z[k] }), calms[k])
+    invariant rest & ~points == 0
+    invariant every k in 0..tile_size {
+      is_lowest_calm(calms[k], most, points & ~rest, track, @place(k))
+    }
+
+    own = wind.first_stretch(track, rest)
+    for at, point in own {
+      invariant every k in 0..tile_size {
+        is_lowest_calm(calms[k], most, points & ~rest, track, @place(k))
+          and every passed in own[..at] { not (passed.calm_at(@place(k)) < calms[k]) }
       }
+
+      for k in 0..tile_size { calms[k] = wind.lesser(point.calm_at(@place(k)), calms[k]) }
     }
 
     rest &= rest - 1
@@ -415,7 +430,7 @@ fn Region.curve_of(self, tile: Size, lane: Size) -> u32 {
 
 fn Tile.site(self, k: Size, account: u32, curve: u32) -> Site {
   value = (@millions[k] * 1e6).round().to_int() else panic("a value is finite")
-  Site { position: Position { x: @x[k], y: @y[k], z: @z[k] }, value, account, curve }
+  Site { position: @place(k), value, account, curve }
 }
 
 // What some storms can do to each tile of a region at most: the sum of the shares that they destroy

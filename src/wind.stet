@@ -3,7 +3,7 @@
 // A track point with wind v and radius R gives v within R of its center, and v * sqrt(R / d) at a
 // greater distance d. The loops work with a wind's "calm", which is 1 / wind^4. That equals
 // max(d^2, R^2) / (R^2 * v^4), so comparing two winds takes no division and no root.
-part globe, reach
+part globe, reach, proofs/reach
 
 const earth_radius_km = 6371.0
 
@@ -20,6 +20,13 @@ pub type Radius = F64 where 0.1 <= it <= 10_000.0, "must be from 0.1 to 10000"
 // In km from the Earth's center, so that the poles and the date line need no special cases.
 pub data Position { x: F32, y: F32, z: F32 }
 
+const farthest_km: F32 = 6400.0
+
+// This rules out NaN, which the proofs about calms need.
+pub inline fn Position.is_on_earth(self) -> Bool {
+  (@x.abs() <= farthest_km) & (@y.abs() <= farthest_km) & (@z.abs() <= farthest_km)
+}
+
 pub fn Position.at(latitude: Latitude, longitude: Longitude) -> Position {
   north = latitude.to_radians()
   east = longitude.to_radians()
@@ -32,8 +39,11 @@ pub fn Position.at(latitude: Latitude, longitude: Longitude) -> Position {
 }
 
 pub type TrackPoint { center: Position, radius_squared: F32, calm_per_km2: F32 }
+  claim @center.is_on_earth() and 0.001 <= @radius_squared <= 1e9 and @calm_per_km2 >= 1e-21
 
 pub fn TrackPoint.new(center: Position, speed: Speed, radius: Radius) -> TrackPoint {
+  require center.is_on_earth()
+
   // With no wind, every calm is infinite. None is NaN, since the radius is never 0.
   calm_per_km2 = F32(1.0 / (radius * radius * speed.powi(4)))
   TrackPoint { center, radius_squared: F32(radius * radius), calm_per_km2 }
