@@ -36,6 +36,7 @@ pub fn Block.new(
   all_curves: [Curve],
 ) -> Block {
   require policies.size <= most_accounts
+  claim result.is_for(all_curves)
 
   var giants = List<Giant>(), slot_count: Size = policies.size
   if sites.sum(site => site.value()) > slot_capacity {
@@ -58,6 +59,8 @@ pub fn Block.new(
 
   Block { policies, giants, slot_count, layout: Layout.new(sites, all_curves) }
 }
+
+pub spec fn Block.is_for(self, all_curves: [Curve]) -> Bool { @layout.is_for(all_curves) }
 
 // Gives one account's sites new slots, in place of its number.
 fn spread_over_slots(edit sites: [Stake], edit slot_count: Size) -> Giant {
@@ -140,6 +143,7 @@ pub fn Block.run(
   edit sums: [Sums],
 ) {
   require sums.size == ends.size, tracks.size <= batch_size, ends.is_sorted()
+  proved require @is_for(all_curves)
 
   @layout.strike(
     tracks,

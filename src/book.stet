@@ -46,6 +46,8 @@ pub fn Intake.add(edit self, sites: [Site]) {
 
 // Empties `intake` a block at a time, so that the sites are never all in memory twice.
 pub fn Book.new(policies: [Policy], edit intake: Intake, all_curves: [Curve]) -> Book {
+  claim result.is_for(all_curves)
+
   block_size = intake.block_size
   bounds = List.filled_by(intake.by_block.size + 1, b => b)
   blocks = parallel.map_parts(edit intake.by_block, bounds, (b, edit sites) => {
@@ -58,8 +60,15 @@ pub fn Book.new(policies: [Policy], edit intake: Intake, all_curves: [Curve]) ->
   Book { block_size, blocks }
 }
 
+// Its sites were laid out for these curves, so the winds that it rules out are harmless to them.
+pub spec fn Book.is_for(self, all_curves: [Curve]) -> Bool {
+  every one in @blocks { one.is_for(all_curves) }
+}
+
 // A book of just `accounts`, which are in rising order.
 pub fn Book.select(self, accounts: [Size], all_curves: [Curve]) -> Book {
+  claim result.is_for(all_curves)
+
   found = parallel.filled_by(@blocks.size, b => {
     start = accounts.partition_point(account => account < b * @block_size)
     end = accounts.partition_point(account => account < (b + 1) * @block_size)
@@ -95,6 +104,8 @@ pub fn Book.run(
   all_curves: [Curve],
   add: fn(Size, Size, Gross),
 ) {
+  proved require @is_for(all_curves)
+
   own_tracks = job.map(storm => tracks[storm])
   var tally = Tally.new(@blocks.map(one => one.slot_count).max() else 0)
   for b, one in @blocks {

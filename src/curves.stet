@@ -13,6 +13,7 @@ pub data Point { wind: Wind, damage: Percent }
 // The share that's destroyed at every wind, so that a site needs only one lookup.
 // No wind up to `harmless_wind` destroys any.
 pub type Curve { shares: [Millionths; max_wind + 1], pub readonly harmless_wind: Wind }
+  claim every speed in 0..=@harmless_wind { @shares[speed] == 0 }
 
 pub type Flaw = repeated(Wind) | falls(Wind) | damage_in_calm
 

@@ -31,6 +31,7 @@ pub type Portfolio {
   pub readonly book: Book,
   pub readonly survey: Survey,
 }
+  claim @book.is_for(@curves)
 
 pub fn Portfolio.new(
   take accounts: Accounts,

@@ -244,7 +244,11 @@ pub fn Reach.nothing() -> Reach {
 }
 
 // Has a bit for each area that may be damaged.
-pub inline fn Reach.hit(self) -> u16 { masks.bitmask_x16(k => @points[k] != 0) }
+pub inline fn Reach.hit(self) -> u16 {
+  claim every k in 0..area_count { has_bit(result, k) == (@points[k] != 0) }
+
+  masks.bitmask_x16(k => @points[k] != 0)
+}
 
 // The points outside `among` must be known not to matter.
 pub inline fn Areas.reach(self, track: [TrackPoint], among: PointSet) -> Reach {

@@ -1,11 +1,14 @@
 // Lays sites out in tiles of neighbors, and adds up the damage that storms do to them.
+part proofs/tiles
+
+import masks
 import parallel
 import ./curves { Curve, Roof }
 import ./money { Amount }
 import ./neighbors { Spot }
 import ./wind {
   Area, Areas, LaneWind, PointSet, Position, Reach, TrackPoint, area_count, corners, each_bit,
-  is_lowest_calm,
+  is_lowest_calm, is_peak_wind, is_reached, keeps_peak, Target,
 }
 
 pub const tile_size = 64
@@ -44,12 +47,15 @@ pub type Stake {
   pub account: u32,
   pub readonly curve: u32,
 }
+  claim @position.is_on_earth()
 
 const in_millions: u32 = 1 << 31
 
 // Passes the site to `add`, in several parts if it's very valuable. All of them but one are whole
 // millions, whose damage needs no rounding, so the parts' damage adds up to the site's.
 pub inline fn Site.split(self, add: fn(Stake)) {
+  require @position.is_on_earth()
+
   var rest = @value
   while rest > max_inexact_value {
     millions = min(rest / million, max_whole_millions)
@@ -84,6 +90,8 @@ type RegionCurves = shared_curve(u32) | mixed(List<[u32; tile_size]>)
 // Up to 16 neighboring tiles.
 type Region { tile_areas: Areas, first_tile: Size, end_tile: Size, curves: RegionCurves }
 
+inline fn Region.tile_count(self) -> Int { @end_tile - @first_tile }
+
 // District d has the areas of the regions from 16 * d on.
 pub type Layout { tiles: List<Tile>, regions: List<Region>, districts: List<Areas> }
 
@@ -92,6 +100,8 @@ pub type Layout { tiles: List<Tile>, regions: List<Region>, districts: List<Area
 const rarest_own_curve = 32
 
 pub fn Layout.new(sites: [Stake], all_curves: [Curve]) -> Layout {
+  claim result.is_for(all_curves)
+
   var counts = List.filled(all_curves.size, 0)
   for site in sites { counts[site.curve] += 1 }
 
@@ -100,7 +110,9 @@ pub fn Layout.new(sites: [Stake], all_curves: [Curve]) -> Layout {
   var layout = Layout { tiles: [], regions: [], districts: [] }, areas = List<Area>()
   layout.tiles.reserve_exact(sites.size / tile_size + rarest_own_curve + 1)
   var spots = List<Spot>(), own = List<Stake>()
-  for curve in 0..=all_curves.size {
+  for curve in 0..all_curves.size + 1 {
+    invariant layout.has_areas(areas, all_curves)
+
     if curve < all_curves.size and not is_common[curve] { continue }
     is_member = List.filled_by(counts.size, c => if curve < counts.size {
       c == curve
@@ -111,13 +123,28 @@ pub fn Layout.new(sites: [Stake], all_curves: [Curve]) -> Layout {
     find_spots(sites, is_member, counts, edit spots)
     neighbors.group(edit spots, tile_size)
     for region in spots.chunks(area_count * tile_size) {
+      invariant layout.has_areas(areas, all_curves)
+
       own.clear()
       for spot in region { own.push(sites[spot.item]) }
       areas.push(layout.add_region(own, all_curves))
     }
   }
 
-  layout.districts = areas.chunks(area_count).map(district => Areas.new(district))
+  layout.districts = List.filled_by(
+    areas.size.ceil_div(area_count),
+    d => Areas.new(areas.chunk_up_to(d, area_count)),
+  )
+  prove every r, area in areas {
+    every target: Target {
+      if area.covers(target) {
+        layout.districts[r / area_count].covers(r % area_count, target)
+      }
+    }
+  } by {
+    prove identical(areas.chunk_up_to(r / area_count, area_count)[r % area_count], area)
+  }
+
   layout
 }
 
@@ -144,32 +171,65 @@ fn find_spots(sites: [Stake], is_chosen: [Bool], counts: [Int], edit spots: List
 
 fn Layout.add_region(edit self, sites: [Stake], all_curves: [Curve]) -> Area {
   require 1 <= sites.size <= area_count * tile_size
+  claim @regions.size == (old @regions).size + 1
+    and identical(@regions[..@regions.size - 1], old @regions)
+  claim @tiles.size >= (old @tiles).size and identical(@tiles[..(old @tiles).size], old @tiles)
+  claim @regions[@regions.size - 1].is_inside(result, @tiles, all_curves)
 
+  groups = List.filled_by(sites.size.ceil_div(tile_size), t => sites.chunk_up_to(t, tile_size))
+  prove every group in groups { 1 <= group.size <= tile_size }
   region_curves: RegionCurves = if sites.all(site => site.curve == sites[0].curve) {
     :shared_curve(sites[0].curve)
   } else {
-    :mixed(sites.chunks(tile_size).map(group => curves_by_lane(group)))
+    :mixed(groups.map(group => curves_by_lane(group)))
   }
 
-  areas = sites.chunks(tile_size).map(group => area_of(group, all_curves))
+  prove every t, group in groups {
+    every k in 0..tile_size {
+      curve_at(region_curves, t, k) == group[if k < group.size { k } else { 0 }].curve
+    }
+  }
+
+  areas = groups.map(group => area_of(group, all_curves))
+  first_tile = @tiles.size
+  for t, group in groups {
+    invariant @tiles.size == first_tile + t and identical(@tiles[..first_tile], old @tiles)
+    invariant every done in 0..t { @tiles[first_tile + done].has(groups[done]) }
+
+    @tiles.push(Tile.new(group))
+  }
+
+  prove every t, area in areas {
+    every k in 0..tile_size {
+      area.covers(target_of(@tiles[first_tile + t], k, region_curves, t, all_curves))
+    }
+  } by {
+    tile_is_inside(area, @tiles[first_tile + t], k, region_curves, t, groups[t], all_curves)
+  }
+
   @regions.push(Region {
     tile_areas: Areas.new(areas),
-    first_tile: @tiles.size,
-    end_tile: @tiles.size + areas.size,
+    first_tile,
+    end_tile: @tiles.size,
     curves: region_curves,
   })
 
-  for group in sites.chunks(tile_size) { @tiles.push(Tile.new(group)) }
   Area.around(areas)
 }
 
 fn curves_by_lane(sites: [Stake]) -> [u32; tile_size] {
+  claim every k in 0..tile_size {
+    result[k] == sites[if k < sites.size { k } else { 0 }].curve
+  }
+
   var lanes = [sites[0].curve; tile_size]
   for k, site in sites { lanes[k] = site.curve }
   lanes
 }
 
 fn area_of(sites: [Stake], all_curves: [Curve]) -> Area {
+  claim is_around(result, sites, all_curves)
+
   (low, high) = corners(sites, site => site.position)
   var harmless_wind = all_curves[sites[0].curve].harmless_wind
   for site in sites {
@@ -194,6 +254,7 @@ inline fn Tile.prefetch(self) {
 
 fn Tile.new(sites: [Stake]) -> Tile {
   require 1 <= sites.size <= tile_size
+  claim result.has(sites)
 
   last = sites[sites.size - 1]
   var tile = Tile {
@@ -228,62 +289,222 @@ pub simd fn Layout.strike(
   require tracks.size <= batch_size, touched.size == slots.size
   claim marks_changes(slots, touched, old slots, old touched)
 
-  var near = [Reach.nothing(); batch_size], reach = [Reach.nothing(); batch_size]
-  var lowest: [[LaneWind; area_count]; batch_size] = [[0; area_count]; batch_size]
-  var highest = copy lowest
-  var by_storm: [TileShares; batch_size] = [[0; tile_size]; batch_size]
-  var by_site: BatchShares = [0; tile_size * batch_size]
+  proved require @is_for(all_curves)
+
+  // A region is struck once, or else no storm can damage any of its sites.
+  claim before Layout.strike_region(r: r) {
+    every Layout.strike_region(r: earlier) returned _ { earlier < r }
+  }
+
+  claim every r in 0..@regions.size {
+    (any Layout.strike_region(r: struck) returned _ { struck == r })
+      or @is_region_spared(r, tracks, all_curves)
+  }
+
+  var near = [Reach.nothing(); batch_size], scratch = Scratch {}
   for d, district in @districts {
     invariant marks_changes(slots, touched, old slots, old touched)
+    invariant every Layout.strike_region(r: earlier) returned _ { earlier < area_count * d }
+    invariant every r in 0..min(area_count * d, @regions.size) {
+      (any Layout.strike_region(r: struck) returned _ { struck == r })
+        or @is_region_spared(r, tracks, all_curves)
+    }
 
     var regions_hit: u16 = 0
     for s, track in tracks {
+      invariant every h in 0..s {
+        @is_near(near[h], d, tracks[h], all_curves) and is_within(near[h], regions_hit)
+      }
+
       near[s] = district.reach(track, wind.all_points(track))
+      prove @is_near(near[s], d, track, all_curves)
       regions_hit |= near[s].hit()
     }
 
-    each_bit(regions_hit, r => {
+    prove every lane in 0..area_count {
+      if area_count * d + lane < @regions.size and not has_bit(regions_hit, lane) {
+        @is_region_spared(area_count * d + lane, tracks, all_curves)
+      }
+    } by {
+      unreached_region_is_spared(self, d, lane, near, tracks, all_curves)
+    }
+
+    var rest = u64(regions_hit)
+    while rest != 0 {
       invariant marks_changes(slots, touched, old slots, old touched)
-
-      region = @regions[area_count * d + r]
-      var tiles_hit: u16 = 0
-      for s, track in tracks {
-        found = region.tile_areas.reach(track, near[s].points[r])
-        for t in 0..area_count {
-          lowest[s][t] = LaneWind(wind.wind_at_least(found.most[t]))
-          highest[s][t] = LaneWind(wind.wind_at_most(found.least[t]))
-        }
-
-        reach[s] = found
-        tiles_hit |= found.hit()
+      invariant rest <= 0xffff
+      invariant every Layout.strike_region(r: earlier) returned _ {
+        earlier < area_count * d + min(rest.trailing_zeros(), area_count)
       }
 
-      each_bit(tiles_hit, t => {
-        invariant marks_changes(slots, touched, old slots, old touched)
+      invariant every r in 0..min(area_count * (d + 1), @regions.size) {
+        (r >= area_count * d and has_bit(rest, r - area_count * d))
+          or (any Layout.strike_region(r: struck) returned _ { struck == r })
+          or @is_region_spared(r, tracks, all_curves)
+      }
 
-        tile = @tiles[region.first_tile + t]
-        if @tiles.get(region.first_tile + t + 1) is some(next) { next.prefetch() }
-        for s, track in tracks {
-          for k in 0..8 { slots.prefetch(tile.accounts[8 * s + k]) }
-          points = reach[s].points[t]
-          if points == 0 {
-            by_storm[s] = [0; tile_size]
-            continue
-          }
-
-          calms = tile.peak_calms(track, points, reach[s].most[t])
-          match region.curves {
-            :shared_curve(c) =>
-              all_curves[c].find_shares(calms, lowest[s][t], highest[s][t], edit by_storm[s])
-            :mixed(lanes) => find_mixed_shares(calms, lanes[t], all_curves, edit by_storm[s])
-          }
-        }
-
-        transpose(by_storm, edit by_site)
-        tile.add_damage(by_site, edit slots, edit touched)
-      })
-    })
+      lane = masks.first_set_bit(rest)
+      rest = masks.clear_first_set_bit(rest)
+      @strike_region(
+        area_count * d + lane,
+        tracks,
+        near,
+        all_curves,
+        edit scratch,
+        edit slots,
+        edit touched,
+      )
+    }
   }
+}
+
+// What each storm of a batch does to the tiles of one region, and then to the sites of one tile.
+type Scratch {
+  reach: [Reach; batch_size] = [Reach.nothing(); batch_size],
+  lowest: [[LaneWind; area_count]; batch_size] = [[0; area_count]; batch_size],
+  highest: [[LaneWind; area_count]; batch_size] = [[0; area_count]; batch_size],
+  by_storm: [TileShares; batch_size] = [[0; tile_size]; batch_size],
+  by_site: BatchShares = [0; tile_size * batch_size],
+}
+
+// `near` is each storm's reach in the region's district.
+inline fn Layout.strike_region(
+  self,
+  r: Size,
+  tracks: [[TrackPoint]],
+  near: [Reach; batch_size],
+  all_curves: [Curve],
+  edit scratch: Scratch,
+  edit slots: [[F64; batch_size]],
+  edit touched: [u8],
+) {
+  require tracks.size <= batch_size, touched.size == slots.size, r < @regions.size
+  proved require @is_for(all_curves)
+  proved require every s, track in tracks { @is_near(near[s], r / area_count, track, all_curves) }
+  claim marks_changes(slots, touched, old slots, old touched)
+
+  // A tile is struck once, or else no storm can damage any of its sites.
+  claim before Layout.strike_tile(r: own, t: t) {
+    own == r and every Layout.strike_tile(t: earlier) returned _ { earlier < t }
+  }
+
+  claim every t in 0..@regions[r].tile_count() {
+    (any Layout.strike_tile(t: struck) returned _ { struck == t })
+      or @is_spared(r, t, tracks, all_curves)
+  }
+
+  region = @regions[r]
+  var tiles_hit: u16 = 0
+  for s, track in tracks {
+    invariant every h in 0..s {
+      @is_reach(scratch.reach[h], r, tracks[h], all_curves)
+        and is_within(scratch.reach[h], tiles_hit)
+    }
+
+    found = region.tile_areas.reach(track, near[s].points[r % area_count])
+    prove @is_reach(found, r, track, all_curves)
+    for t in 0..area_count {
+      scratch.lowest[s][t] = LaneWind(wind.wind_at_least(found.most[t]))
+      scratch.highest[s][t] = LaneWind(wind.wind_at_most(found.least[t]))
+    }
+
+    scratch.reach[s] = found
+    tiles_hit |= found.hit()
+  }
+
+  prove every t in 0..region.tile_count() {
+    if not has_bit(tiles_hit, t) { @is_spared(r, t, tracks, all_curves) }
+  } by {
+    unreached_tile_is_spared(self, r, t, scratch.reach, tracks, all_curves)
+  }
+
+  var rest = u64(tiles_hit)
+  while rest != 0 {
+    invariant marks_changes(slots, touched, old slots, old touched)
+    invariant rest <= 0xffff
+    invariant every s, track in tracks { @is_reach(scratch.reach[s], r, track, all_curves) }
+    invariant every Layout.strike_tile(t: earlier) returned _ { earlier < rest.trailing_zeros() }
+    invariant every t in 0..region.tile_count() {
+      has_bit(rest, t)
+        or (any Layout.strike_tile(t: struck) returned _ { struck == t })
+        or @is_spared(r, t, tracks, all_curves)
+    }
+
+    t = masks.first_set_bit(rest)
+    rest = masks.clear_first_set_bit(rest)
+    @strike_tile(r, t, tracks, all_curves, edit scratch, edit slots, edit touched)
+  }
+}
+
+inline fn Layout.strike_tile(
+  self,
+  r: Size,
+  t: masks.Lane16,
+  tracks: [[TrackPoint]],
+  all_curves: [Curve],
+  edit scratch: Scratch,
+  edit slots: [[F64; batch_size]],
+  edit touched: [u8],
+) {
+  require tracks.size <= batch_size, touched.size == slots.size
+  require r < @regions.size, t < @regions[r].tile_count()
+  proved require @is_for(all_curves)
+  proved require every s, track in tracks { @is_reach(scratch.reach[s], r, track, all_curves) }
+  claim marks_changes(slots, touched, old slots, old touched)
+  claim identical(scratch.reach, old scratch.reach)
+  claim Tile.add_damage.calls.size == 1
+
+  region = @regions[r]
+  tile = @tiles[region.first_tile + t]
+  if @tiles.get(region.first_tile + t + 1) is some(next) { next.prefetch() }
+  for s, track in tracks {
+    for k in 0..8 { slots.prefetch(tile.accounts[8 * s + k]) }
+    (points, most) = (scratch.reach[s].points[t], scratch.reach[s].most[t])
+    if points == 0 {
+      prove every k in 0..tile_size { is_peak_wind(0, track, @target(r, t, k, all_curves)) } by {
+        wind.no_points_do_no_harm(track, @target(r, t, k, all_curves))
+      }
+
+      holds(
+        proof_only(every k in 0..tile_size { is_peak_wind(0, track, @target(r, t, k, all_curves)) })
+      )
+      scratch.by_storm[s] = [0; tile_size]
+      continue
+    }
+
+    // Each site's share is looked up by its peak wind from the whole track.
+    calms = tile.peak_calms(track, points, most)
+    prove every k in 0..tile_size {
+      is_peak_wind(wind.wind_of(calms[k]), track, @target(r, t, k, all_curves))
+    } by {
+      wind.kept_points_give_peak(calms[k], most, points, track, @target(r, t, k, all_curves))
+    }
+
+    holds(
+      proof_only(
+        every k in 0..tile_size {
+          is_peak_wind(wind.wind_of(calms[k]), track, @target(r, t, k, all_curves))
+        }
+      )
+    )
+    match region.curves {
+      :shared_curve(c) => all_curves[c].find_shares(
+        calms,
+        scratch.lowest[s][t],
+        scratch.highest[s][t],
+        edit scratch.by_storm[s],
+      )
+      :mixed(lanes) => find_mixed_shares(calms, lanes[t], all_curves, edit scratch.by_storm[s])
+    }
+  }
+
+  transpose(scratch.by_storm, edit scratch.by_site)
+  tile.add_damage(scratch.by_site, edit slots, edit touched)
+}
+
+// Claims `fact` at the place where it's called.
+inline fn holds(fact: ProofOnly<Bool>) {
+  proved require fact
 }
 
 // Each slot is either marked, or as it was.
@@ -326,6 +547,10 @@ inline fn Tile.add_damage(
 type Rows = [[i32; 16]; batch_size]
 
 inline fn transpose(by_storm: [TileShares; batch_size], edit by_site: BatchShares) {
+  claim every k in 0..tile_size {
+    every s in 0..batch_size { by_site[batch_size * k + s] == by_storm[s][k] }
+  }
+
   for part in 0..tile_size / 16 {
     var rows: Rows = [[0; 16]; batch_size]
     for s in 0..batch_size {
