@@ -3,6 +3,7 @@ part proofs/catalog
 
 import parallel
 import ./names { Index, Names }
+import ./proofs/counting_sort { place_of, start_of }
 import ./wind { TrackPoint }
 
 pub type YearNumber = Int where it >= 1, "must be at least 1"
@@ -100,21 +101,17 @@ pub fn Draft.add(edit self, name: [u8], year: YearNumber, day: Day, points: [Tra
 // No storm may be after `year_count`.
 pub fn Draft.finish(take self, year_count: YearNumber) -> Catalog {
   claim result.year_count == year_count and result.names == old @index.names
+  claim are_tracks_of(result.points, result.track_starts, old @points, old @owners)
   claim are_seasons_of(result.seasons, old @years, old @days, result.names)
 
   Draft { index, years, days, points, owners } = take self
   names = index.into_names()
-
-  var track_starts = List<Size>.filled(years.size + 1, 0)
-  for owner in owners { track_starts[owner + 1] += 1 }
-  for number in 0..years.size { track_starts[number + 1] += track_starts[number] }
-
-  seasons = group_by_year(years, days, names)
+  (points_by_storm, track_starts) = by_owner(points, owners, years.size)
   Catalog {
     year_count,
-    seasons,
+    seasons: group_by_year(years, days, names),
     names,
-    points: by_owner(points, owners, track_starts),
+    points: points_by_storm,
     track_starts,
   }
 }
@@ -172,13 +169,72 @@ fn group_by_year(years: [YearNumber], days: [u16], names: Names) -> List<Season>
   seasons
 }
 
-fn by_owner(take points: List<TrackPoint>, owners: [u32], starts: [Size]) -> List<TrackPoint> {
-  if owners.is_sorted() { return points }
+// Each storm's track has a place of its own for each of its points, and no other places.
+spec fn are_tracks_of(
+  tracks: [TrackPoint],
+  starts: [Size],
+  points: [TrackPoint],
+  owners: [u32],
+) -> Bool {
+  keys = owners.map(owner => Int(owner))
+  (every number, start in starts { start == start_of(number, keys) }) and every i, owner in owners {
+    place = place_of(i, keys)
+    owner + 1 < starts.size
+      and starts[owner] <= place < starts[owner + 1]
+      and identical(tracks.get(place), points.get(i))
+  }
+}
+
+// Returns the points in the order of their owners, and where each owner's start.
+fn by_owner(
+  take points: List<TrackPoint>,
+  owners: [u32],
+  owner_count: Size,
+) -> (List<TrackPoint>, List<Size>) {
+  claim are_tracks_of(result.0, result.1, old points, owners)
+
+  spec keys = owners.map(owner => Int(owner))
+  proof counting_sort.starts_follow(keys)
+  proof counting_sort.places_are_apart(keys)
+
+  var starts = List<Size>.filled(owner_count + 1, 0)
+  for i, owner in owners {
+    invariant starts.size == owner_count + 1 and every h in 0..i { owners[h] < owner_count }
+    invariant every n, count in starts { count == counting_sort.times_in(keys[..i], n - 1) }
+
+    starts[owner + 1] += 1
+  }
+
+  for number in 0..owner_count {
+    invariant starts.size == owner_count + 1
+    invariant every n, start in starts {
+      start == if n <= number { start_of(n, keys) } else { counting_sort.times_in(keys, n - 1) }
+    }
+
+    starts[number + 1] += starts[number]
+  }
+
+  if owners.is_sorted() {
+    prove every i in 0..keys.size { place_of(i, keys) == i } by {
+      counting_sort.sorted_items_stay(keys, i)
+    }
+
+    return (points, starts)
+  }
+
   var sorted = copy points, next = copy starts
   for i, owner in owners {
+    invariant next.size == starts.size and sorted.size == points.size
+    invariant every n, place in next {
+      place == start_of(n, keys) + counting_sort.times_in(keys[..i], n)
+    }
+
+    invariant every h in 0..i { identical(sorted.get(place_of(h, keys)), points.get(h)) }
+
+    prove next[owner] == place_of(i, keys)
     sorted[next[owner]] = points[i]
     next[owner] += 1
   }
 
-  sorted
+  (sorted, starts)
 }

@@ -1,5 +1,6 @@
 // Puts things on the map in an order that keeps neighbors together. Only speed depends on how well
 // it does that.
+import ./proofs/counting_sort { place_of, start_of, times_in }
 import ./wind { Position, corners }
 
 // `item` says which of the caller's things is at `position`.
@@ -11,6 +12,7 @@ const most_bins = 1024
 // 4, 8 or more such groups.
 pub fn group(edit spots: [Spot], group_size: Size) {
   require group_size >= 1
+  claim is_permutation(spots, old spots)
 
   var spare = copy spots[..], bins = List.filled(spots.size, u16(0))
   divide(edit spots, edit spare, edit bins, group_size, has_swapped: false)
@@ -26,6 +28,11 @@ fn divide(
   has_swapped: Bool,
 ) {
   require spare.size == spots.size, bins.size == spots.size, group_size >= 1
+  claim if has_swapped {
+    is_permutation(spare, old spots)
+  } else {
+    is_permutation(spots, old spots)
+  }
 
   if spots.size <= group_size {
     if has_swapped { spare.copy_from(spots) }
@@ -38,7 +45,16 @@ fn divide(
   while part_size * most_parts < spots.size { part_size *= 2 }
 
   sort_roughly(spots, edit spare, edit bins)
-  for start in 0..spots.size by part_size {
+  spec sorted = spare[..]
+  var start = 0
+  while start < spots.size {
+    invariant 0 <= start <= spots.size and identical(spare[start..], sorted[start..])
+    invariant if has_swapped {
+      is_permutation(spare[..start], sorted[..start])
+    } else {
+      is_permutation(spots[..start], sorted[..start])
+    }
+
     end = min(start + part_size, spots.size)
     divide(
       edit spare[start..end],
@@ -47,12 +63,18 @@ fn divide(
       group_size,
       not has_swapped,
     )
+
+    prove identical(sorted[..end], sorted[..start] + sorted[start..end])
+    prove identical(spare[..end], spare[..start] + spare[start..end])
+    prove identical(spots[..end], spots[..start] + spots[start..end])
+    start = end
   }
 }
 
 // A counting sort into equal slices of the longest side of the box around `spots`.
 simd fn sort_roughly(spots: [Spot], edit sorted: [Spot], edit bins: [u16]) {
   require spots.size > 0, sorted.size == spots.size, bins.size == spots.size
+  claim is_permutation(sorted, spots)
 
   (low, high) = corners(spots, spot => spot.position)
   (x, y, z) = (high.x - low.x, high.y - low.y, high.z - low.z)
@@ -65,13 +87,48 @@ simd fn sort_roughly(spots: [Spot], edit sorted: [Spot], edit bins: [u16]) {
     choose_bins(spots, edit bins, bin_count, z, at => at.z - low.z)
   }
 
+  sort_into_bins(spots, edit sorted, bins, bin_count)
+}
+
+inline fn sort_into_bins(spots: [Spot], edit sorted: [Spot], bins: [u16], bin_count: Int) {
+  require sorted.size == spots.size, bins.size == spots.size, 1 <= bin_count <= most_bins
+  proved require every bin in bins { bin < bin_count }
+  claim is_permutation(sorted, spots)
+
+  spec keys = bins.map(bin => Int(bin))
+  proof counting_sort.starts_follow(keys)
+  proof counting_sort.places_are_apart(keys)
+
   var next = [u32(0); most_bins], start: u32 = 0
-  for bin in bins { next[bin] += 1 }
-  for edit count in next[..bin_count] { start += replace(edit count, start) }
   for i, bin in bins {
+    invariant every b in 0..most_bins { next[b] == times_in(keys[..i], b) }
+
+    next[bin] += 1
+  }
+
+  for bin in 0..bin_count {
+    invariant start == start_of(bin, keys)
+    invariant every b in 0..most_bins {
+      next[b] == if b < bin { start_of(b, keys) } else { times_in(keys, b) }
+    }
+
+    start += replace(edit next[bin], start)
+  }
+
+  for i, bin in bins {
+    invariant every b in 0..bin_count { next[b] == start_of(b, keys) + times_in(keys[..i], b) }
+    invariant every h in 0..i { identical(sorted[place_of(h, keys)], spots[h]) }
+
+    prove next[bin] == place_of(i, keys)
     sorted[next[bin]] = spots[i]
     next[bin] += 1
   }
+
+  proof counting_sort.scattering_keeps_items(
+    spots,
+    sorted,
+    range_list(0, keys.size).map(i => place_of(i, keys)),
+  )
 }
 
 inline fn choose_bins(
@@ -82,6 +139,7 @@ inline fn choose_bins(
   along: fn(Position) -> F32,
 ) {
   require bins.size == spots.size, 1 <= bin_count <= most_bins
+  claim every bin in bins { bin < bin_count }
 
   scale = F32(bin_count) / length
   for i, spot in spots {
