@@ -93,7 +93,22 @@ type Region { tile_areas: Areas, first_tile: Size, end_tile: Size, curves: Regio
 inline fn Region.tile_count(self) -> Int { @end_tile - @first_tile }
 
 // District d has the areas of the regions from 16 * d on.
-pub type Layout { tiles: List<Tile>, regions: List<Region>, districts: List<Areas> }
+pub type Layout {
+  tiles: List<Tile>,
+  regions: List<Region>,
+  districts: List<Areas>,
+  sites_by_tile: ProofOnly<List<List<Stake>>> = proof_only([]),
+}
+  claim @tiles.size == @sites_by_tile.size
+    and every t, tile in @tiles { tile.has(@sites_by_tile[t]) }
+
+  // Each tile is in one region, which has its sites' curves.
+  claim @tiles.size == tiles_before(@regions.size, @regions)
+  claim every r, region in @regions {
+    region.first_tile == tiles_before(r, @regions) and region.has_curves_of(@sites_by_tile)
+  }
+
+pub spec fn Layout.stakes(self) -> [Stake] { @sites_by_tile.flat_map(sites => sites) }
 
 // A curve gets tiles of its own if it has at least one in this many sites. Those are much quicker,
 // but a rare curve's would be spread too widely.
@@ -101,9 +116,18 @@ const rarest_own_curve = 32
 
 pub fn Layout.new(sites: [Stake], all_curves: [Curve]) -> Layout {
   claim result.is_for(all_curves)
+  claim is_permutation(result.stakes(), sites)
 
   var counts = List.filled(all_curves.size, 0)
-  for site in sites { counts[site.curve] += 1 }
+  for i, site in sites {
+    invariant counts.size == all_curves.size
+      and every passed in sites[..i] { passed.curve < counts.size }
+    invariant every c, count in counts {
+      count >= 0 and (count > 0 or every passed in sites[..i] { passed.curve != c })
+    }
+
+    counts[site.curve] += 1
+  }
 
   // There's a group for each curve, and a last one for the sites of rare curves.
   is_common = counts.map(count => count > 0 and count * rarest_own_curve >= sites.size)
@@ -112,6 +136,10 @@ pub fn Layout.new(sites: [Stake], all_curves: [Curve]) -> Layout {
   var spots = List<Spot>(), own = List<Stake>()
   for curve in 0..all_curves.size + 1 {
     invariant layout.has_areas(areas, all_curves)
+    invariant every stake: Stake {
+      layout.stakes().count_of(stake)
+        == if group_of(stake, is_common) < curve { sites.count_of(stake) } else { 0 }
+    }
 
     if curve < all_curves.size and not is_common[curve] { continue }
     is_member = List.filled_by(counts.size, c => if curve < counts.size {
@@ -121,13 +149,31 @@ pub fn Layout.new(sites: [Stake], all_curves: [Curve]) -> Layout {
     })
 
     find_spots(sites, is_member, counts, edit spots)
+    spec ungrouped = spots[..]
     neighbors.group(edit spots, tile_size)
-    for region in spots.chunks(area_count * tile_size) {
-      invariant layout.has_areas(areas, all_curves)
+    prove every stake: Stake {
+      times_at(spots, stake, sites) == times_at(ungrouped, stake, sites)
+    }
 
-      own.clear()
-      for spot in region { own.push(sites[spot.item]) }
+    prove every stake: Stake {
+      times_at(spots, stake, sites)
+        == if group_of(stake, is_common) == curve { sites.count_of(stake) } else { 0 }
+    }
+
+    spec earlier = layout.stakes()
+    var start = 0
+    while start < spots.size {
+      invariant layout.has_areas(areas, all_curves) and 0 <= start <= spots.size
+      invariant every stake: Stake {
+        layout.stakes().count_of(stake)
+          == earlier.count_of(stake) + times_at(spots[..start], stake, sites)
+      }
+
+      end = min(start + area_count * tile_size, spots.size)
+      gather(sites, spots[start..end], edit own)
       areas.push(layout.add_region(own, all_curves))
+      prove identical(spots[..end], spots[..start] + spots[start..end])
+      start = end
     }
   }
 
@@ -150,8 +196,18 @@ pub fn Layout.new(sites: [Stake], all_curves: [Curve]) -> Layout {
 
 // Sets `spots` to the sites whose curves are chosen. `counts` says how many each curve has.
 fn find_spots(sites: [Stake], is_chosen: [Bool], counts: [Int], edit spots: List<Spot>) {
+  proved require every count in counts { count >= 0 }
+  proved require every site in sites { (counts.get(site.curve) else 0) > 0 }
+  claim every stake: Stake {
+    times_at(spots, stake, sites)
+      == if is_chosen.get(stake.curve) == true { sites.count_of(stake) } else { 0 }
+  }
+
   var total = 0, found = 0
   for curve, count in counts {
+    invariant total >= 0
+      and (total > 0 or every c in 0..curve { counts[c] == 0 or is_chosen.get(c) == false })
+
     total += if is_chosen[curve] { count } else { 0 }
   }
 
@@ -162,11 +218,31 @@ fn find_spots(sites: [Stake], is_chosen: [Bool], counts: [Int], edit spots: List
   spots.reserve_exact(total + total / 8 + 1)
   spots.grow_to(total + 1, Spot { position: sites[0].position, item: 0 })
   for i, site in sites {
+    invariant 0 <= found <= spots.size
+    invariant every stake: Stake {
+      times_at(spots[..found], stake, sites)
+        == if is_chosen.get(stake.curve) == true { sites[..i].count_of(stake) } else { 0 }
+    }
+
     spots[found] = Spot { position: site.position, item: u32(i) }
     found += Int(is_chosen[site.curve])
   }
 
   spots.truncate(found)
+}
+
+// Sets `found` to the sites of `spots`.
+fn gather(sites: [Stake], spots: [Spot], edit found: List<Stake>) {
+  claim found.size == spots.size
+    and every stake: Stake { found.count_of(stake) == times_at(spots, stake, sites) }
+
+  found.clear()
+  for i, spot in spots {
+    invariant found.size == i
+      and every stake: Stake { found.count_of(stake) == times_at(spots[..i], stake, sites) }
+
+    found.push(sites[spot.item])
+  }
 }
 
 fn Layout.add_region(edit self, sites: [Stake], all_curves: [Curve]) -> Area {
@@ -175,6 +251,7 @@ fn Layout.add_region(edit self, sites: [Stake], all_curves: [Curve]) -> Area {
     and identical(@regions[..@regions.size - 1], old @regions)
   claim @tiles.size >= (old @tiles).size and identical(@tiles[..(old @tiles).size], old @tiles)
   claim @regions[@regions.size - 1].is_inside(result, @tiles, all_curves)
+  claim identical(@stakes(), (old self).stakes() + sites)
 
   groups = List.filled_by(sites.size.ceil_div(tile_size), t => sites.chunk_up_to(t, tile_size))
   prove every group in groups { 1 <= group.size <= tile_size }
@@ -207,6 +284,8 @@ fn Layout.add_region(edit self, sites: [Stake], all_curves: [Curve]) -> Area {
     tile_is_inside(area, @tiles[first_tile + t], k, region_curves, t, groups[t], all_curves)
   }
 
+  proof groups_join_up(groups, sites, groups.size)
+  @sites_by_tile = proof_only(@sites_by_tile + groups.map(group => copy group))
   @regions.push(Region {
     tile_areas: Areas.new(areas),
     first_tile,

@@ -153,13 +153,15 @@ proof fn unreached_tile_is_spared(
   }
 }
 
-// Lane k has site k, and the spare lanes stand where the last site does.
+// Lane k has site k, and the spare lanes are the last site with no value.
 spec fn Tile.has(self, sites: [Stake]) -> Bool {
   1 <= sites.size <= tile_size and every k in 0..tile_size {
     site = sites[min(k, sites.size - 1)]
     identical(@x[k], site.position.x)
       and identical(@y[k], site.position.y)
       and identical(@z[k], site.position.z)
+      and @accounts[k] == site.account
+      and identical(@millions[k], if k < sites.size { site.millions() } else { 0.0 })
   }
 }
 
@@ -197,4 +199,38 @@ proof fn tile_is_inside(
   require tile.has(sites), is_around(area, sites, all_curves)
   require curve_at(curves, t, k) == sites[if k < sites.size { k } else { 0 }].curve
   claim area.covers(target_of(tile, k, curves, t, all_curves))
+}
+
+spec fn tiles_before(r: Int, regions: [Region]) -> Int { regions.get(r - 1)?.end_tile else 0 }
+
+spec fn Region.has_curves_of(self, sites_by_tile: [List<Stake>]) -> Bool {
+  @first_tile <= @end_tile <= sites_by_tile.size and every t in 0..@tile_count() {
+    sites = sites_by_tile[@first_tile + t]
+    every k in 0..min(sites.size, tile_size) { curve_at(@curves, t, k) == sites[k].curve }
+  }
+}
+
+// The pass of `Layout.new` that lays `stake` out.
+spec fn group_of(stake: Stake, is_common: [Bool]) -> Int {
+  if is_common.get(stake.curve) == true { stake.curve } else { is_common.size }
+}
+
+// How many of `spots` stand for `stake`.
+spec fn times_at(spots: [Spot], stake: Stake, sites: [Stake]) -> Int {
+  spots.count(spot => spot.item < sites.size and identical(sites[spot.item], stake))
+}
+
+proof fn groups_join_up(groups: [[Stake]], sites: [Stake], count: Int) {
+  require 0 <= count <= groups.size, tile_size * (groups.size - 1) < sites.size
+  require every t, group in groups {
+    identical(group, sites[tile_size * t..min(tile_size * (t + 1), sites.size)])
+  }
+
+  claim identical(
+    groups[..count].flat_map(group => group),
+    sites[..min(tile_size * count, sites.size)],
+  )
+  decreases count
+
+  if count > 0 { groups_join_up(groups, sites, count - 1) }
 }
