@@ -35,41 +35,129 @@ pub fn Block.new(
   take sites: List<Stake>,
   all_curves: [Curve],
 ) -> Block {
-  require policies.size <= most_accounts
-  claim result.is_for(all_curves)
+  require policies.size <= most_accounts, sites.all(site => site.account < policies.size)
+  claim result.is_for(all_curves) and result.policies == old policies
+  claim is_permutation(result.stakes(), old sites)
+
+  // The floats in a slot stay exact, and no account is in two places, to get its policy twice.
+  claim every slot: u32 { worth_in(slot, result.layout.stakes()) <= slot_capacity }
+  claim are_apart(result.giants, result.layout.stakes())
 
   var giants = List<Giant>(), slot_count: Size = policies.size
   if sites.sum(site => site.value()) > slot_capacity {
     sites.sort_by_int(site => site.account)
-    var start = 0
-    for (size, value) in sites
-        .chunks_by(site => site.account)
-        .map(own => (own.size, own.sum(site => site.value()))) {
-      invariant every slot in policies.size..slot_count {
-        any giant in giants { giant.first_slot <= slot < giant.end_slot }
-      }
-
-      if value > slot_capacity {
-        giants.push(spread_over_slots(edit sites[start..start + size], edit slot_count))
-      }
-
-      start += size
-    }
+    giants = find_giants(edit sites, edit slot_count)
+  } else {
+    prove every slot: u32 { worth_in(slot, sites) <= slot_capacity }
+    prove identical(by_account(sites, policies.size, giants), sites)
   }
 
-  Block { policies, giants, slot_count, layout: Layout.new(sites, all_curves) }
+  spec placed = sites[..]
+  layout = Layout.new(sites, all_curves)
+  proof permutation_map(layout.stakes(), placed, site => with_account(site, policies.size, giants))
+  prove every slot: u32 { worth_in(slot, layout.stakes()) == worth_in(slot, placed) }
+  Block { policies, giants, slot_count, layout }
 }
+
+// Its sites, each with the number of its account in place of its slot.
+pub spec fn Block.stakes(self) -> [Stake] { by_account(@layout.stakes(), @policies.size, @giants) }
 
 pub spec fn Block.is_for(self, all_curves: [Curve]) -> Bool { @layout.is_for(all_curves) }
 
+// `sites` are in the order of their accounts, of which there are `slot_count` at first.
+fn find_giants(edit sites: [Stake], edit slot_count: Size) -> List<Giant> {
+  proved require every site in sites { site.account < slot_count }
+  proved require every j in 0..sites.size {
+    every i in 0..j { sites[i].account <= sites[j].account }
+  }
+
+  claim fill_slots(result, old slot_count, slot_count)
+  claim identical(by_account(sites, old slot_count, result), old sites)
+  claim every slot: u32 { worth_in(slot, sites) <= slot_capacity }
+  claim are_apart(result, sites)
+
+  var giants = List<Giant>(), start = 0
+  while start < sites.size {
+    invariant 0 <= start <= sites.size and identical(sites[start..], (old sites)[start..])
+    invariant fill_slots(giants, old slot_count, slot_count)
+    invariant every i in 0..start {
+      sites[i].account < slot_count
+        and identical(with_account(sites[i], old slot_count, giants), (old sites)[i])
+    }
+
+    invariant every slot: u32 { worth_in(slot, sites[..start]) <= slot_capacity }
+    invariant are_apart(giants, sites[..start])
+    invariant every j in start..sites.size {
+      (every i in 0..start { (old sites)[i].account < sites[j].account })
+        and every giant in giants { giant.account < sites[j].account }
+    }
+
+    account = sites[start].account
+    end = start
+      + (sites[start..].find_where(site => site.account != account) else (sites.size - start))
+    spec (done, first_slot, earlier) = (sites[..start], slot_count, giants[..])
+    prove every site in sites[start..end] { site.account == account }
+    prove every site in done { site.account != account and site.account < first_slot }
+    if sites[start..end].sum(site => site.value()) > slot_capacity {
+      giants.push(spread_over_slots(edit sites[start..end], edit slot_count))
+      prove every i in 0..start {
+        identical(
+          with_account(sites[i], old slot_count, giants),
+          with_account(sites[i], old slot_count, earlier),
+        )
+      }
+
+      prove every i in start..end {
+        identical(with_account(sites[i], old slot_count, giants), (old sites)[i])
+      }
+    }
+
+    prove identical(sites[..end], done + sites[start..end])
+    prove every slot: u32 { worth_in(slot, sites[start..end]) <= slot_capacity }
+    prove every slot: u32 { worth_in(slot, sites[..end]) <= slot_capacity } by {
+      slots_stay_apart(slot, done, sites[start..end])
+    }
+
+    start = end
+  }
+
+  giants
+}
+
 // Gives one account's sites new slots, in place of its number.
 fn spread_over_slots(edit sites: [Stake], edit slot_count: Size) -> Giant {
+  claim result
+    == Giant { account: (old sites)[0].account, first_slot: old slot_count, end_slot: slot_count }
+  claim old slot_count <= slot_count
+  claim every i, site in sites {
+    old slot_count <= site.account < slot_count
+      and identical(site.in_account((old sites)[i].account), (old sites)[i])
+  }
+
+  claim every slot: u32 { worth_in(slot, sites) <= slot_capacity }
+
   (account, first_slot) = (sites[0].account, slot_count)
   var room = -1
-  for edit site in sites {
-    if site.value() > room { (slot_count, room) = (slot_count + 1, slot_capacity) }
-    room -= site.value()
-    site.account = u32(slot_count - 1)
+  for i in 0..sites.size {
+    invariant first_slot <= slot_count and identical(sites[i..], (old sites)[i..])
+    invariant every h in 0..i {
+      first_slot <= sites[h].account < slot_count
+        and identical(sites[h].in_account((old sites)[h].account), (old sites)[h])
+    }
+
+    invariant every slot: u32 {
+      worth_in(slot, sites[..i]) <= slot_capacity
+        and (slot < slot_count or worth_in(slot, sites[..i]) == 0)
+    }
+
+    invariant room < 0
+      or (first_slot < slot_count and worth_in(slot_count - 1, sites[..i]) + room <= slot_capacity)
+
+    spec done = sites[..i]
+    if sites[i].value() > room { (slot_count, room) = (slot_count + 1, slot_capacity) }
+    room -= sites[i].value()
+    sites[i].account = u32(slot_count - 1)
+    prove identical(sites[..i + 1], done + [sites[i]])
   }
 
   Giant { account, first_slot, end_slot: slot_count }

@@ -46,18 +46,65 @@ pub fn Intake.add(edit self, sites: [Site]) {
 
 // Empties `intake` a block at a time, so that the sites are never all in memory twice.
 pub fn Book.new(policies: [Policy], edit intake: Intake, all_curves: [Curve]) -> Book {
-  claim result.is_for(all_curves)
+  claim result.is_for(all_curves) and result.block_size == old intake.block_size
+
+  // Each block has its own accounts' policies, and each of their sites once.
+  claim result.blocks.size == (old intake.by_block).size
+  claim every b, one in result.blocks {
+    one.policies == own_policies(b, result.block_size, policies)
+      and is_permutation(one.stakes(), (old intake.by_block)[b].flat_map(chunk => chunk))
+  }
 
   block_size = intake.block_size
-  bounds = List.filled_by(intake.by_block.size + 1, b => b)
-  blocks = parallel.map_parts(edit intake.by_block, bounds, (b, edit sites) => {
-    var own = List<Stake>()
-    own.reserve_exact(sites[0].size * chunk_size)
-    for chunk in take sites[0].take() { own.extend(chunk) }
-    Block.new(copy policies.chunk_up_to(b, block_size), own, all_curves)
+  var work = List<Pending>()
+  for b in 0..intake.by_block.size {
+    invariant work.size == b and identical(intake.by_block[b..], (old intake.by_block)[b..])
+    invariant every done in 0..b { identical(work[done].chunks, (old intake.by_block)[done]) }
+
+    work.push(Pending { chunks: intake.by_block[b].take() })
+  }
+
+  spec given = work[..]
+  work.parallel_each((b, edit one) => {
+    invariant every later in b..work.size { identical(work[later], given[later]) }
+    invariant every done in 0..b {
+      work[done].block is some(made)
+        and made.is_for(all_curves)
+        and made.policies == own_policies(done, block_size, policies)
+        and is_permutation(made.stakes(), given[done].chunks.flat_map(chunk => chunk))
+    }
+
+    one.block =
+      Block.new(copy policies.chunk_up_to(b, block_size), joined(one.chunks.take()), all_curves)
   })
 
+  spec finished = work[..]
+  var blocks = List<Block>()
+  for b, one in take work {
+    invariant blocks.size == b and every done in 0..b {
+      finished[done].block is some(made) and identical(blocks[done], made)
+    }
+
+    blocks.push(take one.block else panic("each block was made"))
+  }
+
   Book { block_size, blocks }
+}
+
+spec fn own_policies(b: Int, block_size: Size, policies: [Policy]) -> [Policy] {
+  policies[min(max(b, 0) * block_size, policies.size)..].first_items(block_size)
+}
+
+// A block's sites, and then the block that's made from them.
+data Pending { chunks: List<List<Stake>>, block: Block? = none }
+
+fn joined(take chunks: List<List<Stake>>) -> List<Stake> {
+  claim identical(result, (old chunks).flat_map(chunk => chunk))
+
+  var sites = List<Stake>()
+  sites.reserve_exact(chunks.size * chunk_size)
+  for chunk in take chunks { sites.extend(chunk) }
+  sites
 }
 
 // Its sites were laid out for these curves, so the winds that it rules out are harmless to them.

@@ -48,6 +48,9 @@ pub type Stake {
   pub readonly curve: u32,
 }
   claim @position.is_on_earth()
+  claim @worth <= max_inexact_value or in_millions <= @worth <= in_millions + max_whole_millions
+
+pub spec fn Stake.in_account(self, account: u32) -> Stake { Stake { ..self, account } }
 
 const in_millions: u32 = 1 << 31
 
