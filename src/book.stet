@@ -2,9 +2,9 @@
 import parallel
 import ./block { Block, Sums, Tally }
 import ./contracts { Gross, Policy }
-import ./curves { Curve }
+import ./curves { Curve, Millionths, damage_of }
 import ./tiles { Site, Stake, batch_size }
-import ./wind { TrackPoint }
+import ./wind { Position, TrackPoint }
 
 // Block b has the accounts from b * block_size on.
 pub type Book { block_size: Size, blocks: List<Block> }
@@ -29,19 +29,99 @@ pub fn Intake.new(account_count: Size, block_size: Size = block.most_accounts) -
 }
 
 pub fn Intake.add(edit self, sites: [Site]) {
-  @site_count += sites.size
-  for site in sites {
-    b = site.account / u32(@block_size)
-    edit own = @by_block[b]
-    Site { ..site, account: site.account - b * u32(@block_size) }.split(stake => {
-      if own.is_empty() or own[own.size - 1].size == chunk_size {
-        own.push([])
-        own[own.size - 1].reserve_exact(chunk_size)
-      }
+  claim @block_size == old @block_size and @by_block.size == (old @by_block).size
 
-      own[own.size - 1].push(stake)
-    })
+  // Each block gains its own accounts' sites, in parts that suffer the same damage as they would.
+  claim every b, chunks in @by_block {
+    every blow: Blow {
+      blow.damage_in(chunks)
+        == blow.damage_in((old @by_block)[b]) + blow.damage_among(sites, b, @block_size)
+    }
   }
+
+  @site_count += sites.size
+  for i, site in sites {
+    invariant @by_block.size == (old @by_block).size
+    invariant every b, chunks in @by_block {
+      every blow: Blow {
+        blow.damage_in(chunks)
+          == blow.damage_in((old @by_block)[b]) + blow.damage_among(sites[..i], b, @block_size)
+      }
+    }
+
+    b = site.account / u32(@block_size)
+    add_site(edit @by_block[b], Site { ..site, account: site.account - b * u32(@block_size) })
+  }
+}
+
+inline fn add_site(edit chunks: List<List<Stake>>, site: Site) {
+  claim every blow: Blow {
+    blow.damage_in(chunks)
+      == blow.damage_in(old chunks)
+        + blow.damage_to(site.position, site.account, site.curve, site.value)
+  }
+
+  if site.whole() is some(stake) { return add_stake(edit chunks, stake) }
+  parts = site.parts()
+  for i, part in parts {
+    invariant every blow: Blow {
+      blow.damage_in(chunks)
+        == blow.damage_in(old chunks)
+          + if blow.hits(site.position, site.account, site.curve) {
+            parts[..i].sum(stake => damage_of(stake.value(), blow.share))
+          } else {
+            0
+          }
+    }
+
+    add_stake(edit chunks, part)
+  }
+}
+
+inline fn add_stake(edit chunks: List<List<Stake>>, stake: Stake) {
+  claim every blow: Blow {
+    blow.damage_in(chunks)
+      == blow.damage_in(old chunks)
+        + blow.damage_to(stake.position, stake.account, stake.curve, stake.value())
+  }
+
+  if chunks.is_empty() or chunks[chunks.size - 1].size == chunk_size {
+    chunks.push([])
+    chunks[chunks.size - 1].reserve_exact(chunk_size)
+  }
+
+  chunks[chunks.size - 1].push(stake)
+}
+
+// For claims. It destroys a share of the sites with one place, account and curve, and no others.
+data Blow { position: Position, account: u32, curve: u32, share: Millionths }
+
+spec fn Blow.hits(self, position: Position, account: Int, curve: u32) -> Bool {
+  identical(position, @position) and account == @account and curve == @curve
+}
+
+spec fn Blow.damage_to(self, position: Position, account: Int, curve: u32, value: Int) -> Int {
+  if @hits(position, account, curve) { damage_of(value, @share) } else { 0 }
+}
+
+spec fn Blow.damage_in(self, chunks: [List<Stake>]) -> Int {
+  chunks.sum(
+    chunk => chunk.sum(
+      stake => @damage_to(stake.position, stake.account, stake.curve, stake.value())
+    )
+  )
+}
+
+// Accounts are numbered from the start of block `b`.
+spec fn Blow.damage_among(self, sites: [Site], b: Int, block_size: Size) -> Int {
+  sites.sum(site => {
+    account = site.account - b * block_size
+    if 0 <= account < block_size {
+      @damage_to(site.position, account, site.curve, site.value)
+    } else {
+      0
+    }
+  })
 }
 
 // Empties `intake` a block at a time, so that the sites are never all in memory twice.

@@ -50,11 +50,17 @@ fn share_between(low: Point, high: Point, wind: Int) -> Millionths {
 // the vector code in tiles.stet to.
 pub fn Curve.damage(self, value: Amount, wind: Wind) -> Amount {
   claim result <= value
-  claim result == (value * @shares[wind] + million / 2) / million
+  claim result == damage_of(value, @shares[wind])
 
   // The value is taken in two parts, so that neither product needs more than 64 bits.
   share = Int(@shares[wind])
   value / million * share + (value % million * share + million / 2) / million
+}
+
+pub spec fn damage_of(value: Int, share: Millionths) -> Int {
+  claim if value >= 0 { 0 <= result <= value }
+
+  (value * share + million / 2) / million
 }
 
 // A curve that's nowhere below any of `all`.

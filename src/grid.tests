@@ -5,9 +5,7 @@ test "every site is counted once, inside a cell of its curve" {
   var rng = random.new(each(0..3)), parts = List.filled(each(1, 5), List<Stake>())
   for i in 0..3000 {
     position = Position.at(170.0 * rng.float() - 85.0, 360.0 * rng.float())
-    Site { position, value: 7, account: 0, curve: u32(i % 3) }.split(stake => {
-      parts[i % parts.size].push(stake)
-    })
+    parts[i % parts.size].append(Site { position, value: 7, account: 0, curve: u32(i % 3) }.parts())
   }
 
   grid = Grid.new(parts.map(part => part[..]), 3)

@@ -3,7 +3,7 @@ part proofs/tiles
 
 import masks
 import parallel
-import ./curves { Curve, Roof }
+import ./curves { Curve, Millionths, Roof, damage_of }
 import ./money { Amount }
 import ./neighbors { Spot }
 import ./wind {
@@ -54,25 +54,59 @@ pub spec fn Stake.in_account(self, account: u32) -> Stake { Stake { ..self, acco
 
 const in_millions: u32 = 1 << 31
 
-// Passes the site to `add`, in several parts if it's very valuable. All of them but one are whole
-// millions, whose damage needs no rounding, so the parts' damage adds up to the site's.
-pub inline fn Site.split(self, add: fn(Stake)) {
+// The site as one stake, unless it's too valuable for that.
+pub inline fn Site.whole(self) -> Stake? {
   require @position.is_on_earth()
+  claim if result is some(stake) { stake.is_part_of(self) and stake.value() == @value }
 
-  var rest = @value
+  if @value > max_inexact_value { return none }
+  Stake { position: @position, worth: u32(@value), account: @account, curve: @curve }
+}
+
+// All of the parts but one are whole millions, whose damage needs no rounding.
+pub fn Site.parts(self) -> List<Stake> {
+  require @position.is_on_earth()
+  claim every stake in result { stake.is_part_of(self) }
+  claim result.sum(stake => stake.value()) == @value
+  claim every share: Millionths {
+    result.sum(stake => damage_of(stake.value(), share)) == damage_of(@value, share)
+  }
+
+  var stakes = List<Stake>(), rest = @value
   while rest > max_inexact_value {
+    invariant every stake in stakes { stake.is_part_of(self) }
+    invariant stakes.sum(stake => stake.value()) + rest == @value
+    invariant every share: Millionths {
+      stakes.sum(stake => damage_of(stake.value(), share)) + damage_of(rest, share)
+        == damage_of(@value, share)
+    }
+
     millions = min(rest / million, max_whole_millions)
-    add(Stake {
+    part = Stake {
       position: @position,
-      worth: u32(millions) | in_millions,
+      worth: in_millions + u32(millions),
       account: @account,
       curve: @curve,
-    })
+    }
 
+    prove part.value() == millions * million
+    prove every share: Millionths {
+      damage_of(part.value(), share) + damage_of(rest - part.value(), share)
+        == damage_of(rest, share)
+    } by {
+      millions_need_no_rounding(millions, rest - part.value(), share)
+    }
+
+    stakes.push(part)
     rest -= millions * million
   }
 
-  add(Stake { position: @position, worth: u32(rest), account: @account, curve: @curve })
+  stakes.push(Stake { position: @position, worth: u32(rest), account: @account, curve: @curve })
+  stakes
+}
+
+pub spec fn Stake.is_part_of(self, site: Site) -> Bool {
+  identical(@position, site.position) and @account == site.account and @curve == site.curve
 }
 
 pub inline fn Stake.value(self) -> Amount {
@@ -83,6 +117,15 @@ pub inline fn Stake.value(self) -> Amount {
 // makes a damage that ends in a half round up. That adds under a millionth of a unit, so it changes
 // no other rounding.
 inline fn Stake.millions(self) -> F64 {
+  // Times any share, it's within rounding of the plain rule's damage, and doesn't round to more
+  // than the stake is worth.
+  claim every share: Millionths {
+    result.mul_add(F64(share), -F64(damage_of(@value(), share))).abs() <= 0.50001
+  }
+
+  claim every share: Millionths { result.mul_add(F64(share), -F64(@value())) < 0.5 }
+  claim result >= 0.0 and (result > 0.0) == (@value() > 0)
+
   if @worth >= in_millions { return F64(@worth - in_millions) }
   F64(@worth) / 1e6 * (1.0 + F64.epsilon())
 }

@@ -234,3 +234,9 @@ proof fn groups_join_up(groups: [[Stake]], sites: [Stake], count: Int) {
 
   if count > 0 { groups_join_up(groups, sites, count - 1) }
 }
+
+proof fn millions_need_no_rounding(millions: Int, rest: Int, share: Millionths) {
+  require millions >= 0, rest >= 0
+  claim damage_of(millions * million, share) + damage_of(rest, share)
+    == damage_of(millions * million + rest, share)
+}
