@@ -116,7 +116,7 @@ pub inline fn Stake.value(self) -> Amount {
 // A whole number of millions is exact. Any other value is raised by up to 2^-51 of itself, which
 // makes a damage that ends in a half round up. That adds under a millionth of a unit, so it changes
 // no other rounding.
-inline fn Stake.millions(self) -> F64 {
+pub inline fn Stake.millions(self) -> F64 {
   // Times any share, it's within rounding of the plain rule's damage, and doesn't round to more
   // than the stake is worth.
   claim every share: Millionths {
