@@ -17,6 +17,8 @@ pub fn Policy.payment(self, damage: Amount) -> Amount {
 // One storm's cost to some accounts, before reinsurance.
 pub data Gross { damage: Amount, insured: Amount } where insured <= damage
 
+pub fn Gross.zero() -> Gross { Gross { damage: 0, insured: 0 } }
+
 pub fn Gross.plus(self, other: Gross) -> Gross {
   claim result.damage == @damage + other.damage and result.insured == @insured + other.insured
 

@@ -6,8 +6,10 @@
 // exactly.
 import parallel
 import ./catalog { Catalog }
+import ./contracts { Gross }
+import ./division { Bill, Division }
 import ./ledger { Run }
-import ./money { Amount, Loss, Total, share_of }
+import ./money { Amount, Loss, Total }
 import ./portfolio { Portfolio }
 import ./ranking { Measure, Ranking }
 import ./wind { TrackPoint }
@@ -20,8 +22,13 @@ pub data Drivers { top: List<Driver>, others: Loss }
 // Longer spans take less memory, but more time for each finalist.
 pub const usual_span_size = 512
 
-// A storm that did damage. `paid_before` is as in `Run`.
-data Event { track: [TrackPoint], loss: Loss, paid_before: [Amount] }
+// A storm that did damage. `before_spans` is as in `Run`.
+data Event { track: [TrackPoint], loss: Loss, before_spans: [Gross] }
+
+fn Event.bill(self) -> Bill {
+  whole = Gross { damage: Amount(@loss.damage), insured: Amount(@loss.insurer + @loss.reinsurer) }
+  Bill { whole, recovered: Amount(@loss.reinsurer), before_spans: @before_spans }
+}
 
 // The storms of a rarity's worst years, by whether the layers paid anything for them.
 pub type Tail { measure: Measure, span_size: Size, recovered: List<Event>, retained: List<Event> }
@@ -38,7 +45,7 @@ pub fn Tail.new(
     run = runs[ranked.index]
     for s, storm in catalog.season_of(ranked.number).storms {
       loss = run.year.entries[s].loss
-      event = Event { track: catalog.track(storm), loss, paid_before: run.paid_before[s] }
+      event = Event { track: catalog.track(storm), loss, before_spans: run.before_spans[s] }
       if loss.reinsurer > 0 {
         tail.recovered.push(event)
       } else if loss.damage > 0 {
@@ -136,13 +143,57 @@ fn Tail.estimates(self, events: [Event], portfolio: Portfolio, accounts: [Size])
   @losses(events, portfolio, accounts, is_exact: false).map(loss => @measure.of(loss))
 }
 
-// A run of accounts in one span. It's either the one that's `wanted` at that position, or some that
-// only count toward the running total.
-data Group { span: Size, wanted: Size? }
+// A run of accounts in the span at `position` in its roster's. It's either the one that's `wanted`
+// at that position, or some that only count toward the running total.
+data Group { position: Size, wanted: Size? }
 
-// The losses of `accounts`, which are in rising order. The layers' payments for a storm are put
-// down to its accounts by a running total of what their policies paid. Unless `is_exact`, that
-// total leaves out the other accounts, so a share may round the other way.
+// The accounts to run, in groups. Group g ends at `ends[g]` in `members`. All the accounts of
+// `spans` are members.
+data Roster {
+  members: List<Size> = [],
+  groups: List<Group> = [],
+  ends: List<Size> = [],
+  spans: List<Size> = [],
+}
+
+// Just `accounts`.
+fn Roster.of(accounts: [Size]) -> Roster {
+  var roster = Roster {}
+  for i, account in accounts { roster.add(account, account + 1, i) }
+  roster
+}
+
+// `accounts`, which are in rising order, and all the others in their spans.
+fn Roster.of_spans(accounts: [Size], span_size: Size, account_count: Size) -> Roster {
+  var roster = Roster {}, next = 0
+  for i, account in accounts {
+    span = account / span_size
+    if roster.spans.last() != span {
+      roster.spans.push(span)
+      next = span * span_size
+    }
+
+    span_end = min((span + 1) * span_size, account_count)
+    roster.add(next, account, none)
+    roster.add(account, account + 1, i)
+    next = min(accounts.get(i + 1) else span_end, span_end)
+    roster.add(account + 1, next, none)
+  }
+
+  roster
+}
+
+// Adds the accounts from `start` up to `end` as a group, if there are any.
+fn Roster.add(edit self, start: Size, end: Size, wanted: Size?) {
+  if start == end { return }
+  for account in start..end { @members.push(account) }
+  @groups.push(Group { position: max(@spans.size - 1, 0), wanted })
+  @ends.push(@members.size)
+}
+
+// The losses of `accounts`, which are in rising order. If `is_exact`, their whole spans are run,
+// and have to add up to what they came to when the portfolio was. If not, a share of the layers'
+// payments may be a unit short.
 fn Tail.losses(
   self,
   events: [Event],
@@ -153,22 +204,13 @@ fn Tail.losses(
   nothing = List.filled(accounts.size, Loss.zero())
   if accounts.is_empty() or events.is_empty() { return nothing }
 
-  var members = List<Size>(), groups = List<Group>(), ends = List<Size>()
-  for i, account in accounts {
-    span = account / @span_size
-    start = max(span * @span_size, if i == 0 { 0 } else { accounts[i - 1] + 1 })
-    if is_exact and start < account {
-      for earlier in start..account { members.push(earlier) }
-      groups.push(Group { span, wanted: none })
-      ends.push(members.size)
-    }
-
-    members.push(account)
-    groups.push(Group { span, wanted: i })
-    ends.push(members.size)
+  roster = if is_exact {
+    Roster.of_spans(accounts, @span_size, portfolio.account_names.size())
+  } else {
+    Roster.of(accounts)
   }
 
-  book = portfolio.book.select(members, portfolio.curves)
+  book = portfolio.book.select(roster.members, portfolio.curves)
   tracks = events.map(event => event.track)
   jobs = portfolio.plan(tracks)
 
@@ -178,24 +220,20 @@ fn Tail.losses(
     (200_000 / accounts.size).clamp(4, 32),
     nothing,
     (edit losses, j) => {
-      var spans = List.filled(jobs[j].size, -1), paid = List<Amount>.filled(jobs[j].size, 0)
-      book.run(tracks, jobs[j], ends, portfolio.curves, (s, g, gross) => {
-        (event, group) = (events[jobs[j][s]], groups[g])
-        var recovered: Amount = 0
-        if event.loss.reinsurer > 0 {
-          if spans[s] != group.span {
-            (spans[s], paid[s]) = (group.span, event.paid_before[group.span])
-          }
-
-          whole = Amount(event.loss.insurer + event.loss.reinsurer)
-          recovered = share_of(Amount(event.loss.reinsurer), paid[s], gross.insured, whole)
-          paid[s] += gross.insured
+      bills = jobs[j].map(e => events[e].bill())
+      var divisions = bills.map(bill => Division.new(bill, roster.spans))
+      book.run(tracks, jobs[j], roster.ends, portfolio.curves, (s, g, gross) => {
+        group = roster.groups[g]
+        loss = if is_exact {
+          divisions[s].next(group.position, gross)
+        } else {
+          bills[s].rough_loss(gross)
         }
 
-        if group.wanted is some(i) {
-          losses[i].add(Loss.divide(gross.damage, gross.insured, recovered))
-        }
+        if group.wanted is some(i) { losses[i].add(loss) }
       })
+
+      for edit division in divisions { division.finish() }
     },
     (edit losses, take more) => {
       for i, loss in more { losses[i].add(loss) }

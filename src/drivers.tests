@@ -1,4 +1,6 @@
 import random { Rng }
+import sim
+import tasks
 import ./contracts { Policy }
 import ./curves { Curve, Point }
 import ./money { share_out }
@@ -62,4 +64,24 @@ test "even when the accounts are so alike that rounding decides their order" {
 
   curve = Curve.new([Point { wind: 0, damage: 0 }, Point { wind: 200, damage: 100 }])
   expect_plain_drivers(portfolio_with(accounts, [curve], sites), edit rng)
+}
+
+test "no table is made from accounts that don't add up to the portfolio's loss" {
+  sim.allow_panics(1)
+  here = Position.at(2.0, 4.0)
+  portfolio = portfolio_with(
+    ["a", "b"].map(name => Account { name, policy: Policy { deductible: 0, limit: 99 } }),
+    [Curve.new([Point { wind: 100, damage: 100 }])],
+    [
+      Site { position: here, value: 30, account: 0, curve: 0 },
+      Site { position: here, value: 10, account: 1, curve: 0 },
+    ],
+  )
+
+  // The storm does 40 of damage, and only the first account is listed.
+  track = [TrackPoint(here, 200.0, 30.0)]
+  before_spans = [Gross.zero()]
+  event = Event { track, loss: Loss.divide(41, each(40, 41), 20), before_spans }
+  tail = Tail { measure: :reinsurer, span_size: 2, recovered: [event], retained: [] }
+  expect tasks.isolated(() => tail.drivers(portfolio, 1)) fails tasks.StopReport { .. }
 }

@@ -14,10 +14,10 @@ pub data Entry { loss: Loss, payments: List<Amount> }
 // There's an entry for each storm of the year's season, in the same order.
 pub data Year { number: YearNumber, entries: List<Entry>, loss: Loss }
 
-// A year, and for each of its storms that a layer pays for, what the policies paid before each span
-// of accounts. From there, one account's share can be found without running the earlier spans
+// A year, and for each of its storms that a layer pays for, its cost to the accounts before each
+// span of accounts. From there, one account's share can be found without running the earlier spans
 // again.
-pub data Run { year: Year, paid_before: List<List<Amount>> }
+pub data Run { year: Year, before_spans: List<List<Gross>> }
 
 // Returns a Year for each of the catalog's seasons, in the same order.
 pub fn run_catalog(catalog: Catalog, portfolio: Portfolio, tower: Tower) -> List<Year> {
@@ -61,12 +61,12 @@ pub fn settle(number: YearNumber, edit strikes: [Strike], tower: Tower) -> Run {
   claim result.year.number == number and result.year.is_settled(tower)
   claim result.year.is_of((old strikes).map(strike => strike.gross))
   claim result.year.has_totals_of((old strikes).map(strike => strike.gross), tower)
-  claim result.paid_before == (old strikes).map(strike => strike.paid_before)
+  claim result.before_spans == (old strikes).map(strike => strike.before_spans)
 
   year = settle_year(number, strikes.map(strike => strike.gross), tower)
-  var paid_before = List<List<Amount>>()
-  for edit strike in strikes { paid_before.push(strike.paid_before.take()) }
-  Run { year, paid_before }
+  var before_spans = List<List<Gross>>()
+  for edit strike in strikes { before_spans.push(strike.before_spans.take()) }
+  Run { year, before_spans }
 }
 
 pub fn strike_storms(
@@ -85,7 +85,7 @@ pub fn strike_storms(
 // What a storm does to the portfolio when it's run by itself.
 pub spec fn true_loss(storm: Storm, catalog: Catalog, portfolio: Portfolio) -> Gross {
   opaque
-  run_alone(storm, catalog, portfolio) else Gross { damage: 0, insured: 0 }
+  run_alone(storm, catalog, portfolio) else Gross.zero()
 }
 
 fn run_alone(storm: Storm, catalog: Catalog, portfolio: Portfolio) -> Gross? {
@@ -123,8 +123,45 @@ pub spec fn batches_change_nothing(catalog: Catalog, portfolio: Portfolio) -> Bo
 
 type SpanSize = Size where it >= 1
 
-// What a storm does to the portfolio. `paid_before` is empty if no layer could pay for it.
-pub data Strike { gross: Gross = Gross { damage: 0, insured: 0 }, paid_before: List<Amount> = [] }
+// What a storm does to the portfolio. `before_spans` stops at the last span that it damages, and is
+// empty if no layer could pay for it.
+pub data Strike { gross: Gross = Gross.zero(), before_spans: List<Gross> = [] }
+
+// A strike as its parts come in, each with the number of its span.
+type RunningTotal {
+  strike: Strike = Strike {},
+  parts: ProofOnly<List<(Size, Gross)>> = proof_only([]),
+}
+  claim every (span, _) in @parts { span < @strike.before_spans.size }
+  claim is_total_before(@strike.gross, @strike.before_spans.size, @parts)
+  claim every span, total in @strike.before_spans { is_total_before(total, span, @parts) }
+
+spec fn is_total_before(total: Gross, span: Int, parts: [(Size, Gross)]) -> Bool {
+  total.damage == parts.sum(part => if part.0 < span { part.1.damage } else { 0 })
+    and total.insured == parts.sum(part => if part.0 < span { part.1.insured } else { 0 })
+}
+
+fn RunningTotal.add(edit self, span: Size, part: Gross) {
+  require span + 1 >= @strike.before_spans.size
+  claim @parts == old @parts + [(span, part)]
+
+  prove every later in @strike.before_spans.size..span + 2 {
+    is_total_before(@strike.gross, later, @parts)
+  }
+
+  @strike.before_spans.grow_to(span + 1, @strike.gross)
+  @strike.gross = @strike.gross.plus(part)
+  @parts = proof_only(@parts + [(span, part)])
+}
+
+fn RunningTotal.finish(take self, tower: Tower) -> Strike {
+  claim result.gross == old @strike.gross
+  claim result.before_spans == old @strike.before_spans
+    or every layer in tower.layers { result.gross.insured <= layer.attachment }
+
+  if @strike.gross.insured <= tower.lowest_attachment() { return Strike { gross: @strike.gross } }
+  take @strike
+}
 
 fn strike_all(
   tracks: [[TrackPoint]],
@@ -139,18 +176,17 @@ fn strike_all(
   ends = List<Size>.filled_by(account_count.ceil_div(span_size), span => (span + 1) * span_size)
   jobs = portfolio.plan(tracks)
   var results = parallel.map(jobs, job => {
-    var found = List.filled(job.size, Strike {})
-    for edit strike in found { strike.paid_before.reserve_exact(ends.size) }
-    portfolio.book.run(tracks, job, ends, portfolio.curves, (s, span, part) => {
-      edit strike = found[s]
-      strike.paid_before.grow_to(span + 1, strike.gross.insured)
-      strike.gross = strike.gross.plus(part)
-    })
-
-    for edit strike in found {
-      if strike.gross.insured <= tower.lowest_attachment() { strike.paid_before = [] }
-    }
-
+    var totals = List.filled(job.size, RunningTotal {})
+    for edit total in totals { total.strike.before_spans.reserve_exact(ends.size) }
+    portfolio.book.run(
+      tracks,
+      job,
+      ends,
+      portfolio.curves,
+      (s, span, part) => totals[s].add(span, part),
+    )
+    var found = List<Strike>()
+    for total in take totals { found.push(total.finish(tower)) }
     found
   })
 

@@ -119,7 +119,7 @@ pub fn share_of(amount: Amount, before: Amount, weight: Amount, whole: Amount) -
   Amount(i128(amount) * (before + weight) / whole - i128(amount) * before / whole)
 }
 
-spec fn running_share(amount: Int, weight_so_far: Int, whole: Int) -> Int {
+pub spec fn running_share(amount: Int, weight_so_far: Int, whole: Int) -> Int {
   if amount <= 0 or whole <= 0 { 0 } else { amount * weight_so_far / whole }
 }
 
