@@ -1,13 +1,12 @@
 // Finds the accounts that contribute most to the worst years.
 //
 // Keeping every account's loss from every storm would take too much memory, so the worst years are
-// run again, for just the accounts that could be among the leaders. A ceiling on each account's
-// loss gives the candidates, a close estimate gives the finalists, and those are worked out
-// exactly.
+// run again, for just the accounts that could be among the leaders.
 import parallel
 import ./catalog { Catalog }
 import ./contracts { Gross }
 import ./division { Bill, Division }
+import ./finalists
 import ./ledger { Run }
 import ./money { Amount, Loss, Total }
 import ./portfolio { Portfolio }
@@ -84,28 +83,17 @@ fn Tail.finalists(self, portfolio: Portfolio, top_count: Size) -> List<Size> {
     events.map(event => event.track),
     events.map(event => event.weight(@measure)),
     portfolio.curves,
-  )
+  ).map(ceiling => rounded_up(ceiling))
 
-  // Few accounts are worth ruling out when most are to be listed.
-  if 2 * top_count >= ceilings.size { return accounts_where(ceilings, ceiling => ceiling > 0.0) }
+  // An estimate is off by no more than a unit for each storm that the layers paid for.
+  finalists.choose(ceilings, top_count, @recovered.size, accounts => {
+    @losses(events, portfolio, accounts, is_exact: false).map(loss => @measure.of(loss))
+  })
+}
 
-  // The highest ceilings' accounts set a bar, and then any others that could reach it are tried.
-  first_bar = nth_highest(ceilings, 2 * top_count + 32, 0.0)
-  var accounts = accounts_where(ceilings, ceiling => ceiling > 0.0 and ceiling >= first_bar)
-  var estimates = @estimates(events, portfolio, accounts)
-  slack = @recovered.size
-  bar = F64(nth_highest(estimates, top_count, 0) - slack) * 0.999_999
-  more = accounts_where(ceilings, ceiling => ceiling > 0.0 and bar <= ceiling < first_bar)
-  accounts.extend(more)
-  estimates.append(@estimates(events, portfolio, more))
-
-  last_bar = nth_highest(estimates, top_count, 0) - 2 * slack
-  var chosen = List<Size>()
-  for i, account in accounts {
-    if estimates[i] >= last_bar { chosen.push(account) }
-  }
-
-  chosen.sorted()
+// A ceiling that's too high for an Int rules nothing out.
+fn rounded_up(ceiling: F64) -> Total {
+  if ceiling.ceil().to_int() is some(whole) { whole } else { i128.max_value() }
 }
 
 // No account's loss by `measure` is more than its damage times this, rounded up.
@@ -114,33 +102,6 @@ fn Event.weight(self, measure: Measure) -> F64 {
     :damage | :owner => 1.0
     :insurer | :reinsurer => F64(measure.of(@loss)) / F64(@loss.insurer + @loss.reinsurer)
   }
-}
-
-fn accounts_where(ceilings: [F64], test: fn(F64) -> Bool) -> List<Size> {
-  var accounts = List<Size>()
-  for account, ceiling in ceilings {
-    if test(ceiling) { accounts.push(account) }
-  }
-
-  accounts
-}
-
-// Returns `least` if there are fewer than `n`.
-fn nth_highest<T: Ordered + Plain>(items: [T], n: Size, least: T) -> T {
-  if items.size < n { return least }
-  var highest = Heap.of(copy items[..n], (a, b) => a < b)
-  for item in items[n..] {
-    if highest.peek() is some(lowest) and lowest < item {
-      highest.replace_first(item, (a, b) => a < b)
-    }
-  }
-
-  highest.pop((a, b) => a < b) else least
-}
-
-// Each is off by no more than a unit for each storm that the layers paid for.
-fn Tail.estimates(self, events: [Event], portfolio: Portfolio, accounts: [Size]) -> List<Total> {
-  @losses(events, portfolio, accounts, is_exact: false).map(loss => @measure.of(loss))
 }
 
 // A run of accounts in the span at `position` in its roster's. It's either the one that's `wanted`
