@@ -1,6 +1,7 @@
 // Finds the year that stands at each rarity, among all of a catalog's years.
 import ./catalog { Catalog }
 import ./contracts { Tower }
+import ./drivers { are_ranked }
 import ./ledger { Run }
 import ./portfolio { Portfolio }
 import ./ranking { Measure, Period, Ranking, Rarity }
@@ -20,6 +21,7 @@ pub fn assess(
   require span_size >= 1, every period in periods { period <= catalog.year_count }
   claim result.ranking.year_count == catalog.year_count and result.ranking.measure == measure
   claim result.ranking.is_of(result.runs.map(run => run.year))
+  claim are_ranked(result.runs, result.ranking)
   claim result.rarities.size == periods.size
   claim every i, period in periods { result.rarities[i] == result.ranking.at(period) }
 
@@ -47,6 +49,14 @@ pub fn assess(
   longest_tail = catalog.year_count.ceil_div(periods.min() else catalog.year_count)
   runs = run_worst(catalog, portfolio, tower, measure, longest_tail, span_size)
   ranking = Ranking.new(runs.map(run => run.year), catalog.year_count, measure)
+  prove every run in runs {
+    every part: Measure {
+      part.of(run.year.loss) == run.year.entries.sum(entry => part.of(entry.loss))
+    }
+  } by {
+    cases part
+  }
+
   prove every period in periods { longest_tail * period >= catalog.year_count }
   rarities = periods.map(period => ranking.at(period))
   prove every rarity in rarities { rarity.rank <= longest_tail }

@@ -18,6 +18,10 @@ pub data Driver { account: Text, loss: Loss }
 // The accounts' losses over a rarity's worst years. `others` covers all that aren't in `top`.
 pub data Drivers { top: List<Driver>, others: Loss }
 
+pub spec fn Drivers.total(self, part: Measure) -> Int {
+  @top.sum(driver => part.of(driver.loss)) + part.of(@others)
+}
+
 // Longer spans take less memory, but more time for each finalist.
 pub const usual_span_size = 512
 
@@ -39,15 +43,36 @@ pub fn Tail.new(
   ranking: Ranking,
   rank: Int,
 ) -> Tail {
+  require rank >= 0
+  proved require are_ranked(runs, ranking)
+  claim every part: Measure {
+    result.total(part) == ranking.worst(rank).sum(year => part.of(year.loss))
+  }
+
   var tail = Tail { measure: ranking.measure, span_size, recovered: [], retained: [] }
-  for ranked in ranking.worst(rank) {
-    run = runs[ranked.index]
-    for s, storm in catalog.season_of(ranked.number).storms {
-      loss = run.year.entries[s].loss
-      event = Event { track: catalog.track(storm), loss, before_spans: run.before_spans[s] }
-      if loss.reinsurer > 0 {
+  worst = ranking.worst(rank)
+  for y, ranked in worst {
+    invariant every part: Measure {
+      tail.total(part) == worst[..y].sum(year => part.of(year.loss))
+    }
+
+    (run, season) = (runs[ranked.index], catalog.season_of(ranked.number))
+    for s, entry in run.year.entries {
+      invariant every part: Measure {
+        tail.total(part)
+          == worst[..y].sum(year => part.of(year.loss))
+            + run.year.entries[..s].sum(earlier => part.of(earlier.loss))
+      }
+
+      event = Event {
+        track: catalog.track(season.storms[s]),
+        loss: entry.loss,
+        before_spans: run.before_spans[s],
+      }
+
+      if entry.loss.reinsurer > 0 {
         tail.recovered.push(event)
-      } else if loss.damage > 0 {
+      } else if entry.loss.damage > 0 {
         tail.retained.push(event)
       }
     }
@@ -56,18 +81,33 @@ pub fn Tail.new(
   tail
 }
 
-// Accounts that tie are listed by name, and one that adds nothing to the measure isn't listed.
+// Each year in `ranking` has the loss of its run's storms.
+pub spec fn are_ranked(runs: [Run], ranking: Ranking) -> Bool {
+  every ranked in ranking.worst_first {
+    ranked.index < runs.size and every part: Measure {
+      part.of(ranked.loss) == runs[ranked.index].year.entries.sum(entry => part.of(entry.loss))
+    }
+  }
+}
+
+pub spec fn Tail.total(self, part: Measure) -> Int {
+  @recovered.sum(event => part.of(event.loss)) + @retained.sum(event => part.of(event.loss))
+}
+
 pub fn Tail.drivers(self, portfolio: Portfolio, top_count: Size) -> Drivers {
+  claim every part: Measure { result.total(part) == @total(part) }
+
   accounts = @finalists(portfolio, top_count)
   var losses = @losses(@recovered, portfolio, accounts, is_exact: true)
   for i, loss in @losses(@retained, portfolio, accounts, is_exact: false) { losses[i].add(loss) }
 
-  var order = List.filled_by(accounts.size, i => i)
-  order.sort_by(i => -@measure.of(losses[i]))
-  var top = List<Driver>(), others = Loss.zero()
-  for event in @recovered + @retained { others.add(event.loss) }
-  for i in order.first_items(top_count) {
-    if @measure.of(losses[i]) == 0 { break }
+  var top = List<Driver>(), others = total_of(@recovered)
+  others.add(total_of(@retained))
+  for i in leaders(losses.map(loss => @measure.of(loss)), top_count) {
+    invariant every part: Measure {
+      top.sum(driver => part.of(driver.loss)) + part.of(others) == @total(part)
+    }
+
     top.push(Driver { account: portfolio.account_names.text(accounts[i]), loss: losses[i] })
     others = others.without(losses[i])
   }
@@ -75,25 +115,74 @@ pub fn Tail.drivers(self, portfolio: Portfolio, top_count: Size) -> Drivers {
   Drivers { top, others }
 }
 
+fn total_of(events: [Event]) -> Loss {
+  claim every part: Measure { part.of(result) == events.sum(event => part.of(event.loss)) }
+
+  var total = Loss.zero()
+  for e, event in events {
+    invariant every part: Measure {
+      part.of(total) == events[..e].sum(earlier => part.of(earlier.loss))
+    }
+
+    total.add(event.loss)
+  }
+
+  total
+}
+
+// The positions of the `count` highest losses, from the highest down. Those that tie stay in the
+// order of their accounts' names, and a loss of nothing isn't listed.
+fn leaders(losses: [Total], count: Size) -> List<Size> {
+  claim result.size <= count and every i in result { i < losses.size and losses[i] > 0 }
+  claim every j in 0..result.size {
+    every i in 0..j { leads(result[i], result[j], losses) }
+  }
+
+  claim every i, loss in losses {
+    result.has(i)
+      or loss == 0
+      or (result.size == count and every leader in result { leads(leader, i, losses) })
+  }
+
+  var order = finalists.accounts_where(losses, loss => loss > 0)
+  order.sort_by(i => -losses[i])
+  prove every j in 0..order.size {
+    every i in 0..j { leads(order[i], order[j], losses) }
+  }
+
+  order.truncate(count)
+  order
+}
+
+spec fn leads(i: Int, j: Int, losses: [Total]) -> Bool {
+  0 <= i < losses.size
+    and 0 <= j < losses.size
+    and (losses[i] > losses[j] or (losses[i] == losses[j] and i < j))
+}
+
 // Accounts that include all the leaders, in rising order.
 fn Tail.finalists(self, portfolio: Portfolio, top_count: Size) -> List<Size> {
   if top_count == 0 { return [] }
-  events = (@recovered + @retained).filter(event => @measure.of(event.loss) > 0)
-  ceilings = portfolio.book.ceilings(
-    events.map(event => event.track),
-    events.map(event => event.weight(@measure)),
-    portfolio.curves,
-  ).map(ceiling => rounded_up(ceiling))
+  events = @events_that_count()
 
   // An estimate is off by no more than a unit for each storm that the layers paid for.
-  finalists.choose(ceilings, top_count, @recovered.size, accounts => {
+  finalists.choose(@ceilings(events, portfolio), top_count, @recovered.size, accounts => {
     @losses(events, portfolio, accounts, is_exact: false).map(loss => @measure.of(loss))
   })
 }
 
-// A ceiling that's too high for an Int rules nothing out.
-fn rounded_up(ceiling: F64) -> Total {
-  if ceiling.ceil().to_int() is some(whole) { whole } else { i128.max_value() }
+fn Tail.events_that_count(self) -> List<Event> {
+  (@recovered + @retained).filter(event => @measure.of(event.loss) > 0)
+}
+
+// For each account, a ceiling on its loss from `events`. One that's too high for an Int rules
+// nothing out.
+fn Tail.ceilings(self, events: [Event], portfolio: Portfolio) -> List<Total> {
+  (tracks, weights) =
+    (events.map(event => event.track), events.map(event => event.weight(@measure)))
+  portfolio.book.ceilings(tracks, weights, portfolio.curves).map(ceiling => {
+    if ceiling.ceil().to_int() is some(whole) { Total(whole) } else { Total(i128.max_value()) }
+  })
 }
 
 // No account's loss by `measure` is more than its damage times this, rounded up.
@@ -117,17 +206,41 @@ data Roster {
   spans: List<Size> = [],
 }
 
+// Each of the first `count` accounts is wanted once, and is alone in its group.
+spec fn Roster.singles_out(self, accounts: [Size], count: Int) -> Bool {
+  @ends.size == @groups.size
+    and (@ends.last() else 0) == @members.size
+    and @groups.filter_map(group => group.wanted) == range_list(0, count)
+    and every g, group in @groups {
+      if group.wanted is some(i) {
+        start = @ends.get(g - 1) else 0
+        @ends[g] == start + 1 and start < @members.size and accounts.get(i) == @members[start]
+      }
+    }
+}
+
 // Just `accounts`.
 fn Roster.of(accounts: [Size]) -> Roster {
+  claim result.singles_out(accounts, accounts.size)
+
   var roster = Roster {}
-  for i, account in accounts { roster.add(account, account + 1, i) }
+  for i, account in accounts {
+    invariant roster.singles_out(accounts, i)
+
+    roster.add(account, account + 1, i)
+  }
+
   roster
 }
 
 // `accounts`, which are in rising order, and all the others in their spans.
 fn Roster.of_spans(accounts: [Size], span_size: Size, account_count: Size) -> Roster {
+  claim result.singles_out(accounts, accounts.size)
+
   var roster = Roster {}, next = 0
   for i, account in accounts {
+    invariant roster.singles_out(accounts, i)
+
     span = account / span_size
     if roster.spans.last() != span {
       roster.spans.push(span)

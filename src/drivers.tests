@@ -85,3 +85,18 @@ test "no table is made from accounts that don't add up to the portfolio's loss" 
   tail = Tail { measure: :reinsurer, span_size: 2, recovered: [event], retained: [] }
   expect tasks.isolated(() => tail.drivers(portfolio, 1)) fails tasks.StopReport { .. }
 }
+
+test "no account loses more than its ceiling" (seed: u32) {
+  var rng = random.new(seed)
+  portfolio = draw_portfolio(edit rng)
+  (tower, catalog) = (draw_tower(portfolio, edit rng), draw_catalog(edit rng))
+  measure = Measure.all[rng.below(4)]
+  runs = worst.run_worst(catalog, portfolio, tower, measure, catalog.year_count, 8)
+  ranking = Ranking.new(runs.map(run => run.year), catalog.year_count, measure)
+  tail = Tail.new(catalog, runs, 8, ranking, 1 + rng.below(catalog.year_count))
+  ceilings = tail.ceilings(tail.events_that_count(), portfolio)
+  for driver in plain_drivers(tail, portfolio, ceilings.size).top {
+    account = driver.account[1..].to_int() else panic("an account is named by its number")
+    expect measure.of(driver.loss) <= ceilings[account]
+  }
+}

@@ -44,6 +44,7 @@ pub fn choose(
     invariant is_chosen.size == ceilings.size
     invariant every h in 0..i { is_chosen[accounts[h]] or estimates[h] < last_bar }
 
+    if estimates[i] - slack > ceilings[account] { panic("an account lost more than its ceiling") }
     is_chosen[account] |= estimates[i] >= last_bar
   }
 
@@ -86,7 +87,7 @@ pub spec fn are_rising(accounts: [Size]) -> Bool {
   }
 }
 
-fn accounts_where<T: Plain>(items: [T], test: fn(T) -> Bool) -> List<Size> {
+pub fn accounts_where<T: Plain>(items: [T], test: fn(T) -> Bool) -> List<Size> {
   claim are_rising(result)
   claim every account in result { account < items.size and test(items[account]) }
   claim every account, item in items {

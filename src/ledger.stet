@@ -240,6 +240,7 @@ pub spec fn Year.is_settled(self, tower: Tower) -> Bool {
         entry.payments[i] == owed(layer, entry.insured(), paid_by(i, @entries[..s]))
       }
     })
+    and @loss.damage == @entries.sum(entry => entry.loss.damage)
     and @loss.owner == @entries.sum(entry => entry.loss.owner)
     and @loss.insurer == @entries.sum(entry => entry.loss.insurer)
     and @loss.reinsurer == @entries.sum(entry => entry.loss.reinsurer)

@@ -83,9 +83,15 @@ pub fn Ranking.new(years: [Year], year_count: YearNumber, measure: Measure) -> R
 
 // It has each of `years` once, and no others.
 pub spec fn Ranking.is_of(self, years: [Year]) -> Bool {
-  @worst_first.size == years.size and every index, year in years {
-    @worst_first.has(RankedYear { index, number: year.number, loss: year.loss })
-  }
+  @worst_first.size == years.size
+    and (every ranked in @worst_first {
+      ranked.index < years.size
+        and ranked.number == years[ranked.index].number
+        and ranked.loss == years[ranked.index].loss
+    })
+    and every index, year in years {
+      @worst_first.has(RankedYear { index, number: year.number, loss: year.loss })
+    }
 }
 
 pub spec fn Measure.years_losing_over(self, bar: Int, years: [Year]) -> Int {
@@ -113,14 +119,20 @@ pub fn Ranking.at(self, period: Period) -> Rarity {
   }
 
   // The tail is that year and all the worse ones.
-  spec tail_years = @worst_first.first_items(result.rank)
-  claim result.tail.owner == tail_years.sum(year => year.loss.owner)
-  claim result.tail.insurer == tail_years.sum(year => year.loss.insurer)
-  claim result.tail.reinsurer == tail_years.sum(year => year.loss.reinsurer)
+  claim every part: Measure {
+    part.of(result.tail) == @worst(result.rank).sum(year => part.of(year.loss))
+  }
 
   rank = @year_count.ceil_div(period)
   var tail = Loss.zero()
-  for year in @worst(rank) { tail.add(year.loss) }
+  for y, year in @worst(rank) {
+    invariant every part: Measure {
+      part.of(tail) == @worst(rank)[..y].sum(worse => part.of(worse.loss))
+    }
+
+    tail.add(year.loss)
+  }
+
   match @worst_first.get(rank - 1) {
     some(year) => Rarity { period, rank, year: year.number, loss: year.loss, tail }
     none => Rarity { period, rank, year: none, loss: Loss.zero(), tail }

@@ -33,6 +33,9 @@ pub fn rarity_table(rarities: [Rarity], measure: Measure) -> Text {
 }
 
 pub fn drivers_table(rarity: Rarity, drivers: Drivers, measure: Measure) -> Text {
+  // The rows add up to "(all)", in every column.
+  proved require every part: Measure { drivers.total(part) == part.of(rarity.tail) }
+
   span = if rarity.rank == 1 {
     "the worst year"
   } else {
