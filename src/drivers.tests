@@ -100,3 +100,20 @@ test "no account loses more than its ceiling" (seed: u32) {
     expect measure.of(driver.loss) <= ceilings[account]
   }
 }
+
+test "an account leads by a unit of rounding that its estimate leaves out" {
+  here = Position.at(2.0, 4.0)
+  values = [5, 9, 10, 6]
+  portfolio = portfolio_with(
+    ["a", "b", "c", "d"].map(name => Account { name, policy: Policy { deductible: 0, limit: 99 } }),
+    [Curve.new([Point { wind: 100, damage: 100 }])],
+    List.filled_by(4, a => Site { position: here, value: values[a], account: u32(a), curve: 0 }),
+  )
+
+  // The layers pay a tenth. Only c's share is a whole unit, but b's running total passes one first.
+  track = [TrackPoint(here, 200.0, 30.0)]
+  before_spans = [Gross.zero()]
+  event = Event { track, loss: Loss.divide(30, 30, 3), before_spans }
+  tail = Tail { measure: :reinsurer, span_size: 4, recovered: [event], retained: [] }
+  expect tail.drivers(portfolio, 1).top == [Driver { account: "b", loss: Loss.divide(9, 9, 1) }]
+}

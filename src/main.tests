@@ -196,12 +196,11 @@ test "a missing file or option exits with 2" with scenarios {
   })
 }
 
-// The report's rows for a rarity and for single accounts, in the model's form.
+// The report's rows for a rarity and for accounts, in the model's form.
 fn report_rows(report_text: Str) -> List<Text> {
   report_text.replace(",", "").lines().filter_map(line => {
-    words = line.words().list()
-    if line.starts_with("1 in ") and not line.has(':') { return words.join(" ") }
-    if line.starts_with("A") and line.ends_with("%") { words[..5].join(" ") } else { none }
+    is_row = (line.starts_with("1 in ") and not line.has(':')) or line.ends_with("%")
+    if is_row { line.words().list().join(" ") } else { none }
   })
 }
 
@@ -210,7 +209,7 @@ test "the command agrees with a plain model, whatever the order of the rows" (se
   var rng = random.new(seed)
   world = World.draw(edit rng)
   period = 1 + rng.below(world.years)
-  part = rng.below(4)
+  (part, top) = (rng.below(4), [0, 1, 1, 2, 10][rng.below(5)])
   measure = ["damage", "owner", "insurer", "reinsurer"][part]
   with_tool(() => {
     for (name, text) in world.files(edit rng) { write_file("./{name}", text) }
@@ -218,7 +217,7 @@ test "the command agrees with a plain model, whatever the order of the rows" (se
     ledger_text = run_command("{command} --ledger").stdout
     expect ledger_text.lines()[1..].map(line => Text(line)) == world.ledger()
 
-    report_text = run_command("{command} --rarity {period} --rank-by {measure}").stdout
-    expect report_rows(report_text) == world.report(period, part)
+    report_text = run_command("{command} --rarity {period} --rank-by {measure} --top {top}").stdout
+    expect report_rows(report_text) == world.report(period, part, top)
   })
 }

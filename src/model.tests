@@ -95,9 +95,9 @@ pub fn World.ledger(self) -> List<Text> {
   })
 }
 
-// The report's row for 1 in `period`, and then its rows for single accounts, without their shares.
-// `part` is the position in Parts that years are ranked by.
-pub fn World.report(self, period: Int, part: Int) -> List<Text> {
+// The report's row for 1 in `period`, and then its table of accounts. `part` is the position in
+// Parts that years are ranked by.
+pub fn World.report(self, period: Int, part: Int, top: Int) -> List<Text> {
   outcomes = @outcomes()
   var years = List.filled_by(@years, y => {
     (
@@ -120,19 +120,40 @@ pub fn World.report(self, period: Int, part: Int) -> List<Text> {
 
   in_tail = outcomes.filter(outcome => worst.any(one => one.0 == outcome.storm.year))
   accounts = List.filled_by(@policies.size, a => (a, total(in_tail.map(one => one.by_account[a]))))
-  for (a, losses) in accounts.sorted_by(((a, losses)) => (-losses[part], a)) {
-    if losses[part] > 0 { lines.push("A{a} {joined(losses, " ")}") }
+  all = total(worst.map(one => one.1))
+  if all[part] == 0 { return lines }
+
+  // The rest are added up here, where the program takes a remainder.
+  var others = List<Parts>()
+  for place, (a, losses) in accounts.sorted_by(((a, losses)) => (-losses[part], a)) {
+    if place < top and losses[part] > 0 {
+      lines.push(account_row("A{a}", losses, part, all))
+    } else {
+      others.push(losses)
+    }
   }
 
+  if total(others)[0] > 0 {
+    lines.push(account_row("(others)", total(others), part, all))
+  }
+
+  lines.push(account_row("(all)", all, part, all))
   lines
 }
 
-// There are few years, days and accounts, so that ties and spent caps are common.
+fn account_row(name: Str, losses: Parts, part: Int, all: Parts) -> Text {
+  share = nearest(10_000 * losses[part], all[part])
+  "{name} {joined(losses, " ")} {share / 100}.{share / 10 % 10}{share % 10}%"
+}
+
+// There are few years, days and accounts, so that ties and spent caps are common. In half of the
+// worlds, no amount is more than a few units.
 pub fn World.draw(edit rng: Rng) -> World {
   years = 1 + rng.below(8)
+  unit = [1, 1000][rng.below(2)]
   policies = List.filled_by(1 + rng.below(4), _ => Policy {
-    deductible: rng.below(300),
-    limit: rng.below(3000),
+    deductible: rng.below(300 / unit + 1),
+    limit: rng.below(3000 / unit),
   })
 
   curves = List.filled_by(2, _ => draw_curve(edit rng))
@@ -140,7 +161,7 @@ pub fn World.draw(edit rng: Rng) -> World {
     Site {
       place: draw_place(edit rng),
       account: rng.below(policies.size),
-      value: rng.below(5000),
+      value: rng.below(5000 / unit),
       curve: rng.below(2),
     }
   })
@@ -148,9 +169,9 @@ pub fn World.draw(edit rng: Rng) -> World {
   var layers = List<Layer>(), top = 0
   for _ in 0..rng.below(4) {
     layer = Layer {
-      attachment: top + 200 * rng.below(2),
-      event_limit: 1 + rng.below(900),
-      yearly_cap: rng.below(1500),
+      attachment: top + (200 / unit + 1) * rng.below(2),
+      event_limit: 1 + rng.below(900 / unit + 2),
+      yearly_cap: rng.below(1500 / unit + 3),
     }
 
     layers.push(layer)

@@ -108,7 +108,7 @@ test "damage is exact at every size of site and of account" (seed: u32) {
 }
 
 // Every track point against every site, one site at a time and with nothing ruled out.
-fn plain_damage(sites: [Site], all_curves: [Curve], track: [TrackPoint]) -> List<Int> {
+pub fn plain_damage(sites: [Site], all_curves: [Curve], track: [TrackPoint]) -> List<Int> {
   sites.map(site => all_curves[site.curve].damage(site.value, plain_peak(site.position, track)))
 }
 
@@ -203,4 +203,10 @@ test "ceilings allow for rounding, and for rare curves" {
   for account, ceiling in portfolio.book.ceilings([track], [weight], all_curves) {
     expect ceiling >= (F64(damage[account]) * weight).ceil()
   }
+}
+
+test "a giant account's ceiling covers all of its slots" {
+  portfolio = portfolio_of([(home, 9_000_000_000_000_000, 1), (home, 5, 2)])
+  ceilings = portfolio.book.ceilings([[TrackPoint(home, 300.0, 30.0)]], [1.0], portfolio.curves)
+  expect ceilings.size == 3 and ceilings[1] >= 9e15 and ceilings[2] >= 5.0
 }

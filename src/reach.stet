@@ -153,6 +153,16 @@ inline fn Areas.most_calm(self, k: masks.Lane16, point: TrackPoint) -> F32 {
 
 // Has a bit for each area that `point` may damage.
 pub inline fn Areas.hit_by(self, point: TrackPoint) -> u16 {
+  claim every k in 0..area_count {
+    every target: Target {
+      if @covers(k, target) and wind_of(point.calm_at(target.place)) > target.harmless_wind {
+        has_bit(result, k)
+      }
+    }
+  } by {
+    harm_is_within_reach(self, k, point, target)
+  }
+
   masks.bitmask_x16(k => @least_calm(k, point) <= @harmless_calm[k])
 }
 

@@ -196,3 +196,12 @@ pub proof fn no_points_do_no_harm(track: [TrackPoint], target: Target) {
     }
   }
 }
+
+proof fn harm_is_within_reach(areas: Areas, k: Int, point: TrackPoint, target: Target) {
+  require areas.covers(k, target), wind_of(point.calm_at(target.place)) > target.harmless_wind
+  claim areas.least_calm(k, point) <= areas.harmless_calm[k]
+
+  calm_is_between(areas, k, point, target.place)
+  calm = point.calm_at(target.place)
+  if areas.harmless_calm[k] <= calm { wind_falls(areas.harmless_calm[k], calm) }
+}
