@@ -15,6 +15,8 @@ pub const most_accounts = 16384
 // account, one that's worth more than this, has several slots.
 const slot_capacity = 4_000_000_000_000_000
 
+claim slot_capacity < 1 << 52
+
 // The slots from `first_slot` up to `end_slot`.
 data Giant { account: Size, first_slot: Size, end_slot: Size }
 
@@ -232,6 +234,7 @@ pub fn Block.run(
 ) {
   require sums.size == ends.size, tracks.size <= batch_size, ends.is_sorted()
   proved require @is_for(all_curves)
+  claim Layout.strike.calls.size == 1
 
   @layout.strike(
     tracks,

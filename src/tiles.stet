@@ -416,6 +416,9 @@ pub simd fn Layout.strike(
 
   proved require @is_for(all_curves)
 
+  claim never uses Tile.add_damage except [Layout.strike_tile]
+  claim never uses Layout.strike_tile except [Layout.strike_region]
+
   // A region is struck once, or else no storm can damage any of its sites.
   claim before Layout.strike_region(r: r) {
     every Layout.strike_region(r: earlier) returned _ { earlier < r }

@@ -1,4 +1,6 @@
 import random { Rng }
+import sim
+import tasks
 import ./catalog { Whole, catalog_of }
 import ./contracts { Layer, Policy }
 import ./curves { Curve, Point }
@@ -106,4 +108,12 @@ test "a storm's loss is the same whichever others it's run with" (seed: u32) {
     expect strike.gross
       == ledger.strike_storms(catalog, [storms[i]], portfolio, Tower.new([]), 1)[0].gross
   }
+}
+
+test "a storm that does more damage than its ceiling stops the run" {
+  sim.allow_panics(1)
+  expect tasks.isolated(() => {
+    var contender = Contender { year: 1, ceilings: [5] }
+    contender.record(0, Strike { gross: Gross { damage: 6, insured: 0 } })
+  }) fails tasks.StopReport { .. }
 }
