@@ -88,7 +88,6 @@ fn find_giants(edit sites: [Stake], edit slot_count: Size) -> List<Giant> {
     }
 
     invariant every slot: u32 { worth_in(slot, sites[..start]) <= slot_capacity }
-    invariant are_apart(giants, sites[..start])
     invariant every j in start..sites.size {
       (every i in 0..start { (old sites)[i].account < sites[j].account })
         and every giant in giants { giant.account < sites[j].account }
@@ -97,21 +96,9 @@ fn find_giants(edit sites: [Stake], edit slot_count: Size) -> List<Giant> {
     account = sites[start].account
     end = start
       + (sites[start..].find_where(site => site.account != account) else (sites.size - start))
-    spec (done, first_slot, earlier) = (sites[..start], slot_count, giants[..])
-    prove every site in sites[start..end] { site.account == account }
-    prove every site in done { site.account != account and site.account < first_slot }
+    spec done = sites[..start]
     if sites[start..end].sum(site => site.value()) > slot_capacity {
       giants.push(spread_over_slots(edit sites[start..end], edit slot_count))
-      prove every i in 0..start {
-        identical(
-          with_account(sites[i], old slot_count, giants),
-          with_account(sites[i], old slot_count, earlier),
-        )
-      }
-
-      prove every i in start..end {
-        identical(with_account(sites[i], old slot_count, giants), (old sites)[i])
-      }
     }
 
     prove identical(sites[..end], done + sites[start..end])
@@ -141,12 +128,6 @@ fn spread_over_slots(edit sites: [Stake], edit slot_count: Size) -> Giant {
   (account, first_slot) = (sites[0].account, slot_count)
   var room = -1
   for i in 0..sites.size {
-    invariant first_slot <= slot_count and identical(sites[i..], (old sites)[i..])
-    invariant every h in 0..i {
-      first_slot <= sites[h].account < slot_count
-        and identical(sites[h].in_account((old sites)[h].account), (old sites)[h])
-    }
-
     invariant every slot: u32 {
       worth_in(slot, sites[..i]) <= slot_capacity
         and (slot < slot_count or worth_in(slot, sites[..i]) == 0)
@@ -155,11 +136,9 @@ fn spread_over_slots(edit sites: [Stake], edit slot_count: Size) -> Giant {
     invariant room < 0
       or (first_slot < slot_count and worth_in(slot_count - 1, sites[..i]) + room <= slot_capacity)
 
-    spec done = sites[..i]
     if sites[i].value() > room { (slot_count, room) = (slot_count + 1, slot_capacity) }
     room -= sites[i].value()
     sites[i].account = u32(slot_count - 1)
-    prove identical(sites[..i + 1], done + [sites[i]])
   }
 
   Giant { account, first_slot, end_slot: slot_count }
@@ -244,7 +223,6 @@ pub fn Block.run(
   )
   sums.fill(Sums.zero())
   for g, giant in @giants {
-    invariant are_marked(tally.slots, tally.touched)
     invariant every sum in sums { sum.are_within(max_amount) }
     invariant every i in @policies.size..tally.slots.size {
       tally.touched[i] == 0 or any later in @giants[g..] { later.first_slot <= i < later.end_slot }
@@ -278,11 +256,6 @@ fn Giant.take_damage(
 
   var damage: [Amount; batch_size] = [0; batch_size]
   for slot in @first_slot..@end_slot {
-    invariant are_marked(slots, touched)
-    invariant every i, mark in touched {
-      mark == if @first_slot <= i < slot { 0 } else { (old touched)[i] }
-    }
-
     touched[slot] = 0
     for s, amount in take_damage(edit slots[slot]) { damage[s] += amount }
   }
@@ -395,6 +368,8 @@ simd fn apply_policies(
       and end == ends[group]
       and sum.are_within(max_amount)
     invariant every a in next..min(first, policies.size) { is_empty((old slots)[a]) }
+
+    // The accounts below `next` are in the sums, and the slots from there up to `first` were empty.
     invariant has_reached(next, group, sum, sums, old sums, policies, ends, old slots)
 
     edit marks = touched[first..first + 64]
@@ -410,20 +385,16 @@ simd fn apply_policies(
       }
 
       invariant 0 <= next <= first + 64 and 0 <= group < ends.size and end == ends[group]
+
+      // Since the last check, at most 64 slots have been added.
       invariant sum.are_within(max_amount + max(next - first, 0) * (1 << 52))
-      invariant every k in 0..64 {
-        if has_bit(rest, k) { first + k >= next }
-      }
 
       invariant every a in next..min(first + 64, policies.size) {
         (a >= first and has_bit(rest, a - first)) or is_empty((old slots)[a])
       }
 
-      invariant has_reached(next, group, sum, sums, old sums, policies, ends, old slots)
-
       account = first + masks.first_set_bit(rest)
       rest = masks.clear_first_set_bit(rest)
-      prove every a in next..min(account, policies.size) { is_empty((old slots)[a]) }
       spec (last_group, last_sum, last_sums) = (group, sum, sums[..])
       if account >= end {
         sums[group] = sum

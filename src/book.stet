@@ -41,7 +41,6 @@ pub fn Intake.add(edit self, sites: [Site]) {
 
   @site_count += sites.size
   for i, site in sites {
-    invariant @by_block.size == (old @by_block).size
     invariant every b, chunks in @by_block {
       every blow: Blow {
         blow.damage_in(chunks)
@@ -146,7 +145,6 @@ pub fn Book.new(policies: [Policy], edit intake: Intake, all_curves: [Curve]) ->
 
   spec given = work[..]
   work.parallel_each((b, edit one) => {
-    invariant every later in b..work.size { identical(work[later], given[later]) }
     invariant every done in 0..b {
       work[done].block is some(made)
         and made.is_for(all_curves)

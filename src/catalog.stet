@@ -194,7 +194,6 @@ fn by_owner(
   claim are_tracks_of(result.0, result.1, old points, owners)
 
   spec keys = owners.map(owner => Int(owner))
-  proof counting_sort.starts_follow(keys)
   proof counting_sort.places_are_apart(keys)
 
   var starts = List<Size>.filled(owner_count + 1, 0)
@@ -206,7 +205,6 @@ fn by_owner(
   }
 
   for number in 0..owner_count {
-    invariant starts.size == owner_count + 1
     invariant every n, start in starts {
       start == if n <= number { start_of(n, keys) } else { counting_sort.times_in(keys, n - 1) }
     }
@@ -224,12 +222,9 @@ fn by_owner(
 
   var sorted = copy points, next = copy starts
   for i, owner in owners {
-    invariant next.size == starts.size and sorted.size == points.size
     invariant every n, place in next {
       place == start_of(n, keys) + counting_sort.times_in(keys[..i], n)
     }
-
-    invariant every h in 0..i { identical(sorted.get(place_of(h, keys)), points.get(h)) }
 
     prove next[owner] == place_of(i, keys)
     sorted[next[owner]] = points[i]

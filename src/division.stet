@@ -93,13 +93,6 @@ fn Division.move_to(edit self, position: Size) {
     and @spans == old @spans
 
   while @position < position {
-    invariant every figure: Figure {
-      figure.total(@given)
-        == figure.in_spans(@spans[..@position], @bill)
-          + figure.up_to(@so_far, @bill)
-          - figure.up_to(start_of(@position, @spans, @bill), @bill)
-    }
-
     if @so_far != @bill.before(@spans[@position] + 1) {
       panic("the accounts' losses don't add up to the portfolio's")
     }

@@ -52,10 +52,6 @@ pub fn Tail.new(
   var tail = Tail { measure: ranking.measure, span_size, recovered: [], retained: [] }
   worst = ranking.worst(rank)
   for y, ranked in worst {
-    invariant every part: Measure {
-      tail.total(part) == worst[..y].sum(year => part.of(year.loss))
-    }
-
     (run, season) = (runs[ranked.index], catalog.season_of(ranked.number))
     for s, entry in run.year.entries {
       invariant every part: Measure {
@@ -104,10 +100,6 @@ pub fn Tail.drivers(self, portfolio: Portfolio, top_count: Size) -> Drivers {
   var top = List<Driver>(), others = total_of(@recovered)
   others.add(total_of(@retained))
   for i in leaders(losses.map(loss => @measure.of(loss)), top_count) {
-    invariant every part: Measure {
-      top.sum(driver => part.of(driver.loss)) + part.of(others) == @total(part)
-    }
-
     top.push(Driver { account: portfolio.account_names.text(accounts[i]), loss: losses[i] })
     others = others.without(losses[i])
   }
@@ -119,14 +111,7 @@ fn total_of(events: [Event]) -> Loss {
   claim every part: Measure { part.of(result) == events.sum(event => part.of(event.loss)) }
 
   var total = Loss.zero()
-  for e, event in events {
-    invariant every part: Measure {
-      part.of(total) == events[..e].sum(earlier => part.of(earlier.loss))
-    }
-
-    total.add(event.loss)
-  }
-
+  for event in events { total.add(event.loss) }
   total
 }
 
@@ -224,12 +209,7 @@ fn Roster.of(accounts: [Size]) -> Roster {
   claim result.singles_out(accounts, accounts.size)
 
   var roster = Roster {}
-  for i, account in accounts {
-    invariant roster.singles_out(accounts, i)
-
-    roster.add(account, account + 1, i)
-  }
-
+  for i, account in accounts { roster.add(account, account + 1, i) }
   roster
 }
 
@@ -239,8 +219,6 @@ fn Roster.of_spans(accounts: [Size], span_size: Size, account_count: Size) -> Ro
 
   var roster = Roster {}, next = 0
   for i, account in accounts {
-    invariant roster.singles_out(accounts, i)
-
     span = account / span_size
     if roster.spans.last() != span {
       roster.spans.push(span)

@@ -36,12 +36,10 @@ pub fn choose(
   accounts = first[..] + more
   more_estimates = estimate(more)
   estimates = first_estimates[..] + more_estimates[..]
-  prove accounts.all_distinct(account => account)
 
   last_bar = loss_reached(estimates, top_count) - 2 * slack
   var is_chosen = List.filled(ceilings.size, false)
   for i, account in accounts {
-    invariant is_chosen.size == ceilings.size
     invariant every h in 0..i { is_chosen[accounts[h]] or estimates[h] < last_bar }
 
     if estimates[i] - slack > ceilings[account] { panic("an account lost more than its ceiling") }
@@ -58,10 +56,8 @@ pub fn choose(
       }
     }
   } by {
-    prove are_close(estimates, accounts, losses, slack)
     estimates_outdo(loss, sure_loss + slack, first_estimates, first, losses, slack, top_count)
     estimates_outdo(loss, last_bar + 2 * slack, estimates, accounts, losses, slack, top_count)
-    prove accounts.has(account) or loss == 0 or loss < sure_loss
   }
 
   chosen
@@ -109,10 +105,7 @@ fn loss_reached(estimates: [Total], count: Size) -> Total {
 
   if estimates.size < count { return 0 }
   sorted = estimates.sorted()
-  at = sorted.size - count
-  prove every one in sorted[at..] { one >= sorted[at] }
-  prove sorted == sorted[..at] + sorted[at..]
-  sorted[at]
+  sorted[sorted.size - count]
 }
 
 // Returns 0 if there are fewer than `n`. Only speed depends on it.

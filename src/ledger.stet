@@ -145,10 +145,6 @@ fn RunningTotal.add(edit self, span: Size, part: Gross) {
   require span + 1 >= @strike.before_spans.size
   claim @parts == old @parts + [(span, part)]
 
-  prove every later in @strike.before_spans.size..span + 2 {
-    is_total_before(@strike.gross, later, @parts)
-  }
-
   @strike.before_spans.grow_to(span + 1, @strike.gross)
   @strike.gross = @strike.gross.plus(part)
   @parts = proof_only(@parts + [(span, part)])

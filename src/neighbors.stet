@@ -96,16 +96,10 @@ inline fn sort_into_bins(spots: [Spot], edit sorted: [Spot], bins: [u16], bin_co
   claim is_permutation(sorted, spots)
 
   spec keys = bins.map(bin => Int(bin))
-  proof counting_sort.starts_follow(keys)
   proof counting_sort.places_are_apart(keys)
 
   var next = [u32(0); most_bins], start: u32 = 0
-  for i, bin in bins {
-    invariant every b in 0..most_bins { next[b] == times_in(keys[..i], b) }
-
-    next[bin] += 1
-  }
-
+  for bin in bins { next[bin] += 1 }
   for bin in 0..bin_count {
     invariant start == start_of(bin, keys)
     invariant every b in 0..most_bins {

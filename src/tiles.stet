@@ -74,7 +74,6 @@ pub fn Site.parts(self) -> List<Stake> {
 
   var stakes = List<Stake>(), rest = @value
   while rest > max_inexact_value {
-    invariant every stake in stakes { stake.is_part_of(self) }
     invariant stakes.sum(stake => stake.value()) + rest == @value
     invariant every share: Millionths {
       stakes.sum(stake => damage_of(stake.value(), share)) + damage_of(rest, share)
@@ -82,22 +81,13 @@ pub fn Site.parts(self) -> List<Stake> {
     }
 
     millions = min(rest / million, max_whole_millions)
-    part = Stake {
+    stakes.push(Stake {
       position: @position,
       worth: in_millions + u32(millions),
       account: @account,
       curve: @curve,
-    }
+    })
 
-    prove part.value() == millions * million
-    prove every share: Millionths {
-      damage_of(part.value(), share) + damage_of(rest - part.value(), share)
-        == damage_of(rest, share)
-    } by {
-      millions_need_no_rounding(millions, rest - part.value(), share)
-    }
-
-    stakes.push(part)
     rest -= millions * million
   }
 
@@ -165,15 +155,7 @@ pub fn Layout.new(sites: [Stake], all_curves: [Curve]) -> Layout {
   claim is_permutation(result.stakes(), sites)
 
   var counts = List.filled(all_curves.size, 0)
-  for i, site in sites {
-    invariant counts.size == all_curves.size
-      and every passed in sites[..i] { passed.curve < counts.size }
-    invariant every c, count in counts {
-      count >= 0 and (count > 0 or every passed in sites[..i] { passed.curve != c })
-    }
-
-    counts[site.curve] += 1
-  }
+  for site in sites { counts[site.curve] += 1 }
 
   // There's a group for each curve, and a last one for the sites of rare curves.
   is_common = counts.map(count => count > 0 and count * rarest_own_curve >= sites.size)
@@ -195,21 +177,10 @@ pub fn Layout.new(sites: [Stake], all_curves: [Curve]) -> Layout {
     })
 
     find_spots(sites, is_member, counts, edit spots)
-    spec ungrouped = spots[..]
     neighbors.group(edit spots, tile_size)
-    prove every stake: Stake {
-      times_at(spots, stake, sites) == times_at(ungrouped, stake, sites)
-    }
-
-    prove every stake: Stake {
-      times_at(spots, stake, sites)
-        == if group_of(stake, is_common) == curve { sites.count_of(stake) } else { 0 }
-    }
-
     spec earlier = layout.stakes()
     var start = 0
     while start < spots.size {
-      invariant layout.has_areas(areas, all_curves) and 0 <= start <= spots.size
       invariant every stake: Stake {
         layout.stakes().count_of(stake)
           == earlier.count_of(stake) + times_at(spots[..start], stake, sites)
@@ -218,7 +189,6 @@ pub fn Layout.new(sites: [Stake], all_curves: [Curve]) -> Layout {
       end = min(start + area_count * tile_size, spots.size)
       gather(sites, spots[start..end], edit own)
       areas.push(layout.add_region(own, all_curves))
-      prove identical(spots[..end], spots[..start] + spots[start..end])
       start = end
     }
   }
@@ -233,8 +203,6 @@ pub fn Layout.new(sites: [Stake], all_curves: [Curve]) -> Layout {
         layout.districts[r / area_count].covers(r % area_count, target)
       }
     }
-  } by {
-    prove identical(areas.chunk_up_to(r / area_count, area_count)[r % area_count], area)
   }
 
   layout
@@ -283,12 +251,7 @@ fn gather(sites: [Stake], spots: [Spot], edit found: List<Stake>) {
     and every stake: Stake { found.count_of(stake) == times_at(spots, stake, sites) }
 
   found.clear()
-  for i, spot in spots {
-    invariant found.size == i
-      and every stake: Stake { found.count_of(stake) == times_at(spots[..i], stake, sites) }
-
-    found.push(sites[spot.item])
-  }
+  for spot in spots { found.push(sites[spot.item]) }
 }
 
 fn Layout.add_region(edit self, sites: [Stake], all_curves: [Curve]) -> Area {
@@ -300,35 +263,15 @@ fn Layout.add_region(edit self, sites: [Stake], all_curves: [Curve]) -> Area {
   claim identical(@stakes(), (old self).stakes() + sites)
 
   groups = List.filled_by(sites.size.ceil_div(tile_size), t => sites.chunk_up_to(t, tile_size))
-  prove every group in groups { 1 <= group.size <= tile_size }
   region_curves: RegionCurves = if sites.all(site => site.curve == sites[0].curve) {
     :shared_curve(sites[0].curve)
   } else {
     :mixed(groups.map(group => curves_by_lane(group)))
   }
 
-  prove every t, group in groups {
-    every k in 0..tile_size {
-      curve_at(region_curves, t, k) == group[if k < group.size { k } else { 0 }].curve
-    }
-  }
-
   areas = groups.map(group => area_of(group, all_curves))
   first_tile = @tiles.size
-  for t, group in groups {
-    invariant @tiles.size == first_tile + t and identical(@tiles[..first_tile], old @tiles)
-    invariant every done in 0..t { @tiles[first_tile + done].has(groups[done]) }
-
-    @tiles.push(Tile.new(group))
-  }
-
-  prove every t, area in areas {
-    every k in 0..tile_size {
-      area.covers(target_of(@tiles[first_tile + t], k, region_curves, t, all_curves))
-    }
-  } by {
-    tile_is_inside(area, @tiles[first_tile + t], k, region_curves, t, groups[t], all_curves)
-  }
+  for group in groups { @tiles.push(Tile.new(group)) }
 
   proof groups_join_up(groups, sites, groups.size)
   @sites_by_tile = proof_only(@sites_by_tile + groups.map(group => copy group))
@@ -412,10 +355,8 @@ pub simd fn Layout.strike(
   edit touched: [u8],
 ) {
   require tracks.size <= batch_size, touched.size == slots.size
-  claim marks_changes(slots, touched, old slots, old touched)
-
   proved require @is_for(all_curves)
-
+  claim marks_changes(slots, touched, old slots, old touched)
   claim never uses Tile.add_damage except [Layout.strike_tile]
   claim never uses Layout.strike_tile except [Layout.strike_region]
 
@@ -431,7 +372,6 @@ pub simd fn Layout.strike(
 
   var near = [Reach.nothing(); batch_size], scratch = Scratch {}
   for d, district in @districts {
-    invariant marks_changes(slots, touched, old slots, old touched)
     invariant every Layout.strike_region(r: earlier) returned _ { earlier < area_count * d }
     invariant every r in 0..min(area_count * d, @regions.size) {
       (any Layout.strike_region(r: struck) returned _ { struck == r })
@@ -459,7 +399,6 @@ pub simd fn Layout.strike(
 
     var rest = u64(regions_hit)
     while rest != 0 {
-      invariant marks_changes(slots, touched, old slots, old touched)
       invariant rest <= 0xffff
       invariant every Layout.strike_region(r: earlier) returned _ {
         earlier < area_count * d + min(rest.trailing_zeros(), area_count)
@@ -548,10 +487,6 @@ inline fn Layout.strike_region(
 
   var rest = u64(tiles_hit)
   while rest != 0 {
-    invariant marks_changes(slots, touched, old slots, old touched)
-    invariant rest <= 0xffff
-    invariant every s, track in tracks { @is_reach(scratch.reach[s], r, track, all_curves) }
-    invariant every Layout.strike_tile(t: earlier) returned _ { earlier < rest.trailing_zeros() }
     invariant every t in 0..region.tile_count() {
       has_bit(rest, t)
         or (any Layout.strike_tile(t: struck) returned _ { struck == t })
@@ -660,8 +595,6 @@ inline fn Tile.add_damage(
   claim marks_changes(slots, touched, old slots, old touched)
 
   for k in 0..tile_size {
-    invariant marks_changes(slots, touched, old slots, old touched)
-
     (slot, millions) = (@accounts[k], @millions[k])
     edit sums = slots[slot]
     for s in 0..batch_size {
@@ -716,7 +649,6 @@ inline fn Tile.peak_calms(
 
   var calms = [most; tile_size], rest = points
   while rest != 0 {
-    invariant rest & ~points == 0
     invariant every k in 0..tile_size {
       is_lowest_calm(calms[k], most, points & ~rest, track, @place(k))
     }

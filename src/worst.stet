@@ -59,6 +59,7 @@ pub fn run_worst(
     are_worst(result.map(run => run.year), catalog, portfolio, tower, measure)
   }
 
+  // Up to `count`, as many of them are over any bar as of all the catalog's years.
   claim if storms_run_true(catalog, portfolio) {
     every bar: Total {
       measure.years_losing_over(bar, result.map(run => run.year))
@@ -88,18 +89,13 @@ pub fn run_worst(
     leaders_are_worst(years, contenders, order, catalog, portfolio, tower, measure)
   }
 
-  prove if storms_run_true(catalog, portfolio) {
-    every bar: Total {
+  prove every bar: Total {
+    if storms_run_true(catalog, portfolio) {
       measure.years_losing_over(bar, years)
         == min(seasons_losing_over(bar, catalog, portfolio, tower, measure), years.size)
     }
   } by {
-    prove every bar: Total {
-      measure.years_losing_over(bar, years)
-        == min(seasons_losing_over(bar, catalog, portfolio, tower, measure), years.size)
-    } by {
-      leaders_count(bar, years, contenders, order, catalog, portfolio, tower, measure)
-    }
+    leaders_count(bar, years, contenders, order, catalog, portfolio, tower, measure)
   }
 
   runs
@@ -187,8 +183,9 @@ fn search(
   var order = List.filled_by(contenders.size, y => y), spare = 1
   wanted = min(count, order.size)
   loop {
-    invariant contenders.size == catalog.seasons.size
     invariant is_permutation(order, range_list(0, catalog.seasons.size))
+
+    // No year is worse than its contender's standing, and a finished one is exactly there.
     invariant if storms_run_true(catalog, portfolio) {
       are_right(contenders, catalog, portfolio, tower, measure)
     }
@@ -263,9 +260,6 @@ fn advance(
   }
 
   for y in chosen {
-    invariant if was_right { are_right(contenders, catalog, portfolio, tower, measure) }
-    invariant every x in chosen { contenders[x].has_run_above(small) }
-
     contenders[y].progress = goal
     contenders[y].update_standing(tower, measure)
     prove if was_right {
@@ -327,7 +321,6 @@ fn Contender.update_standing(edit self, tower: Tower, measure: Measure) {
     Gross { damage: @ceilings[s], insured: if measure is :owner { 0 } else { @ceilings[s] } }
   })
 
-  prove identical(storms, @worst_cases(measure))
   @standing = measure.standing(ledger.settle_year(@year, storms, tower))
 }
 
@@ -344,10 +337,6 @@ fn Contender.settle(self, tower: Tower) -> Run {
   } else {
     Strike {}
   })
-
-  prove if @has_run_above(0) {
-    identical(strikes.map(strike => strike.gross), @worst_cases(:damage))
-  }
 
   ledger.settle(@year, edit strikes, tower)
 }

@@ -27,28 +27,13 @@ pub proof fn places_are_apart(keys: [Int]) {
 
   prove every i, key in keys {
     start_of(key, keys) <= place_of(i, keys) < start_of(key + 1, keys)
-  } by {
-    place_is_in_run(keys, i)
   }
 
   prove every j in 0..keys.size {
     every i in 0..j { place_of(i, keys) != place_of(j, keys) }
   } by {
-    starts_rise(keys, min(keys[i], keys[j]) + 1, max(keys[i], keys[j]))
     prove keys[..j] == keys[..i] + [keys[i]] + keys[i + 1..j]
   }
-}
-
-proof fn place_is_in_run(keys: [Int], i: Int) {
-  require 0 <= i < keys.size
-  claim place_of(i, keys) < start_of(keys[i] + 1, keys)
-
-  prove start_of(keys[i] + 1, keys) == start_of(keys[i], keys) + times_in(keys, keys[i])
-  prove keys == keys[..i] + [keys[i]] + keys[i + 1..]
-}
-
-proof fn starts_rise(keys: [Int], key: Int, higher: Int) {
-  claim if key <= higher { start_of(key, keys) <= start_of(higher, keys) }
 }
 
 // Putting each item in a place of its own loses none.
@@ -69,8 +54,6 @@ pub proof fn scattering_keeps_items<T: Exact>(from: [T], to: [T], places: [Int])
       to.without(gap),
       places[..last].map(place => if place > gap { place - 1 } else { place }),
     )
-    prove identical(from, from[..last] + [from[last]])
-    prove is_permutation(to, to.without(gap) + [to[gap]])
   }
 }
 
@@ -79,8 +62,5 @@ pub proof fn sorted_items_stay(keys: [Int], i: Int) {
   claim place_of(i, keys) == i
 
   prove every key in keys[..i] { key <= keys[i] }
-  prove every key in keys[i..] { key >= keys[i] }
-  prove start_of(keys[i] + 1, keys[..i])
-    == start_of(keys[i], keys[..i]) + times_in(keys[..i], keys[i])
   prove keys == keys[..i] + keys[i..]
 }

@@ -8,7 +8,6 @@ pub proof fn recoveries_rise_slowly(less: [Gross], more: [Gross], tower: Tower) 
   claim 0 <= rise <= more.sum(storm => storm.insured) - less.sum(storm => storm.insured)
 
   lowest_layers_rise_slowly(less, more, tower, tower.layers.size)
-  rise_grows_with_height(less, more, 0, top_of(tower, tower.layers.size))
 }
 
 pub spec fn insure_less(less: [Gross], more: [Gross]) -> Bool {
@@ -33,21 +32,11 @@ proof fn lowest_layers_rise_slowly(less: [Gross], more: [Gross], tower: Tower, c
 
   decreases count
 
-  if count == 0 {
-    rise_grows_with_height(less, more, 0, 0)
-  } else {
+  if count > 0 {
     layer = tower.layers[count - 1]
     lowest_layers_rise_slowly(less, more, tower, count - 1)
-    dues_are_a_slice(less, layer)
-    dues_are_a_slice(more, layer)
-    rise_grows_with_height(less, more, top_of(tower, count - 1), layer.attachment)
     rise_grows_with_height(less, more, layer.attachment, top_of(tower, count))
   }
-}
-
-proof fn dues_are_a_slice(storms: [Gross], layer: Layer) {
-  claim dues(storms, layer)
-    == below(storms, layer.attachment + layer.event_limit) - below(storms, layer.attachment)
 }
 
 proof fn rise_grows_with_height(less: [Gross], more: [Gross], low: Int, high: Int) {

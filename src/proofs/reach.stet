@@ -20,9 +20,6 @@ proof fn offset_is_between(center: F32, low: F32, at: F32, high: F32) {
   claim (at - center).abs() <= greater(-(low - center), high - center).abs() <= 2e4
 
   prove -2e4 <= low - center <= at - center <= high - center <= 2e4
-  prove center - center == 0.0
-  prove if center <= low { low - center >= 0.0 }
-  prove if center >= high { high - center <= 0.0 }
 }
 
 proof fn calm_is_between(areas: Areas, k: Int, point: TrackPoint, place: Position) {

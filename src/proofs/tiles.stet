@@ -187,20 +187,6 @@ spec fn Layout.has_areas(self, areas: [Area], all_curves: [Curve]) -> Bool {
     and every r, region in @regions { region.is_inside(areas[r], @tiles, all_curves) }
 }
 
-proof fn tile_is_inside(
-  area: Area,
-  tile: Tile,
-  k: Lane,
-  curves: RegionCurves,
-  t: Int,
-  sites: [Stake],
-  all_curves: [Curve],
-) {
-  require tile.has(sites), is_around(area, sites, all_curves)
-  require curve_at(curves, t, k) == sites[if k < sites.size { k } else { 0 }].curve
-  claim area.covers(target_of(tile, k, curves, t, all_curves))
-}
-
 spec fn tiles_before(r: Int, regions: [Region]) -> Int { regions.get(r - 1)?.end_tile else 0 }
 
 spec fn Region.has_curves_of(self, sites_by_tile: [List<Stake>]) -> Bool {
@@ -233,10 +219,4 @@ proof fn groups_join_up(groups: [[Stake]], sites: [Stake], count: Int) {
   decreases count
 
   if count > 0 { groups_join_up(groups, sites, count - 1) }
-}
-
-proof fn millions_need_no_rounding(millions: Int, rest: Int, share: Millionths) {
-  require millions >= 0, rest >= 0
-  claim damage_of(millions * million, share) + damage_of(rest, share)
-    == damage_of(millions * million + rest, share)
 }

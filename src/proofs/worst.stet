@@ -73,9 +73,7 @@ proof fn worst_case_is_right(
 
   if contender.knows(losses) {
     worst = contender.worst_cases(measure)
-    prove every s in 0..losses.size { is_worse(worst[s], losses[s], measure) }
     worse_storms_stand_higher(worst, losses, tower, measure)
-    exact_when_complete(contender, losses, measure)
   }
 }
 
@@ -144,34 +142,6 @@ proof fn leaders_are_worst(
 ) {
   require are_leaders(years, contenders, order, catalog, portfolio, tower, measure)
   claim are_worst(years, catalog, portfolio, tower, measure)
-
-  prove every j in 0..order.size {
-    every i in 0..j { order[i] != order[j] }
-  } by {
-    permutation_distinct(order, range_list(0, contenders.size), y => y)
-  }
-
-  prove every j in 0..order.size {
-    every i in 0..j {
-      catalog.seasons[order[i]].year != catalog.seasons[order[j]].year
-    }
-  }
-
-  prove every j in years.size..order.size {
-    every year in years {
-      comes_before(year, catalog.seasons[order[j]], catalog, portfolio, tower, measure)
-    }
-  }
-
-  prove every y, season in catalog.seasons {
-    (any year in years { year.number == season.year }) or every year in years {
-      comes_before(year, season, catalog, portfolio, tower, measure)
-    }
-  } by {
-    prove range_list(0, contenders.size)[y] == y
-    prove order.has(y)
-    if order.find(y) is some(j) { prove j >= years.size or years[j].number == season.year }
-  }
 }
 
 proof fn leaders_count(
@@ -191,10 +161,6 @@ proof fn leaders_count(
   losses =
     catalog.seasons.map(season => measure.of_storms(true_losses(season, catalog, portfolio), tower))
   leading = years.map(year => measure.of(year.loss))
-  prove every i in 0..years.size { leading[i] == losses[order[i]] }
-  prove every i in 0..years.size {
-    every j in years.size..order.size { losses[order[i]] >= losses[order[j]] }
-  }
 
   highest_count(bar, leading, losses, order)
 }
@@ -210,10 +176,8 @@ proof fn highest_count(bar: Int, leading: [Int], losses: [Int], order: [Int]) {
   claim leading.count(loss => loss > bar) == min(losses.count(loss => loss > bar), leading.size)
 
   sorted = order.map(y => losses.get(y) else 0)
-  permutation_map(order, range_list(0, losses.size), y => losses.get(y) else 0)
   prove range_list(0, losses.size).map(y => losses.get(y) else 0) == losses
   prove sorted.count(loss => loss > bar) == losses.count(loss => loss > bar)
   rest = sorted[leading.size..]
   prove sorted == leading + rest
-  prove (every loss in leading { loss > bar }) or every loss in rest { loss <= bar }
 }
