@@ -1,6 +1,6 @@
 // A run of accounts, few enough that their damage can be added up in the processor's cache, and
 // what a batch of storms does to them.
-part proofs/block
+part giants, proofs/block
 
 import masks
 import ./contracts { Gross, Policy }
@@ -10,15 +10,6 @@ import ./tiles { Layout, Site, Stake, batch_size, empty_slot }
 import ./wind { TrackPoint }
 
 pub const most_accounts = 16384
-
-// An account's damage is added up in a slot of floats, which is exact only below 2^52. So a giant
-// account, one that's worth more than this, has several slots.
-const slot_capacity = 4_000_000_000_000_000
-
-claim slot_capacity < 1 << 52
-
-// The slots from `first_slot` up to `end_slot`.
-data Giant { account: Size, first_slot: Size, end_slot: Size }
 
 // Accounts are numbered from 0 here. Each but a giant has the slot of its number.
 pub type Block {
@@ -65,84 +56,6 @@ pub fn Block.new(
 pub spec fn Block.stakes(self) -> [Stake] { by_account(@layout.stakes(), @policies.size, @giants) }
 
 pub spec fn Block.is_for(self, all_curves: [Curve]) -> Bool { @layout.is_for(all_curves) }
-
-// `sites` are in the order of their accounts, of which there are `slot_count` at first.
-fn find_giants(edit sites: [Stake], edit slot_count: Size) -> List<Giant> {
-  proved require every site in sites { site.account < slot_count }
-  proved require every j in 0..sites.size {
-    every i in 0..j { sites[i].account <= sites[j].account }
-  }
-
-  claim fill_slots(result, old slot_count, slot_count)
-  claim identical(by_account(sites, old slot_count, result), old sites)
-  claim every slot: u32 { worth_in(slot, sites) <= slot_capacity }
-  claim are_apart(result, sites)
-
-  var giants = List<Giant>(), start = 0
-  while start < sites.size {
-    invariant 0 <= start <= sites.size and identical(sites[start..], (old sites)[start..])
-    invariant fill_slots(giants, old slot_count, slot_count)
-    invariant every i in 0..start {
-      sites[i].account < slot_count
-        and identical(with_account(sites[i], old slot_count, giants), (old sites)[i])
-    }
-
-    invariant every slot: u32 { worth_in(slot, sites[..start]) <= slot_capacity }
-    invariant every j in start..sites.size {
-      (every i in 0..start { (old sites)[i].account < sites[j].account })
-        and every giant in giants { giant.account < sites[j].account }
-    }
-
-    account = sites[start].account
-    end = start
-      + (sites[start..].find_where(site => site.account != account) else (sites.size - start))
-    spec done = sites[..start]
-    if sites[start..end].sum(site => site.value()) > slot_capacity {
-      giants.push(spread_over_slots(edit sites[start..end], edit slot_count))
-    }
-
-    prove identical(sites[..end], done + sites[start..end])
-    prove every slot: u32 { worth_in(slot, sites[start..end]) <= slot_capacity }
-    prove every slot: u32 { worth_in(slot, sites[..end]) <= slot_capacity } by {
-      slots_stay_apart(slot, done, sites[start..end])
-    }
-
-    start = end
-  }
-
-  giants
-}
-
-// Gives one account's sites new slots, in place of its number.
-fn spread_over_slots(edit sites: [Stake], edit slot_count: Size) -> Giant {
-  claim result
-    == Giant { account: (old sites)[0].account, first_slot: old slot_count, end_slot: slot_count }
-  claim old slot_count <= slot_count
-  claim every i, site in sites {
-    old slot_count <= site.account < slot_count
-      and identical(site.in_account((old sites)[i].account), (old sites)[i])
-  }
-
-  claim every slot: u32 { worth_in(slot, sites) <= slot_capacity }
-
-  (account, first_slot) = (sites[0].account, slot_count)
-  var room = -1
-  for i in 0..sites.size {
-    invariant every slot: u32 {
-      worth_in(slot, sites[..i]) <= slot_capacity
-        and (slot < slot_count or worth_in(slot, sites[..i]) == 0)
-    }
-
-    invariant room < 0
-      or (first_slot < slot_count and worth_in(slot_count - 1, sites[..i]) + room <= slot_capacity)
-
-    if sites[i].value() > room { (slot_count, room) = (slot_count + 1, slot_capacity) }
-    room -= sites[i].value()
-    sites[i].account = u32(slot_count - 1)
-  }
-
-  Giant { account, first_slot, end_slot: slot_count }
-}
 
 // Room to add up a batch's damage, with a lane for each storm. It's empty between batches, so that
 // one takes time only for the slots that are marked as `touched`.
@@ -241,26 +154,6 @@ pub fn Block.run(
 spec fn are_marked(slots: [[F64; batch_size]], touched: [u8]) -> Bool {
   touched.size == slots.size
     and every i, slot in slots { touched[i] == 0xff or (touched[i] == 0 and is_empty(slot)) }
-}
-
-fn Giant.take_damage(
-  self,
-  edit slots: [[F64; batch_size]],
-  edit touched: [u8],
-) -> [Amount; batch_size] {
-  proved require are_marked(slots, touched)
-  claim are_marked(slots, touched)
-  claim every i, mark in touched {
-    mark == if @first_slot <= i < @end_slot { 0 } else { (old touched)[i] }
-  }
-
-  var damage: [Amount; batch_size] = [0; batch_size]
-  for slot in @first_slot..@end_slot {
-    touched[slot] = 0
-    for s, amount in take_damage(edit slots[slot]) { damage[s] += amount }
-  }
-
-  damage
 }
 
 inline fn take_damage(edit slot: [F64; batch_size]) -> [Amount; batch_size] {

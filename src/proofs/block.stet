@@ -132,42 +132,6 @@ proof fn empty_slots_add_nothing(
   }
 }
 
-spec fn worth_in(slot: Int, sites: [Stake]) -> Int {
-  sites.sum(site => if site.account == slot { site.value() } else { 0 })
-}
-
-// The giants' slots are those from `first` up to `end`, and none is shared.
-spec fn fill_slots(giants: [Giant], first: Int, end: Int) -> Bool {
-  first <= end
-    and (every giant in giants { first <= giant.first_slot and giant.end_slot <= end })
-    and (every j in 0..giants.size {
-      every i in 0..j { giants[i].end_slot <= giants[j].first_slot }
-    })
-    and every slot in first..end {
-      any giant in giants { giant.first_slot <= slot < giant.end_slot }
-    }
-}
-
-// No account is two giants, and no giant has a site in the slot of its own number.
-spec fn are_apart(giants: [Giant], sites: [Stake]) -> Bool {
-  (every j in 0..giants.size {
-    every i in 0..j { giants[i].account < giants[j].account }
-  })
-    and every giant in giants {
-      every site in sites { site.account != giant.account }
-    }
-}
-
-spec fn by_account(sites: [Stake], account_count: Int, giants: [Giant]) -> [Stake] {
-  sites.map(site => with_account(site, account_count, giants))
-}
-
-spec fn with_account(site: Stake, account_count: Int, giants: [Giant]) -> Stake {
-  if site.account < account_count { return site }
-  giant = giants.first_where(one => one.first_slot <= site.account < one.end_slot) else return site
-  site.in_account(u32.of(giant.account) else site.account)
-}
-
 proof fn slots_stay_apart(slot: Int, sites: [Stake], more: [Stake]) {
   require (every site in sites { site.account != slot })
     or every site in more { site.account != slot }

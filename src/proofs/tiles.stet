@@ -1,65 +1,6 @@
-// Why no site's peak is lost in ruling out regions, tiles and track points.
+// Why a layout has each site once, and why no site's peak is lost in ruling out regions, tiles and
+// track points.
 part of tiles
-
-// Site `k` of tile `t` in region `r`.
-spec fn Layout.target(self, r: Int, t: Int, k: Lane, all_curves: [Curve]) -> Target {
-  opaque
-  nowhere = Target { place: Position { x: 0.0, y: 0.0, z: 0.0 }, harmless_wind: 0 }
-  region = @regions.get(r) else return nowhere
-  tile = @tiles.get(region.first_tile + t) else return nowhere
-  target_of(tile, k, region.curves, t, all_curves)
-}
-
-spec fn target_of(
-  tile: Tile,
-  k: Lane,
-  curves: RegionCurves,
-  t: Int,
-  all_curves: [Curve],
-) -> Target {
-  Target {
-    place: Position { x: tile.x[k], y: tile.y[k], z: tile.z[k] },
-    harmless_wind: all_curves.get(curve_at(curves, t, k))?.harmless_wind else 0,
-  }
-}
-
-spec fn curve_at(curves: RegionCurves, t: Int, k: Lane) -> u32 {
-  match curves {
-    :shared_curve(curve) => curve
-    :mixed(lanes) => if lanes.get(t) is some(own) { own[k] } else { 0 }
-  }
-}
-
-// Each site is inside the areas of its tile and its region, and their harmless winds are harmless
-// to it.
-pub spec fn Layout.is_for(self, all_curves: [Curve]) -> Bool {
-  @regions.size <= area_count * @districts.size and every r, region in @regions {
-    region.tile_count() <= area_count and every t in 0..region.tile_count() {
-      every k in 0..tile_size {
-        region.tile_areas.covers(t, @target(r, t, k, all_curves))
-          and @districts[r / area_count].covers(r % area_count, @target(r, t, k, all_curves))
-      }
-    }
-  }
-}
-
-// No storm gives any site of tile `t` in region `r` more than a harmless wind.
-spec fn Layout.is_spared(
-  self,
-  r: Int,
-  t: Int,
-  tracks: [[TrackPoint]],
-  all_curves: [Curve],
-) -> Bool {
-  every track in tracks {
-    every k in 0..tile_size { is_peak_wind(0, track, @target(r, t, k, all_curves)) }
-  }
-}
-
-spec fn Layout.is_region_spared(self, r: Int, tracks: [[TrackPoint]], all_curves: [Curve]) -> Bool {
-  0 <= r < @regions.size
-    and every t in 0..@regions[r].tile_count() { @is_spared(r, t, tracks, all_curves) }
-}
 
 // `near` keeps the peak of each site in district `d`.
 spec fn Layout.is_near(
@@ -153,18 +94,6 @@ proof fn unreached_tile_is_spared(
   }
 }
 
-// Lane k has site k, and the spare lanes are the last site with no value.
-spec fn Tile.has(self, sites: [Stake]) -> Bool {
-  1 <= sites.size <= tile_size and every k in 0..tile_size {
-    site = sites[min(k, sites.size - 1)]
-    identical(@x[k], site.position.x)
-      and identical(@y[k], site.position.y)
-      and identical(@z[k], site.position.z)
-      and @accounts[k] == site.account
-      and identical(@millions[k], if k < sites.size { site.millions() } else { 0.0 })
-  }
-}
-
 spec fn is_around(area: Area, sites: [Stake], all_curves: [Curve]) -> Bool {
   area.low.is_on_earth() and area.high.is_on_earth() and every site in sites {
     wind.is_between(area.low, site.position, area.high)
@@ -185,15 +114,6 @@ spec fn Region.is_inside(self, area: Area, tiles: [Tile], all_curves: [Curve]) -
 spec fn Layout.has_areas(self, areas: [Area], all_curves: [Curve]) -> Bool {
   areas.size == @regions.size
     and every r, region in @regions { region.is_inside(areas[r], @tiles, all_curves) }
-}
-
-spec fn tiles_before(r: Int, regions: [Region]) -> Int { regions.get(r - 1)?.end_tile else 0 }
-
-spec fn Region.has_curves_of(self, sites_by_tile: [List<Stake>]) -> Bool {
-  @first_tile <= @end_tile <= sites_by_tile.size and every t in 0..@tile_count() {
-    sites = sites_by_tile[@first_tile + t]
-    every k in 0..min(sites.size, tile_size) { curve_at(@curves, t, k) == sites[k].curve }
-  }
 }
 
 // The pass of `Layout.new` that lays `stake` out.
