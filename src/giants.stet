@@ -94,6 +94,10 @@ fn Giant.take_damage(
   edit touched: [u8],
 ) -> [Amount; batch_size] {
   proved require are_marked(slots, touched)
+  claim every s in 0..batch_size {
+    result[s] == range_list(@first_slot, @end_slot).sum(slot => damage_at(slot, s, old slots))
+  }
+
   claim are_marked(slots, touched)
   claim every i, mark in touched {
     mark == if @first_slot <= i < @end_slot { 0 } else { (old touched)[i] }
@@ -101,6 +105,11 @@ fn Giant.take_damage(
 
   var damage: [Amount; batch_size] = [0; batch_size]
   for slot in @first_slot..@end_slot {
+    invariant every later in slot..slots.size { identical(slots[later], (old slots)[later]) }
+    invariant every s in 0..batch_size {
+      damage[s] == range_list(@first_slot, slot).sum(done => damage_at(done, s, old slots))
+    }
+
     touched[slot] = 0
     for s, amount in take_damage(edit slots[slot]) { damage[s] += amount }
   }

@@ -253,8 +253,11 @@ inline fn Tile.add_damage(
 ) {
   require touched.size == slots.size
   claim marks_changes(slots, touched, old slots, old touched)
+  claim @has_added(tile_size, shares, slots, old slots)
 
   for k in 0..tile_size {
+    invariant @has_added(k, shares, slots, old slots)
+
     (slot, millions) = (@accounts[k], @millions[k])
     edit sums = slots[slot]
     for s in 0..batch_size {
@@ -262,6 +265,33 @@ inline fn Tile.add_damage(
     }
 
     touched[slot] = 0xff
+  }
+}
+
+// Each of the first `count` sites has been added once, to its own slot and with its own shares.
+spec fn Tile.has_added(
+  self,
+  count: Int,
+  shares: BatchShares,
+  slots: [[F64; batch_size]],
+  before: [[F64; batch_size]],
+) -> Bool {
+  slots.size == before.size and every slot, sums in slots {
+    every s in 0..batch_size {
+      identical(sums[s], @added_to(before[slot][s], count, slot, s, shares))
+    }
+  }
+}
+
+spec fn Tile.added_to(self, start: F64, count: Int, slot: Int, s: Int, shares: BatchShares) -> F64 {
+  decreases count
+
+  if not (1 <= count <= tile_size and 0 <= s < batch_size) { return start }
+  (k, sum) = (count - 1, @added_to(start, count - 1, slot, s, shares))
+  if @accounts[k] == slot {
+    @millions[k].mul_add(F64(shares[batch_size * k + s]), sum)
+  } else {
+    sum
   }
 }
 
