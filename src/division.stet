@@ -56,8 +56,11 @@ pub type Division {
         + figure.up_to(@so_far, @bill)
         - figure.up_to(start_of(@position, @spans, @bill), @bill)
   }
+  claim every method { identical(@bill, old @bill) and @spans == old @spans }
 
 pub fn Division.new(bill: Bill, spans: [Size]) -> Division {
+  claim identical(result.bill, bill) and result.spans == spans and result.given.is_empty()
+
   Division { bill, spans, so_far: start_of(0, spans, bill) }
 }
 
