@@ -43,7 +43,7 @@ In a catalog of N years, the 1-in-R year is the one whose rank is N / R, rounded
 | `--top N` | List this many accounts for each rarity. The default is 10. |
 | `--ledger` | Print a CSV row for each storm, with what each layer paid, in place of the report. |
 
-It exits with 1 for a mistake in a file, 2 for a wrong option or a file that can't be read, and 3 if the output can't be written.
+It exits with 1 for a mistake in a file, 2 for a wrong option or a file that can't be read, 3 if the output can't be written, and 101 if one of its own checks fails.
 
 ## The files
 Each is CSV with a header. Columns and rows can be in any order, and other columns are ignored. Money is in whole units, and the sites can be worth up to 10^18 in all.
@@ -74,15 +74,35 @@ The answer is always that of trying every track point against every site, but wo
 On four cores with AVX-512, a million sites in 100,000 accounts against 100,000 storms of 40 points take 0.4 s and 70 MB, or 0.7 s with only AVX2. Their ledger takes 1 s. On a busy shared machine, each took about half as long again. Less can be ruled out with `--rank-by owner` or a large `--top`, so those take several times longer. `python3 test/make_inputs.py 1000000 100000 10000 10 40` writes those files into the current folder.
 
 ## What's proved, and what isn't
-Proved, for every input:
+These are proved for every input. A sentence in italics says where a proof stops.
+
+**Contracts**
 - Every loss divides exactly among the owner, the insurer and the reinsurer.
 - A policy pays the damage above its deductible, up to its limit.
-- No layer pays beyond its event limit or its remaining yearly cap, and together the layers never pay more than the insurer did.
-- A year's storms are kept in date order, and each year starts with full caps. A layer pays all that it owes for each storm in turn, until its cap runs out.
-- The plain rule for a site's damage never destroys more than its value. That the vector code follows that rule is only tested.
-- An account's share of the layers' payments for a storm is less than a unit from its true proportion, and all the accounts' shares add up exactly. Finding the running total that a share starts from is only tested.
-- Of the years that are ranked, with the rest counted as having no loss, the 1-in-R loss is reached in at least 1 of every R, and no greater loss is. That the worst years are all among those ranked is only tested.
+- No layer is lost in putting them in order. None pays beyond its event limit or its remaining yearly cap, and together they never pay more than the insurer did.
+- Each year starts with full caps, and a layer pays all that it owes for each storm in turn, until its cap runs out.
+- Each storm is in its own year once, with its own points, in order of day and then of name. *Telling from their names which rows are one storm is only tested.*
+- The ledger makes a row for each storm in that order, with the figures that were settled for it. *Its header, its names and writing it as CSV are only tested.*
 
-Checked at run time: no part of a loss is negative, and the accounts that are listed don't lose more than the portfolio does. "(others)" is the rest.
+**Damage**
+- A valuable site is split into parts whose values and damage add up to its own. The blocks and tiles then hold each part once, under its own account and curve. *Picking some accounts' sites back out of the tiles is only tested.*
+- For a batch of storms, each tile is struck at most once, and each of its sites is added once. A tile is passed over only if no storm gives any of its sites a damaging wind. Where track points are ruled out, each site still gets the whole track's peak if that's a damaging one, even after rounding. *Turning that wind into the curve's share is only tested. So is the survey, by which points and storms that can't damage any site are dropped beforehand.*
+- A site's value times a share is within 0.50001 of the plain rule's whole damage, and less than half a unit over the site's value. No slot holds sites worth more than its floats can count. *The one multiply-add that rounds the product to the nearest unit and adds it to the slot is only tested.*
+- The tally is empty between batches. Each account's slot is counted once, under its own policy, and those sums can't wrap. *Adding in the accounts worth over 4 × 10^15, and passing each block's sums to the right storm, are only tested.*
 
-Only tested, mostly against plain versions: finding peak winds, each site's damage and each account's, that a storm damages a site once, the ceilings, ruling out track points, years and accounts, drawing the curves, reading the files, grouping storms into years, passing each step's results to the next, ordering the accounts, what's printed, and that the order of rows and the number of cores change nothing.
+**The worst years**
+- A rarity's rank, year and tail are those described above, with ties settled as in NOTES.md, and years without storms counted.
+- The years that the report ranks are the worst of the whole catalog, with each storm's own loss. At least 1 in R of all the years reach the 1-in-R loss, and fewer exceed it. *This takes two things on trust, which are only tested: that no storm does more damage than its ceiling, and that a storm's loss is the same whichever others it's run with. That each of the ledger's storms has its own loss also rests on the second.*
+
+**Accounts**
+- An account's share of the layers' payments for a storm is less than a unit from its true proportion. The running total that it starts from is that of the earlier spans of 512 accounts, and then of the earlier accounts in its own span. So the shares in a span add up exactly to the span's part, and all the spans' parts to what the layers paid. *Feeding the accounts to those totals in order is only tested, and is what the first check below looks at.*
+- An account is ruled out only if it lost nothing, or `--top` others lost more. *This takes on trust that each account's ceiling and estimate hold, which is only tested.*
+- A table lists the highest of the accounts that are left, in order. Its rows add up to "(all)", which is the rarity's tail. *"(others)" is the remainder, so this says nothing about one account's figure.*
+
+**Checked on every run.** If one of these fails, the command stops with exit code 101 and prints no report.
+- For each storm in a tail that the layers paid for, all the accounts in a listed account's span are run again. Their damage and insured loss have to add up to what that span came to when the whole portfolio was run. A storm that no layer paid for has only the next check.
+- No part of a loss is negative, and the accounts that are listed don't lose more than the portfolio does.
+- No storm that the report runs does more damage than its ceiling, and no account that it estimates loses more than its own, allowing for the estimate's rounding. Those that were ruled out aren't run, so they aren't checked.
+- No sum of a storm's damage is over 10^18. The proof that the sums can't wrap rests on this.
+
+**Only tested,** mostly against plain versions: the parts in italics, the wind formula and finding positions, drawing the curves, reading the files, passing most proved steps' results to the next, the report's text, and that the order of rows and the number of cores change nothing. Two of these are tried exhaustively. test/every_calm.stet tries the estimate of the wind and the lookup of a share at every single-precision calm that matters, and test/every_value.stet tries the margin that makes a site's damage round correctly at every value.
