@@ -199,6 +199,8 @@ fn by_owner(
   var starts = List<Size>.filled(owner_count + 1, 0)
   for i, owner in owners {
     invariant starts.size == owner_count + 1 and every h in 0..i { owners[h] < owner_count }
+
+    // Each owner's points are counted in the item after its own.
     invariant every n, count in starts { count == counting_sort.times_in(keys[..i], n - 1) }
 
     starts[owner + 1] += 1

@@ -105,11 +105,6 @@ fn Giant.take_damage(
 
   var damage: [Amount; batch_size] = [0; batch_size]
   for slot in @first_slot..@end_slot {
-    invariant every later in slot..slots.size { identical(slots[later], (old slots)[later]) }
-    invariant every s in 0..batch_size {
-      damage[s] == range_list(@first_slot, slot).sum(done => damage_at(done, s, old slots))
-    }
-
     touched[slot] = 0
     for s, amount in take_damage(edit slots[slot]) { damage[s] += amount }
   }

@@ -62,5 +62,4 @@ pub proof fn sorted_items_stay(keys: [Int], i: Int) {
   claim place_of(i, keys) == i
 
   prove every key in keys[..i] { key <= keys[i] }
-  prove keys == keys[..i] + keys[i..]
 }

@@ -35,6 +35,8 @@ proof fn lowest_layers_rise_slowly(less: [Gross], more: [Gross], tower: Tower, c
   if count > 0 {
     layer = tower.layers[count - 1]
     lowest_layers_rise_slowly(less, more, tower, count - 1)
+
+    // The top layer's dues are the slice of the losses between its attachment and its top.
     rise_grows_with_height(less, more, layer.attachment, top_of(tower, count))
   }
 }

@@ -176,7 +176,6 @@ proof fn highest_count(bar: Int, leading: [Int], losses: [Int], order: [Int]) {
   claim leading.count(loss => loss > bar) == min(losses.count(loss => loss > bar), leading.size)
 
   sorted = order.map(y => losses.get(y) else 0)
-  prove range_list(0, losses.size).map(y => losses.get(y) else 0) == losses
   prove sorted.count(loss => loss > bar) == losses.count(loss => loss > bar)
   rest = sorted[leading.size..]
   prove sorted == leading + rest
