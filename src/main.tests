@@ -136,6 +136,16 @@ test "the ledger has each storm's loss, in date order" with scenarios {
   })
 }
 
+test "a wind that ends in a half goes up, whatever the storm's radius" with scenarios {
+  with_tool(() => {
+    radius = each(20, 30, 40)
+    write_file("storms", "{storms.lines()[0]}\nGus,1,1,25,-80,185.5,{radius}")
+
+    // At 186 km/h, the port and the mill lose 43% of 15,000.
+    expect run_command("{files} --years 1 --ledger").stdout.contains(",Gus,6450,")
+  })
+}
+
 test "the largest portfolio can be destroyed again and again" with scenarios {
   with_tool(() => {
     most = "1000000000000000000"
