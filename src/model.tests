@@ -203,22 +203,27 @@ fn draw_curve(edit rng: Rng) -> List<(Int, Int)> {
   })
 }
 
-// The program works in single precision, so it may round the other way if a wind is almost exactly
-// between two whole numbers. Such a track is drawn again, and wind.tests covers that case.
 fn draw_track(sites: [Site], edit rng: Rng) -> List<Point> {
   loop {
     track = List.filled_by(1 + rng.below(4), _ => {
       Point {
         place: draw_place(edit rng),
-        wind: rng.float() * 300.0,
+        wind: [rng.float() * 300.0, F64(rng.below(300)) + 0.5][rng.below(2)],
         radius: 20.0 + rng.float() * 50.0,
       }
     })
 
-    if sites.all(site => (peak_wind(site.place, track).floor_mod(1.0) - 0.5).abs() > 0.01) {
-      return track
-    }
+    if sites.all(site => is_peak_clear(site.place, track)) { return track }
   }
+}
+
+// Distances are in single precision, so beyond a point's radius, a wind that's almost exactly
+// between two whole numbers may round either way. Well within it, a half has to go up.
+fn is_peak_clear(site: Place, track: [Point]) -> Bool {
+  peak = peak_wind(site, track)
+  narrower = track.map(point => Point { ..point, radius: point.radius - 0.1 })
+  (peak.floor_mod(1.0) - 0.5).abs() > 0.01
+    or (peak.floor_mod(1.0) == 0.5 and peak_wind(site, narrower) == peak)
 }
 
 // The name and text of each input file, with its rows in a random order.

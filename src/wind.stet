@@ -44,6 +44,9 @@ pub type TrackPoint { center: Position, radius_squared: F32, calm_per_km2: F32 }
 pub fn TrackPoint.new(center: Position, speed: Speed, radius: Radius) -> TrackPoint {
   require center.is_on_earth()
 
+  // Whatever its radius, it gives its center its own wind, to the nearest km/h with halves going up.
+  claim if speed >= 0.25 { F64(wind_of(result.calm_at(center))) == speed.round() }
+
   // With no wind, every calm is infinite. None is NaN, since the radius is never 0.
   calm_per_km2 = F32(1.0 / (radius * radius * speed.powi(4)))
   TrackPoint { center, radius_squared: F32(radius * radius), calm_per_km2 }
