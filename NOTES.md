@@ -25,7 +25,7 @@ SPEC.md leaves these open. Each has the answer that the program takes for now.
 - Accounts that tie are listed by name. One that adds nothing to the ranked loss is only part of "(others)".
 - When a layer's cap runs out, the layers above it don't drop down.
 - Distance is the straight line between two places on a sphere of radius 6,371 km, in single precision.
-- A curve's share is rounded to the nearest millionth, and a site's damage to the nearest unit, with halves going up.
+- A wind is rounded to the nearest km/h, a curve's share to the nearest millionth, and a site's damage to the nearest unit, with halves going up.
 - The layers' payments are shared among accounts by rounding down a running total, in the order of their names.
 - A rarity above `--years` is refused. A catalog of under 10 years reports its worst year by default.
 - These are refused: a blank name; a site, account or layer that's listed twice; a site with no policy or curve; a storm after the last year; and a curve that falls, repeats a wind or does damage at 0 km/h.

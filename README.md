@@ -85,6 +85,7 @@ These are proved for every input. A sentence in italics says where a proof stops
 - The ledger makes a row for each storm in that order, with the figures that were settled for it. *Its header, its names and writing it as CSV are only tested.*
 
 **Damage**
+- A track point gives its center its own wind, to the nearest km/h, whatever its radius. *Winds below 0.25 km/h, and the wind at other places, are only tested.*
 - A valuable site is split into parts whose values and damage add up to its own. The blocks and tiles then hold each part once, under its own account and curve. *Picking some accounts' sites back out of the tiles is only tested.*
 - For a batch of storms, each tile is struck at most once, and each of its sites is added once. A tile is passed over only if no storm gives any of its sites a damaging wind. Where track points are ruled out, each site still gets the whole track's peak if that's a damaging one, even after rounding. *Turning that wind into the curve's share is only tested. So is the survey, by which points and storms that can't damage any site are dropped beforehand.*
 - A site's value times a share is within 0.50001 of the plain rule's whole damage, and less than half a unit over the site's value. No slot holds sites worth more than its floats can count. *The one multiply-add that rounds the product to the nearest unit and adds it to the slot is only tested.*

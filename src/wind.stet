@@ -3,7 +3,7 @@
 // A track point with wind v and radius R gives v within R of its center, and v * sqrt(R / d) at a
 // greater distance d. The loops work with a wind's "calm", which is 1 / wind^4. That equals
 // max(d^2, R^2) / (R^2 * v^4), so comparing two winds takes no division and no root.
-part globe, reach, proofs/reach
+part globe, reach, proofs/reach, proofs/wind
 
 const earth_radius_km = 6371.0
 
@@ -44,13 +44,24 @@ pub type TrackPoint { center: Position, radius_squared: F32, calm_per_km2: F32 }
 pub fn TrackPoint.new(center: Position, speed: Speed, radius: Radius) -> TrackPoint {
   require center.is_on_earth()
 
-  // Whatever its radius, it gives its center its own wind, to the nearest km/h with halves going up.
+  // At any radius, it gives its center its own wind, to the nearest km/h with halves going up.
   claim if speed >= 0.25 { F64(wind_of(result.calm_at(center))) == speed.round() }
 
   // With no wind, every calm is infinite. None is NaN, since the radius is never 0.
-  calm_per_km2 = F32(1.0 / (radius * radius * speed.powi(4)))
-  TrackPoint { center, radius_squared: F32(radius * radius), calm_per_km2 }
+  calm_per_km2 = F32(1.0 / (radius * radius * fourth_power(speed)))
+
+  // Single precision could tip a wind such as 185.5 either way. This moves the wind within the
+  // radius toward its nearest whole number, by a millionth of itself, and leaves the rest alone.
+  margin = if speed < speed.round() { 1.0 - 4e-6 } else { 1.0 + 4e-6 }
+  point = TrackPoint { center, radius_squared: F32(radius * radius * margin), calm_per_km2 }
+  spec calm = point.radius_squared * calm_per_km2
+  prove point.calm_at(center) == calm
+  proof if speed >= 0.25 { margin_settles_wind(calm, speed) }
+  point
 }
+
+// The prover can't follow `powi`.
+inline fn fourth_power(x: F64) -> F64 { (x * x) * (x * x) }
 
 // The calm at this offset from the center.
 inline fn TrackPoint.calm(self, dx: F32, dy: F32, dz: F32) -> F32 {
