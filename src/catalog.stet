@@ -154,8 +154,17 @@ fn group_by_year(years: [YearNumber], days: [u16], names: Names) -> List<Season>
     }
   }
 
+  prove every own in groups {
+    every storm in own { storm.year == own[0].year }
+  }
+
   proof runs_rise(storms)
-  seasons = parallel.map(groups, own => Season.new(own[0].year, copy own, names))
+  seasons = parallel.filled_by(groups.size, g => {
+    own = groups[g]
+    prove groups.has(own)
+    Season.new(own[0].year, copy own, names)
+  })
+
   prove every i, season in seasons {
     season.year == groups[i][0].year
       and is_permutation(season.storms, groups[i])
