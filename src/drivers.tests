@@ -86,7 +86,8 @@ test "no table is made from accounts that don't add up to the portfolio's loss" 
   expect tasks.isolated(() => tail.drivers(portfolio, 1)) fails tasks.StopReport { .. }
 }
 
-test "no account loses more than its ceiling" (seed: u32) {
+// These are the two things that the claim on `finalists.choose` takes on trust.
+test "no account loses more than its ceiling, and its estimate is close" (seed: u32) {
   var rng = random.new(seed)
   portfolio = draw_portfolio(edit rng)
   (tower, catalog) = (draw_tower(portfolio, edit rng), draw_catalog(edit rng))
@@ -95,9 +96,17 @@ test "no account loses more than its ceiling" (seed: u32) {
   ranking = Ranking.new(runs.map(run => run.year), catalog.year_count, measure)
   tail = Tail.new(catalog, runs, 8, ranking, 1 + rng.below(catalog.year_count))
   ceilings = tail.ceilings(tail.events_that_count(), portfolio)
+  var losses = List<Total>.filled(ceilings.size, 0)
   for driver in plain_drivers(tail, portfolio, ceilings.size).top {
     account = driver.account[1..].to_int() else panic("an account is named by its number")
     expect measure.of(driver.loss) <= ceilings[account]
+    losses[account] = measure.of(driver.loss)
+  }
+
+  accounts = List<Size>.filled_by(losses.size, account => account).filter(_ => rng.below(2) == 0)
+  estimates = tail.losses(tail.events_that_count(), portfolio, accounts, is_exact: false)
+  for i, account in accounts {
+    expect (measure.of(estimates[i]) - losses[account]).abs() <= tail.recovered.size
   }
 }
 

@@ -2,7 +2,8 @@
 // candidates, and a close estimate of theirs gives the finalists.
 import ./money { Total }
 
-// Returns accounts in rising order. `estimate` gives some accounts' losses, each to within `slack`.
+// Returns accounts in rising order. `estimate` is given some accounts in rising order, and returns
+// their losses, each to within `slack`.
 pub fn choose(
   ceilings: [Total],
   top_count: Size,
@@ -14,7 +15,11 @@ pub fn choose(
   // An account is left out only if it lost nothing, or `top_count` others lost more.
   claim every losses: List<Total> {
     if are_under(losses, ceilings) and every accounts: List<Size> {
-      if estimate(accounts) returns estimates { are_close(estimates, accounts, losses, slack) }
+      if are_rising(accounts)
+          and accounts.all(account => account < ceilings.size)
+          and estimate(accounts) returns estimates {
+        are_close(estimates, accounts, losses, slack)
+      }
     } {
       every account, loss in losses {
         result.has(account) or loss == 0 or is_outdone(loss, losses, top_count)
