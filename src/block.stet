@@ -127,6 +127,7 @@ pub fn Block.run(
   require sums.size == ends.size, tracks.size <= batch_size, ends.is_sorted()
   proved require @is_for(all_curves)
   claim Layout.strike.calls.size == 1
+  claim before Layout.strike(tracks: batch) { identical(batch, tracks) }
 
   @layout.strike(
     tracks,

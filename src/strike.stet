@@ -20,9 +20,9 @@ pub simd fn Layout.strike(
   claim never uses Tile.add_damage except [Layout.strike_tile]
   claim never uses Layout.strike_tile except [Layout.strike_region]
 
-  // A region is struck once, or else no storm can damage any of its sites.
-  claim before Layout.strike_region(r: r) {
-    every Layout.strike_region(r: earlier) returned _ { earlier < r }
+  // A region is struck once by the whole batch, or else no storm can damage any of its sites.
+  claim before Layout.strike_region(r: r, tracks: batch) {
+    identical(batch, tracks) and every Layout.strike_region(r: earlier) returned _ { earlier < r }
   }
 
   claim every r in 0..@regions.size {
@@ -110,9 +110,11 @@ inline fn Layout.strike_region(
   proved require every s, track in tracks { @is_near(near[s], r / area_count, track, all_curves) }
   claim marks_changes(slots, touched, old slots, old touched)
 
-  // A tile is struck once, or else no storm can damage any of its sites.
-  claim before Layout.strike_tile(r: own, t: t) {
-    own == r and every Layout.strike_tile(t: earlier) returned _ { earlier < t }
+  // A tile is struck once by the whole batch, or else no storm can damage any of its sites.
+  claim before Layout.strike_tile(r: own, t: t, tracks: batch) {
+    own == r
+      and identical(batch, tracks)
+      and every Layout.strike_tile(t: earlier) returned _ { earlier < t }
   }
 
   claim every t in 0..@regions[r].tile_count() {
@@ -175,7 +177,10 @@ inline fn Layout.strike_tile(
   proved require every s, track in tracks { @is_reach(scratch.reach[s], r, track, all_curves) }
   claim marks_changes(slots, touched, old slots, old touched)
   claim identical(scratch.reach, old scratch.reach)
-  claim Tile.add_damage.calls.size == 1
+
+  // Each storm's peak winds are found, and then this tile's sites are added once.
+  claim holds.calls.size == tracks.size and Tile.add_damage.calls.size == 1
+  claim before Tile.add_damage(added) { identical(added, @tiles[@regions[r].first_tile + t]) }
 
   region = @regions[r]
   tile = @tiles[region.first_tile + t]
