@@ -93,6 +93,16 @@ pub spec fn Tail.total(self, part: Measure) -> Int {
 pub fn Tail.drivers(self, portfolio: Portfolio, top_count: Size) -> Drivers {
   claim every part: Measure { result.total(part) == @total(part) }
 
+  // The rows are the `top_count` finalists that lead by the tail's measure, under their own names.
+  claim last Tail.finalists(top_count: top_count) returned chosen
+    and last leaders(measured, top_count) returned order
+    and measured.size == chosen.size
+    and result.top.size == order.size
+    and every k, driver in result.top {
+      @measure.of(driver.loss) == measured[order[k]]
+        and driver.account == portfolio.account_names.text(chosen[order[k]])
+    }
+
   accounts = @finalists(portfolio, top_count)
   var losses = @losses(@recovered, portfolio, accounts, is_exact: true)
   for i, loss in @losses(@retained, portfolio, accounts, is_exact: false) { losses[i].add(loss) }
@@ -147,6 +157,8 @@ spec fn leads(i: Int, j: Int, losses: [Total]) -> Bool {
 
 // Accounts that include all the leaders, in rising order.
 fn Tail.finalists(self, portfolio: Portfolio, top_count: Size) -> List<Size> {
+  claim top_count == 0 or last finalists.choose(top_count: top_count) returned result
+
   if top_count == 0 { return [] }
   events = @events_that_count()
 
@@ -253,6 +265,8 @@ fn Tail.losses(
   accounts: [Size],
   is_exact: Bool,
 ) -> List<Loss> {
+  claim result.size == accounts.size
+
   nothing = List.filled(accounts.size, Loss.zero())
   if accounts.is_empty() or events.is_empty() { return nothing }
 
