@@ -43,10 +43,10 @@ In a catalog of N years, the 1-in-R year is the one whose rank is N / R, rounded
 | `--top N` | List this many accounts for each rarity. The default is 10. |
 | `--ledger` | Print a CSV row for each storm, with what each layer paid, in place of the report. |
 
-It exits with 1 for a mistake in a file, 2 for a wrong option or a file that can't be read, 3 if the output can't be written, and 101 if one of its own checks fails.
+It exits with 1 for a mistake in a file, 2 for a wrong option or a file that can't be read, 3 if the output can't be written, and 101 if one of its own checks fails. A closed pipe, as with `| head`, ends it quietly with 141.
 
 ## The files
-Each is CSV with a header. Columns and rows can be in any order, and other columns are ignored. Money is in whole units, and the sites can be worth up to 10^18 in all.
+Each is CSV in UTF-8, with a header. Columns and rows can be in any order, and other columns are ignored. Money is in whole units, and the sites can be worth up to 10^18 in all.
 
 | File | A row is | Columns |
 |-|-|-|
@@ -73,8 +73,10 @@ The answer is always that of trying every track point against every site, but wo
 
 On four cores with AVX-512, a million sites in 100,000 accounts against 100,000 storms of 40 points take 0.4 s and 70 MB, or 0.7 s with only AVX2. Their ledger takes 1 s. On a busy shared machine, each took about half as long again. Less can be ruled out with `--rank-by owner` or a large `--top`, so those take several times longer. `python3 test/make_inputs.py 1000000 100000 10000 10 40` writes those files into the current folder.
 
+Two kinds of input cost much more. With 3,000 curves that load takes about 3 s, and with 30,000 about 10 s. And the report keeps 16 bytes for every 512 accounts, for each storm that it runs and that reaches a layer. With a million accounts, a layer that attaches at 0 and `--rank-by owner`, that load takes 1.3 GB.
+
 ## What's proved, and what isn't
-These are proved for every input. A sentence in italics says where a proof stops.
+These are proved for every input, but it isn't proved that a run finishes and passes its own checks. A sentence in italics says where a proof stops.
 
 **Contracts**
 - Every loss divides exactly among the owner, the insurer and the reinsurer.
@@ -93,14 +95,14 @@ These are proved for every input. A sentence in italics says where a proof stops
 
 **The worst years**
 - A rarity's rank, year and tail are those described above, with ties settled as in NOTES.md, and years without storms counted.
-- The years that the report ranks are the worst of the whole catalog, with each storm's own loss. At least 1 in R of all the years reach the 1-in-R loss, and fewer exceed it. *This takes two things on trust, which are only tested: that no storm does more damage than its ceiling, and that a storm's loss is the same whichever others it's run with. That each of the ledger's storms has its own loss also rests on the second.*
+- The years that the report ranks are the worst of the whole catalog, with each storm's own loss. At least 1 in R of all the years reach the 1-in-R loss, and fewer exceed it. *This takes two things on trust, which are only tested: that no storm does more damage than its ceiling, and that a storm's loss is the same whichever others it's run with. That each of the ledger's storms has its own loss also rests on the second. A storm's own loss is what the program finds for it alone. That all the steps under Damage together give the plain rule's figure is only tested.*
 
 **Accounts**
 - An account's share of the layers' payments for a storm is less than a unit from its true proportion. The running total that it starts from is that of the earlier spans of 512 accounts, and then of the earlier accounts in its own span. So the shares in a span add up exactly to the span's part, and all the spans' parts to what the layers paid. *Feeding the accounts to those totals in order is only tested, and is what the first check below looks at.*
 - An account is ruled out only if it lost nothing, or `--top` others lost more. *This takes on trust that each account's ceiling and estimate hold, which is only tested.*
-- A table lists the highest of the accounts that are left, in order. Its rows add up to "(all)", which is the rarity's tail. *"(others)" is the remainder, so this says nothing about one account's figure.*
+- A table lists the `--top` highest of the accounts that are left, in order and under their own names. Its rows add up to "(all)", which is the rarity's tail. *"(others)" is the remainder, so this says nothing about one account's figure.*
 
-**Checked on every run.** If one of these fails, the command stops with exit code 101 and prints no report.
+**Checked on every run.** If one of these fails, the command stops with exit code 101 and prints no report. The first and the third don't apply to `--ledger`.
 - For each storm in a tail that the layers paid for, all the accounts in a listed account's span are run again. Their damage and insured loss have to add up to what that span came to when the whole portfolio was run. A storm that no layer paid for has only the next check.
 - No part of a loss is negative, and the accounts that are listed don't lose more than the portfolio does.
 - No storm that the report runs does more damage than its ceiling, and no account that it estimates loses more than its own, allowing for the estimate's rounding. Those that were ruled out aren't run, so they aren't checked.
