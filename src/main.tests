@@ -1,6 +1,6 @@
 // These tests run the real main on a simulated machine.
 import random
-import server/scenarios { CommandResult, run_command, write_file }
+import server/scenarios { CommandResult, read_file, run_command, write_file }
 import ./model { World }
 
 // The mill is beside the port, and the farm is far away. Each km/h over 100 destroys 0.5% of a
@@ -229,5 +229,99 @@ test "the command agrees with a plain model, whatever the order of the rows" (se
 
     report_text = run_command("{command} --rarity {period} --rank-by {measure} --top {top}").stdout
     expect report_rows(report_text) == world.report(period, part, top)
+  })
+}
+
+// Cleo passes a pier twice. Each km/h over 100 destroys 1% of a site.
+const cleo_files: List<(Str, [u8])> = [
+  ("sites", "site,account,latitude,longitude,value,curve\nPier,Acme,25,-80,1000,wood\n"),
+  ("curves", "curve,wind_kmh,damage_percent\nwood,100,0\nwood,200,100\n"),
+  ("policies", "account,deductible,limit\nAcme,100,10000\n"),
+  ("layers", "layer,attachment,event_limit,yearly_cap\nFirst,200,500,1000\n"),
+  (
+    "storms",
+    "storm,year,day,latitude,longitude,wind_kmh,radius_km\n"
+      + "Cleo,1,200,25,-80,180,30\nCleo,1,200,25.1,-80,170,30\n",
+  ),
+]
+
+fn with_cleo(scene: fn()) {
+  scenarios.run(main, autostart: false, files: cleo_files, scene)
+}
+
+fn text_of(file: Str) -> Text { read_file("./{file}") else panic("the test wrote it") }
+
+fn add_row(file: Str, row: Str) { write_file("./{file}", "{text_of(file)}{row}\n") }
+
+fn change(file: Str, part: Str, by: Str) { write_file("./{file}", text_of(file).replace(part, by)) }
+
+fn expect_refusal(message: Str, years: Int = 1) {
+  for option in ["", " --ledger"] {
+    expect run_command("{files} --years {years}{option}")
+      == CommandResult { exit_code: 1, stderr: "stormloss: {message}\n" }
+  }
+}
+
+test "a stray space doesn't make a second storm" with scenarios {
+  with_cleo(() => {
+    expect run_command("{files} --years 1 --ledger").stdout.contains(",Cleo,800,100,200,500,")
+    change("storms", "Cleo,1,200,25.1", "Cleo ,1,200,25.1")
+    expect_refusal("storms: line 3: storm can't begin or end with a space")
+  })
+}
+
+test "nor does it hide a site that's listed twice" with scenarios {
+  with_cleo(() => {
+    add_row("sites", "\" Pier\",Acme,25,-80,1000,wood")
+    expect_refusal("sites: line 3: site can't begin or end with a space")
+  })
+}
+
+test "nor may it be in the name of an account, a curve or a layer" with scenarios {
+  with_cleo(() => {
+    change("layers", "First", "\u{200b}First")
+    expect_refusal("layers: line 2: layer can't begin or end with a space")
+
+    for file in ["sites", "policies"] { change(file, "Acme", "Acme\u{a0}") }
+    expect_refusal("policies: line 2: account can't begin or end with a space")
+
+    add_row("curves", "wood\t,150,90")
+    expect_refusal("curves: line 4: curve can't begin or end with a space")
+  })
+}
+
+test "spaces inside names, around numbers and in other columns are accepted" with scenarios {
+  with_cleo(() => {
+    change("sites", "Pier,Acme,25,-80,1000,wood", "Old Pier,(All),25,-80, 1000,wood frame")
+    add_row("sites", "(others),Birch  Row,25,-80,500,wood frame")
+    change("curves", "wood", "wood frame")
+    change("policies", "Acme", "(All)")
+    add_row("policies", "Birch  Row,0,10000")
+    change("layers", "First,200,500,1000", "(all),200,500,800")
+    write_file(
+      "storms",
+      "note,year,day,latitude,longitude,wind_kmh,radius_km,storm\r\n"
+        + " first ,1,200,25,-80,180,30,Cleo\r\n"
+        + ",1,200,25.1,-80,170,30,Cleo\r\n"
+        + " ,1,200,25,-80,150,30,cleo\r\n",
+    )
+
+    expect run_command("{files} --years 1") == CommandResult {
+      stdout: """
+        Catalog: 2 storms in 1 year, 0 of them without a storm
+        Portfolio: 2 sites in 2 accounts, worth 1,500
+
+        Years ranked by the reinsurer's loss
+        Rarity  Rank  Year  Damage  Owner  Insurer  Reinsurer  Tail average
+        1 in 1     1     1   1,950    200      950        800           800
+
+        1 in 1: accounts' losses in the worst year
+        Account     Damage  Owner  Insurer  Reinsurer    Share
+        (All)        1,300    200      598        502   62.75%
+        Birch  Row     650      0      352        298   37.25%
+        (all)        1,950    200      950        800  100.00%
+
+        """,
+    }
   })
 }
