@@ -2,7 +2,7 @@
 // valid, and leaves it to rows.stet to say what's wrong with one that isn't.
 import csv
 import masks
-import ./names { Index, Key, max_short_size }
+import ./names { Index, Key, is_name, max_short_size }
 
 // The file has a mistake, or a form that only the plain reader follows.
 pub data NeedsPlainReader {}
@@ -103,6 +103,9 @@ pub inline fn Cells.at(self, row: Size, column: Size) -> [u8] {
 
 // A cell that isn't blank.
 pub inline fn Cells.name(self, row: Size, column: Size) -> [u8] {
+  claim if succeeds { result == @at(row, column) }
+  claim if is_utf8(@at(row, column)) { succeeds == is_name(@at(row, column)) }
+
   cell = @at(row, column)
   if cell.size == 0 or (cell[0] is not '!'..='~' and cell.utf8_lossy().is_blank()) {
     fail NeedsPlainReader {}

@@ -5,13 +5,15 @@ import ./catalog { Catalog, Day, Draft, YearNumber }
 import ./contracts { Layer, Policy, Tower }
 import ./curves { Curve, Percent, Point }
 import ./money { Amount }
-import ./names { Names }
+import ./names { Names, is_name }
 import ./portfolio { Account }
 import ./rows { Invalid, each_row, invalid_at }
 import ./tiles { Site }
 import ./wind { Latitude, Longitude, Position, Radius, Speed, TrackPoint, Wind }
 
 type Name = Text where not it.is_blank(), "can't be blank"
+
+claim every text: Text { (Name.of(text) is not none) == is_name(text) }
 
 data CurveRow { curve: Name, wind_kmh: Wind, damage_percent: Percent }
 CurveRow is Csv

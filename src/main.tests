@@ -1,4 +1,5 @@
 // These tests run the real main on a simulated machine.
+import csv
 import random
 import server/scenarios { CommandResult, read_file, run_command, write_file }
 import ./model { World }
@@ -192,7 +193,7 @@ test "a file that a quick reader gives up on gets the same report" with scenario
   with_tool(() => {
     expected = run_command("{files} --years 10")
     write_file("sites", "\n{sites}")
-    write_file("storms", storms.replace("Ezra,8,", "Ezra,{each("8.00", "8e+0")},"))
+    write_file("storms", storms.replace("Ezra,8,", "Ezra,{each("8.00", "8e+0", "\t8")},"))
     expect expected.exit_code == 0 and run_command("{files} --years 10") == expected
   })
 }
@@ -322,6 +323,36 @@ test "spaces inside names, around numbers and in other columns are accepted" wit
         (all)        1,950    200      950        800  100.00%
 
         """,
+    }
+  })
+}
+
+const spaces = "\t\n\u{b}\u{c}\r \u{85}\u{a0}\u{1680}\u{2000}\u{2003}\u{200a}\u{200b}\u{200d}"
+  + "\u{2028}\u{2029}\u{202f}\u{205f}\u{2060}\u{3000}\u{feff}"
+
+test "a space at either end of any name in any file is refused" (seed: u32) with scenarios {
+  var rng = random.new(seed)
+  world = World.draw(edit rng)
+  with_tool(() => {
+    texts = world.files(edit rng)
+    for (file, text) in texts { write_file("./{file}", text) }
+    for (file, text) in texts {
+      var cells = csv.rows(text, ',')
+      if cells.size == 1 { continue }
+      columns = List
+        .filled_by(cells[0].size, column => column)
+        .filter(column => cells[0][column] is "site" | "account" | "curve" | "layer" | "storm")
+      (row, column) = (1 + rng.below(cells.size - 1), columns[rng.below(columns.size)])
+      (name, space) = (cells[row][column], spaces.char_list()[rng.below(spaces.char_count())])
+      spaced = if rng.below(2) == 0 { "{space}{name}" } else { "{name}{space}" }
+      is_quoted = space is '\n' | '\r' or rng.below(2) == 0
+      cells[row][column] = if is_quoted { "\"{spaced}\"" } else { spaced }
+      write_file("./{file}", cells.map(line => line.join(",")).join(["\n", "\r\n"][rng.below(2)]))
+      expect_refusal(
+        "{file}: line {row + 1}: {cells[0][column]} can't begin or end with a space",
+        world.years,
+      )
+      write_file("./{file}", text)
     }
   })
 }

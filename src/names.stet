@@ -1,5 +1,11 @@
 // Many names, kept in one block of memory.
 
+// For claims. A name has a first and a last character, and neither is a space of any kind.
+pub spec fn is_name(text: [u8]) -> Bool {
+  chars = utf8_chars(text)
+  chars.size > 0 and not is_blank_char(chars[0]) and not is_blank_char(chars[chars.size - 1])
+}
+
 pub type Names { bytes: List<u8> = [], ends: List<Size> = [] }
 
 pub fn Names.new() -> Names { Names {} }

@@ -31,6 +31,8 @@ pub fn spoil(edit rows: List<List<Text>>, edit rng: Rng) {
   wrong: List<Text> = [
     other,
     other,
+    "{rows[row][column]}\u{a0}",
+    " {rows[row][column]}",
     "",
     " ",
     "-1",
