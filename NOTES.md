@@ -9,7 +9,6 @@ SPEC.md leaves these open. Each has the answer that the program takes for now.
 - **Which wind model?** The simple one in README.md. It has no calm eye, since the eyewall crosses whatever the eye does, and it ignores the storm's forward motion and the terrain.
 - **Must every track point be tried against every site?** The answer has to be as if it were. Every storm's points go past every site with SIMD, but a group of sites at a time, by a bound on the group's wind. Pairs are worked out one by one only where they could change what's printed, so the report doesn't do that for the years that can't be among the worst. `--ledger` does it for every storm.
 - **Does damage carry over?** No. Each storm meets every site at its full value, even on the same day as another.
-- **Is "Cleo" the same storm as "Cleo " or "cleo"?** No. Names are compared byte for byte, so a stray space in one row makes a second storm, which damages the sites again with no warning. It also hides a site that's listed twice. The alternative is to refuse names with spaces around them, or that differ only in case.
 - **Is single precision enough for distances?** It places a site to within a meter. Beyond a point's radius, that can round a wind to the farther whole number if it's within about 0.004 km/h of a half, for radii of 5 km or more. At the smallest radius, 0.1 km, a wind can be up to 2 km/h off. Double precision would halve the vectors' lanes.
 - **May an account be named "(all)" or "(others)"?** Yes, and its row then looks like the table's own. The alternative is to refuse those two names.
 
@@ -21,8 +20,10 @@ SPEC.md leaves these open. Each has the answer that the program takes for now.
 5. Years without storms count in the rankings.
 6. The accounts' losses add up to the portfolio's.
 7. The answer doesn't depend on the order of the rows in a file, or on the number of cores.
+8. No run succeeds with a name that has a space at either end, however large its file is, and whether or not it comes through a pipe.
 
 ## Other rules
+- Names are compared byte for byte, so "Cleo" and "cleo" are two storms.
 - Storms on the same day go in the byte order of their names.
 - Years that tie are ranked by their total damage, and then the earlier one is worse. Years without storms come last, and show "-" for the year.
 - Accounts that tie are listed by name. One that adds nothing to the ranked loss is only part of "(others)".

@@ -56,6 +56,8 @@ Each is CSV in UTF-8, with a header. Columns and rows can be in any order, and o
 | layers | a reinsurance layer | `layer`, `attachment`, `event_limit`, `yearly_cap` |
 | storms | a point of a track | `storm`, `year` (from 1), `day` (1 to 366), `latitude`, `longitude`, `wind_kmh`, `radius_km` |
 
+A name can't begin or end with a space, even in quotes. Tabs, line breaks, no-break spaces and zero-width spaces all count as spaces.
+
 A storm's name is unique in the whole catalog, and all of its rows carry the same year and day.
 
 ## How a loss is worked out
@@ -77,6 +79,9 @@ Two kinds of input cost much more. With 3,000 curves that load takes about 3 s, 
 
 ## What's proved, and what isn't
 These are proved for every input, but it isn't proved that a run finishes and passes its own checks. A sentence in italics says where a proof stops.
+
+**Names**
+- The test that each reader puts a name to passes just those that aren't empty and have no space at either end. *That every name in a file is put to it is only tested.*
 
 **Contracts**
 - Every loss divides exactly among the owner, the insurer and the reinsurer.

@@ -101,16 +101,19 @@ pub inline fn Cells.at(self, row: Size, column: Size) -> [u8] {
   @bytes[@marks[cell] + 1..@marks[cell + 1]]
 }
 
-// A cell that isn't blank.
+// A cell that isn't blank, and doesn't begin or end with a space.
 pub inline fn Cells.name(self, row: Size, column: Size) -> [u8] {
   claim if succeeds { result == @at(row, column) }
   claim if is_utf8(@at(row, column)) { succeeds == is_name(@at(row, column)) }
 
   cell = @at(row, column)
-  if cell.size == 0 or (cell[0] is not '!'..='~' and cell.utf8_lossy().is_blank()) {
-    fail NeedsPlainReader {}
+  if cell.size > 0 and cell[0] is '!'..='~' and cell[cell.size - 1] is '!'..='~' {
+    proof if is_utf8(cell) { utf8_chars_cut(cell, cell.size - 1) }
+    return cell
   }
 
+  text = cell.utf8() else fail NeedsPlainReader {}
+  if names.has_space_at_an_end(text) { fail NeedsPlainReader {} }
   cell
 }
 

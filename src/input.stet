@@ -5,13 +5,14 @@ import ./catalog { Catalog, Day, Draft, YearNumber }
 import ./contracts { Layer, Policy, Tower }
 import ./curves { Curve, Percent, Point }
 import ./money { Amount }
-import ./names { Names, is_name }
+import ./names { Names, has_space_at_an_end, is_name }
 import ./portfolio { Account }
 import ./rows { Invalid, each_row, invalid_at }
 import ./tiles { Site }
 import ./wind { Latitude, Longitude, Position, Radius, Speed, TrackPoint, Wind }
 
-type Name = Text where not it.is_blank(), "can't be blank"
+type NotBlank = Text where not it.is_blank(), "can't be blank"
+type Name = NotBlank where not has_space_at_an_end(it), "can't begin or end with a space"
 
 claim every text: Text { (Name.of(text) is not none) == is_name(text) }
 

@@ -6,6 +6,18 @@ pub spec fn is_name(text: [u8]) -> Bool {
   chars.size > 0 and not is_blank_char(chars[0]) and not is_blank_char(chars[chars.size - 1])
 }
 
+// A space is any character that a blank text can be made of. So is the end of an empty one.
+pub fn has_space_at_an_end(text: Str) -> Bool {
+  claim result == not is_name(text)
+
+  var after_first = text, before_last = text
+  _ = after_first.next_char()
+  _ = before_last.next_back()
+  proof utf8_chars_cut(text, text.size - after_first.size)
+  proof utf8_chars_cut(text, before_last.size)
+  text[..text.size - after_first.size].is_blank() or text[before_last.size..].is_blank()
+}
+
 pub type Names { bytes: List<u8> = [], ends: List<Size> = [] }
 
 pub fn Names.new() -> Names { Names {} }

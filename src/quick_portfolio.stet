@@ -131,7 +131,7 @@ fn order_of(cells: Cells, column: Size) -> NameOrder {
 
 const bucket_count = 64
 
-// Reads the file again, to see that no name is blank and no two have the same hash.
+// Reads the file again, to see that each name is valid and no two have the same hash.
 fn check_site_names(path: Path, piece_size: Size) {
   require piece_size >= 1
 

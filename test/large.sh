@@ -56,3 +56,26 @@ done
 (cd piped; run --top 5000 > report)
 wait
 cmp one_core piped/report
+
+# A space after the name in a file's last row is refused, whether or not it comes through a pipe.
+expect_refusal() {
+  code=0
+  run > out 2> err || code=$?
+  [ $code = 1 ]
+  [ ! -s out ]
+  grep -q "$1.csv: line $(wc -l < spaced): [a-z]* can't begin or end with a space" err
+}
+
+for file in sites policies storms; do
+  mv $file.csv valid
+  sed '$s/,/ ,/' valid > spaced
+  cp spaced $file.csv
+  expect_refusal $file
+
+  rm $file.csv
+  mkfifo $file.csv
+  timeout 60 sh -c "cat spaced > $file.csv" &
+  expect_refusal $file
+  wait
+  mv valid $file.csv
+done
