@@ -356,3 +356,14 @@ test "a space at either end of any name in any file is refused" (seed: u32) with
     }
   })
 }
+
+test "an account can't be named (others) or (all)" with scenarios {
+  with_cleo(() => {
+    name = each("(others)", "(all)")
+    change("sites", "Acme", name)
+    expect_refusal("sites: line 2: account can't be named {name}")
+
+    add_row("policies", "{name},0,500")
+    expect_refusal("policies: line 3: account can't be named {name}")
+  })
+}
