@@ -367,3 +367,17 @@ test "an account can't be named (others) or (all)" with scenarios {
     expect_refusal("policies: line 3: account can't be named {name}")
   })
 }
+
+test "no account can have the name of a row that the table adds itself" with scenarios {
+  with_tool(() => {
+    (accounts, policies) = (["Port", "Mill", "Farm"], text_of("policies"))
+    output = run_command("{files} --years 10 --rarity 2 --top 1").stdout
+    labels = output.lines().filter(line => line.ends_with("%")).map(line => line.cut_text("  ").0)
+    own_labels = labels.filter(label => not accounts.has(label))
+    expect own_labels.size >= 2
+    for label in own_labels {
+      write_file("policies", "{policies}\n{each("{label}", "\"{label}\"")},0,500")
+      expect_refusal("policies: line 5: account can't be named {label}", 10)
+    }
+  })
+}
