@@ -10,7 +10,6 @@ SPEC.md leaves these open. Each has the answer that the program takes for now.
 - **Must every track point be tried against every site?** The answer has to be as if it were. Every storm's points go past every site with SIMD, but a group of sites at a time, by a bound on the group's wind. Pairs are worked out one by one only where they could change what's printed, so the report doesn't do that for the years that can't be among the worst. `--ledger` does it for every storm.
 - **Does damage carry over?** No. Each storm meets every site at its full value, even on the same day as another.
 - **Is single precision enough for distances?** It places a site to within a meter. Beyond a point's radius, that can round a wind to the farther whole number if it's within about 0.004 km/h of a half, for radii of 5 km or more. At the smallest radius, 0.1 km, a wind can be up to 2 km/h off. Double precision would halve the vectors' lanes.
-- **May an account be named "(all)" or "(others)"?** Yes, and its row then looks like the table's own. The alternative is to refuse those two names.
 
 ## Rules that must always hold
 1. Every loss divides exactly, in whole currency units, among the owner, the insurer and the reinsurer, and nobody's part is negative.

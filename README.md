@@ -56,7 +56,7 @@ Each is CSV in UTF-8, with a header. Columns and rows can be in any order, and o
 | layers | a reinsurance layer | `layer`, `attachment`, `event_limit`, `yearly_cap` |
 | storms | a point of a track | `storm`, `year` (from 1), `day` (1 to 366), `latitude`, `longitude`, `wind_kmh`, `radius_km` |
 
-A name can't begin or end with a space, even in quotes. Tabs, line breaks, no-break spaces and zero-width spaces all count as spaces.
+A name can't begin or end with a space, even in quotes. Tabs, line breaks, no-break spaces and zero-width spaces all count as spaces. An account can't be named "(all)" or "(others)", since the report's tables use those.
 
 A storm's name is unique in the whole catalog, and all of its rows carry the same year and day.
 

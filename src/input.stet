@@ -5,7 +5,7 @@ import ./catalog { Catalog, Day, Draft, YearNumber }
 import ./contracts { Layer, Policy, Tower }
 import ./curves { Curve, Percent, Point }
 import ./money { Amount }
-import ./names { Names, has_space_at_an_end, is_name }
+import ./names { Names, has_space_at_an_end, is_name, is_table_label }
 import ./portfolio { Account }
 import ./rows { Invalid, each_row, invalid_at }
 import ./tiles { Site }
@@ -76,6 +76,7 @@ pub fn read_curves(text: Str) -> Map<Text, Curve> {
 pub fn read_policies(text: Str) -> List<Account> {
   var accounts = List<Account>(), names = Set<Text>()
   each_row<PolicyRow>(text, (row, line) => {
+    check_account_name(row.account, line)
     add_new_name(edit names, "account", row.account, line)
     policy = Policy { deductible: row.deductible, limit: row.limit }
     accounts.push(Account { name: row.account, policy })
@@ -107,6 +108,7 @@ pub fn read_sites(text: Str, account_names: Names, curve_names: Names) -> Intake
   var sites = List<Site>(), names = Set<Text>(), total: Amount = 0
   each_row<SiteRow>(text, (row, line) => {
     add_new_name(edit names, "site", row.site, line)
+    check_account_name(row.account, line)
     account = account_numbers.get(row.account)
       else fail invalid_at(line, "account {row.account} has no policy")
     curve = curve_numbers.get(row.curve) else fail invalid_at(line, "there's no curve {row.curve}")
@@ -139,6 +141,10 @@ pub fn read_storms(text: Str, year_count: YearNumber) -> Catalog {
 
 fn add_new_name(edit names: Set<Text>, kind: Str, name: Str, line: Int) {
   if not names.add(name) { fail invalid_at(line, "{kind} {name} is listed twice") }
+}
+
+fn check_account_name(name: Str, line: Int) {
+  if is_table_label(name) { fail invalid_at(line, "account can't be named {name}") }
 }
 
 fn numbered(names: Names) -> Map<Text, u32> {

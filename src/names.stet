@@ -1,4 +1,4 @@
-// Many names, kept in one block of memory.
+// What a name may be, and many names kept in one block of memory.
 
 // For claims. A name has a first and a last character, and neither is a space of any kind.
 pub spec fn is_name(text: [u8]) -> Bool {
@@ -17,6 +17,12 @@ pub fn has_space_at_an_end(text: Str) -> Bool {
   proof utf8_chars_cut(text, before_last.size)
   text[..text.size - after_first.size].is_blank() or text[before_last.size..].is_blank()
 }
+
+// The rows that a table of accounts adds itself. No account may have either name.
+pub const remainder_label = "(others)"
+pub const total_label = "(all)"
+
+pub inline fn is_table_label(name: [u8]) -> Bool { name == remainder_label or name == total_label }
 
 pub type Names { bytes: List<u8> = [], ends: List<Size> = [] }
 

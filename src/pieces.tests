@@ -40,6 +40,8 @@ pub fn spoil(edit rows: List<List<Text>>, edit rng: Rng) {
     "367",
     "1e9",
     "x",
+    "(all)",
+    "(others)",
     "1,2",
     "a\"",
     "\r",

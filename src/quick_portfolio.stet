@@ -5,7 +5,7 @@ import ./book { Intake }
 import ./cells { Cells, NeedsPlainReader }
 import ./contracts { Policy }
 import ./money { Amount, max_amount }
-import ./names { Index, Names, max_short_size, mix }
+import ./names { Index, Names, is_table_label, max_short_size, mix }
 import ./pieces
 import ./portfolio { Accounts }
 import ./tiles { Site }
@@ -42,7 +42,12 @@ pub fn read_policies(path: Path, piece_size: Size) -> Accounts {
 
 fn accounts_in(cells: Cells, columns: [Size]) -> Accounts {
   var found = Names.new()
-  for row in 0..cells.row_count { found.push(cells.name(row, columns[0])) }
+  for row in 0..cells.row_count {
+    name = cells.name(row, columns[0])
+    if is_table_label(name) { fail NeedsPlainReader {} }
+    found.push(name)
+  }
+
   deductibles = cells.whole_numbers(columns[1], max_amount)
   limits = cells.whole_numbers(columns[2], max_amount)
   policies =

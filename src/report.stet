@@ -6,6 +6,7 @@ import ./contracts { Tower }
 import ./drivers { Drivers }
 import ./ledger { Entry, Year, is_ledger }
 import ./money { Loss, Total }
+import ./names { remainder_label, total_label }
 import ./portfolio { Portfolio }
 import ./ranking { Measure, Rarity }
 
@@ -53,10 +54,10 @@ pub fn drivers_table(rarity: Rarity, drivers: Drivers, measure: Measure) -> Text
   }
 
   if drivers.others.damage > 0 {
-    lines.push(account_line("(others)", drivers.others, measure, whole))
+    lines.push(account_line(remainder_label, drivers.others, measure, whole))
   }
 
-  lines.push(account_line("(all)", rarity.tail, measure, whole))
+  lines.push(account_line(total_label, rarity.tail, measure, whole))
   title + aligned(lines)
 }
 
