@@ -81,8 +81,15 @@ test "no table is made from accounts that don't add up to the portfolio's loss" 
   // The storm does 40 of damage, and only the first account is listed.
   track = [TrackPoint(here, 200.0, 30.0)]
   before_spans = [Gross.zero()]
-  event = Event { track, loss: Loss.divide(41, each(40, 41), 20), before_spans }
-  tail = Tail { measure: :reinsurer, span_size: 2, recovered: [event], retained: [] }
+  insured = each(40, 41)
+  tail = if each(true, false) {
+    event = Event { track, loss: Loss.divide(41, insured, 20), before_spans }
+    Tail { measure: :reinsurer, span_size: 2, recovered: [event], retained: [] }
+  } else {
+    event = Event { track, loss: Loss.divide(41, insured, 0), before_spans: [] }
+    Tail { measure: :insurer, span_size: 2, recovered: [], retained: [event] }
+  }
+
   expect tasks.isolated(() => tail.drivers(portfolio, 1)) fails tasks.StopReport { .. }
 }
 

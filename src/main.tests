@@ -381,3 +381,30 @@ test "no account can have the name of a row that the table adds itself" with sce
     }
   })
 }
+
+test "an account's figures include all of 120 storms that no layer paid for" with scenarios {
+  with_cleo(() => {
+    add_row("sites", "Shed,Birch,25,-80,500,wood")
+    add_row("policies", "Birch,0,10000")
+    change("layers", "First,200", "First,1000")
+    small = List.filled_by(120, n => "T{n},{1 + n % 2},{1 + n},25,-80,150,30").join("\n")
+    write_file("storms", "{storms.lines()[0]}\n{small}\nCleo,1,200,25,-80,180,30\n")
+    expect run_command("{files} --years 2 --rarity 1 --rank-by insurer --top 1") == CommandResult {
+      stdout: """
+        Catalog: 121 storms in 2 years, 0 of them without a storm
+        Portfolio: 2 sites in 2 accounts, worth 1,500
+
+        Years ranked by the insurer's loss
+        Rarity  Rank  Year  Damage  Owner  Insurer  Reinsurer  Tail average
+        1 in 1     2     2  45,000  6,000   39,000          0        39,500
+
+        1 in 1: accounts' losses in the 2 worst years
+        Account   Damage   Owner  Insurer  Reinsurer    Share
+        Acme      60,800  12,100   48,637         63   61.57%
+        (others)  30,400       0   30,363         37   38.43%
+        (all)     91,200  12,100   79,000        100  100.00%
+
+        """,
+    }
+  })
+}
