@@ -93,6 +93,10 @@ pub spec fn Tail.total(self, part: Measure) -> Int {
 pub fn Tail.drivers(self, portfolio: Portfolio, top_count: Size) -> Drivers {
   claim every part: Measure { result.total(part) == @total(part) }
 
+  // All of the tail's storms are run for the exact losses, however many there are.
+  claim Tail.losses(events: @recovered, is_exact: true) returned _
+    and Tail.losses(events: @retained, is_exact: true) returned _
+
   // The rows are the `top_count` finalists that lead by the tail's measure, under their own names.
   claim last Tail.finalists(top_count: top_count) returned chosen
     and last leaders(measured, top_count) returned order

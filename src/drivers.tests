@@ -35,8 +35,8 @@ fn plain_drivers(tail: Tail, portfolio: Portfolio, top_count: Size) -> Drivers {
   Drivers { top, others }
 }
 
-fn expect_plain_drivers(portfolio: Portfolio, edit rng: Rng) {
-  (tower, catalog) = (draw_tower(portfolio, edit rng), draw_catalog(edit rng))
+fn expect_plain_drivers(portfolio: Portfolio, edit rng: Rng, storm_limit: Size = 40) {
+  (tower, catalog) = (draw_tower(portfolio, edit rng), draw_catalog(edit rng, storm_limit))
   (span_size, rank) = (1 + rng.below(20), 1 + rng.below(catalog.year_count))
   top_count = [0, 1, 2, 5, 100][rng.below(5)]
   for measure in Measure.all {
@@ -50,6 +50,11 @@ fn expect_plain_drivers(portfolio: Portfolio, edit rng: Rng) {
 test "the drivers are those that working out every account finds" (seed: u32) {
   var rng = random.new(seed)
   expect_plain_drivers(draw_portfolio(edit rng), edit rng)
+}
+
+test "even in a tail of thousands of storms" {
+  var rng = random.new(each(0..6))
+  expect_plain_drivers(draw_portfolio(edit rng), edit rng, storm_limit: 8000)
 }
 
 test "even when the accounts are so alike that rounding decides their order" {
@@ -91,6 +96,44 @@ test "no table is made from accounts that don't add up to the portfolio's loss" 
   }
 
   expect tasks.isolated(() => tail.drivers(portfolio, 1)) fails tasks.StopReport { .. }
+}
+
+// A tail that has all of a catalog's years.
+fn draw_tail(portfolio: Portfolio, catalog: Catalog, edit rng: Rng, use: fn(Tail)) {
+  (tower, span_size) = (draw_tower(portfolio, edit rng), 1 + rng.below(20))
+  measure = Measure.all[rng.below(4)]
+  runs = worst.run_worst(catalog, portfolio, tower, measure, catalog.year_count, span_size)
+  ranking = Ranking.new(runs.map(run => run.year), catalog.year_count, measure)
+  use(Tail.new(catalog, runs, span_size, ranking, catalog.year_count))
+}
+
+fn expect_stop(tail: Tail, portfolio: Portfolio, top_count: Size) {
+  // A table that lists nobody has only the portfolio's own figures.
+  if tail.finalists(portfolio, top_count).is_empty() { return }
+  expect tasks.isolated(() => tail.drivers(portfolio, top_count)) fails tasks.StopReport { .. }
+}
+
+test "any storm that's missed or comes out differently the second time stops the run" (seed: u32) {
+  sim.allow_panics(3)
+  var rng = random.new(seed)
+  (portfolio, catalog) = (draw_portfolio(edit rng), draw_catalog(edit rng))
+  (top_count, pick) = ([1, 2, 100][rng.below(3)], rng.below(1000))
+  draw_tail(portfolio, catalog, edit rng, tail => {
+    // A storm with no track is never run.
+    if tail.recovered.size > 0 {
+      var missed = copy tail
+      missed.recovered[pick % tail.recovered.size].track = []
+      expect_stop(missed, portfolio, top_count)
+    }
+
+    if tail.retained.size > 0 {
+      var missed = copy tail, different = copy tail
+      missed.retained[pick % tail.retained.size].track = []
+      expect_stop(missed, portfolio, top_count)
+      different.retained[pick % tail.retained.size].loss.add(Loss.divide(1, pick / 500, 0))
+      expect_stop(different, portfolio, top_count)
+    }
+  })
 }
 
 // These are the two things that the claim on `finalists.choose` takes on trust.

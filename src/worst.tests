@@ -45,9 +45,9 @@ pub fn draw_tower(portfolio: Portfolio, edit rng: Rng) -> Tower {
   }))
 }
 
-pub fn draw_catalog(edit rng: Rng) -> Catalog {
+pub fn draw_catalog(edit rng: Rng, storm_limit: Size = 40) -> Catalog {
   years = 1 + rng.below(20)
-  catalog_of(years, List.filled_by(rng.below(40), n => {
+  catalog_of(years, List.filled_by(rng.below(storm_limit), n => {
     track = List.filled_by(rng.below(4), _ => {
       TrackPoint(somewhere(edit rng), 250.0 * rng.float(), 20.0 + 40.0 * rng.float())
     })
