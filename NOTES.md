@@ -17,7 +17,7 @@ SPEC.md leaves these open. Each has the answer that the program takes for now.
 3. A year's storms draw on the caps in date order, and each year starts with full caps.
 4. A storm damages a site once, by its peak wind there, and never by more than the site is worth.
 5. Years without storms count in the rankings.
-6. The accounts' losses add up to the portfolio's.
+6. The accounts' losses add up to the portfolio's, whether or not a layer paid. Before a table is printed, its accounts' figures are reconciled with the portfolio's over the whole tail. A storm that's left out, counted twice or worked out differently stops the run with 101 and no report. The owner would rather pay for this in time than in memory.
 7. The answer doesn't depend on the order of the rows in a file, or on the number of cores.
 8. No run succeeds with a name that has a space at either end, however large its file is, and whether or not it comes through a pipe.
 

@@ -73,7 +73,9 @@ The answer is always that of trying every track point against every site, but wo
 - Every storm gets a ceiling on its damage, from the strongest wind that it could bring to each cell of a grid. The report then needs exact losses only for the years that could be among the worst, and for the accounts that could lead their tables. `--ledger` runs every storm exactly.
 - Files are read in pieces on all cores. One that has a mistake or an unusual form, such as line breaks inside its cells, is read again by a slower reader, which also reads pipes.
 
-On four cores with AVX-512, a million sites in 100,000 accounts against 100,000 storms of 40 points take 0.4 s and 70 MB, or 0.7 s with only AVX2. Their ledger takes 1 s. On a busy shared machine, each took about half as long again. Less can be ruled out with `--rank-by owner` or a large `--top`, so those take several times longer. `python3 test/make_inputs.py 1000000 100000 10000 10 40` writes those files into the current folder.
+On four cores with AVX-512, a million sites in 100,000 accounts against 100,000 storms of 40 points take 0.5 s and 70 MB, or about 0.8 s with only AVX2. Their ledger takes 1 s. On a busy shared machine, each took about half as long again. Less can be ruled out with `--rank-by owner` or a large `--top`, so those take several times longer. `python3 test/make_inputs.py 1000000 100000 10000 10 40` writes those files into the current folder.
+
+Checking the accounts' figures takes about 0.1 s of that report's time, or a seventh, and no more memory. For each rarity, the tail's storms that no layer paid for are run past the whole portfolio a second time. So it costs most in a long tail with few payments. With no layers, `--rank-by damage --rarity 1` runs every storm twice, and takes 3.5 s where it would take 2.
 
 Two kinds of input cost much more. With 3,000 curves that load takes about 3 s, and with 30,000 about 10 s. And the report keeps 16 bytes for every 512 accounts, for each storm that it runs and that reaches a layer. With a million accounts, a layer that attaches at 0 and `--rank-by owner`, that load takes 1.3 GB.
 
@@ -105,10 +107,11 @@ These are proved for every input, but it isn't proved that a run finishes and pa
 **Accounts**
 - An account's share of the layers' payments for a storm is less than a unit from its true proportion. The running total that it starts from is that of the earlier spans of 512 accounts, and then of the earlier accounts in its own span. So the shares in a span add up exactly to the span's part, and all the spans' parts to what the layers paid. *Feeding the accounts to those totals in order is only tested, and is what the first check below looks at.*
 - An account is ruled out only if it lost nothing, or `--top` others lost more. *This takes on trust that each account's ceiling and estimate hold, which is only tested.*
-- A table lists the `--top` highest of the accounts that are left, in order and under their own names. Its rows add up to "(all)", which is the rarity's tail. *"(others)" is the remainder, so this says nothing about one account's figure.*
+- A table lists the `--top` highest of the accounts that are left, in order and under their own names. Its rows add up to "(all)", which is the rarity's tail. All of the tail's storms are passed on for working out the accounts' figures, and the rows have the figures that passed the second check below. *"(others)" is the remainder, so it's that check which ties the listed accounts to the portfolio. That each loss is put down to the right account is only tested.*
 
-**Checked on every run.** If one of these fails, the command stops with exit code 101 and prints no report. The first and the third don't apply to `--ledger`.
-- For each storm in a tail that the layers paid for, all the accounts in a listed account's span are run again. Their damage and insured loss have to add up to what that span came to when the whole portfolio was run. A storm that no layer paid for has only the next check.
+**Checked on every run.** If one of these fails, the command stops with exit code 101 and prints no report. The first, the second and the fourth don't apply to `--ledger`. A table that lists no account needs neither of the first two.
+- For each storm in a tail, all the accounts in a listed account's span are run again. Their damage and insured loss have to add up to what that span came to when the whole portfolio was run. A storm that's too small for any layer has no totals by span, so then every account is run again, and they have to add up to the storm's own.
+- Over the whole tail, the listed accounts' figures and those of all the other accounts have to add up to the portfolio's, in every column. The others' are added up storm by storm for this, so a storm that's left out or counted twice shows, whether or not a layer paid.
 - No part of a loss is negative, and the accounts that are listed don't lose more than the portfolio does.
 - No storm that the report runs does more damage than its ceiling, and no account that it estimates loses more than its own, allowing for the estimate's rounding. Those that were ruled out aren't run, so they aren't checked.
 - No sum of a storm's damage is over 10^18. The proof that the sums can't wrap rests on this.

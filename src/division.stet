@@ -6,6 +6,11 @@ import ./money { Amount, Loss, running_share, share_of }
 // `ledger.Strike`.
 pub data Bill { whole: Gross, recovered: Amount, before_spans: [Gross] }
 
+const before_only_span: List<Gross> = [Gross.zero()]
+
+// The same bill, with all of the accounts in span 0.
+pub fn Bill.in_one_span(self) -> Bill { Bill { ..self, before_spans: before_only_span } }
+
 // The cost to the accounts before `span`.
 fn Bill.before(self, span: Int) -> Gross { @before_spans.get(span) else @whole }
 
@@ -24,6 +29,22 @@ fn Bill.loss_of(self, gross: Gross, paid_before: Amount) -> Loss {
 
 spec fn Bill.recovered_by(self, paid: Int) -> Int {
   running_share(@recovered, paid, @whole.insured)
+}
+
+// What the accounts that aren't in `spans` lost when the whole portfolio was run.
+pub fn Bill.loss_outside(self, spans: [Size]) -> Loss {
+  claim every figure: Figure {
+    figure.total([result]) + figure.in_spans(spans, self) == figure.up_to(@whole, self)
+  }
+
+  var rest = @loss_of(@whole, 0)
+  for span in spans {
+    (start, end) = (@before(span), @before(span + 1))
+    cost = Gross { damage: end.damage - start.damage, insured: end.insured - start.insured }
+    rest = rest.without(@loss_of(cost, start.insured))
+  }
+
+  rest
 }
 
 // An account's loss, without the running total.

@@ -1,8 +1,10 @@
 // Finds the accounts that contribute most to the worst years.
 //
 // Keeping every account's loss from every storm would take too much memory, so the worst years are
-// run again, for just the accounts that could be among the leaders.
+// run again, for just the accounts that could be among the leaders. Enough of the other accounts
+// are run with them to check that all the losses add up to the portfolio's.
 import parallel
+import ./book { Book }
 import ./catalog { Catalog }
 import ./contracts { Gross }
 import ./division { Bill, Division }
@@ -97,28 +99,69 @@ pub fn Tail.drivers(self, portfolio: Portfolio, top_count: Size) -> Drivers {
   claim Tail.losses(events: @recovered, is_exact: true) returned _
     and Tail.losses(events: @retained, is_exact: true) returned _
 
-  // The rows are the `top_count` finalists that lead by the tail's measure, under their own names.
+  // The rows are the `top_count` finalists that lead by the tail's measure, under their own names
+  // and with the figures that were reconciled.
   claim last Tail.finalists(top_count: top_count) returned chosen
     and last leaders(measured, top_count) returned order
+    and last Tail.reconcile(split: checked) returned _
     and measured.size == chosen.size
     and result.top.size == order.size
     and every k, driver in result.top {
       @measure.of(driver.loss) == measured[order[k]]
+        and checked.losses.get(order[k]) == driver.loss
         and driver.account == portfolio.account_names.text(chosen[order[k]])
     }
 
   accounts = @finalists(portfolio, top_count)
-  var losses = @losses(@recovered, portfolio, accounts, is_exact: true)
-  for i, loss in @losses(@retained, portfolio, accounts, is_exact: false) { losses[i].add(loss) }
+  var split = @losses(@recovered, portfolio, accounts, is_exact: true)
+  split.add(@losses(@retained, portfolio, accounts, is_exact: true))
+  @reconcile(split)
 
-  var top = List<Driver>(), others = total_of(@recovered)
-  others.add(total_of(@retained))
+  losses = split.losses
+  var top = List<Driver>(), others = @whole()
   for i in leaders(losses.map(loss => @measure.of(loss)), top_count) {
     top.push(Driver { account: portfolio.account_names.text(accounts[i]), loss: losses[i] })
     others = others.without(losses[i])
   }
 
   Drivers { top, others }
+}
+
+// Some accounts' losses, and that of all the `rest` together.
+data Split { losses: List<Loss>, rest: Loss }
+
+fn Split.add(edit self, more: Split) {
+  claim @losses.size == (old @losses).size
+
+  for i, loss in more.losses { @losses[i].add(loss) }
+  @rest.add(more.rest)
+}
+
+// The rest's loss is added up from the storms that were run, and isn't a remainder. So this stops
+// the run if a storm was left out or counted twice.
+fn Tail.reconcile(self, split: Split) {
+  claim every part: Measure {
+    split.losses.sum(loss => part.of(loss)) + part.of(split.rest) == @total(part)
+  }
+
+  var found = split.rest
+  for i, loss in split.losses {
+    invariant every part: Measure {
+      part.of(found) == split.losses[..i].sum(earlier => part.of(earlier)) + part.of(split.rest)
+    }
+
+    found.add(loss)
+  }
+
+  if found != @whole() { panic("the accounts' losses don't add up to the tail's") }
+}
+
+fn Tail.whole(self) -> Loss {
+  claim every part: Measure { part.of(result) == @total(part) }
+
+  var whole = total_of(@recovered)
+  whole.add(total_of(@retained))
+  whole
 }
 
 fn total_of(events: [Event]) -> Loss {
@@ -168,7 +211,7 @@ fn Tail.finalists(self, portfolio: Portfolio, top_count: Size) -> List<Size> {
 
   // An estimate is off by no more than a unit for each storm that the layers paid for.
   finalists.choose(@ceilings(events, portfolio), top_count, @recovered.size, accounts => {
-    @losses(events, portfolio, accounts, is_exact: false).map(loss => @measure.of(loss))
+    @losses(events, portfolio, accounts, is_exact: false).losses.map(loss => @measure.of(loss))
   })
 }
 
@@ -261,26 +304,37 @@ fn Roster.add(edit self, start: Size, end: Size, wanted: Size?) {
 
 // The losses of `accounts`, which are in rising order. If `is_exact`, their whole spans are run,
 // and have to add up to what they came to when the portfolio was. If not, a share of the layers'
-// payments may be a unit short.
+// payments may be a unit short, and `rest` isn't to be used.
 fn Tail.losses(
   self,
   events: [Event],
   portfolio: Portfolio,
   accounts: [Size],
   is_exact: Bool,
-) -> List<Loss> {
-  claim result.size == accounts.size
+) -> Split {
+  claim result.losses.size == accounts.size
 
-  nothing = List.filled(accounts.size, Loss.zero())
-  if accounts.is_empty() or events.is_empty() { return nothing }
+  if accounts.is_empty() { return Split { losses: [], rest: total_of(events) } }
+  nothing = Split { losses: List.filled(accounts.size, Loss.zero()), rest: Loss.zero() }
+  if events.is_empty() { return nothing }
 
+  // To save memory, a storm that's too small for any layer has no totals by span. Then the whole
+  // portfolio is one span.
+  has_spans = events.all(event => not event.before_spans.is_empty())
+  account_count = portfolio.account_names.size()
   roster = if is_exact {
-    Roster.of_spans(accounts, @span_size, portfolio.account_names.size())
+    Roster.of_spans(accounts, if has_spans { @span_size } else { account_count }, account_count)
   } else {
     Roster.of(accounts)
   }
 
-  book = portfolio.book.select(roster.members, portfolio.curves)
+  selected: Book? = if roster.members.size < account_count {
+    portfolio.book.select(roster.members, portfolio.curves)
+  } else {
+    none
+  }
+
+  book = selected else portfolio.book
   tracks = events.map(event => event.track)
   jobs = portfolio.plan(tracks)
 
@@ -289,8 +343,9 @@ fn Tail.losses(
     jobs.size,
     (200_000 / accounts.size).clamp(4, 32),
     nothing,
-    (edit losses, j) => {
-      bills = jobs[j].map(e => events[e].bill())
+    (edit split, j) => {
+      bills =
+        jobs[j].map(e => if has_spans { events[e].bill() } else { events[e].bill().in_one_span() })
       var divisions = bills.map(bill => Division.new(bill, roster.spans))
       book.run(tracks, jobs[j], roster.ends, portfolio.curves, (s, g, gross) => {
         group = roster.groups[g]
@@ -300,13 +355,14 @@ fn Tail.losses(
           bills[s].rough_loss(gross)
         }
 
-        if group.wanted is some(i) { losses[i].add(loss) }
+        if group.wanted is some(i) { split.losses[i].add(loss) } else { split.rest.add(loss) }
       })
 
-      for edit division in divisions { division.finish() }
+      for s, edit division in divisions {
+        division.finish()
+        if is_exact { split.rest.add(bills[s].loss_outside(roster.spans)) }
+      }
     },
-    (edit losses, take more) => {
-      for i, loss in more { losses[i].add(loss) }
-    },
+    (edit split, take more) => split.add(more),
   )
 }

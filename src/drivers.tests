@@ -53,6 +53,7 @@ test "the drivers are those that working out every account finds" (seed: u32) {
 }
 
 test "even in a tail of thousands of storms" {
+  set_time_limit(120s)
   var rng = random.new(each(0..6))
   expect_plain_drivers(draw_portfolio(edit rng), edit rng, storm_limit: 8000)
 }
@@ -136,6 +137,24 @@ test "any storm that's missed or comes out differently the second time stops the
   })
 }
 
+test "so does one that's left out of the accounts' losses, or counted twice" (seed: u32) {
+  sim.allow_panics(2)
+  var rng = random.new(seed)
+  (portfolio, catalog) = (draw_portfolio(edit rng), draw_catalog(edit rng))
+  (accounts, pick) = ([Size(rng.below(portfolio.account_names.size()))], rng.below(1000))
+  draw_tail(portfolio, catalog, edit rng, tail => {
+    events = tail.recovered + tail.retained
+    if events.is_empty() { return }
+    tail.reconcile(tail.losses(events, portfolio, accounts, is_exact: true))
+
+    e = pick % events.size
+    for wrong in [events[..e] + events[e + 1..], events + [events[e]]] {
+      split = tail.losses(wrong, portfolio, accounts, is_exact: true)
+      expect tasks.isolated(() => tail.reconcile(split)) fails tasks.StopReport { .. }
+    }
+  })
+}
+
 // These are the two things that the claim on `finalists.choose` takes on trust.
 test "no account loses more than its ceiling, and its estimate is close" (seed: u32) {
   var rng = random.new(seed)
@@ -154,7 +173,7 @@ test "no account loses more than its ceiling, and its estimate is close" (seed: 
   }
 
   accounts = List<Size>.filled_by(losses.size, account => account).filter(_ => rng.below(2) == 0)
-  estimates = tail.losses(tail.events_that_count(), portfolio, accounts, is_exact: false)
+  estimates = tail.losses(tail.events_that_count(), portfolio, accounts, is_exact: false).losses
   for i, account in accounts {
     expect (measure.of(estimates[i]) - losses[account]).abs() <= tail.recovered.size
   }
