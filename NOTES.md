@@ -1,15 +1,7 @@
 # Notes
 
 ## Open questions
-SPEC.md leaves these open. Each has the answer that the program takes for now.
-
-- **What is a contract?** There are two kinds. An account has one policy, whose deductible and limit apply to each storm's damage across all of its sites. The insurer has reinsurance layers over the whole portfolio, each with an attachment, an event limit and a yearly cap. Layers may not overlap, and there are no partial shares or reinstatement premiums.
-- **Whose worst years?** The reinsurer's, unless the analyst asks for another party's.
-- **What does an account contribute to a 1-in-R loss?** Its losses in all the years that rank at or above that one, since a single year's list would mostly show where one storm happened to land.
-- **Which wind model?** The simple one in README.md. It has no calm eye, since the eyewall crosses whatever the eye does, and it ignores the storm's forward motion and the terrain.
-- **Must every track point be tried against every site?** The answer has to be as if it were. Every storm's points go past every site with SIMD, but a group of sites at a time, by a bound on the group's wind. Pairs are worked out one by one only where they could change what's printed, so the report doesn't do that for the years that can't be among the worst. `--ledger` does it for every storm.
-- **Does damage carry over?** No. Each storm meets every site at its full value, even on the same day as another.
-- **Is single precision enough for distances?** It places a site to within a meter. Beyond a point's radius, that can round a wind to the farther whole number if it's within about 0.004 km/h of a half, for radii of 5 km or more. At the smallest radius, 0.1 km, a wind can be up to 2 km/h off. Double precision would halve the vectors' lanes.
+None.
 
 ## Rules that must always hold
 1. Every loss divides exactly, in whole currency units, among the owner, the insurer and the reinsurer, and nobody's part is negative.
@@ -35,3 +27,15 @@ SPEC.md leaves these open. Each has the answer that the program takes for now.
 - Latitudes run from -90 to 90, longitudes from -180 to 360, a track's winds from 0 to 1000 km/h, and its radii from 0.1 to 10,000 km.
 - A file may have only its header, but not less.
 - In the ledger, a storm's name that a spreadsheet could run as a formula gets a ' before it.
+
+### Decided by the owner
+SPEC.md leaves these open.
+
+- **What is a contract?** There are two kinds. An account has one policy, whose deductible and limit apply to each storm's damage across all of its sites. The insurer has reinsurance layers over the whole portfolio, each with an attachment, an event limit and a yearly cap. Layers may not overlap, and there are no partial shares or reinstatement premiums.
+- **Whose worst years?** The reinsurer's, unless the analyst asks for another party's.
+- **What does an account contribute to a 1-in-R loss?** Its losses in all the years that rank at or above that one, since a single year's list would mostly show where one storm happened to land.
+- **Which wind model?** The simple one in README.md. It has no calm eye, since the eyewall crosses whatever the eye does, and it ignores the storm's forward motion and the terrain.
+- **Must every track point be tried against every site?** The answer has to be as if it were. Every storm's points go past every site with SIMD, but a group of sites at a time, by a bound on the group's wind. Pairs are worked out one by one only where they could change what's printed, so the report doesn't do that for the years that can't be among the worst. `--ledger` does it for every storm.
+- **Does damage carry over?** No. Each storm meets every site at its full value, even on the same day as another.
+- **Is single precision enough for distances?** It places a site to within a meter. Beyond a point's radius, that can round a wind to the farther whole number if it's within about 0.004 km/h of a half, for radii of 5 km or more. At the smallest radius, 0.1 km, a wind can be up to 2 km/h off. Double precision would halve the vectors' lanes.
+- **Are the costs and limits in README.md acceptable?** Yes: the time that very many curves take, the memory that very many accounts take, files in UTF-8 alone, and exiting with 141 for a closed pipe.
