@@ -13,7 +13,6 @@ pub fn has_space_at_an_end(text: Str) -> Bool {
   var after_first = text, before_last = text
   _ = after_first.next_char()
   _ = before_last.next_back()
-  proof utf8_chars_cut(text, text.size - after_first.size)
   proof utf8_chars_cut(text, before_last.size)
   text[..text.size - after_first.size].is_blank() or text[before_last.size..].is_blank()
 }
