@@ -75,7 +75,7 @@ The answer is always that of trying every track point against every site, but wo
 
 On four cores with AVX-512, a million sites in 100,000 accounts against 100,000 storms of 40 points take 0.5 s and 70 MB, or about 0.8 s with only AVX2. Their ledger takes 1 s. On a busy shared machine, each took about half as long again. Less can be ruled out with `--rank-by owner` or a large `--top`, so those take several times longer. `python3 test/make_inputs.py 1000000 100000 10000 10 40` writes those files into the current folder.
 
-Checking the accounts' figures takes about 0.1 s of that report's time, or a seventh, and no more memory. For each rarity, the tail's storms that no layer paid for are run past the whole portfolio a second time. So it costs most in a long tail with few payments. With no layers, `--rank-by damage --rarity 1` runs every storm twice, and takes 3.5 s where it would take 2.
+Checking the accounts' figures takes about 0.1 s of that report's time, or a seventh, and no more memory. For each rarity, the tail's storms that no layer paid for are run past the whole portfolio a second time. So it costs most in a long tail with few payments. With no layers, `--rank-by damage --rarity 1` runs every storm twice, and took 3.5 s on the shared machine, against 2 s without the check.
 
 Two kinds of input cost much more. With 3,000 curves that load takes about 3 s, and with 30,000 about 10 s. And the report keeps 16 bytes for every 512 accounts, for each storm that it runs and that reaches a layer. With a million accounts, a layer that attaches at 0 and `--rank-by owner`, that load takes 1.3 GB.
 
