@@ -110,7 +110,7 @@ These are proved for every input, but it isn't proved that a run finishes and pa
 - A table lists the `--top` highest of the accounts that are left, in order and under their own names. Its rows add up to "(all)", which is the rarity's tail. All of the tail's storms are passed on for working out the accounts' figures, and the rows have the figures that passed the second check below. *"(others)" is the remainder, so it's that check which ties the listed accounts to the portfolio. That each loss is put down to the right account is only tested.*
 
 **Checked on every run.** If one of these fails, the command stops with exit code 101 and prints no report. The first, the second and the fourth don't apply to `--ledger`. A table that lists no account needs neither of the first two.
-- For each storm in a tail, all the accounts in a listed account's span are run again. Their damage and insured loss have to add up to what that span came to when the whole portfolio was run. A storm that's too small for any layer has no totals by span, so then every account is run again, and they have to add up to the storm's own.
+- For each storm in a tail, all the accounts in a listed account's span are run again. Their damage and insured loss have to add up to what that span came to when the whole portfolio was run. For a storm that no layer paid for, every account is run again, and they have to add up to the storm's own.
 - Over the whole tail, the listed accounts' figures and those of all the other accounts have to add up to the portfolio's, in every column. The others' are added up storm by storm for this, so a storm that's left out or counted twice shows, whether or not a layer paid.
 - No part of a loss is negative, and the accounts that are listed don't lose more than the portfolio does.
 - No storm that the report runs does more damage than its ceiling, and no account that it estimates loses more than its own, allowing for the estimate's rounding. Those that were ruled out aren't run, so they aren't checked.

@@ -318,9 +318,9 @@ fn Tail.losses(
   nothing = Split { losses: List.filled(accounts.size, Loss.zero()), rest: Loss.zero() }
   if events.is_empty() { return nothing }
 
-  // To save memory, a storm that's too small for any layer has no totals by span. Then the whole
-  // portfolio is one span.
-  has_spans = events.all(event => not event.before_spans.is_empty())
+  // To save memory, only a storm that a layer paid for is sure to have totals by span. For the
+  // others, the whole portfolio is one span.
+  has_spans = events.all(event => event.loss.reinsurer > 0)
   account_count = portfolio.account_names.size()
   roster = if is_exact {
     Roster.of_spans(accounts, if has_spans { @span_size } else { account_count }, account_count)

@@ -87,12 +87,15 @@ test "no table is made from accounts that don't add up to the portfolio's loss" 
   // The storm does 40 of damage, and only the first account is listed.
   track = [TrackPoint(here, 200.0, 30.0)]
   before_spans = [Gross.zero()]
+  two_spans = [Gross.zero(), Gross { damage: 40, insured: 40 }]
   insured = each(40, 41)
   tail = if each(true, false) {
     event = Event { track, loss: Loss.divide(41, insured, 20), before_spans }
     Tail { measure: :reinsurer, span_size: 2, recovered: [event], retained: [] }
   } else {
-    event = Event { track, loss: Loss.divide(41, insured, 0), before_spans: [] }
+    // One that came after the caps ran out has totals by span. The unit over is in the second.
+    own = if each(true, false) { two_spans[..] } else { [] }
+    event = Event { track, loss: Loss.divide(41, insured, 0), before_spans: own }
     Tail { measure: :insurer, span_size: 2, recovered: [], retained: [event] }
   }
 
