@@ -5,13 +5,16 @@ None.
 
 ## Rules that must always hold
 1. Every loss divides exactly, in whole currency units, among the owner, the insurer and the reinsurer, and nobody's part is negative.
-2. No layer pays more for a storm than its event limit, or than what's left of its yearly cap.
+2. No layer pays more for a storm than its event limit, or than what's left of its yearly cap. Both describe the whole layer, and it's the layer's full loss that uses up the cap, whatever the reinsurer's share.
 3. A year's storms draw on the caps in date order, and each year starts with full caps.
 4. A storm damages a site once, by its peak wind there, and never by more than the site is worth.
 5. Years without storms count in the rankings.
 6. The accounts' losses add up to the portfolio's, whether or not a layer paid. Before a table is printed, its accounts' figures are reconciled with the portfolio's over the whole tail. A storm that's left out, counted twice or worked out differently stops the run with 101 and no report. The owner would rather pay for this in time than in memory.
 7. The answer doesn't depend on the order of the rows in a file, or on the number of cores.
 8. No run succeeds with a name that has a space at either end, however large its file is, and whether or not it comes through a pipe.
+9. After each storm, the reinsurer has paid exactly its share of each layer's full loss so far that year, rounded down. So it never pays more than its share of the cap.
+10. A layer's Average in `--pricing` is its ledger column's total divided by all the years, with or without storms, and then rounded.
+11. A layer's row in `--pricing` doesn't depend on the other layers.
 
 ## Other rules
 - Names are compared byte for byte, so "Cleo" and "cleo" are two storms.
@@ -21,21 +24,23 @@ None.
 - When a layer's cap runs out, the layers above it don't drop down.
 - Distance is the straight line between two places on a sphere of radius 6,371 km, in single precision.
 - A wind is rounded to the nearest km/h, a curve's share to the nearest millionth, and a site's damage to the nearest unit, with halves going up.
-- The layers' payments are shared among accounts by rounding down a running total, in the order of their names.
-- A rarity above `--years` is refused. A catalog of under 10 years reports its worst year by default.
+- The reinsurer's payments are shared among accounts by rounding down a running total, in the order of their names.
+- A rarity above `--years` is refused, even with `--ledger` or `--pricing`, which otherwise ignore the report's options. A catalog of under 10 years reports its worst year by default.
 - These are refused: a blank name; a site, account or layer that's listed twice; a site with no policy or curve; a storm after the last year; and a curve that falls, repeats a wind or does damage at 0 km/h.
 - Latitudes run from -90 to 90, longitudes from -180 to 360, a track's winds from 0 to 1000 km/h, and its radii from 0.1 to 10,000 km.
 - A file may have only its header, but not less.
+- A layer's optional columns count only under their exact names. One that's misspelled is ignored like any other column, which leaves the share at 100%.
+- In `--pricing`, counts of years have commas like the report's ranks. Loss on line has none, like an account's Share, and can be over 100%.
 - In the ledger, a storm's name that a spreadsheet could run as a formula gets a ' before it.
 
 ### Decided by the owner
 SPEC.md leaves these open.
 
-- **What is a contract?** There are two kinds. An account has one policy, whose deductible and limit apply to each storm's damage across all of its sites. The insurer has reinsurance layers over the whole portfolio, each with an attachment, an event limit and a yearly cap. Layers may not overlap, and there are no partial shares or reinstatement premiums.
+- **What is a contract?** There are two kinds. An account has one policy, whose deductible and limit apply to each storm's damage across all of its sites. The insurer has reinsurance layers over the whole portfolio, each with an attachment, an event limit and a yearly cap. Layers may not overlap. The reinsurer takes a share of each, and the insurer bears the rest, including what other reinsurers would take. Reinstatement premiums lower the premium that `--pricing` quotes, and change no other figure.
 - **Whose worst years?** The reinsurer's, unless the analyst asks for another party's.
 - **What does an account contribute to a 1-in-R loss?** Its losses in all the years that rank at or above that one, since a single year's list would mostly show where one storm happened to land.
 - **Which wind model?** The simple one in README.md. It has no calm eye, since the eyewall crosses whatever the eye does, and it ignores the storm's forward motion and the terrain.
-- **Must every track point be tried against every site?** The answer has to be as if it were. Every storm's points go past every site with SIMD, but a group of sites at a time, by a bound on the group's wind. Pairs are worked out one by one only where they could change what's printed, so the report doesn't do that for the years that can't be among the worst. `--ledger` does it for every storm.
+- **Must every track point be tried against every site?** The answer has to be as if it were. Every storm's points go past every site with SIMD, but a group of sites at a time, by a bound on the group's wind. Pairs are worked out one by one only where they could change what's printed, so the report doesn't do that for the years that can't be among the worst. `--ledger` and `--pricing` do it for every storm.
 - **Does damage carry over?** No. Each storm meets every site at its full value, even on the same day as another.
 - **Is single precision enough for distances?** It places a site to within a meter. Beyond a point's radius, that can round a wind to the farther whole number if it's within about 0.004 km/h of a half, for radii of 5 km or more. At the smallest radius, 0.1 km, a wind can be up to 2 km/h off. Double precision would halve the vectors' lanes.
 - **Are the costs and limits in README.md acceptable?** Yes: the time that very many curves take, the memory that very many accounts take, files in UTF-8 alone, and exiting with 141 for a closed pipe.
