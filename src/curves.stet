@@ -1,11 +1,9 @@
 // Damage curves, which say how much of a site's value a wind destroys.
-import ./money { Amount }
+import ./money { Amount, Percent }
 import ./wind { LaneWind, Wind, calm_limits, estimate, max_estimated_wind, max_wind, wind_of }
 
 const million = 1_000_000
 
-pub type FourPlaces = Decimal(4)
-pub type Percent = FourPlaces where 0 <= it <= 100, "must be from 0 to 100"
 pub type Millionths = i32 where 0 <= it <= million
 
 pub data Point { wind: Wind, damage: Percent }

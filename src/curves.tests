@@ -1,5 +1,5 @@
 import random
-import ./money { max_amount }
+import ./money { FourPlaces, max_amount }
 
 fn curve_of(points: [(Wind, Percent)]) -> Curve {
   Curve.new(points.map(((wind, damage)) => Point { wind, damage }))

@@ -3,8 +3,8 @@ import csv { Csv }
 import ./book { Intake }
 import ./catalog { Catalog, Day, Draft, YearNumber }
 import ./contracts { Layer, Policy, Tower }
-import ./curves { Curve, Percent, Point }
-import ./money { Amount }
+import ./curves { Curve, Point }
+import ./money { Amount, Percent }
 import ./names { Names, has_space_at_an_end, is_name, is_table_label }
 import ./portfolio { Account }
 import ./rows { Invalid, each_row, invalid_at }

@@ -8,6 +8,9 @@ pub type Amount = Int where 0 <= it <= max_amount
 // A sum over any number of storms.
 pub type Total = i128 where it >= 0
 
+pub type FourPlaces = Decimal(4)
+pub type Percent = FourPlaces where 0 <= it <= 100, "must be from 0 to 100"
+
 // The loss from one storm or many, and who bears it.
 pub type Loss {
   pub readonly damage: Total,

@@ -1,6 +1,6 @@
 import random { Rng }
-import ./curves { FourPlaces, Percent, Point }
-import ./money { max_amount }
+import ./curves { Point }
+import ./money { FourPlaces, Percent, max_amount }
 import ./tiles { Site, tile_size }
 import ./wind { Position, plain_peak }
 
