@@ -1,5 +1,5 @@
 // What a policy pays its account, and what the reinsurance layers pay the insurer.
-import ./money { Amount, max_amount }
+import ./money { Amount, Percent, max_amount, percent_of, percent_rounded_down }
 
 // An account's terms, which apply to each storm's damage across all of its sites.
 pub data Policy { deductible: Amount, limit: Amount }
@@ -25,8 +25,15 @@ pub fn Gross.plus(self, other: Gross) -> Gross {
   Gross { damage: @damage + other.damage, insured: @insured + other.insured }
 }
 
-// Covers the part of a storm's insured loss from `attachment` up to `top()`.
-pub data Layer { name: Text, attachment: Amount, event_limit: Amount, yearly_cap: Amount }
+// Covers the part of a storm's insured loss from `attachment` up to `top()`. Its terms describe the
+// whole layer, and what they come to is its *full loss*. The reinsurer pays `share` of that.
+pub data Layer {
+  name: Text,
+  attachment: Amount,
+  event_limit: Amount,
+  yearly_cap: Amount,
+  share: Percent = 100,
+}
 
 fn Layer.top(self) -> Int { @attachment + @event_limit }
 
@@ -67,32 +74,47 @@ pub fn Tower.lowest_attachment(self) -> Amount {
   @layers.first()?.attachment else max_amount
 }
 
-// A tower in the course of one year, with what each layer has paid so far.
-pub type Cover { pub readonly tower: Tower, pub readonly paid: List<Amount> }
-  claim @paid.size == @tower.layers.size
-  claim every i, layer in @tower.layers { @paid[i] <= layer.yearly_cap }
+// A tower in the course of one year. For each layer, it has the full loss so far, and what the
+// reinsurer has paid of that.
+pub type Cover {
+  pub readonly tower: Tower,
+  pub readonly full_losses: List<Amount>,
+  pub readonly paid: List<Amount>,
+}
+  claim @full_losses.size == @tower.layers.size and @paid.size == @tower.layers.size
+  claim every i, layer in @tower.layers { @full_losses[i] <= layer.yearly_cap }
+  claim every i, layer in @tower.layers {
+    @paid[i] == percent_rounded_down(@full_losses[i], layer.share)
+  }
 
 pub fn Cover.new(take tower: Tower) -> Cover {
   claim result.tower == old tower
+  claim every full_loss in result.full_losses { full_loss == 0 }
   claim every paid in result.paid { paid == 0 }
 
-  paid = List<Amount>.filled(tower.layers.size, 0)
-  Cover { tower, paid }
+  nothing = List<Amount>.filled(tower.layers.size, 0)
+  Cover { tower, full_losses: nothing, paid: nothing }
 }
 
-// Returns what each layer pays for the year's next storm.
+// Returns what the reinsurer pays under each layer for the year's next storm.
 pub fn Cover.pay(edit self, insured: Amount) -> List<Amount> {
   claim @tower == old @tower and result.size == @paid.size
   claim every i in 0..result.size { @paid[i] == (old @paid)[i] + result[i] }
+
+  // The reinsurer pays no more than the storm's full loss, which is within the layer's limits.
   claim every i, layer in @tower.layers {
-    result[i] <= layer.event_limit and result[i] <= layer.yearly_cap - (old @paid)[i]
+    full_loss = @full_losses[i] - (old @full_losses)[i]
+    result[i] <= full_loss
+      and full_loss <= layer.event_limit
+      and full_loss <= layer.yearly_cap - (old @full_losses)[i]
   }
 
-  // A layer pays all of the loss above its attachment, unless its limit or its cap stops it.
+  // The full loss is all of the loss above the attachment, unless the limit or the cap stops it.
   claim every i, layer in @tower.layers {
-    result[i] == max(insured - layer.attachment, 0)
-      or (result[i] < insured - layer.attachment
-        and (result[i] == layer.event_limit or @paid[i] == layer.yearly_cap))
+    full_loss = @full_losses[i] - (old @full_losses)[i]
+    full_loss == max(insured - layer.attachment, 0)
+      or (full_loss < insured - layer.attachment
+        and (full_loss == layer.event_limit or @full_losses[i] == layer.yearly_cap))
   }
 
   // The insurer never gets back more than it paid.
@@ -104,9 +126,13 @@ pub fn Cover.pay(edit self, insured: Amount) -> List<Amount> {
     invariant payments.sum() <= if i == 0 { 0 } else { @tower.layers[i - 1].top() }
 
     due = min(max(insured - layer.attachment, 0), layer.event_limit)
-    payment = min(due, layer.yearly_cap - @paid[i])
-    @paid[i] += payment
-    payments.push(payment)
+    full_loss = min(@full_losses[i] + due, layer.yearly_cap)
+
+    // It's the year's total that's rounded, so that storms' fractions of a unit add up.
+    paid = percent_of(full_loss, layer.share)
+    proof money.percent_rises_slowly(@full_losses[i], full_loss, layer.share)
+    payments.push(paid - @paid[i])
+    (@full_losses[i], @paid[i]) = (full_loss, paid)
   }
 
   payments

@@ -17,6 +17,16 @@ test "a layer pays up to its event limit, until its cap runs out" {
   expect cover.pay(max_amount) == [0, 0]
 }
 
+test "the reinsurer pays its share of the year's full loss so far, which is what uses up the cap" {
+  var cover = Cover.new(Tower.new([Layer { ..low, share: 50 }, Layer { ..high, share: 0 }]))
+  expect cover.pay(101) == [0, 0]
+  expect cover.pay(101) == [1, 0]  // Two halves make a unit.
+  expect cover.pay(160) == [25, 0]
+  expect cover.pay(160) == [14, 0]
+  expect cover.pay(160) == [0, 0]
+  expect cover.full_losses == [80, 30] and cover.paid == [40, 0]
+}
+
 test "layers may touch, but not overlap" {
   expect Tower.new([high, low]).layers == [low, high]
   expect Tower.new([Layer { ..high, attachment: 149 }, low]) fails Overlap {

@@ -4,11 +4,11 @@ part proofs/ledger
 import parallel
 import ./catalog { Catalog, Season, Storm, YearNumber }
 import ./contracts { Cover, Gross, Layer, Tower }
-import ./money { Amount, Loss }
+import ./money { Amount, Loss, percent_rounded_down }
 import ./portfolio { Portfolio }
 import ./wind { TrackPoint }
 
-// One storm's cost after reinsurance. There's a payment for each layer of the tower.
+// One storm's cost after reinsurance. The reinsurer has a payment for each layer of the tower.
 pub data Entry { loss: Loss, payments: List<Amount> }
 
 // There's an entry for each storm of the year's season, in the same order.
@@ -198,7 +198,15 @@ fn strike_all(
 pub fn settle_year(number: YearNumber, storms: [Gross], tower: Tower) -> Year {
   claim result.number == number and result.is_of(storms)
   claim result.is_settled(tower)
-  claim every i, layer in tower.layers { paid_by(i, result.entries) <= layer.yearly_cap }
+
+  // The reinsurer pays just its share of each layer's full loss, and so at most that of its cap.
+  claim every i, layer in tower.layers {
+    paid_by(i, result.entries) == percent_rounded_down(full_loss(storms, layer), layer.share)
+  }
+
+  claim every i, layer in tower.layers {
+    paid_by(i, result.entries) * 1_000_000 <= layer.yearly_cap * layer.share.units
+  }
 
   claim result.has_totals_of(storms, tower)
 
@@ -206,7 +214,7 @@ pub fn settle_year(number: YearNumber, storms: [Gross], tower: Tower) -> Year {
   for s, storm in storms {
     invariant every i, paid in cover.paid { paid == paid_by(i, entries) }
     invariant every i, layer in tower.layers {
-      cover.paid[i] == min(dues(storms[..s], layer), layer.yearly_cap)
+      cover.full_losses[i] == full_loss(storms[..s], layer)
     }
 
     invariant total.reinsurer == cover.paid.sum()
@@ -227,13 +235,13 @@ pub spec fn Year.is_of(self, storms: [Gross]) -> Bool {
   }
 }
 
-// Each layer pays all that it owes for a storm, from what the year's earlier storms left of its
-// cap. The year's loss is the sum of its storms'.
+// After each storm, the reinsurer has paid its share of each layer's full loss so far. The year's
+// loss is the sum of its storms'.
 pub spec fn Year.is_settled(self, tower: Tower) -> Bool {
   (every entry in @entries { is_fair(entry, tower) })
     and (every s, entry in @entries {
       every i, layer in tower.layers {
-        entry.payments[i] == owed(layer, entry.insured(), paid_by(i, @entries[..s]))
+        paid_by(i, @entries[..s]) + entry.payments[i] == owed(layer, @entries[..s + 1])
       }
     })
     and @loss.damage == @entries.sum(entry => entry.loss.damage)
@@ -258,17 +266,23 @@ spec fn is_fair(entry: Entry, tower: Tower) -> Bool {
     and every i, layer in tower.layers { entry.payments[i] <= layer.event_limit }
 }
 
-// What the layers pay in a year that has these storms.
+// What the reinsurer pays in a year that has these storms.
 pub spec fn recovered(storms: [Gross], layers: [Layer]) -> Int {
-  layers.sum(layer => min(dues(storms, layer), layer.yearly_cap))
+  layers.sum(layer => percent_rounded_down(full_loss(storms, layer), layer.share))
 }
 
-spec fn dues(storms: [Gross], layer: Layer) -> Int {
-  storms.sum(storm => min(max(storm.insured - layer.attachment, 0), layer.event_limit))
+spec fn full_loss(storms: [Gross], layer: Layer) -> Int {
+  min(storms.sum(storm => due(layer, storm.insured)), layer.yearly_cap)
 }
 
-spec fn owed(layer: Layer, insured: Int, paid_earlier: Int) -> Int {
-  min(min(max(insured - layer.attachment, 0), layer.event_limit), layer.yearly_cap - paid_earlier)
+// What the reinsurer owes in all under `layer`, for a year's first `entries`.
+spec fn owed(layer: Layer, entries: [Entry]) -> Int {
+  dues = entries.sum(entry => due(layer, entry.insured()))
+  percent_rounded_down(min(dues, layer.yearly_cap), layer.share)
+}
+
+spec fn due(layer: Layer, insured: Int) -> Int {
+  min(max(insured - layer.attachment, 0), layer.event_limit)
 }
 
 spec fn paid_by(layer: Int, entries: [Entry]) -> Int {

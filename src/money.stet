@@ -11,6 +11,32 @@ pub type Total = i128 where it >= 0
 pub type FourPlaces = Decimal(4)
 pub type Percent = FourPlaces where 0 <= it <= 100, "must be from 0 to 100"
 
+// A percent's units are millionths, so this many of them are 100%.
+pub const hundred_percent = 1_000_000
+
+// `percent` of `amount`, rounded down.
+pub fn percent_of(amount: Amount, percent: Percent) -> Amount {
+  claim result == percent_rounded_down(amount, percent)
+
+  // The amount is taken in two parts, so that neither product needs more than 64 bits.
+  amount / hundred_percent * percent.units
+    + amount % hundred_percent * percent.units / hundred_percent
+}
+
+pub spec fn percent_rounded_down(amount: Int, percent: Percent) -> Int {
+  claim if amount >= 0 { 0 <= result <= amount }
+
+  amount * percent.units / 1_000_000
+}
+
+// Even with the rounding, neither a percent of an amount nor the rest of it falls as it rises.
+pub proof fn percent_rises_slowly(less: Int, more: Int, percent: Percent) {
+  require 0 <= less <= more
+  claim 0
+    <= percent_rounded_down(more, percent) - percent_rounded_down(less, percent)
+    <= more - less
+}
+
 // The loss from one storm or many, and who bears it.
 pub type Loss {
   pub readonly damage: Total,

@@ -23,3 +23,9 @@ test "one share can be found without the others" (amount: Amount, drawn: List<Am
     expect share_of(amount % (whole + 1), weights[..i].sum(), weights[i], whole) == share
   }
 }
+
+test "a percent of an amount is rounded down, however large the amount is" {
+  expect percent_of(301, 50) == 150 and percent_of(7, 12.5) == 0 and percent_of(8, 12.5) == 1
+  expect percent_of(max_amount, 100) == max_amount and percent_of(max_amount, 0) == 0
+  expect percent_of(max_amount - 1, 99.9999) == 999_998_999_999_999_999
+}

@@ -4,6 +4,7 @@ import tasks
 import ./catalog { Whole, catalog_of }
 import ./contracts { Layer, Policy }
 import ./curves { Curve, Point }
+import ./money { FourPlaces, Percent }
 import ./portfolio { Account, portfolio_with }
 import ./ranking { Ranking }
 import ./tiles { Site }
@@ -37,11 +38,22 @@ pub fn draw_portfolio(edit rng: Rng) -> Portfolio {
   portfolio_with(accounts, all_curves, sites, block_size: 1 + rng.below(50))
 }
 
+pub fn draw_share(edit rng: Rng) -> Percent {
+  shares: List<Percent> = [100, 100, 50, 0.0001, 0, Percent(FourPlaces.units(rng.below(1_000_000)))]
+  shares[rng.below(shares.size)]
+}
+
 // The caps are low enough that years often tie.
 pub fn draw_tower(portfolio: Portfolio, edit rng: Rng) -> Tower {
   unit = portfolio.value / 50 + 1
   Tower.new(List.filled_by(rng.below(3), i => {
-    Layer { name: "L{i}", attachment: i * unit, event_limit: unit, yearly_cap: rng.below(3 * unit) }
+    Layer {
+      name: "L{i}",
+      attachment: i * unit,
+      event_limit: unit,
+      yearly_cap: rng.below(3 * unit),
+      share: draw_share(edit rng),
+    }
   }))
 }
 

@@ -38,6 +38,7 @@ proof fn lowest_layers_rise_slowly(less: [Gross], more: [Gross], tower: Tower, c
 
     // The top layer's dues are the slice of the losses between its attachment and its top.
     rise_grows_with_height(less, more, layer.attachment, top_of(tower, count))
+    money.percent_rises_slowly(full_loss(less, layer), full_loss(more, layer), layer.share)
   }
 }
 
