@@ -22,7 +22,14 @@ CurveRow is Csv
 data PolicyRow { account: Name, deductible: Amount, limit: Amount }
 PolicyRow is Csv
 
-data LayerRow { layer: Name, attachment: Amount, event_limit: Amount, yearly_cap: Amount }
+data LayerRow {
+  layer: Name,
+  attachment: Amount,
+  event_limit: Amount,
+  yearly_cap: Amount,
+  share_percent: Percent = 100,
+}
+
 LayerRow is Csv
 
 data SiteRow {
@@ -88,15 +95,20 @@ pub fn read_policies(text: Str) -> List<Account> {
 
 pub fn read_layers(text: Str) -> Tower {
   var layers = List<Layer>(), names = Set<Text>()
-  each_row<LayerRow>(text, (row, line) => {
-    add_new_name(edit names, "layer", row.layer, line)
-    layers.push(Layer {
-      name: row.layer,
-      attachment: row.attachment,
-      event_limit: row.event_limit,
-      yearly_cap: row.yearly_cap,
-    })
-  })
+  each_row<LayerRow>(
+    text,
+    (row, line) => {
+      add_new_name(edit names, "layer", row.layer, line)
+      layers.push(Layer {
+        name: row.layer,
+        attachment: row.attachment,
+        event_limit: row.event_limit,
+        yearly_cap: row.yearly_cap,
+        share: row.share_percent,
+      })
+    },
+    optional: ["share_percent"],
+  )
 
   Tower.new(layers) catch e {
     fail Invalid { message: "layers {e.lower} and {e.upper} overlap" }

@@ -71,6 +71,25 @@ test "bad layers" {
   expect layers_problem("b,4,5,5\na,0,5,5") == "layers a and b overlap"
 }
 
+test "a layer's share is 100% only if there's no column for it" {
+  expect read_layers(layers_header + "a,0,5,5").layers[0].share == 100
+
+  start = "share_percent,{layers_header}12.5,a,0,5,5\n"
+  expect read_layers("{start} 0 ,b,5,5,5").layers.map(layer => layer.share) == [12.5, 0]
+  expect problem_in(() => {
+    _ = read_layers("{start}{each("-0.0001", "100.0001")},b,5,5,5")
+  }) == "line 3: share_percent must be from 0 to 100"
+}
+
+test "a share is refused just as a curve's percent is" {
+  cell = each("", " ", "half", "50%", "12.34567", "NaN")
+  problem = curves_problem("a,90,{cell}")
+  expect problem.starts_with("line 2: damage_percent ")
+  expect problem_in(() => {
+    _ = read_layers("share_percent,{layers_header}{cell},a,0,5,5")
+  }) == problem.replace("damage_percent", "share_percent")
+}
+
 test "bad sites" {
   expect sites_problem("s,ann,0,0,1,wood\ns,ann,1,1,1,wood") == "line 3: site s is listed twice"
   expect sites_problem("s,bo,0,0,1,wood") == "line 2: account bo has no policy"

@@ -22,7 +22,7 @@ data Options {
   sites: cli.File,  // site, account, latitude, longitude, value, curve
   curves: cli.File,  // curve, wind_kmh, damage_percent
   policies: cli.File,  // account, deductible, limit
-  layers: cli.File,  // layer, attachment, event_limit, yearly_cap
+  layers: cli.File,  // layer, attachment, event_limit, yearly_cap, and optionally share_percent
   storms: cli.File,  // storm, year, day, latitude, longitude, wind_kmh, radius_km
   years: YearNumber,  // how many years the catalog covers, counting those without storms
   rarity: List<Period>,  // report the 1-in-N year (default: 10, 100, 250 and 1000, where they fit)

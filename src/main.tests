@@ -408,3 +408,90 @@ test "an account's figures include all of 120 storms that no layer paid for" wit
     }
   })
 }
+
+// Year 1 uses up the first layer, and leaves half a unit of its share over after one storm.
+const shared_layers = """
+  layer,attachment,event_limit,yearly_cap,share_percent,reinstatement_percent
+  Second,700,1000,1500,12.5,50
+  First,200,500,1000,50,100
+
+  """
+
+const seven_storms = """
+  storm,year,day,latitude,longitude,wind_kmh,radius_km
+  Cleo,1,220,25,-80,135,30
+  Abe,1,200,25,-80,125,30
+  Bea,1,210,25,-80,130,30
+  Dot,1,230,25,-80,140,30
+  Eve,2,200,25,-80,200,30
+  Fay,4,200,25,-80,110,30
+  Gil,5,200,25,-80,120,30
+
+  """
+
+fn with_shares(scene: fn()) {
+  with_cleo(() => {
+    add_row("sites", "Shed,Birch,25,-80,1000,wood")
+    write_file("policies", "account,deductible,limit\nAcme,99,10000\nBirch,0,10000\n")
+    write_file("layers", shared_layers)
+    write_file("storms", seven_storms)
+    scene()
+  })
+}
+
+test "the ledger's layer columns are the reinsurer's share" with scenarios {
+  with_shares(() => {
+    expect run_command("{files} --years 8 --ledger") == CommandResult {
+      stdout: """
+        year,day,storm,damage,owner,insurer,reinsurer,layer First,layer Second
+        1,200,Abe,500,99,301,100,100,0
+        1,210,Bea,600,99,350,151,151,0
+        1,220,Cleo,700,99,401,200,200,0
+        1,230,Dot,800,99,652,49,49,0
+        2,200,Eve,2000,99,1526,375,250,125
+        4,200,Fay,200,99,101,0,0,0
+        5,200,Gil,400,99,251,50,50,0
+
+        """,
+    }
+  })
+}
+
+test "so is its loss in the rankings and the accounts' tables" with scenarios {
+  with_shares(() => {
+    expect run_command("{files} --years 8 --rarity 4 --rarity 8") == CommandResult {
+      stdout: """
+        Catalog: 7 storms in 8 years, 4 of them without a storm
+        Portfolio: 2 sites in 2 accounts, worth 2,000
+
+        Years ranked by the reinsurer's loss
+        Rarity  Rank  Year  Damage  Owner  Insurer  Reinsurer  Tail average
+        1 in 4     2     2   2,000     99    1,526        375           438
+        1 in 8     1     1   2,600    396    1,704        500           500
+
+        1 in 4: accounts' losses in the 2 worst years
+        Account  Damage  Owner  Insurer  Reinsurer    Share
+        Birch     2,300      0    1,803        497   56.80%
+        Acme      2,300    495    1,427        378   43.20%
+        (all)     4,600    495    3,230        875  100.00%
+
+        1 in 8: accounts' losses in the worst year
+        Account  Damage  Owner  Insurer  Reinsurer    Share
+        Birch     1,300      0    1,001        299   59.80%
+        Acme      1,300    396      703        201   40.20%
+        (all)     2,600    396    1,704        500  100.00%
+
+        """,
+    }
+  })
+}
+
+test "an empty share is refused" with scenarios {
+  with_shares(() => {
+    change("layers", "1000,50,100", "1000,,100")
+    expect_refusal(
+      "layers: line 3: share_percent is empty, but must be a number with at most 4 decimal places",
+      8,
+    )
+  })
+}

@@ -5,9 +5,11 @@ import random { Rng }
 data Place { latitude: F64, longitude: F64 }
 data Site { place: Place, account: Int, value: Int, curve: Int }
 data Policy { deductible: Int, limit: Int }
-data Layer { attachment: Int, event_limit: Int, yearly_cap: Int }
 data Point { place: Place, wind: F64, radius: F64 }
 data Storm { name: Text, year: Int, day: Int, track: List<Point> }
+
+// A share is in millionths.
+data Layer { attachment: Int, event_limit: Int, yearly_cap: Int, share: Int }
 
 // Account n is named An, and has policy n. A curve is a list of winds and whole percents.
 pub type World {
@@ -22,7 +24,7 @@ pub type World {
 // Damage, and then the owner's, the insurer's and the reinsurer's parts.
 type Parts = [Int; 4]
 
-data Outcome { storm: Storm, by_account: List<Parts>, payments: List<Int> }
+data Outcome { storm: Storm, by_account: List<Parts>, full_losses: List<Int>, payments: List<Int> }
 
 fn peak_wind(site: Place, track: [Point]) -> F64 {
   var peak = 0.0
@@ -59,10 +61,15 @@ fn World.outcomes(self) -> List<Outcome> {
     )
 
     earlier = outcomes.filter(outcome => outcome.storm.year == storm.year)
-    payments = List.filled_by(@layers.size, l => {
+    full_losses = List.filled_by(@layers.size, l => {
       layer = @layers[l]
-      cap_left = layer.yearly_cap - earlier.sum(outcome => outcome.payments[l])
+      cap_left = layer.yearly_cap - earlier.sum(outcome => outcome.full_losses[l])
       (insured.sum() - layer.attachment).clamp(0, min(layer.event_limit, cap_left))
+    })
+
+    payments = List.filled_by(@layers.size, l => {
+      full_so_far = earlier.sum(outcome => outcome.full_losses[l]) + full_losses[l]
+      full_so_far * @layers[l].share / 1_000_000 - earlier.sum(outcome => outcome.payments[l])
     })
 
     so_far = List.filled_by(
@@ -74,7 +81,7 @@ fn World.outcomes(self) -> List<Outcome> {
       [damage[a], damage[a] - insured[a], insured[a] - recovered, recovered]
     })
 
-    outcomes.push(Outcome { storm, by_account, payments })
+    outcomes.push(Outcome { storm, by_account, full_losses, payments })
   }
 
   outcomes
@@ -167,11 +174,13 @@ pub fn World.draw(edit rng: Rng) -> World {
   })
 
   var layers = List<Layer>(), top = 0
+  has_shares = rng.below(3) > 0
   for _ in 0..rng.below(4) {
     layer = Layer {
       attachment: top + (200 / unit + 1) * rng.below(2),
       event_limit: 1 + rng.below(900 / unit + 2),
       yearly_cap: rng.below(1500 / unit + 3),
+      share: if has_shares { draw_millionths(1_000_000, edit rng) } else { 1_000_000 },
     }
 
     layers.push(layer)
@@ -188,6 +197,10 @@ pub fn World.draw(edit rng: Rng) -> World {
   })
 
   World { years, curves, policies, layers, sites, storms }
+}
+
+fn draw_millionths(most: Int, edit rng: Rng) -> Int {
+  [0, most, most / 2, most / 8, rng.below(most), rng.below(most)][rng.below(6)]
 }
 
 fn draw_place(edit rng: Rng) -> Place {
@@ -244,8 +257,16 @@ pub fn World.files(self, edit rng: Rng) -> List<(Text, Text)> {
   }
 
   for n, policy in @policies { policies.push("A{n},{policy.deductible},{policy.limit}") }
+
+  // A column is left out if no layer needs it.
+  var layers_header = "layer,attachment,event_limit,yearly_cap"
   for n, layer in @layers {
     layers.push("L{n},{layer.attachment},{layer.event_limit},{layer.yearly_cap}")
+  }
+
+  if @layers.any(layer => layer.share != 1_000_000) {
+    layers_header.add(",share_percent")
+    for n, layer in @layers { layers[n].add(",{percent_cell(layer.share)}") }
   }
 
   for storm in @storms {
@@ -259,9 +280,13 @@ pub fn World.files(self, edit rng: Rng) -> List<(Text, Text)> {
     ("sites", shuffled("site,account,latitude,longitude,value,curve", sites, edit rng)),
     ("curves", shuffled("curve,wind_kmh,damage_percent", curves, edit rng)),
     ("policies", shuffled("account,deductible,limit", policies, edit rng)),
-    ("layers", shuffled("layer,attachment,event_limit,yearly_cap", layers, edit rng)),
+    ("layers", shuffled(layers_header, layers, edit rng)),
     ("storms", shuffled("storm,year,day,latitude,longitude,wind_kmh,radius_km", storms, edit rng)),
   ]
+}
+
+fn percent_cell(millionths: Int) -> Text {
+  "{millionths / 10_000}.{(millionths % 10_000).zero_pad(4)}"
 }
 
 fn shuffled(header: Str, take lines: List<Text>, edit rng: Rng) -> Text {

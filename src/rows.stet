@@ -9,16 +9,24 @@ pub fn invalid_at(line: Int, message: Str) -> Invalid {
 }
 
 // Calls `handle` with each row and its line number. Columns are found by the names in the header.
-pub fn each_row<T: csv.Csv + Owned>(text: Str, handle: fn(T, Int) fails Invalid) {
+// If the header lacks one that's `optional`, its field keeps its default.
+pub fn each_row<T: csv.Csv + Owned>(
+  text: Str,
+  handle: fn(T, Int) fails Invalid,
+  optional: [Str] = [],
+) {
   var reader = csv.named_reader(text, ',') catch e { fail unreadable(e) }
 
   // Without this, an empty file or the wrong one could pass for a list with nothing in it.
   for name in csv.column_names<T>() {
-    if not reader.names.has(name) { fail Invalid { message: "the header has no column {name}" } }
+    if not (reader.names.has(name) or optional.has(name)) {
+      fail Invalid { message: "the header has no column {name}" }
+    }
   }
 
+  options = csv.RecordOptions { allow_missing: optional }
   while (reader.next() catch e { fail unreadable(e) }) {
-    row = reader.decode<T>() catch e { fail invalid_at(e.line, "{e.column} {e.message}") }
+    row = reader.decode<T>(options) catch e { fail invalid_at(e.line, "{e.column} {e.message}") }
     handle(row, reader.line)
   }
 }
