@@ -1,5 +1,5 @@
 // What a policy pays its account, and what the reinsurance layers pay the insurer.
-import ./money { Amount, Percent, max_amount, percent_of, percent_rounded_down }
+import ./money { Amount, FourPlaces, Percent, max_amount, percent_of, percent_rounded_down }
 
 // An account's terms, which apply to each storm's damage across all of its sites.
 pub data Policy { deductible: Amount, limit: Amount }
@@ -25,6 +25,9 @@ pub fn Gross.plus(self, other: Gross) -> Gross {
   Gross { damage: @damage + other.damage, insured: @insured + other.insured }
 }
 
+// What it costs to reinstate a whole event limit, as a percent of the premium.
+pub type Reinstatement = FourPlaces where 0 <= it <= 1000, "must be from 0 to 1000"
+
 // Covers the part of a storm's insured loss from `attachment` up to `top()`. Its terms describe the
 // whole layer, and what they come to is its *full loss*. The reinsurer pays `share` of that.
 pub data Layer {
@@ -33,6 +36,7 @@ pub data Layer {
   event_limit: Amount,
   yearly_cap: Amount,
   share: Percent = 100,
+  reinstatement: Reinstatement = 0,
 }
 
 fn Layer.top(self) -> Int { @attachment + @event_limit }

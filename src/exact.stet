@@ -35,7 +35,7 @@ pub fn deviation(losses: [Total], count: Int) -> Total {
 
 // The variance is the mean of the squares less the square of the mean. It's compared with the
 // squares of `rounded` ± 1/2, and all three are multiplied by (2 * count)^2.
-pub spec fn is_deviation(rounded: Int, losses: [Total], count: Int) -> Bool {
+pub spec fn is_deviation(rounded: Int, losses: [Int], count: Int) -> Bool {
   variance = 4 * (count * losses.sum(loss => loss * loss) - losses.sum() * losses.sum())
   (low, high) = (max(2 * rounded - 1, 0) * count, (2 * rounded + 1) * count)
   low * low <= variance < high * high

@@ -11,8 +11,9 @@ import ./wind { TrackPoint }
 // One storm's cost after reinsurance. The reinsurer has a payment for each layer of the tower.
 pub data Entry { loss: Loss, payments: List<Amount> }
 
-// There's an entry for each storm of the year's season, in the same order.
-pub data Year { number: YearNumber, entries: List<Entry>, loss: Loss }
+// There's an entry for each storm of the year's season, in the same order, and a full loss for each
+// layer.
+pub data Year { number: YearNumber, entries: List<Entry>, full_losses: List<Amount>, loss: Loss }
 
 // A year, and for each of its storms that a layer pays for, its cost to the accounts before each
 // span of accounts. From there, one account's share can be found without running the earlier spans
@@ -225,7 +226,7 @@ pub fn settle_year(number: YearNumber, storms: [Gross], tower: Tower) -> Year {
     entries.push(Entry { loss, payments })
   }
 
-  Year { number, entries, loss: total }
+  Year { number, entries, full_losses: cover.full_losses, loss: total }
 }
 
 // There's an entry for each of `storms`, with its damage and what the policies paid for it.
@@ -241,9 +242,12 @@ pub spec fn Year.is_settled(self, tower: Tower) -> Bool {
   (every entry in @entries { is_fair(entry, tower) })
     and (every s, entry in @entries {
       every i, layer in tower.layers {
-        paid_by(i, @entries[..s]) + entry.payments[i] == owed(layer, @entries[..s + 1])
+        paid_by(i, @entries[..s]) + entry.payments[i]
+          == percent_rounded_down(full_loss_of(@entries[..s + 1], layer), layer.share)
       }
     })
+    and @full_losses.size == tower.layers.size
+    and (every i, layer in tower.layers { @full_losses[i] == @full_loss(layer) })
     and @loss.damage == @entries.sum(entry => entry.loss.damage)
     and @loss.owner == @entries.sum(entry => entry.loss.owner)
     and @loss.insurer == @entries.sum(entry => entry.loss.insurer)
@@ -257,6 +261,8 @@ pub spec fn Year.has_totals_of(self, storms: [Gross], tower: Tower) -> Bool {
     and @loss.insurer + @loss.reinsurer == storms.sum(storm => storm.insured)
     and @loss.reinsurer == recovered(storms, tower.layers)
 }
+
+pub spec fn Year.full_loss(self, layer: Layer) -> Int { full_loss_of(@entries, layer) }
 
 spec fn Entry.insured(self) -> Int { @loss.insurer + @loss.reinsurer }
 
@@ -275,16 +281,15 @@ spec fn full_loss(storms: [Gross], layer: Layer) -> Int {
   min(storms.sum(storm => due(layer, storm.insured)), layer.yearly_cap)
 }
 
-// What the reinsurer owes in all under `layer`, for a year's first `entries`.
-spec fn owed(layer: Layer, entries: [Entry]) -> Int {
-  dues = entries.sum(entry => due(layer, entry.insured()))
-  percent_rounded_down(min(dues, layer.yearly_cap), layer.share)
+// The same, for storms that have been settled.
+spec fn full_loss_of(entries: [Entry], layer: Layer) -> Int {
+  min(entries.sum(entry => due(layer, entry.insured())), layer.yearly_cap)
 }
 
 spec fn due(layer: Layer, insured: Int) -> Int {
   min(max(insured - layer.attachment, 0), layer.event_limit)
 }
 
-spec fn paid_by(layer: Int, entries: [Entry]) -> Int {
+pub spec fn paid_by(layer: Int, entries: [Entry]) -> Int {
   entries.sum(entry => entry.payments.get(layer) else 0)
 }
