@@ -2,7 +2,7 @@
 import csv { Csv }
 import ./book { Intake }
 import ./catalog { Catalog, Day, Draft, YearNumber }
-import ./contracts { Layer, Policy, Tower }
+import ./contracts { Layer, Policy, Reinstatement, Tower }
 import ./curves { Curve, Point }
 import ./money { Amount, Percent }
 import ./names { Names, has_space_at_an_end, is_name, is_table_label }
@@ -28,6 +28,7 @@ data LayerRow {
   event_limit: Amount,
   yearly_cap: Amount,
   share_percent: Percent = 100,
+  reinstatement_percent: Reinstatement = 0,
 }
 
 LayerRow is Csv
@@ -105,9 +106,10 @@ pub fn read_layers(text: Str) -> Tower {
         event_limit: row.event_limit,
         yearly_cap: row.yearly_cap,
         share: row.share_percent,
+        reinstatement: row.reinstatement_percent,
       })
     },
-    optional: ["share_percent"],
+    optional: ["share_percent", "reinstatement_percent"],
   )
 
   Tower.new(layers) catch e {

@@ -81,13 +81,24 @@ test "a layer's share is 100% only if there's no column for it" {
   }) == "line 3: share_percent must be from 0 to 100"
 }
 
-test "a share is refused just as a curve's percent is" {
+test "reinstatements cost up to 1000%, and nothing if there's no column for it" {
+  expect read_layers(layers_header + "a,0,5,5").layers[0].reinstatement == 0
+
+  start = "reinstatement_percent,{layers_header}1000,a,0,5,5\n"
+  expect read_layers("{start}0.0001,b,5,5,5").layers.map(layer => layer.reinstatement)
+    == [1000, 0.0001]
+  expect problem_in(() => {
+    _ = read_layers("{start}{each("-0.0001", "1000.0001")},b,5,5,5")
+  }) == "line 3: reinstatement_percent must be from 0 to 1000"
+}
+
+test "a layer's percent is refused just as a curve's is" {
+  column = each("share_percent", "reinstatement_percent")
   cell = each("", " ", "half", "50%", "12.34567", "NaN")
   problem = curves_problem("a,90,{cell}")
   expect problem.starts_with("line 2: damage_percent ")
-  expect problem_in(() => {
-    _ = read_layers("share_percent,{layers_header}{cell},a,0,5,5")
-  }) == problem.replace("damage_percent", "share_percent")
+  expect problem_in(() => { _ = read_layers("{column},{layers_header}{cell},a,0,5,5") })
+    == problem.replace("damage_percent", column)
 }
 
 test "bad sites" {

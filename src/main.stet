@@ -19,10 +19,11 @@ import ./rows { Invalid }
 // Runs a catalog of storms past a portfolio of insured sites, and reports the worst years.
 // Each file is CSV, with a header that names the columns below.
 data Options {
-  sites: cli.File,  // site, account, latitude, longitude, value, curve
-  curves: cli.File,  // curve, wind_kmh, damage_percent
+  sites: cli.File,     // site, account, latitude, longitude, value, curve
+  curves: cli.File,    // curve, wind_kmh, damage_percent
   policies: cli.File,  // account, deductible, limit
-  layers: cli.File,  // layer, attachment, event_limit, yearly_cap, and optionally share_percent
+  // layer, attachment, event_limit, yearly_cap, and optionally share_percent, reinstatement_percent
+  layers: cli.File,
   storms: cli.File,  // storm, year, day, latitude, longitude, wind_kmh, radius_km
   years: YearNumber,  // how many years the catalog covers, counting those without storms
   rarity: List<Period>,  // report the 1-in-N year (default: 10, 100, 250 and 1000, where they fit)
