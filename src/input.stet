@@ -5,7 +5,7 @@ import ./catalog { Catalog, Day, Draft, YearNumber }
 import ./contracts { Layer, Policy, Reinstatement, Tower }
 import ./curves { Curve, Point }
 import ./money { Amount, Percent }
-import ./names { Names, has_space_at_an_end, is_name, is_table_label }
+import ./names { Names, has_space_at_an_end, is_name, is_table_label, total_label }
 import ./portfolio { Account }
 import ./rows { Invalid, each_row, invalid_at }
 import ./tiles { Site }
@@ -94,11 +94,16 @@ pub fn read_policies(text: Str) -> List<Account> {
   accounts
 }
 
-pub fn read_layers(text: Str) -> Tower {
+// The table of prices adds a row of its own, whose name no layer in it may have.
+pub fn read_layers(text: Str, is_for_pricing: Bool = false) -> Tower {
   var layers = List<Layer>(), names = Set<Text>()
   each_row<LayerRow>(
     text,
     (row, line) => {
+      if is_for_pricing and row.layer == total_label {
+        fail invalid_at(line, "layer can't be named {row.layer} with --pricing")
+      }
+
       add_new_name(edit names, "layer", row.layer, line)
       layers.push(Layer {
         name: row.layer,

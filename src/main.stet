@@ -10,6 +10,7 @@ import ./ledger
 import ./names { Names }
 import ./pieces { usual_piece_size }
 import ./portfolio { Accounts, Portfolio }
+import ./pricing
 import ./quick_portfolio
 import ./quick_storms
 import ./ranking { Measure, Period }
@@ -30,7 +31,10 @@ data Options {
   rank_by: Measure = :reinsurer,  // whose loss makes a year bad
   top: Size = 10,  // how many accounts to list for each rarity
   ledger: Bool,  // print each storm's loss as CSV, in place of the report
-} where rarity.all(period => period <= years), "a --rarity can't be more than --years"
+  pricing: Bool,  // print each layer's average loss and premium, in place of the report
+}
+  where not (ledger and pricing), "--ledger and --pricing can't be used together",
+    rarity.all(period => period <= years), "a --rarity can't be more than --years"
 
 Options is cli.Cli { rank_by as "--rank-by" }
 
@@ -72,7 +76,7 @@ fn execute(options: Options) {
     Accounts.of(load(options.policies, text => input.read_policies(text)))
   }
 
-  tower = load(options.layers, text => input.read_layers(text))
+  tower = load(options.layers, text => input.read_layers(text, options.pricing))
   curve_names = Names.of(curves.keys())
   sites = quick_portfolio.read_sites(
     options.sites.path(),
@@ -96,6 +100,12 @@ fn execute(options: Options) {
   if options.ledger {
     every_year = ledger.run_catalog(catalog, portfolio, tower)
     return print(report.ledger_csv(catalog, tower, every_year))
+  }
+
+  if options.pricing {
+    every_year = ledger.run_catalog(catalog, portfolio, tower)
+    prices = pricing.price(every_year, catalog.year_count, tower)
+    return print("{report.overview(catalog, portfolio)}\n{report.pricing_table(tower, prices)}")
   }
 
   span_size = drivers.usual_span_size

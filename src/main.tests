@@ -257,7 +257,7 @@ fn add_row(file: Str, row: Str) { write_file("./{file}", "{text_of(file)}{row}\n
 fn change(file: Str, part: Str, by: Str) { write_file("./{file}", text_of(file).replace(part, by)) }
 
 fn expect_refusal(message: Str, years: Int = 1) {
-  for option in ["", " --ledger"] {
+  for option in ["", " --ledger", " --pricing"] {
     expect run_command("{files} --years {years}{option}")
       == CommandResult { exit_code: 1, stderr: "stormloss: {message}\n" }
   }
@@ -493,5 +493,148 @@ test "an empty share is refused" with scenarios {
       "layers: line 3: share_percent is empty, but must be a number with at most 4 decimal places",
       8,
     )
+  })
+}
+
+test "the layers' prices" with scenarios {
+  with_shares(() => {
+    expect run_command("{files} --years 8 --pricing") == CommandResult {
+      stdout: """
+        Catalog: 7 storms in 8 years, 4 of them without a storm
+        Portfolio: 2 sites in 2 accounts, worth 2,000
+
+        Layer   Share  Years hit  Years used up  Average  Deviation  Loss on line  Premium
+        First     50%          3              1      100        171        40.03%       78
+        Second  12.5%          2              0       16         41        12.51%       15
+        (all)       -          3              1      116        189             -       93
+
+        """,
+    }
+  })
+}
+
+test "layers with no cap, no limit, no share, a cap under the limit or no loss" with scenarios {
+  with_shares(() => {
+    write_file(
+      "layers",
+      """
+        layer,attachment,event_limit,yearly_cap,reinstatement_percent,share_percent
+        No cap,0,100,0,100,100
+        Empty,100,0,500,100,33.3333
+        Declined,100,100,200,100,0
+        Short cap,200,400,101,1000,100.0000
+        Remote,5000,1000,2000,0,0.0001
+
+        """,
+    )
+    write_file("storms", "{storms.lines()[0]}\nAbe,1,200,25,-80,125,30\n")
+    expect run_command("{files} --years 2 --pricing") == CommandResult {
+      stdout: """
+        Catalog: 1 storm in 2 years, 1 of them without a storm
+        Portfolio: 2 sites in 2 accounts, worth 2,000
+
+        Layer         Share  Years hit  Years used up  Average  Deviation  Loss on line  Premium
+        No cap         100%          0              0        0          0         0.00%        0
+        Empty      33.3333%          0              0        0          0             -        0
+        Declined         0%          1              0        0          0        50.00%        0
+        Short cap      100%          1              1       51         51        12.63%       51
+        Remote      0.0001%          0              0        0          0         0.00%        0
+        (all)             -          1              1       51         51             -       51
+
+        """,
+    }
+  })
+}
+
+test "prices are exact for the largest portfolio" with scenarios {
+  with_cleo(() => {
+    change("sites", "1000,", "1000000000000000000,")
+    change("policies", "100,10000", "0,1000000000000000000")
+    write_file(
+      "layers",
+      """
+        layer,attachment,event_limit,yearly_cap,reinstatement_percent
+        Vast,1,400000000000000000,1000000000000000000,125
+
+        """,
+    )
+    write_file(
+      "storms",
+      """
+        storm,year,day,latitude,longitude,wind_kmh,radius_km
+        Abe,1,200,25,-80,200,30
+        Bea,1,201,25,-80,200,30
+        Cleo,1,202,25,-80,200,30
+        Dot,2,200,25,-80,113,30
+
+        """,
+    )
+    expect run_command("{files} --years 7 --pricing") == CommandResult {
+      stdout: """
+        Catalog: 4 storms in 7 years, 5 of them without a storm
+        Portfolio: 1 site in 1 account, worth 1,000,000,000,000,000,000
+
+        Layer  Share  Years hit  Years used up                  Average                Deviation  Loss on line                  Premium
+        Vast    100%          2              1  161,428,571,428,571,428  345,271,262,774,588,849        40.36%  121,750,841,750,841,751
+        (all)      -          2              1  161,428,571,428,571,428  345,271,262,774,588,849             -  121,750,841,750,841,751
+
+        """,
+    }
+  })
+}
+
+test "with no layers, there's still a row for all of them" with scenarios {
+  with_cleo(() => {
+    write_file("layers", "layer,attachment,event_limit,yearly_cap")
+    if each(true, false) { write_file("storms", storms.lines()[0]) }
+    expect run_command("{files} --years {each(1, Int.max_value())} --pricing").stdout.ends_with("""
+      worth 1,000
+
+      Layer  Share  Years hit  Years used up  Average  Deviation  Loss on line  Premium
+      (all)      -          0              0        0          0             -        0
+
+      """)
+  })
+}
+
+test "counts of years have commas, and a loss on line has none" with scenarios {
+  with_cleo(() => {
+    write_file("layers", "layer,attachment,event_limit,yearly_cap,share_percent\nA,0,1,11,10")
+    tracks = List.filled_by(11_000, n => "T{n},{1 + n % 1000},1,25,-80,200,30").join("\n")
+    write_file("storms", "{storms.lines()[0]}\n{tracks}")
+    expect run_command("{files} --years 1000 --pricing").stdout.lines()[4].words().list()
+      == ["A", "10%", "1,000", "1,000", "1", "0", "1100.00%", "1"]
+  })
+}
+
+test "only --pricing refuses a layer named (all)" with scenarios {
+  with_cleo(() => {
+    add_row("layers", "(others),700,1,1")
+    expect run_command("{files} --years 8 --pricing").exit_code == 0
+
+    change("layers", "First", "(all)")
+    expect run_command("{files} --years 8{each("", " --ledger")}").exit_code == 0
+    expect run_command("{files} --years 8 --pricing") == CommandResult {
+      exit_code: 1,
+      stderr: "stormloss: layers: line 2: layer can't be named (all) with --pricing\n",
+    }
+  })
+}
+
+test "--pricing can't go with --ledger" with scenarios {
+  with_shares(() => {
+    both = run_command("{files} --years 8 --ledger --pricing{each("", " --rarity 9")}")
+    expect both.exit_code == 2 and both.stdout == ""
+    expect both.stderr.contains("--ledger and --pricing can't be used together")
+  })
+}
+
+test "--pricing checks the report's options and then ignores them, as --ledger does"
+    with scenarios {
+  with_shares(() => {
+    command = "{files} --years 8 {each("--ledger", "--pricing")}"
+    expect run_command("{command} --rarity 4 --rank-by owner --top 0") == run_command(command)
+    expect run_command("{command} {each("--rarity 9", "--rank-by nobody", "--top -1")}").exit_code
+      == 2
   })
 }

@@ -8,6 +8,7 @@ import ./ledger { Entry, Year, is_ledger }
 import ./money { Loss, Total }
 import ./names { remainder_label, total_label }
 import ./portfolio { Portfolio }
+import ./pricing { Price, Pricing }
 import ./ranking { Measure, Rarity }
 
 const loss_headings: List<Text> = ["Damage", "Owner", "Insurer", "Reinsurer"]
@@ -62,9 +63,37 @@ pub fn drivers_table(rarity: Rarity, drivers: Drivers, measure: Measure) -> Text
 }
 
 fn account_line(name: Str, loss: Loss, measure: Measure, whole: Total) -> List<Text> {
-  hundredths = Int(rounded_ratio(10_000 * measure.of(loss), whole))
   label: List<Text> = [name]
-  label + loss_cells(loss) + ["{hundredths / 100}.{(hundredths % 100).zero_pad(2)}%"]
+  label + loss_cells(loss) + [percentage(rounded_ratio(10_000 * measure.of(loss), whole))]
+}
+
+pub fn pricing_table(tower: Tower, pricing: Pricing) -> Text {
+  var lines: List<List<Text>> = [
+    [
+      "Layer", "Share", "Years hit", "Years used up", "Average", "Deviation", "Loss on line",
+      "Premium",
+    ],
+  ]
+  for i, layer in tower.layers {
+    share = "{layer.share.text().without_trailing_zeros()}%"
+    lines.push(price_line(layer.name, share, pricing.layers[i]))
+  }
+
+  lines.push(price_line(total_label, "-", pricing.all))
+  aligned(lines)
+}
+
+fn price_line(name: Str, share: Str, price: Price) -> List<Text> {
+  [
+    name,
+    share,
+    price.years_hit.with_commas(),
+    price.years_used_up.with_commas(),
+    with_commas(price.average),
+    with_commas(price.deviation),
+    if price.loss_on_line is some(hundredths) { percentage(hundredths) } else { "-" },
+    with_commas(price.premium),
+  ]
 }
 
 // A CSV row for each storm, in date order. `years` are those that were run from `catalog`.
@@ -135,6 +164,10 @@ fn rounded_ratio(dividend: Total, divisor: Total) -> Total {
   require divisor > 0
 
   (2 * dividend + divisor) / (2 * divisor)
+}
+
+fn percentage(hundredths: Total) -> Text {
+  "{hundredths / 100}.{Int(hundredths % 100).zero_pad(2)}%"
 }
 
 fn counted(count: Int, noun: Str) -> Text {
