@@ -230,6 +230,10 @@ test "the command agrees with a plain model, whatever the order of the rows" (se
 
     report_text = run_command("{command} --rarity {period} --rank-by {measure} --top {top}").stdout
     expect report_rows(report_text) == world.report(period, part, top)
+
+    prices = run_command("{command} --pricing").stdout.replace(",", "")
+    expect prices.lines()[..3] == report_text.replace(",", "").lines()[..3]
+    expect prices.lines()[4..].map(line => line.words().list().join(" ")) == world.pricing()
   })
 }
 

@@ -8,8 +8,8 @@ data Policy { deductible: Int, limit: Int }
 data Point { place: Place, wind: F64, radius: F64 }
 data Storm { name: Text, year: Int, day: Int, track: List<Point> }
 
-// A share is in millionths.
-data Layer { attachment: Int, event_limit: Int, yearly_cap: Int, share: Int }
+// The share and the reinstatement premium are in millionths.
+data Layer { attachment: Int, event_limit: Int, yearly_cap: Int, share: Int, reinstatement: Int }
 
 // Account n is named An, and has policy n. A curve is a list of winds and whole percents.
 pub type World {
@@ -150,7 +150,50 @@ pub fn World.report(self, period: Int, part: Int, top: Int) -> List<Text> {
 
 fn account_row(name: Str, losses: Parts, part: Int, all: Parts) -> Text {
   share = nearest(10_000 * losses[part], all[part])
-  "{name} {joined(losses, " ")} {share / 100}.{share / 10 % 10}{share % 10}%"
+  "{name} {joined(losses, " ")} {two_places(share)}%"
+}
+
+fn two_places(hundredths: Int) -> Text {
+  "{hundredths / 100}.{hundredths / 10 % 10}{hundredths % 10}"
+}
+
+// The rows of the table of prices, without the header.
+pub fn World.pricing(self) -> List<Text> {
+  outcomes = @outcomes()
+  years = List.filled_by(@years, y => outcomes.filter(outcome => outcome.storm.year == y + 1))
+  var lines = List<Text>(), averages = 0, premiums = 0
+  var hit = Set<Int>(), used_up = Set<Int>()
+  for l, layer in @layers {
+    full = years.map(year => year.sum(outcome => outcome.full_losses[l]))
+    paid = years.map(year => year.sum(outcome => outcome.payments[l]))
+    own_hit = List.filled_by(@years, y => y).filter(y => full[y] > 0)
+    own_used_up = own_hit.filter(y => full[y] >= layer.yearly_cap)
+    reinstated = full.sum(loss => max(min(loss, layer.yearly_cap - layer.event_limit), 0))
+
+    // The average is divided by `over / under`.
+    under = 1_000_000 * @years * layer.event_limit
+    over = under + layer.reinstatement * reinstated
+    (average, premium) = (nearest(paid.sum(), @years), nearest(paid.sum() * under, @years * over))
+    on_line = nearest(10_000 * full.sum(), @years * layer.event_limit)
+    figures = joined([own_hit.size, own_used_up.size, average, deviation(paid)], " ")
+    lines.push("L{l} {F64(layer.share) / 10_000.0}% {figures} {two_places(on_line)}% {premium}")
+
+    hit.extend(own_hit)
+    used_up.extend(own_used_up)
+    (averages, premiums) = (averages + average, premiums + premium)
+  }
+
+  all_paid = years.map(year => year.sum(outcome => outcome.payments.sum()))
+  lines + ["(all) - {hit.size} {used_up.size} {averages} {deviation(all_paid)} - {premiums}"]
+}
+
+// Counts the halves, 0.5, 1.5 and so on, whose squares the variance reaches.
+fn deviation(losses: [Int]) -> Int {
+  n = losses.size
+  squares = losses.sum(loss => (n * loss - losses.sum()).pow(2))
+  var halves = 0
+  while (2 * halves + 1).pow(2) * n.pow(3) <= 4 * squares { halves += 1 }
+  halves
 }
 
 // There are few years, days and accounts, so that ties and spent caps are common. In half of the
@@ -174,13 +217,14 @@ pub fn World.draw(edit rng: Rng) -> World {
   })
 
   var layers = List<Layer>(), top = 0
-  has_shares = rng.below(3) > 0
+  (has_shares, has_reinstatements) = (rng.below(3) > 0, rng.below(3) > 0)
   for _ in 0..rng.below(4) {
     layer = Layer {
       attachment: top + (200 / unit + 1) * rng.below(2),
       event_limit: 1 + rng.below(900 / unit + 2),
       yearly_cap: rng.below(1500 / unit + 3),
       share: if has_shares { draw_millionths(1_000_000, edit rng) } else { 1_000_000 },
+      reinstatement: if has_reinstatements { draw_millionths(10_000_000, edit rng) } else { 0 },
     }
 
     layers.push(layer)
@@ -267,6 +311,11 @@ pub fn World.files(self, edit rng: Rng) -> List<(Text, Text)> {
   if @layers.any(layer => layer.share != 1_000_000) {
     layers_header.add(",share_percent")
     for n, layer in @layers { layers[n].add(",{percent_cell(layer.share)}") }
+  }
+
+  if @layers.any(layer => layer.reinstatement != 0) {
+    layers_header.add(",reinstatement_percent")
+    for n, layer in @layers { layers[n].add(",{percent_cell(layer.reinstatement)}") }
   }
 
   for storm in @storms {

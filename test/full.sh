@@ -9,10 +9,11 @@ run() {
     --layers layers.csv --storms storms.csv --years 10000 "$@"
 }
 
-run > report
-run --ledger > ledger.csv
-run --rarity 100 --top 100000 > every_account
-python3 - <<'PYTHON'
+check_report() {
+  run > report
+  run --ledger > ledger.csv
+  run --rarity 100 --top 100000 > every_account
+  python3 - <<'PYTHON'
 import collections, csv
 
 parts = ["damage", "owner", "insurer", "reinsurer"]
@@ -46,4 +47,65 @@ assert accounts[:10] == drivers[1][:10]
 
 # The accounts that are listed are all of those that the layers paid for.
 assert sum(int(row[4]) for row in accounts if row[0].startswith("A")) == int(accounts[-1][4])
+PYTHON
+}
+
+check_report
+
+# The reinsurer now takes 40% of the first layer and 5% of the second, which changes its worst years.
+mv ledger.csv whole_ledger.csv
+printf '%s\n' share_percent,reinstatement_percent 40,100 5,62.5 | paste -d , layers.csv - > shared
+mv shared layers.csv
+check_report
+
+# Its payments and its prices follow from the full losses, which the first ledger has.
+run --pricing > prices
+python3 - <<'PYTHON'
+import csv, math
+from fractions import Fraction
+
+YEARS = 10000
+
+
+def nearest(number):
+    return math.floor(number + Fraction(1, 2))
+
+
+def mean(numbers):
+    return Fraction(sum(numbers), YEARS)
+
+
+def deviation(losses):
+    average = mean(losses)
+    variance = mean([(loss - average) ** 2 for loss in losses])
+    return (math.isqrt(math.floor(4 * variance)) + 1) // 2
+
+
+storms = list(zip(*(csv.DictReader(open(name)) for name in ["whole_ledger.csv", "ledger.csv"])))
+rows, all_paid, all_hit, all_used_up = [], [0] * YEARS, set(), set()
+for layer in csv.DictReader(open("layers.csv")):
+    column, limit, cap = "layer " + layer["layer"], int(layer["event_limit"]), int(layer["yearly_cap"])
+    full, paid = [0] * YEARS, [0] * YEARS
+    for whole, shared in storms:
+        year = int(whole["year"]) - 1
+        full[year] += int(whole[column])
+        paid[year] += int(shared[column])
+        all_paid[year] += int(shared[column])
+        assert paid[year] == full[year] * int(layer["share_percent"]) // 100, shared
+
+    hit = {year for year in range(YEARS) if full[year] > 0}
+    used_up = {year for year in hit if full[year] == cap}
+    all_hit |= hit
+    all_used_up |= used_up
+    on_line = nearest(10000 * mean(full) / limit)
+    reinstated = mean([max(min(loss, cap - limit), 0) for loss in full])
+    premium = mean(paid) / (1 + Fraction(layer["reinstatement_percent"]) / 100 * reinstated / limit)
+    rows.append([layer["layer"], layer["share_percent"] + "%", len(hit), len(used_up),
+                 nearest(mean(paid)), deviation(paid), f"{on_line // 100}.{on_line % 100:02}%",
+                 nearest(premium)])
+
+rows.append(["(all)", "-", len(all_hit), len(all_used_up), sum(row[4] for row in rows),
+             deviation(all_paid), "-", sum(row[7] for row in rows)])
+printed = [line.split() for line in open("prices").read().replace(",", "").splitlines()[4:]]
+assert all_used_up and printed == [[str(cell) for cell in row] for row in rows], printed
 PYTHON
