@@ -41,6 +41,11 @@ pub data Layer {
 
 fn Layer.top(self) -> Int { @attachment + @event_limit }
 
+// The layer's full loss for a year, which was `earlier`, after one more storm.
+pub fn Layer.full_loss_after(self, earlier: Amount, insured: Amount) -> Amount {
+  min(earlier + min(max(insured - @attachment, 0), @event_limit), @yearly_cap)
+}
+
 // Layers from the lowest to the highest. They don't overlap, so nothing is recovered twice.
 pub type Tower { pub readonly layers: List<Layer> }
   claim every i in 1..@layers.size { @layers[i - 1].top() <= @layers[i].attachment }
@@ -129,10 +134,8 @@ pub fn Cover.pay(edit self, insured: Amount) -> List<Amount> {
   for i, layer in @tower.layers {
     invariant payments.sum() <= if i == 0 { 0 } else { @tower.layers[i - 1].top() }
 
-    due = min(max(insured - layer.attachment, 0), layer.event_limit)
-    full_loss = min(@full_losses[i] + due, layer.yearly_cap)
-
     // It's the year's total that's rounded, so that storms' fractions of a unit add up.
+    full_loss = layer.full_loss_after(@full_losses[i], insured)
     paid = percent_of(full_loss, layer.share)
     proof money.percent_rises_slowly(@full_losses[i], full_loss, layer.share)
     payments.push(paid - @paid[i])

@@ -12,6 +12,7 @@ pub fn nearest(dividend: Integer, divisor: Integer) -> Total {
 }
 
 pub spec fn is_nearest(rounded: Int, dividend: Int, divisor: Int) -> Bool {
+  opaque
   (2 * rounded - 1) * divisor <= 2 * dividend < (2 * rounded + 1) * divisor
 }
 
@@ -30,12 +31,17 @@ pub fn deviation(losses: [Total], count: Int) -> Total {
   // The deviation is the root of this over `count`. Rounding twice that root down can't take it
   // past a half, since twice the root is a whole number at each of those.
   spread = squares.mul_int(count).sub(square(Integer.from_i128(losses.sum())))
-  nearest(square_root(spread.mul_int(4)), Integer.from_int(count).mul_int(2))
+  root = square_root(spread.mul_int(4))
+  rounded = nearest(root, Integer.from_int(count).mul_int(2))
+  prove spread.value() == count * losses.sum(loss => loss * loss) - losses.sum() * losses.sum()
+  proof root_rounds_once(rounded, root.value(), 4 * spread.value(), count)
+  rounded
 }
 
 // The variance is the mean of the squares less the square of the mean. It's compared with the
 // squares of `rounded` ± 1/2, and all three are multiplied by (2 * count)^2.
 pub spec fn is_deviation(rounded: Int, losses: [Int], count: Int) -> Bool {
+  opaque
   variance = 4 * (count * losses.sum(loss => loss * loss) - losses.sum() * losses.sum())
   (low, high) = (max(2 * rounded - 1, 0) * count, (2 * rounded + 1) * count)
   low * low <= variance < high * high
@@ -56,4 +62,22 @@ fn square_root(number: Integer) -> Integer {
   }
 
   root
+}
+
+proof fn root_rounds_once(rounded: Int, root: Int, number: Int, count: Int) {
+  require rounded >= 0, root >= 0, count >= 1, root * root <= number < (root + 1) * (root + 1)
+  require is_nearest(rounded, root, count * 2)
+
+  spec low = max(2 * rounded - 1, 0) * count
+  spec high = (2 * rounded + 1) * count
+  claim low * low <= number < high * high
+
+  prove 0 <= low <= root < high
+  squares_rise(low, root)
+  squares_rise(root + 1, high)
+}
+
+proof fn squares_rise(less: Int, more: Int) {
+  require 0 <= less <= more
+  claim less * less <= more * more
 }

@@ -11,9 +11,8 @@ import ./wind { TrackPoint }
 // One storm's cost after reinsurance. The reinsurer has a payment for each layer of the tower.
 pub data Entry { loss: Loss, payments: List<Amount> }
 
-// There's an entry for each storm of the year's season, in the same order, and a full loss for each
-// layer.
-pub data Year { number: YearNumber, entries: List<Entry>, full_losses: List<Amount>, loss: Loss }
+// There's an entry for each storm of the year's season, in the same order.
+pub data Year { number: YearNumber, entries: List<Entry>, loss: Loss }
 
 // A year, and for each of its storms that a layer pays for, its cost to the accounts before each
 // span of accounts. From there, one account's share can be found without running the earlier spans
@@ -218,15 +217,37 @@ pub fn settle_year(number: YearNumber, storms: [Gross], tower: Tower) -> Year {
       cover.full_losses[i] == full_loss(storms[..s], layer)
     }
 
+    invariant every i, layer in tower.layers {
+      cover.full_losses[i] == full_loss_of(entries, layer)
+    }
+
+    invariant are_paid_in_turn(entries, tower)
     invariant total.reinsurer == cover.paid.sum()
 
     payments = cover.pay(storm.insured)
     loss = Loss.divide(storm.damage, storm.insured, payments.sum())
     total.add(loss)
+    spec earlier = entries
     entries.push(Entry { loss, payments })
+    prove every i, layer in tower.layers { cover.full_losses[i] == full_loss_of(entries, layer) }
+    proof one_more_in_turn(earlier, entries, tower)
   }
 
-  Year { number, entries, full_losses: cover.full_losses, loss: total }
+  Year { number, entries, loss: total }
+}
+
+// What all of `layer` would pay in this year. No other layer has a part in it.
+pub fn Year.full_loss(self, layer: Layer) -> Amount {
+  claim result == full_loss_of(@entries, layer)
+
+  var so_far: Amount = 0
+  for s, entry in @entries {
+    invariant so_far == full_loss_of(@entries[..s], layer)
+
+    so_far = layer.full_loss_after(so_far, Amount(entry.loss.insurer + entry.loss.reinsurer))
+  }
+
+  so_far
 }
 
 // There's an entry for each of `storms`, with its damage and what the policies paid for it.
@@ -240,18 +261,21 @@ pub spec fn Year.is_of(self, storms: [Gross]) -> Bool {
 // loss is the sum of its storms'.
 pub spec fn Year.is_settled(self, tower: Tower) -> Bool {
   (every entry in @entries { is_fair(entry, tower) })
-    and (every s, entry in @entries {
-      every i, layer in tower.layers {
-        paid_by(i, @entries[..s]) + entry.payments[i]
-          == percent_rounded_down(full_loss_of(@entries[..s + 1], layer), layer.share)
-      }
-    })
-    and @full_losses.size == tower.layers.size
-    and (every i, layer in tower.layers { @full_losses[i] == @full_loss(layer) })
+    and are_paid_in_turn(@entries, tower)
     and @loss.damage == @entries.sum(entry => entry.loss.damage)
     and @loss.owner == @entries.sum(entry => entry.loss.owner)
     and @loss.insurer == @entries.sum(entry => entry.loss.insurer)
     and @loss.reinsurer == @entries.sum(entry => entry.loss.reinsurer)
+}
+
+spec fn are_paid_in_turn(entries: [Entry], tower: Tower) -> Bool {
+  opaque
+  every s in 0..entries.size {
+    every i, layer in tower.layers {
+      paid_by(i, entries[..s + 1])
+        == percent_rounded_down(full_loss_of(entries[..s + 1], layer), layer.share)
+    }
+  }
 }
 
 // A year's totals don't depend on the order of its storms.
@@ -261,8 +285,6 @@ pub spec fn Year.has_totals_of(self, storms: [Gross], tower: Tower) -> Bool {
     and @loss.insurer + @loss.reinsurer == storms.sum(storm => storm.insured)
     and @loss.reinsurer == recovered(storms, tower.layers)
 }
-
-pub spec fn Year.full_loss(self, layer: Layer) -> Int { full_loss_of(@entries, layer) }
 
 spec fn Entry.insured(self) -> Int { @loss.insurer + @loss.reinsurer }
 
@@ -282,7 +304,7 @@ spec fn full_loss(storms: [Gross], layer: Layer) -> Int {
 }
 
 // The same, for storms that have been settled.
-spec fn full_loss_of(entries: [Entry], layer: Layer) -> Int {
+pub spec fn full_loss_of(entries: [Entry], layer: Layer) -> Int {
   min(entries.sum(entry => due(layer, entry.insured())), layer.yearly_cap)
 }
 

@@ -18,6 +18,8 @@ pub const hundred_percent = 1_000_000
 pub fn percent_of(amount: Amount, percent: Percent) -> Amount {
   claim result == percent_rounded_down(amount, percent)
 
+  if percent == 100 { return amount }
+
   // The amount is taken in two parts, so that neither product needs more than 64 bits.
   amount / hundred_percent * percent.units
     + amount % hundred_percent * percent.units / hundred_percent

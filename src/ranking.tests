@@ -8,12 +8,7 @@ fn ranking_of(
 ) -> Ranking {
   years = List.filled_by(losses.size, i => {
     (damage, insured, recovered) = losses[i]
-    Year {
-      number: i + 1,
-      entries: [],
-      full_losses: [],
-      loss: Loss.divide(damage, insured, recovered),
-    }
+    Year { number: i + 1, entries: [], loss: Loss.divide(damage, insured, recovered) }
   })
 
   Ranking.new(years, year_count, measure)

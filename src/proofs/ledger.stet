@@ -1,4 +1,5 @@
-// Why a year's losses never fall when its storms' insured losses rise.
+// Why a year's losses never fall when its storms' insured losses rise, and why a layer's
+// payments add up to the reinsurer's share.
 part of ledger
 
 pub proof fn recoveries_rise_slowly(less: [Gross], more: [Gross], tower: Tower) {
@@ -38,8 +39,28 @@ proof fn lowest_layers_rise_slowly(less: [Gross], more: [Gross], tower: Tower, c
 
     // The top layer's dues are the slice of the losses between its attachment and its top.
     rise_grows_with_height(less, more, layer.attachment, top_of(tower, count))
-    money.percent_rises_slowly(full_loss(less, layer), full_loss(more, layer), layer.share)
+    layer_rises_slowly(less, more, layer)
+    prove recovered(more, tower.layers[..count])
+      == recovered(more, tower.layers[..count - 1])
+        + percent_rounded_down(full_loss(more, layer), layer.share)
+    prove recovered(less, tower.layers[..count])
+      == recovered(less, tower.layers[..count - 1])
+        + percent_rounded_down(full_loss(less, layer), layer.share)
   }
+}
+
+proof fn layer_rises_slowly(less: [Gross], more: [Gross], layer: Layer) {
+  require insure_less(less, more)
+
+  spec (low, high) = (layer.attachment, layer.attachment + layer.event_limit)
+  spec rise = percent_rounded_down(full_loss(more, layer), layer.share)
+    - percent_rounded_down(full_loss(less, layer), layer.share)
+  claim 0 <= rise <= below(more, high) - below(less, high) - (below(more, low) - below(less, low))
+
+  rise_grows_with_height(less, more, low, high)
+  prove more.sum(storm => due(layer, storm.insured)) == below(more, high) - below(more, low)
+  prove less.sum(storm => due(layer, storm.insured)) == below(less, high) - below(less, low)
+  money.percent_rises_slowly(full_loss(less, layer), full_loss(more, layer), layer.share)
 }
 
 proof fn rise_grows_with_height(less: [Gross], more: [Gross], low: Int, high: Int) {
@@ -52,4 +73,29 @@ proof fn rise_grows_with_height(less: [Gross], more: [Gross], low: Int, high: In
   if less.size > 0 {
     rise_grows_with_height(less[..less.size - 1], more[..less.size - 1], low, high)
   }
+}
+
+pub proof fn year_pays_its_share(year: Year, tower: Tower, i: Int) {
+  require year.is_settled(tower), 0 <= i < tower.layers.size
+
+  spec layer = tower.layers[i]
+  claim paid_by(i, year.entries)
+    == percent_rounded_down(full_loss_of(year.entries, layer), layer.share)
+
+  if year.entries.size > 0 {
+    prove year.entries[..year.entries.size - 1 + 1] == year.entries
+  }
+}
+
+proof fn one_more_in_turn(earlier: [Entry], entries: [Entry], tower: Tower) {
+  require entries.size == earlier.size + 1, entries[..earlier.size] == earlier
+  require are_paid_in_turn(earlier, tower)
+  require every i, layer in tower.layers {
+    paid_by(i, entries) == percent_rounded_down(full_loss_of(entries, layer), layer.share)
+  }
+
+  claim are_paid_in_turn(entries, tower)
+
+  prove every s in 0..earlier.size { entries[..s + 1] == earlier[..s + 1] }
+  prove entries[..earlier.size + 1] == entries
 }
