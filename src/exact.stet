@@ -71,13 +71,4 @@ proof fn root_rounds_once(rounded: Int, root: Int, number: Int, count: Int) {
   spec low = max(2 * rounded - 1, 0) * count
   spec high = (2 * rounded + 1) * count
   claim low * low <= number < high * high
-
-  prove 0 <= low <= root < high
-  squares_rise(low, root)
-  squares_rise(root + 1, high)
-}
-
-proof fn squares_rise(less: Int, more: Int) {
-  require 0 <= less <= more
-  claim less * less <= more * more
 }

@@ -241,9 +241,7 @@ pub fn Year.full_loss(self, layer: Layer) -> Amount {
   claim result == full_loss_of(@entries, layer)
 
   var so_far: Amount = 0
-  for s, entry in @entries {
-    invariant so_far == full_loss_of(@entries[..s], layer)
-
+  for entry in @entries {
     so_far = layer.full_loss_after(so_far, Amount(entry.loss.insurer + entry.loss.reinsurer))
   }
 

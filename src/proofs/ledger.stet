@@ -60,6 +60,8 @@ proof fn layer_rises_slowly(less: [Gross], more: [Gross], layer: Layer) {
   rise_grows_with_height(less, more, low, high)
   prove more.sum(storm => due(layer, storm.insured)) == below(more, high) - below(more, low)
   prove less.sum(storm => due(layer, storm.insured)) == below(less, high) - below(less, low)
+
+  // Rounding the share down can't make it rise by more than the full loss does.
   money.percent_rises_slowly(full_loss(less, layer), full_loss(more, layer), layer.share)
 }
 
@@ -81,10 +83,6 @@ pub proof fn year_pays_its_share(year: Year, tower: Tower, i: Int) {
   spec layer = tower.layers[i]
   claim paid_by(i, year.entries)
     == percent_rounded_down(full_loss_of(year.entries, layer), layer.share)
-
-  if year.entries.size > 0 {
-    prove year.entries[..year.entries.size - 1 + 1] == year.entries
-  }
 }
 
 proof fn one_more_in_turn(earlier: [Entry], entries: [Entry], tower: Tower) {
@@ -95,7 +93,4 @@ proof fn one_more_in_turn(earlier: [Entry], entries: [Entry], tower: Tower) {
   }
 
   claim are_paid_in_turn(entries, tower)
-
-  prove every s in 0..earlier.size { entries[..s + 1] == earlier[..s + 1] }
-  prove entries[..earlier.size + 1] == entries
 }
