@@ -1,6 +1,6 @@
 # stormloss
 
-Runs every storm in a catalog past every insured site, applies policies and reinsurance layers, and shows which accounts drive the worst years.
+Runs every storm in a catalog past every insured site, applies policies and reinsurance layers, and shows which accounts drive the worst years. It also prices each layer.
 
 Build it with `stet build`, which writes tmp/main. Then try the example:
 
@@ -41,9 +41,40 @@ In a catalog of N years, the 1-in-R year is the one whose rank is N / R, rounded
 | `--rarity R` | Report the 1-in-R year. It can be repeated. The default is 10, 100, 250 and 1000, where they fit. |
 | `--rank-by NAME` | Rank years and accounts by `reinsurer` (the default), `insurer`, `owner` or `damage`. |
 | `--top N` | List this many accounts for each rarity. The default is 10. |
-| `--ledger` | Print a CSV row for each storm, with what each layer paid, in place of the report. |
+| `--ledger` | Print a CSV row for each storm, with what the reinsurer paid under each layer, in place of the report. |
+| `--pricing` | Print each layer's price in place of the report. It can't go with `--ledger`. |
 
 It exits with 1 for a mistake in a file, 2 for a wrong option or a file that can't be read, 3 if the output can't be written, and 101 if one of its own checks fails. A closed pipe, as with `| head`, ends it quietly with 141.
+
+## Pricing
+```sh
+../tmp/main --sites sites.csv --curves curves.csv --policies policies.csv \
+  --layers shared_layers.csv --storms storms.csv --years 100 --pricing
+```
+```text
+Catalog: 70 storms in 100 years, 49 of them without a storm
+Portfolio: 12 sites in 5 accounts, worth 1,535,000,000
+
+Layer   Share  Years hit  Years used up    Average  Deviation  Loss on line    Premium
+first     40%         11              0    736,940  2,235,723         9.21%    702,032
+second  12.5%          8              1    315,439  1,246,189         3.61%    315,439
+(all)       -         11              1  1,052,379  3,336,698             -  1,017,471
+```
+
+A layer's *full loss* is what the whole layer pays, before the reinsurer takes its share. Means are over all of `--years`. Each figure is worked out exactly and rounded once, with halves going up.
+
+| Column | Meaning |
+|-|-|
+| Years hit | How many years have a full loss above 0. |
+| Years used up | In how many of those it reaches the cap. |
+| Average | The mean of the reinsurer's yearly payments. |
+| Deviation | Their standard deviation, dividing by the number of years. |
+| Loss on line | The mean yearly full loss, as a percentage of the event limit. It's `-` if that limit is 0. |
+| Premium | The premium up front at which the reinsurer breaks even. It's 0 if the event limit is 0. |
+
+After a loss, the insurer pays to reinstate its cover. A year's reinstated amount is its full loss, up to the yearly cap less the event limit, and never below 0. So the premium is the unrounded Average / (1 + `reinstatement_percent` / 100 × mean reinstated amount / event limit). Premiums change no other figure.
+
+The row "(all)" counts the years in which any layer is hit, or any is used up. Its Deviation is that of the reinsurer's whole yearly loss, and its Average and Premium are the sums of those above it. `--pricing` refuses a layer with that name.
 
 ## The files
 Each is CSV in UTF-8, with a header. Columns and rows can be in any order, and other columns are ignored. Money is in whole units, and the sites can be worth up to 10^18 in all.
@@ -53,8 +84,10 @@ Each is CSV in UTF-8, with a header. Columns and rows can be in any order, and o
 | sites | an insured site | `site`, `account`, `latitude`, `longitude`, `value`, `curve` |
 | curves | a point of a damage curve | `curve`, `wind_kmh` (whole, up to 1000), `damage_percent` (up to four places) |
 | policies | an account's terms | `account`, `deductible`, `limit` |
-| layers | a reinsurance layer | `layer`, `attachment`, `event_limit`, `yearly_cap` |
+| layers | a reinsurance layer | `layer`, `attachment`, `event_limit`, `yearly_cap`, and optionally `share_percent` and `reinstatement_percent` |
 | storms | a point of a track | `storm`, `year` (from 1), `day` (1 to 366), `latitude`, `longitude`, `wind_kmh`, `radius_km` |
+
+`share_percent` is from 0 to 100, and is 100 without the column. `reinstatement_percent` is from 0 to 1000, and is 0 without it. Both have up to four places, and an empty cell is refused.
 
 A name can't begin or end with a space, even in quotes. Tabs, line breaks, no-break spaces and zero-width spaces all count as spaces. An account can't be named "(all)" or "(others)", since the report's tables use those.
 
@@ -64,16 +97,17 @@ A storm's name is unique in the whole catalog, and all of its rows carry the sam
 1. A track point gives its full wind within its radius, and `wind * sqrt(radius / distance)` beyond it. A site's peak is the strongest of these, to the nearest km/h. Nothing is filled in between points, so space them about a radius apart.
 2. The site's curve turns its peak into damage. A curve is 0 below its first point, straight between points and level after the last.
 3. Each account's policy pays the storm's damage above the deductible, up to the limit. The owner bears the rest.
-4. Each layer pays the part of the storm's insured total above its attachment, up to its event limit and what's left of its yearly cap. The insurer bears the rest.
-5. The layers' payments are put down to the accounts in proportion to what their policies paid.
+4. Each layer's full loss is the part of the storm's insured total above its attachment, up to its event limit and what's left of its yearly cap. That uses up the cap, whatever the reinsurer's share.
+5. After each storm, the reinsurer's payments under a layer so far that year come to its share of the full loss so far, rounded down. The insurer bears the rest, including what other reinsurers would take. Below, what a layer pays means these payments.
+6. The layers' payments are put down to the accounts in proportion to what their policies paid.
 
 ## Speed
 The answer is always that of trying every track point against every site, but work that can't change it is ruled out first:
 - Vector tests rule out the track points that can't give any site in a tile of 64 a damaging peak. The rest go past each site with vector instructions, and damage is added up for eight similar storms at once.
-- Every storm gets a ceiling on its damage, from the strongest wind that it could bring to each cell of a grid. The report then needs exact losses only for the years that could be among the worst, and for the accounts that could lead their tables. `--ledger` runs every storm exactly.
+- Every storm gets a ceiling on its damage, from the strongest wind that it could bring to each cell of a grid. The report then needs exact losses only for the years that could be among the worst, and for the accounts that could lead their tables. `--ledger` and `--pricing` run every storm exactly.
 - Files are read in pieces on all cores. One that has a mistake or an unusual form, such as line breaks inside its cells, is read again by a slower reader, which also reads pipes.
 
-On four cores with AVX-512, a million sites in 100,000 accounts against 100,000 storms of 40 points take 0.5 s and 70 MB, or about 0.8 s with only AVX2. Their ledger takes 1 s. On a busy shared machine, each took about half as long again. Less can be ruled out with `--rank-by owner` or a large `--top`, so those take several times longer. `python3 test/make_inputs.py 1000000 100000 10000 10 40` writes those files into the current folder.
+On four cores with AVX-512, a million sites in 100,000 accounts against 100,000 storms of 40 points take 0.5 s and 70 MB, or about 0.8 s with only AVX2. Their ledger takes 1 s, and so does pricing. On a busy shared machine, each took about half as long again. Less can be ruled out with `--rank-by owner` or a large `--top`, so those take several times longer. So does a share as small as 0.0001%, where rounding decides which accounts lead. `python3 test/make_inputs.py 1000000 100000 10000 10 40` writes those files into the current folder.
 
 Checking the accounts' figures takes about 0.1 s of that report's time, or a seventh, and no more memory. For each rarity, the tail's storms that no layer paid for are run past the whole portfolio a second time. So it costs most in a long tail with few payments. With no layers, `--rank-by damage --rarity 1` runs every storm twice, and took 3.5 s on the shared machine, against 2 s without the check.
 
@@ -89,9 +123,15 @@ These are proved for every input, but it isn't proved that a run finishes and pa
 - Every loss divides exactly among the owner, the insurer and the reinsurer.
 - A policy pays the damage above its deductible, up to its limit.
 - No layer is lost in putting them in order. None pays beyond its event limit or its remaining yearly cap, and together they never pay more than the insurer did.
-- Each year starts with full caps, and a layer pays all that it owes for each storm in turn, until its cap runs out.
+- Each year starts with full caps, and each storm in turn adds all that it should to a layer's full loss, until the cap runs out.
+- After each storm, the reinsurer has paid exactly its share of each layer's full loss so far that year, rounded down. It never pays more than its share of the cap.
 - Each storm is in its own year once, with its own points, in order of day and then of name. *Telling from their names which rows are one storm is only tested.*
 - The ledger makes a row for each storm in that order, with the figures that were settled for it. *Its header, its names and writing it as CSV are only tested.*
+
+**Prices**
+- Each layer's figures, and those of "(all)", are the ones defined under Pricing, exact at any size and rounded once. *The square root in a deviation comes from a library, and is checked on every call. Passing the ledger's years to pricing, and writing the table, are only tested.*
+- A layer's Average is its ledger column's total over all the years, rounded.
+- A layer's figures follow from its own terms, the number of years and the storms' insured losses, so no other layer has a part in them. *That the layers don't change a storm's insured loss is only tested.*
 
 **Damage**
 - A track point gives its center its own wind, to the nearest km/h, whatever its radius. *Winds below 0.25 km/h, and the wind at other places, are only tested.*
@@ -109,7 +149,7 @@ These are proved for every input, but it isn't proved that a run finishes and pa
 - An account is ruled out only if it lost nothing, or `--top` others lost more. *This takes on trust that each account's ceiling and estimate hold, which is only tested.*
 - A table lists the `--top` highest of the accounts that are left, in order and under their own names. Its rows add up to "(all)", which is the rarity's tail. All of the tail's storms are passed on for working out the accounts' figures, and the rows have the figures that passed the second check below. *"(others)" is the remainder, so it's that check which ties the listed accounts to the portfolio. That each loss is put down to the right account is only tested.*
 
-**Checked on every run.** If one of these fails, the command stops with exit code 101 and prints no report. The first, the second and the fourth don't apply to `--ledger`. A table that lists no account needs neither of the first two.
+**Checked on every run.** If one of these fails, the command stops with exit code 101 and prints no report. The first, the second and the fourth don't apply to `--ledger` or `--pricing`. A table that lists no account needs neither of the first two.
 - For each storm in a tail, all the accounts in a listed account's span are run again. Their damage and insured loss have to add up to what that span came to when the whole portfolio was run. For a storm that no layer paid for, every account is run again, and they have to add up to the storm's own.
 - Over the whole tail, the listed accounts' figures and those of all the other accounts have to add up to the portfolio's, in every column. The others' are added up storm by storm for this, so a storm that's left out or counted twice shows, whether or not a layer paid.
 - No part of a loss is negative, and the accounts that are listed don't lose more than the portfolio does.

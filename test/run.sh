@@ -1,5 +1,5 @@
 #!/bin/sh
-# Runs the built program, $PROGRAM, on README.md's example, and checks its exit codes.
+# Runs the built program, $PROGRAM, on README.md's examples, and checks its exit codes.
 set -eu
 project=$(dirname "$0")/..
 cp "$project"/example/*.csv .
@@ -22,7 +22,11 @@ expect_exit() {
 }
 
 expect_exit 0 --years 100 --rarity 20 --rarity 100 --top 3
-sed -n '/^Catalog: /,/^```/p' "$project/README.md" | sed '$d' | diff - out
+mv out report
+cp shared_layers.csv layers.csv
+expect_exit 0 --years 100 --pricing
+cat report out > both
+sed -n '/^Catalog: /,/^```/p' "$project/README.md" | sed '/^```/d' | diff - both
 
 expect_exit 1 --years 50
 grep -q "storms.csv: line .* is past the catalog's last" err
