@@ -4,17 +4,19 @@
 None.
 
 ## Rules that must always hold
-1. Every loss divides exactly, in whole currency units, among the owner, the insurer and the reinsurer, and nobody's part is negative.
+1. Every loss divides exactly, in whole currency units, among the owner, the insurer and the reinsurer, and nobody's part is negative. That goes for each row of averages with `--per-year` too.
 2. No layer pays more for a storm than its event limit, or than what's left of its yearly cap. Both describe the whole layer, and it's the layer's full loss that uses up the cap, whatever the reinsurer's share.
 3. A year's storms draw on the caps in date order, and each year starts with full caps.
 4. A storm damages a site once, by its peak wind there, and never by more than the site is worth.
 5. Years without storms count in the rankings.
-6. The accounts' losses add up to the portfolio's, whether or not a layer paid. Before a table is printed, its accounts' figures are reconciled with the portfolio's over the whole tail. A storm that's left out, counted twice or worked out differently stops the run with 101 and no report. The owner would rather pay for this in time than in memory.
+6. The accounts' losses add up to the portfolio's, whether or not a layer paid, and so do their averages with `--per-year`, in every column. Before a table is printed, its accounts' figures are reconciled with the portfolio's over the whole tail. A storm that's left out, counted twice or worked out differently stops the run with 101 and no report. The owner would rather pay for this in time than in memory.
 7. The answer doesn't depend on the order of the rows in a file, or on the number of cores.
 8. No run succeeds with a name that has a space at either end, however large its file is, and whether or not it comes through a pipe.
 9. After each storm, the reinsurer has paid exactly its share of each layer's full loss so far that year, rounded down. So it never pays more than its share of the cap.
 10. A layer's Average in `--pricing` is its ledger column's total divided by all the years, with or without storms, and then rounded.
 11. A layer's row in `--pricing` doesn't depend on the other layers.
+12. With `--per-year`, each amount in an accounts' table is less than one unit from the exact average over all of the tail's years, with or without storms.
+13. With `--per-year`, the figure in "(all)" that years are ranked by equals that rarity's Tail average.
 
 ## Other rules
 - Names are compared byte for byte, so "Cleo" and "cleo" are two storms.
@@ -25,6 +27,8 @@ None.
 - Distance is the straight line between two places on a sphere of radius 6,371 km, in single precision.
 - A wind is rounded to the nearest km/h, a curve's share to the nearest millionth, and a site's damage to the nearest unit, with halves going up.
 - The reinsurer's payments are shared among accounts by rounding down a running total, in the order of their names.
+- With `--per-year`, each average is rounded to the nearest unit, with halves going up, if the table then adds up (rules 1 and 6). If it doesn't, some are rounded the other way, preferring those that are closest to a half, and then the lower rows. So equal losses can show a unit apart, an account can show a unit more than the one above it, and its figures can change by a unit with `--top`.
+- With `--per-year`, "(all)" is rounded first. It changes with `--top` only where no rounding of the rows above could add up to it.
 - A rarity above `--years` is refused, even with `--ledger` or `--pricing`, which otherwise ignore the report's options. A catalog of under 10 years reports its worst year by default.
 - These are refused: a blank name; a site, account or layer that's listed twice; a site with no policy or curve; a storm after the last year; and a curve that falls, repeats a wind or does damage at 0 km/h.
 - Latitudes run from -90 to 90, longitudes from -180 to 360, a track's winds from 0 to 1000 km/h, and its radii from 0.1 to 10,000 km.
