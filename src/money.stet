@@ -8,6 +8,13 @@ pub type Amount = Int where 0 <= it <= max_amount
 // A sum over any number of storms.
 pub type Total = i128 where it >= 0
 
+// To the nearest whole number, with halves going up.
+pub fn rounded_ratio(dividend: Total, divisor: Total) -> Total {
+  require divisor > 0
+
+  (2 * dividend + divisor) / (2 * divisor)
+}
+
 pub type FourPlaces = Decimal(4)
 pub type Percent = FourPlaces where 0 <= it <= 100, "must be from 0 to 100"
 

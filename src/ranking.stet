@@ -2,7 +2,7 @@
 import ./catalog { YearNumber }
 import ./contracts { Gross, Tower }
 import ./ledger { Year, recovered }
-import ./money { Loss, Total }
+import ./money { Loss, Total, rounded_ratio }
 
 // Which part of a year's loss makes it bad.
 pub table Measure | title: Str {
@@ -101,6 +101,10 @@ pub spec fn Measure.years_losing_over(self, bar: Int, years: [Year]) -> Int {
 // The year that stands at 1 in `period`. It's the last of the `rank` worst years, whose losses add
 // up to `tail`. `year` is none if the rank falls among the years without storms.
 pub data Rarity { period: Period, rank: Int, year: YearNumber?, loss: Loss, tail: Loss }
+
+pub fn Rarity.tail_average(self, measure: Measure) -> Total {
+  rounded_ratio(measure.of(@tail), @rank)
+}
 
 pub fn Ranking.at(self, period: Period) -> Rarity {
   require period <= @year_count

@@ -5,7 +5,7 @@ import ./catalog { Catalog, Storm }
 import ./contracts { Tower }
 import ./drivers { Drivers }
 import ./ledger { Entry, Year, is_ledger }
-import ./money { Loss, Total }
+import ./money { Loss, Total, rounded_ratio }
 import ./names { remainder_label, total_label }
 import ./portfolio { Portfolio }
 import ./pricing { Price, Pricing }
@@ -27,8 +27,7 @@ pub fn rarity_table(rarities: [Rarity], measure: Measure) -> Text {
   for rarity in rarities {
     year = if rarity.year is some(number) { "{number}" } else { "-" }
     labels: List<Text> = ["1 in {rarity.period.with_commas()}", rarity.rank.with_commas(), year]
-    average = rounded_ratio(measure.of(rarity.tail), rarity.rank)
-    lines.push(labels + loss_cells(rarity.loss) + [with_commas(average)])
+    lines.push(labels + loss_cells(rarity.loss) + [with_commas(rarity.tail_average(measure))])
   }
 
   "Years ranked by {measure.title}\n{aligned(lines)}"
@@ -158,12 +157,6 @@ fn loss_cells(loss: Loss) -> List<Text> { columns(loss).map(amount => with_comma
 fn aligned(lines: [List<Text>]) -> Text {
   alignments = List.filled_by(lines[0].size, i => if i == 0 { Align.left } else { Align.right })
   unicode.format_table(lines, alignments)
-}
-
-fn rounded_ratio(dividend: Total, divisor: Total) -> Total {
-  require divisor > 0
-
-  (2 * dividend + divisor) / (2 * divisor)
 }
 
 fn percentage(hundredths: Total) -> Text {
