@@ -57,6 +57,10 @@ pub type Loss {
 
 pub fn Loss.zero() -> Loss { Loss { damage: 0, owner: 0, insurer: 0, reinsurer: 0 } }
 
+pub fn Loss.of_parts(owner: Total, insurer: Total, reinsurer: Total) -> Loss {
+  Loss { damage: owner + insurer + reinsurer, owner, insurer, reinsurer }
+}
+
 // Divides `damage`, of which the insurer pays `insured` and gets `recovered` back.
 pub fn Loss.divide(damage: Amount, insured: Amount, recovered: Amount) -> Loss {
   require recovered <= insured <= damage
