@@ -3,22 +3,20 @@
 // Rounding each figure alone would lose or make up units, both along a row and down a column. So
 // each starts at its nearest, and then some are rounded the other way until everything adds up.
 import ./money { Loss, rounded_ratio }
-import ./ranking { Measure, Rarity }
+import ./ranking { Measure }
 
-// `sums` are the rows above "(all)", and add up to the rarity's tail. The result has their
-// averages, and then those of "(all)".
-pub fn per_year(sums: [Loss], rarity: Rarity, measure: Measure) -> List<Loss> {
-  years = rarity.rank
+// The last of `sums` is "(all)", which the others add up to. Years are ranked by `measure`.
+pub fn per_year(sums: [Loss], years: Int, measure: Measure) -> List<Loss> {
   var lines = sums.map(sum => Line.nearest(sum, years))
-  var all = Line.nearest(rarity.tail, years)
+  all = sums.size - 1
 
   // This one has to stay the Tail average, and a cell that counts as exact is never changed.
-  all.cells[Int(measure)].excess = 0
-  lines.push(all.negated())
+  lines[all].cells[Int(measure)].excess = 0
   for edit line in lines { line.balance(years) }
-  balance_columns(edit lines, years)
 
-  lines[sums.size] = lines[sums.size].negated()
+  lines[all] = lines[all].negated()
+  balance_columns(edit lines, years)
+  lines[all] = lines[all].negated()
   lines.map(line => line.loss())
 }
 

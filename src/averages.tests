@@ -13,8 +13,7 @@ fn total(losses: [Loss]) -> Loss {
 
 fn averages_of(rows: [Parts], years: Int, measure: Measure) -> List<Loss> {
   sums = rows.map(parts => loss_of(parts))
-  rarity = Rarity { period: 1, rank: years, year: none, loss: Loss.zero(), tail: total(sums) }
-  per_year(sums, rarity, measure)
+  per_year(sums + [total(sums)], years, measure)
 }
 
 fn parts_of(rows: [Parts], years: Int, measure: Measure) -> List<Parts> {

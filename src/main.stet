@@ -30,13 +30,14 @@ data Options {
   rarity: List<Period>,  // report the 1-in-N year (default: 10, 100, 250 and 1000, where they fit)
   rank_by: Measure = :reinsurer,  // whose loss makes a year bad
   top: Size = 10,  // how many accounts to list for each rarity
+  per_year: Bool,  // show the accounts' average yearly losses, in place of their sums
   ledger: Bool,  // print each storm's loss as CSV, in place of the report
   pricing: Bool,  // print each layer's average loss and premium, in place of the report
 }
   where not (ledger and pricing), "--ledger and --pricing can't be used together",
     rarity.all(period => period <= years), "a --rarity can't be more than --years"
 
-Options is cli.Cli { rank_by as "--rank-by" }
+Options is cli.Cli { rank_by as "--rank-by", per_year as "--per-year" }
 
 const usual_periods: List<Period> = [10, 100, 250, 1000]
 
@@ -120,7 +121,7 @@ fn execute(options: Options) {
     report.rarity_table(rarities, ranking.measure),
   ]
   for i, rarity in rarities {
-    sections.push(report.drivers_table(rarity, found[i], ranking.measure))
+    sections.push(report.drivers_table(rarity, found[i], ranking.measure, options.per_year))
   }
 
   print(sections.join("\n"))

@@ -1,6 +1,7 @@
 // What the command prints.
 import csv
 import unicode { Align }
+import ./averages
 import ./catalog { Catalog, Storm }
 import ./contracts { Tower }
 import ./drivers { Drivers }
@@ -33,7 +34,12 @@ pub fn rarity_table(rarities: [Rarity], measure: Measure) -> Text {
   "Years ranked by {measure.title}\n{aligned(lines)}"
 }
 
-pub fn drivers_table(rarity: Rarity, drivers: Drivers, measure: Measure) -> Text {
+pub fn drivers_table(
+  rarity: Rarity,
+  drivers: Drivers,
+  measure: Measure,
+  is_per_year: Bool,
+) -> Text {
   // The rows add up to "(all)", in every column.
   proved require every part: Measure { drivers.total(part) == part.of(rarity.tail) }
 
@@ -43,27 +49,35 @@ pub fn drivers_table(rarity: Rarity, drivers: Drivers, measure: Measure) -> Text
     "the {rarity.rank.with_commas()} worst years"
   }
 
-  title = "1 in {rarity.period.with_commas()}: accounts' losses in {span}\n"
+  subject = if is_per_year { "average yearly losses" } else { "losses" }
+  title = "1 in {rarity.period.with_commas()}: accounts' {subject} in {span}\n"
   whole = measure.of(rarity.tail)
   if whole == 0 { return title + "No account adds to {measure.title}.\n" }
 
+  var labels = drivers.top.map(driver => driver.account)
+  var sums = drivers.top.map(driver => driver.loss)
+  if drivers.others.damage > 0 {
+    labels.push(remainder_label)
+    sums.push(drivers.others)
+  }
+
+  labels.push(total_label)
+  sums.push(rarity.tail)
+  amounts = if is_per_year { averages.per_year(sums, rarity.rank, measure) } else { copy sums }
+
   headings: List<Text> = ["Account"]
   var lines: List<List<Text>> = [headings + loss_headings + ["Share"]]
-  for driver in drivers.top {
-    lines.push(account_line(driver.account, driver.loss, measure, whole))
+  for i, label in labels {
+    lines.push(account_line(label, amounts[i], rounded_ratio(10_000 * measure.of(sums[i]), whole)))
   }
 
-  if drivers.others.damage > 0 {
-    lines.push(account_line(remainder_label, drivers.others, measure, whole))
-  }
-
-  lines.push(account_line(total_label, rarity.tail, measure, whole))
   title + aligned(lines)
 }
 
-fn account_line(name: Str, loss: Loss, measure: Measure, whole: Total) -> List<Text> {
+// `share` is in hundredths of a percent.
+fn account_line(name: Str, loss: Loss, share: Total) -> List<Text> {
   label: List<Text> = [name]
-  label + loss_cells(loss) + [percentage(rounded_ratio(10_000 * measure.of(loss), whole))]
+  label + loss_cells(loss) + [percentage(share)]
 }
 
 pub fn pricing_table(tower: Tower, pricing: Pricing) -> Text {
