@@ -228,8 +228,13 @@ test "the command agrees with a plain model, whatever the order of the rows" (se
     ledger_text = run_command("{command} --ledger").stdout
     expect ledger_text.lines()[1..].map(line => Text(line)) == world.ledger()
 
-    report_text = run_command("{command} --rarity {period} --rank-by {measure} --top {top}").stdout
+    report_command = "{command} --rarity {period} --rank-by {measure} --top {top}"
+    report_text = run_command(report_command).stdout
     expect report_rows(report_text) == world.report(period, part, top)
+
+    per_year = run_command("{report_command} --per-year").stdout
+    expect per_year.lines()[..6] == report_text.lines()[..6]
+    world.expect_per_year(report_rows(per_year), period, part, top)
 
     prices = run_command("{command} --pricing").stdout.replace(",", "")
     expect prices.lines()[..3] == report_text.replace(",", "").lines()[..3]
@@ -888,5 +893,22 @@ test "--ledger and --pricing ignore --per-year" with scenarios {
 
         """,
     }
+  })
+}
+
+test "averages add up along each row and down each column" with scenarios {
+  with_shares(() => {
+    // The sums are in the test of the reinsurer's share. The nearest figures would give Birch
+    // 902 + 249 of 1,150, and "(all)" 248 + 1,615 + 438 of 2,300.
+    expect run_command("{files} --years 8 --rarity 4 --per-year").stdout.ends_with("""
+      1 in 4     2     2   2,000     99    1,526        375           438
+
+      1 in 4: accounts' average yearly losses in the 2 worst years
+      Account  Damage  Owner  Insurer  Reinsurer    Share
+      Birch     1,150      0      901        249   56.80%
+      Acme      1,150    247      714        189   43.20%
+      (all)     2,300    247    1,615        438  100.00%
+
+      """)
   })
 }

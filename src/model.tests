@@ -148,6 +148,30 @@ pub fn World.report(self, period: Int, part: Int, top: Int) -> List<Text> {
   lines
 }
 
+// More than one rounding is right for `--per-year`, so its `rows` are judged by the report's.
+pub fn World.expect_per_year(self, rows: [Text], period: Int, part: Int, top: Int) {
+  sums = @report(period, part, top)
+  expect rows.size == sums.size and rows[0] == sums[0]
+  if rows.size == 1 { return }
+
+  rarity = sums[0].words().list()
+  (years, tail_average) = (number(rarity[3]), number(rarity[9]))
+  var averages = List<Parts>()
+  for r in 1..rows.size {
+    (row, sum) = (rows[r].words().list(), sums[r].words().list())
+    expect row.size == 6 and row[0] == sum[0] and row[5] == sum[5]
+    parts = [number(row[1]), number(row[2]), number(row[3]), number(row[4])]
+    expect parts[0] == parts[1] + parts[2] + parts[3]
+    for p, average in parts { expect (average * years - number(sum[1 + p])).abs() < years }
+    averages.push(parts)
+  }
+
+  all = averages.pop() else panic("a table ends with (all)")
+  expect total(averages) == all and all[part] == tail_average
+}
+
+fn number(word: Str) -> Int { word.to_int() else panic("it's a number") }
+
 fn account_row(name: Str, losses: Parts, part: Int, all: Parts) -> Text {
   share = nearest(10_000 * losses[part], all[part])
   "{name} {joined(losses, " ")} {two_places(share)}%"

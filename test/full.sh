@@ -13,6 +13,7 @@ check_report() {
   run > report
   run --ledger > ledger.csv
   run --rarity 100 --top 100000 > every_account
+  run --rarity 100 --top 100000 --per-year > per_year
   python3 - <<'PYTHON'
 import collections, csv
 
@@ -47,6 +48,17 @@ assert accounts[:10] == drivers[1][:10]
 
 # The accounts that are listed are all of those that the layers paid for.
 assert sum(int(row[4]) for row in accounts if row[0].startswith("A")) == int(accounts[-1][4])
+
+# Their averages are within a unit, add up both ways, and come to the Tail average.
+[rarity], rows = tables("per_year")
+assert [(row[0], row[5]) for row in rows] == [(row[0], row[5]) for row in accounts]
+averages = [numbers(row[1:5]) for row in rows]
+for average, row in zip(averages, accounts):
+    assert all(abs(100 * a - b) < 100 for a, b in zip(average, numbers(row[1:5]))), row
+    assert average[0] == sum(average[1:]), row
+
+assert [sum(column) for column in zip(*averages[:-1])] == averages[-1]
+assert rarity == rarities[1] and averages[-1][3] == int(rarity[-1])
 PYTHON
 }
 

@@ -36,7 +36,7 @@ assert stopped_by_cap > 0
 PYTHON
 
 # Neither the number of cores nor the order of the rows changes the report.
-(export STET_CORES=1; run --top 5000 > one_core)
+(export STET_CORES=1; run --top 5000 > one_core; run --top 5000 --per-year > per_year)
 for file in sites curves policies layers storms; do
   { head -n 1 $file.csv; tail -n +2 $file.csv | sort -r; } > reordered
   mv reordered $file.csv
@@ -44,6 +44,7 @@ done
 
 (export STET_CORES=3; run --top 5000 > three_cores)
 cmp one_core three_cores
+run --top 5000 --per-year | cmp per_year -
 
 # Files in pipes go to the plain readers, which find the same.
 mkdir piped
