@@ -2,22 +2,59 @@
 //
 // Rounding each figure alone would lose or make up units, both along a row and down a column. So
 // each starts at its nearest, and then some are rounded the other way until everything adds up.
+part proofs/averages
+
 import ./money { Loss, rounded_ratio }
 import ./ranking { Measure }
 
 // The last of `sums` is "(all)", which the others add up to. Years are ranked by `measure`.
 pub fn per_year(sums: [Loss], years: Int, measure: Measure) -> List<Loss> {
+  require years >= 1
+  proved require adds_up(sums)
+  claim result.size == sums.size and every i, sum in sums { is_average(result[i], sum, years) }
+  claim measure.of(result[sums.size - 1]) == rounded_ratio(measure.of(sums[sums.size - 1]), years)
+
+  // No unit is lost or made up. Along a row, that's true of any Loss.
+  claim adds_up(result)
+
   var lines = sums.map(sum => Line.nearest(sum, years))
   all = sums.size - 1
 
   // This one has to stay the Tail average, and a cell that counts as exact is never changed.
   lines[all].cells[Int(measure)].excess = 0
+  spec first = lines
+  prove every i, sum in sums { first[i].rounds(sum, years) }
   for edit line in lines { line.balance(years) }
 
+  prove come_from(lines, first, years)
   lines[all] = lines[all].negated()
   balance_columns(edit lines, years)
+  spec balanced = lines
   lines[all] = lines[all].negated()
-  lines.map(line => line.loss())
+  prove come_from(lines, first, years)
+
+  averages = lines.map(line => line.loss())
+  prove every i, line in lines { line.shows(averages[i]) }
+  prove every i, sum in sums { is_average(averages[i], sum, years) } by {
+    stays_near(first[i], lines[i], sum, averages[i], years)
+  }
+
+  prove every i in 0..all { balanced[i].shows(averages[i]) }
+  prove every part: Measure { balanced[all].figure(part) == -part.of(averages[all]) }
+  proof columns_add_up(balanced, averages)
+  averages
+}
+
+// The last row is the total of the others, in every column.
+pub spec fn adds_up(rows: [Loss]) -> Bool {
+  rows.size >= 1 and every part: Measure {
+    rows[..rows.size - 1].sum(row => part.of(row)) == part.of(rows[rows.size - 1])
+  }
+}
+
+// Each figure is less than a unit from the exact average.
+pub spec fn is_average(average: Loss, sum: Loss, years: Int) -> Bool {
+  every part: Measure { -years < part.of(average) * years - part.of(sum) < years }
 }
 
 // A measure's position in its table.
@@ -28,6 +65,9 @@ const columns: [Column; 4] = [0, 1, 2, 3]
 data Cell { amount: i128, excess: Int }
 
 fn Cell.nearest(sum: i128, years: Int) -> Cell {
+  claim result.amount == rounded_ratio(sum, years)
+  claim result.amount * years - result.excess == sum and -years < result.excess < years
+
   amount = rounded_ratio(sum, years)
   Cell { amount, excess: Int(amount * years - sum) }
 }
@@ -72,7 +112,12 @@ fn Line.surplus(self) -> i128 {
 
 // Flips the cells that were rounded furthest, until the line comes to 0.
 fn Line.balance(edit self, years: Int) {
+  proved require @is_near(years)
+  claim @is_balanced() and @comes_from(old self, years)
+
   while @surplus() != 0 {
+    invariant @comes_from(old self, years)
+
     direction = if @surplus() > 0 { 1 } else { -1 }
     furthest = @cells.find_max_by(cell => direction * cell.excess) else panic("a line has cells")
     @cells[furthest].flip(years)
@@ -84,10 +129,23 @@ fn Line.can_move(self, from: Column, to: Column) -> Bool {
   @cells[from].excess > 0 and @cells[to].excess < 0
 }
 
+fn Line.move(edit self, from: Column, to: Column, years: Int) {
+  require @can_move(from, to)
+
+  @cells[from].flip(years)
+  @cells[to].flip(years)
+}
+
 // Moves units within lines, from the columns that have too many to those that have too few. Each
 // round uses up a shortest route, and opens none as short, so even a long table takes only a few.
 fn balance_columns(edit lines: [Line], years: Int) {
+  proved require are_ready(lines, years)
+  claim come_from(lines, old lines, years)
+  claim every column in 0..4 { lines.sum(line => line.cells[column].amount) == 0 }
+
   loop {
+    invariant come_from(lines, old lines, years)
+
     surpluses = columns.map(column => lines.sum(line => line.cells[column].amount))
     if surpluses.all(surplus => surplus == 0) { return }
 
@@ -99,6 +157,8 @@ fn balance_columns(edit lines: [Line], years: Int) {
     }
 
     for i in 1..route.stops.size {
+      invariant come_from(lines, old lines, years)
+
       move_units(edit lines[..line_count], route.stops[i - 1], route.stops[i], route.units, years)
     }
   }
@@ -140,6 +200,9 @@ fn find_route(lines: [Line], surpluses: [i128]) -> Route? {
 // Moves a unit in each of `count` lines. It takes those that were rounded furthest, and then the
 // last ones.
 fn move_units(edit lines: [Line], from: Column, to: Column, count: Size, years: Int) {
+  proved require are_ready(lines, years)
+  claim come_from(lines, old lines, years)
+
   var able = List<(i128, Size)>()
   for i, line in lines {
     if line.can_move(from, to) {
@@ -149,7 +212,8 @@ fn move_units(edit lines: [Line], from: Column, to: Column, count: Size, years: 
 
   able.sort()
   for (_, i) in able[able.size - count..] {
-    lines[i].cells[from].flip(years)
-    lines[i].cells[to].flip(years)
+    invariant come_from(lines, old lines, years)
+
+    lines[i].move(from, to, years)
   }
 }

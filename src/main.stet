@@ -72,6 +72,10 @@ fn execute(options: Options) {
     measure == options.rank_by and last assess returned found and found.rarities == rarities
   }
 
+  claim before report.drivers_table(_, _, measure, is_per_year) {
+    measure == options.rank_by and is_per_year == options.per_year
+  }
+
   curves = load(options.curves, text => input.read_curves(text))
   accounts = quick_portfolio.read_policies(options.policies.path(), usual_piece_size) catch _ {
     Accounts.of(load(options.policies, text => input.read_policies(text)))

@@ -11,6 +11,7 @@ pub type Total = i128 where it >= 0
 // To the nearest whole number, with halves going up.
 pub fn rounded_ratio(dividend: Total, divisor: Total) -> Total {
   require divisor > 0
+  claim (2 * result - 1) * divisor <= 2 * dividend < (2 * result + 1) * divisor
 
   (2 * dividend + divisor) / (2 * divisor)
 }

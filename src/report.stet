@@ -23,6 +23,13 @@ pub fn overview(catalog: Catalog, portfolio: Portfolio) -> Text {
 }
 
 pub fn rarity_table(rarities: [Rarity], measure: Measure) -> Text {
+  // Each row ends with its Tail average.
+  claim before aligned(rows) {
+    rows.size == rarities.size + 1 and every i, rarity in rarities {
+      rows[i + 1].last() == with_commas(rarity.tail_average(measure))
+    }
+  }
+
   headings: List<Text> = ["Rarity", "Rank", "Year"]
   var lines: List<List<Text>> = [headings + loss_headings + ["Tail average"]]
   for rarity in rarities {
@@ -42,6 +49,29 @@ pub fn drivers_table(
 ) -> Text {
   // The rows add up to "(all)", in every column.
   proved require every part: Measure { drivers.total(part) == part.of(rarity.tail) }
+
+  // With or without `is_per_year`, the table has the same rows, in order, with the same Shares.
+  claim account_line.calls.size
+    == if measure.of(rarity.tail) == 0 { 0 } else { rows_above_all(drivers) + 1 }
+  claim before account_line(name, loss, share) {
+    row = account_line.calls.size
+    sum = row_sum(row, drivers, rarity)
+    name == row_label(row, drivers)
+      and share == rounded_ratio(10_000 * measure.of(sum), measure.of(rarity.tail))
+      and if is_per_year { averages.is_average(loss, sum, rarity.rank) } else { loss == sum }
+  }
+
+  // The averages that are printed are those that add up, and "(all)" has the Tail average.
+  claim before account_line(_, loss, _) {
+    not is_per_year
+      or (last averages.per_year returned rows and rows.get(account_line.calls.size) == loss)
+  }
+
+  claim before account_line(_, loss, _) {
+    if is_per_year and account_line.calls.size == rows_above_all(drivers) {
+      measure.of(loss) == rarity.tail_average(measure)
+    }
+  }
 
   span = if rarity.rank == 1 {
     "the worst year"
@@ -68,10 +98,26 @@ pub fn drivers_table(
   headings: List<Text> = ["Account"]
   var lines: List<List<Text>> = [headings + loss_headings + ["Share"]]
   for i, label in labels {
+    invariant account_line.calls.size == i
+
     lines.push(account_line(label, amounts[i], rounded_ratio(10_000 * measure.of(sums[i]), whole)))
   }
 
   title + aligned(lines)
+}
+
+spec fn rows_above_all(drivers: Drivers) -> Int {
+  drivers.top.size + if drivers.others.damage > 0 { 1 } else { 0 }
+}
+
+spec fn row_label(row: Int, drivers: Drivers) -> Str {
+  if drivers.top.get(row) is some(driver) { return driver.account }
+  if row < rows_above_all(drivers) { remainder_label } else { total_label }
+}
+
+spec fn row_sum(row: Int, drivers: Drivers, rarity: Rarity) -> Loss {
+  if drivers.top.get(row) is some(driver) { return driver.loss }
+  if row < rows_above_all(drivers) { drivers.others } else { rarity.tail }
 }
 
 // `share` is in hundredths of a percent.
