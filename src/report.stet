@@ -93,6 +93,7 @@ pub fn drivers_table(
 
   labels.push(total_label)
   sums.push(rarity.tail)
+  prove averages.adds_up(sums)
   amounts = if is_per_year { averages.per_year(sums, rarity.rank, measure) } else { copy sums }
 
   headings: List<Text> = ["Account"]
