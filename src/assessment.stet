@@ -24,6 +24,11 @@ pub fn assess(
   claim are_ranked(result.runs, result.ranking)
   claim result.rarities.size == periods.size
   claim every i, period in periods { result.rarities[i] == result.ranking.at(period) }
+  claim every rarity in result.rarities {
+    rarity.rank >= 1 and every part: Measure {
+      part.of(rarity.tail) == result.ranking.worst(rarity.rank).sum(year => part.of(year.loss))
+    }
+  }
 
   // No year that a rarity needs is left out.
   claim every rarity in result.rarities {
