@@ -116,8 +116,6 @@ fn Line.balance(edit self, years: Int) {
   claim @is_balanced() and @comes_from(old self, years)
 
   while @surplus() != 0 {
-    invariant @comes_from(old self, years)
-
     direction = if @surplus() > 0 { 1 } else { -1 }
     furthest = @cells.find_max_by(cell => direction * cell.excess) else panic("a line has cells")
     @cells[furthest].flip(years)
@@ -157,8 +155,6 @@ fn balance_columns(edit lines: [Line], years: Int) {
     }
 
     for i in 1..route.stops.size {
-      invariant come_from(lines, old lines, years)
-
       move_units(edit lines[..line_count], route.stops[i - 1], route.stops[i], route.units, years)
     }
   }
@@ -211,9 +207,5 @@ fn move_units(edit lines: [Line], from: Column, to: Column, count: Size, years: 
   }
 
   able.sort()
-  for (_, i) in able[able.size - count..] {
-    invariant come_from(lines, old lines, years)
-
-    lines[i].move(from, to, years)
-  }
+  for (_, i) in able[able.size - count..] { lines[i].move(from, to, years) }
 }

@@ -93,6 +93,8 @@ pub fn drivers_table(
 
   labels.push(total_label)
   sums.push(rarity.tail)
+
+  // "(others)" is only left out if all of its figures are 0.
   prove averages.adds_up(sums)
   amounts = if is_per_year { averages.per_year(sums, rarity.rank, measure) } else { copy sums }
 
