@@ -24,17 +24,25 @@ fn nearest(sum: i128, years: Int) -> i128 {
   sum / years + if 2 * (sum % years) >= years { 1 } else { 0 }
 }
 
+fn is_near(average: Loss, sum: Loss, years: Int) -> Bool {
+  Measure.all.all(part => -years < part.of(average) * years - part.of(sum) < years)
+}
+
+// Every table of `size` rows whose parts are less than `years`.
+fn tables(size: Int, years: Int) -> List<List<Parts>> {
+  List.filled_by(years.pow(3 * size), code => {
+    digits = List.filled_by(3 * size, place => i128(code / years.pow(place) % years))
+    List<Parts>.filled_by(size, r => [digits[3 * r], digits[3 * r + 1], digits[3 * r + 2]])
+  })
+}
+
 fn expect_rules(rows: [Parts], years: Int, measure: Measure) {
   averages = averages_of(rows, years, measure)
   above = rows.map(parts => loss_of(parts))
   sums = above + [total(above)]
   expect averages.size == sums.size and total(averages[..rows.size]) == averages[rows.size]
   expect measure.of(averages[rows.size]) == nearest(measure.of(total(above)), years)
-  for i, sum in sums {
-    for part in Measure.all {
-      expect -years < part.of(averages[i]) * years - part.of(sum) < years
-    }
-  }
+  for i, sum in sums { expect is_near(averages[i], sum, years) }
 
   // If the nearest figures add up, those are the ones.
   plain = sums.map(sum => {
@@ -74,14 +82,35 @@ test "(all) is only rounded another way if the rows can't add up to it" {
   expect parts_of([[1, 0, 1], [0, 1, 0]], 2, :owner) == [[1, 0, 0], [0, 1, 0], [1, 1, 0]]
 }
 
+// Every way to round `parts` that has its damage within a unit too.
+fn roundings(parts: Parts, years: Int) -> List<Loss> {
+  List
+    .filled_by(8, ups => {
+      loss_of([
+        parts[0] / years + ups % 2,
+        parts[1] / years + ups / 2 % 2,
+        parts[2] / years + ups / 4,
+      ])
+    })
+    .filter(loss => is_near(loss, loss_of(parts), years))
+}
+
+test "no rounding of two rows adds up to an (all) that was given up" {
+  (years, measure) = (each(2, 3, 4), each(Measure.all))
+  for rows in tables(2, years) {
+    whole = [rows[0][0] + rows[1][0], rows[0][1] + rows[1][1], rows[0][2] + rows[1][2]]
+    usual = averages_of([whole], years, measure)[1]
+    if averages_of(rows, years, measure)[2] == usual { continue }
+    for first in roundings(rows[0], years) {
+      expect roundings(rows[1], years).all(second => total([first, second]) != usual)
+    }
+  }
+}
+
 test "every table of up to three rows over 2 or 3 years, or two rows over 4 or 5" {
   (years, size) = each((2, 3), (3, 3), (4, 2), (5, 2))
   measure = each(Measure.all)
-  for code in 0..years.pow(3 * size) {
-    digits = List.filled_by(3 * size, place => i128(code / years.pow(place) % years))
-    rows = List<Parts>.filled_by(size, r => [digits[3 * r], digits[3 * r + 1], digits[3 * r + 2]])
-    expect_rules(rows, years, measure)
-  }
+  for rows in tables(size, years) { expect_rules(rows, years, measure) }
 }
 
 test "tables of any size, whose rows are often alike" (seed: u32, measure: Measure) {
