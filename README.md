@@ -33,7 +33,7 @@ Magnolia Homes    1,105,000    500,000     123,100     481,900    0.54%
 (all)           115,490,220  2,500,000  22,990,220  90,000,000  100.00%
 ```
 
-In a catalog of N years, the 1-in-R year is the one whose rank is N / R, rounded up. Its row shows how that year's damage divides. The tail is that year and all the worse ones: "Tail average" is their mean loss to the party that's ranked, and each table of accounts adds up their losses.
+In a catalog of N years, the 1-in-R year is the one whose rank is N / R, rounded up. Its row shows how that year's damage divides. The tail is that year and all the worse ones: "Tail average" is their mean loss to the party that's ranked, and each table of accounts adds up their losses, or with `--per-year` averages them.
 
 | Option | Meaning |
 |-|-|
@@ -41,10 +41,37 @@ In a catalog of N years, the 1-in-R year is the one whose rank is N / R, rounded
 | `--rarity R` | Report the 1-in-R year. It can be repeated. The default is 10, 100, 250 and 1000, where they fit. |
 | `--rank-by NAME` | Rank years and accounts by `reinsurer` (the default), `insurer`, `owner` or `damage`. |
 | `--top N` | List this many accounts for each rarity. The default is 10. |
+| `--per-year` | Show the accounts' tables as yearly averages, in place of sums. `--ledger` and `--pricing` ignore it. |
 | `--ledger` | Print a CSV row for each storm, with what the reinsurer paid under each layer, in place of the report. |
 | `--pricing` | Print each layer's price in place of the report. It can't go with `--ledger`. |
 
 It exits with 1 for a mistake in a file, 2 for a wrong option or a file that can't be read, 3 if the output can't be written, and 101 if one of its own checks fails. A closed pipe, as with `| head`, ends it quietly with 141.
+
+## Losses per year
+```sh
+../tmp/main --sites sites.csv --curves curves.csv --policies policies.csv \
+  --layers layers.csv --storms storms.csv --years 100 --rarity 20 --top 3 --per-year
+```
+```text
+Catalog: 70 storms in 100 years, 49 of them without a storm
+Portfolio: 12 sites in 5 accounts, worth 1,535,000,000
+
+Years ranked by the reinsurer's loss
+Rarity   Rank  Year      Damage      Owner     Insurer   Reinsurer  Tail average
+1 in 20     5    24  59,555,500  2,500,000  10,000,000  47,055,500    61,896,890
+
+1 in 20: accounts' average yearly losses in the 5 worst years
+Account             Damage      Owner     Insurer   Reinsurer    Share
+Seaview Hotels  45,182,344  1,630,400   8,083,552  35,468,392   57.30%
+Magnolia Homes  19,977,290    700,000   3,946,892  15,330,398   24.77%
+Gulf Freight    13,529,600    796,000   2,056,994  10,676,606   17.25%
+(others)           537,600     50,000      66,106     421,494    0.68%
+(all)           79,226,834  3,176,400  14,153,544  61,896,890  100.00%
+```
+
+Each amount is the sum over the tail, divided by its number of years, counting any without storms. The rows, their order and their Shares are those of the sums.
+
+The averages are in whole units, and still add up along each row and down each column. So one may be rounded away from its nearest, but it's always less than a unit from the exact average. In "(all)", the figure that years are ranked by is the Tail average.
 
 ## Pricing
 ```sh
@@ -111,6 +138,8 @@ On four cores with AVX-512, a million sites in 100,000 accounts against 100,000 
 
 Checking the accounts' figures takes about 0.1 s of that report's time, or a seventh, and no more memory. For each rarity, the tail's storms that no layer paid for are run past the whole portfolio a second time. So it costs most in a long tail with few payments. With no layers, `--rank-by damage --rarity 1` runs every storm twice, and took 3.5 s on the shared machine, against 2 s without the check.
 
+`--per-year` adds about 0.1 s to the 2 s that it takes to list 100,000 accounts at four rarities.
+
 Two kinds of input cost much more. With 3,000 curves that load takes about 3 s, and with 30,000 about 10 s. And the report keeps 16 bytes for every 512 accounts, for each storm that it runs and that reaches a layer. With a million accounts, a layer that attaches at 0 and `--rank-by owner`, that load takes 1.3 GB.
 
 ## What's proved, and what isn't
@@ -148,6 +177,11 @@ These are proved for every input, but it isn't proved that a run finishes and pa
 - An account's share of the layers' payments for a storm is less than a unit from its true proportion. The running total that it starts from is that of the earlier spans of 512 accounts, and then of the earlier accounts in its own span. So the shares in a span add up exactly to the span's part, and all the spans' parts to what the layers paid. *Feeding the accounts to those totals in order is only tested, and is what the first check below looks at.*
 - An account is ruled out only if it lost nothing, or `--top` others lost more. *This takes on trust that each account's ceiling and estimate hold, which is only tested.*
 - A table lists the `--top` highest of the accounts that are left, in order and under their own names. Its rows add up to "(all)", which is the rarity's tail. All of the tail's storms are passed on for working out the accounts' figures, and the rows have the figures that passed the second check below. *"(others)" is the remainder, so it's that check which ties the listed accounts to the portfolio. That each loss is put down to the right account is only tested.*
+
+**Averages per year**
+- With `--per-year`, each amount is less than a unit from its row's sum divided by the tail's years. Each row's parts add up to its damage, and the rows add up to "(all)" in every column. *That the search for such a rounding always finds one is only tested, and so is which one it picks. If it found none, the run would stop with 101.*
+- The figure in "(all)" that years are ranked by is the Tail average, which is the nearest unit to the exact one, with halves going up.
+- A table has the same rows, in the same order and with the same Shares, with the option or without it. *Its title, and writing its figures as text, are only tested.*
 
 **Checked on every run.** If one of these fails, the command stops with exit code 101 and prints no report. The first, the second and the fourth don't apply to `--ledger` or `--pricing`. A table that lists no account needs neither of the first two.
 - For each storm in a tail, all the accounts in a listed account's span are run again. Their damage and insured loss have to add up to what that span came to when the whole portfolio was run. For a storm that no layer paid for, every account is run again, and they have to add up to the storm's own.

@@ -23,10 +23,12 @@ expect_exit() {
 
 expect_exit 0 --years 100 --rarity 20 --rarity 100 --top 3
 mv out report
+expect_exit 0 --years 100 --rarity 20 --top 3 --per-year
+mv out per_year
 cp shared_layers.csv layers.csv
 expect_exit 0 --years 100 --pricing
-cat report out > both
-sed -n '/^Catalog: /,/^```/p' "$project/README.md" | sed '/^```/d' | diff - both
+cat report per_year out > examples
+sed -n '/^Catalog: /,/^```/p' "$project/README.md" | sed '/^```/d' | diff - examples
 
 expect_exit 1 --years 50
 grep -q "storms.csv: line .* is past the catalog's last" err
