@@ -143,51 +143,56 @@ Checking the accounts' figures takes about 0.1 s of that report's time, or a sev
 Two kinds of input cost much more. With 3,000 curves that load takes about 3 s, and with 30,000 about 10 s. And the report keeps 16 bytes for every 512 accounts, for each storm that it runs and that reaches a layer. With a million accounts, a layer that attaches at 0 and `--rank-by owner`, that load takes 1.3 GB.
 
 ## What's proved, and what isn't
-These are proved for every input, but it isn't proved that a run finishes and passes its own checks. A sentence in italics says where a proof stops.
+The rules below are proved for every input. Each is about one step of the work, and a sentence in italics says where its proof stops. These gaps apply to them all, and are only tested, mostly against a plain model:
+- **A storm's damage as a whole.** Parts of working it out are proved, but not that it comes to the figure that "How a loss is worked out" gives. Nor is it proved to be the same whichever storms it's run with. The rules about money and years start from the damage that the program finds.
+- **Reading and writing:** the files, the options, the tables' text and the ledger's CSV.
+- **Passing results on** from one proved step to the next, in most cases.
+- That the order of rows and the number of cores change nothing.
+- That a run finishes, and passes the checks at the end of this section.
 
 **Names**
-- The test that each reader puts a name to passes just those that aren't empty and have no space at either end. *That every name in a file is put to it is only tested.*
+- The check on a name accepts it exactly when it isn't empty and has no space at either end. *That every name in a file gets this check is only tested.*
 
 **Contracts**
 - Every loss divides exactly among the owner, the insurer and the reinsurer.
 - A policy pays the damage above its deductible, up to its limit.
-- No layer is lost in putting them in order. None pays beyond its event limit or its remaining yearly cap, and together they never pay more than the insurer did.
-- Each year starts with full caps, and each storm in turn adds all that it should to a layer's full loss, until the cap runs out.
+- Sorting the layers loses none of them. None pays beyond its event limit or its remaining yearly cap, and together they never pay more than the insurer did.
+- Each year starts with full caps. Each storm in turn adds all that it should to a layer's full loss, until the cap runs out.
 - After each storm, the reinsurer has paid exactly its share of each layer's full loss so far that year, rounded down. It never pays more than its share of the cap.
-- Each storm is in its own year once, with its own points, in order of day and then of name. *Telling from their names which rows are one storm is only tested.*
-- The ledger makes a row for each storm in that order, with the figures that were settled for it. *Its header, its names and writing it as CSV are only tested.*
+- Each storm comes once, in its own year and with its own points, in order of day and then of name. *Telling from their names which rows are one storm is only tested.*
+- The ledger has a row for each storm in that order, with that storm's figures.
 
 **Prices**
-- Each layer's figures, and those of "(all)", are the ones defined under Pricing, exact at any size and rounded once. *The square root in a deviation comes from a library, and is checked on every call. Passing the ledger's years to pricing, and writing the table, are only tested.*
-- A layer's Average is its ledger column's total over all the years, rounded.
-- A layer's figures follow from its own terms, the number of years and the storms' insured losses, so no other layer has a part in them. *That the layers don't change a storm's insured loss is only tested.*
+- Each layer's figures, and those of "(all)", are the ones defined under Pricing, exact at any size and rounded once. *The square root in a Deviation isn't proved, but is checked on every call.*
+- A layer's Average is its ledger column's total divided by all the years, and then rounded.
+- A layer's figures depend only on its own terms, the number of years and the storms' insured losses. *That other layers don't change a storm's insured loss is only tested.*
 
 **Damage**
-- A track point gives its center its own wind, to the nearest km/h, whatever its radius. *Winds below 0.25 km/h, and the wind at other places, are only tested.*
-- A valuable site is split into parts whose values and damage add up to its own. The blocks and tiles then hold each part once, under its own account and curve. *Picking some accounts' sites back out of the tiles is only tested.*
-- For a batch of storms, each tile is struck at most once, and each of its sites is added once. A tile is passed over only if no storm gives any of its sites a damaging wind. Where track points are ruled out, each site still gets the whole track's peak if that's a damaging one, even after rounding. *Turning that wind into the curve's share is only tested. So is the survey, by which points and storms that can't damage any site are dropped beforehand.*
-- A site's value times a share is within 0.50001 of the plain rule's whole damage, and less than half a unit over the site's value. No slot holds sites worth more than its floats can count. *The one multiply-add that rounds the product to the nearest unit and adds it to the slot is only tested.*
-- The tally is empty between batches. Each account's slot is counted once, under its own policy, and those sums can't wrap. *Adding in the accounts worth over 4 × 10^15, and passing each block's sums to the right storm, are only tested.*
+- A site at the center of a track point gets that point's wind from it, to the nearest km/h, whatever the radius. *Winds below 0.25 km/h, positions, and the wind at other places are only tested.*
+- Arranging the sites for speed loses and repeats none, and each keeps its account and curve. A very valuable site is split into parts, whose values and damage add up to its own.
+- Each time that a storm is run past a site, the site's damage is added at most once. The site is skipped only if the storm gives it no damaging wind, and a damaging wind is the peak of the whole track. *Before that, a first pass drops the points and storms that can't damage any site, and that pass is only tested.*
+- Before it's rounded, a site's damage is within 0.50001 of the right whole number for its curve's percentage, and less than half a unit over the site's value. *Drawing the curve, looking up the wind on it, and the rounding itself are only tested.*
+- Each account's damage is counted once, under its own policy, and none is left over for the next storm. The sums can't overflow. *Counting the accounts worth over 4 × 10^15, and passing the sums to the right storm, are only tested.*
 
 **The worst years**
-- A rarity's rank, year and tail are those described above, with ties settled as in NOTES.md, and years without storms counted.
-- The years that the report ranks are the worst of the whole catalog, with each storm's own loss. At least 1 in R of all the years reach the 1-in-R loss, and fewer exceed it. *This takes two things on trust, which are only tested: that no storm does more damage than its ceiling, and that a storm's loss is the same whichever others it's run with. That each of the ledger's storms has its own loss also rests on the second. A storm's own loss is what the program finds for it alone. That all the steps under Damage together give the plain rule's figure is only tested.*
+- A rarity's rank, year and tail are those described above. Ties are settled as in NOTES.md, and years without storms count.
+- The report finds the worst years of the whole catalog, though it doesn't run them all. At least 1 in R of all the years reach the 1-in-R loss, and fewer exceed it. *This assumes that no storm does more damage than its ceiling (see Speed), which is only tested for the storms that aren't run.*
 
 **Accounts**
-- An account's share of the layers' payments for a storm is less than a unit from its true proportion. The running total that it starts from is that of the earlier spans of 512 accounts, and then of the earlier accounts in its own span. So the shares in a span add up exactly to the span's part, and all the spans' parts to what the layers paid. *Feeding the accounts to those totals in order is only tested, and is what the first check below looks at.*
-- An account is ruled out only if it lost nothing, or `--top` others lost more. *This takes on trust that each account's ceiling and estimate hold, which is only tested.*
-- A table lists the `--top` highest of the accounts that are left, in order and under their own names. Its rows add up to "(all)", which is the rarity's tail. All of the tail's storms are passed on for working out the accounts' figures, and the rows have the figures that passed the second check below. *"(others)" is the remainder, so it's that check which ties the listed accounts to the portfolio. That each loss is put down to the right account is only tested.*
+- For each storm, an account's part of the layers' payments is less than a unit from its true proportion, and the parts add up to what the layers paid. Over a tail, an account can be off by up to a unit for each storm. *The parts come from a running total, and taking the accounts through it in order is only tested.*
+- A table lists the `--top` accounts that lost most, in order and under their own names. It leaves out those that add nothing to the ranked loss. *This assumes that the ceilings and estimates by which accounts are ruled out are right, which is only tested. So is picking out an account's sites, and putting each loss down to the right account.*
+- The accounts' figures are worked out from all of the tail's storms, and the rows add up to "(all)", which is the tail's loss. *"(others)" is just the remainder, so adding up doesn't show that the listed figures are right. The first two checks below look at those.*
 
 **Averages per year**
-- With `--per-year`, each amount is less than a unit from its row's sum divided by the tail's years. Each row's parts add up to its damage, and the rows add up to "(all)" in every column. *That the search for such a rounding always finds one is only tested, and so is which one it picks. If it found none, the run would stop with 101.*
-- The figure in "(all)" that years are ranked by is the Tail average, which is the nearest unit to the exact one, with halves going up.
-- A table has the same rows, in the same order and with the same Shares, with the option or without it. *Its title, and writing its figures as text, are only tested.*
+- With `--per-year`, each amount is less than a unit from its sum divided by the tail's years. Each row's parts add up to its damage, and the rows add up to "(all)" in every column. *That such a rounding is always found is only tested, and so is which one is picked. If none were found, the run would stop with 101.*
+- The figure in "(all)" that years are ranked by is the Tail average. That's the exact average to the nearest unit, with halves going up.
+- Turning a table's sums into averages doesn't change its rows, their order or their Shares.
 
-**Checked on every run.** If one of these fails, the command stops with exit code 101 and prints no report. The first, the second and the fourth don't apply to `--ledger` or `--pricing`. A table that lists no account needs neither of the first two.
-- For each storm in a tail, all the accounts in a listed account's span are run again. Their damage and insured loss have to add up to what that span came to when the whole portfolio was run. For a storm that no layer paid for, every account is run again, and they have to add up to the storm's own.
-- Over the whole tail, the listed accounts' figures and those of all the other accounts have to add up to the portfolio's, in every column. The others' are added up storm by storm for this, so a storm that's left out or counted twice shows, whether or not a layer paid.
-- No part of a loss is negative, and the accounts that are listed don't lose more than the portfolio does.
-- No storm that the report runs does more damage than its ceiling, and no account that it estimates loses more than its own, allowing for the estimate's rounding. Those that were ruled out aren't run, so they aren't checked.
-- No sum of a storm's damage is over 10^18. The proof that the sums can't wrap rests on this.
+**Checked as it runs.** If one of these fails, the command stops with exit code 101 and prints no report. The first three don't apply to `--ledger` or `--pricing`, and a table that lists no account skips the first two.
+1. Accounts are taken in groups of 512. For each storm in a tail, each listed account's group is run again, and its damage and insured loss have to match the first run's. For a storm that no layer paid for, the whole portfolio is run again.
+2. Over the whole tail, the listed accounts' figures and all the others' have to add up to the portfolio's, in every column. The others' are added up storm by storm, so this catches a storm that's left out or counted twice. Groups that weren't run again keep the first run's figures.
+3. No storm that's run is over its ceiling. Nor is any account whose loss is estimated, allowing for the estimate's rounding. Storms and accounts that were ruled out aren't checked.
+4. No part of a loss is negative, and the listed accounts don't lose more than the portfolio does.
+5. No sum of a storm's damage is over 10^18. The proof that the sums can't overflow rests on this.
 
-**Only tested,** mostly against plain versions: the parts in italics, the wind formula and finding positions, drawing the curves, reading the files, passing most proved steps' results to the next, the report's text, and that the order of rows and the number of cores change nothing. Two of these are tried exhaustively. test/every_calm.stet tries the estimate of the wind and the lookup of a share at every single-precision calm that matters, and test/every_value.stet tries the margin that makes a site's damage round correctly at every value.
+Two details that aren't proved are tested exhaustively. test/every_calm.stet tries rounding a wind and looking it up on a curve, at every single-precision value that matters. test/every_value.stet tries the margin that makes a site's damage round correctly, at every value that needs one.
