@@ -912,3 +912,42 @@ test "averages add up along each row and down each column" with scenarios {
       """)
   })
 }
+
+test "a mistyped heading doesn't lose a layer's share, or what a reinstatement costs"
+    with scenarios {
+  with_cleo(() => {
+    (more_headings, more_cells, mistyped, right) = each(
+      (" share_percent", "40", " share_percent", "share_percent"),
+      ("Share_percent", "40", "Share_percent", "share_percent"),
+      ("share_percent,SharePercent", "40,50", "SharePercent", "share_percent"),
+      (
+        "share_percent,Reinstatement Percent",
+        "40,100",
+        "Reinstatement Percent",
+        "reinstatement_percent",
+      ),
+    )
+
+    change("layers", "yearly_cap", "yearly_cap,{more_headings}")
+    change("layers", "1000", "1000,{more_cells}")
+    expect_refusal("layers: the header's column \"{mistyped}\" must be spelled {right}", 2)
+  })
+}
+
+test "other headings are ignored, as is one like a layer's in another file" with scenarios {
+  with_cleo(() => {
+    write_file(
+      "policies",
+      "account,deductible,limit,Share_percent\nAcme,100,10000,5\nBirch,0,10000,5",
+    )
+    change("layers", "yearly_cap", "yearly_cap,share,share_percent_2026,share_percent")
+    change("layers", "1000", "1000,10,20,40")
+    expect run_command("{files} --years 2 --ledger") == CommandResult {
+      stdout: """
+        year,day,storm,damage,owner,insurer,reinsurer,layer First
+        1,200,Cleo,800,100,500,200,200
+
+        """,
+    }
+  })
+}
