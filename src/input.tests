@@ -1,3 +1,5 @@
+import random
+
 const curves_header = "curve,wind_kmh,damage_percent\n"
 const policies_header = "account,deductible,limit\n"
 const layers_header = "layer,attachment,event_limit,yearly_cap\n"
@@ -99,6 +101,55 @@ test "a layer's percent is refused just as a curve's is" {
   expect problem.starts_with("line 2: damage_percent ")
   expect problem_in(() => { _ = read_layers("{column},{layers_header}{cell},a,0,5,5") })
     == problem.replace("damage_percent", column)
+}
+
+// Some are next to the letters or the digits in ASCII, and some are letters or digits elsewhere.
+const fillers = " _-.,/:@[`\{%\"\t\n\u{a0}\u{200b}\u{feff}é\u{17f}\u{212a}\u{ff12}"
+
+test "a heading with an optional column's letters is read or refused, and any other is ignored" (
+  seed: u32,
+) {
+  var rng = random.new(seed)
+  column = each("share_percent", "reinstatement_percent")
+  var letters = column.replace("_", "").char_list()
+  is_another_word = each(false, true)
+  if is_another_word and rng.below(3) == 0 {
+    _ = letters.remove(rng.below(letters.size))
+  } else if is_another_word {
+    letters.insert(rng.below(letters.size + 1), "azAZ09".char_list()[rng.below(6)])
+  }
+
+  var heading = ""
+  (capital_odds, filler_odds) = (rng.below(3), rng.below(3))
+  for i in 0..=letters.size {
+    while rng.below(8) < filler_odds {
+      heading.push_char(fillers.char_list()[rng.below(fillers.char_count())])
+    }
+
+    if letters.get(i) is some(letter) {
+      heading.add(if rng.below(2) < capital_odds { "{letter}".upper_ascii() } else { "{letter}" })
+    }
+  }
+
+  // It's first or last, and the file may also have the column itself, or no rows.
+  (header, row) = if heading != column and each(false, true) {
+    ("layer,attachment,{column},event_limit,yearly_cap", "a,0,7,5,5")
+  } else {
+    ("layer,attachment,event_limit,yearly_cap", "a,0,5,5")
+  }
+
+  quoted = "\"{heading.replace("\"", "\"\"")}\""
+  lines = each(["{quoted},{header}", "40,{row}"], ["{header},{quoted}", "{row},40"])
+  line_count = each(1, 2)
+  text = lines[..line_count].join("\n")
+  if heading == column {
+    expect read_layers(text).layers.all(layer => layer.share == 40 or layer.reinstatement == 40)
+  } else if is_another_word {
+    expect read_layers(text) == read_layers([header, row][..line_count].join("\n"))
+  } else {
+    expect problem_in(() => { _ = read_layers(text) })
+      == "the header's column \"{heading}\" must be spelled {column}"
+  }
 }
 
 test "bad sites" {
