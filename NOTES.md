@@ -17,6 +17,7 @@ None.
 11. A layer's row in `--pricing` doesn't depend on the other layers.
 12. With `--per-year`, each amount in an accounts' table is less than one unit from the exact average over all of the tail's years, with or without storms.
 13. With `--per-year`, the figure in "(all)" that years are ranked by equals that rarity's Tail average.
+14. No run succeeds with a heading in the layers file that isn't exactly `share_percent` or `reinstatement_percent`, but matches one when case and everything but the letters A to Z and the digits are ignored.
 
 ## Other rules
 - Names are compared byte for byte, so "Cleo" and "cleo" are two storms.
@@ -33,7 +34,6 @@ None.
 - These are refused: a blank name; a site, account or layer that's listed twice; a site with no policy or curve; a storm after the last year; and a curve that falls, repeats a wind or does damage at 0 km/h.
 - Latitudes run from -90 to 90, longitudes from -180 to 360, a track's winds from 0 to 1000 km/h, and its radii from 0.1 to 10,000 km.
 - A file may have only its header, but not less.
-- A layer's optional columns count only under their exact names. One that's misspelled is ignored like any other column, which leaves the share at 100%.
 - In `--pricing`, counts of years have commas like the report's ranks. Loss on line has none, like an account's Share, and can be over 100%.
 - In the ledger, a storm's name that a spreadsheet could run as a formula gets a ' before it.
 

@@ -116,6 +116,8 @@ Each is CSV in UTF-8, with a header. Columns and rows can be in any order, and o
 
 `share_percent` is from 0 to 100, and is 100 without the column. `reinstatement_percent` is from 0 to 1000, and is 0 without it. Both have up to four places, and an empty cell is refused.
 
+In the layers file, a heading that's nearly one of those two is refused, even beside the exact one. That's one that matches when case and everything but the letters A to Z and the digits are ignored, such as `Share Percent`. Any other heading, such as `share` or `share_percent_2026`, is ignored without a warning, so it doesn't set a share.
+
 A name can't begin or end with a space, even in quotes. Tabs, line breaks, no-break spaces and zero-width spaces all count as spaces. An account can't be named "(all)" or "(others)", since the report's tables use those.
 
 A storm's name is unique in the whole catalog, and all of its rows carry the same year and day.

@@ -17,6 +17,15 @@ pub fn each_row<T: csv.Csv + Owned>(
 ) {
   var reader = csv.named_reader(text, ',') catch e { fail unreadable(e) }
 
+  // Other columns are ignored, so a slip in an optional one's name would silently give the default.
+  for heading in reader.names {
+    for name in optional {
+      if heading != name and letters_and_digits(heading) == letters_and_digits(name) {
+        fail Invalid { message: "the header's column \"{heading}\" must be spelled {name}" }
+      }
+    }
+  }
+
   // Without this, an empty file or the wrong one could pass for a list with nothing in it.
   for name in csv.column_names<T>() {
     if not (reader.names.has(name) or optional.has(name)) {
@@ -29,6 +38,11 @@ pub fn each_row<T: csv.Csv + Owned>(
     row = reader.decode<T>(options) catch e { fail invalid_at(e.line, "{e.column} {e.message}") }
     handle(row, reader.line)
   }
+}
+
+// Just A to Z and 0 to 9, in lower case.
+fn letters_and_digits(heading: Str) -> List<u8> {
+  heading.bytes.lower_ascii().filter(byte => byte is 'a'..='z' | '0'..='9')
 }
 
 fn unreadable(error: csv.ParseError) -> Invalid { invalid_at(error.line, "{error.kind.message()}") }
