@@ -951,3 +951,15 @@ test "other headings are ignored, as is one like a layer's in another file" with
     }
   })
 }
+
+test "a second --storms or --years doesn't replace the first" with scenarios {
+  with_cleo(() => {
+    write_file("more", "{storms.lines()[0]}\nBea,2,200,25,-80,150,30\n")
+    expect run_command("{files} --years 2 --storms more") == given_twice("--storms")
+    expect run_command("{files} --years 2 --ledger --years {each(2, 3)}") == given_twice("--years")
+  })
+}
+
+fn given_twice(option: Str) -> CommandResult {
+  CommandResult { exit_code: 2, stderr: "stormloss: {option} was given twice (see --help)\n" }
+}
