@@ -960,6 +960,35 @@ test "a second --storms or --years doesn't replace the first" with scenarios {
   })
 }
 
+test "no option in the help but --rarity may be given twice, even with the same value"
+    with scenarios {
+  with_cleo(() => {
+    required = "{files} --years 2"
+    options = run_command("--help").stdout
+      .lines()
+      .filter(line => line.starts_with("  --"))
+      .map(line => line.words().list().map(word => Text(word)))
+    expect options.size >= 12
+    joint = each(" ", "=")
+    for words in options {
+      option = words[0]
+      value = match words[1] {
+        "PATH" => option.trim_prefix("--")
+        "N" => "2"
+        "NAME" => "owner"
+        else => ""
+      }
+
+      once = if value.is_empty() { option } else { "{option}{joint}{value}" }
+      command = if required.contains(option) { required } else { "{once} {required}" }
+      alone = run_command(command)
+      expect alone.exit_code == 0
+      expect run_command("{command} {once}")
+        == if option == "--rarity" { alone } else { given_twice(option) }
+    }
+  })
+}
+
 fn given_twice(option: Str) -> CommandResult {
   CommandResult { exit_code: 2, stderr: "stormloss: {option} was given twice (see --help)\n" }
 }
