@@ -18,6 +18,7 @@ None.
 12. With `--per-year`, each amount in an accounts' table is less than one unit from the exact average over all of the tail's years, with or without storms.
 13. With `--per-year`, the figure in "(all)" that years are ranked by equals that rarity's Tail average.
 14. No run succeeds with a heading in the layers file that isn't exactly `share_percent` or `reinstatement_percent`, but matches one when case and everything but the letters A to Z and the digits are ignored.
+15. No run succeeds with an option other than `--rarity` given twice, even a flag, or one with the same value.
 
 ## Other rules
 - Names are compared byte for byte, so "Cleo" and "cleo" are two storms.

@@ -45,6 +45,8 @@ In a catalog of N years, the 1-in-R year is the one whose rank is N / R, rounded
 | `--ledger` | Print a CSV row for each storm, with what the reinsurer paid under each layer, in place of the report. |
 | `--pricing` | Print each layer's price in place of the report. It can't go with `--ledger`. |
 
+Any option but `--rarity` is refused if it's given twice, so a catalog has to be in one file.
+
 It exits with 1 for a mistake in a file, 2 for a wrong option or a file that can't be read, 3 if the output can't be written, and 101 if one of its own checks fails. A closed pipe, as with `| head`, ends it quietly with 141.
 
 ## Losses per year

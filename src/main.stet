@@ -137,7 +137,23 @@ fn print(output: Str) {
   }
 }
 
+// `cli.read` has `reject_repeats`, but that lets a flag be repeated. It takes no argument that
+// starts with "--" as a value, so each of those is an option.
+fn repeated_option() -> Text? {
+  var seen = Set<Text>()
+  for argument in Env.args() {
+    option = argument.cut('=').0
+    if option.starts_with("--") and option != "--rarity" and not seen.add(option) { return option }
+  }
+
+  none
+}
+
 fn main() -> u8 {
+  if repeated_option() is some(option) {
+    return cli.report(cli.invalid("stormloss", "{system.unquoted_line(option)} was given twice"))
+  }
+
   options = cli.read<Options>("stormloss") catch e { return cli.report(e) }
   execute(options) catch stop {
     return io.report(stop.exit_code, "stormloss: {system.unquoted_line(stop.message)}")
