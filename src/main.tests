@@ -1,6 +1,8 @@
 // These tests run the real main on a simulated machine.
 import csv
+import io
 import random
+import sim
 import server/scenarios { CommandResult, read_file, run_command, write_file }
 import ./model { World }
 
@@ -991,4 +993,39 @@ test "no option in the help but --rarity may be given twice, even with the same 
 
 fn given_twice(option: Str) -> CommandResult {
   CommandResult { exit_code: 2, stderr: "stormloss: {option} was given twice (see --help)\n" }
+}
+
+// Runs `command` again and again, renaming `after` over `before` at each of its file operations in
+// turn. Each run has to do just what it does with one of them alone.
+fn expect_one_version(command: Str, file: Str, before: Str, after: Str) {
+  allowed = [before, after].map(text => {
+    write_file("./{file}", text)
+    run_command(command)
+  })
+
+  var operation = 1
+  loop {
+    write_file("./{file}", before)
+    write_file("replacement", after)
+    (found, renamed) = sim.pause_at_file_operation(
+      operation,
+      1m,
+      () => run_command(command),
+      _ => io.rename("replacement", "./{file}") catch _ { panic("the test wrote it") },
+    )
+
+    expect allowed.has(found)
+    if renamed is none { break }
+    operation += 1
+  }
+
+  expect operation > 1
+}
+
+test "sites that are replaced during a run aren't counted twice" with scenarios {
+  with_cleo(() => {
+    good = text_of("sites")
+    twice = "{good}{each("Pier", " Pier")},Acme,25,-80,1000,wood\nA,Acme,25,-80,1,wood\n"
+    expect_one_version("{files} --years 1", "sites", twice, good)
+  })
 }
