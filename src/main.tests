@@ -995,27 +995,39 @@ fn given_twice(option: Str) -> CommandResult {
   CommandResult { exit_code: 2, stderr: "stormloss: {option} was given twice (see --help)\n" }
 }
 
-// Runs `command` again and again, renaming `after` over `before` at each of its file operations in
-// turn. Each run has to do just what it does with one of them alone.
-fn expect_one_version(command: Str, file: Str, before: Str, after: Str) {
+// Runs `command` again and again, and puts `after` in place of `before` at each of its file
+// operations in turn. Each run has to do just what it does with one of them alone, or else end as
+// `stop` does.
+fn expect_one_version(
+  command: Str,
+  file: Str,
+  before: Str,
+  after: Str,
+  stop: CommandResult? = none,
+) {
   allowed = [before, after].map(text => {
     write_file("./{file}", text)
     run_command(command)
   })
 
+  is_renamed = each(true, false)
   var operation = 1
   loop {
     write_file("./{file}", before)
     write_file("replacement", after)
-    (found, renamed) = sim.pause_at_file_operation(
+    (found, replaced) = sim.pause_at_file_operation(
       operation,
       1m,
       () => run_command(command),
-      _ => io.rename("replacement", "./{file}") catch _ { panic("the test wrote it") },
+      _ => if is_renamed {
+        io.rename("replacement", "./{file}") catch _ { panic("the test wrote it") }
+      } else {
+        write_file("./{file}", after)
+      },
     )
 
-    expect allowed.has(found)
-    if renamed is none { break }
+    expect allowed.has(found) or found == stop
+    if replaced is none { break }
     operation += 1
   }
 
@@ -1027,5 +1039,41 @@ test "sites that are replaced during a run aren't counted twice" with scenarios 
     good = text_of("sites")
     twice = "{good}{each("Pier", " Pier")},Acme,25,-80,1000,wood\nA,Acme,25,-80,1,wood\n"
     expect_one_version("{files} --years 1", "sites", twice, good)
+  })
+}
+
+test "whichever input is replaced, and whenever, a run sees one whole version of it" (seed: u32)
+    with scenarios {
+  var rng = random.new(seed)
+  world = World.draw(edit rng)
+  command = "{files} --years {world.years}{["", " --ledger", " --pricing"][rng.below(3)]}"
+  with_tool(() => {
+    texts = world.files(edit rng)
+    for (file, text) in texts { write_file("./{file}", text) }
+
+    // The other version lacks the last line, has it twice, or has it again after a space.
+    (file, text) = texts[each(0..5)]
+    last = text.lines().last() else panic("there's a header")
+    other = each(Text(text.trim_suffix(last)), "{text}\n{last}", "{text}\n {last}")
+    (before, after) = if each(true, false) { (other, text) } else { (text, other) }
+    expect_one_version(command, file, before, after)
+  })
+}
+
+test "a file that's both the sites and the policies isn't old for one and new for the other"
+    with scenarios {
+  with_cleo(() => {
+    header = "site,account,latitude,longitude,value,curve,deductible,limit"
+    sites_path = each("both", "./both")
+    expect_one_version(
+      "--sites {sites_path} --policies both --curves curves --layers layers --storms storms --years 1",
+      "both",
+      "{header}\nPier,Acme,25,-80,1000,wood,100,10000",
+      "{header}\nPier,{each("Acme", "Birch")},25,-80,2000,wood,300,10000",
+      CommandResult {
+        exit_code: 2,
+        stderr: "stormloss: {sites_path}: it has changed since it was read\n",
+      },
+    )
   })
 }
