@@ -19,6 +19,7 @@ None.
 13. With `--per-year`, the figure in "(all)" that years are ranked by equals that rarity's Tail average.
 14. No run succeeds with a heading in the layers file that isn't exactly `share_percent` or `reinstatement_percent`, but matches one when case and everything but the letters A to Z and the digits are ignored.
 15. No run succeeds with an option other than `--rarity` given twice, even a flag, or one with the same value.
+16. A run that succeeds gives the answer for one whole, valid version of each file, even if it's replaced by a rename meanwhile.
 
 ## Other rules
 - Names are compared byte for byte, so "Cleo" and "cleo" are two storms.

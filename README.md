@@ -120,6 +120,8 @@ Each is CSV in UTF-8, with a header. Columns and rows can be in any order, and o
 
 In the layers file, a heading that's nearly one of those two is refused, even beside the exact one. That's one that matches when case and everything but the letters A to Z and the digits are ignored, such as `Share Percent`. Any other heading, such as `share` or `share_percent_2026`, is ignored without a warning, so it doesn't set a share.
 
+If a file is replaced by a rename during a run, the run keeps to the version that it opened. If that file is given for two options, and they'd get different versions, the run stops with 2. Don't write over a file in place during a run, since half of one can be valid.
+
 A name can't begin or end with a space, even in quotes. Tabs, line breaks, no-break spaces and zero-width spaces all count as spaces. An account can't be named "(all)" or "(others)", since the report's tables use those.
 
 A storm's name is unique in the whole catalog, and all of its rows carry the same year and day.

@@ -16,6 +16,7 @@ import ./quick_storms
 import ./ranking { Measure, Period }
 import ./report
 import ./rows { Invalid }
+import ./source { Opener, Source }
 
 // Runs a catalog of storms past a portfolio of insured sites, and reports the worst years.
 // Each file is CSV, with a header that names the columns below.
@@ -58,10 +59,16 @@ fn Options.periods(self) -> List<Period> {
 // Why a run stopped, and the code to exit with.
 data Stop { exit_code: u8, message: Text }
 
-fn load<T: Owned>(file: cli.File, parse: fn(Str) -> T fails Invalid) -> T {
-  text = io.read_text(file.path()) catch e { fail Stop { exit_code: 2, message: "{e.unquoted()}" } }
+fn unreadable(error: io.Error) -> Stop { Stop { exit_code: 2, message: error.unquoted() } }
+
+fn open(edit opener: Opener, file: cli.File) -> Source {
+  opener.open(file) catch e { fail unreadable(e) }
+}
+
+fn load<T: Owned>(from: Source, parse: fn(Str) -> T fails Invalid) -> T {
+  text = from.text() catch e { fail unreadable(e) }
   parse(text) catch e {
-    fail Stop { exit_code: 1, message: "{file.text()}: {e.message}" }
+    fail Stop { exit_code: 1, message: "{from.name}: {e.message}" }
   }
 }
 
@@ -76,30 +83,28 @@ fn execute(options: Options) {
     measure == options.rank_by and is_per_year == options.per_year
   }
 
-  curves = load(options.curves, text => input.read_curves(text))
-  accounts = quick_portfolio.read_policies(options.policies.path(), usual_piece_size) catch _ {
-    Accounts.of(load(options.policies, text => input.read_policies(text)))
+  var opener = Opener.new()
+  curves = load(open(edit opener, options.curves), text => input.read_curves(text))
+  policies_source = open(edit opener, options.policies)
+  accounts = quick_portfolio.read_policies(policies_source.file, usual_piece_size) catch _ {
+    Accounts.of(load(policies_source, text => input.read_policies(text)))
   }
 
-  tower = load(options.layers, text => input.read_layers(text, options.pricing))
+  tower = load(open(edit opener, options.layers), text => input.read_layers(text, options.pricing))
   curve_names = Names.of(curves.keys())
+  sites_source = open(edit opener, options.sites)
   sites = quick_portfolio.read_sites(
-    options.sites.path(),
-    accounts.names,
-    curve_names,
-    usual_piece_size,
+    sites_source.file, accounts.names, curve_names, usual_piece_size,
   ) catch _ {
-    load(options.sites, text => input.read_sites(text, accounts.names, curve_names))
+    load(sites_source, text => input.read_sites(text, accounts.names, curve_names))
   }
 
   portfolio = Portfolio.new(accounts, curves.values(), sites)
+  storms_source = open(edit opener, options.storms)
   catalog = quick_storms.read(
-    options.storms.path(),
-    options.years,
-    portfolio,
-    usual_piece_size,
+    storms_source.file, options.years, portfolio, usual_piece_size,
   ) catch _ {
-    load(options.storms, text => input.read_storms(text, options.years))
+    load(storms_source, text => input.read_storms(text, options.years))
   }
 
   if options.ledger {

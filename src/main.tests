@@ -1003,6 +1003,7 @@ fn expect_one_version(
   file: Str,
   before: Str,
   after: Str,
+  is_renamed: Bool,
   stop: CommandResult? = none,
 ) {
   allowed = [before, after].map(text => {
@@ -1010,7 +1011,6 @@ fn expect_one_version(
     run_command(command)
   })
 
-  is_renamed = each(true, false)
   var operation = 1
   loop {
     write_file("./{file}", before)
@@ -1038,7 +1038,7 @@ test "sites that are replaced during a run aren't counted twice" with scenarios 
   with_cleo(() => {
     good = text_of("sites")
     twice = "{good}{each("Pier", " Pier")},Acme,25,-80,1000,wood\nA,Acme,25,-80,1,wood\n"
-    expect_one_version("{files} --years 1", "sites", twice, good)
+    expect_one_version("{files} --years 1", "sites", twice, good, is_renamed: each(true, false))
   })
 }
 
@@ -1056,7 +1056,7 @@ test "whichever input is replaced, and whenever, a run sees one whole version of
     last = text.lines().last() else panic("there's a header")
     other = each(Text(text.trim_suffix(last)), "{text}\n{last}", "{text}\n {last}")
     (before, after) = if each(true, false) { (other, text) } else { (text, other) }
-    expect_one_version(command, file, before, after)
+    expect_one_version(command, file, before, after, is_renamed: each(true, false))
   })
 }
 
@@ -1070,7 +1070,8 @@ test "a file that's both the sites and the policies isn't old for one and new fo
       "both",
       "{header}\nPier,Acme,25,-80,1000,wood,100,10000",
       "{header}\nPier,{each("Acme", "Birch")},25,-80,2000,wood,300,10000",
-      CommandResult {
+      is_renamed: true,
+      stop: CommandResult {
         exit_code: 2,
         stderr: "stormloss: {sites_path}: it has changed since it was read\n",
       },

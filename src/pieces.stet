@@ -13,7 +13,7 @@ pub const usual_piece_size = 128 * 1024
 // Every piece is cut at a line feed. If that's inside quotes, the first such piece has a quote that
 // isn't closed, so the file is left to the plain reader. So is a pipe, which can be read only once.
 pub inline fn fold<S: Owned, R: Copy + Owned>(
-  path: Path,
+  file: io.File,
   names: [Str],
   piece_size: Size,
   take initial: S,
@@ -23,9 +23,8 @@ pub inline fn fold<S: Owned, R: Copy + Owned>(
   require piece_size >= 1
 
   {
-    if io.stat(path)?.kind != :file { fail NeedsPlainReader {} }
-    file = io.open(path)
     before = file.stat()
+    if before.kind != :file { fail NeedsPlainReader {} }
     header = read_lines(file, 0, 0)
     titles = titles_in(header)
     columns = names.map(name => Size(titles.find(Text(name)) else fail NeedsPlainReader {}))

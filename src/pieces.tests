@@ -53,7 +53,7 @@ pub fn spoil(edit rows: List<List<Text>>, edit rng: Rng) {
 fn second_column(text: Str, piece_size: Size) -> List<Text> {
   io.save("file", text)
   fold(
-    "file",
+    io.open("file"),
     ["b"],
     piece_size,
     List<Text>(),

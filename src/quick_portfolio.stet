@@ -1,5 +1,6 @@
 // Reads valid policies and sites quickly. input.stet has the plain readers, which define the
 // formats.
+import io
 import parallel
 import ./book { Intake }
 import ./cells { Cells, NeedsPlainReader }
@@ -15,11 +16,11 @@ const policy_titles: List<Str> = ["account", "deductible", "limit"]
 const site_titles: List<Str> = ["site", "account", "latitude", "longitude", "value", "curve"]
 
 // Returns the accounts in the order of their names.
-pub fn read_policies(path: Path, piece_size: Size) -> Accounts {
+pub fn read_policies(file: io.File, piece_size: Size) -> Accounts {
   require piece_size >= 1
 
   found = pieces.fold(
-    path,
+    file,
     policy_titles,
     piece_size,
     Accounts { names: Names.new(), policies: [] },
@@ -75,7 +76,7 @@ data Piece { sites: List<Site>, value: Amount, order: NameOrder }
 data Found { intake: Intake, value: Amount = 0, order: NameOrder = :no_names }
 
 pub fn read_sites(
-  path: Path,
+  file: io.File,
   account_names: Names,
   curve_names: Names,
   piece_size: Size,
@@ -83,8 +84,9 @@ pub fn read_sites(
   require piece_size >= 1
 
   (accounts, curves) = (Index.of(account_names), Index.of(curve_names))
+  before = file.stat()
   found = pieces.fold(
-    path,
+    file,
     site_titles,
     piece_size,
     Found { intake: Intake.new(account_names.size()) },
@@ -96,7 +98,10 @@ pub fn read_sites(
     },
   )
 
-  if found.order is :unordered { check_site_names(path, piece_size) }
+  if found.order is :unordered { check_site_names(file, piece_size) }
+
+  // The names that were checked have to be those of the sites that were read.
+  if file.stat() != before { fail NeedsPlainReader {} }
   take found.intake
 }
 
@@ -137,11 +142,11 @@ fn order_of(cells: Cells, column: Size) -> NameOrder {
 const bucket_count = 64
 
 // Reads the file again, to see that each name is valid and no two have the same hash.
-fn check_site_names(path: Path, piece_size: Size) {
+fn check_site_names(file: io.File, piece_size: Size) {
   require piece_size >= 1
 
   buckets = pieces.fold(
-    path,
+    file,
     site_titles[..1],
     piece_size,
     List.filled(bucket_count, List<u64>()),

@@ -21,11 +21,11 @@ test "the quick reader takes the policies that the plain one does, and finds the
   io.save("policies", text)
   piece_size = 1 + rng.below(1000)
   expected = input.read_policies(text) catch _ {
-    expect read_policies("policies", piece_size) fails NeedsPlainReader {}
+    expect read_policies(io.open("policies"), piece_size) fails NeedsPlainReader {}
     return
   }
 
-  expect read_policies("policies", piece_size) == Accounts.of(expected)
+  expect read_policies(io.open("policies"), piece_size) == Accounts.of(expected)
 }
 
 test "the quick reader takes the sites that the plain one does, and finds the same" (seed: u32) {
@@ -50,16 +50,16 @@ test "the quick reader takes the sites that the plain one does, and finds the sa
   io.save("sites", text)
   piece_size = 1 + rng.below(2000)
   expected = input.read_sites(text, accounts, curves) catch _ {
-    expect read_sites("sites", accounts, curves, piece_size) fails NeedsPlainReader {}
+    expect read_sites(io.open("sites"), accounts, curves, piece_size) fails NeedsPlainReader {}
     return
   }
 
-  expect read_sites("sites", accounts, curves, piece_size).by_block == expected.by_block
+  expect read_sites(io.open("sites"), accounts, curves, piece_size).by_block == expected.by_block
 }
 
 test "a site that's listed twice is noticed, in the same piece or another" {
   listed: List<Str> = ["a", each("b", "c"), "c", each("a", "c")]
   io.save("sites", site_titles.join(",") + listed.map(name => "\n{name},x,0,0,1,x").join(""))
   known = Names.of(["x"])
-  expect read_sites("sites", known, known, each(1, 30, 999)) fails NeedsPlainReader {}
+  expect read_sites(io.open("sites"), known, known, each(1, 30, 999)) fails NeedsPlainReader {}
 }

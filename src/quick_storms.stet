@@ -1,4 +1,5 @@
 // Reads a valid catalog quickly. input.stet has the plain reader, which defines the format.
+import io
 import ./catalog { Catalog, Day, Draft, YearNumber }
 import ./cells { Cells, NeedsPlainReader }
 import ./names { Names }
@@ -15,11 +16,16 @@ data Stretch { year: YearNumber, day: Day, end: Size }
 data Piece { names: Names, stretches: List<Stretch>, points: List<TrackPoint> }
 
 // The tracks leave out the points that can't damage any site of `portfolio`.
-pub fn read(path: Path, year_count: YearNumber, portfolio: Portfolio, piece_size: Size) -> Catalog {
+pub fn read(
+  file: io.File,
+  year_count: YearNumber,
+  portfolio: Portfolio,
+  piece_size: Size,
+) -> Catalog {
   require piece_size >= 1
 
   draft = pieces.fold(
-    path,
+    file,
     titles,
     piece_size,
     Draft.new(),

@@ -39,9 +39,10 @@ test "the quick reader takes the files that the plain one does, and finds the sa
   io.save("storms", text)
   piece_size = 1 + rng.below(3000)
   expected = input.read_storms(text, 5) catch _ {
-    expect read("storms", 5, portfolio, piece_size) fails NeedsPlainReader {}
+    expect read(io.open("storms"), 5, portfolio, piece_size) fails NeedsPlainReader {}
     return
   }
 
-  expect storms_in(read("storms", 5, portfolio, piece_size)) == harmful_storms(expected, portfolio)
+  expect storms_in(read(io.open("storms"), 5, portfolio, piece_size))
+    == harmful_storms(expected, portfolio)
 }
