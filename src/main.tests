@@ -1078,3 +1078,50 @@ test "a file that's both the sites and the policies isn't old for one and new fo
     )
   })
 }
+
+test "accounts without a site are counted apart, and a site that's worth 0 counts" with scenarios {
+  with_cleo(() => {
+    add_row("sites", "Shed,Acme,25,-80,500,wood\nLot,Cedar,25,-80,0,wood")
+    add_row("policies", "Birch,0,10000\nCedar,0,10000")
+    expect run_command("{files} --years 2 --rarity 1 --rarity 2 --rarity 2") == CommandResult {
+      stdout: """
+        Catalog: 1 storm in 2 years, 1 of them without a storm
+        Portfolio: 3 sites in 2 accounts, worth 1,500, and 1 account without a site
+
+        Years ranked by the reinsurer's loss
+        Rarity  Rank  Year  Damage  Owner  Insurer  Reinsurer  Tail average
+        1 in 1     2     -       0      0        0          0           250
+        1 in 2     1     1   1,200    100      600        500           500
+
+        1 in 1: accounts' losses in the 2 worst years
+        Account  Damage  Owner  Insurer  Reinsurer    Share
+        Acme      1,200    100      600        500  100.00%
+        (all)     1,200    100      600        500  100.00%
+
+        1 in 2: accounts' losses in the worst year
+        Account  Damage  Owner  Insurer  Reinsurer    Share
+        Acme      1,200    100      600        500  100.00%
+        (all)     1,200    100      600        500  100.00%
+
+        """,
+    }
+  })
+}
+
+test "--pricing counts them apart too, even if there are no sites at all" with scenarios {
+  with_cleo(() => {
+    write_file("sites", sites.lines()[0])
+    add_row("policies", "Birch,0,10000")
+    expect run_command("{files} --years 2 --pricing") == CommandResult {
+      stdout: """
+        Catalog: 1 storm in 2 years, 1 of them without a storm
+        Portfolio: 0 sites in 0 accounts, worth 0, and 2 accounts without a site
+
+        Layer  Share  Years hit  Years used up  Average  Deviation  Loss on line  Premium
+        First   100%          0              0        0          0         0.00%        0
+        (all)      -          0              0        0          0             -        0
+
+        """,
+    }
+  })
+}
