@@ -4,6 +4,7 @@ import io
 import random
 import sim
 import server/scenarios { CommandResult, read_file, run_command, write_file }
+import ./block
 import ./model { World }
 
 // The mill is beside the port, and the farm is far away. Each km/h over 100 destroys 0.5% of a
@@ -232,6 +233,7 @@ test "the command agrees with a plain model, whatever the order of the rows" (se
 
     report_command = "{command} --rarity {period} --rank-by {measure} --top {top}"
     report_text = run_command(report_command).stdout
+    expect report_text.lines()[..2].map(line => Text(line)) == world.overview()
     expect report_rows(report_text) == world.report(period, part, top)
 
     per_year = run_command("{report_command} --per-year").stdout
@@ -1123,5 +1125,20 @@ test "--pricing counts them apart too, even if there are no sites at all" with s
 
         """,
     }
+  })
+}
+
+test "so are thousands of them, in several blocks of accounts" with scenarios {
+  with_cleo(() => {
+    names = List.filled_by(block.most_accounts + 2000, n => "A{n.zero_pad(5)}")
+    write_file("policies", "account,deductible,limit{names.map(name => "\n{name},0,1").join("")}")
+
+    // Accounts in both blocks are at the same place in theirs, and one site is kept in parts.
+    rows =
+      List.filled_by(1200, n => "S{n},{names[n % 600 + n / 600 * block.most_accounts]},0,0,0,wood")
+    write_file("sites", "{sites.lines()[0]}\n{rows.join("\n")}\nVast,A00000,0,0,5000000001,wood")
+    expect run_command("{files} --years 1").stdout.lines()[1]
+      == "Portfolio: 1,201 sites in 1,200 accounts, worth 5,000,000,001, "
+        + "and 17,184 accounts without a site"
   })
 }

@@ -93,6 +93,24 @@ fn total(all: [Parts]) -> Parts {
 
 fn joined(numbers: [Int], separator: Str) -> Text { numbers.map(n => "{n}").join(separator) }
 
+fn counted(count: Int, noun: Str) -> Text {
+  if count == 1 { "1 {noun}" } else { "{count.with_commas()} {noun}s" }
+}
+
+// The first two lines of the report and of the prices.
+pub fn World.overview(self) -> List<Text> {
+  quiet_years = @years - Set.of(@storms.map(storm => storm.year)).size
+  storms = "{counted(@storms.size, "storm")} in {counted(@years, "year")}"
+  with_site = Set.of(@sites.map(site => site.account)).size
+  sites = "{counted(@sites.size, "site")} in {counted(with_site, "account")}"
+  without = @policies.size - with_site
+  ending = if without == 0 { "" } else { ", and {counted(without, "account")} without a site" }
+  [
+    "Catalog: {storms}, {quiet_years} of them without a storm",
+    "Portfolio: {sites}, worth {@sites.sum(site => site.value).with_commas()}{ending}",
+  ]
+}
+
 // The ledger's rows, without the header.
 pub fn World.ledger(self) -> List<Text> {
   @outcomes().map(outcome => {
