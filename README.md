@@ -33,6 +33,8 @@ Magnolia Homes    1,105,000    500,000     123,100     481,900    0.54%
 (all)           115,490,220  2,500,000  22,990,220  90,000,000  100.00%
 ```
 
+The Portfolio line counts the accounts that have a site, even one worth 0. If the policies file has others, the line ends with their number, as in ", and 3 accounts without a site". That can be a sign of a sites file that was cut short.
+
 In a catalog of N years, the 1-in-R year is the one whose rank is N / R, rounded up. Its row shows how that year's damage divides. The tail is that year and all the worse ones: "Tail average" is their mean loss to the party that's ranked, and each table of accounts adds up their losses, or with `--per-year` averages them.
 
 | Option | Meaning |

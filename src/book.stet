@@ -53,6 +53,20 @@ pub fn Intake.add(edit self, sites: [Site]) {
   }
 }
 
+// How many accounts have a site, even one that's worth nothing.
+pub fn Intake.accounts_with_sites(self) -> Size {
+  counts = parallel.map(@by_block, chunks => {
+    var has_site = List.filled(@block_size, false)
+    for chunk in chunks {
+      for stake in chunk { has_site[stake.account] = true }
+    }
+
+    has_site.count(has => has)
+  })
+
+  counts.sum()
+}
+
 inline fn add_site(edit chunks: List<List<Stake>>, site: Site) {
   claim every blow: Blow {
     blow.damage_in(chunks)

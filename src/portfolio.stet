@@ -26,6 +26,7 @@ pub fn Accounts.of(accounts: [Account]) -> Accounts {
 pub type Portfolio {
   pub readonly account_names: Names,
   pub readonly site_count: Size,
+  pub readonly accounts_with_sites: Size,
   pub readonly value: Amount,
   pub readonly curves: List<Curve>,
   pub readonly book: Book,
@@ -39,7 +40,7 @@ pub fn Portfolio.new(
   take sites: Intake,
 ) -> Portfolio {
   grid = Grid.new(sites.by_block.flat_map(chunks => chunks.map(chunk => chunk[..])), curves.size)
-  site_count = sites.site_count
+  (site_count, accounts_with_sites) = (sites.site_count, sites.accounts_with_sites())
   (book, survey) = parallel.both_complete(
     () => Book.new(accounts.policies, edit sites, curves),
     () => Survey.new(grid, curves),
@@ -48,6 +49,7 @@ pub fn Portfolio.new(
   Portfolio {
     account_names: take accounts.names,
     site_count,
+    accounts_with_sites,
     value: survey.value,
     curves,
     book,

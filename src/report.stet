@@ -17,9 +17,12 @@ const loss_headings: List<Text> = ["Damage", "Owner", "Insurer", "Reinsurer"]
 pub fn overview(catalog: Catalog, portfolio: Portfolio) -> Text {
   quiet_years = catalog.year_count - catalog.seasons.size
   storms = "{counted(catalog.storm_count(), "storm")} in {counted(catalog.year_count, "year")}"
-  sites = "{counted(portfolio.site_count, "site")} in {counted(portfolio.account_names.size(), "account")}"
+  sites =
+    "{counted(portfolio.site_count, "site")} in {counted(portfolio.accounts_with_sites, "account")}"
+  others = portfolio.account_names.size() - portfolio.accounts_with_sites
+  ending = if others == 0 { "" } else { ", and {counted(others, "account")} without a site" }
   "Catalog: {storms}, {quiet_years.with_commas()} of them without a storm\n"
-    + "Portfolio: {sites}, worth {portfolio.value.with_commas()}\n"
+    + "Portfolio: {sites}, worth {portfolio.value.with_commas()}{ending}\n"
 }
 
 pub fn rarity_table(rarities: [Rarity], measure: Measure) -> Text {
