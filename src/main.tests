@@ -5,7 +5,8 @@ import random
 import sim
 import server/scenarios { CommandResult, read_file, run_command, write_file }
 import ./block
-import ./model { World }
+import ./model { Place, Point, World }
+import ./precision
 
 // The mill is beside the port, and the farm is far away. Each km/h over 100 destroys 0.5% of a
 // site.
@@ -1140,5 +1141,44 @@ test "so are thousands of them, in several blocks of accounts" with scenarios {
     expect run_command("{files} --years 1").stdout.lines()[1]
       == "Portfolio: 1,201 sites in 1,200 accounts, worth 5,000,000,001, "
         + "and 17,184 accounts without a site"
+  })
+}
+
+// The wind that the command finds at `site` from each point, as a storm of its own.
+fn winds_at(site: Place, points: [Point]) -> List<Int> {
+  write_file("sites", "{sites.lines()[0]}\nPier,Acme,{site.latitude},{site.longitude},1000,wood")
+  write_file("curves", "curve,wind_kmh,damage_percent\nwood,0,0\nwood,1000,100")
+  tracks = List.filled_by(points.size, n => {
+    Point { place, wind, radius } = points[n]
+    "T{n},{n + 1},1,{place.latitude},{place.longitude},{wind},{radius}"
+  })
+
+  write_file("storms", "{storms.lines()[0]}\n{tracks.join("\n")}")
+  ledger_rows = csv.rows(run_command("{files} --years {points.size} --ledger").stdout, ',')
+  ledger_rows[1..].map(row => row[3].to_int() else panic("damage is a number"))
+}
+
+test "the winds that single precision moves stay as they are, and are within the limit"
+    with scenarios {
+  with_cleo(() => {
+    (site, point, accepted) = each(
+      (
+        Place { latitude: 42.9205, longitude: -77.6849 },
+        Point { place: Place { latitude: 42.9677, longitude: -77.6747 }, wind: 250.0, radius: 5.0 },
+        242,
+      ),
+      (
+        Place { latitude: 47.32386, longitude: -3.71147 },
+        Point {
+          place: Place { latitude: 47.32476, longitude: -3.71162 },
+          wind: 1000.0,
+          radius: 0.1,
+        },
+        1000,
+      ),
+    )
+
+    expect winds_at(site, [point]) == [accepted]
+    precision.expect_within_limit(accepted, site, point)
   })
 }

@@ -2,10 +2,10 @@
 // code with the program.
 import random { Rng }
 
-data Place { latitude: F64, longitude: F64 }
+pub data Place { latitude: F64, longitude: F64 }
 data Site { place: Place, account: Int, value: Int, curve: Int }
 data Policy { deductible: Int, limit: Int }
-data Point { place: Place, wind: F64, radius: F64 }
+pub data Point { place: Place, wind: F64, radius: F64 }
 data Storm { name: Text, year: Int, day: Int, track: List<Point> }
 
 // The share and the reinstatement premium are in millionths.
@@ -26,13 +26,17 @@ type Parts = [Int; 4]
 
 data Outcome { storm: Storm, by_account: List<Parts>, full_losses: List<Int>, payments: List<Int> }
 
-fn peak_wind(site: Place, track: [Point]) -> F64 {
+pub fn Place.distance_to(self, other: Place) -> F64 {
+  north = ((@latitude - other.latitude).to_radians() / 2.0).sin()
+  east = ((@longitude - other.longitude).to_radians() / 2.0).sin()
+  narrowing = @latitude.to_radians().cos() * other.latitude.to_radians().cos()
+  2.0 * 6371.0 * (north * north + narrowing * east * east).sqrt()
+}
+
+pub fn peak_wind(site: Place, track: [Point]) -> F64 {
   var peak = 0.0
   for point in track {
-    north = ((site.latitude - point.place.latitude).to_radians() / 2.0).sin()
-    east = ((site.longitude - point.place.longitude).to_radians() / 2.0).sin()
-    narrowing = site.latitude.to_radians().cos() * point.place.latitude.to_radians().cos()
-    distance = 2.0 * 6371.0 * (north * north + narrowing * east * east).sqrt()
+    distance = site.distance_to(point.place)
     peak = max(peak, point.wind * (point.radius / max(distance, point.radius)).sqrt())
   }
 
