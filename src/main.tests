@@ -1182,3 +1182,12 @@ test "the winds that single precision moves stay as they are, and are within the
     precision.expect_within_limit(accepted, site, point)
   })
 }
+
+test "every wind that the command uses is within the limit" (seed: u32) with scenarios {
+  var rng = random.new(seed)
+  (site, points) = precision.draw_hard_case(40, edit rng)
+  with_cleo(() => {
+    found = winds_at(site, points)
+    for n, point in points { precision.expect_within_limit(found[n], site, point) }
+  })
+}

@@ -1,9 +1,90 @@
 // Compares winds with the exact formula, which the model works out in double precision.
+import random { Rng }
 import ./model { Place, Point, peak_wind }
+import ./wind { Position, TrackPoint, wind_of }
 
 // What NOTES.md allows, in km/h, besides the half that rounding takes.
-fn limit(_site: Place, point: Point) -> F64 { if point.radius >= 5.0 { 0.004 } else { 1.5 } }
+fn limit(_site: Place, point: Point) -> F64 {
+  if point.radius >= 5.0 { 0.004 } else { 1.5 }
+}
 
 pub fn expect_within_limit(found: Int, site: Place, point: Point) {
   expect (F64(found) - peak_wind(site, [point])).abs() <= 0.5 + limit(site, point)
+}
+
+fn on_earth(latitude: F64, longitude: F64) -> Place {
+  Place { latitude: latitude.clamp(-90.0, 90.0), longitude: longitude.clamp(-180.0, 360.0) }
+}
+
+// Places within `degrees` of this one, in latitude and in longitude.
+fn places_near(place: Place, degrees: F64, count: Size, edit rng: Rng) -> List<Place> {
+  List.filled_by(
+    count,
+    _ => on_earth(
+      place.latitude + degrees * (2.0 * rng.float() - 1.0),
+      place.longitude + degrees * (2.0 * rng.float() - 1.0),
+    ),
+  )
+}
+
+fn position(place: Place) -> Position { Position.at(place.latitude, place.longitude) }
+
+// How much too far apart the program's positions are, in km.
+fn distance_error(site: Place, center: Place) -> F64 {
+  (a, b) = (position(site), position(center))
+  (dx, dy, dz) = (F64(a.x) - F64(b.x), F64(a.y) - F64(b.y), F64(a.z) - F64(b.z))
+  (dx * dx + dy * dy + dz * dz).sqrt() - site.distance_to(center)
+}
+
+// A site, and points at about one distance from it that are as hard as they can be on the limit.
+pub fn draw_hard_case(point_count: Size, edit rng: Rng) -> (Place, List<Point>) {
+  // Rounding is coarsest around the first of these. The others are at the ends of the ranges.
+  starts = [(18.86, 47.15), (90.0, 0.0), (-90.0, 360.0), (0.0, -180.0), (0.0, 0.0)]
+  (latitude, longitude) = starts[rng.below(starts.size)]
+  spread = [0.001, 90.0, 360.0][rng.below(3)]
+  var site = places_near(Place { latitude, longitude }, spread, 1, edit rng)[0]
+  degrees_apart = [0.001, 10.0.pow(6.5 * rng.float() - 4.0)][rng.below(2)]
+  var center = places_near(site, degrees_apart, 1, edit rng)[0]
+
+  // Each end moves by up to a meter, to where its rounding does most to stretch or shrink the gap.
+  sign = [1.0, -1.0][rng.below(2)]
+  site = places_near(site, 1e-5, 300, edit rng)
+      .max_by(place => sign * distance_error(place, center))
+    else panic("there are places")
+  center = places_near(center, 1e-5, 300, edit rng)
+      .max_by(place => sign * distance_error(site, place))
+    else panic("there are places")
+
+  distance = site.distance_to(center)
+  points = List.filled_by(point_count, _ => {
+    radii = [0.1, distance + 0.002 * (rng.float() - 0.5), 10.0.pow(5.0 * rng.float() - 1.0)]
+    strongest = Point {
+      place: center,
+      wind: 1000.0,
+      radius: radii[rng.below(3)].clamp(0.1, 10_000.0),
+    }
+
+    most = peak_wind(site, [strongest])
+
+    // The exact wind is just beyond the limit from a half, so any more error rounds it wrongly.
+    fraction = [0.99, rng.float(), rng.float().powi(8)][rng.below(3)]
+    half = (most * fraction).floor() + 0.5
+    gap = 1.01 * limit(site, Point { ..strongest, wind: 1000.0 * half / most })
+    exact = [half + sign * gap, half - sign * gap, most, 1e-12][rng.below(4)]
+    Point { ..strongest, wind: (1000.0 * exact / most).clamp(0.0, 1000.0) }
+  })
+
+  (site, points)
+}
+
+fn found_wind(site: Place, point: Point) -> Int {
+  wind_of(TrackPoint(position(point.place), point.wind, point.radius).calm_at(position(site)))
+}
+
+test "every wind is within the limit, at any strength, radius and place" (seed: u32) {
+  var rng = random.new(seed)
+  for _ in 0..10 {
+    (site, points) = draw_hard_case(200, edit rng)
+    for point in points { expect_within_limit(found_wind(site, point), site, point) }
+  }
 }
