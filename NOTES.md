@@ -20,6 +20,7 @@ None.
 14. No run succeeds with a heading in the layers file that isn't exactly `share_percent` or `reinstatement_percent`, but matches one when case and everything but the letters A to Z and the digits are ignored.
 15. No run succeeds with an option other than `--rarity` given twice, even a flag, or one with the same value.
 16. A run that succeeds gives the answer for one whole, valid version of each file, even if it's replaced by a rename meanwhile.
+17. The whole wind that a track point gives a site is within 0.5 + w × (0.00037 / d + 0.0000004) km/h of the exact wind w, for every wind, radius and place that's allowed. Here d is the distance in km, or the radius if that's greater. So it's never more than 4.21 km/h off.
 
 ## Other rules
 - Names are compared byte for byte, so "Cleo" and "cleo" are two storms.
@@ -48,5 +49,5 @@ SPEC.md leaves these open.
 - **Which wind model?** The simple one in README.md. It has no calm eye, since the eyewall crosses whatever the eye does, and it ignores the storm's forward motion and the terrain.
 - **Must every track point be tried against every site?** The answer has to be as if it were. Every storm's points go past every site with SIMD, but a group of sites at a time, by a bound on the group's wind. Pairs are worked out one by one only where they could change what's printed, so the report doesn't do that for the years that can't be among the worst. `--ledger` and `--pricing` do it for every storm.
 - **Does damage carry over?** No. Each storm meets every site at its full value, even on the same day as another.
-- **Is single precision enough for distances?** It places a site to within a meter. Beyond a point's radius, that can round a wind to the farther whole number if it's within about 0.004 km/h of a half, for radii of 5 km or more. At the smallest radius, 0.1 km, a wind can be up to 2 km/h off. Double precision would halve the vectors' lanes.
+- **Is single precision enough for distances?** Yes. It places a site to within 0.37 m, which keeps winds within the limit in rule 17. Double precision would halve the vectors' lanes.
 - **Are the costs and limits in README.md acceptable?** Yes: the time that very many curves take, the memory that very many accounts take, files in UTF-8 alone, and exiting with 141 for a closed pipe.

@@ -136,6 +136,16 @@ A storm's name is unique in the whole catalog, and all of its rows carry the sam
 5. After each storm, the reinsurer's payments under a layer so far that year come to its share of the full loss so far, rounded down. The insurer bears the rest, including what other reinsurers would take. Below, what a layer pays means these payments.
 6. The layers' payments are put down to the accounts in proportion to what their policies paid.
 
+### How precise a wind is
+Distances are in single precision. If the formula in step 1 gives a wind of w km/h, the whole number that's used is within **0.5 + w × (0.00037 / d + 0.0000004)** of it, where d is the distance in km, or the radius if that's greater. The half is from rounding. This holds for every wind, radius and place that's allowed, and a site's peak is within the largest of its points' limits.
+
+| A point's wind | Its radius | No site's wind is off by more than |
+|-|-|-|
+| 250 km/h | 30 km | 0.504 km/h |
+| 250 km/h | 5 km | 0.519 km/h |
+| 250 km/h | 0.1 km | 1.43 km/h |
+| 1000 km/h | 0.1 km | 4.21 km/h |
+
 ## Speed
 The answer is always that of trying every track point against every site, but work that can't change it is ruled out first:
 - Vector tests rule out the track points that can't give any site in a tile of 64 a damaging peak. The rest go past each site with vector instructions, and damage is added up for eight similar storms at once.
@@ -176,7 +186,7 @@ The rules below are proved for every input. Each is about one step of the work, 
 - A layer's figures depend only on its own terms, the number of years and the storms' insured losses. *That other layers don't change a storm's insured loss is only tested.*
 
 **Damage**
-- A site at the center of a track point gets that point's wind from it, to the nearest km/h, whatever the radius. *Winds below 0.25 km/h, positions, and the wind at other places are only tested.*
+- A site at the center of a track point gets that point's wind from it, to the nearest km/h, whatever the radius. *Winds below 0.25 km/h, positions, and the wind at other places are only tested. So is the limit under "How precise a wind is", against the exact formula, on cases that are drawn to strain it.*
 - Arranging the sites for speed loses and repeats none, and each keeps its account and curve. A very valuable site is split into parts, whose values and damage add up to its own.
 - Each time that a storm is run past a site, the site's damage is added at most once. The site is skipped only if the storm gives it no damaging wind, and a damaging wind is the peak of the whole track. *Before that, a first pass drops the points and storms that can't damage any site, and that pass is only tested.*
 - Before it's rounded, a site's damage is within 0.50001 of the right whole number for its curve's percentage, and less than half a unit over the site's value. *Drawing the curve, looking up the wind on it, and the rounding itself are only tested.*

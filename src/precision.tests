@@ -3,9 +3,16 @@ import random { Rng }
 import ./model { Place, Point, peak_wind }
 import ./wind { Position, TrackPoint, wind_of }
 
-// What NOTES.md allows, in km/h, besides the half that rounding takes.
-fn limit(_site: Place, point: Point) -> F64 {
-  if point.radius >= 5.0 { 0.004 } else { 1.5 }
+// What README.md allows, in km/h, besides the half that rounding takes.
+//
+// Single precision moves a coordinate by up to 2^-12 km, or half of that if it's under 4,096 km, as
+// at least one of the three is. So a position moves by up to 1.5 * 2^-12 km, and a distance changes
+// by up to 0.000733 km. A wind goes by the square root of the distance, so it changes by half as
+// much in proportion, which even at 0.1 km is under 0.00037 km over the distance. The roundings
+// from there to `wind_of` come to under 6 * 2^-24 of the wind.
+fn limit(site: Place, point: Point) -> F64 {
+  distance = max(site.distance_to(point.place), point.radius)
+  peak_wind(site, [point]) * (0.00037 / distance + 0.000_000_4)
 }
 
 pub fn expect_within_limit(found: Int, site: Place, point: Point) {
@@ -40,7 +47,7 @@ fn distance_error(site: Place, center: Place) -> F64 {
 pub fn draw_hard_case(point_count: Size, edit rng: Rng) -> (Place, List<Point>) {
   // Rounding is coarsest around the first of these. The others are at the ends of the ranges.
   starts = [(18.86, 47.15), (90.0, 0.0), (-90.0, 360.0), (0.0, -180.0), (0.0, 0.0)]
-  (latitude, longitude) = starts[rng.below(starts.size)]
+  (latitude, longitude) = starts[rng.below(2) * rng.below(starts.size)]
   spread = [0.001, 90.0, 360.0][rng.below(3)]
   var site = places_near(Place { latitude, longitude }, spread, 1, edit rng)[0]
   degrees_apart = [0.001, 10.0.pow(6.5 * rng.float() - 4.0)][rng.below(2)]
@@ -48,10 +55,10 @@ pub fn draw_hard_case(point_count: Size, edit rng: Rng) -> (Place, List<Point>) 
 
   // Each end moves by up to a meter, to where its rounding does most to stretch or shrink the gap.
   sign = [1.0, -1.0][rng.below(2)]
-  site = places_near(site, 1e-5, 300, edit rng)
+  site = places_near(site, 1e-5, 3000, edit rng)
       .max_by(place => sign * distance_error(place, center))
     else panic("there are places")
-  center = places_near(center, 1e-5, 300, edit rng)
+  center = places_near(center, 1e-5, 3000, edit rng)
       .max_by(place => sign * distance_error(site, place))
     else panic("there are places")
 
@@ -83,8 +90,26 @@ fn found_wind(site: Place, point: Point) -> Int {
 
 test "every wind is within the limit, at any strength, radius and place" (seed: u32) {
   var rng = random.new(seed)
-  for _ in 0..10 {
-    (site, points) = draw_hard_case(200, edit rng)
-    for point in points { expect_within_limit(found_wind(site, point), site, point) }
-  }
+  (site, points) = draw_hard_case(2000, edit rng)
+  for point in points { expect_within_limit(found_wind(site, point), site, point) }
+}
+
+test "the limit is close, since some winds take 90% of it" {
+  site = Place { latitude: 18.86421571, longitude: 47.15093965 }
+  point = each(
+    Point {
+      place: Place { latitude: 18.86451646, longitude: 47.15003416 },
+      wind: 999.0256,
+      radius: 0.1,
+    },
+    Point {
+      place: Place { latitude: 18.8788963, longitude: 47.10603436 },
+      wind: 249.9678,
+      radius: 4.9,
+    },
+  )
+
+  found = found_wind(site, point)
+  expect_within_limit(found, site, point)
+  expect (F64(found) - peak_wind(site, [point])).abs() > 0.5 + 0.9 * limit(site, point)
 }
