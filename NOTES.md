@@ -50,4 +50,5 @@ SPEC.md leaves these open.
 - **Must every track point be tried against every site?** The answer has to be as if it were. Every storm's points go past every site with SIMD, but a group of sites at a time, by a bound on the group's wind. Pairs are worked out one by one only where they could change what's printed, so the report doesn't do that for the years that can't be among the worst. `--ledger` and `--pricing` do it for every storm.
 - **Does damage carry over?** No. Each storm meets every site at its full value, even on the same day as another.
 - **Is single precision enough for distances?** Yes. It places a site to within 0.37 m, which keeps winds within the limit in rule 17. Double precision would halve the vectors' lanes.
-- **Are the costs and limits in README.md acceptable?** Yes: the time that very many curves take, the memory that very many accounts take, files in UTF-8 alone, and exiting with 141 for a closed pipe.
+- **Should other likely mistakes get a warning?** No. README.md warns of names that look alike, tracks with gaps, rounding that favors an account, a missing last line break and calendar years, and the program accepts them.
+- **Are the costs and limits in README.md acceptable?** Yes: the time and memory that very many curves take, the memory that very many accounts take, files in UTF-8 alone, and exiting with 141 for a closed pipe.

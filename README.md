@@ -128,13 +128,19 @@ A name can't begin or end with a space, even in quotes. Tabs, line breaks, no-br
 
 A storm's name is unique in the whole catalog, and all of its rows carry the same year and day.
 
+### Mistakes that get no warning
+- **Names that look alike** are different names. "T60" and "t60" are two storms, and each damages the sites. An invisible mark in a name, such as U+200E, does the same.
+- **A track with gaps** gives too little wind to the sites between its points.
+- **A file that's cut short** can still be valid, since its last line needs no line break. A cap of 70000000 that loses three digits is read as 70000.
+- **Calendar years** aren't recognized, so number the years from 1. With storms from 1921 to 2020, `--years 2020` adds 1,920 years without a storm, which makes every loss look rarer.
+
 ## How a loss is worked out
 1. A track point gives its full wind within its radius, and `wind * sqrt(radius / distance)` beyond it. A site's peak is the strongest of these, to the nearest km/h. Nothing is filled in between points, so space them about a radius apart.
 2. The site's curve turns its peak into damage. A curve is 0 below its first point, straight between points and level after the last.
 3. Each account's policy pays the storm's damage above the deductible, up to the limit. The owner bears the rest.
 4. Each layer's full loss is the part of the storm's insured total above its attachment, up to its event limit and what's left of its yearly cap. That uses up the cap, whatever the reinsurer's share.
 5. After each storm, the reinsurer's payments under a layer so far that year come to its share of the full loss so far, rounded down. The insurer bears the rest, including what other reinsurers would take. Below, what a layer pays means these payments.
-6. The layers' payments are put down to the accounts in proportion to what their policies paid.
+6. The layers' payments are put down to the accounts in proportion to what their policies paid. Rounding can favor the same account in every storm, by under a unit each time, which can distort the Shares when payments are tiny.
 
 ### How precise a wind is
 Distances are in single precision. If the formula in step 1 gives a wind of w km/h, the whole number that's used is within **0.5 + w × (0.00037 / d + 0.0000004)** of it, where d is the distance in km, or the radius if that's greater. The half is from rounding. This holds for every wind, radius and place that's allowed, and a site's peak is within the largest of its points' limits.
@@ -158,12 +164,12 @@ Checking the accounts' figures takes about 0.1 s of that report's time, or a sev
 
 `--per-year` adds about 0.1 s to the 2 s that it takes to list 100,000 accounts at four rarities.
 
-Two kinds of input cost much more. With 3,000 curves that load takes about 3 s, and with 30,000 about 10 s. And the report keeps 16 bytes for every 512 accounts, for each storm that it runs and that reaches a layer. With a million accounts, a layer that attaches at 0 and `--rank-by owner`, that load takes 1.3 GB.
+Two kinds of input cost much more. With 3,000 curves that load takes about 3 s, and with 30,000 about 10 s. Each curve also takes about 8 KB, even if no site uses it, so a curve for each of a million sites takes a minute and 8 GB. And the report keeps 16 bytes for every 512 accounts, for each storm that it runs and that reaches a layer. With a million accounts, a layer that attaches at 0 and `--rank-by owner`, that load takes 1.3 GB.
 
 ## What's proved, and what isn't
 The rules below are proved for every input. Each is about one step of the work, and a sentence in italics says where its proof stops. These gaps apply to them all, and are only tested, mostly against a plain model:
 - **A storm's damage as a whole.** Parts of working it out are proved, but not that it comes to the figure that "How a loss is worked out" gives. Nor is it proved to be the same whichever storms it's run with. The rules about money and years start from the damage that the program finds.
-- **Reading and writing:** the files, the options, the tables' text and the ledger's CSV.
+- **Reading and writing:** the files, the options, the tables' text and the ledger's CSV. That includes refusing a mistyped heading or a repeated option, keeping to one version of a file that's replaced, and counting the accounts without a site.
 - **Passing results on** from one proved step to the next, in most cases.
 - That the order of rows and the number of cores change nothing.
 - That a run finishes, and passes the checks at the end of this section.
