@@ -122,6 +122,7 @@ test "a heading with an optional column's letters is read or refused, and any ot
   var heading = ""
   (capital_odds, filler_odds) = (rng.below(3), rng.below(3))
   for i in 0..=letters.size {
+    if column.find('_') == i and rng.below(2) == 0 { heading.push('_') }
     while rng.below(8) < filler_odds {
       heading.push_char(fillers.char_list()[rng.below(fillers.char_count())])
     }
