@@ -1057,9 +1057,9 @@ test "whichever input is replaced, and whenever, a run sees one whole version of
     // The other version lacks the last line, has it twice, or has it again after a space.
     (file, text) = texts[each(0..5)]
     last = text.lines().last() else panic("there's a header")
-    other = each(Text(text.trim_suffix(last)), "{text}\n{last}", "{text}\n {last}")
-    (before, after) = if each(true, false) { (other, text) } else { (text, other) }
-    expect_one_version(command, file, before, after, is_renamed: each(true, false))
+    other = [Text(text.trim_suffix(last)), "{text}\n{last}", "{text}\n {last}"][rng.below(3)]
+    (before, after) = if rng.below(2) == 0 { (other, text) } else { (text, other) }
+    expect_one_version(command, file, before, after, is_renamed: rng.below(2) == 0)
   })
 }
 
