@@ -5,51 +5,55 @@ import random
 import sim
 import server/scenarios { CommandResult, read_file, run_command, write_file }
 import ./block
+import ./command/samples { Inputs, one_pier, port_and_farm, shared_layers, wood_curve }
+import ./helpers/csv_files {
+  curves_header, layers_header, policies_header, sites_header, storms_header,
+}
 import ./model { Place, Point, World }
 import ./precision
 
-// The mill is beside the port, and the farm is far away. Each km/h over 100 destroys 0.5% of a
-// site.
-const sites = """
-  site,account,latitude,longitude,value,curve
-  dock,Port,25,-80,6000,plain
-  crane,Port,25,-80,4000,plain
-  mill,Mill,25.1,-80,5000,plain
-  barn,Farm,45,-100,2000,plain
-  """
+// The options that name the files of an `Inputs`.
+pub const files =
+  "--sites sites --curves curves --policies policies --layers layers --storms storms"
 
-const storms = """
-  storm,year,day,latitude,longitude,wind_kmh,radius_km
-  Cleo,3,250,25,-80,200,30
-  Bram,3,200,25,-80,180,30
-  Bram,3,200,25,-80.1,160,30
-  Dora,7,100,45,-100,300,30
-  Ezra,8,240,25,-80,150,30
-  Fay,9,240,0,0,250,30
-  """
-
-const files = "--sites sites --curves curves --policies policies --layers layers --storms storms"
-
-fn with_tool(scene: fn()) {
-  scenarios.run(
-    main,
-    autostart: false,
-    files: [
+pub fn with_inputs(inputs: Inputs, scene: fn()) {
+  Inputs { sites, curves, policies, layers, storms } = inputs
+  with_files(
+    [
       ("sites", sites),
-      ("curves", "curve,wind_kmh,damage_percent\nplain,100,0\nplain,300,100"),
-      ("policies", "account,deductible,limit\nPort,500,4000\nMill,0,5000\nFarm,100,2000"),
-      (
-        "layers",
-        "layer,attachment,event_limit,yearly_cap\nlow,2000,2000,3000\nhigh,4000,9000,9000",
-      ),
+      ("curves", curves),
+      ("policies", policies),
+      ("layers", layers),
       ("storms", storms),
     ],
     scene,
   )
 }
 
+// Each file is a name and its text.
+pub fn with_files(texts: [(Text, Text)], scene: fn()) {
+  contents = texts.map(((name, text)) => (name[..], text.bytes))
+  scenarios.run(main, autostart: false, files: contents, scene)
+}
+
+pub fn text_of(file: Str) -> Text { read_file("./{file}") else panic("the test wrote it") }
+
+pub fn add_row(file: Str, row: Str) { write_file("./{file}", "{text_of(file)}{row}\n") }
+
+pub fn change(file: Str, part: Str, by: Str) {
+  write_file("./{file}", text_of(file).replace(part, by))
+}
+
+// The report, the ledger and the prices all stop at this mistake in a file, and print nothing.
+pub fn expect_refusal(message: Str, years: Int = 1) {
+  for option in ["", " --ledger", " --pricing"] {
+    expect run_command("{files} --years {years}{option}")
+      == CommandResult { exit_code: 1, stderr: "stormloss: {message}\n" }
+  }
+}
+
 test "the report" with scenarios {
-  with_tool(() => {
+  with_inputs(port_and_farm, () => {
     expect run_command("{files} --years 10 --rarity 10 --rarity 2 --rarity 5 --rarity 2")
       == CommandResult {
         stdout: """
@@ -87,7 +91,7 @@ test "the report" with scenarios {
 }
 
 test "another measure, and fewer accounts" with scenarios {
-  with_tool(() => {
+  with_inputs(port_and_farm, () => {
     output = run_command("{files} --years 10 --rarity 5 --rank-by insurer --top 1").stdout
     expect output.contains("Years ranked by the insurer's loss\n")
     expect output.ends_with("""
@@ -101,8 +105,8 @@ test "another measure, and fewer accounts" with scenarios {
 }
 
 test "with no layers, no account drives the reinsurer's loss" with scenarios {
-  with_tool(() => {
-    write_file("layers", "layer,attachment,event_limit,yearly_cap")
+  with_inputs(port_and_farm, () => {
+    write_file("layers", layers_header)
     expect run_command("{files} --years 10").stdout
       .ends_with("No account adds to the reinsurer's loss.\n")
   })
@@ -115,7 +119,7 @@ fn rarities_in(report_text: Str) -> List<Text> {
 }
 
 test "the usual rarities are those that the catalog is long enough for" with scenarios {
-  with_tool(() => {
+  with_inputs(port_and_farm, () => {
     expect rarities_in(run_command("{files} --years 250").stdout)
       == ["1 in 10", "1 in 100", "1 in 250"]
     expect rarities_in(run_command("{files} --years 9").stdout) == ["1 in 9"]
@@ -126,7 +130,7 @@ test "the usual rarities are those that the catalog is long enough for" with sce
 }
 
 test "the ledger has each storm's loss, in date order" with scenarios {
-  with_tool(() => {
+  with_inputs(port_and_farm, () => {
     expect run_command("{files} --years 10 --ledger") == CommandResult {
       stdout: """
         year,day,storm,damage,owner,insurer,reinsurer,layer low,layer high
@@ -142,9 +146,9 @@ test "the ledger has each storm's loss, in date order" with scenarios {
 }
 
 test "a wind that ends in a half goes up, whatever the storm's radius" with scenarios {
-  with_tool(() => {
+  with_inputs(port_and_farm, () => {
     radius = each(20, 30, 40)
-    write_file("storms", "{storms.lines()[0]}\nGus,1,1,25,-80,185.5,{radius}")
+    write_file("storms", "{storms_header}\nGus,1,1,25,-80,185.5,{radius}")
 
     // At 186 km/h, the port and the mill lose 43% of 15,000.
     expect run_command("{files} --years 1 --ledger").stdout.contains(",Gus,6450,")
@@ -152,13 +156,17 @@ test "a wind that ends in a half goes up, whatever the storm's radius" with scen
 }
 
 test "the largest portfolio can be destroyed again and again" with scenarios {
-  with_tool(() => {
-    most = "1000000000000000000"
-    write_file("sites", "site,account,latitude,longitude,value,curve\ns,a,0,0,{most},plain")
-    write_file("policies", "account,deductible,limit\na,1,{most}")
-    write_file("layers", "layer,attachment,event_limit,yearly_cap\nall,0,{most},{most}")
-    tracks = List.filled_by(20, n => "T{n},1,1,0,0,1000,30").join("\n")
-    write_file("storms", "storm,year,day,latitude,longitude,wind_kmh,radius_km\n{tracks}")
+  most = "1000000000000000000"
+  tracks = List.filled_by(20, n => "T{n},1,1,0,0,1000,30").join("\n")
+  inputs = Inputs {
+    sites: "{sites_header}\ns,a,0,0,{most},plain",
+    curves: port_and_farm.curves,
+    policies: "{policies_header}\na,1,{most}",
+    layers: "{layers_header}\nall,0,{most},{most}",
+    storms: "{storms_header}\n{tracks}",
+  }
+
+  with_inputs(inputs, () => {
     output = run_command("{files} --years 1").stdout
     last_line = output.lines().last() else panic("there's a report")
     expect last_line.words().list().join(" ")
@@ -168,7 +176,7 @@ test "the largest portfolio can be destroyed again and again" with scenarios {
 }
 
 test "a mistake in a file is reported with its line, and nothing is printed" with scenarios {
-  with_tool(() => {
+  with_inputs(port_and_farm, () => {
     expect run_command("{files} --years 8") == CommandResult {
       exit_code: 1,
       stderr: "stormloss: storms: line 7: year 9 is past the catalog's last, which is 8\n",
@@ -183,27 +191,27 @@ test "a mistake in a file is reported with its line, and nothing is printed" wit
 }
 
 test "any file may have only its header" with scenarios {
-  with_tool(() => {
-    write_file("sites", "site,account,latitude,longitude,value,curve")
-    if each(true, false) { write_file("policies", "account,deductible,limit\n") }
-    if each(true, false) { write_file("curves", "curve,wind_kmh,damage_percent") }
-    if each(true, false) { write_file("storms", storms.lines()[0]) }
+  with_inputs(port_and_farm, () => {
+    write_file("sites", sites_header)
+    if each(true, false) { write_file("policies", "{policies_header}\n") }
+    if each(true, false) { write_file("curves", curves_header) }
+    if each(true, false) { write_file("storms", storms_header) }
     expect run_command("{files} --years 10 --rank-by damage").stdout
       .ends_with("No account adds to total damage.\n")
   })
 }
 
 test "a file that a quick reader gives up on gets the same report" with scenarios {
-  with_tool(() => {
+  with_inputs(port_and_farm, () => {
     expected = run_command("{files} --years 10")
-    write_file("sites", "\n{sites}")
-    write_file("storms", storms.replace("Ezra,8,", "Ezra,{each("8.00", "8e+0", "\t8")},"))
+    write_file("sites", "\n{port_and_farm.sites}")
+    change("storms", "Ezra,8,", "Ezra,{each("8.00", "8e+0", "\t8")},")
     expect expected.exit_code == 0 and run_command("{files} --years 10") == expected
   })
 }
 
 test "a missing file or option exits with 2" with scenarios {
-  with_tool(() => {
+  with_inputs(port_and_farm, () => {
     expect run_command("{files}.csv --years 10")
       == CommandResult { exit_code: 2, stderr: "stormloss: storms.csv: no such file or folder\n" }
     expect run_command(files).exit_code == 2
@@ -226,8 +234,7 @@ test "the command agrees with a plain model, whatever the order of the rows" (se
   period = 1 + rng.below(world.years)
   (part, top) = (rng.below(4), [0, 1, 1, 2, 10][rng.below(5)])
   measure = ["damage", "owner", "insurer", "reinsurer"][part]
-  with_tool(() => {
-    for (name, text) in world.files(edit rng) { write_file("./{name}", text) }
+  with_files(world.files(edit rng), () => {
     command = "{files} --years {world.years}"
     ledger_text = run_command("{command} --ledger").stdout
     expect ledger_text.lines()[1..].map(line => Text(line)) == world.ledger()
@@ -247,38 +254,8 @@ test "the command agrees with a plain model, whatever the order of the rows" (se
   })
 }
 
-// Cleo passes a pier twice. Each km/h over 100 destroys 1% of a site.
-const cleo_files: List<(Str, [u8])> = [
-  ("sites", "site,account,latitude,longitude,value,curve\nPier,Acme,25,-80,1000,wood\n"),
-  ("curves", "curve,wind_kmh,damage_percent\nwood,100,0\nwood,200,100\n"),
-  ("policies", "account,deductible,limit\nAcme,100,10000\n"),
-  ("layers", "layer,attachment,event_limit,yearly_cap\nFirst,200,500,1000\n"),
-  (
-    "storms",
-    "storm,year,day,latitude,longitude,wind_kmh,radius_km\n"
-      + "Cleo,1,200,25,-80,180,30\nCleo,1,200,25.1,-80,170,30\n",
-  ),
-]
-
-fn with_cleo(scene: fn()) {
-  scenarios.run(main, autostart: false, files: cleo_files, scene)
-}
-
-fn text_of(file: Str) -> Text { read_file("./{file}") else panic("the test wrote it") }
-
-fn add_row(file: Str, row: Str) { write_file("./{file}", "{text_of(file)}{row}\n") }
-
-fn change(file: Str, part: Str, by: Str) { write_file("./{file}", text_of(file).replace(part, by)) }
-
-fn expect_refusal(message: Str, years: Int = 1) {
-  for option in ["", " --ledger", " --pricing"] {
-    expect run_command("{files} --years {years}{option}")
-      == CommandResult { exit_code: 1, stderr: "stormloss: {message}\n" }
-  }
-}
-
 test "a stray space doesn't make a second storm" with scenarios {
-  with_cleo(() => {
+  with_inputs(one_pier, () => {
     expect run_command("{files} --years 1 --ledger").stdout.contains(",Cleo,800,100,200,500,")
     change("storms", "Cleo,1,200,25.1", "Cleo ,1,200,25.1")
     expect_refusal("storms: line 3: storm can't begin or end with a space")
@@ -286,14 +263,14 @@ test "a stray space doesn't make a second storm" with scenarios {
 }
 
 test "nor does it hide a site that's listed twice" with scenarios {
-  with_cleo(() => {
+  with_inputs(one_pier, () => {
     add_row("sites", "\" Pier\",Acme,25,-80,1000,wood")
     expect_refusal("sites: line 3: site can't begin or end with a space")
   })
 }
 
 test "nor may it be in the name of an account, a curve or a layer" with scenarios {
-  with_cleo(() => {
+  with_inputs(one_pier, () => {
     change("layers", "First", "\u{200b}First")
     expect_refusal("layers: line 2: layer can't begin or end with a space")
 
@@ -306,21 +283,23 @@ test "nor may it be in the name of an account, a curve or a layer" with scenario
 }
 
 test "spaces inside names, around numbers and in other columns are accepted" with scenarios {
-  with_cleo(() => {
-    change("sites", "Pier,Acme,25,-80,1000,wood", "Old Pier,(All),25,-80, 1000,wood frame")
-    add_row("sites", "(others),Birch  Row,25,-80,500,wood frame")
-    change("curves", "wood", "wood frame")
-    change("policies", "Acme", "(All)")
-    add_row("policies", "Birch  Row,0,10000")
-    change("layers", "First,200,500,1000", "(all),200,500,800")
-    write_file(
-      "storms",
-      "note,year,day,latitude,longitude,wind_kmh,radius_km,storm\r\n"
-        + " first ,1,200,25,-80,180,30,Cleo\r\n"
-        + ",1,200,25.1,-80,170,30,Cleo\r\n"
-        + " ,1,200,25,-80,150,30,cleo\r\n",
-    )
+  inputs = Inputs {
+    sites: """
+      {sites_header}
+      Old Pier,(All),25,-80, 1000,wood frame
+      (others),Birch  Row,25,-80,500,wood frame
 
+      """,
+    curves: wood_curve.replace("wood", "wood frame"),
+    policies: "{policies_header}\n(All),100,10000\nBirch  Row,0,10000\n",
+    layers: "{layers_header}\n(all),200,500,800\n",
+    storms: "note,year,day,latitude,longitude,wind_kmh,radius_km,storm\r\n"
+      + " first ,1,200,25,-80,180,30,Cleo\r\n"
+      + ",1,200,25.1,-80,170,30,Cleo\r\n"
+      + " ,1,200,25,-80,150,30,cleo\r\n",
+  }
+
+  with_inputs(inputs, () => {
     expect run_command("{files} --years 1") == CommandResult {
       stdout: """
         Catalog: 2 storms in 1 year, 0 of them without a storm
@@ -347,9 +326,8 @@ const spaces = "\t\n\u{b}\u{c}\r \u{85}\u{a0}\u{1680}\u{2000}\u{2003}\u{200a}\u{
 test "a space at either end of any name in any file is refused" (seed: u32) with scenarios {
   var rng = random.new(seed)
   world = World.draw(edit rng)
-  with_tool(() => {
-    texts = world.files(edit rng)
-    for (file, text) in texts { write_file("./{file}", text) }
+  texts = world.files(edit rng)
+  with_files(texts, () => {
     for (file, text) in texts {
       var cells = csv.rows(text, ',')
       if cells.size == 1 { continue }
@@ -372,7 +350,7 @@ test "a space at either end of any name in any file is refused" (seed: u32) with
 }
 
 test "an account can't be named (others) or (all)" with scenarios {
-  with_cleo(() => {
+  with_inputs(one_pier, () => {
     name = each("(others)", "(all)")
     change("sites", "Acme", name)
     expect_refusal("sites: line 2: account can't be named {name}")
@@ -383,7 +361,7 @@ test "an account can't be named (others) or (all)" with scenarios {
 }
 
 test "no account can have the name of a row that the table adds itself" with scenarios {
-  with_tool(() => {
+  with_inputs(port_and_farm, () => {
     (accounts, policies) = (["Port", "Mill", "Farm"], text_of("policies"))
     output = run_command("{files} --years 10 --rarity 2 --top 1").stdout
     labels = output.lines().filter(line => line.ends_with("%")).map(line => line.cut_text("  ").0)
@@ -397,12 +375,16 @@ test "no account can have the name of a row that the table adds itself" with sce
 }
 
 test "an account's figures include all of 120 storms that no layer paid for" with scenarios {
-  with_cleo(() => {
-    add_row("sites", "Shed,Birch,25,-80,500,wood")
-    add_row("policies", "Birch,0,10000")
-    change("layers", "First,200", "First,1000")
-    small = List.filled_by(120, n => "T{n},{1 + n % 2},{1 + n},25,-80,150,30").join("\n")
-    write_file("storms", "{storms.lines()[0]}\n{small}\nCleo,1,200,25,-80,180,30\n")
+  small = List.filled_by(120, n => "T{n},{1 + n % 2},{1 + n},25,-80,150,30").join("\n")
+  inputs = Inputs {
+    sites: "{sites_header}\nPier,Acme,25,-80,1000,wood\nShed,Birch,25,-80,500,wood\n",
+    curves: wood_curve,
+    policies: "{policies_header}\nAcme,100,10000\nBirch,0,10000\n",
+    layers: "{layers_header}\nFirst,1000,500,1000\n",
+    storms: "{storms_header}\n{small}\nCleo,1,200,25,-80,180,30\n",
+  }
+
+  with_inputs(inputs, () => {
     expect run_command("{files} --years 2 --rarity 1 --rank-by insurer --top 1") == CommandResult {
       stdout: """
         Catalog: 121 storms in 2 years, 0 of them without a storm
@@ -423,38 +405,8 @@ test "an account's figures include all of 120 storms that no layer paid for" wit
   })
 }
 
-// Year 1 uses up the first layer, and leaves half a unit of its share over after one storm.
-const shared_layers = """
-  layer,attachment,event_limit,yearly_cap,share_percent,reinstatement_percent
-  Second,700,1000,1500,12.5,50
-  First,200,500,1000,50,100
-
-  """
-
-const seven_storms = """
-  storm,year,day,latitude,longitude,wind_kmh,radius_km
-  Cleo,1,220,25,-80,135,30
-  Abe,1,200,25,-80,125,30
-  Bea,1,210,25,-80,130,30
-  Dot,1,230,25,-80,140,30
-  Eve,2,200,25,-80,200,30
-  Fay,4,200,25,-80,110,30
-  Gil,5,200,25,-80,120,30
-
-  """
-
-fn with_shares(scene: fn()) {
-  with_cleo(() => {
-    add_row("sites", "Shed,Birch,25,-80,1000,wood")
-    write_file("policies", "account,deductible,limit\nAcme,99,10000\nBirch,0,10000\n")
-    write_file("layers", shared_layers)
-    write_file("storms", seven_storms)
-    scene()
-  })
-}
-
 test "the ledger's layer columns are the reinsurer's share" with scenarios {
-  with_shares(() => {
+  with_inputs(shared_layers, () => {
     expect run_command("{files} --years 8 --ledger") == CommandResult {
       stdout: """
         year,day,storm,damage,owner,insurer,reinsurer,layer First,layer Second
@@ -472,7 +424,7 @@ test "the ledger's layer columns are the reinsurer's share" with scenarios {
 }
 
 test "so is its loss in the rankings and the accounts' tables" with scenarios {
-  with_shares(() => {
+  with_inputs(shared_layers, () => {
     expect run_command("{files} --years 8 --rarity 4 --rarity 8") == CommandResult {
       stdout: """
         Catalog: 7 storms in 8 years, 4 of them without a storm
@@ -501,7 +453,7 @@ test "so is its loss in the rankings and the accounts' tables" with scenarios {
 }
 
 test "an empty share is refused" with scenarios {
-  with_shares(() => {
+  with_inputs(shared_layers, () => {
     change("layers", "1000,50,100", "1000,,100")
     expect_refusal(
       "layers: line 3: share_percent is empty, but must be a number with at most 4 decimal places",
@@ -511,7 +463,7 @@ test "an empty share is refused" with scenarios {
 }
 
 test "the layers' prices" with scenarios {
-  with_shares(() => {
+  with_inputs(shared_layers, () => {
     expect run_command("{files} --years 8 --pricing") == CommandResult {
       stdout: """
         Catalog: 7 storms in 8 years, 4 of them without a storm
@@ -528,20 +480,21 @@ test "the layers' prices" with scenarios {
 }
 
 test "layers with no cap, no limit, no share, a cap under the limit or no loss" with scenarios {
-  with_shares(() => {
-    write_file(
-      "layers",
-      """
-        layer,attachment,event_limit,yearly_cap,reinstatement_percent,share_percent
-        No cap,0,100,0,100,100
-        Empty,100,0,500,100,33.3333
-        Declined,100,100,200,100,0
-        Short cap,200,400,101,1000,100.0000
-        Remote,5000,1000,2000,0,0.0001
+  inputs = Inputs {
+    ..shared_layers,
+    layers: """
+      {layers_header},reinstatement_percent,share_percent
+      No cap,0,100,0,100,100
+      Empty,100,0,500,100,33.3333
+      Declined,100,100,200,100,0
+      Short cap,200,400,101,1000,100.0000
+      Remote,5000,1000,2000,0,0.0001
 
-        """,
-    )
-    write_file("storms", "{storms.lines()[0]}\nAbe,1,200,25,-80,125,30\n")
+      """,
+    storms: "{storms_header}\nAbe,1,200,25,-80,125,30\n",
+  }
+
+  with_inputs(inputs, () => {
     expect run_command("{files} --years 2 --pricing") == CommandResult {
       stdout: """
         Catalog: 1 storm in 2 years, 1 of them without a storm
@@ -561,28 +514,26 @@ test "layers with no cap, no limit, no share, a cap under the limit or no loss" 
 }
 
 test "prices are exact for the largest portfolio" with scenarios {
-  with_cleo(() => {
-    change("sites", "1000,", "1000000000000000000,")
-    change("policies", "100,10000", "0,1000000000000000000")
-    write_file(
-      "layers",
-      """
-        layer,attachment,event_limit,yearly_cap,reinstatement_percent
-        Vast,1,400000000000000000,1000000000000000000,125
+  inputs = Inputs {
+    sites: "{sites_header}\nPier,Acme,25,-80,1000000000000000000,wood\n",
+    curves: wood_curve,
+    policies: "{policies_header}\nAcme,0,1000000000000000000\n",
+    layers: """
+      {layers_header},reinstatement_percent
+      Vast,1,400000000000000000,1000000000000000000,125
 
-        """,
-    )
-    write_file(
-      "storms",
-      """
-        storm,year,day,latitude,longitude,wind_kmh,radius_km
-        Abe,1,200,25,-80,200,30
-        Bea,1,201,25,-80,200,30
-        Cleo,1,202,25,-80,200,30
-        Dot,2,200,25,-80,113,30
+      """,
+    storms: """
+      {storms_header}
+      Abe,1,200,25,-80,200,30
+      Bea,1,201,25,-80,200,30
+      Cleo,1,202,25,-80,200,30
+      Dot,2,200,25,-80,113,30
 
-        """,
-    )
+      """,
+  }
+
+  with_inputs(inputs, () => {
     expect run_command("{files} --years 7 --pricing") == CommandResult {
       stdout: """
         Catalog: 4 storms in 7 years, 5 of them without a storm
@@ -598,9 +549,9 @@ test "prices are exact for the largest portfolio" with scenarios {
 }
 
 test "with no layers, there's still a row for all of them" with scenarios {
-  with_cleo(() => {
-    write_file("layers", "layer,attachment,event_limit,yearly_cap")
-    if each(true, false) { write_file("storms", storms.lines()[0]) }
+  with_inputs(one_pier, () => {
+    write_file("layers", layers_header)
+    if each(true, false) { write_file("storms", storms_header) }
     expect run_command("{files} --years {each(1, Int.max_value())} --pricing").stdout.ends_with("""
       worth 1,000
 
@@ -612,17 +563,17 @@ test "with no layers, there's still a row for all of them" with scenarios {
 }
 
 test "counts of years have commas, and a loss on line has none" with scenarios {
-  with_cleo(() => {
-    write_file("layers", "layer,attachment,event_limit,yearly_cap,share_percent\nA,0,1,11,10")
+  with_inputs(one_pier, () => {
+    write_file("layers", "{layers_header},share_percent\nA,0,1,11,10")
     tracks = List.filled_by(11_000, n => "T{n},{1 + n % 1000},1,25,-80,200,30").join("\n")
-    write_file("storms", "{storms.lines()[0]}\n{tracks}")
+    write_file("storms", "{storms_header}\n{tracks}")
     expect run_command("{files} --years 1000 --pricing").stdout.lines()[4].words().list()
       == ["A", "10%", "1,000", "1,000", "1", "0", "1100.00%", "1"]
   })
 }
 
 test "only --pricing refuses a layer named (all)" with scenarios {
-  with_cleo(() => {
+  with_inputs(one_pier, () => {
     add_row("layers", "(others),700,1,1")
     expect run_command("{files} --years 8 --pricing").exit_code == 0
 
@@ -636,7 +587,7 @@ test "only --pricing refuses a layer named (all)" with scenarios {
 }
 
 test "--pricing can't go with --ledger" with scenarios {
-  with_shares(() => {
+  with_inputs(shared_layers, () => {
     both = run_command("{files} --years 8 --ledger --pricing{each("", " --rarity 9")}")
     expect both.exit_code == 2 and both.stdout == ""
     expect both.stderr.contains("--ledger and --pricing can't be used together")
@@ -645,7 +596,7 @@ test "--pricing can't go with --ledger" with scenarios {
 
 test "--pricing checks the report's options and then ignores them, as --ledger does"
     with scenarios {
-  with_shares(() => {
+  with_inputs(shared_layers, () => {
     command = "{files} --years 8 {each("--ledger", "--pricing")}"
     expect run_command("{command} --rarity 4 --rank-by owner --top 0") == run_command(command)
     expect run_command("{command} {each("--rarity 9", "--rank-by nobody", "--top -1")}").exit_code
@@ -653,53 +604,30 @@ test "--pricing checks the report's options and then ignores them, as --ledger d
   })
 }
 
-fn with_three_accounts(scene: fn()) {
-  with_cleo(() => {
-    write_file(
-      "sites",
-      """
-        site,account,latitude,longitude,value,curve
-        Pier,Acme,25,-80,60000,wood
-        Shed,Birch,25,-80,36000,wood
-        Barn,Cedar,25,-80,24000,wood
+// The accounts' values and deductibles are in the ratio 5 : 3 : 2, so their averages are whole.
+const three_accounts = Inputs {
+  sites: """
+    {sites_header}
+    Pier,Acme,25,-80,60000,wood
+    Shed,Birch,25,-80,36000,wood
+    Barn,Cedar,25,-80,24000,wood
 
-        """,
-    )
-    write_file(
-      "policies",
-      """
-        account,deductible,limit
-        Acme,6000,100000
-        Birch,3600,100000
-        Cedar,2400,100000
+    """,
+  curves: wood_curve,
+  policies: "{policies_header}\nAcme,6000,100000\nBirch,3600,100000\nCedar,2400,100000\n",
+  layers: "{layers_header},share_percent\nFirst,12000,48000,72000,50\n",
+  storms: """
+    {storms_header}
+    Abe,1,200,25,-80,150,30
+    Bea,1,210,25,-80,170,30
+    Cleo,3,200,25,-80,200,30
+    Dot,6,200,25,-80,130,30
 
-        """,
-    )
-    write_file(
-      "layers",
-      """
-        layer,attachment,event_limit,yearly_cap,share_percent
-        First,12000,48000,72000,50
-
-        """,
-    )
-    write_file(
-      "storms",
-      """
-        storm,year,day,latitude,longitude,wind_kmh,radius_km
-        Abe,1,200,25,-80,150,30
-        Bea,1,210,25,-80,170,30
-        Cleo,3,200,25,-80,200,30
-        Dot,6,200,25,-80,130,30
-
-        """,
-    )
-    scene()
-  })
+    """,
 }
 
 test "--per-year shows the accounts' yearly averages" with scenarios {
-  with_three_accounts(() => {
+  with_inputs(three_accounts, () => {
     expect run_command("{files} --years 8 --rarity 4 --rarity 8 --per-year") == CommandResult {
       stdout: """
         Catalog: 4 storms in 8 years, 5 of them without a storm
@@ -730,7 +658,7 @@ test "--per-year shows the accounts' yearly averages" with scenarios {
 }
 
 test "the averages count years without storms, and cover (others)" with scenarios {
-  with_three_accounts(() => {
+  with_inputs(three_accounts, () => {
     expect run_command("{files} --years 12 --rarity 2 --top 1 --per-year") == CommandResult {
       stdout: """
         Catalog: 4 storms in 12 years, 9 of them without a storm
@@ -770,27 +698,21 @@ test "the averages count years without storms, and cover (others)" with scenario
 }
 
 test "the average in (all) is rounded as the Tail average is" with scenarios {
-  with_cleo(() => {
-    write_file(
-      "sites",
-      """
-        site,account,latitude,longitude,value,curve
-        Pier,Acme,25,-80,100,wood
+  inputs = Inputs {
+    sites: "{sites_header}\nPier,Acme,25,-80,100,wood\n",
+    curves: wood_curve,
+    policies: "{policies_header}\nAcme,0,1000\n",
+    layers: "{layers_header}\nFirst,0,1000,1000\n",
+    storms: """
+      {storms_header}
+      Abe,1,200,25,-80,151,30
+      Bea,2,200,25,-80,130,30
+      Cleo,4,200,25,-80,119,30
 
-        """,
-    )
-    write_file("policies", "account,deductible,limit\nAcme,0,1000\n")
-    write_file("layers", "layer,attachment,event_limit,yearly_cap\nFirst,0,1000,1000\n")
-    write_file(
-      "storms",
-      """
-        storm,year,day,latitude,longitude,wind_kmh,radius_km
-        Abe,1,200,25,-80,151,30
-        Bea,2,200,25,-80,130,30
-        Cleo,4,200,25,-80,119,30
+      """,
+  }
 
-        """,
-    )
+  with_inputs(inputs, () => {
     expect run_command("{files} --years 6 --rarity 2 --rarity 3 --per-year") == CommandResult {
       stdout: """
         Catalog: 3 storms in 6 years, 3 of them without a storm
@@ -818,26 +740,15 @@ test "the average in (all) is rounded as the Tail average is" with scenarios {
 
 test "an average of 0 keeps its row and its Share, and a table of no accounts has the new title"
     with scenarios {
-  with_cleo(() => {
-    write_file(
-      "sites",
-      """
-        site,account,latitude,longitude,value,curve
-        Pier,Acme,25,-80,8000,wood
-        Shed,Birch,25,-80,1,wood
+  inputs = Inputs {
+    sites: "{sites_header}\nPier,Acme,25,-80,8000,wood\nShed,Birch,25,-80,1,wood\n",
+    curves: wood_curve,
+    policies: "{policies_header}\nAcme,0,10000\nBirch,0,10000\n",
+    layers: "{layers_header}\n",
+    storms: "{storms_header}\nAbe,2,200,25,-80,200,30\n",
+  }
 
-        """,
-    )
-    write_file("policies", "account,deductible,limit\nAcme,0,10000\nBirch,0,10000\n")
-    write_file("layers", "layer,attachment,event_limit,yearly_cap\n")
-    write_file(
-      "storms",
-      """
-        storm,year,day,latitude,longitude,wind_kmh,radius_km
-        Abe,2,200,25,-80,200,30
-
-        """,
-    )
+  with_inputs(inputs, () => {
     expect run_command("{files} --years 4 --rarity 1 --rank-by damage --per-year")
       == CommandResult {
         stdout: """
@@ -875,7 +786,7 @@ test "an average of 0 keeps its row and its Share, and a table of no accounts ha
 }
 
 test "--ledger and --pricing ignore --per-year" with scenarios {
-  with_three_accounts(() => {
+  with_inputs(three_accounts, () => {
     expect run_command("{files} --years 8 --ledger --per-year") == CommandResult {
       stdout: """
         year,day,storm,damage,owner,insurer,reinsurer,layer First
@@ -902,7 +813,7 @@ test "--ledger and --pricing ignore --per-year" with scenarios {
 }
 
 test "averages add up along each row and down each column" with scenarios {
-  with_shares(() => {
+  with_inputs(shared_layers, () => {
     // The sums are in the test of the reinsurer's share. The nearest figures would give Birch
     // 902 + 249 of 1,150, and "(all)" 248 + 1,615 + 438 of 2,300.
     expect run_command("{files} --years 8 --rarity 4 --per-year").stdout.ends_with("""
@@ -920,7 +831,7 @@ test "averages add up along each row and down each column" with scenarios {
 
 test "a mistyped heading doesn't lose a layer's share, or what a reinstatement costs"
     with scenarios {
-  with_cleo(() => {
+  with_inputs(one_pier, () => {
     (more_headings, more_cells, mistyped, right) = each(
       (" share_percent", "40", " share_percent", "share_percent"),
       ("Share_percent", "40", "Share_percent", "share_percent"),
@@ -940,11 +851,8 @@ test "a mistyped heading doesn't lose a layer's share, or what a reinstatement c
 }
 
 test "other headings are ignored, as is one like a layer's in another file" with scenarios {
-  with_cleo(() => {
-    write_file(
-      "policies",
-      "account,deductible,limit,Share_percent\nAcme,100,10000,5\nBirch,0,10000,5",
-    )
+  with_inputs(one_pier, () => {
+    write_file("policies", "{policies_header},Share_percent\nAcme,100,10000,5\nBirch,0,10000,5")
     change("layers", "yearly_cap", "yearly_cap,share,share_percent_2026,share_percent")
     change("layers", "1000", "1000,10,20,40")
     expect run_command("{files} --years 2 --ledger") == CommandResult {
@@ -958,8 +866,8 @@ test "other headings are ignored, as is one like a layer's in another file" with
 }
 
 test "a second --storms or --years doesn't replace the first" with scenarios {
-  with_cleo(() => {
-    write_file("more", "{storms.lines()[0]}\nBea,2,200,25,-80,150,30\n")
+  with_inputs(one_pier, () => {
+    write_file("more", "{storms_header}\nBea,2,200,25,-80,150,30\n")
     expect run_command("{files} --years 2 --storms more") == given_twice("--storms")
     expect run_command("{files} --years 2 --ledger --years {each(2, 3)}") == given_twice("--years")
   })
@@ -967,7 +875,7 @@ test "a second --storms or --years doesn't replace the first" with scenarios {
 
 test "no option in the help but --rarity may be given twice, even with the same value"
     with scenarios {
-  with_cleo(() => {
+  with_inputs(one_pier, () => {
     required = "{files} --years 2"
     options = run_command("--help").stdout
       .lines()
@@ -1038,7 +946,7 @@ fn expect_one_version(
 }
 
 test "sites that are replaced during a run aren't counted twice" with scenarios {
-  with_cleo(() => {
+  with_inputs(one_pier, () => {
     good = text_of("sites")
     twice = "{good}{each("Pier", " Pier")},Acme,25,-80,1000,wood\nA,Acme,25,-80,1,wood\n"
     expect_one_version("{files} --years 1", "sites", twice, good, is_renamed: each(true, false))
@@ -1050,10 +958,8 @@ test "whichever input is replaced, and whenever, a run sees one whole version of
   var rng = random.new(seed)
   world = World.draw(edit rng)
   command = "{files} --years {world.years}{["", " --ledger", " --pricing"][rng.below(3)]}"
-  with_tool(() => {
-    texts = world.files(edit rng)
-    for (file, text) in texts { write_file("./{file}", text) }
-
+  texts = world.files(edit rng)
+  with_files(texts, () => {
     // The other version lacks the last line, has it twice, or has it again after a space.
     (file, text) = texts[each(0..5)]
     last = text.lines().last() else panic("there's a header")
@@ -1065,8 +971,8 @@ test "whichever input is replaced, and whenever, a run sees one whole version of
 
 test "a file that's both the sites and the policies isn't old for one and new for the other"
     with scenarios {
-  with_cleo(() => {
-    header = "site,account,latitude,longitude,value,curve,deductible,limit"
+  with_inputs(one_pier, () => {
+    header = "{sites_header},deductible,limit"
     sites_path = each("both", "./both")
     expect_one_version(
       "--sites {sites_path} --policies both --curves curves --layers layers --storms storms --years 1",
@@ -1083,7 +989,7 @@ test "a file that's both the sites and the policies isn't old for one and new fo
 }
 
 test "accounts without a site are counted apart, and a site that's worth 0 counts" with scenarios {
-  with_cleo(() => {
+  with_inputs(one_pier, () => {
     add_row("sites", "Shed,Acme,25,-80,500,wood\nLot,Cedar,25,-80,0,wood")
     add_row("policies", "Birch,0,10000\nCedar,0,10000")
     expect run_command("{files} --years 2 --rarity 1 --rarity 2 --rarity 2") == CommandResult {
@@ -1112,8 +1018,8 @@ test "accounts without a site are counted apart, and a site that's worth 0 count
 }
 
 test "--pricing counts them apart too, even if there are no sites at all" with scenarios {
-  with_cleo(() => {
-    write_file("sites", sites.lines()[0])
+  with_inputs(one_pier, () => {
+    write_file("sites", sites_header)
     add_row("policies", "Birch,0,10000")
     expect run_command("{files} --years 2 --pricing") == CommandResult {
       stdout: """
@@ -1130,14 +1036,14 @@ test "--pricing counts them apart too, even if there are no sites at all" with s
 }
 
 test "so are thousands of them, in several blocks of accounts" with scenarios {
-  with_cleo(() => {
+  with_inputs(one_pier, () => {
     names = List.filled_by(block.most_accounts + 2000, n => "A{n.zero_pad(5)}")
-    write_file("policies", "account,deductible,limit{names.map(name => "\n{name},0,1").join("")}")
+    write_file("policies", "{policies_header}{names.map(name => "\n{name},0,1").join("")}")
 
     // Accounts in both blocks are at the same place in theirs, and one site is kept in parts.
     rows =
       List.filled_by(1200, n => "S{n},{names[n % 600 + n / 600 * block.most_accounts]},0,0,0,wood")
-    write_file("sites", "{sites.lines()[0]}\n{rows.join("\n")}\nVast,A00000,0,0,5000000001,wood")
+    write_file("sites", "{sites_header}\n{rows.join("\n")}\nVast,A00000,0,0,5000000001,wood")
     expect run_command("{files} --years 1").stdout.lines()[1]
       == "Portfolio: 1,201 sites in 1,200 accounts, worth 5,000,000,001, "
         + "and 17,184 accounts without a site"
@@ -1146,21 +1052,21 @@ test "so are thousands of them, in several blocks of accounts" with scenarios {
 
 // The wind that the command finds at `site` from each point, as a storm of its own.
 fn winds_at(site: Place, points: [Point]) -> List<Int> {
-  write_file("sites", "{sites.lines()[0]}\nPier,Acme,{site.latitude},{site.longitude},1000,wood")
-  write_file("curves", "curve,wind_kmh,damage_percent\nwood,0,0\nwood,1000,100")
+  write_file("sites", "{sites_header}\nPier,Acme,{site.latitude},{site.longitude},1000,wood")
+  write_file("curves", "{curves_header}\nwood,0,0\nwood,1000,100")
   tracks = List.filled_by(points.size, n => {
     Point { place, wind, radius } = points[n]
     "T{n},{n + 1},1,{place.latitude},{place.longitude},{wind},{radius}"
   })
 
-  write_file("storms", "{storms.lines()[0]}\n{tracks.join("\n")}")
+  write_file("storms", "{storms_header}\n{tracks.join("\n")}")
   ledger_rows = csv.rows(run_command("{files} --years {points.size} --ledger").stdout, ',')
   ledger_rows[1..].map(row => row[3].to_int() else panic("damage is a number"))
 }
 
 test "the winds that single precision moves stay as they are, and are within the limit"
     with scenarios {
-  with_cleo(() => {
+  with_inputs(one_pier, () => {
     (site, point, accepted) = each(
       (
         Place { latitude: 42.9205, longitude: -77.6849 },
@@ -1186,7 +1092,7 @@ test "the winds that single precision moves stay as they are, and are within the
 test "every wind that the command uses is within the limit" (seed: u32) with scenarios {
   var rng = random.new(seed)
   (site, points) = precision.draw_hard_case(40, edit rng)
-  with_cleo(() => {
+  with_inputs(one_pier, () => {
     found = winds_at(site, points)
     for n, point in points { precision.expect_within_limit(found[n], site, point) }
   })
