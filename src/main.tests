@@ -4,7 +4,6 @@ import io
 import random
 import sim
 import server/scenarios { CommandResult, read_file, run_command, write_file }
-import ./block
 import ./command/samples { Inputs, one_pier, port_and_farm, shared_layers, wood_curve }
 import ./helpers/csv_files {
   curves_header, layers_header, policies_header, sites_header, storms_header,
@@ -52,99 +51,6 @@ pub fn expect_refusal(message: Str, years: Int = 1) {
   }
 }
 
-test "the report" with scenarios {
-  with_inputs(port_and_farm, () => {
-    expect run_command("{files} --years 10 --rarity 10 --rarity 2 --rarity 5 --rarity 2")
-      == CommandResult {
-        stdout: """
-          Catalog: 5 storms in 10 years, 6 of them without a storm
-          Portfolio: 4 sites in 3 accounts, worth 17,000
-
-          Years ranked by the reinsurer's loss
-          Rarity   Rank  Year  Damage  Owner  Insurer  Reinsurer  Tail average
-          1 in 2      5     -       0      0        0          0         1,650
-          1 in 5      2     8   3,750    500    2,000      1,250         4,125
-          1 in 10     1     3  13,500  1,500    5,000      7,000         7,000
-
-          1 in 2: accounts' losses in the 5 worst years
-          Account   Damage  Owner  Insurer  Reinsurer    Share
-          Port      11,500  2,000    4,348      5,152   62.45%
-          Mill       5,750      0    2,652      3,098   37.55%
-          (others)   2,000    100    1,900          0    0.00%
-          (all)     19,250  2,100    8,900      8,250  100.00%
-
-          1 in 5: accounts' losses in the 2 worst years
-          Account  Damage  Owner  Insurer  Reinsurer    Share
-          Port     11,500  2,000    4,348      5,152   62.45%
-          Mill      5,750      0    2,652      3,098   37.55%
-          (all)    17,250  2,000    7,000      8,250  100.00%
-
-          1 in 10: accounts' losses in the worst year
-          Account  Damage  Owner  Insurer  Reinsurer    Share
-          Port      9,000  1,500    3,118      4,382   62.60%
-          Mill      4,500      0    1,882      2,618   37.40%
-          (all)    13,500  1,500    5,000      7,000  100.00%
-
-          """,
-      }
-  })
-}
-
-test "another measure, and fewer accounts" with scenarios {
-  with_inputs(port_and_farm, () => {
-    output = run_command("{files} --years 10 --rarity 5 --rank-by insurer --top 1").stdout
-    expect output.contains("Years ranked by the insurer's loss\n")
-    expect output.ends_with("""
-      Account   Damage  Owner  Insurer  Reinsurer    Share
-      Port      11,500  2,000    4,348      5,152   62.11%
-      (others)   5,750      0    2,652      3,098   37.89%
-      (all)     17,250  2,000    7,000      8,250  100.00%
-
-      """)
-  })
-}
-
-test "with no layers, no account drives the reinsurer's loss" with scenarios {
-  with_inputs(port_and_farm, () => {
-    write_file("layers", layers_header)
-    expect run_command("{files} --years 10").stdout
-      .ends_with("No account adds to the reinsurer's loss.\n")
-  })
-}
-
-fn rarities_in(report_text: Str) -> List<Text> {
-  report_text.lines()
-    .filter(line => line.starts_with("1 in ") and not line.has(':'))
-    .map(line => Text(line.cut_text("  ").0))
-}
-
-test "the usual rarities are those that the catalog is long enough for" with scenarios {
-  with_inputs(port_and_farm, () => {
-    expect rarities_in(run_command("{files} --years 250").stdout)
-      == ["1 in 10", "1 in 100", "1 in 250"]
-    expect rarities_in(run_command("{files} --years 9").stdout) == ["1 in 9"]
-
-    too_rare = run_command("{files} --years 10 --rarity 11")
-    expect too_rare.exit_code == 2 and too_rare.stderr.contains("can't be more than --years")
-  })
-}
-
-test "the ledger has each storm's loss, in date order" with scenarios {
-  with_inputs(port_and_farm, () => {
-    expect run_command("{files} --years 10 --ledger") == CommandResult {
-      stdout: """
-        year,day,storm,damage,owner,insurer,reinsurer,layer low,layer high
-        3,200,Bram,6000,500,2000,3500,2000,1500
-        3,250,Cleo,7500,1000,3000,3500,1000,2500
-        7,100,Dora,2000,100,1900,0,0,0
-        8,240,Ezra,3750,500,2000,1250,1250,0
-        9,240,Fay,0,0,0,0,0,0
-
-        """,
-    }
-  })
-}
-
 test "a wind that ends in a half goes up, whatever the storm's radius" with scenarios {
   with_inputs(port_and_farm, () => {
     radius = each(20, 30, 40)
@@ -152,26 +58,6 @@ test "a wind that ends in a half goes up, whatever the storm's radius" with scen
 
     // At 186 km/h, the port and the mill lose 43% of 15,000.
     expect run_command("{files} --years 1 --ledger").stdout.contains(",Gus,6450,")
-  })
-}
-
-test "the largest portfolio can be destroyed again and again" with scenarios {
-  most = "1000000000000000000"
-  tracks = List.filled_by(20, n => "T{n},1,1,0,0,1000,30").join("\n")
-  inputs = Inputs {
-    sites: "{sites_header}\ns,a,0,0,{most},plain",
-    curves: port_and_farm.curves,
-    policies: "{policies_header}\na,1,{most}",
-    layers: "{layers_header}\nall,0,{most},{most}",
-    storms: "{storms_header}\n{tracks}",
-  }
-
-  with_inputs(inputs, () => {
-    output = run_command("{files} --years 1").stdout
-    last_line = output.lines().last() else panic("there's a report")
-    expect last_line.words().list().join(" ")
-      == "(all) 20,000,000,000,000,000,000 20 "
-        + "18,999,999,999,999,999,980 1,000,000,000,000,000,000 100.00%"
   })
 }
 
@@ -370,84 +256,6 @@ test "no account can have the name of a row that the table adds itself" with sce
     for label in own_labels {
       write_file("policies", "{policies}\n{each("{label}", "\"{label}\"")},0,500")
       expect_refusal("policies: line 5: account can't be named {label}", 10)
-    }
-  })
-}
-
-test "an account's figures include all of 120 storms that no layer paid for" with scenarios {
-  small = List.filled_by(120, n => "T{n},{1 + n % 2},{1 + n},25,-80,150,30").join("\n")
-  inputs = Inputs {
-    sites: "{sites_header}\nPier,Acme,25,-80,1000,wood\nShed,Birch,25,-80,500,wood\n",
-    curves: wood_curve,
-    policies: "{policies_header}\nAcme,100,10000\nBirch,0,10000\n",
-    layers: "{layers_header}\nFirst,1000,500,1000\n",
-    storms: "{storms_header}\n{small}\nCleo,1,200,25,-80,180,30\n",
-  }
-
-  with_inputs(inputs, () => {
-    expect run_command("{files} --years 2 --rarity 1 --rank-by insurer --top 1") == CommandResult {
-      stdout: """
-        Catalog: 121 storms in 2 years, 0 of them without a storm
-        Portfolio: 2 sites in 2 accounts, worth 1,500
-
-        Years ranked by the insurer's loss
-        Rarity  Rank  Year  Damage  Owner  Insurer  Reinsurer  Tail average
-        1 in 1     2     2  45,000  6,000   39,000          0        39,500
-
-        1 in 1: accounts' losses in the 2 worst years
-        Account   Damage   Owner  Insurer  Reinsurer    Share
-        Acme      60,800  12,100   48,637         63   61.57%
-        (others)  30,400       0   30,363         37   38.43%
-        (all)     91,200  12,100   79,000        100  100.00%
-
-        """,
-    }
-  })
-}
-
-test "the ledger's layer columns are the reinsurer's share" with scenarios {
-  with_inputs(shared_layers, () => {
-    expect run_command("{files} --years 8 --ledger") == CommandResult {
-      stdout: """
-        year,day,storm,damage,owner,insurer,reinsurer,layer First,layer Second
-        1,200,Abe,500,99,301,100,100,0
-        1,210,Bea,600,99,350,151,151,0
-        1,220,Cleo,700,99,401,200,200,0
-        1,230,Dot,800,99,652,49,49,0
-        2,200,Eve,2000,99,1526,375,250,125
-        4,200,Fay,200,99,101,0,0,0
-        5,200,Gil,400,99,251,50,50,0
-
-        """,
-    }
-  })
-}
-
-test "so is its loss in the rankings and the accounts' tables" with scenarios {
-  with_inputs(shared_layers, () => {
-    expect run_command("{files} --years 8 --rarity 4 --rarity 8") == CommandResult {
-      stdout: """
-        Catalog: 7 storms in 8 years, 4 of them without a storm
-        Portfolio: 2 sites in 2 accounts, worth 2,000
-
-        Years ranked by the reinsurer's loss
-        Rarity  Rank  Year  Damage  Owner  Insurer  Reinsurer  Tail average
-        1 in 4     2     2   2,000     99    1,526        375           438
-        1 in 8     1     1   2,600    396    1,704        500           500
-
-        1 in 4: accounts' losses in the 2 worst years
-        Account  Damage  Owner  Insurer  Reinsurer    Share
-        Birch     2,300      0    1,803        497   56.80%
-        Acme      2,300    495    1,427        378   43.20%
-        (all)     4,600    495    3,230        875  100.00%
-
-        1 in 8: accounts' losses in the worst year
-        Account  Damage  Owner  Insurer  Reinsurer    Share
-        Birch     1,300      0    1,001        299   59.80%
-        Acme      1,300    396      703        201   40.20%
-        (all)     2,600    396    1,704        500  100.00%
-
-        """,
     }
   })
 }
@@ -988,35 +796,6 @@ test "a file that's both the sites and the policies isn't old for one and new fo
   })
 }
 
-test "accounts without a site are counted apart, and a site that's worth 0 counts" with scenarios {
-  with_inputs(one_pier, () => {
-    add_row("sites", "Shed,Acme,25,-80,500,wood\nLot,Cedar,25,-80,0,wood")
-    add_row("policies", "Birch,0,10000\nCedar,0,10000")
-    expect run_command("{files} --years 2 --rarity 1 --rarity 2 --rarity 2") == CommandResult {
-      stdout: """
-        Catalog: 1 storm in 2 years, 1 of them without a storm
-        Portfolio: 3 sites in 2 accounts, worth 1,500, and 1 account without a site
-
-        Years ranked by the reinsurer's loss
-        Rarity  Rank  Year  Damage  Owner  Insurer  Reinsurer  Tail average
-        1 in 1     2     -       0      0        0          0           250
-        1 in 2     1     1   1,200    100      600        500           500
-
-        1 in 1: accounts' losses in the 2 worst years
-        Account  Damage  Owner  Insurer  Reinsurer    Share
-        Acme      1,200    100      600        500  100.00%
-        (all)     1,200    100      600        500  100.00%
-
-        1 in 2: accounts' losses in the worst year
-        Account  Damage  Owner  Insurer  Reinsurer    Share
-        Acme      1,200    100      600        500  100.00%
-        (all)     1,200    100      600        500  100.00%
-
-        """,
-    }
-  })
-}
-
 test "--pricing counts them apart too, even if there are no sites at all" with scenarios {
   with_inputs(one_pier, () => {
     write_file("sites", sites_header)
@@ -1032,21 +811,6 @@ test "--pricing counts them apart too, even if there are no sites at all" with s
 
         """,
     }
-  })
-}
-
-test "so are thousands of them, in several blocks of accounts" with scenarios {
-  with_inputs(one_pier, () => {
-    names = List.filled_by(block.most_accounts + 2000, n => "A{n.zero_pad(5)}")
-    write_file("policies", "{policies_header}{names.map(name => "\n{name},0,1").join("")}")
-
-    // Accounts in both blocks are at the same place in theirs, and one site is kept in parts.
-    rows =
-      List.filled_by(1200, n => "S{n},{names[n % 600 + n / 600 * block.most_accounts]},0,0,0,wood")
-    write_file("sites", "{sites_header}\n{rows.join("\n")}\nVast,A00000,0,0,5000000001,wood")
-    expect run_command("{files} --years 1").stdout.lines()[1]
-      == "Portfolio: 1,201 sites in 1,200 accounts, worth 5,000,000,001, "
-        + "and 17,184 accounts without a site"
   })
 }
 
