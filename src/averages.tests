@@ -55,7 +55,7 @@ fn expect_rules(rows: [Parts], years: Int, measure: Measure) {
   }
 }
 
-test "a row's parts add up to its damage" {
+test "a row's averages add up to its average damage" {
   // The nearest figures would be 0 + 0 + 0 = 1, and then 1 + 1 + 0 = 1.
   expect parts_of([[3, 4, 2]], 10, :reinsurer) == [[0, 1, 0], [0, 1, 0]]
   expect parts_of([[55, 60, 0]], 100, :reinsurer) == [[0, 1, 0], [0, 1, 0]]
@@ -66,7 +66,7 @@ test "the figure that years are ranked by stays at its nearest" {
   expect parts_of([[3, 4, 2]], 10, :insurer) == [[1, 0, 0], [1, 0, 0]]
 }
 
-test "a column adds up, by the figures that are closest to a half and then the lower rows" {
+test "a column of averages adds up, by moving those closest to a half and then the lower rows" {
   expect parts_of([[0, 0, 33], [0, 0, 24], [0, 0, 13]], 10, :reinsurer).map(parts => parts[2])
     == [3, 3, 1, 7]
   expect parts_of([[0, 0, 1], [0, 0, 1], [0, 0, 1]], 2, :reinsurer).map(parts => parts[2])
@@ -107,13 +107,16 @@ test "no rounding of two rows adds up to an (all) that was given up" {
   }
 }
 
-test "every table of up to three rows over 2 or 3 years, or two rows over 4 or 5" {
+test "averages keep the rules in every table of three rows over 2 or 3 years, or two over 4 or 5" {
   (years, size) = each((2, 3), (3, 3), (4, 2), (5, 2))
   measure = each(Measure.all)
   for rows in tables(size, years) { expect_rules(rows, years, measure) }
 }
 
-test "tables of any size, whose rows are often alike" (seed: u32, measure: Measure) {
+test "averages keep the rules in tables of any size, whose rows are often alike" (
+  seed: u32,
+  measure: Measure,
+) {
   var rng = random.new(seed)
   years = [1, 2, 3, 4, 7, 100, Int.max_value()][rng.below(7)]
   kinds = List<Parts>.filled_by(1 + rng.below(8), _ => {

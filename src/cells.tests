@@ -89,7 +89,7 @@ test "a number is read just as the plain reader reads it" (seed: u32) {
   }
 }
 
-test "odd spellings of numbers" {
+test "an oddly spelled number is read just as the plain reader reads it" {
   expect_plain_number(each("1.000", "1.00", "0e+7", "-.0", "1.0.0", "1 .0", "+1.0", "-0.0"))
   expect_plain_number(
     each("", "-", ".", "-.", "5.", ".5", "-.5", "-0", "+5", "1e3", "1.0", "1.500")
@@ -99,7 +99,7 @@ test "odd spellings of numbers" {
   )
 }
 
-test "a row is new if any of the columns changes" {
+test "a row counts as a change if any of the chosen columns differs from the row above" {
   long = "x".repeat(40)
   cells =
     cells_of("a,1,p,q\na,1,r,q\na,12,r,q\na,12,r,z\n{long}a,1,r,z\n{long}a,1,r,z\n{long}b,1,r,z", 4)

@@ -26,7 +26,7 @@ test "an account's share is the same whether or not the earlier spans are run" {
   division.finish()
 }
 
-test "the other spans' loss comes from the portfolio's run" {
+test "the loss of the spans that aren't run again comes from the portfolio's run" {
   expect bill().loss_outside([]) == Loss.divide(400, 300, 100)
   expect bill().loss_outside([0, 1]) == Loss.divide(250, 200, 67)
   expect bill().loss_outside([2]) == Loss.divide(150, 100, 33)

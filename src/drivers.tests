@@ -52,13 +52,13 @@ test "the drivers are those that working out every account finds" (seed: u32) {
   expect_plain_drivers(draw_portfolio(edit rng), edit rng)
 }
 
-test "even in a tail of thousands of storms" {
+test "the right drivers are found in a tail of thousands of storms" {
   set_time_limit(120s)
   var rng = random.new(each(0..6))
   expect_plain_drivers(draw_portfolio(edit rng), edit rng, storm_limit: 8000)
 }
 
-test "even when the accounts are so alike that rounding decides their order" {
+test "the right drivers are found when accounts are so alike that rounding decides their order" {
   var rng = random.new(each(0..12))
   sites = List.filled_by(60, i => {
     Site { position: Position.at(2.0, 4.0), value: 40 + rng.below(3), account: u32(i), curve: 0 }
@@ -140,7 +140,9 @@ test "any storm that's missed or comes out differently the second time stops the
   })
 }
 
-test "so does one that's left out of the accounts' losses, or counted twice" (seed: u32) {
+test "a storm that's left out of the accounts' losses, or counted twice, stops the run" (
+  seed: u32,
+) {
   sim.allow_panics(2)
   var rng = random.new(seed)
   (portfolio, catalog) = (draw_portfolio(edit rng), draw_catalog(edit rng))

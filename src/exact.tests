@@ -22,7 +22,7 @@ test "a deviation's half goes up, and a hair less goes down" {
   expect deviation(List.filled(500, Total(1)), 1001) == 0
 }
 
-test "squares may be beyond an i128, and the years as many as an Int allows" {
+test "a deviation's squares may be beyond an i128, and its years as many as an Int allows" {
   vast = Total(i128(max_amount) * 1000)
   expect deviation([vast + 1], 2) == vast / 2 + 1
   expect deviation([vast, vast + 6], 2) == 3

@@ -13,7 +13,7 @@ test "the leaders are finalists, however loose the ceilings and the estimates ar
   }
 }
 
-test "the others are ruled out" {
+test "accounts that can't be among the leaders aren't finalists" {
   losses = List<Total>.filled_by(100, account => 10 * account)
   ceilings = losses.map(loss => Total(loss + 25))
   expect choose(ceilings, 2, 1, accounts => accounts.map(account => losses[account])) == [98, 99]

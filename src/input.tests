@@ -51,7 +51,7 @@ test "a file needs its header, and whole rows" {
     == "line 3: a row has a different number of cells than the header"
 }
 
-test "bad policies" {
+test "a policy is refused for a repeated or blank account, or a negative or fractional amount" {
   expect policies_problem(policies_header + "a,1,2\na,1,2") == "line 3: account a is listed twice"
   expect policies_problem(policies_header + " ,1,2") == "line 2: account can't be blank"
   expect policies_problem(policies_header + "a,-1,2")
@@ -59,7 +59,7 @@ test "bad policies" {
   expect policies_problem(policies_header + "a,1,2.5") == "line 2: limit must be a whole number"
 }
 
-test "bad curves" {
+test "a curve is refused if it repeats a wind, falls, does damage in a calm or is out of range" {
   expect curves_problem("a,90,1\nb,90,1\na,90,2") == "curve a has two points at 90 km/h"
   expect curves_problem("a,95,1\na,90,2")
     == "curve a does less damage at 95 km/h than at a lower wind"
@@ -68,7 +68,7 @@ test "bad curves" {
   expect curves_problem("a,1001,1") == "line 2: wind_kmh must be 0 to 1000"
 }
 
-test "bad layers" {
+test "layers are refused if they share a name or overlap" {
   expect layers_problem("a,0,5,5\na,5,5,5") == "line 3: layer a is listed twice"
   expect layers_problem("b,4,5,5\na,0,5,5") == "layers a and b overlap"
 }
@@ -153,7 +153,7 @@ test "a heading with an optional column's letters is read or refused, and any ot
   }
 }
 
-test "bad sites" {
+test "a site is refused if it's repeated, lacks a policy or a curve, or is out of range" {
   expect sites_problem("s,ann,0,0,1,wood\ns,ann,1,1,1,wood") == "line 3: site s is listed twice"
   expect sites_problem("s,bo,0,0,1,wood") == "line 2: account bo has no policy"
   expect sites_problem("s,ann,0,0,1,brick") == "line 2: there's no curve brick"
@@ -169,7 +169,7 @@ test "rows with one name are one storm, even when they're apart" {
     == [("b", 1), ("a", 2)]
 }
 
-test "bad storms" {
+test "a storm is refused if a number is out of range, or it has two dates" {
   expect storms_problem("a,11,1,0,0,99,30")
     == "line 2: year 11 is past the catalog's last, which is 10"
   expect storms_problem("a,0,1,0,0,99,30") == "line 2: year must be at least 1"

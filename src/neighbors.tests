@@ -12,7 +12,7 @@ test "grouping keeps every spot" (seed: u32, count: u8) {
   expect after.sorted_by(spot => spot.item) == before
 }
 
-test "each town becomes a group" {
+test "spots that are clustered in towns are grouped by town" {
   var spots = List.filled_by(32 * 8, i => {
     Spot { position: Position.at(F64(i / 32) * 0.01, F64(i % 32)), item: u32(i % 32) }
   })

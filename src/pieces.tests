@@ -80,7 +80,7 @@ test "a cut inside quotes is left to the plain reader" {
   expect second_column(text, each(1..8)) fails cells.NeedsPlainReader {}
 }
 
-test "so is a file without its header, or with a stray CR at its end" {
+test "a file without its header, or with a stray CR at its end, is left to the plain reader" {
   expect second_column(
     each("", "\na,b", "a,c", "b,b", "b\n", "a,b\r", "a,b\n1,2\r"),
     99,

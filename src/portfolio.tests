@@ -156,7 +156,7 @@ test "ruling out track points changes no site's damage" (seed: u32) {
   )
 }
 
-test "nor does passing over whole regions" {
+test "passing over whole regions changes no site's damage" {
   var rng = random.new(each(0..4))
   expect_plain_damage(17 * 16 * tile_size + 300, 30.0, 1, edit rng)
 }

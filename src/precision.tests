@@ -88,13 +88,13 @@ fn found_wind(site: Place, point: Point) -> Int {
   wind_of(TrackPoint(position(point.place), point.wind, point.radius).calm_at(position(site)))
 }
 
-test "every wind is within the limit, at any strength, radius and place" (seed: u32) {
+test "every wind's error is within the limit, at any strength, radius and place" (seed: u32) {
   var rng = random.new(seed)
   (site, points) = draw_hard_case(2000, edit rng)
   for point in points { expect_within_limit(found_wind(site, point), site, point) }
 }
 
-test "the limit is close, since some winds take 90% of it" {
+test "the limit on a wind's error is close, since some winds take 90% of it" {
   site = Place { latitude: 18.86421571, longitude: 47.15093965 }
   point = each(
     Point {

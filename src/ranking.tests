@@ -14,7 +14,7 @@ fn ranking_of(
   Ranking.new(years, year_count, measure)
 }
 
-test "years without storms count" {
+test "years without storms count in the rankings" {
   ranking = ranking_of([(10, 0, 0), (30, 0, 0), (20, 0, 0)], 100, :damage)
   rarities = [100, 99, 50, 34, 33, 1].map(period => ranking.at(Period(period)))
   expect rarities.map(rarity => rarity.rank) == [1, 2, 2, 3, 4, 100]

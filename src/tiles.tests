@@ -35,7 +35,7 @@ test "distances cross the date line and the poles" {
   expect peaks([Position.at(89.9, 0.0)], [TrackPoint(Position.at(89.9, 180.0), 99.0, 30.0)]) == [99]
 }
 
-test "the ends of each range" {
+test "a site at a point's center gets its wind, at the least and greatest wind and radius" {
   here = km_east(0.0)
   radius: Radius = each(0.1, 10_000.0)
   expect peaks([here], [TrackPoint(here, 1000.0, radius)]) == [1000]

@@ -11,7 +11,7 @@ pub fn plain_peak(site: Position, track: [TrackPoint]) -> Wind {
   peak
 }
 
-test "each limit is the last calm with its wind" {
+test "each of calm_limits is the last calm with its wind" {
   for speed in 1..=max_wind {
     expect wind_of(calm_limits[speed]) == speed
     expect wind_of(calm_limits[speed].nextafter(F32.infinity())) == speed - 1

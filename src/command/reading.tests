@@ -70,7 +70,7 @@ test "a mistyped heading doesn't lose a layer's share, or what a reinstatement c
   })
 }
 
-test "a heading that isn't nearly an optional one is ignored, as is a near one in another file"
+test "only a near miss of an optional heading is refused, and only in the layers file"
     with scenarios {
   with_inputs(one_pier, () => {
     write_file("policies", "{policies_header},Share_percent\nAcme,100,10000,5\nBirch,0,10000,5")
