@@ -43,6 +43,16 @@ test "a second --storms or --years doesn't replace the first" with scenarios {
   })
 }
 
+test "a flag can't be given twice, but -h can" with scenarios {
+  with_inputs(one_pier, () => {
+    expect run_command("{files} --years 1 --per-year --per-year") == given_twice("--per-year")
+    expect run_command("--help --help") == given_twice("--help")
+
+    help = run_command("--help")
+    expect help.exit_code == 0 and run_command(each("-h -h", "-h --help")) == help
+  })
+}
+
 test "no option in the help but --rarity may be given twice, even with the same value"
     with scenarios {
   with_inputs(one_pier, () => {

@@ -1,8 +1,8 @@
 // Reading the files: the forms that they may take, their headings and their mistakes.
 import server/scenarios { CommandResult, run_command, write_file }
 import ../helpers/csv_files { curves_header, policies_header, sites_header, storms_header }
-import ../main { change, expect_refusal, files, with_inputs }
-import ./samples { one_pier, port_and_farm, shared_layers }
+import ../main { add_row, change, expect_refusal, files, with_inputs }
+import ./samples { Inputs, one_pier, port_and_farm, shared_layers }
 
 test "any file may have only its header" with scenarios {
   with_inputs(port_and_farm, () => {
@@ -24,6 +24,60 @@ test "a file that a quick reader gives up on gets the same report" with scenario
   })
 }
 
+test "one file from a spreadsheet can be both the sites and the policies" with scenarios {
+  both = "\u{feff}limit,value,note,site,account,curve,longitude,latitude,deductible\r\n"
+    + "300,500.00,\"two\r\nlines\",Shed,Birch,wood,-80,25,0\r\n"
+    + "10000,1000,,Pier,\"Acme\",wood,-80,25,100\r\n"
+  inputs = Inputs { ..one_pier, sites: both, storms: "{storms_header}\nAbe,1,200,25,-80,180,30\n" }
+  with_inputs(inputs, () => {
+    expect run_command("{files.replace("--policies policies", "--policies sites")} --years 1")
+      == CommandResult {
+        stdout: """
+          Catalog: 1 storm in 1 year, 0 of them without a storm
+          Portfolio: 2 sites in 2 accounts, worth 1,500
+
+          Years ranked by the reinsurer's loss
+          Rarity  Rank  Year  Damage  Owner  Insurer  Reinsurer  Tail average
+          1 in 1     1     1   1,200    200      500        500           500
+
+          1 in 1: accounts' losses in the worst year
+          Account  Damage  Owner  Insurer  Reinsurer    Share
+          Acme        800    100      350        350   70.00%
+          Birch       400    100      150        150   30.00%
+          (all)     1,200    200      500        500  100.00%
+
+          """,
+      }
+  })
+}
+
+test "a place, a day, a wind and a radius may each be at either end of its range" with scenarios {
+  inputs = Inputs {
+    ..one_pier,
+    sites: "{sites_header}\nNorth,Acme,90,360,1000,wood\nSouth,Acme,-90,-180,2000,wood\n",
+    curves: "{curves_header}\nwood,0,0\nwood,1000,100\n",
+    storms: """
+      {storms_header}
+      Abe,1,1,90,-180,1000,0.1
+      Bea,1,366,-90,360,500,10000
+      Cleo,2,366,0,0,0,0.1
+
+      """,
+  }
+
+  with_inputs(inputs, () => {
+    expect run_command("{files} --years 2 --ledger") == CommandResult {
+      stdout: """
+        year,day,storm,damage,owner,insurer,reinsurer,layer First
+        1,1,Abe,1006,100,406,500,500
+        1,366,Bea,1443,100,843,500,500
+        2,366,Cleo,0,0,0,0,0
+
+        """,
+    }
+  })
+}
+
 test "a mistake in a file is reported with its line, and nothing is printed" with scenarios {
   with_inputs(port_and_farm, () => {
     expect run_command("{files} --years 8") == CommandResult {
@@ -36,6 +90,45 @@ test "a mistake in a file is reported with its line, and nothing is printed" wit
       exit_code: 1,
       stderr: "stormloss: layers: the header has no column layer\n",
     }
+  })
+}
+
+test "a mistake in a track point is refused, even if the point could do no damage" with scenarios {
+  with_inputs(one_pier, () => {
+    write_file("storms", "{storms_header}\nAbe,1,200,25,-80,180,30\nAbe,1,200,-60,100,0,0.09\n")
+    expect_refusal("storms: line 3: radius_km must be from 0.1 to 10000")
+  })
+}
+
+test "layers that overlap are reported before a mistake in the storms" with scenarios {
+  with_inputs(one_pier, () => {
+    add_row("layers", "Second,699,500,1000")
+    write_file("storms", "{storms_header}\nAbe,1,200,25,-80,180,30\nAbe,1,201,25,-80,180,30\n")
+    expect_refusal("layers: layers First and Second overlap")
+  })
+}
+
+test "of two files that are invalid or missing, the one that's read first is reported"
+    with scenarios {
+  in_order = [
+    ("curves", "curve"),
+    ("policies", "account"),
+    ("layers", "layer"),
+    ("sites", "site"),
+    ("storms", "storm"),
+  ]
+  first = each(0..4)
+  ((file, column), (later, _)) = (in_order[first], in_order[each(first + 1..5)])
+  with_inputs(one_pier, () => {
+    for name in [file, later] { write_file("./{name}", "") }
+    without = files.replace("--{later} {later}", "--{later} missing")
+    expect run_command("{each(files, without)} --years 1") == CommandResult {
+      exit_code: 1,
+      stderr: "stormloss: {file}: the header has no column {column}\n",
+    }
+
+    expect run_command("{files.replace("--{file} {file}", "--{file} missing")} --years 1")
+      == CommandResult { exit_code: 2, stderr: "stormloss: missing: no such file or folder\n" }
   })
 }
 

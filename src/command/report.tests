@@ -76,6 +76,56 @@ test "--rank-by chooses whose loss is ranked, and --top how many accounts are li
   })
 }
 
+test "years that tie go by damage and then by date, and accounts that tie go by name"
+    with scenarios {
+  inputs = Inputs {
+    ..one_pier,
+    sites: "{sites_header}\nShed,Birch,25,-80,1000,wood\nPier,Acme,25,-80,1000,wood\n",
+    policies: "{policies_header}\nBirch,0,10000\nAcme,0,10000\n",
+    storms: """
+      {storms_header}
+      Abe,7,200,25,-80,150,30
+      Bea,3,200,25,-80,150,30
+      Cleo,250,200,25,-80,160,30
+
+      """,
+  }
+
+  with_inputs(inputs, () => {
+    expect run_command("{files} --years 250 --top 1") == CommandResult {
+      stdout: """
+        Catalog: 3 storms in 250 years, 247 of them without a storm
+        Portfolio: 2 sites in 2 accounts, worth 2,000
+
+        Years ranked by the reinsurer's loss
+        Rarity    Rank  Year  Damage  Owner  Insurer  Reinsurer  Tail average
+        1 in 10     25     -       0      0        0          0            60
+        1 in 100     3     7   1,000      0      500        500           500
+        1 in 250     1   250   1,200      0      700        500           500
+
+        1 in 10: accounts' losses in the 25 worst years
+        Account   Damage  Owner  Insurer  Reinsurer    Share
+        Acme       1,600      0      850        750   50.00%
+        (others)   1,600      0      850        750   50.00%
+        (all)      3,200      0    1,700      1,500  100.00%
+
+        1 in 100: accounts' losses in the 3 worst years
+        Account   Damage  Owner  Insurer  Reinsurer    Share
+        Acme       1,600      0      850        750   50.00%
+        (others)   1,600      0      850        750   50.00%
+        (all)      3,200      0    1,700      1,500  100.00%
+
+        1 in 250: accounts' losses in the worst year
+        Account   Damage  Owner  Insurer  Reinsurer    Share
+        Acme         600      0      350        250   50.00%
+        (others)     600      0      350        250   50.00%
+        (all)      1,200      0      700        500  100.00%
+
+        """,
+    }
+  })
+}
+
 test "with no layers, no account drives the reinsurer's loss" with scenarios {
   with_inputs(port_and_farm, () => {
     write_file("layers", layers_header)
