@@ -1,22 +1,4 @@
-// A storm with everything that's known about it.
-pub data Whole { name: Text, year: YearNumber, day: Day, track: List<TrackPoint> }
-
-pub fn catalog_of(year_count: YearNumber, storms: [Whole]) -> Catalog {
-  var draft = Draft.new()
-  for storm in storms { draft.add(storm.name, storm.year, storm.day, storm.track) }
-  draft.finish(year_count)
-}
-
-pub fn storms_in(catalog: Catalog) -> List<Whole> {
-  catalog.seasons.flat_map(season => season.storms.map(storm => {
-    Whole {
-      name: catalog.name(storm),
-      year: season.year,
-      day: storm.day,
-      track: copy catalog.track(storm),
-    }
-  }))
-}
+import ./helpers/catalogs { Whole, catalog_of, storms_in }
 
 test "storms are grouped by year, and ordered by day and then by name" {
   dates: List<(Str, YearNumber, Day)> = [("c", 7, 20), ("a", 7, 100), ("d", 2, 300), ("b", 7, 20)]

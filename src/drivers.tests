@@ -3,11 +3,13 @@ import sim
 import tasks
 import ./contracts { Policy }
 import ./curves { Curve, Point }
+import ./helpers/catalogs { draw_catalog }
+import ./helpers/portfolios { claims_of, draw_portfolio, draw_tower, portfolio_with }
 import ./money { share_out }
-import ./portfolio { Account, claims_of, portfolio_with }
+import ./portfolio { Account }
 import ./tiles { Site }
 import ./wind { Position }
-import ./worst { draw_catalog, draw_portfolio, draw_tower }
+import ./worst
 
 // Every account's loss from every storm of the tail, with nothing ruled out.
 fn plain_drivers(tail: Tail, portfolio: Portfolio, top_count: Size) -> Drivers {

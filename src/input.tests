@@ -1,9 +1,7 @@
 import random
-
-const curves_header = "curve,wind_kmh,damage_percent\n"
-const policies_header = "account,deductible,limit\n"
-const layers_header = "layer,attachment,event_limit,yearly_cap\n"
-const storms_header = "storm,year,day,latitude,longitude,wind_kmh,radius_km\n"
+import ./helpers/csv_files {
+  curves_header, layers_header, policies_header, sites_header, storms_header,
+}
 
 fn problem_in(read_file: fn() fails Invalid) -> Text {
   read_file() catch e { return e.message }
@@ -11,7 +9,7 @@ fn problem_in(read_file: fn() fails Invalid) -> Text {
 }
 
 fn curves_problem(lines: Str) -> Text {
-  problem_in(() => { _ = read_curves(curves_header + lines) })
+  problem_in(() => { _ = read_curves("{curves_header}\n{lines}") })
 }
 
 fn policies_problem(text: Str) -> Text {
@@ -19,20 +17,16 @@ fn policies_problem(text: Str) -> Text {
 }
 
 fn layers_problem(lines: Str) -> Text {
-  problem_in(() => { _ = read_layers(layers_header + lines) })
+  problem_in(() => { _ = read_layers("{layers_header}\n{lines}") })
 }
 
 fn storms_problem(lines: Str) -> Text {
-  problem_in(() => { _ = read_storms(storms_header + lines, 10) })
+  problem_in(() => { _ = read_storms("{storms_header}\n{lines}", 10) })
 }
 
 fn sites_problem(lines: Str) -> Text {
   problem_in(() => {
-    _ = read_sites(
-      "site,account,latitude,longitude,value,curve\n" + lines,
-      Names.of(["ann"]),
-      Names.of(["wood"]),
-    )
+    _ = read_sites("{sites_header}\n{lines}", Names.of(["ann"]), Names.of(["wood"]))
   })
 }
 
@@ -47,16 +41,16 @@ test "columns are found by name, and others are ignored" {
 test "a file needs its header, and whole rows" {
   expect policies_problem("") == "the header has no column account"
   expect policies_problem("account,deductible\n") == "the header has no column limit"
-  expect policies_problem(policies_header + "a,1,2\nb,1")
+  expect policies_problem("{policies_header}\na,1,2\nb,1")
     == "line 3: a row has a different number of cells than the header"
 }
 
 test "a policy is refused for a repeated or blank account, or a negative or fractional amount" {
-  expect policies_problem(policies_header + "a,1,2\na,1,2") == "line 3: account a is listed twice"
-  expect policies_problem(policies_header + " ,1,2") == "line 2: account can't be blank"
-  expect policies_problem(policies_header + "a,-1,2")
+  expect policies_problem("{policies_header}\na,1,2\na,1,2") == "line 3: account a is listed twice"
+  expect policies_problem("{policies_header}\n ,1,2") == "line 2: account can't be blank"
+  expect policies_problem("{policies_header}\na,-1,2")
     == "line 2: deductible must be 0 to 1000000000000000000"
-  expect policies_problem(policies_header + "a,1,2.5") == "line 2: limit must be a whole number"
+  expect policies_problem("{policies_header}\na,1,2.5") == "line 2: limit must be a whole number"
 }
 
 test "a curve is refused if it repeats a wind, falls, does damage in a calm or is out of range" {
@@ -74,9 +68,9 @@ test "layers are refused if they share a name or overlap" {
 }
 
 test "a layer's share is 100% only if there's no column for it" {
-  expect read_layers(layers_header + "a,0,5,5").layers[0].share == 100
+  expect read_layers("{layers_header}\na,0,5,5").layers[0].share == 100
 
-  start = "share_percent,{layers_header}12.5,a,0,5,5\n"
+  start = "share_percent,{layers_header}\n12.5,a,0,5,5\n"
   expect read_layers("{start} 0 ,b,5,5,5").layers.map(layer => layer.share) == [12.5, 0]
   expect problem_in(() => {
     _ = read_layers("{start}{each("-0.0001", "100.0001")},b,5,5,5")
@@ -84,9 +78,9 @@ test "a layer's share is 100% only if there's no column for it" {
 }
 
 test "reinstatements cost up to 1000%, and nothing if there's no column for it" {
-  expect read_layers(layers_header + "a,0,5,5").layers[0].reinstatement == 0
+  expect read_layers("{layers_header}\na,0,5,5").layers[0].reinstatement == 0
 
-  start = "reinstatement_percent,{layers_header}1000,a,0,5,5\n"
+  start = "reinstatement_percent,{layers_header}\n1000,a,0,5,5\n"
   expect read_layers("{start}0.0001,b,5,5,5").layers.map(layer => layer.reinstatement)
     == [1000, 0.0001]
   expect problem_in(() => {
@@ -99,7 +93,7 @@ test "a layer's percent is refused just as a curve's is" {
   cell = each("", " ", "half", "50%", "12.34567", "NaN")
   problem = curves_problem("a,90,{cell}")
   expect problem.starts_with("line 2: damage_percent ")
-  expect problem_in(() => { _ = read_layers("{column},{layers_header}{cell},a,0,5,5") })
+  expect problem_in(() => { _ = read_layers("{column},{layers_header}\n{cell},a,0,5,5") })
     == problem.replace("damage_percent", column)
 }
 
@@ -136,7 +130,7 @@ test "a heading with an optional column's letters is read or refused, and any ot
   (header, row) = if heading != column and each(false, true) {
     ("layer,attachment,{column},event_limit,yearly_cap", "a,0,7,5,5")
   } else {
-    ("layer,attachment,event_limit,yearly_cap", "a,0,5,5")
+    (layers_header, "a,0,5,5")
   }
 
   quoted = "\"{heading.replace("\"", "\"\"")}\""
@@ -164,7 +158,7 @@ test "a site is refused if it's repeated, lacks a policy or a curve, or is out o
 }
 
 test "rows with one name are one storm, even when they're apart" {
-  catalog = read_storms(storms_header + "a,3,9,0,0,99,30\nb,3,8,0,0,99,30\na,3,9,1,1,99,30", 10)
+  catalog = read_storms("{storms_header}\na,3,9,0,0,99,30\nb,3,8,0,0,99,30\na,3,9,1,1,99,30", 10)
   expect catalog.seasons[0].storms.map(storm => (catalog.name(storm), catalog.track(storm).size))
     == [("b", 1), ("a", 2)]
 }

@@ -1,7 +1,9 @@
-import ./catalog { Day, Whole, catalog_of }
+import ./catalog { Day }
 import ./contracts { Layer, Policy }
 import ./curves { Curve, Point }
-import ./portfolio { Account, portfolio_with }
+import ./helpers/catalogs { Whole, catalog_of }
+import ./helpers/portfolios { portfolio_with }
+import ./portfolio { Account }
 import ./tiles { Site }
 import ./wind { Position, TrackPoint }
 

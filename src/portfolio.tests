@@ -1,8 +1,9 @@
 import random { Rng }
 import ./curves { Point }
+import ./helpers/portfolios { Claim, claims_of, plain_damage, portfolio_with }
 import ./money { FourPlaces, Percent, max_amount }
 import ./tiles { Site, tile_size }
-import ./wind { Position, plain_peak }
+import ./wind { Position }
 
 const home = Position.at(25.0, -80.0)
 const far_away = Position.at(-25.0, 100.0)
@@ -16,22 +17,6 @@ fn portfolio_of(sites: [(Position, Amount, u32)]) -> Portfolio {
     [curve],
     sites.map(((position, value, account)) => Site { position, value, account, curve: 0 }),
   )
-}
-
-pub data Claim { account: Size, damage: Amount, insured: Amount }
-
-// For each storm, there's a claim for each account that it damages.
-pub fn claims_of(portfolio: Portfolio, storms: [List<TrackPoint>]) -> List<List<Claim>> {
-  tracks = storms.map(track => track[..])
-  ends = List<Size>.filled_by(portfolio.account_names.size(), account => account + 1)
-  var claims = List.filled(tracks.size, List<Claim>())
-  for job in portfolio.plan(tracks) {
-    portfolio.book.run(tracks, job, ends, portfolio.curves, (s, account, gross) => {
-      claims[job[s]].push(Claim { account, damage: gross.damage, insured: gross.insured })
-    })
-  }
-
-  claims
 }
 
 fn claims_for(portfolio: Portfolio, speeds: [F64]) -> List<Claim> {
@@ -107,11 +92,6 @@ test "damage is exact at every size of site and of account" (seed: u32) {
   expect found == expected
 }
 
-// Every track point against every site, one site at a time and with nothing ruled out.
-pub fn plain_damage(sites: [Site], all_curves: [Curve], track: [TrackPoint]) -> List<Int> {
-  sites.map(site => all_curves[site.curve].damage(site.value, plain_peak(site.position, track)))
-}
-
 fn scattered(spread: F64, edit rng: Rng) -> Position {
   Position.at(20.0 + spread * rng.float(), 175.0 + spread * rng.float())
 }
@@ -165,17 +145,6 @@ test "a wind that only just rounds up to a damaging one isn't ruled out" {
   portfolio = portfolio_of([(home, 1000, 0)])
   expect claims_for(portfolio, [100.49]).is_empty()
   expect claims_for(portfolio, [100.51]) == [Claim { account: 0, damage: 5, insured: 0 }]
-}
-
-pub fn portfolio_with(
-  accounts: [Account],
-  all_curves: [Curve],
-  sites: [Site],
-  block_size: Size = 1000,
-) -> Portfolio {
-  var intake = Intake.new(accounts.size, block_size)
-  intake.add(sites)
-  Portfolio.new(Accounts.of(accounts), copy all_curves, intake)
 }
 
 // At one place the ceilings have no slack but their margins, and every site's damage rounds up.

@@ -1,7 +1,8 @@
 import random
 import ./contracts { Gross, Reinstatement }
+import ./helpers/catalogs { draw_catalog }
+import ./helpers/portfolios { draw_portfolio, draw_tower }
 import ./money { max_amount }
-import ./worst { draw_catalog, draw_portfolio, draw_tower }
 
 const low = Layer { name: "low", attachment: 100, event_limit: 100, yearly_cap: 250, share: 50 }
 const high = Layer { name: "high", attachment: 200, event_limit: 100, yearly_cap: 100 }

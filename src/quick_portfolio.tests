@@ -1,8 +1,8 @@
 import io
 import random
 import system { FakeDisk }
+import ./helpers/csv_files { draw_file, spoil }
 import ./input
-import ./pieces { draw_file, spoil }
 
 with Fs, Disk, FileInfo, FileControl = FakeDisk.new()
 

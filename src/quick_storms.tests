@@ -1,10 +1,10 @@
 import io
 import random
 import system { FakeDisk }
-import ./catalog { Whole, storms_in }
+import ./helpers/catalogs { Whole, storms_in }
+import ./helpers/csv_files { draw_file, spoil }
+import ./helpers/portfolios { draw_portfolio }
 import ./input
-import ./pieces { draw_file, spoil }
-import ./worst { draw_portfolio }
 
 fn harmful_storms(found: Catalog, portfolio: Portfolio) -> List<Whole> {
   storms_in(found).map(storm => {

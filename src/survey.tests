@@ -1,7 +1,8 @@
 import random { Rng }
 import ./contracts { Policy }
 import ./curves { Point }
-import ./portfolio { Account, plain_damage, portfolio_with }
+import ./helpers/portfolios { plain_damage, portfolio_with }
+import ./portfolio { Account }
 import ./tiles { Site }
 
 fn somewhere(edit rng: Rng) -> Position { Position.at(36.0 * rng.float(), 36.0 * rng.float()) }

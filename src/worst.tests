@@ -1,72 +1,14 @@
-import random { Rng }
+import random
 import sim
 import tasks
-import ./catalog { Whole, catalog_of }
 import ./contracts { Layer, Policy }
 import ./curves { Curve, Point }
-import ./money { FourPlaces, Percent }
-import ./portfolio { Account, portfolio_with }
+import ./helpers/catalogs { Whole, catalog_of, draw_catalog }
+import ./helpers/portfolios { draw_portfolio, draw_tower, portfolio_with }
+import ./portfolio { Account }
 import ./ranking { Ranking }
 import ./tiles { Site }
 import ./wind { Position, TrackPoint }
-
-fn somewhere(edit rng: Rng) -> Position { Position.at(4.0 * rng.float(), 9.0 * rng.float()) }
-
-// Values run from those where rounding matters most to the greatest.
-pub fn draw_portfolio(edit rng: Rng) -> Portfolio {
-  scale = [3, 1000, 1000, 4_000_000_000, 1_000_000_000_000_000][rng.below(5)]
-  accounts = List.filled_by(1 + rng.below([4, 120][rng.below(2)]), a => {
-    Account {
-      name: "A{a.zero_pad(3)}",
-      policy: Policy { deductible: rng.below(scale), limit: rng.below(5 * scale) },
-    }
-  })
-
-  all_curves = List.filled_by(5, _ => {
-    Curve.new([Point { wind: 60 + rng.below(60), damage: 1 }, Point { wind: 300, damage: 100 }])
-  })
-
-  sites = List.filled_by(rng.below(500), _ => {
-    Site {
-      position: somewhere(edit rng),
-      value: rng.below(scale),
-      account: u32(rng.below(accounts.size)),
-      curve: u32(rng.below(if rng.below(20) == 0 { 5 } else { 2 })),  // Three are rare.
-    }
-  })
-
-  portfolio_with(accounts, all_curves, sites, block_size: 1 + rng.below(50))
-}
-
-pub fn draw_share(edit rng: Rng) -> Percent {
-  shares: List<Percent> = [100, 100, 50, 0.0001, 0, Percent(FourPlaces.units(rng.below(1_000_000)))]
-  shares[rng.below(shares.size)]
-}
-
-// The caps are low enough that years often tie.
-pub fn draw_tower(portfolio: Portfolio, edit rng: Rng) -> Tower {
-  unit = portfolio.value / 50 + 1
-  Tower.new(List.filled_by(rng.below(3), i => {
-    Layer {
-      name: "L{i}",
-      attachment: i * unit,
-      event_limit: unit,
-      yearly_cap: rng.below(3 * unit),
-      share: draw_share(edit rng),
-    }
-  }))
-}
-
-pub fn draw_catalog(edit rng: Rng, storm_limit: Size = 40) -> Catalog {
-  years = 1 + rng.below(20)
-  catalog_of(years, List.filled_by(rng.below(storm_limit), n => {
-    track = List.filled_by(rng.below(4), _ => {
-      TrackPoint(somewhere(edit rng), 250.0 * rng.float(), 20.0 + 40.0 * rng.float())
-    })
-
-    Whole { name: "T{n}", year: 1 + rng.below(years), day: 1 + rng.below(3), track }
-  }))
-}
 
 test "the worst years are those that running every year finds" (seed: u32) {
   var rng = random.new(seed)
