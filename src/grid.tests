@@ -1,10 +1,12 @@
 import random
+import ./helpers/places { Region }
 import ./tiles { Site }
 
 test "every site is counted once, inside a cell of its curve" {
   var rng = random.new(each(0..3)), parts = List.filled(each(1, 5), List<Stake>())
+  globe = Region { south: -85.0, west: 0.0, height: 170.0, width: 360.0 }
   for i in 0..3000 {
-    position = Position.at(170.0 * rng.float() - 85.0, 360.0 * rng.float())
+    position = globe.draw_position(edit rng)
     parts[i % parts.size].append(Site { position, value: 7, account: 0, curve: u32(i % 3) }.parts())
   }
 

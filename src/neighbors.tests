@@ -1,10 +1,12 @@
 import random
+import ./helpers/places { Region }
 
 test "grouping keeps every spot" (seed: u32, count: u8) {
   var rng = random.new(seed)
   spread = [0.0, 0.00001, 80.0][rng.below(3)]
+  region = Region { south: 0.0, west: 0.0, height: spread, width: spread }
   before = List.filled_by(Int(count) * 4, i => {
-    Spot { position: Position.at(spread * rng.float(), spread * rng.float()), item: u32(i) }
+    Spot { position: region.draw_position(edit rng), item: u32(i) }
   })
 
   var after = copy before

@@ -1,5 +1,6 @@
 import random { Rng }
 import ./curves { Point }
+import ./helpers/places { Region }
 import ./helpers/portfolios { Claim, claims_of, plain_damage, portfolio_with }
 import ./money { FourPlaces, Percent, max_amount }
 import ./tiles { Site, tile_size }
@@ -92,8 +93,9 @@ test "damage is exact at every size of site and of account" (seed: u32) {
   expect found == expected
 }
 
-fn scattered(spread: F64, edit rng: Rng) -> Position {
-  Position.at(20.0 + spread * rng.float(), 175.0 + spread * rng.float())
+// A square that starts 5 degrees west of the date line.
+fn pacific(degrees: F64) -> Region {
+  Region { south: 20.0, west: 175.0, height: degrees, width: degrees }
 }
 
 // Each site is its own account, and each curve jumps, so one km/h at any site changes the answer.
@@ -104,7 +106,7 @@ fn expect_plain_damage(site_count: Size, spread: F64, storm_count: Size, edit rn
 
   sites = List.filled_by(site_count, i => {
     Site {
-      position: scattered(spread, edit rng),
+      position: pacific(spread).draw_position(edit rng),
       value: 1_000_000,
       account: u32(i),
       curve: u32(rng.below(if rng.below(20) == 0 { 4 } else { 2 })),  // The last two are rare.
@@ -114,7 +116,8 @@ fn expect_plain_damage(site_count: Size, spread: F64, storm_count: Size, edit rn
   top_speed = [200, 200, 450][rng.below(3)]
   tracks = List.filled_by(storm_count, _ => {
     List.filled_by(rng.below(70), _ => {
-      TrackPoint(scattered(12.0, edit rng), F64(rng.below(top_speed)), 5.0 + 60.0 * rng.float())
+      center = pacific(12.0).draw_position(edit rng)
+      TrackPoint(center, F64(rng.below(top_speed)), 5.0 + 60.0 * rng.float())
     })
   })
 

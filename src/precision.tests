@@ -1,7 +1,8 @@
 // Compares winds with the exact formula, which the model works out in double precision.
 import random { Rng }
+import ./helpers/places { Region, position_of }
 import ./model { Place, Point, peak_wind }
-import ./wind { Position, TrackPoint, wind_of }
+import ./wind { TrackPoint, wind_of }
 
 // What README.md allows, in km/h, besides the half that rounding takes.
 //
@@ -15,32 +16,24 @@ fn limit(site: Place, point: Point) -> F64 {
   peak_wind(site, [point]) * (0.00037 / distance + 0.000_000_4)
 }
 
-pub fn expect_within_limit(found: Int, site: Place, point: Point) {
-  expect (F64(found) - peak_wind(site, [point])).abs() <= 0.5 + limit(site, point)
+// A site's peak is within the largest of its points' limits.
+pub fn expect_within_limit(found: Int, site: Place, track: [Point]) {
+  var largest = 0.0
+  for point in track { largest = max(largest, limit(site, point)) }
+  expect (F64(found) - peak_wind(site, track)).abs() <= 0.5 + largest
 }
-
-fn on_earth(latitude: F64, longitude: F64) -> Place {
-  Place { latitude: latitude.clamp(-90.0, 90.0), longitude: longitude.clamp(-180.0, 360.0) }
-}
-
-// Places within `degrees` of this one, in latitude and in longitude.
-fn places_near(place: Place, degrees: F64, count: Size, edit rng: Rng) -> List<Place> {
-  List.filled_by(
-    count,
-    _ => on_earth(
-      place.latitude + degrees * (2.0 * rng.float() - 1.0),
-      place.longitude + degrees * (2.0 * rng.float() - 1.0),
-    ),
-  )
-}
-
-fn position(place: Place) -> Position { Position.at(place.latitude, place.longitude) }
 
 // How much too far apart the program's positions are, in km.
 fn distance_error(site: Place, center: Place) -> F64 {
-  (a, b) = (position(site), position(center))
+  (a, b) = (position_of(site), position_of(center))
   (dx, dy, dz) = (F64(a.x) - F64(b.x), F64(a.y) - F64(b.y), F64(a.z) - F64(b.z))
   (dx * dx + dy * dy + dz * dz).sqrt() - site.distance_to(center)
+}
+
+// The one with the highest `score`, of many places within about a meter of `start`.
+fn nudged(start: Place, edit rng: Rng, score: fn(Place) -> F64) -> Place {
+  places = List.filled_by(3000, _ => Region.around(start, 1e-5).draw_place(edit rng))
+  places.max_by(place => score(place)) else panic("there are places")
 }
 
 // A site, and points at about one distance from it that are as hard as they can be on the limit.
@@ -49,18 +42,14 @@ pub fn draw_hard_case(point_count: Size, edit rng: Rng) -> (Place, List<Point>) 
   starts = [(18.86, 47.15), (90.0, 0.0), (-90.0, 360.0), (0.0, -180.0), (0.0, 0.0)]
   (latitude, longitude) = starts[rng.below(2) * rng.below(starts.size)]
   spread = [0.001, 90.0, 360.0][rng.below(3)]
-  var site = places_near(Place { latitude, longitude }, spread, 1, edit rng)[0]
+  var site = Region.around(Place { latitude, longitude }, spread).draw_place(edit rng)
   degrees_apart = [0.001, 10.0.pow(6.5 * rng.float() - 4.0)][rng.below(2)]
-  var center = places_near(site, degrees_apart, 1, edit rng)[0]
+  var center = Region.around(site, degrees_apart).draw_place(edit rng)
 
   // Each end moves by up to a meter, to where its rounding does most to stretch or shrink the gap.
   sign = [1.0, -1.0][rng.below(2)]
-  site = places_near(site, 1e-5, 3000, edit rng)
-      .max_by(place => sign * distance_error(place, center))
-    else panic("there are places")
-  center = places_near(center, 1e-5, 3000, edit rng)
-      .max_by(place => sign * distance_error(site, place))
-    else panic("there are places")
+  site = nudged(site, edit rng, place => sign * distance_error(place, center))
+  center = nudged(center, edit rng, place => sign * distance_error(site, place))
 
   distance = site.distance_to(center)
   points = List.filled_by(point_count, _ => {
@@ -85,13 +74,13 @@ pub fn draw_hard_case(point_count: Size, edit rng: Rng) -> (Place, List<Point>) 
 }
 
 fn found_wind(site: Place, point: Point) -> Int {
-  wind_of(TrackPoint(position(point.place), point.wind, point.radius).calm_at(position(site)))
+  wind_of(TrackPoint(position_of(point.place), point.wind, point.radius).calm_at(position_of(site)))
 }
 
 test "every wind's error is within the limit, at any strength, radius and place" (seed: u32) {
   var rng = random.new(seed)
   (site, points) = draw_hard_case(2000, edit rng)
-  for point in points { expect_within_limit(found_wind(site, point), site, point) }
+  for point in points { expect_within_limit(found_wind(site, point), site, [point]) }
 }
 
 test "the limit on a wind's error is close, since some winds take 90% of it" {
@@ -110,6 +99,6 @@ test "the limit on a wind's error is close, since some winds take 90% of it" {
   )
 
   found = found_wind(site, point)
-  expect_within_limit(found, site, point)
+  expect_within_limit(found, site, [point])
   expect (F64(found) - peak_wind(site, [point])).abs() > 0.5 + 0.9 * limit(site, point)
 }

@@ -1,18 +1,23 @@
-import random { Rng }
+import random
 import ./contracts { Policy }
 import ./curves { Point }
+import ./helpers/places { Region }
 import ./helpers/portfolios { plain_damage, portfolio_with }
 import ./portfolio { Account }
 import ./tiles { Site }
 
-fn somewhere(edit rng: Rng) -> Position { Position.at(36.0 * rng.float(), 36.0 * rng.float()) }
-
 // The other tests' portfolios fit in one district, both of the survey and of a block's tiles.
 test "ceilings hold, and only harmless points are dropped, in every district" {
   var rng = random.new(1)
+  region = Region { south: 0.0, west: 0.0, height: 36.0, width: 36.0 }
   all_curves = [Curve.new([Point { wind: 100, damage: 1 }, Point { wind: 300, damage: 100 }])]
   sites = List.filled_by(20_000, i => {
-    Site { position: somewhere(edit rng), value: 1_000_000, account: u32(i % 1000), curve: 0 }
+    Site {
+      position: region.draw_position(edit rng),
+      value: 1_000_000,
+      account: u32(i % 1000),
+      curve: 0,
+    }
   })
 
   accounts = List.filled(1000, Account { name: "a", policy: Policy { deductible: 0, limit: 0 } })

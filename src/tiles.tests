@@ -1,6 +1,9 @@
 import random
 import ./curves { Millionths, Point }
-import ./wind { Latitude, Longitude, Radius }
+import ./helpers/places { Region, position_of }
+import ./model
+import ./precision
+import ./wind { Radius }
 
 const km_per_degree = 111.195
 
@@ -43,43 +46,23 @@ test "a site at a point's center gets its wind, at the least and greatest wind a
   expect peaks([here], []) == [0]
 }
 
-data Place { latitude: Latitude, longitude: Longitude }
-
-// The wind as README.md gives it, in double precision, by the haversine formula.
-fn plain_wind(site: Place, center: Place, speed: F64, radius: F64) -> F64 {
-  north = ((site.latitude - center.latitude).to_radians() / 2.0).sin()
-  east = ((site.longitude - center.longitude).to_radians() / 2.0).sin()
-  narrowing = site.latitude.to_radians().cos() * center.latitude.to_radians().cos()
-  distance = 2.0 * 6371.0 * (north * north + narrowing * east * east).sqrt()
-  if distance <= radius { speed } else { speed * (radius / distance).sqrt() }
-}
-
 test "every lane has the plain formula's peak, to the nearest km/h" (seed: u32, points: u8) {
   var rng = random.new(seed)
-  middle = Place { latitude: rng.float() * 170.0 - 85.0, longitude: rng.float() * 500.0 - 170.0 }
-  sites = List.filled_by(4 * tile_size, _ => place_near(middle, edit rng))
-  var track = List<TrackPoint>(), expected = List.filled(sites.size, 0.0)
-  for _ in 0..points % 12 {
-    center = place_near(middle, edit rng)
-    speed = rng.float() * 350.0
-    radius = 5.0 + rng.float() * 100.0
-    track.push(TrackPoint(Position.at(center.latitude, center.longitude), speed, radius))
-    for i, site in sites {
-      expected[i] = max(expected[i], plain_wind(site, center, speed, radius))
-    }
-  }
+  middle = Region { south: -85.0, west: -170.0, height: 170.0, width: 500.0 }.draw_place(edit rng)
+  region = Region.around(middle, 4.0)
+  sites = List.filled_by(4 * tile_size, _ => region.draw_place(edit rng))
+  track = List.filled_by(points % 12, _ => model.Point {
+    place: region.draw_place(edit rng),
+    wind: rng.float() * 350.0,
+    radius: 5.0 + rng.float() * 100.0,
+  })
 
-  // Single precision moves a place by under a meter, which is under 0.03 km/h at these radii.
-  for i, wind in peaks(sites.map(site => Position.at(site.latitude, site.longitude)), track) {
-    expect (F64(wind) - expected[i]).abs() <= 0.53
-  }
-}
+  found = peaks(
+    sites.map(site => position_of(site)),
+    track.map(point => TrackPoint(position_of(point.place), point.wind, point.radius)),
+  )
 
-fn place_near(middle: Place, edit rng: random.Rng) -> Place {
-  Place {
-    latitude: middle.latitude + rng.float() * 8.0 - 4.0,
-    longitude: middle.longitude + rng.float() * 8.0 - 4.0,
-  }
+  for i, site in sites { precision.expect_within_limit(found[i], site, track) }
 }
 
 test "a value in millions gives the nearest unit of damage, even within a millionth of a half" (

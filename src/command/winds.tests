@@ -56,12 +56,12 @@ test "two winds that single precision rounds the other way are within the limit"
   )
 
   expect winds_at(site, [point]) == [accepted]
-  precision.expect_within_limit(accepted, site, point)
+  precision.expect_within_limit(accepted, site, [point])
 }
 
 test "every wind that the command uses is within the limit" (seed: u32) with scenarios {
   var rng = random.new(seed)
   (site, points) = precision.draw_hard_case(40, edit rng)
   found = winds_at(site, points)
-  for n, point in points { precision.expect_within_limit(found[n], site, point) }
+  for n, point in points { precision.expect_within_limit(found[n], site, [point]) }
 }

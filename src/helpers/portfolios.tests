@@ -6,7 +6,8 @@ import ../curves { Curve, Point }
 import ../money { Amount, FourPlaces, Percent }
 import ../portfolio { Account, Accounts, Portfolio }
 import ../tiles { Site }
-import ../wind { Position, TrackPoint, plain_peak }
+import ../wind { TrackPoint, plain_peak }
+import ./places { Region }
 
 pub fn portfolio_with(
   accounts: [Account],
@@ -19,7 +20,8 @@ pub fn portfolio_with(
   Portfolio.new(Accounts.of(accounts), copy all_curves, intake)
 }
 
-pub fn somewhere(edit rng: Rng) -> Position { Position.at(4.0 * rng.float(), 9.0 * rng.float()) }
+// Where the sites of `draw_portfolio` are.
+pub const insured_region = Region { south: 0.0, west: 0.0, height: 4.0, width: 9.0 }
 
 // Values run from those where rounding matters most to the greatest.
 pub fn draw_portfolio(edit rng: Rng) -> Portfolio {
@@ -37,7 +39,7 @@ pub fn draw_portfolio(edit rng: Rng) -> Portfolio {
 
   sites = List.filled_by(rng.below(500), _ => {
     Site {
-      position: somewhere(edit rng),
+      position: insured_region.draw_position(edit rng),
       value: rng.below(scale),
       account: u32(rng.below(accounts.size)),
       curve: u32(rng.below(if rng.below(20) == 0 { 5 } else { 2 })),  // Three are rare.
