@@ -1,7 +1,7 @@
 import random { Rng }
 import sim
 import tasks
-import ./contracts { Policy }
+import ./contracts { Policy, Tower }
 import ./curves { Curve, Point }
 import ./helpers/catalogs { draw_catalog }
 import ./helpers/portfolios { claims_of, draw_portfolio, draw_tower, portfolio_with }
@@ -37,15 +37,57 @@ fn plain_drivers(tail: Tail, portfolio: Portfolio, top_count: Size) -> Drivers {
   Drivers { top, others }
 }
 
+// Takes the report's steps to a tail: it runs the `years_run` worst years, ranks them, and gives
+// `use` the worst `rank` of them.
+fn with_tail(
+  catalog: Catalog,
+  portfolio: Portfolio,
+  tower: Tower,
+  measure: Measure,
+  span_size: Size,
+  years_run: Int,
+  rank: Int,
+  use: fn(Tail),
+) {
+  runs = worst.run_worst(catalog, portfolio, tower, measure, years_run, span_size)
+  ranking = Ranking.new(runs.map(run => run.year), catalog.year_count, measure)
+  use(Tail.new(catalog, runs, span_size, ranking, rank))
+}
+
+// A tail that has all of a catalog's years.
+fn draw_tail(portfolio: Portfolio, catalog: Catalog, edit rng: Rng, use: fn(Tail)) {
+  (tower, span_size) = (draw_tower(portfolio, edit rng), 1 + rng.below(20))
+  (measure, years) = (Measure.all[rng.below(4)], catalog.year_count)
+  with_tail(catalog, portfolio, tower, measure, span_size, years, years, use)
+}
+
+const here = Position.at(2.0, 4.0)
+
+// Accounts a, b and so on each have one site `here`, which any wind of 100 km/h destroys.
+fn portfolio_worth(values: [Amount]) -> Portfolio {
+  portfolio_with(
+    List.filled_by(values.size, a => Account {
+      name: "abcd"[a..a + 1],
+      policy: Policy { deductible: 0, limit: 99 },
+    }),
+    [Curve.new([Point { wind: 100, damage: 100 }])],
+    List.filled_by(values.size, a => Site {
+      position: here,
+      value: values[a],
+      account: u32(a),
+      curve: 0,
+    }),
+  )
+}
+
 fn expect_plain_drivers(portfolio: Portfolio, edit rng: Rng, storm_limit: Size = 40) {
   (tower, catalog) = (draw_tower(portfolio, edit rng), draw_catalog(edit rng, storm_limit))
   (span_size, rank) = (1 + rng.below(20), 1 + rng.below(catalog.year_count))
   top_count = [0, 1, 2, 5, 100][rng.below(5)]
   for measure in Measure.all {
-    runs = worst.run_worst(catalog, portfolio, tower, measure, rank, span_size)
-    ranking = Ranking.new(runs.map(run => run.year), catalog.year_count, measure)
-    tail = Tail.new(catalog, runs, span_size, ranking, rank)
-    expect tail.drivers(portfolio, top_count) == plain_drivers(tail, portfolio, top_count)
+    with_tail(catalog, portfolio, tower, measure, span_size, rank, rank, tail => {
+      expect tail.drivers(portfolio, top_count) == plain_drivers(tail, portfolio, top_count)
+    })
   }
 }
 
@@ -63,7 +105,7 @@ test "the right drivers are found in a tail of thousands of storms" {
 test "the right drivers are found when accounts are so alike that rounding decides their order" {
   var rng = random.new(each(0..12))
   sites = List.filled_by(60, i => {
-    Site { position: Position.at(2.0, 4.0), value: 40 + rng.below(3), account: u32(i), curve: 0 }
+    Site { position: here, value: 40 + rng.below(3), account: u32(i), curve: 0 }
   })
 
   accounts = List.filled_by(60, i => {
@@ -76,15 +118,7 @@ test "the right drivers are found when accounts are so alike that rounding decid
 
 test "no table is made from accounts that don't add up to the portfolio's loss" {
   sim.allow_panics(1)
-  here = Position.at(2.0, 4.0)
-  portfolio = portfolio_with(
-    ["a", "b"].map(name => Account { name, policy: Policy { deductible: 0, limit: 99 } }),
-    [Curve.new([Point { wind: 100, damage: 100 }])],
-    [
-      Site { position: here, value: 30, account: 0, curve: 0 },
-      Site { position: here, value: 10, account: 1, curve: 0 },
-    ],
-  )
+  portfolio = portfolio_worth([30, 10])
 
   // The storm does 40 of damage, and only the first account is listed.
   track = [TrackPoint(here, 200.0, 30.0)]
@@ -102,15 +136,6 @@ test "no table is made from accounts that don't add up to the portfolio's loss" 
   }
 
   expect tasks.isolated(() => tail.drivers(portfolio, 1)) fails tasks.StopReport { .. }
-}
-
-// A tail that has all of a catalog's years.
-fn draw_tail(portfolio: Portfolio, catalog: Catalog, edit rng: Rng, use: fn(Tail)) {
-  (tower, span_size) = (draw_tower(portfolio, edit rng), 1 + rng.below(20))
-  measure = Measure.all[rng.below(4)]
-  runs = worst.run_worst(catalog, portfolio, tower, measure, catalog.year_count, span_size)
-  ranking = Ranking.new(runs.map(run => run.year), catalog.year_count, measure)
-  use(Tail.new(catalog, runs, span_size, ranking, catalog.year_count))
 }
 
 fn expect_stop(tail: Tail, portfolio: Portfolio, top_count: Size) {
@@ -168,32 +193,26 @@ test "no account loses more than its ceiling, and its estimate is close" (seed: 
   portfolio = draw_portfolio(edit rng)
   (tower, catalog) = (draw_tower(portfolio, edit rng), draw_catalog(edit rng))
   measure = Measure.all[rng.below(4)]
-  runs = worst.run_worst(catalog, portfolio, tower, measure, catalog.year_count, 8)
-  ranking = Ranking.new(runs.map(run => run.year), catalog.year_count, measure)
-  tail = Tail.new(catalog, runs, 8, ranking, 1 + rng.below(catalog.year_count))
-  ceilings = tail.ceilings(tail.events_that_count(), portfolio)
-  var losses = List<Total>.filled(ceilings.size, 0)
-  for driver in plain_drivers(tail, portfolio, ceilings.size).top {
-    account = driver.account[1..].to_int() else panic("an account is named by its number")
-    expect measure.of(driver.loss) <= ceilings[account]
-    losses[account] = measure.of(driver.loss)
-  }
+  rank = 1 + rng.below(catalog.year_count)
+  with_tail(catalog, portfolio, tower, measure, 8, catalog.year_count, rank, tail => {
+    ceilings = tail.ceilings(tail.events_that_count(), portfolio)
+    var losses = List<Total>.filled(ceilings.size, 0)
+    for driver in plain_drivers(tail, portfolio, ceilings.size).top {
+      account = driver.account[1..].to_int() else panic("an account is named by its number")
+      expect measure.of(driver.loss) <= ceilings[account]
+      losses[account] = measure.of(driver.loss)
+    }
 
-  accounts = List<Size>.filled_by(losses.size, account => account).filter(_ => rng.below(2) == 0)
-  estimates = tail.losses(tail.events_that_count(), portfolio, accounts, is_exact: false).losses
-  for i, account in accounts {
-    expect (measure.of(estimates[i]) - losses[account]).abs() <= tail.recovered.size
-  }
+    accounts = List<Size>.filled_by(losses.size, account => account).filter(_ => rng.below(2) == 0)
+    estimates = tail.losses(tail.events_that_count(), portfolio, accounts, is_exact: false).losses
+    for i, account in accounts {
+      expect (measure.of(estimates[i]) - losses[account]).abs() <= tail.recovered.size
+    }
+  })
 }
 
 test "an account leads by a unit of rounding that its estimate leaves out" {
-  here = Position.at(2.0, 4.0)
-  values = [5, 9, 10, 6]
-  portfolio = portfolio_with(
-    ["a", "b", "c", "d"].map(name => Account { name, policy: Policy { deductible: 0, limit: 99 } }),
-    [Curve.new([Point { wind: 100, damage: 100 }])],
-    List.filled_by(4, a => Site { position: here, value: values[a], account: u32(a), curve: 0 }),
-  )
+  portfolio = portfolio_worth([5, 9, 10, 6])
 
   // The layers pay a tenth. Only c's share is a whole unit, but b's running total passes one first.
   track = [TrackPoint(here, 200.0, 30.0)]
