@@ -96,8 +96,7 @@ pub fn Tail.drivers(self, portfolio: Portfolio, top_count: Size) -> Drivers {
   claim every part: Measure { result.total(part) == @total(part) }
 
   // All of the tail's storms are run for the exact losses, however many there are.
-  claim Tail.losses(events: @recovered, is_exact: true) returned _
-    and Tail.losses(events: @retained, is_exact: true) returned _
+  claim Tail.losses(events: @recovered) returned _ and Tail.losses(events: @retained) returned _
 
   // The rows are the `top_count` finalists that lead by the tail's measure, under their own names
   // and with the figures that were reconciled.
@@ -113,8 +112,8 @@ pub fn Tail.drivers(self, portfolio: Portfolio, top_count: Size) -> Drivers {
     }
 
   accounts = @finalists(portfolio, top_count)
-  var split = @losses(@recovered, portfolio, accounts, is_exact: true)
-  split.add(@losses(@retained, portfolio, accounts, is_exact: true))
+  var split = @losses(@recovered, portfolio, accounts)
+  split.add(@losses(@retained, portfolio, accounts))
   @reconcile(split)
 
   losses = split.losses
@@ -211,7 +210,7 @@ fn Tail.finalists(self, portfolio: Portfolio, top_count: Size) -> List<Size> {
 
   // An estimate is off by no more than a unit for each storm that the layers paid for.
   finalists.choose(@ceilings(events, portfolio), top_count, @recovered.size, accounts => {
-    @losses(events, portfolio, accounts, is_exact: false).losses.map(loss => @measure.of(loss))
+    @estimates(events, portfolio, accounts)
   })
 }
 
@@ -235,6 +234,58 @@ fn Event.weight(self, measure: Measure) -> F64 {
     :damage | :owner => 1.0
     :insurer | :reinsurer => F64(measure.of(@loss)) / F64(@loss.insurer + @loss.reinsurer)
   }
+}
+
+// The losses of `accounts`, which are in rising order, by the tail's measure. Only they are run, so
+// a share of the layers' payments may be a unit off, and nothing is checked against the portfolio.
+fn Tail.estimates(self, events: [Event], portfolio: Portfolio, accounts: [Size]) -> List<Total> {
+  claim result.size == accounts.size
+
+  nothing = List<Total>.filled(accounts.size, 0)
+  if accounts.is_empty() or events.is_empty() { return nothing }
+
+  selected = smaller_book(portfolio, accounts)
+  book = selected else portfolio.book
+  ends = ends_of_singles(accounts.size)
+  tracks = events.map(event => event.track)
+  jobs = portfolio.plan(tracks)
+  parallel.fold(
+    jobs.size,
+    part_count(accounts.size),
+    nothing,
+    (edit totals, j) => {
+      bills = jobs[j].map(e => events[e].bill())
+      book.run(tracks, jobs[j], ends, portfolio.curves, (s, i, gross) => {
+        totals[i] += @measure.of(bills[s].rough_loss(gross))
+      })
+    },
+    (edit totals, take more) => {
+      for i, total in more { totals[i] += total }
+    },
+  )
+}
+
+// Where the groups of `Book.run` end, if each of `count` accounts is alone in its own.
+fn ends_of_singles(count: Size) -> List<Size> {
+  claim result.size == count and every i, end in result { end == i + 1 }
+
+  List.filled_by(count, i => i + 1)
+}
+
+// A book of just `accounts`, or none if they're the whole portfolio, whose own book will do.
+fn smaller_book(portfolio: Portfolio, accounts: [Size]) -> Book? {
+  claim if result is some(book) { book.is_for(portfolio.curves) }
+
+  if accounts.size >= portfolio.account_names.size() { return none }
+  portfolio.book.select(accounts, portfolio.curves)
+}
+
+// How many parts the jobs are shared out in. More keep the cores evenly busy, but each part has a
+// total of its own for every account, so there are fewer for many accounts.
+fn part_count(account_count: Size) -> Size {
+  require account_count >= 1
+
+  (200_000 / account_count).clamp(4, 32)
 }
 
 // A run of accounts in the span at `position` in its roster's. It's either the one that's `wanted`
@@ -261,15 +312,6 @@ spec fn Roster.singles_out(self, accounts: [Size], count: Int) -> Bool {
         @ends[g] == start + 1 and start < @members.size and accounts.get(i) == @members[start]
       }
     }
-}
-
-// Just `accounts`.
-fn Roster.of(accounts: [Size]) -> Roster {
-  claim result.singles_out(accounts, accounts.size)
-
-  var roster = Roster {}
-  for i, account in accounts { roster.add(account, account + 1, i) }
-  roster
 }
 
 // `accounts`, which are in rising order, and all the others in their spans.
@@ -302,16 +344,9 @@ fn Roster.add(edit self, start: Size, end: Size, wanted: Size?) {
   @ends.push(@members.size)
 }
 
-// The losses of `accounts`, which are in rising order. If `is_exact`, their whole spans are run,
-// and have to add up to what they came to when the portfolio was. If not, a share of the layers'
-// payments may be a unit short, and `rest` isn't to be used.
-fn Tail.losses(
-  self,
-  events: [Event],
-  portfolio: Portfolio,
-  accounts: [Size],
-  is_exact: Bool,
-) -> Split {
+// The losses of `accounts`, which are in rising order. Their whole spans are run, and have to add
+// up to what they came to when the portfolio was.
+fn Tail.losses(self, events: [Event], portfolio: Portfolio, accounts: [Size]) -> Split {
   claim result.losses.size == accounts.size
 
   if accounts.is_empty() { return Split { losses: [], rest: total_of(events) } }
@@ -322,26 +357,15 @@ fn Tail.losses(
   // others, the whole portfolio is one span.
   has_spans = events.all(event => event.loss.reinsurer > 0)
   account_count = portfolio.account_names.size()
-  roster = if is_exact {
+  roster =
     Roster.of_spans(accounts, if has_spans { @span_size } else { account_count }, account_count)
-  } else {
-    Roster.of(accounts)
-  }
-
-  selected: Book? = if roster.members.size < account_count {
-    portfolio.book.select(roster.members, portfolio.curves)
-  } else {
-    none
-  }
-
+  selected = smaller_book(portfolio, roster.members)
   book = selected else portfolio.book
   tracks = events.map(event => event.track)
   jobs = portfolio.plan(tracks)
-
-  // Each part has totals of its own, so there are fewer for many accounts.
   parallel.fold(
     jobs.size,
-    (200_000 / accounts.size).clamp(4, 32),
+    part_count(accounts.size),
     nothing,
     (edit split, j) => {
       bills =
@@ -349,18 +373,13 @@ fn Tail.losses(
       var divisions = bills.map(bill => Division.new(bill, roster.spans))
       book.run(tracks, jobs[j], roster.ends, portfolio.curves, (s, g, gross) => {
         group = roster.groups[g]
-        loss = if is_exact {
-          divisions[s].next(group.position, gross)
-        } else {
-          bills[s].rough_loss(gross)
-        }
-
+        loss = divisions[s].next(group.position, gross)
         if group.wanted is some(i) { split.losses[i].add(loss) } else { split.rest.add(loss) }
       })
 
       for s, edit division in divisions {
         division.finish()
-        if is_exact { split.rest.add(bills[s].loss_outside(roster.spans)) }
+        split.rest.add(bills[s].loss_outside(roster.spans))
       }
     },
     (edit split, take more) => split.add(more),

@@ -177,11 +177,11 @@ test "a storm that's left out of the accounts' losses, or counted twice, stops t
   draw_tail(portfolio, catalog, edit rng, tail => {
     events = tail.recovered + tail.retained
     if events.is_empty() { return }
-    tail.reconcile(tail.losses(events, portfolio, accounts, is_exact: true))
+    tail.reconcile(tail.losses(events, portfolio, accounts))
 
     e = pick % events.size
     for wrong in [events[..e] + events[e + 1..], events + [events[e]]] {
-      split = tail.losses(wrong, portfolio, accounts, is_exact: true)
+      split = tail.losses(wrong, portfolio, accounts)
       expect tasks.isolated(() => tail.reconcile(split)) fails tasks.StopReport { .. }
     }
   })
@@ -204,9 +204,9 @@ test "no account loses more than its ceiling, and its estimate is close" (seed: 
     }
 
     accounts = List<Size>.filled_by(losses.size, account => account).filter(_ => rng.below(2) == 0)
-    estimates = tail.losses(tail.events_that_count(), portfolio, accounts, is_exact: false).losses
+    estimates = tail.estimates(tail.events_that_count(), portfolio, accounts)
     for i, account in accounts {
-      expect (measure.of(estimates[i]) - losses[account]).abs() <= tail.recovered.size
+      expect (estimates[i] - losses[account]).abs() <= tail.recovered.size
     }
   })
 }
