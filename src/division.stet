@@ -2,14 +2,9 @@
 import ./contracts { Gross }
 import ./money { Amount, Loss, running_share, share_of }
 
-// One storm's cost to the whole portfolio, and what the layers paid for it. `before_spans` is as in
-// `ledger.Strike`.
+// One storm's cost to the whole portfolio, what the layers paid for it, and its totals by span
+// (spans.stet).
 pub data Bill { whole: Gross, recovered: Amount, before_spans: [Gross] }
-
-const before_only_span: List<Gross> = [Gross.zero()]
-
-// The same bill, with all of the accounts in span 0.
-pub fn Bill.in_one_span(self) -> Bill { Bill { ..self, before_spans: before_only_span } }
 
 // The cost to the accounts before `span`.
 fn Bill.before(self, span: Int) -> Gross { @before_spans.get(span) else @whole }

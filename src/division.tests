@@ -1,5 +1,6 @@
 import sim
 import tasks
+import ./spans { before_only_span }
 
 // Three spans, of which the second isn't damaged.
 const before_spans: List<Gross> = [
@@ -30,7 +31,7 @@ test "the loss of the spans that aren't run again comes from the portfolio's run
   expect bill().loss_outside([]) == Loss.divide(400, 300, 100)
   expect bill().loss_outside([0, 1]) == Loss.divide(250, 200, 67)
   expect bill().loss_outside([2]) == Loss.divide(150, 100, 33)
-  expect bill().in_one_span().loss_outside([0]) == Loss.zero()
+  expect Bill { ..bill(), before_spans: before_only_span }.loss_outside([0]) == Loss.zero()
 }
 
 test "a span whose accounts don't add up stops the run" {

@@ -1,8 +1,12 @@
 // Finds the accounts that contribute most to the worst years.
 //
 // Keeping every account's loss from every storm would take too much memory, so the worst years are
-// run again, for just the accounts that could be among the leaders. Enough of the other accounts
-// are run with them to check that all the losses add up to the portfolio's.
+// run again, for just the accounts that could be among the leaders.
+//
+// The other accounts in their spans are run with them, to check that all the losses add up to the
+// portfolio's (rule 6 in NOTES.md). There are two checks, and either stops the run:
+// 1. For each storm, a `Division` compares each span that's run again with the first run.
+// 2. `Tail.reconcile` compares the accounts' losses over the whole tail with the tail's own.
 import parallel
 import ./book { Book }
 import ./catalog { Catalog }
@@ -13,6 +17,7 @@ import ./ledger { Run }
 import ./money { Amount, Loss, Total }
 import ./portfolio { Portfolio }
 import ./ranking { Measure, Ranking }
+import ./spans
 import ./wind { TrackPoint }
 
 pub data Driver { account: Text, loss: Loss }
@@ -24,10 +29,7 @@ pub spec fn Drivers.total(self, part: Measure) -> Int {
   @top.sum(driver => part.of(driver.loss)) + part.of(@others)
 }
 
-// Longer spans take less memory, but more time for each finalist.
-pub const usual_span_size = 512
-
-// A storm that did damage. `before_spans` is as in `Run`.
+// A storm that did damage, with its totals by span (spans.stet).
 data Event { track: [TrackPoint], loss: Loss, before_spans: [Gross] }
 
 fn Event.bill(self) -> Bill {
@@ -35,7 +37,9 @@ fn Event.bill(self) -> Bill {
   Bill { whole, recovered: Amount(@loss.reinsurer), before_spans: @before_spans }
 }
 
-// The storms of a rarity's worst years, by whether the layers paid anything for them.
+// The storms of a rarity's worst years. The layers paid something for each of `recovered`, whose
+// spans have `span_size` accounts. They paid nothing for `retained`, for which the whole portfolio
+// is one span.
 pub type Tail { measure: Measure, span_size: Size, recovered: List<Event>, retained: List<Event> }
 
 pub fn Tail.new(
@@ -62,21 +66,26 @@ pub fn Tail.new(
             + run.year.entries[..s].sum(earlier => part.of(earlier.loss))
       }
 
-      event = Event {
+      tail.add(Event {
         track: catalog.track(season.storms[s]),
         loss: entry.loss,
         before_spans: run.before_spans[s],
-      }
-
-      if entry.loss.reinsurer > 0 {
-        tail.recovered.push(event)
-      } else if entry.loss.damage > 0 {
-        tail.retained.push(event)
-      }
+      })
     }
   }
 
   tail
+}
+
+// Only a storm that a layer paid for is sure to have kept its totals by span.
+fn Tail.add(edit self, event: Event) {
+  from event
+
+  if event.loss.reinsurer > 0 {
+    @recovered.push(event)
+  } else if event.loss.damage > 0 {
+    @retained.push(Event { ..event, before_spans: spans.before_only_span })
+  }
 }
 
 // Each year in `ranking` has the loss of its run's storms.
@@ -96,7 +105,7 @@ pub fn Tail.drivers(self, portfolio: Portfolio, top_count: Size) -> Drivers {
   claim every part: Measure { result.total(part) == @total(part) }
 
   // All of the tail's storms are run for the exact losses, however many there are.
-  claim Tail.losses(events: @recovered) returned _ and Tail.losses(events: @retained) returned _
+  claim split_of(events: @recovered) returned _ and split_of(events: @retained) returned _
 
   // The rows are the `top_count` finalists that lead by the tail's measure, under their own names
   // and with the figures that were reconciled.
@@ -112,8 +121,7 @@ pub fn Tail.drivers(self, portfolio: Portfolio, top_count: Size) -> Drivers {
     }
 
   accounts = @finalists(portfolio, top_count)
-  var split = @losses(@recovered, portfolio, accounts)
-  split.add(@losses(@retained, portfolio, accounts))
+  split = @split(portfolio, accounts)
   @reconcile(split)
 
   losses = split.losses
@@ -134,6 +142,50 @@ fn Split.add(edit self, more: Split) {
 
   for i, loss in more.losses { @losses[i].add(loss) }
   @rest.add(more.rest)
+}
+
+// The exact losses of `accounts`, which are in rising order, from all of the tail's storms.
+fn Tail.split(self, portfolio: Portfolio, accounts: [Size]) -> Split {
+  claim result.losses.size == accounts.size
+
+  var split = split_of(@recovered, @span_size, portfolio, accounts)
+  split.add(split_of(@retained, spans.whole_portfolio_size, portfolio, accounts))
+  split
+}
+
+// Runs the whole spans of `accounts` again. The other spans keep their figures from the first run.
+fn split_of(events: [Event], span_size: Size, portfolio: Portfolio, accounts: [Size]) -> Split {
+  claim result.losses.size == accounts.size
+
+  if accounts.is_empty() { return Split { losses: [], rest: total_of(events) } }
+  nothing = Split { losses: List.filled(accounts.size, Loss.zero()), rest: Loss.zero() }
+  if events.is_empty() { return nothing }
+
+  roster = Roster.of_spans(accounts, span_size, portfolio.account_names.size())
+  selected = smaller_book(portfolio, roster.members)
+  book = selected else portfolio.book
+  tracks = events.map(event => event.track)
+  jobs = portfolio.plan(tracks)
+  parallel.fold(
+    jobs.size,
+    part_count(accounts.size),
+    nothing,
+    (edit split, j) => {
+      bills = jobs[j].map(e => events[e].bill())
+      var divisions = bills.map(bill => Division.new(bill, roster.spans))
+      book.run(tracks, jobs[j], roster.ends, portfolio.curves, (s, g, gross) => {
+        group = roster.groups[g]
+        loss = divisions[s].next(group.position, gross)
+        if group.wanted is some(i) { split.losses[i].add(loss) } else { split.rest.add(loss) }
+      })
+
+      for s, edit division in divisions {
+        division.finish()
+        split.rest.add(bills[s].loss_outside(roster.spans))
+      }
+    },
+    (edit split, take more) => split.add(more),
+  )
 }
 
 // The rest's loss is added up from the storms that were run, and isn't a remainder. So this stops
@@ -342,46 +394,4 @@ fn Roster.add(edit self, start: Size, end: Size, wanted: Size?) {
   for account in start..end { @members.push(account) }
   @groups.push(Group { position: max(@spans.size - 1, 0), wanted })
   @ends.push(@members.size)
-}
-
-// The losses of `accounts`, which are in rising order. Their whole spans are run, and have to add
-// up to what they came to when the portfolio was.
-fn Tail.losses(self, events: [Event], portfolio: Portfolio, accounts: [Size]) -> Split {
-  claim result.losses.size == accounts.size
-
-  if accounts.is_empty() { return Split { losses: [], rest: total_of(events) } }
-  nothing = Split { losses: List.filled(accounts.size, Loss.zero()), rest: Loss.zero() }
-  if events.is_empty() { return nothing }
-
-  // To save memory, only a storm that a layer paid for is sure to have totals by span. For the
-  // others, the whole portfolio is one span.
-  has_spans = events.all(event => event.loss.reinsurer > 0)
-  account_count = portfolio.account_names.size()
-  roster =
-    Roster.of_spans(accounts, if has_spans { @span_size } else { account_count }, account_count)
-  selected = smaller_book(portfolio, roster.members)
-  book = selected else portfolio.book
-  tracks = events.map(event => event.track)
-  jobs = portfolio.plan(tracks)
-  parallel.fold(
-    jobs.size,
-    part_count(accounts.size),
-    nothing,
-    (edit split, j) => {
-      bills =
-        jobs[j].map(e => if has_spans { events[e].bill() } else { events[e].bill().in_one_span() })
-      var divisions = bills.map(bill => Division.new(bill, roster.spans))
-      book.run(tracks, jobs[j], roster.ends, portfolio.curves, (s, g, gross) => {
-        group = roster.groups[g]
-        loss = divisions[s].next(group.position, gross)
-        if group.wanted is some(i) { split.losses[i].add(loss) } else { split.rest.add(loss) }
-      })
-
-      for s, edit division in divisions {
-        division.finish()
-        split.rest.add(bills[s].loss_outside(roster.spans))
-      }
-    },
-    (edit split, take more) => split.add(more),
-  )
 }

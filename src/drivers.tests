@@ -125,14 +125,15 @@ test "no table is made from accounts that don't add up to the portfolio's loss" 
   before_spans = [Gross.zero()]
   two_spans = [Gross.zero(), Gross { damage: 40, insured: 40 }]
   insured = each(40, 41)
-  tail = if each(true, false) {
-    event = Event { track, loss: Loss.divide(41, insured, 20), before_spans }
-    Tail { measure: :reinsurer, span_size: 2, recovered: [event], retained: [] }
+  is_recovered = each(true, false)
+  measure: Measure = if is_recovered { :reinsurer } else { :insurer }
+  var tail = Tail { measure, span_size: 2, recovered: [], retained: [] }
+  if is_recovered {
+    tail.add(Event { track, loss: Loss.divide(41, insured, 20), before_spans })
   } else {
     // One that came after the caps ran out has totals by span. The unit over is in the second.
     own = if each(true, false) { two_spans[..] } else { [] }
-    event = Event { track, loss: Loss.divide(41, insured, 0), before_spans: own }
-    Tail { measure: :insurer, span_size: 2, recovered: [], retained: [event] }
+    tail.add(Event { track, loss: Loss.divide(41, insured, 0), before_spans: own })
   }
 
   expect tasks.isolated(() => tail.drivers(portfolio, 1)) fails tasks.StopReport { .. }
@@ -177,11 +178,13 @@ test "a storm that's left out of the accounts' losses, or counted twice, stops t
   draw_tail(portfolio, catalog, edit rng, tail => {
     events = tail.recovered + tail.retained
     if events.is_empty() { return }
-    tail.reconcile(tail.losses(events, portfolio, accounts))
+    tail.reconcile(tail.split(portfolio, accounts))
 
     e = pick % events.size
     for wrong in [events[..e] + events[e + 1..], events + [events[e]]] {
-      split = tail.losses(wrong, portfolio, accounts)
+      var other = Tail { ..tail, recovered: [], retained: [] }
+      for event in wrong { other.add(event) }
+      split = other.split(portfolio, accounts)
       expect tasks.isolated(() => tail.reconcile(split)) fails tasks.StopReport { .. }
     }
   })

@@ -6,6 +6,7 @@ import ./catalog { Catalog, Season, Storm, YearNumber }
 import ./contracts { Cover, Gross, Layer, Tower }
 import ./money { Amount, Loss, percent_rounded_down }
 import ./portfolio { Portfolio }
+import ./spans
 import ./wind { TrackPoint }
 
 // One storm's cost after reinsurance. The reinsurer has a payment for each layer of the tower.
@@ -14,9 +15,7 @@ pub data Entry { loss: Loss, payments: List<Amount> }
 // There's an entry for each storm of the year's season, in the same order.
 pub data Year { number: YearNumber, entries: List<Entry>, loss: Loss }
 
-// A year, and for each of its storms that a layer pays for, its cost to the accounts before each
-// span of accounts. From there, one account's share can be found without running the earlier spans
-// again.
+// A year, and the totals by span (spans.stet) of each of its storms.
 pub data Run { year: Year, before_spans: List<List<Gross>> }
 
 // Returns a Year for each of the catalog's seasons, in the same order.
@@ -40,7 +39,8 @@ pub fn run_catalog(catalog: Catalog, portfolio: Portfolio, tower: Tower) -> List
     starts.push(storms.size)
   }
 
-  strikes = strike_storms(catalog, storms, portfolio, tower, span_size: 1 << 32)
+  // No account's own loss is needed, so the portfolio isn't divided into spans.
+  strikes = strike_storms(catalog, storms, portfolio, tower, spans.whole_portfolio_size)
   parallel.filled_by(catalog.seasons.size, y => {
     losses = strikes[starts[y]..starts[y + 1]].map(strike => strike.gross)
     settle_year(catalog.seasons[y].year, losses, tower)
@@ -123,8 +123,7 @@ pub spec fn batches_change_nothing(catalog: Catalog, portfolio: Portfolio) -> Bo
 
 type SpanSize = Size where it >= 1
 
-// What a storm does to the portfolio. `before_spans` stops at the last span that it damages, and is
-// empty if no layer could pay for it.
+// What a storm does to the portfolio, and its totals by span (spans.stet).
 pub data Strike { gross: Gross = Gross.zero(), before_spans: List<Gross> = [] }
 
 // A strike as its parts come in, each with the number of its span.

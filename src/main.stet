@@ -17,6 +17,7 @@ import ./ranking { Measure, Period }
 import ./report
 import ./rows { Invalid }
 import ./source { Opener, Source }
+import ./spans
 
 // Runs a catalog of storms past a portfolio of insured sites, and reports the worst years.
 // Each file is CSV, with a header that names the columns below.
@@ -118,7 +119,7 @@ fn execute(options: Options) {
     return print("{report.overview(catalog, portfolio)}\n{report.pricing_table(tower, prices)}")
   }
 
-  span_size = drivers.usual_span_size
+  span_size = spans.usual_size
   Assessment { runs, ranking, rarities } =
     assess(catalog, portfolio, tower, options.rank_by, options.periods(), span_size)
   found = parallel.map(rarities, rarity => {
