@@ -3,7 +3,8 @@ import io
 import parallel
 import system
 import ./assessment { Assessment, assess }
-import ./catalog { YearNumber }
+import ./catalog { Catalog, YearNumber }
+import ./contracts { Tower }
 import ./drivers
 import ./input
 import ./ledger
@@ -74,7 +75,57 @@ fn load<T: Owned>(from: Source, parse: fn(Str) -> T fails Invalid) -> T {
 }
 
 // A quick reader gives up at any mistake, and then the plain one says what and where it is.
-fn execute(options: Options) {
+fn load_quickly<T: Owned, E>(
+  from: Source,
+  quick: fn(io.File) -> T fails E,
+  plain: fn(Str) -> T fails Invalid,
+) -> T {
+  quick(from.file) catch _ { load(from, plain) }
+}
+
+// All that the five files say.
+data Study { catalog: Catalog, portfolio: Portfolio, tower: Tower }
+
+// Each file is opened only when those before it have been read, so this order decides which of two
+// mistakes is reported.
+fn read_study(options: Options) -> Study {
+  var opener = Opener.new()
+  curves = load(open(edit opener, options.curves), text => input.read_curves(text))
+  accounts = load_quickly(
+    open(edit opener, options.policies),
+    file => quick_portfolio.read_policies(file, usual_piece_size),
+    text => Accounts.of(input.read_policies(text)),
+  )
+
+  tower = load(open(edit opener, options.layers), text => input.read_layers(text, options.pricing))
+  curve_names = Names.of(curves.keys())
+  sites = load_quickly(
+    open(edit opener, options.sites),
+    file => quick_portfolio.read_sites(file, accounts.names, curve_names, usual_piece_size),
+    text => input.read_sites(text, accounts.names, curve_names),
+  )
+
+  portfolio = Portfolio.new(accounts, curves.values(), sites)
+  catalog = load_quickly(
+    open(edit opener, options.storms),
+    file => quick_storms.read(file, options.years, portfolio, usual_piece_size),
+    text => input.read_storms(text, options.years),
+  )
+
+  Study { catalog, portfolio, tower }
+}
+
+fn Study.ledger_text(self) -> Text {
+  report.ledger_csv(@catalog, @tower, ledger.run_catalog(@catalog, @portfolio, @tower))
+}
+
+fn Study.pricing_text(self) -> Text {
+  every_year = ledger.run_catalog(@catalog, @portfolio, @tower)
+  prices = pricing.price(every_year, @catalog.year_count, @tower)
+  "{report.overview(@catalog, @portfolio)}\n{report.pricing_table(@tower, prices)}"
+}
+
+fn Study.report_text(self, options: Options) -> Text {
   // The report's rarities are those that were assessed, by the measure that was asked for.
   claim before report.rarity_table(rarities, measure) {
     measure == options.rank_by and last assess returned found and found.rarities == rarities
@@ -84,57 +135,29 @@ fn execute(options: Options) {
     measure == options.rank_by and is_per_year == options.per_year
   }
 
-  var opener = Opener.new()
-  curves = load(open(edit opener, options.curves), text => input.read_curves(text))
-  policies_source = open(edit opener, options.policies)
-  accounts = quick_portfolio.read_policies(policies_source.file, usual_piece_size) catch _ {
-    Accounts.of(load(policies_source, text => input.read_policies(text)))
-  }
-
-  tower = load(open(edit opener, options.layers), text => input.read_layers(text, options.pricing))
-  curve_names = Names.of(curves.keys())
-  sites_source = open(edit opener, options.sites)
-  sites = quick_portfolio.read_sites(
-    sites_source.file, accounts.names, curve_names, usual_piece_size,
-  ) catch _ {
-    load(sites_source, text => input.read_sites(text, accounts.names, curve_names))
-  }
-
-  portfolio = Portfolio.new(accounts, curves.values(), sites)
-  storms_source = open(edit opener, options.storms)
-  catalog = quick_storms.read(
-    storms_source.file, options.years, portfolio, usual_piece_size,
-  ) catch _ {
-    load(storms_source, text => input.read_storms(text, options.years))
-  }
-
-  if options.ledger {
-    every_year = ledger.run_catalog(catalog, portfolio, tower)
-    return print(report.ledger_csv(catalog, tower, every_year))
-  }
-
-  if options.pricing {
-    every_year = ledger.run_catalog(catalog, portfolio, tower)
-    prices = pricing.price(every_year, catalog.year_count, tower)
-    return print("{report.overview(catalog, portfolio)}\n{report.pricing_table(tower, prices)}")
-  }
-
-  span_size = spans.usual_size
   Assessment { runs, ranking, rarities } =
-    assess(catalog, portfolio, tower, options.rank_by, options.periods(), span_size)
+    assess(@catalog, @portfolio, @tower, options.rank_by, options.periods(), spans.usual_size)
   found = parallel.map(rarities, rarity => {
-    drivers.Tail.new(catalog, runs, span_size, ranking, rarity.rank).drivers(portfolio, options.top)
+    tail = drivers.Tail.new(@catalog, runs, spans.usual_size, ranking, rarity.rank)
+    tail.drivers(@portfolio, options.top)
   })
 
   var sections: List<Text> = [
-    report.overview(catalog, portfolio),
+    report.overview(@catalog, @portfolio),
     report.rarity_table(rarities, ranking.measure),
   ]
   for i, rarity in rarities {
     sections.push(report.drivers_table(rarity, found[i], ranking.measure, options.per_year))
   }
 
-  print(sections.join("\n"))
+  sections.join("\n")
+}
+
+fn execute(options: Options) {
+  study = read_study(options)
+  if options.ledger { return print(study.ledger_text()) }
+  if options.pricing { return print(study.pricing_text()) }
+  print(study.report_text(options))
 }
 
 fn print(output: Str) {
