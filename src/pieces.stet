@@ -7,17 +7,34 @@ import ./cells { Cells, NeedsPlainReader }
 // A piece and what's made from it fit in a core's cache.
 pub const usual_piece_size = 128 * 1024
 
-// Passes each piece of the file to `parse`, along with where the columns called `names` are, and
+// The titles in a file's first line.
+pub type Header { titles: List<Text> }
+
+fn Header.new(line: [u8]) -> Header {
+  text = line.utf8() else fail NeedsPlainReader {}
+  reader = csv.named_reader(text, ',') catch _ { fail NeedsPlainReader {} }
+
+  // With one column, a blank line would look like a row.
+  if reader.names.size < 2 { fail NeedsPlainReader {} }
+  Header { titles: reader.names }
+}
+
+// The position of the column with this title.
+pub fn Header.column(self, title: Str) -> Size {
+  Size(@titles.find(Text(title)) else fail NeedsPlainReader {})
+}
+
+// Passes each piece of the file to `parse`, along with what `find_columns` found in the header, and
 // then each result to `add`, in order.
 //
 // Every piece is cut at a line feed. If that's inside quotes, the first such piece has a quote that
 // isn't closed, so the file is left to the plain reader. So is a pipe, which can be read only once.
-pub inline fn fold<S: Owned, R: Copy + Owned>(
+pub inline fn fold<C: Plain, S: Owned, R: Copy + Owned>(
   file: io.File,
-  names: [Str],
   piece_size: Size,
   take initial: S,
-  parse: concurrent fn(Cells, [Size]) -> R fails NeedsPlainReader,
+  find_columns: fn(Header) -> C fails NeedsPlainReader,
+  parse: concurrent fn(Cells, C) -> R fails NeedsPlainReader,
   add: concurrent fn(edit S, take R) fails NeedsPlainReader,
 ) -> S fails NeedsPlainReader {
   require piece_size >= 1
@@ -25,17 +42,17 @@ pub inline fn fold<S: Owned, R: Copy + Owned>(
   {
     before = file.stat()
     if before.kind != :file { fail NeedsPlainReader {} }
-    header = read_lines(file, 0, 0)
-    titles = titles_in(header)
-    columns = names.map(name => Size(titles.find(Text(name)) else fail NeedsPlainReader {}))
+    first_line = read_lines(file, 0, 0)
+    header = Header.new(first_line)
+    columns = find_columns(header)
 
-    first = header.size - 1
+    first = first_line.size - 1
     starts =
       List.filled_by(max(before.size - first, 0).ceil_div(piece_size), i => first + i * piece_size)
     total = cores.fold(starts, :in_order, initial, start => {
       var lines = read_lines(file, start, piece_size)
       lines.remove_range(0, lines.find_or_end('\n'))
-      parse(Cells.new(lines, titles.size), columns)
+      parse(Cells.new(lines, header.titles.size), columns)
     }, add)
 
     after = file.stat()
@@ -44,15 +61,6 @@ pub inline fn fold<S: Owned, R: Copy + Owned>(
   } catch _ {
     fail NeedsPlainReader {}
   }
-}
-
-fn titles_in(header: [u8]) -> List<Text> {
-  text = header.utf8() else fail NeedsPlainReader {}
-  reader = csv.named_reader(text, ',') catch _ { fail NeedsPlainReader {} }
-
-  // With one column, a blank line would look like a row.
-  if reader.names.size < 2 { fail NeedsPlainReader {} }
-  reader.names
 }
 
 // Returns `size` bytes from `start`, and then the rest up to and including the next line feed.

@@ -4,13 +4,10 @@ fn second_column(text: Str, piece_size: Size) -> List<Text> {
   io.save("file", text)
   fold(
     io.open("file"),
-    ["b"],
     piece_size,
     List<Text>(),
-    (cells, columns) => List.filled_by(
-      cells.row_count,
-      row => cells.at(row, columns[0]).utf8_lossy(),
-    ),
+    header => header.column("b"),
+    (cells, column) => List.filled_by(cells.row_count, row => cells.at(row, column).utf8_lossy()),
     (edit all, take more) => all.append(more),
   )
 }

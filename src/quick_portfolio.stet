@@ -7,13 +7,20 @@ import ./cells { Cells, NeedsPlainReader }
 import ./contracts { Policy }
 import ./money { Amount, max_amount }
 import ./names { Index, Names, is_table_label, max_short_size, mix }
-import ./pieces
+import ./pieces { Header }
 import ./portfolio { Accounts }
 import ./tiles { Site }
 import ./wind
 
-const policy_titles: List<Str> = ["account", "deductible", "limit"]
-const site_titles: List<Str> = ["site", "account", "latitude", "longitude", "value", "curve"]
+data PolicyColumns { account: Size, deductible: Size, limit: Size }
+
+fn PolicyColumns.of(header: Header) -> PolicyColumns {
+  PolicyColumns {
+    account: header.column("account"),
+    deductible: header.column("deductible"),
+    limit: header.column("limit"),
+  }
+}
 
 // Returns the accounts in the order of their names.
 pub fn read_policies(file: io.File, piece_size: Size) -> Accounts {
@@ -21,9 +28,9 @@ pub fn read_policies(file: io.File, piece_size: Size) -> Accounts {
 
   found = pieces.fold(
     file,
-    policy_titles,
     piece_size,
     Accounts { names: Names.new(), policies: [] },
+    header => PolicyColumns.of(header),
     (cells, columns) => accounts_in(cells, columns),
     (edit all, take more) => {
       all.names.extend(more.names)
@@ -41,16 +48,16 @@ pub fn read_policies(file: io.File, piece_size: Size) -> Accounts {
   Accounts { names: sorted, policies: order.map(account => found.policies[account]) }
 }
 
-fn accounts_in(cells: Cells, columns: [Size]) -> Accounts {
+fn accounts_in(cells: Cells, columns: PolicyColumns) -> Accounts {
   var found = Names.new()
   for row in 0..cells.row_count {
-    name = cells.name(row, columns[0])
+    name = cells.name(row, columns.account)
     if is_table_label(name) { fail NeedsPlainReader {} }
     found.push(name)
   }
 
-  deductibles = cells.whole_numbers(columns[1], max_amount)
-  limits = cells.whole_numbers(columns[2], max_amount)
+  deductibles = cells.whole_numbers(columns.deductible, max_amount)
+  limits = cells.whole_numbers(columns.limit, max_amount)
   policies =
     List.filled_by(limits.size, i => Policy { deductible: deductibles[i], limit: limits[i] })
   Accounts { names: found, policies }
@@ -72,6 +79,26 @@ fn NameOrder.then(take self, take later: NameOrder) -> NameOrder {
   }
 }
 
+data SiteColumns {
+  site: Size,
+  account: Size,
+  latitude: Size,
+  longitude: Size,
+  value: Size,
+  curve: Size,
+}
+
+fn SiteColumns.of(header: Header) -> SiteColumns {
+  SiteColumns {
+    site: header.column("site"),
+    account: header.column("account"),
+    latitude: header.column("latitude"),
+    longitude: header.column("longitude"),
+    value: header.column("value"),
+    curve: header.column("curve"),
+  }
+}
+
 data Piece { sites: List<Site>, value: Amount, order: NameOrder }
 data Found { intake: Intake, value: Amount = 0, order: NameOrder = :no_names }
 
@@ -87,9 +114,9 @@ pub fn read_sites(
   before = file.stat()
   found = pieces.fold(
     file,
-    site_titles,
     piece_size,
     Found { intake: Intake.new(account_names.size()) },
+    header => SiteColumns.of(header),
     (cells, columns) => sites_in(cells, columns, accounts, curves),
     (edit all, take piece) => {
       all.value = Amount.of(all.value + piece.value) else fail NeedsPlainReader {}
@@ -105,15 +132,17 @@ pub fn read_sites(
   take found.intake
 }
 
-fn sites_in(cells: Cells, columns: [Size], accounts: Index, curves: Index) -> Piece {
-  positions =
-    wind.positions(cells.floats(columns[2], -90.0, 90.0), cells.floats(columns[3], -180.0, 360.0))
-  values = cells.whole_numbers(columns[4], max_amount)
+fn sites_in(cells: Cells, columns: SiteColumns, accounts: Index, curves: Index) -> Piece {
+  positions = wind.positions(
+    cells.floats(columns.latitude, -90.0, 90.0),
+    cells.floats(columns.longitude, -180.0, 360.0),
+  )
+  values = cells.whole_numbers(columns.value, max_amount)
   var value: Amount = 0
   for one in values { value = Amount.of(value + one) else fail NeedsPlainReader {} }
 
-  account_numbers = cells.numbers_in(columns[1], accounts)
-  curve_numbers = cells.numbers_in(columns[5], curves)
+  account_numbers = cells.numbers_in(columns.account, accounts)
+  curve_numbers = cells.numbers_in(columns.curve, curves)
   sites = List.filled_by(cells.row_count, row => {
     Site {
       position: positions[row],
@@ -123,7 +152,7 @@ fn sites_in(cells: Cells, columns: [Size], accounts: Index, curves: Index) -> Pi
     }
   })
 
-  Piece { sites, value, order: order_of(cells, columns[0]) }
+  Piece { sites, value, order: order_of(cells, columns.site) }
 }
 
 fn order_of(cells: Cells, column: Size) -> NameOrder {
@@ -147,13 +176,12 @@ fn check_site_names(file: io.File, piece_size: Size) {
 
   buckets = pieces.fold(
     file,
-    site_titles[..1],
     piece_size,
     List.filled(bucket_count, List<u64>()),
-    (cells, columns) => List.filled_by(
-      cells.row_count,
-      row => mix(names.key_of(cells.name(row, columns[0]))),
-    ),
+    header => header.column("site"),
+    (cells, site_column) => {
+      List.filled_by(cells.row_count, row => mix(names.key_of(cells.name(row, site_column))))
+    },
     (edit all, take hashes) => {
       for one in hashes { all[Int(one % bucket_count)].push(one) }
     },

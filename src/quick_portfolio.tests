@@ -1,7 +1,7 @@
 import io
 import random
 import system { FakeDisk }
-import ./helpers/csv_files { draw_file, spoil }
+import ./helpers/csv_files { draw_file, policies_header, sites_header, spoil }
 import ./input
 
 with Fs, Disk, FileInfo, FileControl = FakeDisk.new()
@@ -17,7 +17,7 @@ test "the quick reader takes the policies that the plain one does, and finds the
 
   rng.shuffle(edit rows)
   if rng.below(2) == 0 { spoil(edit rows, edit rng) }
-  text = draw_file(policy_titles, rows, edit rng)
+  text = draw_file(policies_header, rows, edit rng)
   io.save("policies", text)
   piece_size = 1 + rng.below(1000)
   expected = input.read_policies(text) catch _ {
@@ -46,7 +46,7 @@ test "the quick reader takes the sites that the plain one does, and finds the sa
 
   if rng.below(3) == 0 { rng.shuffle(edit rows) }
   if rng.below(2) == 0 { spoil(edit rows, edit rng) }
-  text = draw_file(site_titles, rows, edit rng)
+  text = draw_file(sites_header, rows, edit rng)
   io.save("sites", text)
   piece_size = 1 + rng.below(2000)
   expected = input.read_sites(text, accounts, curves) catch _ {
@@ -59,7 +59,7 @@ test "the quick reader takes the sites that the plain one does, and finds the sa
 
 test "a site that's listed twice is noticed, in the same piece or another" {
   listed: List<Str> = ["a", each("b", "c"), "c", each("a", "c")]
-  io.save("sites", site_titles.join(",") + listed.map(name => "\n{name},x,0,0,1,x").join(""))
+  io.save("sites", sites_header + listed.map(name => "\n{name},x,0,0,1,x").join(""))
   known = Names.of(["x"])
   expect read_sites(io.open("sites"), known, known, each(1, 30, 999)) fails NeedsPlainReader {}
 }

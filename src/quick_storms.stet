@@ -3,11 +3,31 @@ import io
 import ./catalog { Catalog, Day, Draft, YearNumber }
 import ./cells { Cells, NeedsPlainReader }
 import ./names { Names }
-import ./pieces
+import ./pieces { Header }
 import ./portfolio { Portfolio }
 import ./wind { Position, TrackPoint, max_wind }
 
-const titles: List<Str> = ["storm", "year", "day", "latitude", "longitude", "wind_kmh", "radius_km"]
+data Columns {
+  storm: Size,
+  year: Size,
+  day: Size,
+  latitude: Size,
+  longitude: Size,
+  wind_kmh: Size,
+  radius_km: Size,
+}
+
+fn Columns.of(header: Header) -> Columns {
+  Columns {
+    storm: header.column("storm"),
+    year: header.column("year"),
+    day: header.column("day"),
+    latitude: header.column("latitude"),
+    longitude: header.column("longitude"),
+    wind_kmh: header.column("wind_kmh"),
+    radius_km: header.column("radius_km"),
+  }
+}
 
 // Some rows in a row that are about one storm. Their points end at `end` in their piece's.
 data Stretch { year: YearNumber, day: Day, end: Size }
@@ -26,9 +46,9 @@ pub fn read(
 
   draft = pieces.fold(
     file,
-    titles,
     piece_size,
     Draft.new(),
+    header => Columns.of(header),
     (cells, columns) => read_piece(cells, columns, year_count, portfolio),
     (edit all, take piece) => piece.add_to(edit all),
   )
@@ -49,21 +69,21 @@ fn Piece.add_to(self, edit draft: Draft) {
 
 fn read_piece(
   cells: Cells,
-  columns: [Size],
+  columns: Columns,
   year_count: YearNumber,
   portfolio: Portfolio,
 ) -> Piece {
-  (rows, points) = harmful_points(cells, columns[3..], portfolio)
+  (rows, points) = harmful_points(cells, columns, portfolio)
   var piece = Piece { names: Names.new(), stretches: [], points }, end = 0
-  changes = cells.changes(columns[..3])
+  changes = cells.changes([columns.storm, columns.year, columns.day])
   for i, row in changes {
-    year = cells.whole_number(row, columns[1])
-    day = cells.whole_number(row, columns[2])
+    year = cells.whole_number(row, columns.year)
+    day = cells.whole_number(row, columns.day)
     if not (1 <= year <= year_count and 1 <= day <= 366) { fail NeedsPlainReader {} }
 
     next_row = changes.get(i + 1) else cells.row_count
     while end < rows.size and rows[end] < next_row { end += 1 }
-    piece.names.push(cells.name(row, columns[0]))
+    piece.names.push(cells.name(row, columns.storm))
     piece.stretches.push(Stretch { year, day, end })
   }
 
@@ -73,13 +93,13 @@ fn read_piece(
 // Checks every row's point, and returns the rows and the points that may damage a site.
 fn harmful_points(
   cells: Cells,
-  columns: [Size],
+  columns: Columns,
   portfolio: Portfolio,
 ) -> (List<u32>, List<TrackPoint>) {
-  latitudes = cells.floats(columns[0], -90.0, 90.0)
-  longitudes = cells.floats(columns[1], -180.0, 360.0)
-  speeds = cells.floats(columns[2], 0.0, F64(max_wind))
-  radii = cells.floats(columns[3], 0.1, 10_000.0)
+  latitudes = cells.floats(columns.latitude, -90.0, 90.0)
+  longitudes = cells.floats(columns.longitude, -180.0, 360.0)
+  speeds = cells.floats(columns.wind_kmh, 0.0, F64(max_wind))
+  radii = cells.floats(columns.radius_km, 0.1, 10_000.0)
 
   harmless_speed = F64(portfolio.survey.harmless_wind) + 0.25
   var rows = List.filled(cells.row_count, u32(0)), count = 0

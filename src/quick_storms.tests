@@ -2,7 +2,7 @@ import io
 import random
 import system { FakeDisk }
 import ./helpers/catalogs { Whole, storms_in }
-import ./helpers/csv_files { draw_file, spoil }
+import ./helpers/csv_files { draw_file, spoil, storms_header }
 import ./helpers/portfolios { draw_portfolio }
 import ./input
 
@@ -35,7 +35,7 @@ test "the quick reader takes the files that the plain one does, and finds the sa
   }
 
   if rng.below(2) == 0 { spoil(edit rows, edit rng) }
-  text = draw_file(titles, rows, edit rng)
+  text = draw_file(storms_header, rows, edit rng)
   io.save("storms", text)
   piece_size = 1 + rng.below(3000)
   expected = input.read_storms(text, 5) catch _ {

@@ -9,7 +9,8 @@ pub const storms_header = "storm,year,day,latitude,longitude,wind_kmh,radius_km"
 
 // A file with these rows, in one of the many forms that mean the same: its columns are in any
 // order, and it may have another one, quotes, CR LF, blank lines or a byte-order mark.
-pub fn draw_file(titles: [Str], rows: [List<Text>], edit rng: Rng) -> Text {
+pub fn draw_file(header: Str, rows: [List<Text>], edit rng: Rng) -> Text {
+  titles = header.split(',').list()
   var order = List.filled_by(titles.size + rng.below(2), column => column)
   if rng.below(2) == 0 { rng.shuffle(edit order) }
   ending = ["\n", "\n", "\r\n", "\n\n"][rng.below(4)]
