@@ -3,6 +3,7 @@
 import csv
 import masks
 import ./names { Index, Key, is_name, max_short_size }
+import ./wind { Bounds }
 
 // The file has a mistake, or a form that only the plain reader follows.
 pub data NeedsPlainReader {}
@@ -166,8 +167,9 @@ simd fn Cells.mark_changes(self, first: Size, end: Size, edit is_new: [Bool]) {
   }
 }
 
-// A column of numbers that are all from `low` to `high`.
-pub simd fn Cells.floats(self, column: Size, low: F64, high: F64) -> List<F64> {
+// A column of numbers that are all within `bounds`.
+pub simd fn Cells.floats(self, column: Size, bounds: Bounds) -> List<F64> {
+  Bounds { low, high } = bounds
   var numbers = @short_numbers(column, allows_point: true), in_range = 0
   for number in numbers { in_range += Int((low <= number) & (number <= high)) }
   if in_range == numbers.size { return numbers }

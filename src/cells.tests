@@ -66,7 +66,10 @@ fn expect_plain_number(cell: Str) {
   }) catch _ {}
 
   cells = cells_of("{cell},7", 2)
-  found_float: u64? = cells.floats(0, -1e300, 1e300)[0].bits() catch _ { none }
+  found_float: u64? = cells.floats(0, Bounds { low: -1e300, high: 1e300 })[0].bits() catch _ {
+    none
+  }
+
   found_whole: Int? = cells.whole_numbers(0, Int.max_value())[0] catch _ { none }
   expect (cell, found_float) == (cell, float)
 

@@ -10,7 +10,7 @@ import ./names { Index, Names, is_table_label, max_short_size, mix }
 import ./pieces { Header }
 import ./portfolio { Accounts }
 import ./tiles { Site }
-import ./wind
+import ./wind { latitude_bounds, longitude_bounds }
 
 data PolicyColumns { account: Size, deductible: Size, limit: Size }
 
@@ -134,8 +134,8 @@ pub fn read_sites(
 
 fn sites_in(cells: Cells, columns: SiteColumns, accounts: Index, curves: Index) -> Piece {
   positions = wind.positions(
-    cells.floats(columns.latitude, -90.0, 90.0),
-    cells.floats(columns.longitude, -180.0, 360.0),
+    cells.floats(columns.latitude, latitude_bounds),
+    cells.floats(columns.longitude, longitude_bounds),
   )
   values = cells.whole_numbers(columns.value, max_amount)
   var value: Amount = 0

@@ -5,7 +5,9 @@ import ./cells { Cells, NeedsPlainReader }
 import ./names { Names }
 import ./pieces { Header }
 import ./portfolio { Portfolio }
-import ./wind { Position, TrackPoint, max_wind }
+import ./wind {
+  Position, TrackPoint, latitude_bounds, longitude_bounds, radius_bounds, speed_bounds,
+}
 
 data Columns {
   storm: Size,
@@ -77,9 +79,9 @@ fn read_piece(
   var piece = Piece { names: Names.new(), stretches: [], points }, end = 0
   changes = cells.changes([columns.storm, columns.year, columns.day])
   for i, row in changes {
-    year = cells.whole_number(row, columns.year)
-    day = cells.whole_number(row, columns.day)
-    if not (1 <= year <= year_count and 1 <= day <= 366) { fail NeedsPlainReader {} }
+    year = YearNumber.of(cells.whole_number(row, columns.year)) else fail NeedsPlainReader {}
+    day = Day.of(cells.whole_number(row, columns.day)) else fail NeedsPlainReader {}
+    if year > year_count { fail NeedsPlainReader {} }
 
     next_row = changes.get(i + 1) else cells.row_count
     while end < rows.size and rows[end] < next_row { end += 1 }
@@ -96,10 +98,10 @@ fn harmful_points(
   columns: Columns,
   portfolio: Portfolio,
 ) -> (List<u32>, List<TrackPoint>) {
-  latitudes = cells.floats(columns.latitude, -90.0, 90.0)
-  longitudes = cells.floats(columns.longitude, -180.0, 360.0)
-  speeds = cells.floats(columns.wind_kmh, 0.0, F64(max_wind))
-  radii = cells.floats(columns.radius_km, 0.1, 10_000.0)
+  latitudes = cells.floats(columns.latitude, latitude_bounds)
+  longitudes = cells.floats(columns.longitude, longitude_bounds)
+  speeds = cells.floats(columns.wind_kmh, speed_bounds)
+  radii = cells.floats(columns.radius_km, radius_bounds)
 
   harmless_speed = F64(portfolio.survey.harmless_wind) + 0.25
   var rows = List.filled(cells.row_count, u32(0)), count = 0

@@ -12,10 +12,21 @@ pub const max_wind = 1000
 // In whole km/h.
 pub type Wind = Int where 0 <= it <= max_wind
 
-pub type Latitude = F64 where -90.0 <= it <= 90.0, "must be from -90 to 90"
-pub type Longitude = F64 where -180.0 <= it <= 360.0, "must be from -180 to 360"
-pub type Speed = F64 where 0.0 <= it <= F64(max_wind), "must be from 0 to 1000"
-pub type Radius = F64 where 0.1 <= it <= 10_000.0, "must be from 0.1 to 10000"
+pub data Bounds { low: F64, high: F64 }
+
+inline fn Bounds.has(self, number: F64) -> Bool { @low <= number <= @high }
+
+// The types check one number, for the plain readers. The quick ones check a whole column against
+// the same bounds.
+pub const latitude_bounds = Bounds { low: -90.0, high: 90.0 }
+pub const longitude_bounds = Bounds { low: -180.0, high: 360.0 }
+pub const speed_bounds = Bounds { low: 0.0, high: F64(max_wind) }
+pub const radius_bounds = Bounds { low: 0.1, high: 10_000.0 }
+
+pub type Latitude = F64 where latitude_bounds.has(it), "must be from -90 to 90"
+pub type Longitude = F64 where longitude_bounds.has(it), "must be from -180 to 360"
+pub type Speed = F64 where speed_bounds.has(it), "must be from 0 to 1000"
+pub type Radius = F64 where radius_bounds.has(it), "must be from 0.1 to 10000"
 
 // In km from the Earth's center, so that the poles and the date line need no special cases.
 pub data Position { x: F32, y: F32, z: F32 }
