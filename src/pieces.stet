@@ -55,12 +55,18 @@ pub inline fn fold<C: Plain, S: Owned, R: Copy + Owned>(
       parse(Cells.new(lines, header.titles.size), columns)
     }, add)
 
-    after = file.stat()
-    if after.size != before.size or after.modified != before.modified { fail NeedsPlainReader {} }
+    check_unchanged(file, before)
     total
   } catch _ {
     fail NeedsPlainReader {}
   }
+}
+
+// An open file keeps its contents if another is renamed over it, but not if it's written to in
+// place. What was read since `before` could then be from two versions, so the plain reader starts
+// again.
+pub fn check_unchanged(file: io.File, before: io.Stat) {
+  if file.stat() != before { fail NeedsPlainReader {} }
 }
 
 // Returns `size` bytes from `start`, and then the rest up to and including the next line feed.

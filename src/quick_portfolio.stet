@@ -127,8 +127,9 @@ pub fn read_sites(
 
   if found.order is :unordered { check_site_names(file, piece_size) }
 
-  // The names that were checked have to be those of the sites that were read.
-  if file.stat() != before { fail NeedsPlainReader {} }
+  // `pieces.fold` notices a change only during its own pass. One between the two passes would mean
+  // that the names that were checked aren't those of the sites that were read.
+  pieces.check_unchanged(file, before)
   take found.intake
 }
 
