@@ -57,6 +57,13 @@ pub fn Portfolio.new(
   }
 }
 
+// A longer job is quicker for each batch, since `Book.run` sets up once and takes all of its
+// batches past a block while that's in the cache. But the cores share out whole jobs, so a job is
+// longer than one batch only if that leaves enough of them to keep every core busy to the end.
+// Neither number changes an answer.
+const enough_jobs = 128
+const most_batches_in_job = 4
+
 // Divides the storms that may do damage into jobs for `Book.run`, as positions in `tracks`. A batch
 // takes less time when its storms strike the same sites, so those that are alike go together.
 pub fn Portfolio.plan(self, tracks: [[TrackPoint]]) -> List<List<Size>> {
@@ -66,6 +73,6 @@ pub fn Portfolio.plan(self, tracks: [[TrackPoint]]) -> List<List<Size>> {
   }
 
   neighbors.group(edit spots, batch_size)
-  batches_in_job = (spots.size / (128 * batch_size)).clamp(1, 4)
+  batches_in_job = (spots.size / (enough_jobs * batch_size)).clamp(1, most_batches_in_job)
   spots.chunks(batches_in_job * batch_size).map(job => job.map(spot => Size(spot.item)))
 }

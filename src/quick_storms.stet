@@ -103,7 +103,8 @@ fn harmful_points(
   speeds = cells.floats(columns.wind_kmh, speed_bounds)
   radii = cells.floats(columns.radius_km, radius_bounds)
 
-  harmless_speed = F64(portfolio.survey.harmless_wind) + 0.25
+  // A point gives no place more than its own speed, so a slow one can go before it has a position.
+  harmless_speed = wind.harmless_speed(portfolio.survey.harmless_wind)
   var rows = List.filled(cells.row_count, u32(0)), count = 0
   for row, speed in speeds {
     rows[count] = u32(row)

@@ -103,11 +103,14 @@ pub fn Areas.new(areas: [Area]) -> Areas {
   lanes
 }
 
-// A wind rounds up from half a km/h over, so a quarter leaves a margin.
+// A speed up to this one is sure to round to a harmless wind. A wind rounds up from half a km/h
+// over, so a quarter leaves a margin for the error of single precision.
+pub inline fn harmless_speed(harmless_wind: Wind) -> F64 { F64(harmless_wind) + 0.25 }
+
 fn harmless_calm(harmless_wind: Wind) -> F32 {
   claim result > 0.0 and wind_of(result) <= harmless_wind
 
-  F32(1.0 / (F64(harmless_wind) + 0.25).powi(4))
+  F32(1.0 / harmless_speed(harmless_wind).powi(4))
 }
 
 // A site, as the proofs about winds see it.
@@ -323,13 +326,17 @@ pub inline fn Areas.reach(self, track: [TrackPoint], among: PointSet) -> Reach {
   Reach { points, least, most }
 }
 
+// `calm_limits[1]` is the calm of half a km/h, so this is that of about 0.35, which even
+// `wind_at_most` makes 0. Stopping here keeps to the calms that test/every_calm.stet tries.
+const windless_calm = calm_limits[1] * 4.0
+
 // No site in an area gets a stronger wind from the points in `among`.
 pub inline fn Areas.most_winds(
   self,
   track: [TrackPoint],
   among: PointSet,
 ) -> [LaneWind; area_count] {
-  var least = [calm_limits[1] * 4.0; area_count], rest = among
+  var least = [windless_calm; area_count], rest = among
   while rest != 0 {
     for point in first_stretch(track, rest) {
       for k in 0..area_count { least[k] = lesser(@least_calm(k, point), least[k]) }

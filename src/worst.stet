@@ -196,12 +196,17 @@ fn search(
 
     is_early = leaders.any(y => contenders[y].progress is :not_started)
     goal: Progress = if is_early { :large_storms } else { :all_storms }
-    chosen = order.first_items(wanted + spare + if is_early { wanted / 32 } else { 0 })
+    chosen = order.first_items(wanted + spare + if is_early { early_extra(wanted) } else { 0 })
       .filter(y => Int(contenders[y].progress) < Int(goal))
     advance(edit contenders, chosen, goal, catalog, portfolio, tower, measure, span_size)
     spare *= 2
   }
 }
+
+// Some leaders drop back once their large storms have been run, and the years just behind take
+// their places. Starting about 3% more years at once saves rounds for little work, and changes no
+// answer.
+fn early_extra(wanted: Size) -> Size { wanted / 32 }
 
 fn Contender.new(
   y: Int,
