@@ -33,7 +33,7 @@ pub spec fn Drivers.total(self, part: Measure) -> Int {
 data Event { track: [TrackPoint], loss: Loss, before_spans: [Gross] }
 
 fn Event.bill(self) -> Bill {
-  whole = Gross { damage: Amount(@loss.damage), insured: Amount(@loss.insurer + @loss.reinsurer) }
+  whole = Gross { damage: Amount(@loss.damage), insured: Amount(@loss.insured()) }
   Bill { whole, recovered: Amount(@loss.reinsurer), before_spans: @before_spans }
 }
 
@@ -284,7 +284,7 @@ fn Tail.ceilings(self, events: [Event], portfolio: Portfolio) -> List<Total> {
 fn Event.weight(self, measure: Measure) -> F64 {
   match measure {
     :damage | :owner => 1.0
-    :insurer | :reinsurer => F64(measure.of(@loss)) / F64(@loss.insurer + @loss.reinsurer)
+    :insurer | :reinsurer => F64(measure.of(@loss)) / F64(@loss.insured())
   }
 }
 

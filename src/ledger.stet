@@ -241,7 +241,7 @@ pub fn Year.full_loss(self, layer: Layer) -> Amount {
 
   var so_far: Amount = 0
   for entry in @entries {
-    so_far = layer.full_loss_after(so_far, Amount(entry.loss.insurer + entry.loss.reinsurer))
+    so_far = layer.full_loss_after(so_far, Amount(entry.loss.insured()))
   }
 
   so_far

@@ -71,6 +71,9 @@ pub fn Loss.divide(damage: Amount, insured: Amount, recovered: Amount) -> Loss {
   Loss { damage, owner: damage - insured, insurer: insured - recovered, reinsurer: recovered }
 }
 
+// What the policies paid, before the insurer got any of it back.
+pub fn Loss.insured(self) -> Total { @insurer + @reinsurer }
+
 pub fn Loss.add(edit self, other: Loss) {
   claim @owner == old @owner + other.owner
   claim @insurer == old @insurer + other.insurer

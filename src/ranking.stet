@@ -53,7 +53,8 @@ spec fn Measure.is_as_bad(self, year: RankedYear, other: RankedYear) -> Bool {
   year.number <= other.number
 }
 
-// `worst_first` has the years with storms. The rest of `year_count` come after them, with no loss.
+// `worst_first` has the years that it was given, and the rest of `year_count` come after them, with
+// no loss. The report gives it only the worst years, so it's right only as far down as those go.
 pub type Ranking {
   pub readonly measure: Measure,
   pub readonly year_count: YearNumber,
@@ -143,7 +144,7 @@ pub fn Ranking.at(self, period: Period) -> Rarity {
   }
 }
 
-// The years with storms among the `rank` worst.
+// The years that it was given, among the `rank` worst.
 pub fn Ranking.worst(self, rank: Int) -> [RankedYear] {
   require rank >= 0
 

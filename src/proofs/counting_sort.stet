@@ -10,12 +10,6 @@ pub spec fn place_of(i: Int, keys: [Int]) -> Int {
   start_of(key, keys) + times_in(keys[..i], key)
 }
 
-pub proof fn starts_follow(keys: [Int]) {
-  claim every key: Int {
-    start_of(key + 1, keys) == start_of(key, keys) + times_in(keys, key)
-  }
-}
-
 pub proof fn places_are_apart(keys: [Int]) {
   claim every i, key in keys {
     0 <= start_of(key, keys) <= place_of(i, keys) < start_of(key + 1, keys) <= keys.size
