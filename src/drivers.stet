@@ -11,6 +11,7 @@ import parallel
 import ./book { Book }
 import ./catalog { Catalog }
 import ./contracts { Gross }
+import ./curves { Curve }
 import ./division { Bill, Division }
 import ./finalists
 import ./ledger { Run }
@@ -170,22 +171,37 @@ fn split_of(events: [Event], span_size: Size, portfolio: Portfolio, accounts: [S
     jobs.size,
     part_count(accounts.size),
     nothing,
-    (edit split, j) => {
-      bills = jobs[j].map(e => events[e].bill())
-      var divisions = bills.map(bill => Division.new(bill, roster.spans))
-      book.run(tracks, jobs[j], roster.ends, portfolio.curves, (s, g, gross) => {
-        group = roster.groups[g]
-        loss = divisions[s].next(group.position, gross)
-        if group.wanted is some(i) { split.losses[i].add(loss) } else { split.rest.add(loss) }
-      })
-
-      for s, edit division in divisions {
-        division.finish()
-        split.rest.add(bills[s].loss_outside(roster.spans))
-      }
-    },
+    (edit split, j) => split.add_job(events, tracks, jobs[j], roster, book, portfolio.curves),
     (edit split, take more) => split.add(more),
   )
+}
+
+// Adds the losses from the storms of `job`, which are positions in `events` and `tracks`. `book`
+// has just the roster's accounts. This stops the run if a span differs from the first time.
+fn Split.add_job(
+  edit self,
+  events: [Event],
+  tracks: [[TrackPoint]],
+  job: [Size],
+  roster: Roster,
+  book: Book,
+  all_curves: [Curve],
+) {
+  proved require book.is_for(all_curves)
+  claim @losses.size == (old @losses).size
+
+  bills = job.map(e => events[e].bill())
+  var divisions = bills.map(bill => Division.new(bill, roster.spans))
+  book.run(tracks, job, roster.ends, all_curves, (s, g, gross) => {
+    group = roster.groups[g]
+    loss = divisions[s].next(group.position, gross)
+    if group.wanted is some(i) { @losses[i].add(loss) } else { @rest.add(loss) }
+  })
+
+  for s, edit division in divisions {
+    division.finish()
+    @rest.add(bills[s].loss_outside(roster.spans))
+  }
 }
 
 // The rest's loss is added up from the storms that were run, and isn't a remainder. So this stops

@@ -2,7 +2,7 @@ import random { Rng }
 import sim
 import tasks
 import ./contracts { Policy, Tower }
-import ./curves { Curve, Point }
+import ./curves { Point }
 import ./helpers/catalogs { draw_catalog }
 import ./helpers/portfolios { claims_of, draw_portfolio, draw_tower, portfolio_with }
 import ./money { share_out }
