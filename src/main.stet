@@ -83,7 +83,8 @@ fn load_quickly<T: Owned, E>(
   quick(from.file) catch _ { load(from, plain) }
 }
 
-// All that the five files say.
+// All that the five files say. Each output takes it apart, so that the portfolio's memory is free
+// again before a long text is put together.
 data Study { catalog: Catalog, portfolio: Portfolio, tower: Tower }
 
 // Each file is opened only when those before it have been read, so this order decides which of two
@@ -115,17 +116,20 @@ fn read_study(options: Options) -> Study {
   Study { catalog, portfolio, tower }
 }
 
-fn Study.ledger_text(self) -> Text {
-  report.ledger_csv(@catalog, @tower, ledger.run_catalog(@catalog, @portfolio, @tower))
+fn Study.ledger_text(take self) -> Text {
+  Study { catalog, portfolio, tower } = take self
+  every_year = ledger.run_catalog(catalog, portfolio, tower)
+  report.ledger_csv(catalog, tower, every_year)
 }
 
-fn Study.pricing_text(self) -> Text {
-  every_year = ledger.run_catalog(@catalog, @portfolio, @tower)
-  prices = pricing.price(every_year, @catalog.year_count, @tower)
-  "{report.overview(@catalog, @portfolio)}\n{report.pricing_table(@tower, prices)}"
+fn Study.pricing_text(take self) -> Text {
+  Study { catalog, portfolio, tower } = take self
+  every_year = ledger.run_catalog(catalog, portfolio, tower)
+  prices = pricing.price(every_year, catalog.year_count, tower)
+  "{report.overview(catalog, portfolio)}\n{report.pricing_table(tower, prices)}"
 }
 
-fn Study.report_text(self, options: Options) -> Text {
+fn Study.report_text(take self, options: Options) -> Text {
   // The report's rarities are those that were assessed, by the measure that was asked for.
   claim before report.rarity_table(rarities, measure) {
     measure == options.rank_by and last assess returned found and found.rarities == rarities
@@ -135,15 +139,16 @@ fn Study.report_text(self, options: Options) -> Text {
     measure == options.rank_by and is_per_year == options.per_year
   }
 
+  Study { catalog, portfolio, tower } = take self
   Assessment { runs, ranking, rarities } =
-    assess(@catalog, @portfolio, @tower, options.rank_by, options.periods(), spans.usual_size)
+    assess(catalog, portfolio, tower, options.rank_by, options.periods(), spans.usual_size)
   found = parallel.map(rarities, rarity => {
-    tail = drivers.Tail.new(@catalog, runs, spans.usual_size, ranking, rarity.rank)
-    tail.drivers(@portfolio, options.top)
+    tail = drivers.Tail.new(catalog, runs, spans.usual_size, ranking, rarity.rank)
+    tail.drivers(portfolio, options.top)
   })
 
   var sections: List<Text> = [
-    report.overview(@catalog, @portfolio),
+    report.overview(catalog, portfolio),
     report.rarity_table(rarities, ranking.measure),
   ]
   for i, rarity in rarities {
