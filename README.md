@@ -1,10 +1,22 @@
 # stormloss
 
-Runs every storm in a catalog past every insured site, applies policies and reinsurance layers, and shows which accounts drive the worst years. It also prices each layer.
+stormloss is a command that tells a reinsurer how bad a year of storms could get, and whose losses would make it so. A reinsurer is a company that insures other insurers. An analyst gives the command the insured properties, the contracts that cover them, and many years of made-up storms. It works out what every storm would cost and who would pay, and then reports the worst years. It can also list every storm's loss, or price the reinsurance.
 
-Build it with `stet build`, which writes tmp/main. Then try the example:
+Most of its rules about money are proved for every input, while a storm's damage as a whole and the reading of files are only tested. [The last section](#whats-proved-and-whats-only-tested) says just where the line falls.
+
+## The words that it uses
+- A **site** is an insured property, with a place and a value. Its damage **curve** says what percentage of that value each wind speed destroys.
+- An **account** is one of the insurer's customers, and is the **owner** of some sites. All of the accounts and their sites make up the **portfolio**.
+- Each account has one **policy**. For each storm, the insurer pays the account's damage above the policy's **deductible**, up to its **limit**.
+- A **layer** is a reinsurance contract that covers the whole portfolio. It pays back the part of a storm's cost to the insurer that's above an amount called its **attachment**. It pays no more than its **event limit** for one storm, or its **yearly cap** in one year. The reinsurer takes either all of a layer or a **share** of it.
+- The **catalog** is the list of made-up storms, grouped into years. Each storm has a **track**, which is a series of points that each have a place, a wind speed and a radius.
+- A **rarity** says how seldom a year is so bad. The 1-in-100 loss is the one that's reached in one year of every hundred.
+
+## Finding the worst years
+The folder example/ has five small input files. From the top of this project, build the command and run it on them:
 
 ```sh
+stet build
 cd example
 ../tmp/main --sites sites.csv --curves curves.csv --policies policies.csv \
   --layers layers.csv --storms storms.csv --years 100 --rarity 20 --rarity 100 --top 3
@@ -33,13 +45,18 @@ Magnolia Homes    1,105,000    500,000     123,100     481,900    0.54%
 (all)           115,490,220  2,500,000  22,990,220  90,000,000  100.00%
 ```
 
+The first table has a row for each rarity. In a catalog of N years, ranked from the worst, the 1-in-R year is the one whose rank is N / R, rounded up. Its row shows how that year's damage divides among the owners, the insurer and the reinsurer. Here, the reinsurer loses at least 47,055,500 in one year of every twenty.
+
+That year and all the worse ones are the rarity's **tail**, and "Tail average" is their mean loss to the party that years are ranked by. Each of the other tables adds up the accounts' losses over a whole tail, since a single year would mostly show where one storm happened to land. An account's Share there is its part of the ranked loss. The row "(others)" covers the accounts that aren't listed, which include any that add nothing to that loss.
+
 The Portfolio line counts the accounts that have a site, even one worth 0. If the policies file has others, the line ends with their number, as in ", and 3 accounts without a site". That can be a sign of a sites file that was cut short.
 
-In a catalog of N years, the 1-in-R year is the one whose rank is N / R, rounded up. Its row shows how that year's damage divides. The tail is that year and all the worse ones: "Tail average" is their mean loss to the party that's ranked, and each table of accounts adds up their losses, or with `--per-year` averages them.
+### Options
+The five options that name [the files](#the-files) are required, and so is `--years`.
 
 | Option | Meaning |
 |-|-|
-| `--years N` | How many years the catalog covers, counting those without storms. Required. |
+| `--years N` | How many years the catalog covers, counting those without storms. |
 | `--rarity R` | Report the 1-in-R year. It can be repeated. The default is 10, 100, 250 and 1000, where they fit. |
 | `--rank-by NAME` | Rank years and accounts by `reinsurer` (the default), `insurer`, `owner` or `damage`. |
 | `--top N` | List this many accounts for each rarity. The default is 10. |
@@ -47,11 +64,13 @@ In a catalog of N years, the 1-in-R year is the one whose rank is N / R, rounded
 | `--ledger` | Print a CSV row for each storm, with what the reinsurer paid under each layer, in place of the report. |
 | `--pricing` | Print each layer's price in place of the report. It can't go with `--ledger`. |
 
-Any option but `--rarity` is refused if it's given twice, so a catalog has to be in one file.
+Any option but `--rarity` and `-h`, which prints the help, is refused if it's given twice. So a catalog has to be in one file.
 
-It exits with 1 for a mistake in a file, 2 for a wrong option or a file that can't be read, 3 if the output can't be written, and 101 if one of its own checks fails. A closed pipe, as with `| head`, ends it quietly with 141.
+The command exits with 1 for a mistake in a file, 2 for a wrong option or a file that can't be read, 3 if the output can't be written, and 101 if one of its own checks fails. A closed pipe, as with `| head`, ends it quietly with 141.
 
-## Losses per year
+## Showing losses per year
+With `--per-year`, the tables of accounts have yearly averages in place of sums. Run this in example/ too:
+
 ```sh
 ../tmp/main --sites sites.csv --curves curves.csv --policies policies.csv \
   --layers layers.csv --storms storms.csv --years 100 --rarity 20 --top 3 --per-year
@@ -77,7 +96,9 @@ Each amount is the sum over the tail, divided by its number of years, counting a
 
 The averages are in whole units, and still add up along each row and down each column. So one may be rounded away from its nearest, but it's always less than a unit from the exact average. In "(all)", the figure that years are ranked by is the Tail average.
 
-## Pricing
+## Pricing the layers
+With `--pricing`, the command prints what each layer costs the reinsurer, and what it would have to charge. This example uses layers of which the reinsurer takes only a share:
+
 ```sh
 ../tmp/main --sites sites.csv --curves curves.csv --policies policies.csv \
   --layers shared_layers.csv --storms storms.csv --years 100 --pricing
@@ -108,7 +129,7 @@ After a loss, the insurer pays to reinstate its cover. A year's reinstated amoun
 The row "(all)" counts the years in which any layer is hit, or any is used up. Its Deviation is that of the reinsurer's whole yearly loss, and its Average and Premium are the sums of those above it. `--pricing` refuses a layer with that name.
 
 ## The files
-Each is CSV in UTF-8, with a header. Columns and rows can be in any order, and other columns are ignored. Money is in whole units, and the sites can be worth up to 10^18 in all.
+Each file is CSV in UTF-8, with a header. Columns and rows can be in any order, and other columns are ignored. Money is in whole units, and the sites can be worth up to 10^18 in all.
 
 | File | A row is | Columns |
 |-|-|-|
@@ -129,7 +150,7 @@ A name can't begin or end with a space, even in quotes. Tabs, line breaks, no-br
 A storm's name is unique in the whole catalog, and all of its rows carry the same year and day.
 
 ### Mistakes that get no warning
-- **Names that look alike** are different names. "T60" and "t60" are two storms, and each damages the sites. An invisible mark in a name, such as U+200E, does the same.
+- **Names that look alike** are different names, since they're compared byte for byte. "T60" and "t60" are two storms, and each damages the sites. An invisible mark in a name, such as U+200E, does the same.
 - **A track with gaps** gives too little wind to the sites between its points.
 - **A file that's cut short** can still be valid, since its last line needs no line break. A cap of 70000000 that loses three digits is read as 70000.
 - **Calendar years** aren't recognized, so number the years from 1. With storms from 1921 to 2020, `--years 2020` adds 1,920 years without a storm, which makes every loss look rarer.
@@ -137,7 +158,7 @@ A storm's name is unique in the whole catalog, and all of its rows carry the sam
 ## How a loss is worked out
 1. A track point gives its full wind within its radius, and `wind * sqrt(radius / distance)` beyond it. A site's peak is the strongest of these, to the nearest km/h. Nothing is filled in between points, so space them about a radius apart.
 2. The site's curve turns its peak into damage. A curve is 0 below its first point, straight between points and level after the last.
-3. Each account's policy pays the storm's damage above the deductible, up to the limit. The owner bears the rest.
+3. Each account's policy pays the storm's damage to all of its sites together, above the deductible and up to the limit. The owner bears the rest.
 4. Each layer's full loss is the part of the storm's insured total above its attachment, up to its event limit and what's left of its yearly cap. That uses up the cap, whatever the reinsurer's share.
 5. After each storm, the reinsurer's payments under a layer so far that year come to its share of the full loss so far, rounded down. The insurer bears the rest, including what other reinsurers would take. Below, what a layer pays means these payments.
 6. The layers' payments are put down to the accounts in proportion to what their policies paid. Rounding can favor the same account in every storm, by under a unit each time, which can distort the Shares when payments are tiny.
@@ -158,21 +179,41 @@ The answer is always that of trying every track point against every site, but wo
 - Every storm gets a ceiling on its damage, from the strongest wind that it could bring to each cell of a grid. The report then needs exact losses only for the years that could be among the worst, and for the accounts that could lead their tables. `--ledger` and `--pricing` run every storm exactly.
 - Files are read in pieces on all cores. One that has a mistake or an unusual form, such as line breaks inside its cells, is read again by a slower reader, which also reads pipes.
 
-On four cores with AVX-512, a million sites in 100,000 accounts against 100,000 storms of 40 points take 0.5 s and 70 MB, or about 0.8 s with only AVX2. Their ledger takes 1 s, and so does pricing. On a busy shared machine, each took about half as long again. Less can be ruled out with `--rank-by owner` or a large `--top`, so those take several times longer. So does a share as small as 0.0001%, where rounding decides which accounts lead. `python3 test/make_inputs.py 1000000 100000 10000 10 40` writes those files into the current folder.
+A large load has a million sites in 100,000 accounts, and 100,000 storms of 40 points in 10,000 years. `python3 test/make_inputs.py 1000000 100000 10000 10 40` writes its files into the current folder. These figures for it were all measured on one occasion, on four cores with AVX-512. A processor with only AVX2 is slower.
 
-Checking the accounts' figures takes about 0.1 s of that report's time, or a seventh, and no more memory. For each rarity, the tail's storms that no layer paid for are run past the whole portfolio a second time. So it costs most in a long tail with few payments. With no layers, `--rank-by damage --rarity 1` runs every storm twice, and took 3.5 s on the shared machine, against 2 s without the check.
+| Run | Time | Memory |
+|-|-|-|
+| The report | 0.4 s | 75 MB |
+| `--ledger` or `--pricing` | 0.8 s | 70 MB |
+| `--rank-by owner` | 1 s | 90 MB |
+| `--top 100000`, with or without `--per-year` | 1.9 s | 200 MB |
+| Layers with a share of 0.0001% | 1.7 s | 240 MB |
+| No layers, with `--rank-by damage --rarity 1` | 1.5 s | 85 MB |
+| 3,000 curves in place of 3 | 2.5 s | 110 MB |
+| 30,000 curves | 7.5 s | 270 MB |
+| A curve for each site | 31 s | 7.8 GB |
+| A million accounts and a layer that attaches at 0, with `--rank-by owner` | 2 s | 1.1 GB |
 
-`--per-year` adds about 0.1 s to the 2 s that it takes to list 100,000 accounts at four rarities.
+### What makes unusual input cost more
+- Less can be ruled out with `--rank-by owner` or a large `--top`. The same goes for a tiny share, where rounding decides which accounts lead.
+- To check the accounts' figures, the report runs each tail's storms that no layer paid for past the whole portfolio a second time. That costs time and not memory, and costs most in a long tail with few payments. With no layers and `--rarity 1`, every storm is run twice.
+- Many different curves slow every run, and each takes about 8 KB, even if no site uses it.
+- The report keeps 16 bytes for every 512 accounts, for each storm that it runs and that reaches a layer. That adds up when there are very many accounts and a low attachment.
 
-Two kinds of input cost much more. With 3,000 curves that load takes about 3 s, and with 30,000 about 10 s. Each curve also takes about 8 KB, even if no site uses it, so a curve for each of a million sites takes a minute and 8 GB. And the report keeps 16 bytes for every 512 accounts, for each storm that it runs and that reaches a layer. With a million accounts, a layer that attaches at 0 and `--rank-by owner`, that load takes 1.3 GB.
+## What's proved, and what's only tested
+A rule that's proved holds for every input, and `stet prove` checks its proof. One that's only tested has been tried by `stet test --scripts`, on chosen and random cases, mostly against a slow, plain model.
 
-## What's proved, and what isn't
-The rules below are proved for every input. Each is about one step of the work, and a sentence in italics says where its proof stops. These gaps apply to them all, and are only tested, mostly against a plain model:
-- **A storm's damage as a whole.** Parts of working it out are proved, but not that it comes to the figure that "How a loss is worked out" gives. Nor is it proved to be the same whichever storms it's run with. The rules about money and years start from the damage that the program finds.
-- **Reading and writing:** the files, the options, the tables' text and the ledger's CSV. That includes refusing a mistyped heading or a repeated option, keeping to one version of a file that's replaced, and counting the accounts without a site.
-- **Passing results on** from one proved step to the next, in most cases.
-- That the order of rows and the number of cores change nothing.
-- That a run finishes, and passes the checks at the end of this section.
+### Only tested
+- A storm's damage as a whole is only tested. Parts of working it out are proved, but not that it comes to the figure that "How a loss is worked out" gives. Nor is it proved to be the same whichever storms it's run with. The proved rules about money and years start from the damage that the program finds.
+- Reading the files and the options is only tested, and so is writing the tables' text and the ledger's CSV. That includes refusing a mistyped heading or a repeated option, keeping to one version of a file that's replaced, and counting the accounts without a site.
+- In most cases, passing results on from one proved step to the next is only tested.
+- Only tests show that the order of rows and the number of cores change nothing.
+- Only tests show that a run finishes, and passes the checks under "Checked on every run".
+
+Two details that aren't proved are tested exhaustively. test/every_calm.stet tries rounding a wind and looking it up on a curve, at every single-precision value that matters. test/every_value.stet tries the margin that makes a site's damage round correctly, at every value that needs one.
+
+### Proved
+Each of these rules is about one step of the work. The gaps above apply to them all, and a sentence in italics says where a rule's own proof stops.
 
 **Names**
 - The check on a name accepts it exactly when it isn't empty and has no space at either end. *That every name in a file gets this check is only tested.*
@@ -187,7 +228,7 @@ The rules below are proved for every input. Each is about one step of the work, 
 - The ledger has a row for each storm in that order, with that storm's figures.
 
 **Prices**
-- Each layer's figures, and those of "(all)", are the ones defined under Pricing, exact at any size and rounded once. *The square root in a Deviation isn't proved, but is checked on every call.*
+- Each layer's figures, and those of "(all)", are the ones defined under "Pricing the layers", exact at any size and rounded once. *The square root in a Deviation isn't proved, but is checked on every call.*
 - A layer's Average is its ledger column's total divided by all the years, and then rounded.
 - A layer's figures depend only on its own terms, the number of years and the storms' insured losses. *That other layers don't change a storm's insured loss is only tested.*
 
@@ -212,11 +253,10 @@ The rules below are proved for every input. Each is about one step of the work, 
 - The figure in "(all)" that years are ranked by is the Tail average. That's the exact average to the nearest unit, with halves going up.
 - Turning a table's sums into averages doesn't change its rows, their order or their Shares.
 
-**Checked as it runs.** If one of these fails, the command stops with exit code 101 and prints no report. The first three don't apply to `--ledger` or `--pricing`, and a table that lists no account skips the first two.
+### Checked on every run
+If one of these checks fails, the command stops with exit code 101 and prints no report. The first three don't apply to `--ledger` or `--pricing`, and a table that lists no account skips the first two.
 1. Accounts are taken in groups of 512. For each storm in a tail, each listed account's group is run again, and its damage and insured loss have to match the first run's. For a storm that no layer paid for, the whole portfolio is run again.
 2. Over the whole tail, the listed accounts' figures and all the others' have to add up to the portfolio's, in every column. The others' are added up storm by storm, so this catches a storm that's left out or counted twice. Groups that weren't run again keep the first run's figures.
 3. No storm that's run is over its ceiling. Nor is any account whose loss is estimated, allowing for the estimate's rounding. Storms and accounts that were ruled out aren't checked.
 4. No part of a loss is negative, and the listed accounts don't lose more than the portfolio does.
 5. No sum of a storm's damage is over 10^18. The proof that the sums can't overflow rests on this.
-
-Two details that aren't proved are tested exhaustively. test/every_calm.stet tries rounding a wind and looking it up on a curve, at every single-precision value that matters. test/every_value.stet tries the margin that makes a site's damage round correctly, at every value that needs one.

@@ -21,13 +21,11 @@ expect_exit() {
   fi
 }
 
-expect_exit 0 --years 100 --rarity 20 --rarity 100 --top 3
-mv out report
-expect_exit 0 --years 100 --rarity 20 --top 3 --per-year
-mv out per_year
-cp shared_layers.csv layers.csv
-expect_exit 0 --years 100 --pricing
-cat report per_year out > examples
+# README.md's own commands print what it shows.
+sed -n '/^\.\.\/tmp\/main /,/^```/p' "$project/README.md" |
+  sed -e '/^```/d' -e 's|^\.\./tmp/main|"$PROGRAM"|' > commands
+[ "$(grep -c PROGRAM commands)" = 3 ]
+sh -e commands > examples
 sed -n '/^Catalog: /,/^```/p' "$project/README.md" | sed '/^```/d' | diff - examples
 
 expect_exit 1 --years 50
